@@ -1,0 +1,102 @@
+// Reduces laser heights to exact counts and sums, with vector instructions.
+//
+// Everything here is an integer, so tallies can be added in any order and give the same answer.
+
+// Centimetres above ground. Errors in the ground model put some true points a little below it, and
+// no tree is taller than 120 m.
+pub const min_height = -500
+pub const max_height = 12_000
+pub type Height = i16 where min_height <= it <= max_height
+
+// Each layer reaches from its floor up to, but not including, the floor of the next.
+pub table Layer | floor: Height {
+  ground        | min_height
+  shrub         | 50
+  low           | 200
+  middle        | 1000
+  high          | 2000
+  top           | 3000
+}
+
+// The sums are of the heights of canopy points, which are those in the low layer or above.
+pub data Tally { layers: [Size; 6] = [0; 6], sum: Size = 0, squares: i128 = 0, cubes: i128 = 0 }
+
+pub fn Tally.points_in(self, layer: Layer) -> Size { @layers[Int(layer)] }
+
+pub fn Tally.canopy_points(self) -> Int {
+  @points_in(:low) + @points_in(:middle) + @points_in(:high) + @points_in(:top)
+}
+
+pub fn Tally.points(self) -> Int { @points_in(:ground) + @points_in(:shrub) + @canopy_points() }
+
+pub fn Tally.add(edit self, other: Tally) {
+  claim every layer: Layer {
+    @points_in(layer) == (old self).points_in(layer) + other.points_in(layer)
+  }
+
+  for k in 0..6 { @layers[k] += other.layers[k] }
+  @sum += other.sum
+  @squares += other.squares
+  @cubes += other.cubes
+}
+
+// The most heights whose counts fit 16-bit lanes, with room to spare.
+const block_size = 1 << 14
+
+// What counting one by one gives, with the layers' bounds written out again.
+spec fn counts_match(layers: [Size; 6], heights: [Height]) -> Bool {
+  layers[0] == heights.count(height => height < 50)
+    and layers[1] == heights.count(height => 50 <= height < 200)
+    and layers[2] == heights.count(height => 200 <= height < 1000)
+    and layers[3] == heights.count(height => 1000 <= height < 2000)
+    and layers[4] == heights.count(height => 2000 <= height < 3000)
+    and layers[5] == heights.count(height => 3000 <= height)
+}
+
+pub fn Tally.of(heights: [Height]) -> Tally {
+  claim counts_match(result.layers, heights)
+  claim result.points() == heights.size
+
+  var tally = Tally {}, at: Size = 0
+  while at < heights.size {
+    invariant at <= heights.size and counts_match(tally.layers, heights[..at])
+
+    end = min(at + block_size, heights.size)
+    tally.add(tally_block(heights[at..end]))
+    at = end
+  }
+
+  tally
+}
+
+// Counting the points that reach each floor takes one comparison for each layer and no branches.
+// A layer's count is then the difference between two of those.
+simd fn tally_block(heights: [Height]) -> Tally {
+  require heights.size <= block_size
+  claim counts_match(result.layers, heights)
+
+  var shrub: u16 = 0, low: u16 = 0, middle: u16 = 0, high: u16 = 0, top: u16 = 0
+  for height in heights {
+    shrub += u16(height >= Layer.shrub.floor)
+    low += u16(height >= Layer.low.floor)
+    middle += u16(height >= Layer.middle.floor)
+    high += u16(height >= Layer.high.floor)
+    top += u16(height >= Layer.top.floor)
+  }
+
+  var sum: u32 = 0, squares: u64 = 0, cubes: u64 = 0
+  for height in heights {
+    canopy = if height >= Layer.low.floor { u32(height) } else { 0 }
+    square = canopy * canopy
+    sum += canopy
+    squares += square
+    cubes += u64(square) * u64(canopy)
+  }
+
+  Tally {
+    layers: [heights.size - shrub, shrub - low, low - middle, middle - high, high - top, top],
+    sum,
+    squares,
+    cubes,
+  }
+}
