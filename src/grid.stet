@@ -1,0 +1,48 @@
+// Map positions, and the square cells that divide the map.
+
+// Whole millimetres east and north of the map's origin, so that tests at an edge are exact.
+pub data Position { x: Int, y: Int }
+
+// No map of the Earth reaches this many metres from its origin. The limit keeps the arithmetic on
+// positions from overflowing.
+pub const max_metres = 1_000_000_000
+
+// Reads a coordinate in metres, and rounds it to millimetres.
+pub fn parse_coordinate(text: [u8]) -> Int? {
+  metres = try text.to_float()
+  (metres * 1000.0).round().to_int(-max_metres * 1000, max_metres * 1000)
+}
+
+pub fn metres_text(millimetres: Int) -> Text { (F64(millimetres) / 1000.0).without_exponent() }
+
+pub data Cell { row: Int, column: Int }
+
+pub type CellMetres = Int where 1 <= it <= 1000
+
+// Cell edges lie on multiples of the cell size, so the cells don't depend on the points.
+pub data Grid { metres: CellMetres }
+
+// A cell's width in millimetres.
+pub fn Grid.width(self) -> Int { @metres * 1000 }
+
+// A cell has its south and west edges, and its neighbours have the other two.
+pub spec fn Grid.has(self, cell: Cell, position: Position) -> Bool {
+  cell.column * @metres * 1000 <= position.x < (cell.column + 1) * @metres * 1000
+    and cell.row * @metres * 1000 <= position.y < (cell.row + 1) * @metres * 1000
+}
+
+pub fn Grid.cell_of(self, position: Position) -> Cell {
+  // A position is in this cell, and in no other.
+  claim every cell: Cell { @has(cell, position) == (cell == result) }
+
+  Cell { row: position.y.floor_div(@width()), column: position.x.floor_div(@width()) }
+}
+
+pub fn Grid.south_west(self, cell: Cell) -> Position {
+  Position { x: cell.column * @width(), y: cell.row * @width() }
+}
+
+pub fn Grid.centre(self, cell: Cell) -> Position {
+  corner = @south_west(cell)
+  Position { x: corner.x + @width() / 2, y: corner.y + @width() / 2 }
+}
