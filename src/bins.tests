@@ -13,7 +13,8 @@ data Sample { x: Offset, y: Offset, height: Height }
 fn points_of(samples: [Sample]) -> Points {
   var points = Points.new()
   for sample in samples {
-    points.push(Position { x: sample.x.millimetres, y: sample.y.millimetres }, sample.height)
+    position = Position { x: sample.x.millimetres, y: sample.y.millimetres }
+    points.push(position, F64(sample.height))
   }
 
   points

@@ -1,19 +1,31 @@
 // A batch of laser points, as a reader passes them on.
 import ./grid { Position }
-import ./tally { Height }
+import ./tally { Height, max_height, min_height }
 
 // The heights are kept apart from the positions, so that a run of them can be copied at once.
-pub type Points { pub readonly positions: List<Position>, pub readonly heights: List<Height> }
+pub type Points {
+  pub readonly positions: List<Position> = [],
+  pub readonly heights: List<Height> = [],
+  pub readonly impossible: Size = 0,  // how many were set aside, since no tree has their height
+}
   claim @positions.size == @heights.size
 
-pub fn Points.new() -> Points { Points { positions: [], heights: [] } }
+// A batch of this size stays in the processor's cache while it's sorted into cells.
+pub const batch_size = 4096
 
-pub fn Points.push(edit self, position: Position, height: Height) {
-  @positions.push(position)
-  @heights.push(height)
+pub fn Points.new() -> Points { Points {} }
+
+pub fn Points.push(edit self, position: Position, centimetres: F64) {
+  if centimetres.round().to_int(min_height, max_height) is some(height) {
+    @positions.push(position)
+    @heights.push(i16(height))
+  } else {
+    @impossible += 1
+  }
 }
 
 pub fn Points.clear(edit self) {
   @positions.clear()
   @heights.clear()
+  @impossible = 0
 }
