@@ -2,19 +2,26 @@
 import cli
 import cores
 import io
+import ./las
 import ./points { Points, batch_size }
 import ./problem { Problem }
-import ./survey { Survey, Surveyor }
+import ./survey { Survey, Surveyor, max_binned }
 import ./xyz
 
-// `blank` is a Surveyor that has had no points. Each core works on a copy of it.
+// One core's share of the work: a whole text file, or some of a LAS file's records.
+type Job = text(file: Size) | records(file: Size, las.Header, first: Size, end: Size)
+
+// `blank` is a Surveyor that has had no points. Each job works on a copy of it.
 pub fn read_survey(files: [cli.File], blank: Surveyor) -> Survey {
   refuse_repeats(files)
   cores.fold(
-    files,
+    plan_jobs(files),
     :in_order,
     (copy blank).finish(),
-    file => read_text(file.path(), blank) catch Problem(problem) { fail problem.at(file.text()) },
+    job => match job {
+      :text(at) => read_text(files[at], blank)
+      :records(at, header, first, end) => read_records(files[at], header, first, end, blank)
+    },
     (edit whole, take piece) => whole.add(piece),
   )
 }
@@ -32,12 +39,57 @@ fn refuse_repeats(files: [cli.File]) {
   }
 }
 
-fn read_text(path: Path, take surveyor: Surveyor) -> Survey {
+fn plan_jobs(files: [cli.File]) -> List<Job> {
+  var jobs = List<Job>()
+  for at, file in files {
+    opened = io.open(file.path())
+    size = opened.size()
+    start = opened.read_exact(0, min(size, las.max_header_size)) else fail opened.error(:changed)
+    if size == 0 { fail Problem("it's empty").at(file.text()) }
+    if not las.is_las(start) {
+      jobs.push(:text(at))
+      continue
+    }
+
+    header = las.read_header(start, size) catch problem { fail problem.at(file.text()) }
+    for first in 0..header.count by max_binned {
+      jobs.push(:records(at, header, first, min(first + max_binned, header.count)))
+    }
+  }
+
+  jobs
+}
+
+fn read_records(
+  file: cli.File,
+  header: las.Header,
+  first: Size,
+  end: Size,
+  take surveyor: Surveyor,
+) -> Survey {
+  opened = io.open(file.path())
+  var buffer = List.filled(min(batch_size, end - first) * header.record_size, u8(0))
+  var points = Points()
+  for at in first..end by batch_size {
+    size = min(batch_size, end - at) * header.record_size
+    if opened.read_at(header.points_at + at * header.record_size, edit buffer[..size]) < size {
+      fail opened.error(:changed)
+    }
+
+    points.clear()
+    header.decode(buffer[..size], edit points)
+    surveyor.add(points)
+  }
+
+  surveyor.finish()
+}
+
+fn read_text(file: cli.File, take surveyor: Surveyor) -> Survey {
   var points = Points(), line_number = 0
-  io.open(path).each_line(line => {
+  io.open(file.path()).each_line(line => {
     line_number += 1
     xyz.read_line(line, line_number == 1, edit points) catch problem {
-      fail problem.at("line {line_number}")
+      fail problem.at("line {line_number}").at(file.text())
     }
 
     if points.heights.size == batch_size {

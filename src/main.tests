@@ -1,5 +1,6 @@
 // These tests run the real main on a simulated machine.
 import server/scenarios { CommandResult, run_command, write_file }
+import ./las_files { Record, las_file }
 
 fn with_tool(scene: fn()) {
   scenarios.run(main, autostart: false, files: [("a.xyz", "x,y,z\n1,1,5\n20,1,5\n")], scene)
@@ -24,5 +25,20 @@ test "files of points that can't be used" with scenarios {
     expect run_command("a.xyz ./a.xyz") == refusal("./a.xyz: it's the same file as a.xyz")
     expect run_command("missing")
       == CommandResult { exit_code: 2, stderr: "canopy: missing: no such file or folder\n" }
+  })
+}
+
+test "a LAS file is read in batches, and refused if it's cut short" with scenarios {
+  file = las_file(List.filled_by(5000, i => Record { x: i32(i), y: 0, z: 500 }))
+  with_tool(() => {
+    write_file("whole.las", file)
+    expect run_command("whole.las") == CommandResult { stdout: "5000 points in 3 cells\n" }
+
+    write_file("cut.las", file[..file.size - 1])
+    expect run_command("cut.las")
+      == refusal("cut.las: the header lists 5000 points, but the file holds 4999")
+
+    write_file("empty.las", "")
+    expect run_command("empty.las") == refusal("empty.las: it's empty")
   })
 }

@@ -1,10 +1,13 @@
 // What the laser points add up to. Surveys of separate parts of the input can be added together.
 import ./bins { Bins }
 import ./grid { Cell, Grid }
-import ./points { Points }
+import ./points { Points, SetAside }
 import ./tally { Tally }
 
-pub type Survey { pub readonly cells: Map<Cell, Tally> = Map(), pub readonly impossible: Size = 0 }
+pub type Survey {
+  pub readonly cells: Map<Cell, Tally> = Map(),
+  pub readonly set_aside: SetAside = SetAside {},
+}
 
 // A cell that no point fell in has an empty tally.
 pub fn Survey.tally(self, cell: Cell) -> Tally { @cells.get(cell) else Tally {} }
@@ -13,7 +16,7 @@ pub fn Survey.points(self) -> Int { @cells.values().sum(tally => tally.points())
 
 pub fn Survey.add(edit self, other: Survey) {
   for cell, tally in other.cells { @cells.get_or_insert(cell, Tally {}).add(tally) }
-  @impossible += other.impossible
+  @set_aside.add(other.set_aside)
 }
 
 // Builds a Survey from batches of points.
@@ -29,7 +32,7 @@ pub fn Surveyor.new(grid: Grid) -> Surveyor {
 pub fn Surveyor.add(edit self, points: Points) {
   @bins.add(points)
   @binned += points.heights.size
-  @survey.impossible += points.impossible
+  @survey.set_aside.add(points.set_aside)
   if @binned >= max_binned { @empty_bins() }
 }
 

@@ -12,7 +12,7 @@ test "commas, spaces and tabs all separate fields" {
 
 test "a height that no tree has is set aside, and counted" {
   points = read(each("0 0 120.01", "0 0 -5.01", "0 0 1e300"))
-  expect points.heights.is_empty() and points.impossible == 1
+  expect points.heights.is_empty() and points.set_aside.impossible == 1
 }
 
 test "only the first line can be a header" {

@@ -1,0 +1,81 @@
+import ./las_files { Record, las_file }
+import ./points { SetAside }
+
+fn read(file: [u8]) -> Points {
+  header = read_header(file.first_items(max_header_size), file.size)
+  var points = Points()
+  header.decode(file[header.points_at..][..header.count * header.record_size], edit points)
+  points
+}
+
+const records = [
+  Record { x: 1, y: -2, z: 1825 },
+  Record { x: 0, y: 0, z: 5, class: 7 },
+  Record { x: 0, y: 0, z: 5, class: 18 },
+  Record { x: 0, y: 0, z: 5, is_withheld: true },
+  Record { x: 0, y: 0, z: 12_001 },
+  Record { x: 2000, y: 0, z: -3, class: 2 },
+]
+
+test "every version and point format" {
+  (minor, format) = each((0, 0), (2, 3), (3, 5), (4, each(0..11)))
+  points = read(las_file(records, u8(minor), u8(format), each(0, 3)))
+  expect points.positions == [
+    Position { x: 500_000_010, y: 3_999_999_980 },
+    Position { x: 500_020_000, y: 4_000_000_000 },
+  ]
+  expect points.heights == [1825, -3]
+  expect points.set_aside == SetAside { noise: 3, impossible: 1 }
+}
+
+test "coordinates are read exactly, as integer arithmetic gives them" (raw: List<(i32, i32, i16)>) {
+  points = read(las_file(raw.map(((x, y, z)) => Record { x, y, z })))
+  kept = raw.filter(((_, _, z)) => -500 <= z <= 12_000)
+  expect points.positions == kept.map(((x, y, _)) => Position {
+    x: 500_000_000 + 10 * Int(x),
+    y: 4_000_000_000 + 10 * Int(y),
+  })
+
+  expect points.heights == kept.map(((_, _, z)) => z)
+  expect points.set_aside.impossible == raw.size - kept.size
+}
+
+test "extended records after the points aren't points" {
+  var file = las_file(records, minor: 4, format: 6)
+  file.store_le64(235, u64(file.size))
+  file.grow_by(100, 0)
+  expect read(file).heights == [1825, -3]
+}
+
+test "a file that's cut short anywhere is refused" {
+  file = las_file(records, minor: each(2, 3, 4))
+  for size in 0..file.size { expect read(file[..size]) fails Problem { .. } }
+}
+
+test "a damaged header is refused" {
+  (at, byte, message) = each(
+    (24, 2, "only LAS 1.0 to 1.4 can be read"),
+    (97, 0, "the points start inside the header"),
+    (104, 0x81, "it's compressed (LAZ), so convert it to LAS first"),
+    (104, 11, "point format 11 is unknown"),
+    (105, 27, "the records are too short for their format"),
+    (107, 0, "the header lists 0 points, but the file holds 6"),
+    (138, 0xff, "the header's scales or offsets are damaged"),
+    (162, 0x7f, "the header's scales or offsets are damaged"),
+  )
+
+  var file = las_file(records)
+  file[at] = u8(byte)
+  _ = read(file) catch problem {
+    expect problem.message == message
+    return
+  }
+
+  panic("the file was accepted")
+}
+
+test "no damage makes the reader panic" (changes: List<(u16, u8)>) {
+  var file = las_file(records, minor: 4, format: 6)
+  for (at, byte) in changes { file[Int(at) % file.size] = byte }
+  _ = read(file) catch _ { return }
+}

@@ -1,0 +1,41 @@
+// Writes LAS files for tests, from the offsets in the LAS 1.4 specification.
+
+// Coordinates are in centimetres, from a point 500 km east and 4,000 km north of the origin.
+pub data Record { x: i32, y: i32, z: i32, class: u8 = 1, is_withheld: Bool = false }
+
+pub fn las_file(
+  records: [Record],
+  minor: u8 = 2,
+  format: u8 = 1,
+  extra_bytes: Size = 0,
+) -> List<u8> {
+  header_size = [227, 227, 227, 235, 375][minor]
+  record_size = [20, 28, 26, 34, 57, 63, 30, 36, 38, 59, 67][format] + extra_bytes
+  points_at = header_size + 54  // There's room for a variable-length record.
+
+  var file = List.filled(points_at, u8(0))
+  file[..4].copy_from("LASF")
+  (file[24], file[25], file[104]) = (1, minor, format)
+  file.store_le16(94, u16(header_size))
+  file.store_le32(96, u32(points_at))
+  file.store_le16(105, u16(record_size))
+  if minor == 4 { file.store_le64(247, u64(records.size)) }
+  if format < 6 { file.store_le32(107, u32(records.size)) }
+  for at, number in [0.01, 0.01, 0.01, 500_000.0, 4_000_000.0, 0.0] {
+    file.store_le64(131 + 8 * at, number.bits())
+  }
+
+  for record in records {
+    var bytes = List.filled(record_size, u8(0xff))
+    for at, number in [record.x, record.y, record.z] { bytes.store_le32(4 * at, u32.wrap(number)) }
+    if format < 6 {
+      bytes[15] = record.class | 0x60 | (u8(record.is_withheld) << 7)
+    } else {
+      (bytes[15], bytes[16]) = (0xfb | (u8(record.is_withheld) << 2), record.class)
+    }
+
+    file.extend(bytes)
+  }
+
+  file
+}
