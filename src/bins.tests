@@ -14,7 +14,7 @@ fn points_of(samples: [Sample]) -> Points {
   var points = Points.new()
   for sample in samples {
     position = Position { x: sample.x.millimetres, y: sample.y.millimetres }
-    points.push(position, F64(sample.height))
+    points.push(position, 10 * Int(sample.height))
   }
 
   points

@@ -1,5 +1,5 @@
 // Reads uncompressed LAS files, versions 1.0 to 1.4, whose Z is the height above ground.
-import ./grid { Position, max_metres }
+import ./grid { max_metres }
 import ./points { Points }
 import ./problem { Problem }
 
@@ -9,7 +9,7 @@ pub const max_header_size = 375
 // The size of each point format's record. A file may add bytes of its own to each.
 const record_sizes = [20, 28, 26, 34, 57, 63, 30, 36, 38, 59, 67]
 
-// A record's number stands for `number * scale + offset`.
+// A record's number stands for `number * scale + offset` millimetres.
 data Axis { scale: F64, offset: F64 }
 
 pub type Header {
@@ -17,9 +17,9 @@ pub type Header {
   pub readonly record_size: u16,
   pub readonly count: Size,
   is_extended: Bool,  // Formats 6 to 10 keep a point's class and flags in other bits.
-  x: Axis,            // in millimetres
+  x: Axis,
   y: Axis,
-  z: Axis,  // in centimetres
+  z: Axis,
 } where record_size >= 20
 
 pub fn is_las(start: [u8]) -> Bool { start.starts_with("LASF") }
@@ -76,9 +76,9 @@ pub fn read_header(start: [u8], file_size: Size) -> Header {
     record_size,
     count,
     is_extended: format >= 6,
-    x: read_axis(start[131..], 1000.0),
-    y: read_axis(start[139..], 1000.0),
-    z: read_axis(start[147..], 100.0),
+    x: read_axis(start[131..]),
+    y: read_axis(start[139..]),
+    z: read_axis(start[147..]),
   }
 }
 
@@ -87,7 +87,7 @@ fn end_before(offset: u64, end: Size) -> Size {
 }
 
 // The header has the three scales and then the three offsets, all in metres.
-fn read_axis(bytes: [u8], units_per_metre: F64) -> Axis {
+fn read_axis(bytes: [u8]) -> Axis {
   require bytes.size >= 32
 
   scale = F64.from_bits(bytes.load_le64(0))
@@ -96,13 +96,20 @@ fn read_axis(bytes: [u8], units_per_metre: F64) -> Axis {
     fail Problem("the header's scales or offsets are damaged")
   }
 
-  Axis { scale: scale * units_per_metre, offset: offset * units_per_metre }
+  Axis { scale: scale * 1000.0, offset: offset * 1000.0 }
 }
 
-inline fn Axis.value(self, number: u32) -> F64 { F64(i32.wrap(number)) * @scale + @offset }
+// Floats from 2^52 to 2^53 are the whole numbers, in the order of their bits. So adding this rounds
+// a float and converts it at once, which AVX2 has no instruction for. It's exact up to 2^51, and
+// the limits on a scale and an offset keep a coordinate below 2^42.
+const rounder = 1.5 * F64(1 << 52)
 
-inline fn Axis.rounded(self, number: u32) -> Int {
-  @value(number).round().to_int() else panic("the header's scale and offset were checked")
+simd fn Axis.to_millimetres(self, numbers: [i32], edit out: [Int]) {
+  require out.size == numbers.size
+
+  for i, number in numbers {
+    out[i] = Int.wrap((F64(number) * @scale + @offset + rounder).bits() -% rounder.bits())
+  }
 }
 
 // Whether the survey company withheld the point, or classed it as low (7) or high (18) noise.
@@ -114,17 +121,30 @@ inline fn Header.is_noise(self, record: [u8]) -> Bool {
   withheld != 0 or class == 7 or class == 18
 }
 
-pub simd fn Header.decode(self, records: [u8], edit points: Points) {
+const block_size = 256
+
+// Picks each block's numbers out of its records, and then scales them with vector instructions.
+pub fn Header.decode(self, records: [u8], edit points: Points) {
   require records.size % @record_size == 0
 
-  for at in 0..records.size by Int(@record_size) {
-    record = records[at..at + 20]
-    if @is_noise(record) {
-      points.count_noise()
-      continue
+  var xs = [i32(0); block_size], ys = [i32(0); block_size], zs = [i32(0); block_size]
+  var easts = [0; block_size], norths = [0; block_size], heights = [0; block_size]
+  for block in records.chunks(block_size * Int(@record_size)) {
+    count = block.size / @record_size
+    var kept = 0
+    for i in 0..count {
+      record = block[i * @record_size..][..20]
+      if @is_noise(record) { continue }
+      xs[kept] = i32.wrap(record.load_le32(0))
+      ys[kept] = i32.wrap(record.load_le32(4))
+      zs[kept] = i32.wrap(record.load_le32(8))
+      kept += 1
     }
 
-    position = Position { x: @x.rounded(record.load_le32(0)), y: @y.rounded(record.load_le32(4)) }
-    points.push(position, @z.value(record.load_le32(8)))
+    @x.to_millimetres(xs[..kept], edit easts[..kept])
+    @y.to_millimetres(ys[..kept], edit norths[..kept])
+    @z.to_millimetres(zs[..kept], edit heights[..kept])
+    points.extend(easts[..kept], norths[..kept], heights[..kept])
+    points.count_noise(count - kept)
   }
 }

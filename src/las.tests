@@ -1,3 +1,4 @@
+import ./grid { Position }
 import ./las_files { Record, las_file }
 import ./points { SetAside }
 
@@ -78,4 +79,12 @@ test "no damage makes the reader panic" (changes: List<(u16, u8)>) {
   var file = las_file(records, minor: 4, format: 6)
   for (at, byte) in changes { file[Int(at) % file.size] = byte }
   _ = read(file) catch _ { return }
+}
+
+test "a scale that isn't a whole number of millimetres" {
+  var file = las_file([Record { x: 2_000_000_003, y: 0, z: 7996 }])
+  file.store_le64(131, (0.00025).bits())
+  file.store_le64(147, (0.00025).bits())
+  expect read(file).positions[0].x == 1_000_000_001
+  expect read(file).heights == [199]
 }

@@ -26,16 +26,40 @@ pub const batch_size = 4096
 
 pub fn Points.new() -> Points { Points {} }
 
-pub fn Points.push(edit self, position: Position, centimetres: F64) {
-  if centimetres.round().to_int(min_height, max_height) is some(height) {
+inline fn is_possible(height_mm: Int) -> Bool {
+  min_height * 10 <= height_mm < (max_height + 1) * 10
+}
+
+// Rounding down keeps a point at 1.999 m out of the layer that starts at 2 m.
+inline fn centimetres(height_mm: Int) -> Height {
+  require is_possible(height_mm)
+  claim result * 10 <= height_mm < (result + 1) * 10
+
+  i16(i32(u32(height_mm - min_height * 10) / 10) + min_height)
+}
+
+pub fn Points.push(edit self, position: Position, height_mm: Int) {
+  if is_possible(height_mm) {
     @positions.push(position)
-    @heights.push(i16(height))
+    @heights.push(centimetres(height_mm))
   } else {
     @set_aside.impossible += 1
   }
 }
 
-pub fn Points.count_noise(edit self) { @set_aside.noise += 1 }
+// Pushes each point. Nearly always every height is possible, and then they go in together.
+pub simd fn Points.extend(edit self, xs: [Int], ys: [Int], heights_mm: [Int]) {
+  require xs.size == heights_mm.size, ys.size == heights_mm.size
+
+  if heights_mm.all(height_mm => is_possible(height_mm)) {
+    for i, x in xs { @positions.push(Position { x, y: ys[i] }) }
+    for height_mm in heights_mm { @heights.push(centimetres(height_mm)) }
+  } else {
+    for i, x in xs { @push(Position { x, y: ys[i] }, heights_mm[i]) }
+  }
+}
+
+pub fn Points.count_noise(edit self, count: Size) { @set_aside.noise += count }
 
 pub fn Points.clear(edit self) {
   @positions.clear()

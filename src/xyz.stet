@@ -16,8 +16,8 @@ pub fn read_line(line: [u8], is_first: Bool, edit points: Points) {
     y: parse_coordinate(y) else fail Problem("y isn't a coordinate in metres"),
   }
 
-  metres = height.to_float() else fail Problem("the height isn't a number")
-  points.push(position, metres * 100.0)
+  height_mm = parse_coordinate(height) else fail Problem("the height isn't a number of metres")
+  points.push(position, height_mm)
 }
 
 fn is_header(fields: [[u8]]) -> Bool {

@@ -7,11 +7,11 @@ fn read(line: Str, is_first: Bool = false) -> Points {
 test "commas, spaces and tabs all separate fields" {
   points = read(each("1.5,-2,18.256", "1.5 -2 18.256", " 1.5,\t-2, 18.256 "))
   expect points.positions == [Position { x: 1500, y: -2000 }]
-  expect points.heights == [1826]
+  expect points.heights == [1825]
 }
 
 test "a height that no tree has is set aside, and counted" {
-  points = read(each("0 0 120.01", "0 0 -5.01", "0 0 1e300"))
+  points = read(each("0 0 120.01", "0 0 -5.01", "0 0 -9999"))
   expect points.heights.is_empty() and points.set_aside.impossible == 1
 }
 
@@ -22,5 +22,11 @@ test "only the first line can be a header" {
 }
 
 test "a line that isn't a point is refused" {
-  expect read(each("1 2", "1,5 2,5 3,5", "1 2 tall", "1 2 nan", "1e99 2 3")) fails Problem { .. }
+  expect read(
+    each("1 2", "1,5 2,5 3,5", "1 2 tall", "1 2 nan", "1e99 2 3", "0 0 1e300")
+  ) fails Problem { .. }
 }
+
+expect read("0 0 1.999").heights == [199]
+expect read("0 0 2").heights == [200]
+expect read("0 0 0.29").heights == [29]
