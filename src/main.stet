@@ -2,6 +2,8 @@
 import cli
 import io
 import system
+import ./canopy { MinPoints }
+import ./cell_map
 import ./grid { CellMetres, Grid }
 import ./loading
 import ./problem { Problem }
@@ -10,17 +12,39 @@ import ./survey { Surveyor }
 // Estimates timber volume by stand, from airborne laser points and measured plots.
 data Options {
   points: PointFiles,
-  cell_size: CellMetres = 20,  // the width of a map cell, in metres
+  map: cli.File?,               // also write each cell's figures to this CSV file
+  cell_size: CellMetres = 20,   // the width of a map cell, in metres
+  min_points: MinPoints = 100,  // a cell or a plot with fewer points isn't judged
 }
 
 type PointFiles = List<cli.File> where it.size > 0
 
 Options is cli.Cli { points as "POINTS" }
 
-fn run(options: Options) -> Text {
+type LostOutput { cause: io.Error }
+
+fn run(options: Options) {
+  refuse_overwriting_input(options)
   grid = Grid { metres: options.cell_size }
   survey = loading.read_survey(options.points, Surveyor(grid))
-  "{survey.points()} points in {survey.cells.size} cells\n"
+  {
+    if options.map is some(file) {
+      io.save_or_print(file.path(), add => add(cell_map.text(survey, grid, options.min_points)))
+    }
+
+    io.with_stdout(add => add("{survey.points()} points in {survey.cells.size} cells\n"))
+  } catch cause {
+    fail LostOutput { cause }
+  }
+}
+
+fn refuse_overwriting_input(options: Options) {
+  map = options.map else return
+  for input in options.points {
+    if io.is_same_file(map.path(), input.path()) {
+      fail cli.invalid("canopy", "--map names one of the inputs")
+    }
+  }
 }
 
 fn report_error(exit_code: u8, message: Str) -> u8 {
@@ -28,14 +52,14 @@ fn report_error(exit_code: u8, message: Str) -> u8 {
 }
 
 fn main() -> u8 {
-  options = cli.read<Options>("canopy") catch e { return cli.report(e) }
-  text = run(options) catch e {
+  run(cli.read<Options>("canopy")) catch e {
     return match e {
       Problem(problem) => report_error(1, problem.message)
+      cli.Error(error) => cli.report(error)
       io.Error(error) => report_error(2, error.unquoted())
+      LostOutput(lost) => report_error(3, "output was lost: {lost.cause.unquoted()}")
     }
   }
 
-  io.with_stdout(add => add(text)) catch e { return report_error(3, "output was lost: {e}") }
   0
 }

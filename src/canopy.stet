@@ -1,0 +1,69 @@
+// Turns a tally into measures of the canopy, if it has enough points to be trusted.
+import ./tally { Tally }
+
+// Cover is in hundredths of a percent.
+pub const full_cover = 10_000
+const clearing_cover = 1000
+
+pub data Canopy {
+  cover: Int,   // the share of all points that are in the canopy, rounded down
+  height: Int,  // the mean height of canopy points, in centimetres
+  spread: Int,  // their standard deviation, in centimetres
+}
+
+pub type MinPoints = Int where it >= 1
+
+// Only ground that was measured has a Canopy, so nothing can be worked out for the rest.
+pub type Reading = too_few_points | clearing(Canopy) | wooded(Canopy)
+
+pub fn read(tally: Tally, min_points: MinPoints) -> Reading {
+  claim (result is :too_few_points) == (tally.points() < min_points)
+  claim (result is :clearing(_))
+    == (tally.points() >= min_points and 10 * tally.canopy_points() < tally.points())
+
+  if tally.points() < min_points { return :too_few_points }
+  canopy = Canopy {
+    cover: tally.canopy_points() * full_cover / tally.points(),
+    height: whole_centimetres(mean(tally)),
+    spread: whole_centimetres(variance(tally).sqrt()),
+  }
+
+  if canopy.cover < clearing_cover { :clearing(canopy) } else { :wooded(canopy) }
+}
+
+pub fn Reading.canopy(self) -> Canopy? {
+  match self {
+    :too_few_points => none
+    :clearing(canopy) | :wooded(canopy) => canopy
+  }
+}
+
+fn whole_centimetres(length: F64) -> Int {
+  length.round().to_int() else panic("a tally's moments are within the range of heights")
+}
+
+// Open ground has a canopy of no height.
+fn mean(tally: Tally) -> F64 {
+  if tally.canopy_points() == 0 { 0.0 } else { F64(tally.sum) / F64(tally.canopy_points()) }
+}
+
+// The subtraction is in integers, since in floats it could leave less than zero.
+fn variance(tally: Tally) -> F64 {
+  count = i128(tally.canopy_points())
+  if count == 0 { return 0.0 }
+  F64(count * tally.squares - i128(tally.sum) * i128(tally.sum)) / F64(count * count)
+}
+
+// It's negative if the canopy's points crowd toward the top. A flat canopy has none.
+pub fn skewness(tally: Tally) -> F64? {
+  (centre, spread) = (mean(tally), variance(tally).sqrt())
+  if spread < 0.5 { return none }
+
+  mean_cube = F64(tally.cubes) / F64(tally.canopy_points())
+  (mean_cube - 3.0 * centre * spread.powi(2) - centre.powi(3)) / spread.powi(3)
+}
+
+// Writes centimetres as metres, or a cover as a percentage.
+pub fn hundredths_text(hundredths: Int) -> Text { Hundredths.units(hundredths).text() }
+
+type Hundredths = Decimal(2)
