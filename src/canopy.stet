@@ -1,14 +1,17 @@
 // Turns a tally into measures of the canopy, if it has enough points to be trusted.
-import ./tally { Tally }
+import ./tally { Tally, max_height }
 
 // Cover is in hundredths of a percent.
 pub const full_cover = 10_000
 const clearing_cover = 1000
 
+pub type Cover = Int where 0 <= it <= full_cover
+pub type Length = Int where 0 <= it <= max_height
+
 pub data Canopy {
-  cover: Int,   // the share of all points that are in the canopy, rounded down
-  height: Int,  // the mean height of canopy points, in centimetres
-  spread: Int,  // their standard deviation, in centimetres
+  cover: Cover,    // the share of all points that are in the canopy, rounded down
+  height: Length,  // the mean height of canopy points, in centimetres
+  spread: Length,  // their standard deviation, in centimetres
 }
 
 pub type MinPoints = Int where it >= 1
@@ -38,8 +41,9 @@ pub fn Reading.canopy(self) -> Canopy? {
   }
 }
 
-fn whole_centimetres(length: F64) -> Int {
-  length.round().to_int() else panic("a tally's moments are within the range of heights")
+fn whole_centimetres(length: F64) -> Length {
+  length.round().to_int(0, max_height)
+    else panic("a tally's moments are within the range of heights")
 }
 
 // Open ground has a canopy of no height.

@@ -15,6 +15,26 @@ pub fn parse_coordinate(text: [u8]) -> Int? {
 
 pub fn metres_text(millimetres: Int) -> Text { (F64(millimetres) / 1000.0).without_exponent() }
 
+// A rectangle that includes its edges.
+pub data Bounds { west: Int, east: Int, south: Int, north: Int }
+
+pub simd fn Bounds.around(positions: [Position]) -> Bounds? {
+  first = try positions.first()
+  var west = first.x, east = first.x, south = first.y, north = first.y
+  for position in positions {
+    (west, east) = (min(west, position.x), max(east, position.x))
+    (south, north) = (min(south, position.y), max(north, position.y))
+  }
+
+  Bounds { west, east, south, north }
+}
+
+// Whether the rectangle would have the position if each of its sides moved out by `margin`.
+pub fn Bounds.is_near(self, position: Position, margin: Int) -> Bool {
+  @west - margin <= position.x <= @east + margin
+    and @south - margin <= position.y <= @north + margin
+}
+
 pub data Cell { row: Int, column: Int }
 
 pub type CellMetres = Int where 1 <= it <= 1000

@@ -26,7 +26,7 @@ type LostOutput { cause: io.Error }
 fn run(options: Options) {
   refuse_overwriting_input(options)
   grid = Grid { metres: options.cell_size }
-  survey = loading.read_survey(options.points, Surveyor(grid))
+  survey = loading.read_survey(options.points, Surveyor(grid, []))
   {
     if options.map is some(file) {
       io.save_or_print(file.path(), add => add(cell_map.text(survey, grid, options.min_points)))

@@ -1,0 +1,59 @@
+// Estimates timber from canopy. Every Estimate starts here, and keeps its mark through any sum.
+import ./canopy { Canopy }
+import ./canopy_range { CanopyRange, is_outside }
+import ./fit { Fit, Sample }
+import ./problem { Problem }
+
+pub type Model {
+  pub readonly plots: List<Canopy>,
+  pub readonly range: CanopyRange,
+  pub readonly fit: Fit,
+  pub readonly error: F64,  // in m³/ha, with each plot left out in turn
+}
+  claim @range.is_range_of(@plots)
+
+// Two plots fix the two coefficients, and it takes a third to test them.
+const min_plots = 3
+
+pub fn Model.new(samples: [Sample]) -> Model {
+  claim if succeeds { result.plots == samples.map(sample => sample.canopy) }
+
+  usable = samples.count(sample => sample.has_canopy())
+  if usable < min_plots {
+    fail Problem(
+      "it takes {min_plots} plots with canopy and enough laser points, and it has {usable}"
+    )
+  }
+
+  plots = samples.map(sample => sample.canopy)
+  range = CanopyRange.of(plots)
+  Model { plots, range, fit: Fit.of(samples), error: fit.leave_one_out_error(samples) }
+}
+
+// Cubic metres, or cubic metres a hectare.
+pub type Estimate { pub readonly amount: F64, pub readonly is_marked: Bool }
+
+pub fn Model.per_hectare(self, canopy: Canopy) -> Estimate {
+  claim result.is_marked == is_outside(@plots, canopy)
+
+  Estimate { amount: @fit.m3_per_ha(canopy), is_marked: not @range.has(canopy) }
+}
+
+pub fn Estimate.total(parts: [Estimate]) -> Estimate {
+  claim result.is_marked == any part in parts { part.is_marked }
+
+  Estimate { amount: parts.sum(part => part.amount), is_marked: parts.any(part => part.is_marked) }
+}
+
+pub fn Estimate.times(self, factor: F64) -> Estimate {
+  claim result.is_marked == @is_marked
+
+  Estimate { amount: @amount * factor, is_marked: @is_marked }
+}
+
+// A figure without a mark ends in a space, so that the digits of a column line up.
+pub fn Estimate.text(self) -> Text {
+  claim result.ends_with("*") == @is_marked
+
+  @amount.to_fixed(0).with_commas() + if @is_marked { "*" } else { " " }
+}

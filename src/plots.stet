@@ -1,0 +1,59 @@
+// The forester's plots: circles in which the timber was measured on the ground.
+import ./grid { Position, parse_coordinate }
+import ./problem { Problem }
+import ./sheet
+
+pub type Radius = Int where 1000 <= it <= 1_000_000  // in millimetres
+
+pub data Circle { centre: Position, radius: Radius }
+
+// A point on the circle's edge is inside it.
+pub fn Circle.has(self, position: Position) -> Bool {
+  claim result
+    == ((position.x - @centre.x).pow(2) + (position.y - @centre.y).pow(2) <= Int(@radius).pow(2))
+
+  (east, north) = (position.x - @centre.x, position.y - @centre.y)
+  east.abs() <= @radius
+    and north.abs() <= @radius
+    and east * east + north * north <= @radius * @radius
+}
+
+pub data Plot { name: Text, circle: Circle, m3_per_ha: F64 }
+
+// The heaviest forests on Earth hold about a tenth of this.
+const max_m3_per_ha = 100_000.0
+
+pub fn parse(text: Str) -> List<Plot> {
+  var plots = List<Plot>(), names = Set<Text>()
+  sheet.each_row(text, ["plot", "x", "y", "radius_m", "m3_per_ha"], fields => {
+    plot = parse_plot(fields)
+    if names.has(plot.name) { fail Problem("plot {plot.name} is listed twice") }
+    names.add(plot.name)
+    plots.push(plot)
+  })
+
+  plots
+}
+
+fn parse_plot(fields: [Text]) -> Plot {
+  [name, x, y, radius, volume] = fields else panic("there's a field for each column")
+  if name.is_empty() { fail Problem("the plot has no name") }
+
+  centre = Position {
+    x: parse_coordinate(x) else fail Problem("x isn't a coordinate in metres"),
+    y: parse_coordinate(y) else fail Problem("y isn't a coordinate in metres"),
+  }
+
+  circle = Circle {
+    centre,
+    radius: parse_radius(radius) else fail Problem("radius_m isn't a number from 1 to 1000"),
+  }
+
+  if volume.to_float() is some(m3_per_ha) and 0.0 <= m3_per_ha <= max_m3_per_ha {
+    return Plot { name, circle, m3_per_ha: m3_per_ha.abs() }  // This turns -0 into 0.
+  }
+
+  fail Problem("m3_per_ha isn't a number from 0 to {max_m3_per_ha}")
+}
+
+fn parse_radius(text: Str) -> Radius? { Radius.of(try parse_coordinate(text)) }
