@@ -15,6 +15,8 @@ pub fn parse_coordinate(text: [u8]) -> Int? {
 
 pub fn metres_text(millimetres: Int) -> Text { (F64(millimetres) / 1000.0).without_exponent() }
 
+pub fn Position.text(self) -> Text { "{metres_text(@x)}, {metres_text(@y)}" }
+
 // A rectangle that includes its edges.
 pub data Bounds { west: Int, east: Int, south: Int, north: Int }
 

@@ -1,0 +1,93 @@
+// A stand's boundary: its area, and the cells whose centres are inside it.
+import ./grid { Cell, Grid, Position }
+import ./problem { Problem }
+
+// The last corner repeats the first. A ring may run either way round.
+pub data Ring { corners: List<Position>, is_hole: Bool }
+
+pub data Outline { rings: List<Ring> }
+
+// The cells of one row, from column `first` up to, but not including, column `end`.
+pub data Span { row: Int, first: Int, end: Int }
+
+// Twice the area in square millimetres, which is positive if the ring runs anticlockwise.
+fn Ring.double_area(self) -> i128 {
+  var total = i128(0)
+  for at in 1..@corners.size {
+    (from, to) = (@corners[at - 1], @corners[at])
+    total += i128(from.x) * i128(to.y) - i128(to.x) * i128(from.y)
+  }
+
+  total
+}
+
+pub fn Outline.hectares(self) -> F64 {
+  var total = 0.0
+  for ring in @rings {
+    hectares = F64(ring.double_area()).abs() / 2e10
+    total += if ring.is_hole { -hectares } else { hectares }
+  }
+
+  total
+}
+
+// Going east along a row of cell centres, the boundary is crossed just before this cell. The step
+// is 1 on the way in, and -1 on the way out.
+data Crossing { cell: Cell, step: Int }
+
+// A centre that's on a boundary goes to the side that lies east or north of it. The arithmetic is
+// exact, so two stands that share an edge never both get a cell, and never both miss it.
+pub fn Outline.spans(self, grid: Grid) -> List<Span> {
+  var crossings = @rings.flat_map(ring => ring.crossings(grid))
+  crossings.sort_by(crossing => (crossing.cell.row, crossing.cell.column))
+
+  var spans = List<Span>(), depth = 0
+  for at in 1..crossings.size {
+    (here, next) = (crossings[at - 1].cell, crossings[at].cell)
+    depth += crossings[at - 1].step
+    if depth == 0 or here == next { continue }
+
+    // Ground that's enclosed twice, or inside out, would make the area wrong.
+    if depth != 1 {
+      fail Problem(
+        "the boundary crosses itself or has a stray ring near {grid.centre(here).text()}"
+      )
+    }
+
+    spans.push(Span { row: here.row, first: here.column, end: next.column })
+  }
+
+  spans
+}
+
+fn Ring.crossings(self, grid: Grid) -> List<Crossing> {
+  // An outer ring that runs anticlockwise is entered where it heads south.
+  southward_step = if (@double_area() > 0) != @is_hole { 1 } else { -1 }
+
+  var crossings = List<Crossing>()
+  for at in 1..@corners.size {
+    (from, to) = (@corners[at - 1], @corners[at])
+    (south, north) = if to.y < from.y { (to, from) } else { (from, to) }
+    step = if to.y < from.y { southward_step } else { -southward_step }
+    for row in first_centre_from(south.y, grid)..first_centre_from(north.y, grid) {
+      x = edge_x(south, north, grid.centre(Cell { row, column: 0 }).y)
+      crossings.push(Crossing { cell: Cell { row, column: first_centre_from(x, grid) }, step })
+    }
+  }
+
+  crossings
+}
+
+// The first row or column whose centre is at or beyond this coordinate.
+fn first_centre_from(coordinate: Int, grid: Grid) -> Int {
+  (coordinate - grid.width() / 2).ceil_div(grid.width())
+}
+
+// Where the edge reaches y, rounded up to a millimetre. No centre lies in what the rounding skips.
+fn edge_x(south: Position, north: Position, y: Int) -> Int {
+  require south.y <= y < north.y
+
+  south.x
+    + ((north.x - south.x).mul_div(y - south.y, north.y - south.y, :ceiling)
+      else panic("it's no more than the edge's width"))
+}
