@@ -1,0 +1,70 @@
+// The map of stands, and which stand each cell belongs to.
+import ./grid { Cell, Grid }
+import ./outline { Span }
+import ./problem { Problem }
+import ./sheet
+import ./wkt
+
+pub data Stand { name: Text, hectares: F64, cell_count: Int }
+
+// `stand` is a position in the list of stands.
+data StandSpan { span: Span, stand: Size }
+
+pub type StandMap {
+  pub readonly stands: List<Stand>,
+  spans: List<StandSpan>,  // sorted by row and then column, and none overlaps another
+}
+
+pub fn parse(text: Str, grid: Grid) -> StandMap {
+  var stands = List<Stand>(), spans = List<StandSpan>(), names = Set<Text>()
+  sheet.each_row(text, ["stand", "wkt"], fields => {
+    [name, shape] = fields else panic("there's a field for each column")
+    if name.is_empty() { fail Problem("the stand has no name") }
+    if names.has(name) { fail Problem("stand {name} is listed twice") }
+    names.add(name)
+
+    outline = wkt.parse(shape)
+    inside = outline.spans(grid)
+    if outline.hectares() <= 0.0 { fail Problem("stand {name} has no area") }
+    for span in inside { spans.push(StandSpan { span, stand: stands.size }) }
+    cell_count = inside.sum(span => span.end - span.first)
+    stands.push(Stand { name, hectares: outline.hectares(), cell_count })
+  })
+
+  if stands.is_empty() { fail Problem("there are no stands") }
+
+  spans.sort_by(owned => (owned.span.row, owned.span.first))
+  refuse_overlaps(stands, spans, grid)
+  StandMap { stands, spans }
+}
+
+// The timber on ground that's in two stands would be counted twice.
+fn refuse_overlaps(stands: [Stand], spans: [StandSpan], grid: Grid) {
+  for at in 1..spans.size {
+    (west, east) = (spans[at - 1], spans[at])
+    if west.span.row == east.span.row and east.span.first < west.span.end {
+      centre = grid.centre(Cell { row: east.span.row, column: east.span.first })
+      names = "{stands[west.stand].name} and {stands[east.stand].name}"
+      fail Problem("stands {names} overlap at {centre.text()}")
+    }
+  }
+}
+
+// The position in `stands` of the one that has the cell's centre.
+pub fn StandMap.stand_of(self, cell: Cell) -> Size? {
+  at = @spans.partition_point(owned => (owned.span.row, owned.span.end) <= (cell.row, cell.column))
+  owned = try @spans.get(at)
+  if owned.span.row == cell.row and owned.span.first <= cell.column { owned.stand } else { none }
+}
+
+// Every cell that's in a stand.
+pub fn StandMap.cells(self) -> List<Cell> {
+  var cells = List<Cell>()
+  for owned in @spans {
+    for column in owned.span.first..owned.span.end {
+      cells.push(Cell { row: owned.span.row, column })
+    }
+  }
+
+  cells
+}

@@ -1,0 +1,51 @@
+const ten_metres = Grid { metres: 10 }
+
+// The edges fall on cell edges and on cell centres by turns.
+type Fives = Int where 0 <= it <= 6
+data Rectangle { west: Fives, south: Fives, width: Fives, depth: Fives }
+
+fn Rectangle.row(self, name: Str) -> Text {
+  (w, s) = (5 * @west, 5 * @south)
+  (e, n) = (w + 5 * @width + 5, s + 5 * @depth + 5)
+  "{name},\"POLYGON (({w} {s}, {e} {s}, {e} {n}, {w} {n}, {w} {s}))\"\n"
+}
+
+fn Rectangle.has(self, cell: Cell) -> Bool {
+  @west <= 2 * cell.column + 1 <= @west + @width and @south <= 2 * cell.row + 1 <= @south + @depth
+}
+
+fn problem_in(rows: Str) -> Text {
+  _ = parse("Stand,WKT\n{rows}", ten_metres) catch problem { return problem.message }
+  "none"
+}
+
+test "each cell goes to its own stand, and a map with a cell in two is refused" (
+  a: Rectangle,
+  b: Rectangle,
+  c: Rectangle,
+) {
+  rectangles = [a, b, c]
+  rows = a.row("A") + b.row("B") + c.row("C")
+  all = List.filled_by(81, i => Cell { row: i / 9 - 1, column: i % 9 - 1 })
+  if all.any(cell => rectangles.count(rectangle => rectangle.has(cell)) > 1) {
+    expect problem_in(rows).contains("overlap")
+    return
+  }
+
+  map = parse("stand,wkt\n{rows}", ten_metres)
+  for cell in all {
+    expect map.stand_of(cell) == rectangles.find_where(rectangle => rectangle.has(cell))
+  }
+
+  expect map.cells() == all.filter(cell => map.stand_of(cell) is not none)
+  expect map.stands.map(stand => stand.cell_count)
+    == rectangles.map(rectangle => all.count(cell => rectangle.has(cell)))
+}
+
+const small = Rectangle { west: 0, south: 0, width: 3, depth: 3 }
+
+expect problem_in("") == "there are no stands"
+expect problem_in(small.row("")) == "line 2: the stand has no name"
+expect problem_in(small.row("A") + small.row("A")) == "line 3: stand A is listed twice"
+expect problem_in(small.row("A") + small.row("B")) == "stands A and B overlap at 5, 5"
+expect problem_in(`A,"POLYGON ((0 0, 9 9, 5 5, 0 0))"`) == "line 2: stand A has no area"
