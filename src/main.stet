@@ -2,16 +2,22 @@
 import cli
 import io
 import system
+import ./assessment
 import ./canopy { MinPoints }
 import ./cell_map
 import ./grid { CellMetres, Grid }
 import ./loading
+import ./plots
 import ./problem { Problem }
+import ./report
+import ./stands
 import ./survey { Surveyor }
 
 // Estimates timber volume by stand, from airborne laser points and measured plots.
 data Options {
   points: PointFiles,
+  plots: cli.File,              // CSV with the columns plot, x, y, radius_m and m3_per_ha
+  stands: cli.File,             // CSV with the columns stand and wkt
   map: cli.File?,               // also write each cell's figures to this CSV file
   cell_size: CellMetres = 20,   // the width of a map cell, in metres
   min_points: MinPoints = 100,  // a cell or a plot with fewer points isn't judged
@@ -26,21 +32,35 @@ type LostOutput { cause: io.Error }
 fn run(options: Options) {
   refuse_overwriting_input(options)
   grid = Grid { metres: options.cell_size }
-  survey = loading.read_survey(options.points, Surveyor(grid, []))
+  measured = parse_file(options.plots, text => plots.parse(text))
+  stand_map = parse_file(options.stands, text => stands.parse(text, grid))
+  survey = loading.read_survey(options.points, Surveyor(grid, measured.map(plot => plot.circle)))
+  if survey.set_aside.impossible > survey.points() {
+    fail Problem("most heights are impossible: they have to be in metres above the ground")
+  }
+
+  found = assessment.assess(survey, measured, stand_map, grid, options.min_points) catch problem {
+    fail problem.at(options.plots.text())
+  }
+
   {
     if options.map is some(file) {
       io.save_or_print(file.path(), add => add(cell_map.text(survey, grid, options.min_points)))
     }
 
-    io.with_stdout(add => add("{survey.points()} points in {survey.cells.size} cells\n"))
+    io.with_stdout(add => add(report.text(survey, found)))
   } catch cause {
     fail LostOutput { cause }
   }
 }
 
+fn parse_file<T: Owned>(file: cli.File, parse: fn(Str) -> T fails Problem) -> T {
+  parse(io.read_text(file.path())) catch Problem(problem) { fail problem.at(file.text()) }
+}
+
 fn refuse_overwriting_input(options: Options) {
   map = options.map else return
-  for input in options.points {
+  for input in options.points + [options.plots, options.stands] {
     if io.is_same_file(map.path(), input.path()) {
       fail cli.invalid("canopy", "--map names one of the inputs")
     }

@@ -2,8 +2,44 @@
 import server/scenarios { CommandResult, read_file, run_command, write_file }
 import ./las_files { Record, las_file }
 
+// Returns 100 points at a place, of which `cover` are at this height and the rest on the ground.
+fn patch(x: Int, y: Int, metres: Int, cover: Int) -> Text {
+  "{x} {y} {metres}\n".repeat(cover) + "{x} {y} 0\n".repeat(100 - cover)
+}
+
+// A stand along the row of cells that's just north of the origin.
+fn stand(name: Str, west: Int, east: Int) -> Text {
+  "{name},\"POLYGON (({west} 0, {east} 0, {east} 20, {west} 20, {west} 0))\"\n"
+}
+
+// The plots lie south of the stands, and have 20 m³/ha for each metre of height at full cover.
+const plot_points = patch(10, -50, 10, 50) + patch(50, -50, 20, 90) + patch(90, -50, 30, 80)
+const plot_list = "plot,x,y,radius_m,m3_per_ha\nP1,10,-50,9,100\nP2,50,-50,9,360\nP3,90,-50,9,480\n"
+
+// Oak is within the plots' range. Fir has a cell that's too tall, a clearing and a cell with one
+// point. Far has no points.
+const stand_list =
+  "stand,wkt\n" + stand("Oak", 0, 40) + stand("Fir", 40, 120) + stand("Far", 200, 240)
+
+const stand_points = patch(10, 10, 20, 50)
+  + patch(30, 10, 20, 75)
+  + patch(50, 10, 40, 90)
+  + patch(70, 10, 20, 90)
+  + patch(90, 10, 0, 0)
+  + "110 10 0\n"
+
 fn with_tool(scene: fn()) {
-  scenarios.run(main, autostart: false, files: [("a.xyz", "x,y,z\n1,1,5\n20,1,5\n")], scene)
+  files: [(Str, [u8])] = [
+    ("plots.csv", plot_list),
+    ("stands.csv", stand_list),
+    ("a.xyz", plot_points),
+    ("b.xyz", stand_points),
+  ]
+  scenarios.run(main, autostart: false, files: files, scene)
+}
+
+fn run_canopy(arguments: Str) -> CommandResult {
+  run_command("--plots plots.csv --stands stands.csv {arguments}")
 }
 
 fn refusal(message: Str) -> CommandResult {
@@ -12,18 +48,18 @@ fn refusal(message: Str) -> CommandResult {
 
 test "a cell that spans two files is one cell" with scenarios {
   with_tool(() => {
-    write_file("b.xyz", "2 2 7\n".repeat(5000))
-    expect run_command("a.xyz b.xyz") == CommandResult { stdout: "5002 points in 2 cells\n" }
+    write_file("b.xyz", "2 -42 7\n".repeat(5000))
+    expect run_canopy("a.xyz b.xyz").stdout.starts_with("5,300 points in 3 cells of 20 m\n")
   })
 }
 
 test "files of points that can't be used" with scenarios {
   with_tool(() => {
     write_file("bad.xyz", "1 2 3\n1 2\n")
-    expect run_command("a.xyz bad.xyz")
+    expect run_canopy("a.xyz bad.xyz")
       == refusal("bad.xyz: line 2: expected three numbers: x, y and height")
-    expect run_command("a.xyz ./a.xyz") == refusal("./a.xyz: it's the same file as a.xyz")
-    expect run_command("missing")
+    expect run_canopy("a.xyz ./a.xyz") == refusal("./a.xyz: it's the same file as a.xyz")
+    expect run_canopy("missing")
       == CommandResult { exit_code: 2, stderr: "canopy: missing: no such file or folder\n" }
   })
 }
@@ -32,22 +68,22 @@ test "a LAS file is read in batches, and refused if it's cut short" with scenari
   file = las_file(List.filled_by(5000, i => Record { x: i32(i), y: 0, z: 500 }))
   with_tool(() => {
     write_file("whole.las", file)
-    expect run_command("whole.las") == CommandResult { stdout: "5000 points in 3 cells\n" }
+    expect run_canopy("a.xyz whole.las").stdout.starts_with("5,300 points in 6 cells of 20 m\n")
 
     write_file("cut.las", file[..file.size - 1])
-    expect run_command("cut.las")
+    expect run_canopy("cut.las")
       == refusal("cut.las: the header lists 5000 points, but the file holds 4999")
 
     write_file("empty.las", "")
-    expect run_command("empty.las") == refusal("empty.las: it's empty")
+    expect run_canopy("empty.las") == refusal("empty.las: it's empty")
   })
 }
 
 test "the map tells a clearing from a cell with too few points" with scenarios {
   with_tool(() => {
     write_file("b.xyz", "-1 0 0\n-1 0 0\n-1 0 0\n1 1 0\n1 1 0\n21 1 0\n21 1 10\n21 1 30\n21 1 32\n")
-    expect run_command("b.xyz --min-points 3 --map map.csv").exit_code == 0
-    expect (read_file("map.csv") else "").lines()[1..] == [
+    expect run_canopy("a.xyz b.xyz --min-points 3 --map map.csv").exit_code == 0
+    expect (read_file("map.csv") else "").lines()[4..] == [
       "-10,10,clearing,3,3,0,0,0,0,0,100.00,0.00,0.00,0.00,0.00,0.00,0.00,0.00,0.00,",
       "10,10,too_few_points,2,2,0,0,0,0,0,,,,,,,,,,",
       "30,10,wooded,4,1,0,0,1,0,2,25.00,0.00,0.00,25.00,0.00,50.00,75.00,24.00,9.93,-0.69",
@@ -57,8 +93,65 @@ test "the map tells a clearing from a cell with too few points" with scenarios {
 
 test "the map never replaces an input" with scenarios {
   with_tool(() => {
-    expect run_command("a.xyz --map ./a.xyz").exit_code == 2
-    expect read_file("a.xyz") == "x,y,z\n1,1,5\n20,1,5\n"
-    expect run_command("a.xyz --map no/map.csv").exit_code == 3
+    expect run_canopy("a.xyz --map ./a.xyz").exit_code == 2
+    expect read_file("a.xyz") == plot_points
+    expect run_canopy("a.xyz --map plots.csv").exit_code == 2
+    expect read_file("plots.csv") == plot_list
+    expect run_canopy("a.xyz --map no/map.csv").exit_code == 3
+  })
+}
+
+// Oak is the mean of 200 and 300 m³/ha. Fir is the mean of 720, 360 and 0, over all its four cells.
+const expected_report = """
+  801 points in 9 cells of 20 m
+  Set aside: 0 as noise, 0 with impossible heights
+
+  PLOTS
+  Plot  Points  Height  Spread  Cover  Measured m3/ha  Fitted
+  P1       100  10.0 m   0.0 m    50%             100     100
+  P2       100  20.0 m   0.0 m    90%             360     360
+  P3       100  30.0 m   0.0 m    80%             480     480
+  m3/ha = cover x (20.000 x mean height + 0.0000 x mean squared height)
+  Typical error for a plot that's left out of the fit: 0 m3/ha
+
+  VOLUME BY STAND
+  Stand  Hectares  m3/ha   Volume m3   Outside range  Clearing  Too few points
+  Oak        0.08    250          20              0%        0%              0%
+  Fir        0.16    360*         58*            50%       25%             25%
+  Far        0.08      -           -              0%        0%            100%
+  Total      0.24    323*         78*
+  * Includes canopy outside the range of the measured plots.
+  Cells with too few points are taken to be like the rest of their stand.
+  A stand with no measured cell has no estimate, and isn't in the total.
+
+  """
+
+test "the whole report, whichever file comes first" with scenarios {
+  with_tool(() => {
+    expect run_canopy("a.xyz b.xyz") == CommandResult { stdout: expected_report }
+    expect run_canopy("b.xyz a.xyz") == CommandResult { stdout: expected_report }
+  })
+}
+
+test "a plot with too few points is left out, and doesn't widen the range" with scenarios {
+  with_tool(() => {
+    write_file("plots.csv", plot_list + "P4,130,-50,9,9000\n")
+    write_file("c.xyz", "130 -50 60\n".repeat(99))
+    output = run_canopy("a.xyz b.xyz c.xyz").stdout
+    expect output.contains("9,000  too few points\n")
+    expect output.cut_text("VOLUME").1 == expected_report.cut_text("VOLUME").1
+    expect run_canopy("a.xyz --min-points 101")
+      == refusal("plots.csv: it takes 3 plots with canopy and enough laser points, and it has 0")
+  })
+}
+
+test "elevations are noticed" with scenarios {
+  with_tool(() => {
+    write_file("hill.xyz", "0 0 412\n".repeat(301))
+    expect run_canopy("a.xyz hill.xyz")
+      == refusal("most heights are impossible: they have to be in metres above the ground")
+
+    write_file("lowland.xyz", "0 0 41\n".repeat(9000))
+    expect run_canopy("a.xyz lowland.xyz").stdout.contains("Warning: hardly any points")
   })
 }

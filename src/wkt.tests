@@ -1,9 +1,11 @@
 test "a polygon, however a GIS spells it" {
-  outline = parse(each(
-    "POLYGON ((0 0, 200 0, 0 100.5, 0 0))",
-    "Polygon((0 0,2e2 0,0 100.5,0 0))",
-    "MultiPolygon Z (((0 0 7, 200 0 7, 0 100.5 8, 0 0 7)))",
-  ))
+  outline = parse(
+    each(
+      "POLYGON ((0 0, 200 0, 0 100.5, 0 0))",
+      "Polygon((0 0,2e2 0,0 100.5,0 0))",
+      "MultiPolygon Z (((0 0 7, 200 0 7, 0 100.5 8, 0 0 7)))",
+    )
+  )
 
   expect outline.hectares() == 1.005
 }

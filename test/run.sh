@@ -18,12 +18,13 @@ expect_text() {
   grep -qF -- "$2" "$1" || { echo "expected '$2' in $1, but got: $(cat "$1")"; exit 1; }
 }
 
-printf '1 2 3\n' > in
-printf '1 points in 1 cells\n' > expected
-expect_exit 0 "$PROGRAM" in
-diff expected out
+printf '10 10 10\n30 10 20\n50 10 30\n' > points.xyz
+printf 'plot,x,y,radius_m,m3_per_ha\nA,10,10,9,100\nB,30,10,9,200\nC,50,10,9,300\n' > plots.csv
+printf 'stand,wkt\nOak,"POLYGON ((0 0, 60 0, 60 20, 0 20, 0 0))"\n' > stands.csv
+expect_exit 0 "$PROGRAM" --plots plots.csv --stands stands.csv --min-points 1 points.xyz
+expect_text out 'Total      0.12    200          24'
 
-expect_exit 2 "$PROGRAM" missing
+expect_exit 2 "$PROGRAM" --plots plots.csv --stands stands.csv missing
 expect_text err 'no such file or folder'
 
 expect_exit 0 "$PROGRAM" --help

@@ -1,0 +1,117 @@
+// Words the report.
+import unicode
+import ./assessment { Assessment, PlotResult, StandResult }
+import ./canopy { Canopy }
+import ./model { Model }
+import ./survey { Survey }
+
+pub fn text(survey: Survey, found: Assessment) -> Text {
+  [points_section(survey, found), plots_section(found), stands_section(found)].join("\n")
+}
+
+fn points_section(survey: Survey, found: Assessment) -> Text {
+  var out = "{survey.points().with_commas()} points in "
+    + "{survey.cells.size.with_commas()} cells of {found.grid.metres} m\n"
+  out.add("Set aside: {survey.set_aside.noise.with_commas()} as noise, ")
+  out.add("{survey.set_aside.impossible.with_commas()} with impossible heights\n")
+  if 100 * survey.cells.values().sum(tally => tally.points_in(:ground)) < survey.points() {
+    out.add("Warning: hardly any points are on the ground. Are the heights elevations?\n")
+  }
+
+  out
+}
+
+fn plots_section(found: Assessment) -> Text {
+  header: List<Text> = ["Plot", "Points", "Height", "Spread", "Cover", "Measured m3/ha", "Fitted "]
+  fit = found.model.fit
+  "PLOTS\n"
+    + table(header, found.plots.map(plot => plot_row(plot, found.model)))
+    + "m3/ha = cover x ({fit.a.to_fixed(3)} x mean height + {fit.b.to_fixed(4)} x mean squared height)\n"
+    + "Typical error for a plot that's left out of the fit: {found.model.error.to_fixed(0)} m3/ha\n"
+}
+
+fn plot_row(result: PlotResult, model: Model) -> List<Text> {
+  start: List<Text> = [result.plot.name, result.points.with_commas()]
+  measured = result.plot.m3_per_ha.to_fixed(0).with_commas()
+  found = result.canopy else return start + ["-", "-", "-", measured, "too few points "]
+  start + [
+    metres(found.height),
+    metres(found.spread),
+    cover(found),
+    measured,
+    model.per_hectare(found).text(),
+  ]
+}
+
+fn stands_section(found: Assessment) -> Text {
+  header: List<Text> = [
+    "Stand", "Hectares", "m3/ha ", "Volume m3 ", "Outside range", "Clearing", "Too few points",
+  ]
+  var rows = found.stands.map(stand => stand_row(stand, found.model))
+  total = found.volume()
+  if total is some(volume) {
+    area =
+      found.stands.sum(stand => if stand.cells.is_empty() { 0.0 } else { stand.stand.hectares })
+    rows.push(["Total", hectares(area), volume.times(1.0 / area).text(), volume.text()])
+  }
+
+  var out = "VOLUME BY STAND\n" + table(header, rows)
+  if total is some(volume) and volume.is_marked {
+    out.add("* Includes canopy outside the range of the measured plots.\n")
+  }
+
+  if found.stands.any(stand => 0 < stand.cells.size < stand.stand.cell_count) {
+    out.add("Cells with too few points are taken to be like the rest of their stand.\n")
+  }
+
+  if found.stands.any(stand => stand.cells.is_empty()) {
+    out.add("A stand with no measured cell has no estimate, and isn't in the total.\n")
+  }
+
+  out
+}
+
+fn stand_row(result: StandResult, model: Model) -> List<Text> {
+  start: List<Text> = [result.stand.name, hectares(result.stand.hectares)]
+  all = result.stand.cell_count
+  if all == 0 { return start + ["- ", "- ", "-", "-", "no cell fits"] }
+
+  start + [
+    result.per_hectare(model).map(estimate => estimate.text()) else "- ",
+    result.volume(model).map(estimate => estimate.text()) else "- ",
+    share(result.cells.count(cell => model.per_hectare(cell.canopy).is_marked), all),
+    share(result.cells.count(cell => cell.is_clearing), all),
+    share(all - result.cells.size, all),
+  ]
+}
+
+// The first column is a name, and the rest are figures.
+fn table(header: [Text], rows: [List<Text>]) -> Text {
+  alignments =
+    List<unicode.Align>.filled_by(header.size, at => if at == 0 { :left } else { :right })
+  aligned = unicode.format_table([copy header] + rows, alignments)
+  aligned.lines().map(line => "{line.trim_end()}\n").join("")
+}
+
+// Rounding never turns some into none or all.
+fn share(part: Int, whole: Int) -> Text {
+  require 0 <= part <= whole, whole > 0
+
+  percent = (100.0 * F64(part) / F64(whole)).round()
+  if part > 0 and percent == 0.0 {
+    "<1%"
+  } else if part < whole and percent == 100.0 {
+    ">99%"
+  } else {
+    "{percent}%"
+  }
+}
+
+fn metres(centimetres: Int) -> Text { "{(F64(centimetres) / 100.0).to_fixed(1)} m" }
+
+fn cover(measured: Canopy) -> Text { share(measured.cover, canopy.full_cover) }
+
+fn hectares(area: F64) -> Text { area.to_fixed(2).with_commas() }
+
+expect [0, 1, 5, 500, 999, 1000].map(part => share(part, 1000))
+  == ["0%", "<1%", "1%", "50%", ">99%", "100%"]
