@@ -9,9 +9,11 @@ pub data Circle { centre: Position, radius: Radius }
 
 // A point on the circle's edge is inside it.
 pub fn Circle.has(self, position: Position) -> Bool {
-  claim result
-    == ((position.x - @centre.x).pow(2) + (position.y - @centre.y).pow(2) <= Int(@radius).pow(2))
+  spec across = position.x - @centre.x
+  spec up = position.y - @centre.y
+  claim result == (across * across + up * up <= @radius * @radius)
 
+  // The first two tests keep a distant point's squares from overflowing.
   (east, north) = (position.x - @centre.x, position.y - @centre.y)
   east.abs() <= @radius
     and north.abs() <= @radius
