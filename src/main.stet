@@ -45,7 +45,7 @@ fn run(options: Options) {
 
   {
     if options.map is some(file) {
-      io.save_or_print(file.path(), add => add(cell_map.text(survey, grid, options.min_points)))
+      io.save_or_print(file.path(), add => cell_map.write(survey, stand_map, found, add))
     }
 
     io.with_stdout(add => add(report.text(survey, found)))

@@ -83,10 +83,11 @@ test "the map tells a clearing from a cell with too few points" with scenarios {
   with_tool(() => {
     write_file("b.xyz", "-1 0 0\n-1 0 0\n-1 0 0\n1 1 0\n1 1 0\n21 1 0\n21 1 10\n21 1 30\n21 1 32\n")
     expect run_canopy("a.xyz b.xyz --min-points 3 --map map.csv").exit_code == 0
-    expect (read_file("map.csv") else "").lines()[4..] == [
-      "-10,10,clearing,3,3,0,0,0,0,0,100.00,0.00,0.00,0.00,0.00,0.00,0.00,0.00,0.00,",
-      "10,10,too_few_points,2,2,0,0,0,0,0,,,,,,,,,,",
-      "30,10,wooded,4,1,0,0,1,0,2,25.00,0.00,0.00,25.00,0.00,50.00,75.00,24.00,9.93,-0.69",
+    expect (read_file("map.csv") else "").lines()[4..8] == [
+      "-10,10,,clearing,3,3,0,0,0,0,0,100.00,0.00,0.00,0.00,0.00,0.00,0.00,0.00,0.00,,0.0,yes",
+      "10,10,Oak,too_few_points,2,2,0,0,0,0,0,,,,,,,,,,,,",
+      "30,10,Oak,wooded,4,1,0,0,1,0,2,25.00,0.00,0.00,25.00,0.00,50.00,75.00,24.00,9.93,-0.69,360.0,yes",
+      "50,10,Fir,too_few_points,0,0,0,0,0,0,0,,,,,,,,,,,,",
     ]
   })
 }
@@ -153,5 +154,32 @@ test "elevations are noticed" with scenarios {
 
     write_file("lowland.xyz", "0 0 41\n".repeat(9000))
     expect run_canopy("a.xyz lowland.xyz").stdout.contains("Warning: hardly any points")
+  })
+}
+
+test "the map has every cell of every stand, and marks just those outside the range"
+    with scenarios {
+  with_tool(() => {
+    expect run_canopy("a.xyz b.xyz --map map.csv") == CommandResult { stdout: expected_report }
+    text = read_file("map.csv") else ""
+    summaries = text.lines().map(line => {
+      fields = line.split(',').list()
+      [fields[2], fields[21], fields[22]].filter(field => field != "").join(" ")
+    })
+
+    expect summaries == [
+      "stand m3_per_ha outside_range",
+      "100.0 no",
+      "360.0 no",
+      "480.0 no",
+      "Oak 200.0 no",
+      "Oak 300.0 no",
+      "Fir 720.0 yes",
+      "Fir 360.0 no",
+      "Fir 0.0 yes",
+      "Fir",
+      "Far",
+      "Far",
+    ]
   })
 }
