@@ -5,6 +5,7 @@ import system
 import ./assessment
 import ./canopy { MinPoints }
 import ./cell_map
+import ./crowding { CoverPercent }
 import ./grid { CellMetres, Grid }
 import ./loading
 import ./plots
@@ -16,11 +17,12 @@ import ./survey { Surveyor }
 // Estimates timber volume by stand, from airborne laser points and measured plots.
 data Options {
   points: PointFiles,
-  plots: cli.File,              // CSV with the columns plot, x, y, radius_m and m3_per_ha
-  stands: cli.File,             // CSV with the columns stand and wkt
-  map: cli.File?,               // also write each cell's figures to this CSV file
-  cell_size: CellMetres = 20,   // the width of a map cell, in metres
-  min_points: MinPoints = 100,  // a cell or a plot with fewer points isn't judged
+  plots: cli.File,                  // CSV with the columns plot, x, y, radius_m and m3_per_ha
+  stands: cli.File,                 // CSV with the columns stand and wkt
+  map: cli.File?,                   // also write each cell's figures to this CSV file
+  cell_size: CellMetres = 20,       // the width of a map cell, in metres
+  min_points: MinPoints = 100,      // a cell or a plot with fewer points isn't judged
+  closed_cover: CoverPercent = 85,  // the percentage of cover at which crowns count as closed
 }
 
 type PointFiles = List<cli.File> where it.size > 0
@@ -48,7 +50,7 @@ fn run(options: Options) {
       io.save_or_print(file.path(), add => cell_map.write(survey, stand_map, found, add))
     }
 
-    io.with_stdout(add => add(report.text(survey, found)))
+    io.with_stdout(add => add(report.text(survey, found, options.closed_cover)))
   } catch cause {
     fail LostOutput { cause }
   }

@@ -125,6 +125,11 @@ const expected_report = """
   Cells with too few points are taken to be like the rest of their stand.
   A stand with no measured cell has no estimate, and isn't in the total.
 
+  CROWDED STANDS
+  Stand  Hectares  m3/ha   Closed
+  Fir        0.16    360*     67%
+  Crowded: half or more of the measured cells have 85% cover or more, and are at least 8.0 m high.
+
   """
 
 test "the whole report, whichever file comes first" with scenarios {
@@ -181,5 +186,12 @@ test "the map has every cell of every stand, and marks just those outside the ra
       "Far",
       "Far",
     ]
+  })
+}
+
+test "the forester chooses the cover at which crowns are closed" with scenarios {
+  with_tool(() => {
+    expect run_canopy("a.xyz b.xyz --closed-cover 91").stdout.contains("CROWDED STANDS\nNone.\n")
+    expect run_canopy("a.xyz b.xyz --closed-cover 101").exit_code == 2
   })
 }

@@ -2,11 +2,17 @@
 import unicode
 import ./assessment { Assessment, PlotResult, StandResult }
 import ./canopy { Canopy }
+import ./crowding { CoverPercent }
 import ./model { Model }
 import ./survey { Survey }
 
-pub fn text(survey: Survey, found: Assessment) -> Text {
-  [points_section(survey, found), plots_section(found), stands_section(found)].join("\n")
+pub fn text(survey: Survey, found: Assessment, closed_cover: CoverPercent) -> Text {
+  [
+    points_section(survey, found),
+    plots_section(found),
+    stands_section(found),
+    crowded_section(found, closed_cover),
+  ].join("\n")
 }
 
 fn points_section(survey: Survey, found: Assessment) -> Text {
@@ -83,6 +89,22 @@ fn stand_row(result: StandResult, model: Model) -> List<Text> {
     share(result.cells.count(cell => cell.is_clearing), all),
     share(all - result.cells.size, all),
   ]
+}
+
+fn crowded_section(found: Assessment, closed_cover: CoverPercent) -> Text {
+  header: List<Text> = ["Stand", "Hectares", "m3/ha ", "Closed"]
+  rows = crowding.crowded_stands(found.stands, closed_cover).map(crowded => {
+    result = crowded.result
+    estimate = result.per_hectare(found.model) else panic("a crowded stand has a measured cell")
+    closed = share(crowded.closed_cells, result.cells.size)
+    row: List<Text> = [result.stand.name, hectares(result.stand.hectares), estimate.text(), closed]
+    row
+  })
+
+  listing = if rows.is_empty() { "None.\n" } else { table(header, rows) }
+  "CROWDED STANDS\n{listing}"
+    + "Crowded: half or more of the measured cells have {closed_cover}% cover or more, "
+    + "and are at least {metres(crowding.min_height)} high.\n"
 }
 
 // The first column is a name, and the rest are figures.

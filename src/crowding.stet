@@ -1,0 +1,28 @@
+// Finds the stands whose crowns have closed, so that thinning may be due.
+import ./assessment { StandResult }
+import ./canopy { Canopy }
+
+pub type CoverPercent = Int where 10 <= it <= 100
+
+// In centimetres. A closed canopy that's lower is a young thicket, with nothing yet to harvest.
+pub const min_height = 800
+
+pub fn is_closed(measured: Canopy, closed_cover: CoverPercent) -> Bool {
+  measured.cover >= closed_cover * 100 and measured.height >= min_height
+}
+
+pub data CrowdedStand { result: read StandResult, closed_cells: Size }
+
+// A stand is crowded if at least half of its measured cells are closed. The most crowded is first.
+pub fn crowded_stands(stands: [StandResult], closed_cover: CoverPercent) -> List<CrowdedStand> {
+  var crowded = List<CrowdedStand>()
+  for result in stands {
+    closed_cells = result.cells.count(cell => is_closed(cell.canopy, closed_cover))
+    if closed_cells > 0 and 2 * closed_cells >= result.cells.size {
+      crowded.push(CrowdedStand { result, closed_cells })
+    }
+  }
+
+  crowded.sort_by(stand => -F64(stand.closed_cells) / F64(stand.result.cells.size))
+  crowded
+}
