@@ -69,3 +69,15 @@ pub fn CanopyRange.has(self, canopy: Canopy) -> Bool {
     measure => @interval(measure).low <= measure.of(canopy) <= @interval(measure).high
   )
 }
+
+// The range as it would be with one more plot.
+pub fn CanopyRange.including(self, canopy: Canopy) -> CanopyRange {
+  var wider = self
+  for measure in Measure.all {
+    edit stretched = wider.intervals[Int(measure)]
+    stretched.low = min(stretched.low, measure.of(canopy))
+    stretched.high = max(stretched.high, measure.of(canopy))
+  }
+
+  wider
+}

@@ -15,3 +15,7 @@ test "every plot is inside the range of the plots" (first: Canopy, others: List<
   plots = others + [first]
   expect plots.all(plot => CanopyRange.of(plots).has(plot))
 }
+
+test "including a plot gives the range of all the plots" (a: Canopy, b: Canopy, c: Canopy) {
+  expect CanopyRange.of([a, b]).including(c) == CanopyRange.of([a, b, c])
+}

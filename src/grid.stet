@@ -60,6 +60,8 @@ pub fn Grid.cell_of(self, position: Position) -> Cell {
   Cell { row: position.y.floor_div(@width()), column: position.x.floor_div(@width()) }
 }
 
+pub fn Grid.cell_hectares(self) -> F64 { F64(@metres * @metres) / 10_000.0 }
+
 pub fn Grid.south_west(self, cell: Cell) -> Position {
   Position { x: cell.column * @width(), y: cell.row * @width() }
 }

@@ -130,6 +130,12 @@ const expected_report = """
   Fir        0.16    360*     67%
   Crowded: half or more of the measured cells have 85% cover or more, and are at least 8.0 m high.
 
+  WHERE ANOTHER PLOT WOULD HELP MOST
+  Stand   x   y  Height  Cover                        Why
+  Fir    50  10  40.0 m    90%  brings 0.04 ha into range
+  Oak    30  10  20.0 m    75%        least like any plot
+  Oak    10  10  20.0 m    50%        least like any plot
+
   """
 
 test "the whole report, whichever file comes first" with scenarios {
@@ -193,5 +199,13 @@ test "the forester chooses the cover at which crowns are closed" with scenarios 
   with_tool(() => {
     expect run_canopy("a.xyz b.xyz --closed-cover 91").stdout.contains("CROWDED STANDS\nNone.\n")
     expect run_canopy("a.xyz b.xyz --closed-cover 101").exit_code == 2
+  })
+}
+
+test "measuring the first suggestion takes the marks off the cells that it promised"
+    with scenarios {
+  with_tool(() => {
+    write_file("plots.csv", plot_list + "P4,50,10,9,720\n")
+    expect run_canopy("a.xyz b.xyz").stdout.contains("360*         58*            25%       25%")
   })
 }

@@ -1,8 +1,10 @@
 // Words the report.
 import unicode
+import ./advice
 import ./assessment { Assessment, PlotResult, StandResult }
 import ./canopy { Canopy }
 import ./crowding { CoverPercent }
+import ./grid { metres_text }
 import ./model { Model }
 import ./survey { Survey }
 
@@ -12,6 +14,7 @@ pub fn text(survey: Survey, found: Assessment, closed_cover: CoverPercent) -> Te
     plots_section(found),
     stands_section(found),
     crowded_section(found, closed_cover),
+    advice_section(found),
   ].join("\n")
 }
 
@@ -105,6 +108,33 @@ fn crowded_section(found: Assessment, closed_cover: CoverPercent) -> Text {
   "CROWDED STANDS\n{listing}"
     + "Crowded: half or more of the measured cells have {closed_cover}% cover or more, "
     + "and are at least {metres(crowding.min_height)} high.\n"
+}
+
+const suggestion_count = 3
+
+fn advice_section(found: Assessment) -> Text {
+  header: List<Text> = ["Stand", "x", "y", "Height", "Cover", "Why"]
+  rows = advice.suggest(found, suggestion_count).map(next => advice_row(next, found))
+  "WHERE ANOTHER PLOT WOULD HELP MOST\n"
+    + if rows.is_empty() { "No wooded cell is free for one.\n" } else { table(header, rows) }
+}
+
+fn advice_row(next: advice.Suggestion, found: Assessment) -> List<Text> {
+  site = next.site
+  why = match next.reason {
+    :widens_range(cells) =>
+      "brings {hectares(F64(cells) * found.grid.cell_hectares())} ha into range"
+    :fills_gap => "least like any plot"
+  }
+
+  [
+    found.stands[site.stand].stand.name,
+    metres_text(site.centre.x),
+    metres_text(site.centre.y),
+    metres(site.canopy.height),
+    cover(site.canopy),
+    why,
+  ]
 }
 
 // The first column is a name, and the rest are figures.
