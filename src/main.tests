@@ -209,3 +209,12 @@ test "measuring the first suggestion takes the marks off the cells that it promi
     expect run_canopy("a.xyz b.xyz").stdout.contains("360*         58*            25%       25%")
   })
 }
+
+test "a stand that has no cell's centre gets no estimate, and no total is made up" with scenarios {
+  with_tool(() => {
+    write_file("stands.csv", "stand,wkt\n" + stand("Strip", 12, 28))
+    output = run_canopy("a.xyz b.xyz").stdout
+    expect output.contains("no cell fits\nA stand with no measured cell has no estimate")
+    expect output.contains("No wooded cell is free for one.") and not output.contains("Total")
+  })
+}

@@ -1,0 +1,102 @@
+#!/usr/bin/env python3
+"""Runs the built program on 20 million points, and checks its map against plain Python."""
+import bisect
+import collections
+import csv
+import os
+import re
+import statistics
+import subprocess
+import sys
+
+sys.dont_write_bytecode = True
+import woodland
+
+COPIES = 42  # The file repeats every point, so that its cells span many of the cores' jobs.
+LAYERS = ["ground", "shrub", "low", "middle", "high", "top"]
+
+
+def run(cores):
+    command = [os.environ["PROGRAM"], "--plots", "plots.csv", "--stands", "stands.csv",
+               "--min-points", str(100 * COPIES), "--map", "map.csv", "points.las"]
+    report = subprocess.check_output(command, text=True, env={**os.environ, "STET_CORES": cores})
+    with open("map.csv", newline="") as file:
+        return report, list(csv.DictReader(file))
+
+
+def measures(heights):
+    tall = [height for height in heights if height >= 200] or [0]
+    cover = sum(height >= 200 for height in heights) * 10_000 // len(heights)
+    mean, spread = int(statistics.fmean(tall) + 0.5), int(statistics.pstdev(tall) + 0.5)
+    return cover, mean, spread, cover * mean, cover * (mean**2 + spread**2)
+
+
+def slope(xs, ys):
+    return sum(x * y for x, y in zip(xs, ys)) / sum(x * x for x in xs)
+
+
+points = woodland.points()
+woodland.write_sheets(".")
+woodland.write_las("points.las", points, COPIES)
+report, rows = run("4")
+assert run("1") == (report, rows), "the number of cores changed the answer"
+os.remove("points.las")
+
+kept = [(x, y, height) for x, y, height, kind in points if kind == 1]
+assert report.startswith(f"{len(kept) * COPIES:,} points in 600 cells"), report
+assert f"Set aside: {(len(points) - len(kept)) * COPIES:,} as noise" in report, report
+
+cells = collections.defaultdict(list)
+for x, y, height in kept:
+    cells[woodland.EAST + x // 2000 * 20 + 10, woodland.NORTH + y // 2000 * 20 + 10].append(height)
+
+radius = round(woodland.PLOT_RADIUS * 100)
+plots = [measures([h for x, y, h in kept if (x - 100 * px) ** 2 + (y - 100 * py) ** 2 <= radius**2])
+         for px, py in woodland.PLOTS]
+
+# Least squares, by taking what the first term explains out of the second and out of the volumes.
+with open("plots.csv", newline="") as file:
+    volumes = [float(plot["m3_per_ha"]) for plot in csv.DictReader(file)]
+firsts, seconds = [plot[3] for plot in plots], [plot[4] for plot in plots]
+overlap = slope(firsts, seconds)
+b = slope([second - overlap * first for first, second in zip(firsts, seconds)], volumes)
+a = slope(firsts, volumes) - b * overlap
+estimates = collections.defaultdict(list)
+
+assert sorted((int(row["x"]), int(row["y"])) for row in rows) == sorted(cells)
+for row in rows:
+    heights = cells[int(row["x"]), int(row["y"])]
+    counts = collections.Counter(bisect.bisect([50, 200, 1000, 2000, 3000], h) for h in heights)
+    for at, layer in enumerate(LAYERS):
+        assert int(row[f"{layer}_points"]) == counts[at] * COPIES, row
+
+    if len(heights) < 100:
+        assert (row["status"], row["cover_percent"], row["m3_per_ha"]) == ("too_few_points", "", "")
+        continue
+
+    found = measures(heights)
+    assert row["status"] == ("clearing" if found[0] < 1000 else "wooded"), row
+    for value, column in zip(found, ["cover_percent", "height_m", "spread_m"]):
+        assert row[column] == f"{value / 100:.2f}", row
+    is_inside = all(min(known) <= value <= max(known) for value, known in zip(found, zip(*plots)))
+    assert row["outside_range"] == ("no" if is_inside else "yes"), row
+    estimates[row["stand"]].append(a * found[3] + b * found[4])
+    assert row["m3_per_ha"] == f"{estimates[row['stand']][-1]:.1f}", row
+
+assert {row["status"] for row in rows} == {"wooded", "clearing", "too_few_points"}
+assert {row["outside_range"] for row in rows} == {"yes", "no", ""}
+
+for (column, row), (name, _, _) in woodland.STANDS.items():
+    estimate, mark = re.search(rf"^{name} +4\.00 +(\d+)([* ])", report, re.MULTILINE).groups()
+    marks = {r["outside_range"] for r in rows if r["stand"] == name}
+    assert int(estimate) == round(statistics.fmean(estimates[name])), name
+    assert (mark == "*") == ("yes" in marks), name
+
+    # The plots' volumes are 7% off the truth, so a stand's shouldn't be much worse. That doesn't
+    # hold for one that's wholly outside their range, where the fit magnifies their errors.
+    truth = statistics.fmean(woodland.true_m3_per_ha(200 * column + i, 200 * row + j)
+                             for i in range(1, 200, 2) for j in range(1, 200, 2))
+    assert marks == {"yes"} or abs(int(estimate) / truth - 1) < 0.12, (name, estimate, truth)
+
+assert re.search(r"CROWDED STANDS\n.*\nSpruce Hollow .*\nCrowded:", report), report
+assert re.search(r"HELP MOST\n.*\nOld Firs ", report), report
