@@ -14,6 +14,8 @@ spec fn Bins.points_in(self, cell: Cell) -> Int {
 // A scanner sweeps in lines, so the next point is usually in the same cell. This divides and looks
 // the cell up once for each such run.
 pub fn Bins.add(edit self, points: Points) {
+  claim terminates
+
   // Each cell gains as many points as lie in it.
   claim every cell: Cell {
     @points_in(cell)
@@ -22,6 +24,7 @@ pub fn Bins.add(edit self, points: Points) {
 
   var at: Size = 0
   while at < points.positions.size {
+    decreases points.positions.size - at
     invariant at <= points.positions.size
     invariant every cell: Cell {
       @points_in(cell)

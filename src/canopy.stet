@@ -24,6 +24,9 @@ pub fn read(tally: Tally, min_points: MinPoints) -> Reading {
   claim (result is :clearing(_))
     == (tally.points() >= min_points and 10 * tally.canopy_points() < tally.points())
 
+  // A gap in the data can't pass for open ground: it takes many points that reached below 2 m.
+  claim if result is :clearing(_) { 10 * (tally.layers[0] + tally.layers[1]) > 9 * min_points }
+
   if tally.points() < min_points { return :too_few_points }
   canopy = Canopy {
     cover: tally.canopy_points() * full_cover / tally.points(),

@@ -36,6 +36,10 @@ pub type Estimate { pub readonly amount: F64, pub readonly is_marked: Bool }
 pub fn Model.per_hectare(self, canopy: Canopy) -> Estimate {
   claim result.is_marked == is_outside(@plots, canopy)
 
+  // Nobody is given a plain figure for trees that are taller or denser than any that they measured.
+  claim result.is_marked or any plot in @plots { plot.height >= canopy.height }
+  claim result.is_marked or any plot in @plots { plot.cover >= canopy.cover }
+
   Estimate { amount: @fit.m3_per_ha(canopy), is_marked: not @range.has(canopy) }
 }
 
