@@ -3,17 +3,44 @@
 ## Open questions
 SPEC.md is a short brief, so these were decided here. A forester should look them over.
 
-- **How few points are too few?** Under 100 in a cell or a plot, unless `--min-points` says otherwise.
+- **How few points are too few?** Under 100 in a cell or a plot, unless `--min-points` says
+  otherwise. Only the count is tested, so one that the flight half covers is judged by that half.
 - **What is a clearing?** A cell with enough points, of which under 10% are 2 m or more above ground.
-- **What is the range of the plots?** From the lowest plot to the highest, in each measure of the
-  canopy that the estimate depends on. A cell that is beyond them in any one measure is outside.
-- **What is crowded?** The plots give no stem counts, so it is judged from the canopy alone.
+- **What is the range of the plots?** From the lowest plot to the highest, in cover, mean height,
+  spread and each of the model's two terms. A cell that is beyond them in any one is outside. With
+  few plots that marks most stands, so the report also says how much of each is outside.
+- **What is crowded?** The plots give no stem counts, so it is judged from the canopy alone. Cover
+  depends on the scanner and the season, so the default of 85% may need changing.
+- **Is one model enough?** The plots name no species, so conifers and broadleaves share one fit.
 
 ## Rules that must always hold
 1. The count of points in each layer is exactly what counting them one by one gives.
-2. Each point belongs to one cell, even on an edge: none is lost, and none is counted twice.
+2. Each point belongs to one cell, even on an edge: none is lost, and none is counted twice. A point
+   that is set aside is counted in the report instead.
 3. A cell with too few points is never reported as a clearing, or as holding no timber.
 4. An estimate for canopy outside the range of the plots is always marked, and so is every sum
    that includes one.
-5. No ground is counted in two stands.
-6. A damaged file is refused. It never gives a report that looks whole.
+5. No cell is counted in two stands.
+6. A file that shows damage is refused. It never gives a report that looks whole.
+
+## Other rules
+- Coordinates and heights are rounded to a millimetre, and heights then down to a centimetre.
+- Cell edges lie on multiples of the cell size. A cell has its south and west edges.
+- A plot has the points on its edge. Plots may overlap, and needn't be in a stand.
+- Every laser return counts, and not only first returns. Buildings and wires aren't told from trees.
+- Canopy is compared with the plots as the map prints it, to a centimetre and 0.01% of cover.
+- A clearing gets an estimate like any other cell, and so is marked unless a plot is as open.
+- A plot with too few points is listed, but is in neither the fit nor the range.
+- A cell belongs to the stand that has its centre. On a boundary, that's the one to the east or north.
+- A stand's area is its outline's. Its percentages are of its cells.
+- A stand that has no cell's centre gets no estimate. A smaller `--cell-size` gives it one.
+- Stands that share a cell's centre are refused, as is an outline that encloses one twice or inside
+  out. An overlap that is too thin to have a centre isn't noticed.
+- Two plots or two stands with one name are refused, and so is a file of points that's named twice.
+- A LAS file is refused if it has more or fewer records than its header lists. A text file that was
+  cut short can't be told from a whole one, unless its last line is left without three numbers.
+- If most heights are impossible, the input is refused. If under 1% are in the ground layer, the
+  report warns that they may be elevations.
+- A suggestion is never a clearing or a cell that a plot reaches into. With over 4,096 marked cells,
+  it's chosen from an even sample of them, but the area that it brings into range is exact.
+- `--map` replaces its file, unless that's one of the inputs.
