@@ -44,7 +44,7 @@ pub fn assess(
 
   // The cells are sorted so that the order of the points can't change a sum of floats, or a tie.
   var stands = stand_map.stands.map(stand => StandResult { stand, cells: [] })
-  for cell in survey.cells.keys().sorted_by(cell => (cell.row, cell.column)) {
+  for cell in survey.cells.occupied().sorted_by(cell => (cell.row, cell.column)) {
     at = stand_map.stand_of(cell) else continue
     reading = canopy.read(survey.tally(cell), min_points)
     found = reading.canopy() else continue

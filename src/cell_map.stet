@@ -12,7 +12,8 @@ import ./tally { Layer, Tally }
 // Each cell that has a point or is in a stand gets a row, from south to north and then west to
 // east.
 pub fn write(survey: Survey, stand_map: StandMap, found: Assessment, add: fn([u8]) fails io.Error) {
-  var cells = survey.cells.keys() + stand_map.cells().filter(cell => not survey.cells.has(cell))
+  var cells =
+    survey.cells.occupied() + stand_map.cells().filter(cell => survey.tally(cell).points() == 0)
   cells.sort_by(cell => (cell.row, cell.column))
 
   var writer = csv.Writer.for_programs(',', line_ending: :lf)

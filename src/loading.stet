@@ -5,8 +5,10 @@ import io
 import ./las
 import ./points { Points, batch_size }
 import ./problem { Problem }
-import ./survey { Survey, Surveyor, max_binned }
+import ./survey { Survey, Surveyor }
 import ./xyz
+
+const job_size = 1 << 20
 
 // One core's share of the work: a whole text file, or some of a LAS file's records.
 type Job = text(file: Size) | records(file: Size, las.Header, first: Size, end: Size)
@@ -52,8 +54,8 @@ fn plan_jobs(files: [cli.File]) -> List<Job> {
     }
 
     header = las.read_header(start, size) catch problem { fail problem.at(file.text()) }
-    for first in 0..header.count by max_binned {
-      jobs.push(:records(at, header, first, min(first + max_binned, header.count)))
+    for first in 0..header.count by job_size {
+      jobs.push(:records(at, header, first, min(first + job_size, header.count)))
     }
   }
 

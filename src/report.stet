@@ -20,10 +20,11 @@ pub fn text(survey: Survey, found: Assessment, closed_cover: CoverPercent) -> Te
 
 fn points_section(survey: Survey, found: Assessment) -> Text {
   var out = "{survey.points().with_commas()} points in "
-    + "{survey.cells.size.with_commas()} cells of {found.grid.metres} m\n"
+    + "{survey.cells.occupied().size.with_commas()} cells of {found.grid.metres} m\n"
   out.add("Set aside: {survey.set_aside.noise.with_commas()} as noise, ")
   out.add("{survey.set_aside.impossible.with_commas()} with impossible heights\n")
-  if 100 * survey.cells.values().sum(tally => tally.points_in(:ground)) < survey.points() {
+  if 100 * survey.cells.occupied().sum(cell => survey.tally(cell).points_in(:ground))
+      < survey.points() {
     out.add("Warning: hardly any points are on the ground. Are the heights elevations?\n")
   }
 

@@ -1,45 +1,43 @@
 // What the laser points add up to. Surveys of separate parts of the input can be added together.
-import ./bins { Bins }
+import ./cells { Cells }
 import ./grid { Bounds, Cell, Grid }
 import ./plots { Circle }
 import ./points { Points, SetAside }
-import ./tally { Height, Tally }
+import ./tally { Height, SmallTally, Tally }
 
 pub type Survey {
-  pub readonly cells: Map<Cell, Tally> = Map(),
+  pub readonly cells: Cells = Cells(),
   pub readonly plots: List<Tally>,  // in the order that the Surveyor was given them
   pub readonly set_aside: SetAside = SetAside {},
 }
 
 // A cell that no point fell in has an empty tally.
-pub fn Survey.tally(self, cell: Cell) -> Tally { @cells.get(cell) else Tally {} }
+pub fn Survey.tally(self, cell: Cell) -> Tally { @cells.tally(cell) }
 
-pub fn Survey.points(self) -> Int { @cells.values().sum(tally => tally.points()) }
+pub fn Survey.points(self) -> Int { @cells.occupied().sum(cell => @tally(cell).points()) }
 
-pub fn Survey.add(edit self, other: Survey) {
+pub fn Survey.add(edit self, take other: Survey) {
   require other.plots.size == @plots.size
 
-  for cell, tally in other.cells { @cells.get_or_insert(cell, Tally {}).add(tally) }
+  @cells.add_all(take other.cells)
   for at, tally in other.plots { @plots[at].add(tally) }
   @set_aside.add(other.set_aside)
 }
 
 // Builds a Survey from batches of points.
-pub type Surveyor { grid: Grid, plots: List<Circle>, bins: Bins, binned: Size = 0, survey: Survey }
-
-// The bins are tallied and emptied once they hold this many heights, which bounds their memory.
-pub const max_binned = 1 << 20
+pub type Surveyor { grid: Grid, plots: List<Circle>, survey: Survey }
 
 pub fn Surveyor.new(grid: Grid, plots: [Circle]) -> Surveyor {
-  Surveyor { grid, plots, bins: Bins(grid), survey: Survey { plots: plots.map(_ => Tally {}) } }
+  Surveyor { grid, plots, survey: Survey { plots: plots.map(_ => Tally {}) } }
 }
 
 pub fn Surveyor.add(edit self, points: Points) {
-  @bins.add(points)
+  for i, position in points.positions {
+    @survey.cells.add(@grid.cell_of(position), SmallTally.of(points.heights[i]))
+  }
+
   @add_to_plots(points)
-  @binned += points.heights.size
   @survey.set_aside.add(points.set_aside)
-  if @binned >= max_binned { @empty_bins() }
 }
 
 // A batch usually covers a thin strip of the map, so most plots can be passed over.
@@ -56,13 +54,4 @@ fn Surveyor.add_to_plots(edit self, points: Points) {
   }
 }
 
-fn Surveyor.empty_bins(edit self) {
-  for (cell, tally) in @bins.tallies() { @survey.cells.get_or_insert(cell, Tally {}).add(tally) }
-  @bins = Bins(@grid)
-  @binned = 0
-}
-
-pub fn Surveyor.finish(take self) -> Survey {
-  @empty_bins()
-  take @survey
-}
+pub fn Surveyor.finish(take self) -> Survey { take @survey }

@@ -24,8 +24,8 @@ test "parts add up to what a plain pass over all the points gives" (
   }
 
   expect whole.points() + whole.set_aside.impossible == parts.sum(part => part.size)
-  for cell, tally in whole.cells {
-    expect tally == tally_where(all, p => {
+  for cell in whole.cells.occupied() {
+    expect whole.tally(cell) == tally_where(all, p => {
       p.x.floor_div(10_000) == cell.column and p.y.floor_div(10_000) == cell.row
     })
   }

@@ -100,3 +100,58 @@ simd fn tally_block(heights: [Height]) -> Tally {
     cubes,
   }
 }
+
+// A tally of under 65,536 points, in a third of the room. For each layer it counts the points that
+// reach its floor, and each number in `pairs` has two such counts, with the lower layer's first.
+pub data SmallTally { pairs: [u32; 3] = [0; 3], sum: u32 = 0, squares: u64 = 0, cubes: u64 = 0 }
+
+// What a point adds to the pair of counts for these two layers.
+pub inline fn count_pair(height: i32, lower: Layer, upper: Layer) -> u32 {
+  if height >= upper.floor { 0x1_0001 } else { u32(height >= lower.floor) }
+}
+
+// A point below the canopy adds nothing to the sums.
+pub inline fn canopy_height(height: i32) -> u32 {
+  if height >= Layer.low.floor { u32(height) } else { 0 }
+}
+
+pub fn SmallTally.of(height: Height) -> SmallTally {
+  canopy = canopy_height(height)
+  SmallTally {
+    pairs: [
+      count_pair(height, :ground, :shrub),
+      count_pair(height, :low, :middle),
+      count_pair(height, :high, :top),
+    ],
+    sum: canopy,
+    squares: canopy * canopy,
+    cubes: canopy * canopy * canopy,
+  }
+}
+
+inline fn SmallTally.reaching(self, layer: Layer) -> Size {
+  (@pairs[Int(layer) / 2] >> (Int(layer) % 2 * 16)) & 0xffff
+}
+
+pub inline fn SmallTally.points(self) -> Size { @reaching(:ground) }
+
+// Two tallies that aren't full can be added.
+pub inline fn SmallTally.is_full(self) -> Bool { @points() >= 1 << 15 }
+
+pub inline fn SmallTally.add(edit self, other: SmallTally) {
+  for k in 0..3 { @pairs[k] += other.pairs[k] }
+  @sum += other.sum
+  @squares += other.squares
+  @cubes += other.cubes
+}
+
+pub inline fn SmallTally.widened(self) -> Tally {
+  (shrub, low, middle) = (@reaching(:shrub), @reaching(:low), @reaching(:middle))
+  (high, top) = (@reaching(:high), @reaching(:top))
+  Tally {
+    layers: [@points() - shrub, shrub - low, low - middle, middle - high, high - top, top],
+    sum: @sum,
+    squares: @squares,
+    cubes: @cubes,
+  }
+}

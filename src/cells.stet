@@ -1,0 +1,102 @@
+// The tallies of the map's cells, kept in square patches wherever there are points.
+import ./grid { Cell }
+import ./tally { SmallTally, Tally }
+
+// A patch is 8 cells wide and deep. Its place is a row and a column that are counted in patches.
+const patch_bits = 3
+pub const patch_width = 1 << patch_bits
+const patch_size = patch_width * patch_width
+
+data Patch { place: Cell, tallies: Box<[SmallTally; patch_size]> }
+
+inline fn place_of(cell: Cell) -> Cell {
+  Cell { row: cell.row >> patch_bits, column: cell.column >> patch_bits }
+}
+
+inline fn index_in_patch(cell: Cell) -> Size {
+  (cell.row & (patch_width - 1)) * patch_width + (cell.column & (patch_width - 1))
+}
+
+const recent_width = 32
+
+pub type Cells {
+  patches: List<Patch> = [],
+  by_place: Map<Cell, u32> = Map(),
+
+  // For each place on a map that wraps around, the patch that was last wanted there. This is only
+  // a guess, which saves most lookups in `by_place`.
+  recent: [u32; recent_width * recent_width] = [0; recent_width * recent_width],
+
+  // A small tally is emptied into this when it gets full. Its cell's tally is the sum of the two.
+  large: Map<Cell, Tally> = Map(),
+}
+
+pub fn Cells.new() -> Cells { Cells {} }
+
+pub inline fn Cells.add(edit self, cell: Cell, more: SmallTally) {
+  place = place_of(cell)
+  slot = (place.row & (recent_width - 1)) * recent_width + (place.column & (recent_width - 1))
+  var at = @recent[slot]
+  if at >= @patches.size or @patches[at].place != place {
+    at = @find_or_add_patch(place)
+    @recent[slot] = at
+  }
+
+  edit small = @patches[at].tallies[index_in_patch(cell)]
+  small.add(more)
+  if small.is_full() {
+    @add_large(cell, replace(edit small, SmallTally {}).widened())
+  }
+}
+
+fn Cells.find_or_add_patch(edit self, place: Cell) -> u32 {
+  at = @by_place.get_or_insert(place, u32(@patches.size))
+  if at == @patches.size {
+    @patches.push(Patch { place, tallies: Box.of([SmallTally {}; patch_size]) })
+  }
+
+  at
+}
+
+fn Cells.add_large(edit self, cell: Cell, tally: Tally) {
+  @large.get_or_insert(cell, Tally {}).add(tally)
+}
+
+pub fn Cells.add_all(edit self, take other: Cells) {
+  for cell, tally in other.large { @add_large(cell, tally) }
+  for patch in take other.patches {
+    if @by_place.get_or_insert(patch.place, u32(@patches.size)) == @patches.size {
+      @patches.push(patch)
+    } else {
+      for index in 0..patch_size { @add(patch.cell(index), patch.tallies[index]) }
+    }
+  }
+}
+
+fn Patch.cell(self, index: Size) -> Cell {
+  Cell {
+    row: @place.row * patch_width + index / patch_width,
+    column: @place.column * patch_width + index % patch_width,
+  }
+}
+
+// A cell that no point fell in has an empty tally.
+pub fn Cells.tally(self, cell: Cell) -> Tally {
+  at = @by_place.get(place_of(cell)) else return Tally {}
+  var tally = @patches[at].tallies[index_in_patch(cell)].widened()
+  if @large.get(cell) is some(rest) { tally.add(rest) }
+  tally
+}
+
+// The cells that have a point, in no special order.
+pub fn Cells.occupied(self) -> List<Cell> {
+  var found = List<Cell>()
+  for patch in @patches {
+    for index in 0..patch_size {
+      cell = patch.cell(index)
+      if patch.tallies[index].points() > 0 or @large.has(cell) { found.push(cell) }
+    }
+  }
+
+  found
+}

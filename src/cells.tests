@@ -1,0 +1,43 @@
+import ./tally { Height, max_height }
+
+// These are at the edges of patches, and some share a slot among the recent ones.
+table Line | number: Int {
+  far_back | -256
+  before   | -1
+  origin   | 0
+  last     | 7
+  next     | 8
+  far      | 256
+}
+
+data Sample { row: Line, column: Line, height: Height }
+
+fn Sample.cell(self) -> Cell { Cell { row: @row.number, column: @column.number } }
+
+test "each cell gets just its own heights, however the points are shared out" (
+  parts: List<List<Sample>>,
+) {
+  var whole = Cells()
+  for part in parts {
+    var cells = Cells()
+    for sample in part { cells.add(sample.cell(), SmallTally.of(sample.height)) }
+    whole.add_all(cells)
+  }
+
+  by_cell = parts.flatten().group_by(sample => sample.cell())
+  for cell, inside in by_cell {
+    expect whole.tally(cell) == Tally.of(inside.map(sample => sample.height))
+  }
+
+  expect whole.occupied().size == by_cell.size
+}
+
+test "a cell can have more points than a small tally holds" {
+  count = each(16_384, 32_767, 32_768, 70_000)
+  cell = Cell { row: -3, column: 9 }
+  var cells = Cells()
+  for _ in 0..count { cells.add(cell, SmallTally.of(max_height)) }
+  cells.add_all(copy cells)
+  expect cells.tally(cell) == Tally.of(List<Height>.filled(2 * count, max_height))
+  expect cells.occupied() == [cell]
+}
