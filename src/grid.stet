@@ -20,15 +20,30 @@ pub fn Position.text(self) -> Text { "{metres_text(@x)}, {metres_text(@y)}" }
 // A rectangle that includes its edges.
 pub data Bounds { west: Int, east: Int, south: Int, north: Int }
 
-pub simd fn Bounds.around(positions: [Position]) -> Bounds? {
-  first = try positions.first()
-  var west = first.x, east = first.x, south = first.y, north = first.y
-  for position in positions {
-    (west, east) = (min(west, position.x), max(east, position.x))
-    (south, north) = (min(south, position.y), max(north, position.y))
-  }
+pub fn Bounds.at(position: Position) -> Bounds {
+  Bounds { west: position.x, east: position.x, south: position.y, north: position.y }
+}
 
-  Bounds { west, east, south, north }
+pub fn Bounds.including(self, position: Position) -> Bounds {
+  Bounds {
+    west: min(@west, position.x),
+    east: max(@east, position.x),
+    south: min(@south, position.y),
+    north: max(@north, position.y),
+  }
+}
+
+pub fn Bounds.widened(self, margin: Int) -> Bounds {
+  Bounds {
+    west: @west - margin,
+    east: @east + margin,
+    south: @south - margin,
+    north: @north + margin,
+  }
+}
+
+pub fn Bounds.covers(self, other: Bounds) -> Bool {
+  @west <= other.west and other.east <= @east and @south <= other.south and other.north <= @north
 }
 
 // Whether the rectangle would have the position if each of its sides moved out by `margin`.

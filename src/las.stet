@@ -1,6 +1,6 @@
 // Reads uncompressed LAS files, versions 1.0 to 1.4, whose Z is the height above ground.
-import ./grid { max_metres }
-import ./points { Points }
+import ./grid { Position, max_metres }
+import ./points { Points, batch_size }
 import ./problem { Problem }
 
 // The size of the longest header, which is version 1.4's.
@@ -104,12 +104,8 @@ fn read_axis(bytes: [u8]) -> Axis {
 // the limits on a scale and an offset keep a coordinate below 2^42.
 const rounder = 1.5 * F64(1 << 52)
 
-simd fn Axis.to_millimetres(self, numbers: [i32], edit out: [Int]) {
-  require out.size == numbers.size
-
-  for i, number in numbers {
-    out[i] = Int.wrap((F64(number) * @scale + @offset + rounder).bits() -% rounder.bits())
-  }
+inline fn Axis.millimetres(self, number: u32) -> Int {
+  Int.wrap((F64(i32.wrap(number)) * @scale + @offset + rounder).bits() -% rounder.bits())
 }
 
 // Whether the survey company withheld the point, or classed it as low (7) or high (18) noise.
@@ -121,30 +117,22 @@ inline fn Header.is_noise(self, record: [u8]) -> Bool {
   withheld != 0 or class == 7 or class == 18
 }
 
-const block_size = 256
+inline fn Header.position(self, record: [u8]) -> Position {
+  require record.size >= 20
 
-// Picks each block's numbers out of its records, and then scales them with vector instructions.
+  Position { x: @x.millimetres(record.load_le32(0)), y: @y.millimetres(record.load_le32(4)) }
+}
+
+// Replaces the points with those of the records.
 pub fn Header.decode(self, records: [u8], edit points: Points) {
-  require records.size % @record_size == 0
+  require records.size % @record_size == 0, records.size / @record_size <= batch_size
 
-  var xs = [i32(0); block_size], ys = [i32(0); block_size], zs = [i32(0); block_size]
-  var easts = [0; block_size], norths = [0; block_size], heights = [0; block_size]
-  for block in records.chunks(block_size * Int(@record_size)) {
-    count = block.size / @record_size
-    var kept = 0
-    for i in 0..count {
-      record = block[i * @record_size..][..20]
-      if @is_noise(record) { continue }
-      xs[kept] = i32.wrap(record.load_le32(0))
-      ys[kept] = i32.wrap(record.load_le32(4))
-      zs[kept] = i32.wrap(record.load_le32(8))
-      kept += 1
+  points.clear()
+  for record in records.chunks(@record_size) {
+    if @is_noise(record) {
+      points.set_aside.noise += 1
+    } else {
+      points.push(@position(record), @z.millimetres(record.load_le32(8)))
     }
-
-    @x.to_millimetres(xs[..kept], edit easts[..kept])
-    @y.to_millimetres(ys[..kept], edit norths[..kept])
-    @z.to_millimetres(zs[..kept], edit heights[..kept])
-    points.extend(easts[..kept], norths[..kept], heights[..kept])
-    points.count_noise(count - kept)
   }
 }

@@ -9,6 +9,11 @@ fn read(file: [u8]) -> Points {
   points
 }
 
+// A batch doesn't keep distant points in order.
+fn sorted_numbers(points: Points) -> List<(Int, Int, Int)> {
+  points.list().map(point => (point.position.x, point.position.y, Int(point.height))).sorted()
+}
+
 const records = [
   Record { x: 1, y: -2, z: 1825 },
   Record { x: 0, y: 0, z: 5, class: 7 },
@@ -21,23 +26,21 @@ const records = [
 test "every version and point format" {
   (minor, format) = each((0, 0), (2, 3), (3, 5), (4, each(0..11)))
   points = read(las_file(records, u8(minor), u8(format), each(0, 3)))
-  expect points.positions == [
+  expect points.list().map(point => point.position) == [
     Position { x: 500_000_010, y: 3_999_999_980 },
     Position { x: 500_020_000, y: 4_000_000_000 },
   ]
-  expect points.heights == [1825, -3]
+  expect points.list().map(point => point.height) == [1825, -3]
   expect points.set_aside == SetAside { noise: 3, impossible: 1 }
 }
 
 test "coordinates are read exactly, as integer arithmetic gives them" (raw: List<(i32, i32, i16)>) {
   points = read(las_file(raw.map(((x, y, z)) => Record { x, y, z })))
   kept = raw.filter(((_, _, z)) => -500 <= z <= 12_000)
-  expect points.positions == kept.map(((x, y, _)) => Position {
-    x: 500_000_000 + 10 * Int(x),
-    y: 4_000_000_000 + 10 * Int(y),
-  })
-
-  expect points.heights == kept.map(((_, _, z)) => z)
+  expect sorted_numbers(points)
+    == kept
+      .map(((x, y, z)) => (500_000_000 + 10 * Int(x), 4_000_000_000 + 10 * Int(y), Int(z)))
+      .sorted()
   expect points.set_aside.impossible == raw.size - kept.size
 }
 
@@ -45,7 +48,7 @@ test "extended records after the points aren't points" {
   var file = las_file(records, minor: 4, format: 6)
   file.store_le64(235, u64(file.size))
   file.grow_by(100, 0)
-  expect read(file).heights == [1825, -3]
+  expect read(file).list().map(point => point.height) == [1825, -3]
 }
 
 test "a file that's cut short anywhere is refused" {
@@ -85,6 +88,6 @@ test "a scale that isn't a whole number of millimetres" {
   var file = las_file([Record { x: 2_000_000_003, y: 0, z: 7996 }])
   file.store_le64(131, (0.00025).bits())
   file.store_le64(147, (0.00025).bits())
-  expect read(file).positions[0].x == 1_000_000_001
-  expect read(file).heights == [199]
+  expect read(file).list().map(point => point.position)[0].x == 1_000_000_001
+  expect read(file).list().map(point => point.height) == [199]
 }

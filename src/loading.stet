@@ -10,6 +10,9 @@ import ./xyz
 
 const job_size = 1 << 20
 
+// This many bytes stay in a core's cache between being read and being decoded.
+const read_size = 1 << 18
+
 // One core's share of the work: a whole text file, or some of a LAS file's records.
 type Job = text(file: Size) | records(file: Size, las.Header, first: Size, end: Size)
 
@@ -70,17 +73,19 @@ fn read_records(
   take surveyor: Surveyor,
 ) -> Survey {
   opened = io.open(file.path())
-  var buffer = List.filled(min(batch_size, end - first) * header.record_size, u8(0))
+  per_read = max(read_size / (batch_size * Int(header.record_size)), 1) * batch_size
+  var buffer = List.filled(min(per_read, end - first) * header.record_size, u8(0))
   var points = Points()
-  for at in first..end by batch_size {
-    size = min(batch_size, end - at) * header.record_size
+  for at in first..end by per_read {
+    size = min(per_read, end - at) * header.record_size
     if opened.read_at(header.points_at + at * header.record_size, edit buffer[..size]) < size {
       fail opened.error(:changed)
     }
 
-    points.clear()
-    header.decode(buffer[..size], edit points)
-    surveyor.add(points)
+    for records in buffer[..size].chunks(batch_size * Int(header.record_size)) {
+      header.decode(records, edit points)
+      surveyor.add(points)
+    }
   }
 
   surveyor.finish()
@@ -94,7 +99,7 @@ fn read_text(file: cli.File, take surveyor: Surveyor) -> Survey {
       fail problem.at("line {line_number}").at(file.text())
     }
 
-    if points.heights.size == batch_size {
+    if points.is_full() {
       surveyor.add(points)
       points.clear()
     }

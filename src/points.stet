@@ -1,6 +1,13 @@
 // A batch of laser points, as a reader passes them on.
-import ./grid { Position }
+//
+// It's laid out for vector code, as 64 rows of 16 lanes. Each lane has a stretch of the scanner's
+// path, so the next point in a lane is usually in the same cell.
+import ./grid { Bounds, Position }
 import ./tally { Height, max_height, min_height }
+
+pub const lanes = 16
+pub const rows = 64
+pub const batch_size = lanes * rows
 
 // How many points were left out of the survey, and why.
 pub data SetAside {
@@ -13,20 +20,33 @@ pub fn SetAside.add(edit self, other: SetAside) {
   @impossible += other.impossible
 }
 
-// The heights are kept apart from the positions, so that a run of them can be copied at once.
-pub type Points {
-  pub readonly positions: List<Position> = [],
-  pub readonly heights: List<Height> = [],
-  pub readonly set_aside: SetAside = SetAside {},
-}
-  claim @positions.size == @heights.size
+pub data Point { position: Position, height: Height }
 
-// A batch of this size stays in the processor's cache while it's sorted into cells.
-pub const batch_size = 4096
+// The lanes hold millimetres east and north of the corner of a square, which is 16 km wide and has
+// the batch's first point at its centre.
+pub const square_width = 1 << 24
+pub type Offset = u32 where it < square_width
+
+// The height in a slot that has no point. It's below every layer, so it adds nothing to a tally.
+pub const absent = min_height - 1
+pub type SlotHeight = i32 where absent <= it <= max_height
+
+pub data Points {
+  corner: Position = Position { x: 0, y: 0 },
+  easts: [Offset; batch_size] = [0; batch_size],
+  norths: [Offset; batch_size] = [0; batch_size],
+  heights: [SlotHeight; batch_size] = [absent; batch_size],
+  used_slots: Size = 0,
+  bounds: Bounds = Bounds.at(Position { x: 0, y: 0 }),  // It has every point that's in a slot.
+  strays: List<Point> = [],                             // These lie outside the square.
+  set_aside: SetAside = SetAside {},
+}
 
 pub fn Points.new() -> Points { Points {} }
 
-inline fn is_possible(height_mm: Int) -> Bool {
+pub fn Points.is_full(self) -> Bool { @used_slots + @strays.size >= batch_size }
+
+pub inline fn is_possible(height_mm: Int) -> Bool {
   min_height * 10 <= height_mm < (max_height + 1) * 10
 }
 
@@ -38,31 +58,53 @@ inline fn centimetres(height_mm: Int) -> Height {
   i16(i32(u32(height_mm - min_height * 10) / 10) + min_height)
 }
 
-pub fn Points.push(edit self, position: Position, height_mm: Int) {
-  if is_possible(height_mm) {
-    @positions.push(position)
-    @heights.push(centimetres(height_mm))
-  } else {
+pub fn corner_around(centre: Position) -> Position {
+  Position { x: centre.x - square_width / 2, y: centre.y - square_width / 2 }
+}
+
+pub inline fn Points.push(edit self, position: Position, height_mm: Int) {
+  require not @is_full()
+
+  if not is_possible(height_mm) {
     @set_aside.impossible += 1
+    return
   }
+
+  if @used_slots == 0 {
+    (@corner, @bounds) = (corner_around(position), Bounds.at(position))
+  }
+
+  (east, north) = (position.x - @corner.x, position.y - @corner.y)
+  if not (0 <= east < square_width and 0 <= north < square_width) {
+    @strays.push(Point { position, height: centimetres(height_mm) })
+    return
+  }
+
+  slot = nth_slot(@used_slots)
+  @easts[slot] = u32(east)
+  @norths[slot] = u32(north)
+  @heights[slot] = centimetres(height_mm)
+  @bounds = @bounds.including(position)
+  @used_slots += 1
 }
 
-// Pushes each point. Nearly always every height is possible, and then they go in together.
-pub simd fn Points.extend(edit self, xs: [Int], ys: [Int], heights_mm: [Int]) {
-  require xs.size == heights_mm.size, ys.size == heights_mm.size
+// The slots are filled a lane at a time.
+inline fn nth_slot(n: Size) -> Size { n % rows * lanes + n / rows }
 
-  if heights_mm.all(height_mm => is_possible(height_mm)) {
-    for i, x in xs { @positions.push(Position { x, y: ys[i] }) }
-    for height_mm in heights_mm { @heights.push(centimetres(height_mm)) }
-  } else {
-    for i, x in xs { @push(Position { x, y: ys[i] }, heights_mm[i]) }
-  }
+pub inline fn Points.in_slot(self, slot: Size) -> Point? {
+  if @heights[slot] == absent { return none }
+  position = Position { x: @corner.x + @easts[slot], y: @corner.y + @norths[slot] }
+  Point { position, height: i16(@heights[slot]) }
 }
 
-pub fn Points.count_noise(edit self, count: Size) { @set_aside.noise += count }
+// Every point, in the order that they came, but with the strays last.
+pub fn Points.list(self) -> List<Point> {
+  List.filled_by(batch_size, n => nth_slot(n)).filter_map(slot => @in_slot(slot)) + @strays
+}
 
 pub fn Points.clear(edit self) {
-  @positions.clear()
-  @heights.clear()
+  @heights.fill(absent)
+  @used_slots = 0
+  @strays.clear()
   @set_aside = SetAside {}
 }

@@ -1,8 +1,10 @@
 // What the laser points add up to. Surveys of separate parts of the input can be added together.
+import masks
 import ./cells { Cells }
-import ./grid { Bounds, Cell, Grid }
+import ./grid { Bounds, Cell, Grid, Position }
 import ./plots { Circle }
-import ./points { Points, SetAside }
+import ./points { Point, Points, SetAside, batch_size }
+import ./runs
 import ./tally { Height, SmallTally, Tally }
 
 pub type Survey {
@@ -25,33 +27,80 @@ pub fn Survey.add(edit self, take other: Survey) {
 }
 
 // Builds a Survey from batches of points.
-pub type Surveyor { grid: Grid, plots: List<Circle>, survey: Survey }
+pub type Surveyor {
+  grid: Grid,
+  plots: List<Circle>,
+  survey: Survey,
+
+  // An area around the latest batches, and the plots that reach into it.
+  area: Bounds? = none,
+  nearby_plots: List<Size> = [],
+}
+
+// In millimetres. A wider area has more plots to try, and a narrower one is left sooner.
+const area_margin = 200_000
 
 pub fn Surveyor.new(grid: Grid, plots: [Circle]) -> Surveyor {
   Surveyor { grid, plots, survey: Survey { plots: plots.map(_ => Tally {}) } }
 }
 
 pub fn Surveyor.add(edit self, points: Points) {
-  for i, position in points.positions {
-    @survey.cells.add(@grid.cell_of(position), SmallTally.of(points.heights[i]))
-  }
-
-  @add_to_plots(points)
   @survey.set_aside.add(points.set_aside)
+  for stray in points.strays { @add_one(stray) }
+  if points.used_slots == 0 { return }
+
+  runs.add(points, @grid, edit @survey.cells)
+  @move_area_to(points.bounds)
+  for at in @nearby_plots {
+    circle = @plots[at]
+    if points.bounds.is_near(circle.centre, circle.radius) {
+      @survey.plots[at].add(Tally.of(heights_in(circle, points)))
+    }
+  }
 }
 
-// A batch usually covers a thin strip of the map, so most plots can be passed over.
-fn Surveyor.add_to_plots(edit self, points: Points) {
-  bounds = Bounds.around(points.positions) else return
+fn Surveyor.add_one(edit self, point: Point) {
+  @survey.cells.add(@grid.cell_of(point.position), SmallTally.of(point.height))
   for at, circle in @plots {
-    if not bounds.is_near(circle.centre, circle.radius) { continue }
-    var inside = List<Height>()
-    for i, position in points.positions {
-      if circle.has(position) { inside.push(points.heights[i]) }
-    }
-
-    @survey.plots[at].add(Tally.of(inside))
+    if circle.has(point.position) { @survey.plots[at].add(Tally.of([point.height])) }
   }
+}
+
+fn Surveyor.move_area_to(edit self, bounds: Bounds) {
+  if @area is some(current) and current.covers(bounds) { return }
+
+  area = bounds.widened(area_margin)
+  @area = area
+  @nearby_plots.clear()
+  for at, circle in @plots {
+    if area.is_near(circle.centre, circle.radius) { @nearby_plots.push(at) }
+  }
+}
+
+// Vector code picks out the slots in the square around the circle, which has to be near the batch.
+simd fn heights_in(circle: Circle, points: Points) -> List<Height> {
+  square = Bounds.at(circle.centre).widened(circle.radius)
+  (west, east) = (i32(square.west - points.corner.x), i32(square.east - points.corner.x))
+  (south, north) = (i32(square.south - points.corner.y), i32(square.north - points.corner.y))
+
+  var heights = List<Height>()
+  for first in 0..batch_size by 32 {
+    var near = u64(masks.bitmask_x32(k => {
+      (x, y) = (i32(points.easts[first + k]), i32(points.norths[first + k]))
+      (west <= x) & (x <= east) & (south <= y) & (y <= north)
+    }))
+
+    while near != 0 {
+      if points.in_slot(first + masks.first_set_bit(near)) is some(point)
+          and circle.has(point.position) {
+        heights.push(point.height)
+      }
+
+      near = masks.clear_first_set_bit(near)
+    }
+  }
+
+  heights
 }
 
 pub fn Surveyor.finish(take self) -> Survey { take @survey }

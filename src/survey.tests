@@ -1,56 +1,101 @@
-import ./grid { Position }
+import random
+import ./grid { CellMetres }
+import ./points { square_width }
 
 fn circle(x: Int, y: Int) -> Circle { Circle { centre: Position { x, y }, radius: 5000 } }
 
 // The first two overlap.
 const circles = [circle(0, 0), circle(4000, 0), circle(-20_000, 30_000)]
 
+// All three are in millimetres.
+data Sample { x: Int, y: Int, height: Int }
+
+fn survey_of(samples: [Sample], grid: Grid) -> Survey {
+  var surveyor = Surveyor(grid, circles), points = Points()
+  for sample in samples {
+    points.push(Position { x: sample.x, y: sample.y }, sample.height)
+    if points.is_full() {
+      surveyor.add(points)
+      points.clear()
+    }
+  }
+
+  surveyor.add(points)
+  surveyor.finish()
+}
+
+fn tally_of(samples: [Sample]) -> Tally {
+  Tally.of(List<Height>.filled_by(samples.size, at => i16(samples[at].height.floor_div(10))))
+}
+
+// The plain version sorts all the points into lists, and tallies each list with the proved code.
+fn expect_plain_answers(parts: [List<Sample>], metres: CellMetres) {
+  var whole = survey_of([], Grid { metres })
+  for part in parts { whole.add(survey_of(part, Grid { metres })) }
+
+  kept = parts.flatten().filter(sample => -5000 <= sample.height < 120_010)
+  expect whole.points() == kept.size
+  expect whole.points() + whole.set_aside.impossible == parts.sum(part => part.size)
+
+  width = 1000 * metres
+  by_cell = kept.group_by(p => Cell { row: p.y.floor_div(width), column: p.x.floor_div(width) })
+  for cell, inside in by_cell { expect whole.tally(cell) == tally_of(inside) }
+  for at, plot in circles {
+    inside =
+      kept.filter(p => (p.x - plot.centre.x).pow(2) + (p.y - plot.centre.y).pow(2) <= 25_000_000)
+    expect whole.plots[at] == tally_of(inside)
+  }
+}
+
 // Each point is on whole metres, so that many are on the edge of a circle or a cell.
 test "parts add up to what a plain pass over all the points gives" (
   parts: List<List<(i8, i8, u16)>>,
 ) {
-  blank = Surveyor(Grid { metres: 10 }, circles)
-  var whole = (copy blank).finish(), all = Points()
-  for part in parts {
-    var surveyor = copy blank, points = Points()
-    for (x, y, height) in part {
-      position = Position { x: 1000 * Int(x), y: 1000 * Int(y) }
-      points.push(position, 2 * Int(height))
-      all.push(position, 2 * Int(height))
-    }
+  samples = parts.map(part => part.map(((x, y, height)) => Sample {
+    x: 1000 * Int(x),
+    y: 1000 * Int(y),
+    height: 2 * Int(height),
+  }))
 
-    surveyor.add(points)
-    whole.add(surveyor.finish())
-  }
-
-  expect whole.points() + whole.set_aside.impossible == parts.sum(part => part.size)
-  for cell in whole.cells.occupied() {
-    expect whole.tally(cell) == tally_where(all, p => {
-      p.x.floor_div(10_000) == cell.column and p.y.floor_div(10_000) == cell.row
-    })
-  }
-
-  for at, plot in circles {
-    expect whole.plots[at] == tally_where(
-      all,
-      p => (p.x - plot.centre.x).pow(2) + (p.y - plot.centre.y).pow(2) <= 25_000_000,
-    )
-  }
+  expect_plain_answers(samples, 10)
 }
 
-fn tally_where(points: Points, is_inside: fn(Position) -> Bool) -> Tally {
-  var tally = Tally {}
-  for at, position in points.positions {
-    if is_inside(position) { tally.add(Tally.of([points.heights[at]])) }
+const edge_heights = [-5000, 500, 2000, 10_000, 20_000, 30_000, 120_010]
+
+// It keeps to the edges of cells and layers, and sometimes leaps to the edge of the batch's square.
+test "a wandering path, over several batches" (seed: u32, metres: CellMetres, run: u8) {
+  var rng = random.new(seed), samples = List<Sample>(), x = 0, y = 0
+  width = 1000 * metres
+  for _ in 0..rng.below(2500) {
+    if rng.below(Int(run) + 1) == 0 {
+      cells = if rng.below(8) == 0 { square_width / width + 2 } else { 3 }
+      x = (rng.below(cells) - cells / 2) * width - rng.below(2)
+      y = (rng.below(cells) - cells / 2) * width - rng.below(2)
+    }
+
+    samples.push(Sample { x, y, height: edge_heights[rng.below(7)] - rng.below(2) })
   }
 
-  tally
+  expect_plain_answers([samples], metres)
+}
+
+test "points at the edge of the batch's square, and beyond it" {
+  away = each(-1, 1) * (square_width / 2 + each(-1, 0, 1, 100_000_000))
+  (x, y) = each((away, 0), (0, away))
+  expect_plain_answers([[Sample { x, y, height: 0 }, Sample { x: 0, y: 0, height: 9000 }]], 1)
+}
+
+test "no lane overflows when every point is in one cell, and as high as can be" {
+  expect_plain_answers([List.filled(70_000, Sample { x: 0, y: 0, height: 120_009 })], 20)
+}
+
+test "a plot is found again when the points come back to it" {
+  batches =
+    [0, 900_000, 0, 204_000, 4500].map(x => List.filled(batch_size, Sample { x, y: 0, height: 0 }))
+  expect_plain_answers([batches.flatten()], 20)
 }
 
 test "a plot gets a lone point on each side of its edge" {
   (x, y) = each((-5000, 0), (5000, 0), (0, -5000), (0, 5000))
-  var surveyor = Surveyor(Grid { metres: 10 }, circles), points = Points()
-  points.push(Position { x, y }, 0)
-  surveyor.add(points)
-  expect surveyor.finish().plots[0].points() == 1
+  expect survey_of([Sample { x, y, height: 0 }], Grid { metres: 10 }).plots[0].points() == 1
 }
