@@ -1,6 +1,11 @@
 // Reads uncompressed LAS files, versions 1.0 to 1.4, whose Z is the height above ground.
-import ./grid { Position, max_metres }
-import ./points { Points, batch_size }
+import cpu/simd512
+import ./grid { Bounds, Position, max_metres }
+import ./points {
+  Points, SetAside, absent, batch_size, corner_around, lanes, rows, slot_height, square_width,
+}
+import ./tally { max_height, min_height }
+import ./transpose
 import ./problem { Problem }
 
 // The size of the longest header, which is version 1.4's.
@@ -20,6 +25,7 @@ pub type Header {
   x: Axis,
   y: Axis,
   z: Axis,
+  whole: WholeAxes?,
 } where record_size >= 20
 
 pub fn is_las(start: [u8]) -> Bool { start.starts_with("LASF") }
@@ -71,14 +77,16 @@ pub fn read_header(start: [u8], file_size: Size) -> Header {
     fail Problem("the header lists {listed} points, but the file holds {count}")
   }
 
+  (x, y, z) = (read_axis(start[131..]), read_axis(start[139..]), read_axis(start[147..]))
   Header {
     points_at,
     record_size,
     count,
     is_extended: format >= 6,
-    x: read_axis(start[131..]),
-    y: read_axis(start[139..]),
-    z: read_axis(start[147..]),
+    x,
+    y,
+    z,
+    whole: whole_axes(x, y, z),
   }
 }
 
@@ -109,12 +117,16 @@ inline fn Axis.millimetres(self, number: u32) -> Int {
 }
 
 // Whether the survey company withheld the point, or classed it as low (7) or high (18) noise.
-inline fn Header.is_noise(self, record: [u8]) -> Bool {
-  require record.size >= 20
+// `flags` starts with bytes 15 and 16 of the record.
+inline fn Header.is_noise(self, flags: u32) -> Bool {
+  (class_bits, class_unit, withheld_bit) = if @is_extended {
+    (u32(0xff00), u32(0x100), u32(0x04))
+  } else {
+    (u32(0x1f), u32(1), u32(0x80))
+  }
 
-  class = if @is_extended { record[16] } else { record[15] & 0x1f }
-  withheld = record[15] & if @is_extended { 0x04 } else { 0x80 }
-  withheld != 0 or class == 7 or class == 18
+  class = flags & class_bits
+  (flags & withheld_bit != 0) | (class == 7 * class_unit) | (class == 18 * class_unit)
 }
 
 inline fn Header.position(self, record: [u8]) -> Position {
@@ -123,16 +135,118 @@ inline fn Header.position(self, record: [u8]) -> Position {
   Position { x: @x.millimetres(record.load_le32(0)), y: @y.millimetres(record.load_le32(4)) }
 }
 
-// Replaces the points with those of the records.
-pub fn Header.decode(self, records: [u8], edit points: Points) {
-  require records.size % @record_size == 0, records.size / @record_size <= batch_size
+// Replaces the points with those of the first `count` records. It's quickest on a full batch that
+// has `transpose.span` bytes to spare after it.
+pub fn Header.decode(self, bytes: [u8], count: Size, edit points: Points) {
+  require count <= batch_size, count * @record_size <= bytes.size
 
+  is_full = count == batch_size and count * @record_size + transpose.span <= bytes.size
+  if is_full and @whole is some(axes) and @decode_in_lanes(bytes, axes, edit points) { return }
+  @decode_singly(bytes[..count * @record_size], edit points)
+}
+
+fn Header.decode_singly(self, records: [u8], edit points: Points) {
   points.clear()
   for record in records.chunks(@record_size) {
-    if @is_noise(record) {
+    if @is_noise(record.load_le16(15)) {
       points.set_aside.noise += 1
     } else {
       points.push(@position(record), @z.millimetres(record.load_le32(8)))
     }
   }
+}
+
+// An axis whose scale is a whole number of millimetres, as nearly all are, needs no floats.
+data WholeAxis { scale: Int where 1 <= it <= 1000, offset: Int }
+
+fn Axis.whole(self) -> WholeAxis? {
+  // The sum of floats is off by under 0.001, which matters only if the offset is near a half.
+  if @scale != @scale.floor() or (@offset - @offset.round()).abs() > 0.49 { return none }
+  WholeAxis { scale: try @scale.to_int(1, 1000), offset: try @offset.round().to_int() }
+}
+
+// The least number that stands for this many millimetres or more, if a record can hold it.
+fn WholeAxis.first_reaching(self, millimetres: Int) -> i32? {
+  i32.of((millimetres - @offset).ceil_div(@scale))
+}
+
+// The millimetres from `origin` to the number's place, modulo 2^32.
+inline fn WholeAxis.distance(self, number: u32, origin: Int) -> u32 {
+  number *% u32(@scale) +% (u32.wrap(@offset) -% u32.wrap(origin))
+}
+
+// A record's height is possible if its number is from `lowest` up to, but not including,
+// `too_high`.
+data WholeAxes { x: WholeAxis, y: WholeAxis, z: WholeAxis, lowest: i32, too_high: i32 }
+
+fn whole_axes(x: Axis, y: Axis, height: Axis) -> WholeAxes? {
+  z = try height.whole()
+  WholeAxes {
+    x: try x.whole(),
+    y: try y.whole(),
+    z,
+    lowest: try z.first_reaching(min_height * 10),
+    too_high: try z.first_reaching((max_height + 1) * 10),
+  }
+}
+
+// Returns false, and leaves nonsense in `points`, if they don't all fit in the batch's square.
+simd fn Header.decode_in_lanes(self, bytes: [u8], axes: WholeAxes, edit points: Points) -> Bool {
+  require batch_size * Int(@record_size) + transpose.span <= bytes.size
+
+  simd512.enable()
+  size = Int(@record_size)
+  corner = corner_around(@position(bytes))
+  var wests = [i32.max_value(); lanes], easts = [i32.min_value(); lanes]
+  var souths = [i32.max_value(); lanes], norths = [i32.min_value(); lanes]
+  var noise = [u32(0); lanes], kept = [u32(0); lanes]
+  for first in 0..batch_size by lanes {
+    invariant every k in 0..lanes { noise[k] <= first and kept[k] <= first }
+
+    words = transpose.words(bytes[first / lanes * size..], rows * size)
+    for k in 0..lanes {
+      (x, y) = (i32.wrap(words[0][k]), i32.wrap(words[1][k]))
+      (wests[k], easts[k]) = (min(wests[k], x), max(easts[k], x))
+      (souths[k], norths[k]) = (min(souths[k], y), max(norths[k], y))
+    }
+
+    for k in 0..lanes {
+      points.easts[first + k] = axes.x.distance(words[0][k], corner.x) % square_width
+    }
+
+    for k in 0..lanes {
+      points.norths[first + k] = axes.y.distance(words[1][k], corner.y) % square_width
+    }
+
+    for k in 0..lanes {
+      is_noise = @is_noise((words[3][k] >> 24) | (words[4][k] <<% 8))
+      z = i32.wrap(words[2][k])
+      is_kept = (not is_noise) & (axes.lowest <= z) & (z < axes.too_high)
+      noise[k] += u32(is_noise)
+      kept[k] += u32(is_kept)
+      points.heights[first + k] = if is_kept {
+        slot_height(axes.z.distance(words[2][k], min_height * 10))
+      } else {
+        absent
+      }
+    }
+  }
+
+  var west = wests[0], east = easts[0], south = souths[0], north = norths[0]
+  for k in 0..lanes {
+    (west, east) = (min(west, wests[k]), max(east, easts[k]))
+    (south, north) = (min(south, souths[k]), max(north, norths[k]))
+  }
+
+  bounds = Bounds {
+    west: @x.millimetres(u32.wrap(west)),
+    east: @x.millimetres(u32.wrap(east)),
+    south: @y.millimetres(u32.wrap(south)),
+    north: @y.millimetres(u32.wrap(north)),
+  }
+
+  points.mark_filled(corner, bounds, SetAside {
+    noise: noise.sum(),
+    impossible: batch_size - noise.sum() - kept.sum(),
+  })
 }

@@ -1,3 +1,4 @@
+import random
 import ./grid { Position }
 import ./las_files { Record, las_file }
 import ./points { SetAside }
@@ -5,7 +6,7 @@ import ./points { SetAside }
 fn read(file: [u8]) -> Points {
   header = read_header(file.first_items(max_header_size), file.size)
   var points = Points()
-  header.decode(file[header.points_at..][..header.count * header.record_size], edit points)
+  header.decode(file[header.points_at..], header.count, edit points)
   points
 }
 
@@ -91,3 +92,56 @@ test "a scale that isn't a whole number of millimetres" {
   expect read(file).list().map(point => point.position)[0].x == 1_000_000_001
   expect read(file).list().map(point => point.height) == [199]
 }
+
+// A batch of records within 10 m of each other, with any class and flags, and heights that are at
+// the limits in one scale or another.
+fn random_batch(edit rng: random.Rng) -> List<u8> {
+  (x, y) = (rng.below(1 << 31) - (1 << 30), rng.below(100) - 50)
+  heights = [-5000, -500, -50, 0, 200, 2000, 12_001, 120_010, 429_496_730, -2_147_483_647]
+  batch = List.filled_by(batch_size + 2, _ => Record {
+    x: i32(x + rng.below(1000)),
+    y: i32(y - rng.below(1000)),
+    z: i32(heights[rng.below(heights.size)] - rng.below(2)),
+    class: [u8(1), 2, 5, 7, 18, 39, 135][rng.below(7)],
+    is_withheld: rng.below(9) == 0,
+  })
+
+  var file = las_file(batch, 4, u8(rng.below(11)), rng.below(3))
+  for axis in 0..3 {
+    file.store_le64(131 + 8 * axis, [0.001, 0.01, 0.025, 0.1, 1.0][rng.below(5)].bits())
+    file.store_le64(
+      155 + 8 * axis,
+      [0.0, 0.0, -3.0, 0.0004, 17.1236, 512_000.123][rng.below(6)].bits(),
+    )
+  }
+
+  file
+}
+
+test "the vector code gives the points that the plain code does" (seed: u32) {
+  var rng = random.new(seed), fast = Points(), plain = Points()
+  file = random_batch(edit rng)
+  header = read_header(file[..max_header_size], file.size)
+  bytes = file[header.points_at..]
+  expect header.decode_in_lanes(bytes, header.whole else panic("the scales are whole"), edit fast)
+
+  header.decode_singly(bytes[..batch_size * Int(header.record_size)], edit plain)
+  expect fast.list() == plain.list() and fast.set_aside == plain.set_aside
+  expect plain.used_slots == 0 or fast.bounds.covers(plain.bounds)
+}
+
+test "a distant point in a full batch keeps its place" {
+  far: i32 = each(838_860, 838_861, -838_860, -838_861, 1 << 24, i32.min_value())
+  (x, y) = each((far, i32(0)), (i32(0), far))
+  var batch = List.filled(batch_size + 2, Record { x: 0, y: 0, z: 0 }), points = Points()
+  batch[700] = Record { x, y, z: 900 }
+  file = las_file(batch)
+  header = read_header(file[..max_header_size], file.size)
+  header.decode(file[header.points_at..], batch_size, edit points)
+  expect points.list().size == batch_size
+  expect sorted_numbers(points).has((500_000_000 + 10 * Int(x), 4_000_000_000 + 10 * Int(y), 900))
+}
+
+// Floats round these to an even number, which is sometimes up and sometimes down.
+expect Axis { scale: 1.0, offset: 0.5 }.whole() is none
+expect Axis { scale: 2.5, offset: 0.0 }.whole() is none

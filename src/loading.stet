@@ -6,6 +6,7 @@ import ./las
 import ./points { Points, batch_size }
 import ./problem { Problem }
 import ./survey { Survey, Surveyor }
+import ./transpose
 import ./xyz
 
 const job_size = 1 << 20
@@ -74,16 +75,17 @@ fn read_records(
 ) -> Survey {
   opened = io.open(file.path())
   per_read = max(read_size / (batch_size * Int(header.record_size)), 1) * batch_size
-  var buffer = List.filled(min(per_read, end - first) * header.record_size, u8(0))
+  var buffer = List.filled(min(per_read, end - first) * header.record_size + transpose.span, u8(0))
   var points = Points()
   for at in first..end by per_read {
-    size = min(per_read, end - at) * header.record_size
+    count = min(per_read, end - at)
+    size = count * header.record_size
     if opened.read_at(header.points_at + at * header.record_size, edit buffer[..size]) < size {
       fail opened.error(:changed)
     }
 
-    for records in buffer[..size].chunks(batch_size * Int(header.record_size)) {
-      header.decode(records, edit points)
+    for done in 0..count by batch_size {
+      header.decode(buffer[done * header.record_size..], min(batch_size, count - done), edit points)
       surveyor.add(points)
     }
   }

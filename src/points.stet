@@ -58,6 +58,23 @@ inline fn centimetres(height_mm: Int) -> Height {
   i16(i32(u32(height_mm - min_height * 10) / 10) + min_height)
 }
 
+// The same for vector code, from the millimetres above the lowest possible height.
+pub inline fn slot_height(above_lowest: u32) -> SlotHeight {
+  claim result
+    == if is_possible(Int(above_lowest) + min_height * 10) {
+      Int(above_lowest) / 10 + min_height
+    } else {
+      absent
+    }
+
+  // This divides by 10 without leaving 32 bits.
+  if above_lowest < (max_height + 1 - min_height) * 10 {
+    i32(((above_lowest >> 1) * 52_429) >> 18) + min_height
+  } else {
+    absent
+  }
+}
+
 pub fn corner_around(centre: Position) -> Position {
   Position { x: centre.x - square_width / 2, y: centre.y - square_width / 2 }
 }
@@ -86,6 +103,20 @@ pub inline fn Points.push(edit self, position: Position, height_mm: Int) {
   @heights[slot] = centimetres(height_mm)
   @bounds = @bounds.including(position)
   @used_slots += 1
+}
+
+// For a reader that has written every slot itself. Returns false if its points don't fit the
+// square, and then it has to clear the batch and push them.
+pub fn Points.mark_filled(
+  edit self,
+  corner: Position,
+  bounds: Bounds,
+  set_aside: SetAside,
+) -> Bool {
+  (@corner, @bounds, @set_aside, @used_slots) = (corner, bounds, set_aside, batch_size)
+  @strays.clear()
+  opposite = Position { x: corner.x + square_width - 1, y: corner.y + square_width - 1 }
+  Bounds.at(corner).including(opposite).covers(bounds)
 }
 
 // The slots are filled a lane at a time.
