@@ -1,4 +1,5 @@
 // The tallies of the map's cells, kept in square patches wherever there are points.
+import hint
 import ./grid { Cell }
 import ./tally { SmallTally, Tally }
 
@@ -43,13 +44,11 @@ pub inline fn Cells.add(edit self, cell: Cell, more: SmallTally) {
   }
 
   edit small = @patches[at].tallies[index_in_patch(cell)]
-  small.add(more)
-  if small.is_full() {
-    @add_large(cell, replace(edit small, SmallTally {}).widened())
-  }
+  if not small.add(more) { @add_large(cell, replace(edit small, more).widened()) }
 }
 
 fn Cells.find_or_add_patch(edit self, place: Cell) -> u32 {
+  hint.no_inline()
   at = @by_place.get_or_insert(place, u32(@patches.size))
   if at == @patches.size {
     @patches.push(Patch { place, tallies: Box.of([SmallTally {}; patch_size]) })

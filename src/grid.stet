@@ -42,6 +42,10 @@ pub fn Bounds.widened(self, margin: Int) -> Bounds {
   }
 }
 
+pub fn Bounds.width(self) -> Int { @east - @west + 1 }
+
+pub fn Bounds.depth(self) -> Int { @north - @south + 1 }
+
 pub fn Bounds.covers(self, other: Bounds) -> Bool {
   @west <= other.west and other.east <= @east and @south <= other.south and other.north <= @north
 }

@@ -2,6 +2,8 @@
 import cli
 import cores
 import io
+import ./grid { Grid }
+import ./plots { Circle }
 import ./las
 import ./points { Points, batch_size }
 import ./problem { Problem }
@@ -9,7 +11,7 @@ import ./survey { Survey, Surveyor }
 import ./transpose
 import ./xyz
 
-const job_size = 1 << 20
+const job_size = 1 << 22
 
 // This many bytes stay in a core's cache between being read and being decoded.
 const read_size = 1 << 18
@@ -17,9 +19,9 @@ const read_size = 1 << 18
 // One core's share of the work: a whole text file, or some of a LAS file's records.
 type Job = text(file: Size) | records(file: Size, las.Header, first: Size, end: Size)
 
-// `blank` is a Surveyor that has had no points. Each job works on a copy of it.
-pub fn read_survey(files: [cli.File], blank: Surveyor) -> Survey {
+pub fn read_survey(files: [cli.File], grid: Grid, plots: [Circle]) -> Survey {
   refuse_repeats(files)
+  blank = Surveyor(grid, plots, job_size / 2)
   cores.fold(
     plan_jobs(files),
     :in_order,

@@ -12,7 +12,6 @@ import ./plots
 import ./problem { Problem }
 import ./report
 import ./stands
-import ./survey { Surveyor }
 
 // Estimates timber volume by stand, from airborne laser points and measured plots.
 data Options {
@@ -36,7 +35,7 @@ fn run(options: Options) {
   grid = Grid { metres: options.cell_size }
   measured = parse_file(options.plots, text => plots.parse(text))
   stand_map = parse_file(options.stands, text => stands.parse(text, grid))
-  survey = loading.read_survey(options.points, Surveyor(grid, measured.map(plot => plot.circle)))
+  survey = loading.read_survey(options.points, grid, measured.map(plot => plot.circle))
   if survey.set_aside.impossible > survey.points() {
     fail Problem("most heights are impossible: they have to be in metres above the ground")
   }

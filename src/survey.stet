@@ -4,7 +4,7 @@ import ./cells { Cells }
 import ./grid { Bounds, Cell, Grid, Position }
 import ./plots { Circle }
 import ./points { Point, Points, SetAside, batch_size }
-import ./runs
+import ./window { Window }
 import ./tally { Height, SmallTally, Tally }
 
 pub type Survey {
@@ -31,6 +31,7 @@ pub type Surveyor {
   grid: Grid,
   plots: List<Circle>,
   survey: Survey,
+  window: Window,
 
   // An area around the latest batches, and the plots that reach into it.
   area: Bounds? = none,
@@ -40,16 +41,26 @@ pub type Surveyor {
 // In millimetres. A wider area has more plots to try, and a narrower one is left sooner.
 const area_margin = 200_000
 
-pub fn Surveyor.new(grid: Grid, plots: [Circle]) -> Surveyor {
-  Surveyor { grid, plots, survey: Survey { plots: plots.map(_ => Tally {}) } }
+pub fn Surveyor.new(grid: Grid, plots: [Circle], max_window_cells: Size) -> Surveyor {
+  Surveyor {
+    grid,
+    plots,
+    window: Window(grid, max_window_cells),
+    survey: Survey { plots: plots.map(_ => Tally {}) },
+  }
 }
 
 pub fn Surveyor.add(edit self, points: Points) {
   @survey.set_aside.add(points.set_aside)
-  for stray in points.strays { @add_one(stray) }
+  for stray in points.strays { @add_stray(stray) }
   if points.used_slots == 0 { return }
 
-  runs.add(points, @grid, edit @survey.cells)
+  if not @window.add(points, edit @survey.cells) {
+    for slot in 0..batch_size {
+      if points.in_slot(slot) is some(point) { @add_to_cell(point) }
+    }
+  }
+
   @move_area_to(points.bounds)
   for at in @nearby_plots {
     circle = @plots[at]
@@ -59,8 +70,12 @@ pub fn Surveyor.add(edit self, points: Points) {
   }
 }
 
-fn Surveyor.add_one(edit self, point: Point) {
+fn Surveyor.add_to_cell(edit self, point: Point) {
   @survey.cells.add(@grid.cell_of(point.position), SmallTally.of(point.height))
+}
+
+fn Surveyor.add_stray(edit self, point: Point) {
+  @add_to_cell(point)
   for at, circle in @plots {
     if circle.has(point.position) { @survey.plots[at].add(Tally.of([point.height])) }
   }
@@ -103,4 +118,7 @@ simd fn heights_in(circle: Circle, points: Points) -> List<Height> {
   heights
 }
 
-pub fn Surveyor.finish(take self) -> Survey { take @survey }
+pub fn Surveyor.finish(take self) -> Survey {
+  (take @window).empty_into(edit @survey.cells)
+  take @survey
+}

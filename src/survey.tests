@@ -10,8 +10,8 @@ const circles = [circle(0, 0), circle(4000, 0), circle(-20_000, 30_000)]
 // All three are in millimetres.
 data Sample { x: Int, y: Int, height: Int }
 
-fn survey_of(samples: [Sample], grid: Grid) -> Survey {
-  var surveyor = Surveyor(grid, circles), points = Points()
+fn survey_of(samples: [Sample], grid: Grid, window_cells: Size = 5000) -> Survey {
+  var surveyor = Surveyor(grid, circles, window_cells), points = Points()
   for sample in samples {
     points.push(Position { x: sample.x, y: sample.y }, sample.height)
     if points.is_full() {
@@ -83,6 +83,14 @@ test "points at the edge of the batch's square, and beyond it" {
   away = each(-1, 1) * (square_width / 2 + each(-1, 0, 1, 100_000_000))
   (x, y) = each((away, 0), (0, away))
   expect_plain_answers([[Sample { x, y, height: 0 }, Sample { x: 0, y: 0, height: 9000 }]], 1)
+}
+
+test "points that the window has no room for get the same cells" (places: List<(i16, i16, u16)>) {
+  samples = places.map(((x, y, height)) => Sample { x, y, height })
+  (roomy, cramped) =
+    (survey_of(samples, Grid { metres: 3 }), survey_of(samples, Grid { metres: 3 }, 0))
+  expect cramped.points() == samples.size and cramped.plots == roomy.plots
+  for cell in cramped.cells.occupied() { expect cramped.tally(cell) == roomy.tally(cell) }
 }
 
 test "no lane overflows when every point is in one cell, and as high as can be" {

@@ -101,57 +101,58 @@ simd fn tally_block(heights: [Height]) -> Tally {
   }
 }
 
-// A tally of under 65,536 points, in a third of the room. For each layer it counts the points that
-// reach its floor, and each number in `pairs` has two such counts, with the lower layer's first.
-pub data SmallTally { pairs: [u32; 3] = [0; 3], sum: u32 = 0, squares: u64 = 0, cubes: u64 = 0 }
+// A tally of under 32,768 points, which is one 256-bit vector. From their lowest bits, its words
+// have:
+// - the counts of the shrub, low, middle and high layers, in 16 bits each
+// - the sum in 32 bits, and then the counts of the top layer and of all points
+// - the squares
+// - the cubes
+pub data SmallTally { words: [Word; 4] = [0; 4] }
 
-// What a point adds to the pair of counts for these two layers.
-pub inline fn count_pair(height: i32, lower: Layer, upper: Layer) -> u32 {
-  if height >= upper.floor { 0x1_0001 } else { u32(height >= lower.floor) }
-}
-
-// A point below the canopy adds nothing to the sums.
-pub inline fn canopy_height(height: i32) -> u32 {
-  if height >= Layer.low.floor { u32(height) } else { 0 }
-}
+// The sum of two words can't overflow, and its top bit says that the tally is too large.
+pub type Word = u64 where it < 1 << 63
 
 pub fn SmallTally.of(height: Height) -> SmallTally {
-  canopy = canopy_height(height)
+  tested claim counts_match(result.widened().layers, [height])
+
+  canopy = if height >= Layer.low.floor { u64(height) } else { 0 }
   SmallTally {
-    pairs: [
-      count_pair(height, :ground, :shrub),
-      count_pair(height, :low, :middle),
-      count_pair(height, :high, :top),
+    words: [
+      u64(Layer.shrub.floor <= height < Layer.low.floor)
+        + (u64(Layer.low.floor <= height < Layer.middle.floor) << 16)
+        + (u64(Layer.middle.floor <= height < Layer.high.floor) << 32)
+        + (u64(Layer.high.floor <= height < Layer.top.floor) << 48),
+      canopy + (u64(Layer.top.floor <= height) << 32) + (1 << 48),
+      canopy * canopy,
+      canopy * canopy * canopy,
     ],
-    sum: canopy,
-    squares: canopy * canopy,
-    cubes: canopy * canopy * canopy,
   }
 }
 
-inline fn SmallTally.reaching(self, layer: Layer) -> Size {
-  (@pairs[Int(layer) / 2] >> (Int(layer) % 2 * 16)) & 0xffff
-}
+// The number in the 16 bits that start here.
+inline fn count_at(word: Word, bit: Int) -> Size { Int((word >> bit) & 0xffff) }
 
-pub inline fn SmallTally.points(self) -> Size { @reaching(:ground) }
+pub inline fn SmallTally.points(self) -> Size { count_at(@words[1], 48) }
 
-// Two tallies that aren't full can be added.
-pub inline fn SmallTally.is_full(self) -> Bool { @points() >= 1 << 15 }
+// Returns false, and changes nothing, if there would be too many points.
+pub inline fn SmallTally.add(edit self, other: SmallTally) -> Bool {
+  var sums = [u64(0); 4], is_too_large = false
+  for k in 0..4 { sums[k] = @words[k] + other.words[k] }
+  for k in 0..4 { is_too_large |= sums[k] >= 1 << 63 }
+  if is_too_large { return false }
 
-pub inline fn SmallTally.add(edit self, other: SmallTally) {
-  for k in 0..3 { @pairs[k] += other.pairs[k] }
-  @sum += other.sum
-  @squares += other.squares
-  @cubes += other.cubes
+  for k in 0..4 { @words[k] = sums[k] }
+  true
 }
 
 pub inline fn SmallTally.widened(self) -> Tally {
-  (shrub, low, middle) = (@reaching(:shrub), @reaching(:low), @reaching(:middle))
-  (high, top) = (@reaching(:high), @reaching(:top))
+  (shrub, low) = (count_at(@words[0], 0), count_at(@words[0], 16))
+  (middle, high) = (count_at(@words[0], 32), count_at(@words[0], 48))
+  top = count_at(@words[1], 32)
   Tally {
-    layers: [@points() - shrub, shrub - low, low - middle, middle - high, high - top, top],
-    sum: @sum,
-    squares: @squares,
-    cubes: @cubes,
+    layers: [@points() - shrub - low - middle - high - top, shrub, low, middle, high, top],
+    sum: Int(@words[1] & 0xffff_ffff),
+    squares: @words[2],
+    cubes: @words[3],
   }
 }
