@@ -9,29 +9,69 @@ import ./points { Points, batch_size }
 import ./problem { Problem }
 import ./survey { Survey, Surveyor }
 import ./transpose
-import ./xyz
+import ./text_reader { TextReader, padding }
 
-const job_size = 1 << 22
+// The most bytes in one job.
+const job_size = 40 << 20
+
+// A job's window has room for about half as many cells as the job has points.
+const bytes_per_window_cell = 64
 
 // This many bytes stay in a core's cache between being read and being decoded.
 const read_size = 1 << 18
 
-// One core's share of the work: a whole text file, or some of a LAS file's records.
-type Job = text(file: Size) | records(file: Size, las.Header, first: Size, end: Size)
+// One core's share of the work: the lines that start in some of a text file's bytes, or some of a
+// LAS file's records.
+type Job = text(file: Size, size: Size, Part) | records(file: Size, las.Header, Part)
+
+data Part { first: Size, end: Size }
+
+fn Part.size(self) -> Size { @end - @first }
+
+// Divides 0..total into the fewest equal parts that each have at most `limit`.
+fn parts(total: Size, limit: Size) -> List<Part> {
+  if total == 0 { return [] }
+
+  size = total.ceil_div(total.ceil_div(limit))
+  List.filled_by(total.ceil_div(size), n => Part {
+    first: n * size,
+    end: min((n + 1) * size, total),
+  })
+}
 
 pub fn read_survey(files: [cli.File], grid: Grid, plots: [Circle]) -> Survey {
   refuse_repeats(files)
-  blank = Surveyor(grid, plots, job_size / 2)
   cores.fold(
     plan_jobs(files),
     :in_order,
-    (copy blank).finish(),
-    job => match job {
-      :text(at) => read_text(files[at], blank)
-      :records(at, header, first, end) => read_records(files[at], header, first, end, blank)
-    },
+    Surveyor(grid, plots, 0).finish(),
+    job => run(job, files, grid, plots),
     (edit whole, take piece) => whole.add(piece),
   )
+}
+
+fn run(job: Job, files: [cli.File], grid: Grid, plots: [Circle]) -> Survey {
+  bytes = match job {
+    :text(_, _, part) => part.size()
+    :records(_, header, part) => part.size() * header.record_size
+  }
+
+  var surveyor = Surveyor(grid, plots, bytes / bytes_per_window_cell)
+  match job {
+    :text(at, size, part) => read_text(
+      io.open(files[at].path()),
+      size,
+      part,
+      read_size,
+      edit surveyor,
+    ) catch Problem(problem) {
+      fail problem.at(files[at].text())
+    }
+    :records(at, header, part) =>
+      read_records(io.open(files[at].path()), header, part, edit surveyor)
+  }
+
+  surveyor.finish()
 }
 
 // A file that was named twice would have each of its points counted twice.
@@ -55,60 +95,108 @@ fn plan_jobs(files: [cli.File]) -> List<Job> {
     start = opened.read_exact(0, min(size, las.max_header_size)) else fail opened.error(:changed)
     if size == 0 { fail Problem("it's empty").at(file.text()) }
     if not las.is_las(start) {
-      jobs.push(:text(at))
+      for part in parts(size, job_size) { jobs.push(:text(at, size, part)) }
       continue
     }
 
     header = las.read_header(start, size) catch problem { fail problem.at(file.text()) }
-    for first in 0..header.count by job_size {
-      jobs.push(:records(at, header, first, min(first + job_size, header.count)))
+    for part in parts(header.count, job_size / Int(header.record_size)) {
+      jobs.push(:records(at, header, part))
     }
   }
 
   jobs
 }
 
-fn read_records(
-  file: cli.File,
-  header: las.Header,
-  first: Size,
-  end: Size,
-  take surveyor: Surveyor,
-) -> Survey {
-  opened = io.open(file.path())
-  per_read = max(read_size / (batch_size * Int(header.record_size)), 1) * batch_size
-  var buffer = List.filled(min(per_read, end - first) * header.record_size + transpose.span, u8(0))
-  var points = Points()
-  for at in first..end by per_read {
-    count = min(per_read, end - at)
-    size = count * header.record_size
-    if opened.read_at(header.points_at + at * header.record_size, edit buffer[..size]) < size {
-      fail opened.error(:changed)
-    }
+fn fill(file: io.File, at: Size, edit buffer: [u8]) {
+  if file.read_at(at, edit buffer) < buffer.size { fail file.error(:changed) }
+}
 
+fn read_records(file: io.File, header: las.Header, part: Part, edit surveyor: Surveyor) {
+  record_size = Int(header.record_size)
+  per_read = max(read_size / (batch_size * record_size), 1) * batch_size
+  var buffer = List.filled(min(per_read, part.size()) * record_size + transpose.span, u8(0))
+  var points = Points()
+  for at in part.first..part.end by per_read {
+    count = min(per_read, part.end - at)
+    fill(file, header.points_at + at * record_size, edit buffer[..count * record_size])
     for done in 0..count by batch_size {
-      header.decode(buffer[done * header.record_size..], min(batch_size, count - done), edit points)
+      header.decode(buffer[done * record_size..], min(batch_size, count - done), edit points)
       surveyor.add(points)
     }
   }
-
-  surveyor.finish()
 }
 
-fn read_text(file: cli.File, take surveyor: Surveyor) -> Survey {
-  var points = Points(), line_number = 0
-  io.open(file.path()).each_line(line => {
-    line_number += 1
-    xyz.read_line(line, line_number == 1, edit points) catch problem {
-      fail problem.at("line {line_number}").at(file.text())
+const byte_order_mark = [u8(0xef), 0xbb, 0xbf]
+
+// Reads the lines that start in the part, `step` bytes at a time, or more if a line needs it.
+fn read_text(file: io.File, file_size: Size, part: Part, step: Size, edit surveyor: Surveyor) {
+  var at = line_start(file, part.first, part.end)
+  if at == part.end { return }
+
+  end = line_start(file, part.end, file_size)
+  var reader = TextReader(), buffer = List<u8>(), room = step
+  while at < end {
+    size = min(room, end - at)
+    buffer.grow_to(size + padding, 0)
+    fill(file, at, edit buffer[..size])
+    used = read_lines(
+      edit reader,
+      buffer,
+      size,
+      at == 0,
+      at + size == end,
+      edit surveyor,
+    ) catch bad {
+      fail bad.problem.at("line {line_number(file, at + bad.at)}")
     }
 
-    if points.is_full() {
-      surveyor.add(points)
-      points.clear()
-    }
-  })
+    if used == 0 { room *= 2 }
+    at += used
+  }
 
-  surveyor.add(points)
-  surveyor.finish()
+  reader.finish(points => surveyor.add(points))
+}
+
+// Reads whole lines from `buffer[..size]`, and returns how many bytes they took. A file's first
+// line is read by itself, and so is a last line that has no ending.
+fn read_lines(
+  edit reader: TextReader,
+  buffer: [u8],
+  size: Size,
+  is_first: Bool,
+  is_last: Bool,
+  edit surveyor: Surveyor,
+) -> Size {
+  text = buffer[..size]
+  if not is_first and text.find_last('\n') is some(last) {
+    reader.read(buffer, last + 1, points => surveyor.add(points))
+    return last + 1
+  }
+
+  if not is_last and not text.has('\n') { return 0 }
+  line = text[..min(text.find_or_end('\n') + 1, size)]
+  unmarked = if is_first { line.strip_prefix(byte_order_mark) else line } else { line }
+  reader.read_singly(unmarked, 0, is_first, points => surveyor.add(points))
+  line.size
+}
+
+// Where the first line starts that's at or after `from`, or `limit` if none does before that.
+fn line_start(file: io.File, from: Size, limit: Size) -> Size {
+  if from == 0 { return 0 }
+
+  var buffer = [u8(0); 4096]
+  for at in from - 1..limit by buffer.size {
+    size = min(buffer.size, limit - at)
+    fill(file, at, edit buffer[..size])
+    if buffer[..size].find('\n') is some(found) { return at + found + 1 }
+  }
+
+  limit
+}
+
+fn line_number(file: io.File, at: Size) -> Int {
+  var number = 1
+  file.read_with(max_bytes: at, chunk => { number += chunk.count(byte => byte == '\n') })
+  number
 }

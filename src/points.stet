@@ -105,6 +105,54 @@ pub inline fn Points.push(edit self, position: Position, height_mm: Int) {
   @used_slots += 1
 }
 
+// The points of one row, in millimetres.
+pub data PointRow {
+  xs: [Int; lanes] = [0; lanes],
+  ys: [Int; lanes] = [0; lanes],
+  heights_mm: [Int; lanes] = [0; lanes],
+}
+
+// Replaces the points with a full batch that lies around `centre`, and returns as `mark_filled`
+// does.
+pub inline fn Points.fill(edit self, centre: Position, read_row: fn(Size) -> PointRow) -> Bool {
+  corner = corner_around(centre)
+  var wests = [centre.x; lanes], easts = [centre.x; lanes]
+  var souths = [centre.y; lanes], norths = [centre.y; lanes]
+  for first in 0..batch_size by lanes {
+    row = read_row(first / lanes)
+    for k in 0..lanes {
+      (wests[k], easts[k]) = (min(wests[k], row.xs[k]), max(easts[k], row.xs[k]))
+      (souths[k], norths[k]) = (min(souths[k], row.ys[k]), max(norths[k], row.ys[k]))
+    }
+
+    // An offset wraps only if the bounds don't fit the square, and then it isn't used.
+    for k in 0..lanes {
+      @easts[first + k] = u32.wrap(row.xs[k] -% corner.x) % square_width
+    }
+
+    for k in 0..lanes {
+      @norths[first + k] = u32.wrap(row.ys[k] -% corner.y) % square_width
+    }
+
+    for k in 0..lanes {
+      height_mm = row.heights_mm[k]
+      @heights[first + k] = if is_possible(height_mm) {
+        slot_height(u32(height_mm - min_height * 10))
+      } else {
+        absent
+      }
+    }
+  }
+
+  var bounds = Bounds.at(centre)
+  for k in 0..lanes {
+    bounds = bounds.including(Position { x: wests[k], y: souths[k] })
+    bounds = bounds.including(Position { x: easts[k], y: norths[k] })
+  }
+
+  @mark_filled(corner, bounds, SetAside { impossible: @heights.count(height => height == absent) })
+}
+
 // For a reader that has written every slot itself. Returns false if its points don't fit the
 // square, and then it has to clear the batch and push them.
 pub fn Points.mark_filled(

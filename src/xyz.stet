@@ -3,7 +3,7 @@ import ./grid { Position, parse_coordinate }
 import ./points { Points }
 import ./problem { Problem }
 
-const separators = ascii_set(", \t")
+pub const separators = ascii_set(", \t")
 
 // Adds the line's point, if it has one. The first line may be a header.
 pub fn read_line(line: [u8], is_first: Bool, edit points: Points) {
