@@ -19,7 +19,7 @@ pub type MinPoints = Int where it >= 1
 // Only ground that was measured has a Canopy, so nothing can be worked out for the rest.
 pub type Reading = too_few_points | clearing(Canopy) | wooded(Canopy)
 
-pub fn read(tally: Tally, min_points: MinPoints) -> Reading {
+pub inline fn read(tally: Tally, min_points: MinPoints) -> Reading {
   claim (result is :too_few_points) == (tally.points() < min_points)
   claim (result is :clearing(_))
     == (tally.points() >= min_points and 10 * tally.canopy_points() < tally.points())
@@ -50,23 +50,28 @@ fn whole_centimetres(length: F64) -> Length {
 }
 
 // Open ground has a canopy of no height.
-fn mean(tally: Tally) -> F64 {
+inline fn mean(tally: Tally) -> F64 {
   if tally.canopy_points() == 0 { 0.0 } else { F64(tally.sum) / F64(tally.canopy_points()) }
 }
 
 // The subtraction is in integers, since in floats it could leave less than zero.
-fn variance(tally: Tally) -> F64 {
+inline fn variance(tally: Tally) -> F64 {
   count = i128(tally.canopy_points())
   if count == 0 { return 0.0 }
-  F64(count * tally.squares - i128(tally.sum) * i128(tally.sum)) / F64(count * count)
+  to_float(count * tally.squares - i128(tally.sum) * i128(tally.sum)) / to_float(count * count)
+}
+
+// The processor converts an Int in one step, and nearly every number fits one.
+inline fn to_float(number: i128) -> F64 {
+  if Int.of(number) is some(small) { F64(small) } else { F64(number) }
 }
 
 // It's negative if the canopy's points crowd toward the top. A flat canopy has none.
-pub fn skewness(tally: Tally) -> F64? {
+pub inline fn skewness(tally: Tally) -> F64? {
   (centre, spread) = (mean(tally), variance(tally).sqrt())
   if spread < 0.5 { return none }
 
-  mean_cube = F64(tally.cubes) / F64(tally.canopy_points())
+  mean_cube = to_float(tally.cubes) / F64(tally.canopy_points())
   (mean_cube - 3.0 * centre * spread.powi(2) - centre.powi(3)) / spread.powi(3)
 }
 

@@ -1,48 +1,60 @@
-// Writes a CSV file with a row for each map cell, which a GIS can load as points.
+// Writes a CSV file with a line for each map cell, which a GIS can load as points.
+import cores
 import csv
+import file_changes
+import file_details
 import io
-import ./assessment { Assessment }
-import ./canopy { Reading, hundredths_text }
-import ./grid { Cell, metres_text }
+import ./canopy { MinPoints, Reading, full_cover }
+import ./cells { Cells }
+import ./figures { put_bytes, put_centre, put_count, put_fixed, put_hundredths }
+import ./grid { Bounds, Cell, Grid, Span }
 import ./model { Model }
 import ./stands { StandMap }
-import ./survey { Survey }
 import ./tally { Layer, Tally }
 
-// Each cell that has a point or is in a stand gets a row, from south to north and then west to
+pub data CellMap {
+  cells: read Cells,
+  stand_map: read StandMap,
+  model: read Model,
+  grid: Grid,
+  min_points: MinPoints,
+}
+
+// Each cell that has a point or is in a stand gets a line, from south to north and then west to
 // east.
-pub fn write(survey: Survey, stand_map: StandMap, found: Assessment, add: fn([u8]) fails io.Error) {
-  var cells =
-    survey.cells.occupied() + stand_map.cells().filter(cell => survey.tally(cell).points() == 0)
-  cells.sort_by(cell => (cell.row, cell.column))
-
-  var writer = csv.Writer.for_programs(',', line_ending: :lf)
-  writer.write_row(
-    ["x", "y", "stand", "status", "points"] + layer_columns("points") + canopy_columns()
-  )
-  for cell in cells {
-    stand = stand_map.stand_of(cell).map(at => stand_map.stands[at].name) else ""
-    writer.write_row(row(cell, stand, survey.tally(cell), found))
-    if writer.pending_bytes() >= 1 << 16 { add(writer.take_text()) }
+pub fn CellMap.save(self, path: Path) {
+  layout = @layout()
+  if is_ordinary(path) {
+    // A Writer can go from core to core, so one writes a row while the others make theirs.
+    file_changes.save_by_writer(path, (edit writer) => {
+      writer.add(csv_line(columns()))
+      writer = cores.fold(
+        layout.rows,
+        :in_order,
+        writer.take(),
+        row => @row_text(row, layout),
+        (edit out, take text) => out.add(text),
+      )
+    })
+  } else {
+    io.save_or_print(path, add => {
+      add(csv_line(columns()))
+      for rows in layout.rows.chunks(16) {
+        for text in cores.map(rows, row => @row_text(row, layout)) { add(text) }
+      }
+    })
   }
-
-  add(writer.take_text())
 }
 
-fn row(cell: Cell, stand: Str, tally: Tally, found: Assessment) -> List<Text> {
-  centre = found.grid.centre(cell)
-  reading = canopy.read(tally, found.min_points)
-  [metres_text(centre.x), metres_text(centre.y), stand, status(reading), "{tally.points()}"]
-    + Layer.all.map(layer => "{tally.points_in(layer)}")
-    + canopy_fields(tally, reading, found.model)
+// Whether it's a file or a free name, and not a link, a pipe or a device. If that can't be told,
+// then `save_or_print` is left to say what's wrong.
+fn is_ordinary(path: Path) -> Bool {
+  found = file_details.metadata(path, follow: false) catch _ { return false }
+  found.map(details => details.kind is :file) else true
 }
 
-fn status(reading: Reading) -> Text {
-  match reading {
-    :too_few_points => "too_few_points"
-    :clearing(_) => "clearing"
-    :wooded(_) => "wooded"
-  }
+fn columns() -> List<Text> {
+  ["x", "y", "stand", "status", "points"] + layer_columns("points") + canopy_columns()
 }
 
 fn layer_columns(unit: Str) -> List<Text> { Layer.all.map(layer => "{layer.name}_{unit}") }
@@ -52,14 +64,115 @@ fn canopy_columns() -> List<Text> {
     + ["cover_percent", "height_m", "spread_m", "skewness", "m3_per_ha", "outside_range"]
 }
 
-// These are blank for a cell with too few points, where a cover of 0 would read as a clearing.
-fn canopy_fields(tally: Tally, reading: Reading, model: Model) -> List<Text> {
-  measured = reading.canopy() else return canopy_columns().map(_ => "")
-  shares = Layer.all.map(layer => tally.points_in(layer) * canopy.full_cover / tally.points())
-  estimate = model.per_hectare(measured)
-  (shares + [measured.cover, measured.height, measured.spread]).map(n => hundredths_text(n)) + [
-    canopy.skewness(tally).map(skew => skew.to_fixed(2)) else "",
-    estimate.amount.to_fixed(1),
-    if estimate.is_marked { "yes" } else { "no" },
-  ]
+fn csv_line(fields: [Text]) -> Text {
+  var writer = csv.Writer.for_programs(',', line_ending: :lf)
+  writer.write_row(fields)
+  writer.take_text()
+}
+
+// `rows` are those that may have a line, and `names` has each stand's field and its comma.
+data Layout { rows: List<Int>, strips: List<Bounds>, names: List<Text> }
+
+fn CellMap.layout(self) -> Layout {
+  strips = @cells.strips()
+  var rows = @stand_map.rows()
+  for band in strips.chunks_by(strip => strip.south) {
+    for row in band[0].south..=band[0].north { rows.push(row) }
+  }
+
+  rows.sort()
+  rows.dedup()
+  names = @stand_map.stands.map(stand => Text(csv_line([stand.name, ""]).trim_suffix("\n")))
+  Layout { rows, strips, names }
+}
+
+// The first `size` bytes have been written, and the rest are room for more.
+data Buffer { bytes: List<u8>, size: Size = 0 }
+
+const typical_line_size = 128
+
+// The lines for one row of cells.
+fn CellMap.row_text(self, row: Int, layout: Layout) -> List<u8> {
+  in_stands = @stand_map.in_row(row)
+  cell_count = in_stands.sum(owned => owned.span.size())
+  var out = Buffer { bytes: List.filled(cell_count * typical_line_size, u8(0)) }
+  var column = Int.min_value()
+  for owned in in_stands {
+    @write_gap(Span { row, first: column, end: owned.span.first }, layout.strips, edit out)
+    @write_span(owned.span, layout.names[owned.stand], true, edit out)
+    column = owned.span.end
+  }
+
+  @write_gap(Span { row, first: column, end: Int.max_value() }, layout.strips, edit out)
+  out.bytes.truncate(out.size)
+  take out.bytes
+}
+
+// Between stands, only the strips can have a cell that gets a line.
+fn CellMap.write_gap(self, gap: Span, strips: [Bounds], edit out: Buffer) {
+  if gap.first == gap.end { return }
+
+  passed = strips.partition_point(
+    strip => strip.north < gap.row or (strip.south <= gap.row and strip.east < gap.first)
+  )
+  for strip in strips[passed..] {
+    if strip.south > gap.row or strip.west >= gap.end { break }
+    span = Span { ..gap, first: max(gap.first, strip.west), end: min(gap.end, strip.east + 1) }
+    @write_span(span, ",", false, edit out)
+  }
+}
+
+// A line has two floats, and its other figures take less room than a third would.
+const line_room = 3 * figures.room
+
+simd fn CellMap.write_span(self, span: Span, name: Str, is_in_stand: Bool, edit out: Buffer) {
+  var y = [u8(0); 32]
+  y_size = put_centre(edit y, 0, @grid.centre(Cell { row: span.row, column: span.first }).y)
+  shared = concat([y[..y_size], name])
+  @cells.each_in(span, (cell, tally) => {
+    if is_in_stand or tally.points() > 0 {
+      needed = out.size + shared.size + line_room
+      if out.bytes.size < needed { out.bytes.grow_to(needed + needed / 4, 0) }
+      at = put_centre(edit out.bytes, out.size, @grid.centre(cell).x)
+      out.size = @put_tally(edit out.bytes, put_bytes(edit out.bytes, at, shared), tally)
+    }
+  })
+}
+
+// Writes the rest of a line, from the status on.
+inline fn CellMap.put_tally(self, edit out: [u8], from: Size, tally: Tally) -> Size {
+  reading = canopy.read(tally, @min_points)
+  var at = match reading {
+    :too_few_points => put_bytes(edit out, from, "too_few_points,")
+    :clearing(_) => put_bytes(edit out, from, "clearing,")
+    :wooded(_) => put_bytes(edit out, from, "wooded,")
+  }
+
+  points = tally.points()
+  at = put_count(edit out, at, points)
+  for count in tally.layers { at = put_count(edit out, at, count) }
+
+  // The rest are blank for a cell with too few points, where a cover of 0 would read as a clearing.
+  measured = reading.canopy() else return put_bytes(edit out, at, ",,,,,,,,,,,\n")
+  skewness = canopy.skewness(tally)
+  estimate = @model.per_hectare(measured)
+  for count in tally.layers {
+    at = put_hundredths(edit out, at, count * full_cover / points)
+  }
+
+  at = put_hundredths(edit out, at, measured.cover)
+  at = put_hundredths(edit out, at, measured.height)
+  at = put_hundredths(edit out, at, measured.spread)
+  at = if skewness is some(skew) {
+    put_fixed(edit out, at, skew, 2)
+  } else {
+    put_bytes(edit out, at, ",")
+  }
+
+  at = put_fixed(edit out, at, estimate.amount, 1)
+  if estimate.is_marked {
+    put_bytes(edit out, at, "yes\n")
+  } else {
+    put_bytes(edit out, at, "no\n")
+  }
 }

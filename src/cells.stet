@@ -1,6 +1,6 @@
 // The tallies of the map's cells, kept in square patches wherever there are points.
 import hint
-import ./grid { Cell }
+import ./grid { Bounds, Cell, Span }
 import ./tally { SmallTally, Tally }
 
 // A patch is 8 cells wide and deep. Its place is a row and a column that are counted in patches.
@@ -82,9 +82,51 @@ fn Patch.cell(self, index: Size) -> Cell {
 // A cell that no point fell in has an empty tally.
 pub fn Cells.tally(self, cell: Cell) -> Tally {
   at = @by_place.get(place_of(cell)) else return Tally {}
-  var tally = @patches[at].tallies[index_in_patch(cell)].widened()
+  @tally_in(@patches[at], cell)
+}
+
+// Passes on each cell of the span and its tally, from west to east.
+pub inline fn Cells.each_in(self, span: Span, handle: fn(Cell, Tally)) {
+  var first = span.first
+  while first < span.end {
+    place = place_of(Cell { row: span.row, column: first })
+    end = min((place.column + 1) * patch_width, span.end)
+    found = @by_place.get(place)
+    for column in first..end {
+      cell = Cell { row: span.row, column }
+      handle(cell, if found is some(at) { @tally_in(@patches[at], cell) } else { Tally {} })
+    }
+
+    first = end
+  }
+}
+
+inline fn Cells.tally_in(self, patch: Patch, cell: Cell) -> Tally {
+  tally = patch.tallies[index_in_patch(cell)].widened()
+  if @large.is_empty() { tally } else { @with_large(cell, tally) }
+}
+
+fn Cells.with_large(self, cell: Cell, take tally: Tally) -> Tally {
   if @large.get(cell) is some(rest) { tally.add(rest) }
   tally
+}
+
+// Rectangles of cells that have every point between them. Each is a row of patches that touch, and
+// they go from south to north, and then west to east.
+pub fn Cells.strips(self) -> List<Bounds> {
+  var corners = @patches.map(patch => patch.cell(0)), strips = List<Bounds>()
+  corners.sort_by_int(corner => corner.column)
+  corners.sort_by_int(corner => corner.row)
+  for corner in corners {
+    (east, north) = (corner.column + patch_width - 1, corner.row + patch_width - 1)
+    if edit strips.last() is some(last) and last.north == north and last.east + 1 == corner.column {
+      last.east = east
+    } else {
+      strips.push(Bounds { west: corner.column, east, south: corner.row, north })
+    }
+  }
+
+  strips
 }
 
 // The cells that have a point, in no special order.

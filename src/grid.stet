@@ -58,6 +58,11 @@ pub fn Bounds.is_near(self, position: Position, margin: Int) -> Bool {
 
 pub data Cell { row: Int, column: Int }
 
+// The cells of one row, from column `first` up to, but not including, column `end`.
+pub data Span { row: Int, first: Int, end: Int }
+
+pub fn Span.size(self) -> Int { @end - @first }
+
 pub type CellMetres = Int where 1 <= it <= 1000
 
 // Cell edges lie on multiples of the cell size, so the cells don't depend on the points.

@@ -4,7 +4,7 @@ import io
 import system
 import ./assessment
 import ./canopy { MinPoints }
-import ./cell_map
+import ./cell_map { CellMap }
 import ./crowding { CoverPercent }
 import ./grid { CellMetres, Grid }
 import ./loading
@@ -46,7 +46,15 @@ fn run(options: Options) {
 
   {
     if options.map is some(file) {
-      io.save_or_print(file.path(), add => cell_map.write(survey, stand_map, found, add))
+      map = CellMap {
+        cells: survey.cells,
+        stand_map,
+        model: found.model,
+        grid,
+        min_points: options.min_points,
+      }
+
+      map.save(file.path())
     }
 
     io.with_stdout(add => add(report.text(survey, found, options.closed_cover)))

@@ -1,14 +1,11 @@
 // A stand's boundary: its area, and the cells whose centres are inside it.
-import ./grid { Cell, Grid, Position }
+import ./grid { Cell, Grid, Position, Span }
 import ./problem { Problem }
 
 // The last corner repeats the first. A ring may run either way round.
 pub data Ring { corners: List<Position>, is_hole: Bool }
 
 pub data Outline { rings: List<Ring> }
-
-// The cells of one row, from column `first` up to, but not including, column `end`.
-pub data Span { row: Int, first: Int, end: Int }
 
 // Twice the area in square millimetres, which is positive if the ring runs anticlockwise.
 fn Ring.double_area(self) -> i128 {

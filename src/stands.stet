@@ -1,6 +1,5 @@
 // The map of stands, and which stand each cell belongs to.
-import ./grid { Cell, Grid }
-import ./outline { Span }
+import ./grid { Cell, Grid, Span }
 import ./problem { Problem }
 import ./sheet
 import ./wkt
@@ -8,7 +7,7 @@ import ./wkt
 pub data Stand { name: Text, hectares: F64, cell_count: Int }
 
 // `stand` is a position in the list of stands.
-data StandSpan { span: Span, stand: Size }
+pub data StandSpan { span: Span, stand: Size }
 
 pub type StandMap {
   pub readonly stands: List<Stand>,
@@ -48,6 +47,17 @@ fn refuse_overlaps(stands: [Stand], spans: [StandSpan], grid: Grid) {
       fail Problem("stands {names} overlap at {centre.text()}")
     }
   }
+}
+
+// The rows that have a cell in a stand, from south to north.
+pub fn StandMap.rows(self) -> List<Int> {
+  @spans.chunks_by(owned => owned.span.row).map(row => row[0].span.row)
+}
+
+// The stands' cells in one row, from west to east.
+pub fn StandMap.in_row(self, row: Int) -> [StandSpan] {
+  rest = @spans[@spans.partition_point(owned => owned.span.row < row)..]
+  rest[..rest.partition_point(owned => owned.span.row == row)]
 }
 
 // The position in `stands` of the one that has the cell's centre.

@@ -1,0 +1,70 @@
+import ./fit { Sample }
+import ./canopy { Canopy, hundredths_text }
+import ./grid { metres_text }
+import ./tally { Height, SmallTally }
+
+// The plain version sorts every cell, and makes a Text of each field.
+fn plain_rows(map: CellMap) -> Text {
+  cells = Set.of(map.cells.occupied() + map.stand_map.cells()).keys()
+  var writer = csv.Writer.for_programs(',', line_ending: :lf)
+  for cell in cells.sorted_by(cell => (cell.row, cell.column)) {
+    stand = map.stand_map.stand_of(cell).map(at => map.stand_map.stands[at].name) else ""
+    writer.write_row(plain_row(cell, stand, map.cells.tally(cell), map))
+  }
+
+  writer.take_text()
+}
+
+fn plain_row(cell: Cell, stand: Str, tally: Tally, map: CellMap) -> List<Text> {
+  centre = map.grid.centre(cell)
+  reading = canopy.read(tally, map.min_points)
+  [metres_text(centre.x), metres_text(centre.y), stand, status(reading), "{tally.points()}"]
+    + Layer.all.map(layer => "{tally.points_in(layer)}")
+    + canopy_fields(tally, reading, map.model)
+}
+
+fn status(reading: Reading) -> Text {
+  match reading {
+    :too_few_points => "too_few_points"
+    :clearing(_) => "clearing"
+    :wooded(_) => "wooded"
+  }
+}
+
+fn canopy_fields(tally: Tally, reading: Reading, model: Model) -> List<Text> {
+  measured = reading.canopy() else return canopy_columns().map(_ => "")
+  shares = Layer.all.map(layer => tally.points_in(layer) * canopy.full_cover / tally.points())
+  estimate = model.per_hectare(measured)
+  (shares + [measured.cover, measured.height, measured.spread]).map(n => hundredths_text(n)) + [
+    canopy.skewness(tally).map(skew => skew.to_fixed(2)) else "",
+    estimate.amount.to_fixed(1),
+    if estimate.is_marked { "yes" } else { "no" },
+  ]
+}
+
+const stand_list = """
+  stand,wkt
+  "Oak, ""old"" wood","POLYGON ((-30 -9, 4 -9, 4 20, -30 -9))"
+  Ash,"MULTIPOLYGON (((4 -9, 12 -9, 12 20, 4 20, 4 -9)), ((200 0, 230 0, 200 15, 200 0)))"
+  Far,"POLYGON ((0 900, 9 900, 9 909, 0 900))"
+  """
+
+test "the map's rows are the plain version's" (places: List<(i8, i8, List<Height>)>, is_odd: Bool) {
+  var cells = Cells()
+  for (row, column, heights) in places {
+    cell = Cell { row: Int(row) % 12, column: Int(column) % 50 }
+    for height in heights { cells.add(cell, SmallTally.of(height)) }
+  }
+
+  grid = Grid { metres: if is_odd { 5 } else { 4 } }
+  stand_map = stands.parse(stand_list, grid)
+  model = Model([
+    Sample { canopy: Canopy { cover: 2000, height: 300, spread: 0 }, m3_per_ha: 17.0 },
+    Sample { canopy: Canopy { cover: 7000, height: 2000, spread: 500 }, m3_per_ha: 333.0 },
+    Sample { canopy: Canopy { cover: 10_000, height: 9000, spread: 4000 }, m3_per_ha: 4000.0 },
+  ])
+
+  map = CellMap { cells, stand_map, model, grid, min_points: 2 }
+  layout = map.layout()
+  expect layout.rows.flat_map(row => map.row_text(row, layout)).utf8_lossy() == plain_rows(map)
+}
