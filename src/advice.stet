@@ -19,9 +19,15 @@ pub data Suggestion { site: Site, reason: Reason }
 pub fn suggest(found: Assessment, count: Size) -> List<Suggestion> {
   var all = List<Site>(), free = List<Site>()
   for stand, result in found.stands {
-    for cell in result.cells {
-      m3_per_ha = found.model.per_hectare(cell.canopy).amount
-      site = Site { stand, centre: found.grid.centre(cell.cell), canopy: cell.canopy, m3_per_ha }
+    for at, cell in result.cells {
+      m3_per_ha = found.model.per_hectare(cell.canopy()).amount
+      site = Site {
+        stand,
+        centre: found.grid.centre(result.place(at)),
+        canopy: cell.canopy(),
+        m3_per_ha,
+      }
+
       all.push(site)
       has_plot = found.plots.any(old_one => is_at(old_one.plot.circle, site, found.grid.width()))
       if not cell.is_clearing and not has_plot { free.push(site) }

@@ -1,6 +1,6 @@
 import ./assessment { MeasuredCell, PlotResult, StandResult }
 import ./fit { Sample }
-import ./grid { Cell, Grid }
+import ./grid { Cell, Grid, Span }
 import ./model { Model }
 import ./plots { Plot }
 import ./stands { Stand }
@@ -20,25 +20,19 @@ fn woodland(heights: [Length], plot_column: Int = -5) -> Assessment {
     radius: 9000,
   }
 
-  cells = List.filled_by(heights.size, column => MeasuredCell {
-    cell: Cell { row: 0, column },
-    canopy: canopy_of(heights[column]),
-    is_clearing: heights[column] == 0,
-  })
-
-  Assessment {
-    grid: twenty_metres,
-    min_points: 1,
-    plots: samples.map(sample => PlotResult {
+  cells = heights.map(metres => MeasuredCell(canopy_of(metres), metres == 0))
+  stand = Stand { name: "S", hectares: 1.0, cell_count: cells.size }
+  Assessment(
+    twenty_metres,
+    samples.map(sample => PlotResult {
       plot: Plot { name: "P", circle, m3_per_ha: sample.m3_per_ha },
       points: 1,
       canopy: sample.canopy,
     }),
-    model: Model(samples),
-    stands: [
-      StandResult { stand: Stand { name: "S", hectares: 1.0, cell_count: cells.size }, cells },
-    ],
-  }
+    Model(samples),
+    [stand],
+    _ => (cells, [Span { row: 0, first: 0, end: cells.size }]),
+  )
 }
 
 fn outcomes(found: Assessment) -> List<(Int, Reason)> {

@@ -1,29 +1,101 @@
 // Puts the survey, the plots and the stands together.
-import ./canopy { Canopy, MinPoints }
+import parallel
+import ./canopy { Canopy, MinPoints, full_cover }
 import ./canopy_range { is_outside }
 import ./fit { Sample }
-import ./grid { Cell, Grid }
+import ./grid { Cell, Grid, Span }
 import ./model { Estimate, Model }
 import ./plots { Plot }
 import ./stands { Stand, StandMap }
 import ./survey { Survey }
+import ./tally { max_height }
 
 // A plot with too few points has no canopy, and is left out of the model.
 pub data PlotResult { plot: Plot, points: Int, canopy: Canopy? }
 
-// A cell that has enough points.
-pub data MeasuredCell { cell: Cell, canopy: Canopy, is_clearing: Bool }
-
-// `cells` leaves out those with too few points.
-pub data StandResult { stand: Stand, cells: List<MeasuredCell> }
-
-pub data Assessment {
-  grid: Grid,
-  min_points: MinPoints,
-  plots: List<PlotResult>,
-  model: Model,
-  stands: List<StandResult>,
+// A cell that has enough points, in 8 bytes.
+pub type MeasuredCell {
+  cover: u16 where it <= full_cover,
+  height: u16 where it <= max_height,
+  spread: u16 where it <= max_height,
+  pub readonly is_clearing: Bool,
 }
+
+pub fn MeasuredCell.new(measured: Canopy, is_clearing: Bool) -> MeasuredCell {
+  claim result.canopy() == measured
+
+  MeasuredCell {
+    cover: u16(measured.cover),
+    height: u16(measured.height),
+    spread: u16(measured.spread),
+    is_clearing,
+  }
+}
+
+pub fn MeasuredCell.canopy(self) -> Canopy {
+  Canopy { cover: @cover, height: @height, spread: @spread }
+}
+
+pub data StandResult {
+  stand: Stand,
+  cells: List<MeasuredCell>,  // It leaves out those with too few points.
+  spans: List<Span>,          // where those cells are, in the same order
+  per_hectare: Estimate?,
+  marked_cells: Size,
+}
+
+// The estimate is the mean over the measured cells. The others are taken to be like them, and not
+// to be empty.
+pub fn StandResult.new(
+  stand: Stand,
+  take cells: List<MeasuredCell>,
+  take spans: List<Span>,
+  model: Model,
+) -> StandResult {
+  tested claim (result.per_hectare is none) == result.cells.is_empty()
+  tested claim if result.per_hectare is some(estimate) {
+    estimate.is_marked == any cell in result.cells { is_outside(model.plots, cell.canopy()) }
+  }
+
+  estimates = cells.map(cell => model.per_hectare(cell.canopy()))
+  per_hectare: Estimate? = if cells.is_empty() {
+    none
+  } else {
+    Estimate.total(estimates).times(1.0 / F64(cells.size))
+  }
+
+  StandResult {
+    stand,
+    cells,
+    spans,
+    per_hectare,
+    marked_cells: estimates.count(estimate => estimate.is_marked),
+  }
+}
+
+// Where `cells[at]` is.
+pub fn StandResult.place(self, at: Size) -> Cell {
+  var left = at
+  for span in @spans {
+    if left < span.size() { return Cell { row: span.row, column: span.first + left } }
+    left -= span.size()
+  }
+
+  panic("the spans have every measured cell")
+}
+
+pub type Assessment {
+  pub readonly grid: Grid,
+  pub readonly plots: List<PlotResult>,
+  pub readonly model: Model,
+  pub readonly stands: List<StandResult>,
+}
+  tested claim every stand in @stands { (stand.per_hectare is none) == stand.cells.is_empty() }
+  tested claim every stand in @stands {
+    if stand.per_hectare is some(estimate) {
+      estimate.is_marked == any cell in stand.cells { is_outside(@model.plots, cell.canopy()) }
+    }
+  }
 
 // Fails if too few of the plots can be used.
 pub fn assess(
@@ -42,40 +114,62 @@ pub fn assess(
     }
   }
 
-  // The cells are sorted so that the order of the points can't change a sum of floats, or a tie.
-  var stands = stand_map.stands.map(stand => StandResult { stand, cells: [] })
-  for cell in survey.cells.occupied().sorted_by(cell => (cell.row, cell.column)) {
-    at = stand_map.stand_of(cell) else continue
-    reading = canopy.read(survey.tally(cell), min_points)
-    found = reading.canopy() else continue
-    stands[at].cells.push(MeasuredCell {
-      cell,
-      canopy: found,
-      is_clearing: reading is :clearing(_),
+  spans = stand_map.spans_by_stand()
+  Assessment(
+    grid,
+    results,
+    Model(samples),
+    stand_map.stands,
+    at => measure(survey, spans[at], min_points),
+  )
+}
+
+// `cells_of` gives the measured cells of the stand at a position in the list, and their spans.
+pub fn Assessment.new(
+  grid: Grid,
+  take plots: List<PlotResult>,
+  take model: Model,
+  stands: [Stand],
+  cells_of: pure fn(Size) -> (List<MeasuredCell>, List<Span>),
+) -> Assessment {
+  results = parallel.filled_by(stands.size, at => {
+    (cells, spans) = cells_of(at)
+    StandResult(stands[at], cells, spans, model)
+  })
+
+  Assessment { grid, plots, model, stands: results }
+}
+
+// Returns the cells that have enough points, and where they are. They keep the order of the spans,
+// so the order of the points can't change a sum of floats, or a tie.
+simd fn measure(
+  survey: Survey,
+  spans: [Span],
+  min_points: MinPoints,
+) -> (List<MeasuredCell>, List<Span>) {
+  var cells = List<MeasuredCell>(), places = List<Span>()
+  for span in spans {
+    survey.cells.each_in(span, (cell, tally) => {
+      reading = canopy.read(tally, min_points)
+      if reading.canopy() is some(found) {
+        cells.push(MeasuredCell(found, reading is :clearing(_)))
+        if edit places.last() is some(last) and last.row == cell.row and last.end == cell.column {
+          last.end += 1
+        } else {
+          places.push(Span { row: cell.row, first: cell.column, end: cell.column + 1 })
+        }
+      }
     })
   }
 
-  Assessment { grid, min_points, plots: results, model: Model(samples), stands }
+  cells.shrink_to_fit()
+  (cells, places)
 }
 
-// The mean over the measured cells. The others are taken to be like them, and not to be empty.
-pub fn StandResult.per_hectare(self, model: Model) -> Estimate? {
-  claim (result is none) == @cells.is_empty()
-  claim if result is some(estimate) {
-    estimate.is_marked == any cell in @cells { is_outside(model.plots, cell.canopy) }
-  }
+pub fn StandResult.volume(self) -> Estimate? {
+  tested claim result?.is_marked == @per_hectare?.is_marked
 
-  if @cells.is_empty() { return none }
-  Estimate.total(@cells.map(cell => model.per_hectare(cell.canopy))).times(1.0 / F64(@cells.size))
-}
-
-pub fn StandResult.volume(self, model: Model) -> Estimate? {
-  claim (result is none) == @cells.is_empty()
-  claim if result is some(estimate) {
-    estimate.is_marked == any cell in @cells { is_outside(model.plots, cell.canopy) }
-  }
-
-  (try @per_hectare(model)).times(@stand.hectares)
+  (try @per_hectare).times(@stand.hectares)
 }
 
 // The volume of all the stands that have an estimate.
@@ -83,10 +177,10 @@ pub fn Assessment.volume(self) -> Estimate? {
   claim (result is none) == every stand in @stands { stand.cells.is_empty() }
   claim if result is some(estimate) {
     estimate.is_marked == any stand in @stands {
-      any cell in stand.cells { is_outside(@model.plots, cell.canopy) }
+      any cell in stand.cells { is_outside(@model.plots, cell.canopy()) }
     }
   }
 
-  volumes = @stands.filter_map(stand => stand.volume(@model))
+  volumes = @stands.filter_map(stand => stand.volume())
   if volumes.is_empty() { none } else { Estimate.total(volumes) }
 }

@@ -1,5 +1,6 @@
 // The tallies of the map's cells, kept in square patches wherever there are points.
 import hint
+import parallel
 import ./grid { Bounds, Cell, Span }
 import ./tally { SmallTally, Tally }
 
@@ -127,6 +128,41 @@ pub fn Cells.strips(self) -> List<Bounds> {
   }
 
   strips
+}
+
+// `cells` counts those that have a point.
+pub data Totals { cells: Int = 0, points: Int = 0, ground_points: Int = 0 }
+
+fn Totals.plus(self, other: Totals) -> Totals {
+  Totals {
+    cells: @cells + other.cells,
+    points: @points + other.points,
+    ground_points: @ground_points + other.ground_points,
+  }
+}
+
+pub fn Cells.totals(self) -> Totals {
+  parallel.reduce(
+    @patches,
+    Totals {},
+    (sum, patch) => sum.plus(@totals_in(patch)),
+    (a, b) => a.plus(b),
+  )
+}
+
+fn Cells.totals_in(self, patch: Patch) -> Totals {
+  var sum = Totals {}
+  for index in 0..patch_size {
+    tally = @tally_in(patch, patch.cell(index))
+    points = tally.points()
+    sum = sum.plus(Totals {
+      cells: Int(points > 0),
+      points,
+      ground_points: tally.points_in(:ground),
+    })
+  }
+
+  sum
 }
 
 // The cells that have a point, in no special order.

@@ -29,7 +29,11 @@ test "each cell gets just its own heights, however the points are shared out" (
     expect whole.tally(cell) == Tally.of(inside.map(sample => sample.height))
   }
 
-  expect whole.occupied().size == by_cell.size
+  expect whole.totals() == Totals {
+    cells: by_cell.size,
+    points: parts.flatten().size,
+    ground_points: parts.flatten().count(sample => sample.height < 50),
+  }
 }
 
 test "a cell can have more points than a small tally holds" {
@@ -39,5 +43,5 @@ test "a cell can have more points than a small tally holds" {
   for _ in 0..count { cells.add(cell, SmallTally.of(max_height)) }
   cells.add_all(copy cells)
   expect cells.tally(cell) == Tally.of(List<Height>.filled(2 * count, max_height))
-  expect cells.occupied() == [cell]
+  expect cells.totals() == Totals { cells: 1, points: 2 * count }
 }

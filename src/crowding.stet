@@ -8,7 +8,7 @@ pub type CoverPercent = Int where 10 <= it <= 100
 pub const min_height = 800
 
 pub fn is_closed(measured: Canopy, closed_cover: CoverPercent) -> Bool {
-  measured.cover >= closed_cover * 100 and measured.height >= min_height
+  (measured.cover >= closed_cover * 100) & (measured.height >= min_height)
 }
 
 pub data CrowdedStand { result: read StandResult, closed_cells: Size }
@@ -17,7 +17,7 @@ pub data CrowdedStand { result: read StandResult, closed_cells: Size }
 pub fn crowded_stands(stands: [StandResult], closed_cover: CoverPercent) -> List<CrowdedStand> {
   var crowded = List<CrowdedStand>()
   for result in stands {
-    closed_cells = result.cells.count(cell => is_closed(cell.canopy, closed_cover))
+    closed_cells = result.cells.count(cell => is_closed(cell.canopy(), closed_cover))
     if closed_cells > 0 and 2 * closed_cells >= result.cells.size {
       crowded.push(CrowdedStand { result, closed_cells })
     }

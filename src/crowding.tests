@@ -1,5 +1,5 @@
 import ./assessment { MeasuredCell }
-import ./grid { Cell }
+import ./grid { Span }
 import ./stands { Stand }
 
 const closed = Canopy { cover: 8500, height: 800, spread: 0 }
@@ -7,14 +7,12 @@ const open = Canopy { ..closed, cover: 8499 }
 const thicket = Canopy { cover: 10_000, height: 799, spread: 0 }
 
 fn stand(name: Str, canopies: [Canopy]) -> StandResult {
-  cell = Cell { row: 0, column: 0 }
   StandResult {
     stand: Stand { name, hectares: 1.0, cell_count: 25 },
-    cells: canopies.map(each_canopy => MeasuredCell {
-      cell,
-      canopy: each_canopy,
-      is_clearing: false,
-    }),
+    cells: canopies.map(each_canopy => MeasuredCell(each_canopy, false)),
+    spans: [Span { row: 0, first: 0, end: canopies.size }],
+    per_hectare: none,
+    marked_cells: 0,
   }
 }
 

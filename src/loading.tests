@@ -18,7 +18,7 @@ type Outcome = tallies(List<(Int, Int, Tally)>) | refused(Text)
 
 fn outcome(take surveyor: Surveyor) -> Outcome {
   survey = surveyor.finish()
-  found = survey.cells.occupied().map(cell => (cell.row, cell.column, survey.tally(cell)))
+  found = survey.cells.occupied().map(cell => (cell.row, cell.column, survey.cells.tally(cell)))
   :tallies(found.sorted_by(((row, column, _)) => (row, column)))
 }
 

@@ -36,7 +36,8 @@ fn run(options: Options) {
   measured = parse_file(options.plots, text => plots.parse(text))
   stand_map = parse_file(options.stands, text => stands.parse(text, grid))
   survey = loading.read_survey(options.points, grid, measured.map(plot => plot.circle))
-  if survey.set_aside.impossible > survey.points() {
+  summary = survey.summary()
+  if summary.set_aside.impossible > summary.totals.points {
     fail Problem("most heights are impossible: they have to be in metres above the ground")
   }
 
@@ -57,7 +58,7 @@ fn run(options: Options) {
       map.save(file.path())
     }
 
-    io.with_stdout(add => add(report.text(survey, found, options.closed_cover)))
+    io.with_stdout(add => add(report.text(summary, found, options.closed_cover)))
   } catch cause {
     fail LostOutput { cause }
   }

@@ -6,11 +6,11 @@ import ./canopy { Canopy }
 import ./crowding { CoverPercent }
 import ./grid { metres_text }
 import ./model { Model }
-import ./survey { Survey }
+import ./survey { Summary }
 
-pub fn text(survey: Survey, found: Assessment, closed_cover: CoverPercent) -> Text {
+pub fn text(summary: Summary, found: Assessment, closed_cover: CoverPercent) -> Text {
   [
-    points_section(survey, found),
+    points_section(summary, found),
     plots_section(found),
     stands_section(found),
     crowded_section(found, closed_cover),
@@ -18,13 +18,12 @@ pub fn text(survey: Survey, found: Assessment, closed_cover: CoverPercent) -> Te
   ].join("\n")
 }
 
-fn points_section(survey: Survey, found: Assessment) -> Text {
-  var out = "{survey.points().with_commas()} points in "
-    + "{survey.cells.occupied().size.with_commas()} cells of {found.grid.metres} m\n"
-  out.add("Set aside: {survey.set_aside.noise.with_commas()} as noise, ")
-  out.add("{survey.set_aside.impossible.with_commas()} with impossible heights\n")
-  if 100 * survey.cells.occupied().sum(cell => survey.tally(cell).points_in(:ground))
-      < survey.points() {
+fn points_section(summary: Summary, found: Assessment) -> Text {
+  var out = "{summary.totals.points.with_commas()} points in "
+    + "{summary.totals.cells.with_commas()} cells of {found.grid.metres} m\n"
+  out.add("Set aside: {summary.set_aside.noise.with_commas()} as noise, ")
+  out.add("{summary.set_aside.impossible.with_commas()} with impossible heights\n")
+  if 100 * summary.totals.ground_points < summary.totals.points {
     out.add("Warning: hardly any points are on the ground. Are the heights elevations?\n")
   }
 
@@ -57,7 +56,7 @@ fn stands_section(found: Assessment) -> Text {
   header: List<Text> = [
     "Stand", "Hectares", "m3/ha ", "Volume m3 ", "Outside range", "Clearing", "Too few points",
   ]
-  var rows = found.stands.map(stand => stand_row(stand, found.model))
+  var rows = found.stands.map(stand => stand_row(stand))
   total = found.volume()
   if total is some(volume) {
     area =
@@ -81,15 +80,15 @@ fn stands_section(found: Assessment) -> Text {
   out
 }
 
-fn stand_row(result: StandResult, model: Model) -> List<Text> {
+fn stand_row(result: StandResult) -> List<Text> {
   start: List<Text> = [result.stand.name, hectares(result.stand.hectares)]
   all = result.stand.cell_count
   if all == 0 { return start + ["- ", "- ", "-", "-", "no cell fits"] }
 
   start + [
-    result.per_hectare(model).map(estimate => estimate.text()) else "- ",
-    result.volume(model).map(estimate => estimate.text()) else "- ",
-    share(result.cells.count(cell => model.per_hectare(cell.canopy).is_marked), all),
+    result.per_hectare.map(estimate => estimate.text()) else "- ",
+    result.volume().map(estimate => estimate.text()) else "- ",
+    share(result.marked_cells, all),
     share(result.cells.count(cell => cell.is_clearing), all),
     share(all - result.cells.size, all),
   ]
@@ -99,7 +98,7 @@ fn crowded_section(found: Assessment, closed_cover: CoverPercent) -> Text {
   header: List<Text> = ["Stand", "Hectares", "m3/ha ", "Closed"]
   rows = crowding.crowded_stands(found.stands, closed_cover).map(crowded => {
     result = crowded.result
-    estimate = result.per_hectare(found.model) else panic("a crowded stand has a measured cell")
+    estimate = result.per_hectare else panic("a crowded stand has a measured cell")
     closed = share(crowded.closed_cells, result.cells.size)
     row: List<Text> = [result.stand.name, hectares(result.stand.hectares), estimate.text(), closed]
     row

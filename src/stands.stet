@@ -60,6 +60,13 @@ pub fn StandMap.in_row(self, row: Int) -> [StandSpan] {
   rest[..rest.partition_point(owned => owned.span.row == row)]
 }
 
+// Each stand's cells, from south to north and then west to east.
+pub fn StandMap.spans_by_stand(self) -> List<List<Span>> {
+  var lists = @stands.map(_ => List<Span>())
+  for owned in @spans { lists[owned.stand].push(owned.span) }
+  lists
+}
+
 // The position in `stands` of the one that has the cell's centre.
 pub fn StandMap.stand_of(self, cell: Cell) -> Size? {
   at = @spans.partition_point(owned => (owned.span.row, owned.span.end) <= (cell.row, cell.column))

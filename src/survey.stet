@@ -1,7 +1,7 @@
 // What the laser points add up to. Surveys of separate parts of the input can be added together.
 import masks
-import ./cells { Cells }
-import ./grid { Bounds, Cell, Grid, Position }
+import ./cells { Cells, Totals }
+import ./grid { Bounds, Grid, Position }
 import ./plots { Circle }
 import ./points { Point, Points, SetAside, batch_size }
 import ./window { Window }
@@ -13,10 +13,11 @@ pub type Survey {
   pub readonly set_aside: SetAside = SetAside {},
 }
 
-// A cell that no point fell in has an empty tally.
-pub fn Survey.tally(self, cell: Cell) -> Tally { @cells.tally(cell) }
+pub data Summary { totals: Totals, set_aside: SetAside }
 
-pub fn Survey.points(self) -> Int { @cells.occupied().sum(cell => @tally(cell).points()) }
+pub fn Survey.summary(self) -> Summary {
+  Summary { totals: @cells.totals(), set_aside: @set_aside }
+}
 
 pub fn Survey.add(edit self, take other: Survey) {
   require other.plots.size == @plots.size

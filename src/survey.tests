@@ -1,5 +1,5 @@
 import random
-import ./grid { CellMetres }
+import ./grid { Cell, CellMetres }
 import ./points { square_width }
 
 fn circle(x: Int, y: Int) -> Circle { Circle { centre: Position { x, y }, radius: 5000 } }
@@ -34,12 +34,12 @@ fn expect_plain_answers(parts: [List<Sample>], metres: CellMetres) {
   for part in parts { whole.add(survey_of(part, Grid { metres })) }
 
   kept = parts.flatten().filter(sample => -5000 <= sample.height < 120_010)
-  expect whole.points() == kept.size
-  expect whole.points() + whole.set_aside.impossible == parts.sum(part => part.size)
+  expect whole.cells.totals().points == kept.size
+  expect whole.cells.totals().points + whole.set_aside.impossible == parts.sum(part => part.size)
 
   width = 1000 * metres
   by_cell = kept.group_by(p => Cell { row: p.y.floor_div(width), column: p.x.floor_div(width) })
-  for cell, inside in by_cell { expect whole.tally(cell) == tally_of(inside) }
+  for cell, inside in by_cell { expect whole.cells.tally(cell) == tally_of(inside) }
   for at, plot in circles {
     inside =
       kept.filter(p => (p.x - plot.centre.x).pow(2) + (p.y - plot.centre.y).pow(2) <= 25_000_000)
@@ -89,8 +89,10 @@ test "points that the window has no room for get the same cells" (places: List<(
   samples = places.map(((x, y, height)) => Sample { x, y, height })
   (roomy, cramped) =
     (survey_of(samples, Grid { metres: 3 }), survey_of(samples, Grid { metres: 3 }, 0))
-  expect cramped.points() == samples.size and cramped.plots == roomy.plots
-  for cell in cramped.cells.occupied() { expect cramped.tally(cell) == roomy.tally(cell) }
+  expect cramped.cells.totals().points == samples.size and cramped.plots == roomy.plots
+  for cell in cramped.cells.occupied() {
+    expect cramped.cells.tally(cell) == roomy.cells.tally(cell)
+  }
 }
 
 test "no lane overflows when every point is in one cell, and as high as can be" {
