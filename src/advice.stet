@@ -1,10 +1,10 @@
 // Suggests where to measure further plots.
 import parallel
+import cpu/simd512
 import ./assessment { Assessment }
 import ./canopy { Canopy }
 import ./canopy_range { CanopyRange, Measure }
-import ./grid { Position }
-import ./plots { Circle }
+import ./grid { Cell, Position }
 
 pub type Reason =
   | widens_range(cells: Size)  // This many marked cells would come into the range of the plots.
@@ -15,75 +15,202 @@ pub data Site { stand: Size, centre: Position, canopy: Canopy, m3_per_ha: F64 }
 
 pub data Suggestion { site: Site, reason: Reason }
 
-// Each suggestion supposes that those before it have been measured.
-pub fn suggest(found: Assessment, count: Size) -> List<Suggestion> {
-  var all = List<Site>(), free = List<Site>()
-  for stand, result in found.stands {
-    for at, cell in result.cells {
-      m3_per_ha = found.model.per_hectare(cell.canopy()).amount
-      site = Site {
-        stand,
-        centre: found.grid.centre(result.place(at)),
-        canopy: cell.canopy(),
-        m3_per_ha,
-      }
+// A measured cell, by the positions of its stand and of the cell in that stand's list.
+data Pick { stand: Size, at: Size }
 
-      all.push(site)
-      has_plot = found.plots.any(old_one => is_at(old_one.plot.circle, site, found.grid.width()))
-      if not cell.is_clearing and not has_plot { free.push(site) }
-    }
-  }
-
-  var known = copy found.model.plots, suggestions = List<Suggestion>()
-  for _ in 0..count {
-    next = best_widening(all, free, known) else widest_gap(free, known) else break
-    known.push(next.site.canopy)
-    free.retain(site => site.centre != next.site.centre)
-    suggestions.push(next)
-  }
-
-  suggestions
+fn canopy_at(found: Assessment, pick: Pick) -> Canopy {
+  found.stands[pick.stand].cells[pick.at].canopy()
 }
 
-// Whether the square around a plot reaches into the site's cell.
-fn is_at(plot: Circle, site: Site, cell_width: Int) -> Bool {
-  reach = plot.radius + cell_width / 2
-  (plot.centre.x - site.centre.x).abs() < reach and (plot.centre.y - site.centre.y).abs() < reach
+fn site_at(found: Assessment, pick: Pick) -> Site {
+  canopy = canopy_at(found, pick)
+  centre = found.grid.centre(found.stands[pick.stand].place(pick.at))
+  Site { stand: pick.stand, centre, canopy, m3_per_ha: found.model.per_hectare(canopy).amount }
 }
 
-// Finds the site whose canopy would bring the most marked timber into range.
-fn best_widening(all: [Site], free: [Site], known: [Canopy]) -> Suggestion? {
-  range = CanopyRange.of(known)
-  marked = all.filter(site => not range.has(site.canopy))
-  witnesses = spread_sample(marked)
-  candidates = spread_sample(free.filter(site => not range.has(site.canopy)))
-  gains = parallel.map(candidates, candidate => {
-    wider = range.including(candidate.canopy)
-    witnesses.sum(site => if wider.has(site.canopy) { site.m3_per_ha } else { 0.0 })
-  })
-
-  site = candidates[try gains.find_max_by(gain => gain)]
-  wider = range.including(site.canopy)
-  Suggestion { site, reason: :widens_range(marked.count(other => wider.has(other.canopy))) }
-}
+// For each stand, the positions of some of its measured cells.
+type Selection = List<List<u32>>
 
 // Trying every site against every other takes the square of their number, so a large woodland is
 // judged by this many, evenly spaced.
 const max_sample = 4096
 
-fn spread_sample(sites: [Site]) -> List<Site> {
-  size = min(sites.size, max_sample)
-  List.filled_by(size, at => sites[at * sites.size / size])
+// Each suggestion supposes that those before it have been measured.
+pub fn suggest(found: Assessment, count: Size, sample_size: Size = max_sample) -> List<Suggestion> {
+  var range = found.model.range, known = copy found.model.plots
+  var marked = parallel.filled_by(found.stands.size, stand => marked_cells(found, stand))
+  var free = parallel.filled_by(found.stands.size, stand => only_free(found, stand, marked[stand]))
+  var taken = List<Pick>(), suggestions = List<Suggestion>()
+  for _ in 0..count {
+    widening = best_widening(
+      found,
+      range,
+      spread_sample(marked, sample_size),
+      spread_sample(free, sample_size),
+    )
+    pick = widening else widest_gap(found, known, taken) else break
+    site = site_at(found, pick)
+    range = range.including(site.canopy)
+    known.push(site.canopy)
+    taken.push(pick)
+
+    brought_in = remove_in_range(edit marked, found, range)
+    _ = remove_in_range(edit free, found, range)
+    suggestions.push(Suggestion {
+      site,
+      reason: if widening is none { :fills_gap } else { :widens_range(brought_in) },
+    })
+  }
+
+  suggestions
 }
 
-// Finds the site whose canopy is furthest from the nearest plot's.
-fn widest_gap(free: [Site], known: [Canopy]) -> Suggestion? {
+fn marked_cells(found: Assessment, stand: Size) -> List<u32> {
+  result = found.stands[stand]
+  var marked = List<u32>()
+  marked.reserve_exact(result.marked_cells)
+  for at, cell in result.cells {
+    if not found.model.range.has(cell.canopy()) { marked.push(u32(at)) }
+  }
+
+  marked
+}
+
+// Returns how many it removed.
+fn remove_in_range(edit selection: Selection, found: Assessment, range: CanopyRange) -> Size {
+  before = selection.sum(list => list.size)
+  selection.parallel_each(
+    (stand, edit list) => list.retain(at => not range.has(canopy_at(found, Pick { stand, at })))
+  )
+  before - selection.sum(list => list.size)
+}
+
+// Leaves out each clearing, and each cell that the square around a plot reaches into. `positions`
+// have to be in order.
+fn only_free(found: Assessment, stand: Size, positions: [u32]) -> List<u32> {
+  (result, half) = (found.stands[stand], found.grid.width() / 2)
+  circles = found.plots.map(measured => measured.plot.circle)
+  var free = List<u32>(), next: Size = 0, first: Size = 0
+  for span in result.spans {
+    start = found.grid.centre(Cell { row: span.row, column: span.first })
+    near = circles.filter(plot => (plot.centre.y - start.y).abs() < plot.radius + half)
+    while positions.get(next) is some(at) and at < first + span.size() {
+      x = start.x + (Int(at) - first) * found.grid.width()
+      has_plot = near.any(plot => (plot.centre.x - x).abs() < plot.radius + half)
+      if not has_plot and not result.cells[at].is_clearing { free.push(at) }
+      next += 1
+    }
+
+    first += span.size()
+  }
+
+  free
+}
+
+fn spread_sample(selection: Selection, limit: Size) -> List<Pick> {
+  total = selection.sum(list => list.size)
+  size = min(total, limit)
+  var picks = List<Pick>(), stand: Size = 0, passed: Size = 0
+  for n in 0..size {
+    rank = n * total / size
+    while rank >= passed + selection[stand].size {
+      passed += selection[stand].size
+      stand += 1
+    }
+
+    picks.push(Pick { stand, at: selection[stand][rank - passed] })
+  }
+
+  picks
+}
+
+// The range has a low and a high side for each measure. A canopy's *reach* toward a side is its
+// measure, which is negated for a low side.
+const side_count = 2 * Measure.all.size
+type Side = Int where 0 <= it < side_count
+
+fn reach(canopy: Canopy, side: Side) -> Int {
+  value = Measure.all[side / 2].of(canopy)
+  if side % 2 == 0 { -value } else { value }
+}
+
+// A marked cell. It comes into range if a new plot reaches as far on each side that it's beyond.
+data Witness { m3_per_ha: F64, beyond: List<(Side, Int)> }
+
+fn Witness.of(canopy: Canopy, found: Assessment, range: CanopyRange) -> Witness {
+  var beyond = List<(Side, Int)>()
+  for at, measure in Measure.all {
+    if measure.of(canopy) < range.interval(measure).low {
+      beyond.push((2 * at, reach(canopy, 2 * at)))
+    }
+
+    if measure.of(canopy) > range.interval(measure).high {
+      beyond.push((2 * at + 1, reach(canopy, 2 * at + 1)))
+    }
+  }
+
+  Witness { m3_per_ha: found.model.per_hectare(canopy).amount, beyond }
+}
+
+// Finds the candidate whose canopy would bring the most marked timber into range.
+fn best_widening(
+  found: Assessment,
+  range: CanopyRange,
+  marked: [Pick],
+  candidates: [Pick],
+) -> Pick? {
+  witnesses = parallel.map(marked, pick => Witness.of(canopy_at(found, pick), found, range))
+  gains = parallel.map(
+    candidates.chunks(lanes).list(),
+    group => gains_of(group.map(pick => canopy_at(found, pick)), witnesses),
+  )
+  candidates[try gains.flatten().find_max_by(gain => gain)]
+}
+
+const lanes = 64
+
+// Each candidate has a lane, and so adds up its timber in the order of the witnesses.
+simd fn gains_of(candidates: [Canopy], witnesses: [Witness]) -> List<F64> {
+  require candidates.size <= lanes
+
+  simd512.enable()
+  var reaches = [[0; lanes]; side_count], gains = [0.0; lanes]
+  for k, candidate in candidates {
+    for side in 0..side_count { reaches[side][k] = reach(candidate, side) }
+  }
+
+  for witness in witnesses {
+    var timber = [witness.m3_per_ha; lanes]
+    for (side, needed) in witness.beyond {
+      for k in 0..lanes {
+        timber[k] = if reaches[side][k] >= needed { timber[k] } else { 0.0 }
+      }
+    }
+
+    for k in 0..lanes { gains[k] += timber[k] }
+  }
+
+  copy gains[..candidates.size]
+}
+
+// Finds the free cell whose canopy is furthest from the nearest plot's.
+fn widest_gap(found: Assessment, known: [Canopy], taken: [Pick]) -> Pick? {
   range = CanopyRange.of(known)
-  gaps = parallel.map(free, site => {
-    known.map(plot => distance(site.canopy, plot, range)).min() else panic("a model has plots")
+  by_stand = parallel.filled_by(found.stands.size, stand => {
+    var best: Pick? = none, widest = -1.0
+    for at in only_free(found, stand, List.filled_by(found.stands[stand].cells.size, n => u32(n))) {
+      pick = Pick { stand, at }
+      canopy = canopy_at(found, pick)
+      if taken.has(pick) or known.any(plot => distance(canopy, plot, range) <= widest) { continue }
+      widest =
+        known.map(plot => distance(canopy, plot, range)).min() else panic("a model has plots")
+      best = pick
+    }
+
+    (best, widest)
   })
 
-  Suggestion { site: free[try gaps.find_max_by(gap => gap)], reason: :fills_gap }
+  (try by_stand.max_by(((_, widest)) => widest)).0
 }
 
 // The square of the distance, with each measure as a share of the plots' range in it.

@@ -1,8 +1,9 @@
+import random
 import ./assessment { MeasuredCell, PlotResult, StandResult }
 import ./fit { Sample }
 import ./grid { Cell, Grid, Span }
 import ./model { Model }
-import ./plots { Plot }
+import ./plots { Circle, Plot }
 import ./stands { Stand }
 
 fn canopy_of(metres: Length) -> Canopy { Canopy { cover: 8000, height: metres * 100, spread: 0 } }
@@ -68,7 +69,119 @@ test "no other plot would take the mark off more timber" (heights: List<Length>)
 }
 
 test "a sample of many sites is spread from end to end" {
-  site = Site { stand: 0, centre: Position { x: 0, y: 0 }, canopy: canopy_of(1), m3_per_ha: 0.0 }
-  sample = spread_sample(List.filled_by(3 * max_sample, stand => Site { ..site, stand }))
-  expect sample.map(picked => picked.stand) == List.filled_by(max_sample, at => 3 * at)
+  sample = spread_sample(List<List<u32>>.filled(max_sample, [5, 6, 7]), max_sample)
+  expect sample == List.filled_by(max_sample, stand => Pick { stand, at: 5 })
+}
+
+// The plain version lists every site, and tries them one at a time.
+fn plain_suggest(found: Assessment, count: Size, limit: Size) -> List<Suggestion> {
+  var all = List<Site>(), free = List<Site>()
+  for stand, result in found.stands {
+    for at, cell in result.cells {
+      m3_per_ha = found.model.per_hectare(cell.canopy()).amount
+      site = Site {
+        stand,
+        centre: found.grid.centre(result.place(at)),
+        canopy: cell.canopy(),
+        m3_per_ha,
+      }
+
+      all.push(site)
+      has_plot = found.plots.any(old_one => is_at(old_one.plot.circle, site, found.grid.width()))
+      if not cell.is_clearing and not has_plot { free.push(site) }
+    }
+  }
+
+  var known = copy found.model.plots, suggestions = List<Suggestion>()
+  for _ in 0..count {
+    next =
+      plain_best_widening(all, free, known, limit) else plain_widest_gap(free, known) else break
+    known.push(next.site.canopy)
+    free.retain(site => site.centre != next.site.centre)
+    suggestions.push(next)
+  }
+
+  suggestions
+}
+
+fn is_at(plot: Circle, site: Site, cell_width: Int) -> Bool {
+  reach = plot.radius + cell_width / 2
+  (plot.centre.x - site.centre.x).abs() < reach and (plot.centre.y - site.centre.y).abs() < reach
+}
+
+fn plain_best_widening(all: [Site], free: [Site], known: [Canopy], limit: Size) -> Suggestion? {
+  range = CanopyRange.of(known)
+  marked = all.filter(site => not range.has(site.canopy))
+  witnesses = plain_spread_sample(marked, limit)
+  candidates = plain_spread_sample(free.filter(site => not range.has(site.canopy)), limit)
+  gains = candidates.map(candidate => {
+    wider = range.including(candidate.canopy)
+    witnesses.sum(site => if wider.has(site.canopy) { site.m3_per_ha } else { 0.0 })
+  })
+
+  site = candidates[try gains.find_max_by(gain => gain)]
+  wider = range.including(site.canopy)
+  Suggestion { site, reason: :widens_range(marked.count(other => wider.has(other.canopy))) }
+}
+
+fn plain_spread_sample(sites: [Site], limit: Size) -> List<Site> {
+  size = min(sites.size, limit)
+  List.filled_by(size, at => sites[at * sites.size / size])
+}
+
+fn plain_widest_gap(free: [Site], known: [Canopy]) -> Suggestion? {
+  range = CanopyRange.of(known)
+  gaps = free.map(site => {
+    known.map(plot => distance(site.canopy, plot, range)).min() else panic("a model has plots")
+  })
+
+  Suggestion { site: free[try gaps.find_max_by(gap => gap)], reason: :fills_gap }
+}
+
+// There are few values of each measure, so that there are ties.
+fn random_canopy(edit rng: random.Rng) -> Canopy {
+  Canopy { cover: 2500 * rng.below(5), height: 700 * rng.below(5), spread: 111 * rng.below(3) }
+}
+
+fn random_woodland(edit rng: random.Rng) -> Assessment {
+  samples = List.filled_by(3 + rng.below(12), at => Sample {
+    canopy: if at < 3 { canopy_of(10 + at) } else { random_canopy(edit rng) },
+    m3_per_ha: F64(rng.below(900)),
+  })
+
+  plots = samples.map(sample => {
+    centre = Position { x: 1000 * rng.below(400), y: 1000 * rng.below(200) }
+    plot = Plot {
+      name: "P",
+      circle: Circle { centre, radius: 15_000 },
+      m3_per_ha: sample.m3_per_ha,
+    }
+
+    PlotResult { plot, points: 1, canopy: sample.canopy }
+  })
+
+  measured = List.filled_by(4, stand => {
+    spans = List.filled_by(rng.below(3), n => Span {
+      row: 2 * stand + n,
+      first: n,
+      end: 2 + rng.below(40),
+    })
+
+    cells = List.filled_by(
+      spans.sum(span => span.size()),
+      _ => MeasuredCell(random_canopy(edit rng), rng.below(9) == 0),
+    )
+    (cells, spans)
+  })
+
+  stands = measured.map(_ => Stand { name: "S", hectares: 1.0, cell_count: 100 })
+  Assessment(Grid { metres: 20 }, plots, Model(samples), stands, at => measured[at])
+}
+
+test "the suggestions are the plain version's" (seed: u32) {
+  var rng = random.new(seed)
+  found = random_woodland(edit rng)
+  for limit in [7, 100] {
+    expect suggest(found, 8, limit) == plain_suggest(found, 8, limit)
+  }
 }
