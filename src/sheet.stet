@@ -1,10 +1,53 @@
 // Reads the CSV files that a forester keeps in a spreadsheet or exports from a GIS.
 import csv
+import parallel
 import ./problem { Problem }
 
 // Passes on each row's fields in the order of `columns`, without spaces around them. The header may
 // name the columns in any order or case, and may have others.
 pub fn each_row(text: Str, columns: [Str], handle: fn([Text]) fails Problem) {
+  read_rows(text, columns, (take row) => {
+    handle(row.fields) catch problem { fail row.locate(problem) }
+  })
+}
+
+data Row { line: Int, fields: List<Text> }
+
+fn Row.locate(self, problem: Problem) -> Problem { problem.at("line {@line}") }
+
+const rows_at_once = 64
+
+// The same, for rows that are slow to read. `handle` also gets what `prepare` made of the row, on
+// any core. It's still the first problem in the file that's reported.
+pub fn each_prepared_row<T: Owned>(
+  text: Str,
+  columns: [Str],
+  prepare: pure fn([Text]) -> T,
+  handle: fn([Text], T) fails Problem,
+) {
+  var waiting = List<Row>(), stopped_by: Problem? = none
+  read_rows(text, columns, (take row) => {
+    waiting.push(row)
+    if waiting.size == rows_at_once { pass_on(waiting.take(), prepare, handle) }
+  }) catch problem {
+    stopped_by = problem
+  }
+
+  pass_on(waiting, prepare, handle)
+  if stopped_by is some(problem) { fail problem }
+}
+
+fn pass_on<T: Owned>(
+  rows: [Row],
+  prepare: pure fn([Text]) -> T,
+  handle: fn([Text], T) fails Problem,
+) {
+  for at, prepared in parallel.map(rows, row => prepare(row.fields)) {
+    handle(rows[at].fields, prepared) catch problem { fail rows[at].locate(problem) }
+  }
+}
+
+fn read_rows(text: Str, columns: [Str], handle: fn(take Row) fails Problem) {
   {
     var reader = csv.named_reader(text, ',')
     reader.rename_columns(name => name.trim().lower_ascii())
@@ -16,7 +59,7 @@ pub fn each_row(text: Str, columns: [Str], handle: fn([Text]) fails Problem) {
     while reader.next() {
       fields = places.map(at => Text(reader.row[at].trim()))
       if fields.all(field => field.is_empty()) { continue }
-      handle(fields) catch problem { fail problem.at("line {reader.line}") }
+      handle(Row { line: reader.line, fields })
     }
   } catch csv.ParseError(error) {
     fail Problem(error.kind.message().text()).at("line {error.line}")

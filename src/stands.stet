@@ -14,21 +14,36 @@ pub type StandMap {
   spans: List<StandSpan>,  // sorted by row and then column, and none overlaps another
 }
 
+type Ground = enclosed(spans: List<Span>, hectares: F64) | refused(Problem)
+
+fn read_ground(shape: Str, grid: Grid) -> Ground {
+  outline = wkt.parse(shape) catch problem { return :refused(problem) }
+  spans = outline.spans(grid) catch problem { return :refused(problem) }
+  :enclosed(spans, outline.hectares())
+}
+
 pub fn parse(text: Str, grid: Grid) -> StandMap {
   var stands = List<Stand>(), spans = List<StandSpan>(), names = Set<Text>()
-  sheet.each_row(text, ["stand", "wkt"], fields => {
-    [name, shape] = fields else panic("there's a field for each column")
-    if name.is_empty() { fail Problem("the stand has no name") }
-    if names.has(name) { fail Problem("stand {name} is listed twice") }
-    names.add(name)
+  sheet.each_prepared_row(
+    text,
+    ["stand", "wkt"],
+    fields => read_ground(fields[1], grid),
+    (fields, ground) => {
+      name = fields[0]
+      if name.is_empty() { fail Problem("the stand has no name") }
+      if names.has(name) { fail Problem("stand {name} is listed twice") }
+      names.add(name)
 
-    outline = wkt.parse(shape)
-    inside = outline.spans(grid)
-    if outline.hectares() <= 0.0 { fail Problem("stand {name} has no area") }
-    for span in inside { spans.push(StandSpan { span, stand: stands.size }) }
-    cell_count = inside.sum(span => span.end - span.first)
-    stands.push(Stand { name, hectares: outline.hectares(), cell_count })
-  })
+      match ground {
+        :refused(problem) => fail problem
+        :enclosed(inside, hectares) => {
+          if hectares <= 0.0 { fail Problem("stand {name} has no area") }
+          for span in inside { spans.push(StandSpan { span, stand: stands.size }) }
+          stands.push(Stand { name, hectares, cell_count: inside.sum(span => span.size()) })
+        }
+      }
+    },
+  )
 
   if stands.is_empty() { fail Problem("there are no stands") }
 

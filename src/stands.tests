@@ -49,3 +49,12 @@ expect problem_in(small.row("")) == "line 2: the stand has no name"
 expect problem_in(small.row("A") + small.row("A")) == "line 3: stand A is listed twice"
 expect problem_in(small.row("A") + small.row("B")) == "stands A and B overlap at 5, 5"
 expect problem_in(`A,"POLYGON ((0 0, 9 9, 5 5, 0 0))"`) == "line 2: stand A has no area"
+
+test "the first problem in the file is the one reported" {
+  count = each(0, 62, 63, 64, 70)
+  good = List.filled_by(count, n => small.row("S{n}")).join("")
+  later = each(small.row(""), "B,\"POLYGON", "B,POINT\n")
+  expect problem_in(good + "A,LINE\n" + later)
+    == "line {count + 2}: expected POLYGON or MULTIPOLYGON"
+  expect problem_in(good + later).starts_with("line {count + 2}: ")
+}
