@@ -5,7 +5,7 @@ import file_changes
 import file_details
 import io
 import ./canopy { MinPoints, Reading, full_cover }
-import ./cells { Cells }
+import ./cell_store { CellStore }
 import ./figures { put_bytes, put_centre, put_count, put_fixed, put_hundredths }
 import ./grid { Bounds, Cell, Grid, Span }
 import ./model { Model }
@@ -13,7 +13,7 @@ import ./stands { StandMap }
 import ./tally { Layer, Tally }
 
 pub data CellMap {
-  cells: read Cells,
+  cells: read CellStore,
   stand_map: read StandMap,
   model: read Model,
   grid: Grid,

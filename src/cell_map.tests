@@ -1,3 +1,5 @@
+import ./cells { Cells }
+import ./lookups { stands_by_cell, store_of, tallies_in }
 import ./fit { Sample }
 import ./canopy { Canopy, hundredths_text }
 import ./grid { metres_text }
@@ -5,11 +7,12 @@ import ./tally { Height, SmallTally }
 
 // The plain version sorts every cell, and makes a Text of each field.
 fn plain_rows(map: CellMap) -> Text {
-  cells = Set.of(map.cells.occupied() + map.stand_map.cells()).keys()
+  (tallies, owners) = (tallies_in(map.cells), stands_by_cell(map.stand_map))
+  cells = Set.of(tallies.keys() + owners.keys()).keys()
   var writer = csv.Writer.for_programs(',', line_ending: :lf)
   for cell in cells.sorted_by(cell => (cell.row, cell.column)) {
-    stand = map.stand_map.stand_of(cell).map(at => map.stand_map.stands[at].name) else ""
-    writer.write_row(plain_row(cell, stand, map.cells.tally(cell), map))
+    stand = owners.get(cell).map(at => map.stand_map.stands[at].name) else ""
+    writer.write_row(plain_row(cell, stand, tallies.get(cell) else Tally {}, map))
   }
 
   writer.take_text()
@@ -64,7 +67,8 @@ test "the map's rows are the plain version's" (places: List<(i8, i8, List<Height
     Sample { canopy: Canopy { cover: 10_000, height: 9000, spread: 4000 }, m3_per_ha: 4000.0 },
   ])
 
-  map = CellMap { cells, stand_map, model, grid, min_points: 2 }
+  store = store_of(cells)
+  map = CellMap { cells: store, stand_map, model, grid, min_points: 2 }
   layout = map.layout()
   expect layout.rows.flat_map(row => map.row_text(row, layout)).utf8_lossy() == plain_rows(map)
 }

@@ -1,3 +1,5 @@
+import ./cell_store { CellStore, Totals }
+import ./lookups { store_of, tallies_in }
 import ./tally { Height, max_height }
 
 // These are at the edges of patches, and some share a slot among the recent ones.
@@ -17,16 +19,17 @@ fn Sample.cell(self) -> Cell { Cell { row: @row.number, column: @column.number }
 test "each cell gets just its own heights, however the points are shared out" (
   parts: List<List<Sample>>,
 ) {
-  var whole = Cells()
+  var whole = CellStore()
   for part in parts {
     var cells = Cells()
     for sample in part { cells.add(sample.cell(), SmallTally.of(sample.height)) }
-    whole.add_all(cells)
+    whole.add(cells)
   }
 
   by_cell = parts.flatten().group_by(sample => sample.cell())
+  found = tallies_in(whole)
   for cell, inside in by_cell {
-    expect whole.tally(cell) == Tally.of(inside.map(sample => sample.height))
+    expect found.get(cell) == Tally.of(inside.map(sample => sample.height))
   }
 
   expect whole.totals() == Totals {
@@ -41,7 +44,8 @@ test "a cell can have more points than a small tally holds" {
   cell = Cell { row: -3, column: 9 }
   var cells = Cells()
   for _ in 0..count { cells.add(cell, SmallTally.of(max_height)) }
-  cells.add_all(copy cells)
-  expect cells.tally(cell) == Tally.of(List<Height>.filled(2 * count, max_height))
-  expect cells.totals() == Totals { cells: 1, points: 2 * count }
+  var whole = store_of(cells)
+  whole.add(cells)
+  expect tallies_in(whole).get(cell) == Tally.of(List<Height>.filled(2 * count, max_height))
+  expect whole.totals() == Totals { cells: 1, points: 2 * count }
 }

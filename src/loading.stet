@@ -7,7 +7,7 @@ import ./plots { Circle }
 import ./las
 import ./points { Points, batch_size }
 import ./problem { Problem }
-import ./survey { Survey, Surveyor }
+import ./survey { Piece, Survey, Surveyor }
 import ./transpose
 import ./text_reader { TextReader, padding }
 
@@ -44,13 +44,13 @@ pub fn read_survey(files: [cli.File], grid: Grid, plots: [Circle]) -> Survey {
   cores.fold(
     plan_jobs(files),
     :in_order,
-    Surveyor(grid, plots, 0).finish(),
+    Survey(plots),
     job => run(job, files, grid, plots),
     (edit whole, take piece) => whole.add(piece),
   )
 }
 
-fn run(job: Job, files: [cli.File], grid: Grid, plots: [Circle]) -> Survey {
+fn run(job: Job, files: [cli.File], grid: Grid, plots: [Circle]) -> Piece {
   bytes = match job {
     :text(_, _, part) => part.size()
     :records(_, header, part) => part.size() * header.record_size

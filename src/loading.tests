@@ -1,4 +1,6 @@
 import system { FakeDisk }
+import ./grid { Cell }
+import ./lookups { tallies_in }
 import ./tally { Tally }
 import ./xyz
 
@@ -14,12 +16,12 @@ test "the parts follow each other, and cover everything" (total: u16, limit: u8)
   expect at == total
 }
 
-type Outcome = tallies(List<(Int, Int, Tally)>) | refused(Text)
+type Outcome = tallies(Map<Cell, Tally>) | refused(Text)
 
 fn outcome(take surveyor: Surveyor) -> Outcome {
-  survey = surveyor.finish()
-  found = survey.cells.occupied().map(cell => (cell.row, cell.column, survey.cells.tally(cell)))
-  :tallies(found.sorted_by(((row, column, _)) => (row, column)))
+  var survey = Survey([])
+  survey.add(surveyor.finish())
+  :tallies(tallies_in(survey.cells))
 }
 
 fn in_parts(file: io.File, part_size: Size, step: Size) -> Outcome {

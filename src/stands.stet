@@ -81,22 +81,3 @@ pub fn StandMap.spans_by_stand(self) -> List<List<Span>> {
   for owned in @spans { lists[owned.stand].push(owned.span) }
   lists
 }
-
-// The position in `stands` of the one that has the cell's centre.
-pub fn StandMap.stand_of(self, cell: Cell) -> Size? {
-  at = @spans.partition_point(owned => (owned.span.row, owned.span.end) <= (cell.row, cell.column))
-  owned = try @spans.get(at)
-  if owned.span.row == cell.row and owned.span.first <= cell.column { owned.stand } else { none }
-}
-
-// Every cell that's in a stand.
-pub fn StandMap.cells(self) -> List<Cell> {
-  var cells = List<Cell>()
-  for owned in @spans {
-    for column in owned.span.first..owned.span.end {
-      cells.push(Cell { row: owned.span.row, column })
-    }
-  }
-
-  cells
-}

@@ -1,3 +1,5 @@
+import ./lookups { stands_by_cell }
+
 const ten_metres = Grid { metres: 10 }
 
 // The edges fall on cell edges and on cell centres by turns.
@@ -33,11 +35,12 @@ test "each cell goes to its own stand, and a map with a cell in two is refused" 
   }
 
   map = parse("stand,wkt\n{rows}", ten_metres)
+  owners = stands_by_cell(map)
   for cell in all {
-    expect map.stand_of(cell) == rectangles.find_where(rectangle => rectangle.has(cell))
+    expect owners.get(cell) == rectangles.find_where(rectangle => rectangle.has(cell))
   }
 
-  expect map.cells() == all.filter(cell => map.stand_of(cell) is not none)
+  expect owners.keys() == all.filter(cell => owners.has(cell))
   expect map.stands.map(stand => stand.cell_count)
     == rectangles.map(rectangle => all.count(cell => rectangle.has(cell)))
 }

@@ -1,6 +1,7 @@
-// What the laser points add up to. Surveys of separate parts of the input can be added together.
+// What the laser points add up to.
 import masks
-import ./cells { Cells, Totals }
+import ./cell_store { CellStore, Totals }
+import ./cells { Cells }
 import ./grid { Bounds, Grid, Position }
 import ./plots { Circle }
 import ./points { Point, Points, SetAside, batch_size }
@@ -8,10 +9,15 @@ import ./window { Window }
 import ./tally { Height, SmallTally, Tally }
 
 pub type Survey {
-  pub readonly cells: Cells = Cells(),
+  pub readonly cells: CellStore = CellStore(),
   pub readonly plots: List<Tally>,  // in the order that the Surveyor was given them
   pub readonly set_aside: SetAside = SetAside {},
 }
+
+pub fn Survey.new(plots: [Circle]) -> Survey { Survey { plots: plots.map(_ => Tally {}) } }
+
+// What one part of the input adds to a Survey.
+pub type Piece { cells: Cells = Cells(), plots: List<Tally>, set_aside: SetAside = SetAside {} }
 
 pub data Summary { totals: Totals, set_aside: SetAside }
 
@@ -19,19 +25,19 @@ pub fn Survey.summary(self) -> Summary {
   Summary { totals: @cells.totals(), set_aside: @set_aside }
 }
 
-pub fn Survey.add(edit self, take other: Survey) {
+pub fn Survey.add(edit self, take other: Piece) {
   require other.plots.size == @plots.size
 
-  @cells.add_all(take other.cells)
+  @cells.add(take other.cells)
   for at, tally in other.plots { @plots[at].add(tally) }
   @set_aside.add(other.set_aside)
 }
 
-// Builds a Survey from batches of points.
+// Builds a Piece from batches of points.
 pub type Surveyor {
   grid: Grid,
   plots: List<Circle>,
-  survey: Survey,
+  piece: Piece,
   window: Window,
 
   // An area around the latest batches, and the plots that reach into it.
@@ -47,16 +53,16 @@ pub fn Surveyor.new(grid: Grid, plots: [Circle], max_window_cells: Size) -> Surv
     grid,
     plots,
     window: Window(grid, max_window_cells),
-    survey: Survey { plots: plots.map(_ => Tally {}) },
+    piece: Piece { plots: plots.map(_ => Tally {}) },
   }
 }
 
 pub fn Surveyor.add(edit self, points: Points) {
-  @survey.set_aside.add(points.set_aside)
+  @piece.set_aside.add(points.set_aside)
   for stray in points.strays { @add_stray(stray) }
   if points.used_slots == 0 { return }
 
-  if not @window.add(points, edit @survey.cells) {
+  if not @window.add(points, edit @piece.cells) {
     for slot in 0..batch_size {
       if points.in_slot(slot) is some(point) { @add_to_cell(point) }
     }
@@ -66,19 +72,19 @@ pub fn Surveyor.add(edit self, points: Points) {
   for at in @nearby_plots {
     circle = @plots[at]
     if points.bounds.is_near(circle.centre, circle.radius) {
-      @survey.plots[at].add(Tally.of(heights_in(circle, points)))
+      @piece.plots[at].add(Tally.of(heights_in(circle, points)))
     }
   }
 }
 
 fn Surveyor.add_to_cell(edit self, point: Point) {
-  @survey.cells.add(@grid.cell_of(point.position), SmallTally.of(point.height))
+  @piece.cells.add(@grid.cell_of(point.position), SmallTally.of(point.height))
 }
 
 fn Surveyor.add_stray(edit self, point: Point) {
   @add_to_cell(point)
   for at, circle in @plots {
-    if circle.has(point.position) { @survey.plots[at].add(Tally.of([point.height])) }
+    if circle.has(point.position) { @piece.plots[at].add(Tally.of([point.height])) }
   }
 }
 
@@ -119,7 +125,7 @@ simd fn heights_in(circle: Circle, points: Points) -> List<Height> {
   heights
 }
 
-pub fn Surveyor.finish(take self) -> Survey {
-  (take @window).empty_into(edit @survey.cells)
-  take @survey
+pub fn Surveyor.finish(take self) -> Piece {
+  (take @window).empty_into(edit @piece.cells)
+  take @piece
 }

@@ -1,4 +1,5 @@
 import random
+import ./lookups { store_of, tallies_in }
 import ./grid { Cell, CellMetres }
 import ./points { square_width }
 
@@ -10,7 +11,7 @@ const circles = [circle(0, 0), circle(4000, 0), circle(-20_000, 30_000)]
 // All three are in millimetres.
 data Sample { x: Int, y: Int, height: Int }
 
-fn survey_of(samples: [Sample], grid: Grid, window_cells: Size = 5000) -> Survey {
+fn piece_of(samples: [Sample], grid: Grid, window_cells: Size = 5000) -> Piece {
   var surveyor = Surveyor(grid, circles, window_cells), points = Points()
   for sample in samples {
     points.push(Position { x: sample.x, y: sample.y }, sample.height)
@@ -30,8 +31,8 @@ fn tally_of(samples: [Sample]) -> Tally {
 
 // The plain version sorts all the points into lists, and tallies each list with the proved code.
 fn expect_plain_answers(parts: [List<Sample>], metres: CellMetres) {
-  var whole = survey_of([], Grid { metres })
-  for part in parts { whole.add(survey_of(part, Grid { metres })) }
+  var whole = Survey(circles)
+  for part in parts { whole.add(piece_of(part, Grid { metres })) }
 
   kept = parts.flatten().filter(sample => -5000 <= sample.height < 120_010)
   expect whole.cells.totals().points == kept.size
@@ -39,7 +40,8 @@ fn expect_plain_answers(parts: [List<Sample>], metres: CellMetres) {
 
   width = 1000 * metres
   by_cell = kept.group_by(p => Cell { row: p.y.floor_div(width), column: p.x.floor_div(width) })
-  for cell, inside in by_cell { expect whole.cells.tally(cell) == tally_of(inside) }
+  found = tallies_in(whole.cells)
+  for cell, inside in by_cell { expect found.get(cell) == tally_of(inside) }
   for at, plot in circles {
     inside =
       kept.filter(p => (p.x - plot.centre.x).pow(2) + (p.y - plot.centre.y).pow(2) <= 25_000_000)
@@ -88,11 +90,9 @@ test "points at the edge of the batch's square, and beyond it" {
 test "points that the window has no room for get the same cells" (places: List<(i16, i16, u16)>) {
   samples = places.map(((x, y, height)) => Sample { x, y, height })
   (roomy, cramped) =
-    (survey_of(samples, Grid { metres: 3 }), survey_of(samples, Grid { metres: 3 }, 0))
-  expect cramped.cells.totals().points == samples.size and cramped.plots == roomy.plots
-  for cell in cramped.cells.occupied() {
-    expect cramped.cells.tally(cell) == roomy.cells.tally(cell)
-  }
+    (piece_of(samples, Grid { metres: 3 }), piece_of(samples, Grid { metres: 3 }, 0))
+  expect store_of(cramped.cells).totals().points == samples.size and cramped.plots == roomy.plots
+  expect tallies_in(store_of(cramped.cells)) == tallies_in(store_of(roomy.cells))
 }
 
 test "no lane overflows when every point is in one cell, and as high as can be" {
@@ -107,5 +107,5 @@ test "a plot is found again when the points come back to it" {
 
 test "a plot gets a lone point on each side of its edge" {
   (x, y) = each((-5000, 0), (5000, 0), (0, -5000), (0, 5000))
-  expect survey_of([Sample { x, y, height: 0 }], Grid { metres: 10 }).plots[0].points() == 1
+  expect piece_of([Sample { x, y, height: 0 }], Grid { metres: 10 }).plots[0].points() == 1
 }

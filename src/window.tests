@@ -1,3 +1,4 @@
+import ./lookups { store_of, tallies_in }
 import ./points { square_width }
 
 test "multiplying finds the same cell as dividing, on both sides of the edges" {
@@ -26,6 +27,6 @@ test "it grows in any direction, until it has no more room" {
   }
 
   window.empty_into(edit cells)
-  expect Set.of(cells.occupied())
+  expect Set.of(tallies_in(store_of(cells)).keys())
     == Set.of([0, 5, 50, 100].map(n => Cell { row: n * north, column: n * east }))
 }

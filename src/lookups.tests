@@ -1,0 +1,38 @@
+// Plain ways for tests to look at single cells.
+import ./cell_store { CellStore }
+import ./cells { Cells }
+import ./grid { Cell, Span }
+import ./stands { StandMap }
+import ./tally { Tally }
+
+pub fn store_of(take cells: Cells) -> CellStore {
+  var store = CellStore()
+  store.add(cells)
+  store
+}
+
+// The cells that have a point.
+pub fn tallies_in(store: CellStore) -> Map<Cell, Tally> {
+  var found = Map<Cell, Tally>()
+  for strip in store.strips() {
+    for row in strip.south..=strip.north {
+      store.each_in(Span { row, first: strip.west, end: strip.east + 1 }, (cell, tally) => {
+        if tally.points() > 0 { found[cell] = tally }
+      })
+    }
+  }
+
+  found
+}
+
+// Every cell that's in a stand, with the position of that stand, in the order of the map.
+pub fn stands_by_cell(map: StandMap) -> Map<Cell, Size> {
+  var found = Map<Cell, Size>()
+  for row in map.rows() {
+    for owned in map.in_row(row) {
+      for column in owned.span.first..owned.span.end { found[Cell { row, column }] = owned.stand }
+    }
+  }
+
+  found
+}
