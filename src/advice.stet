@@ -97,7 +97,7 @@ fn only_free(found: Assessment, stand: Size, positions: [u32]) -> List<u32> {
     while positions.get(next) is some(at) and at < first + span.size() {
       x = start.x + (Int(at) - first) * found.grid.width()
       has_plot = near.any(plot => (plot.centre.x - x).abs() < plot.radius + half)
-      if not has_plot and not result.cells[at].is_clearing { free.push(at) }
+      if not has_plot and not result.cells[at].is_clearing() { free.push(at) }
       next += 1
     }
 

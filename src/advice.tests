@@ -6,7 +6,9 @@ import ./model { Model }
 import ./plots { Circle, Plot }
 import ./stands { Stand }
 
-fn canopy_of(metres: Length) -> Canopy { Canopy { cover: 8000, height: metres * 100, spread: 0 } }
+fn canopy_of(metres: Length) -> Canopy {
+  Canopy { cover: if metres == 0 { 0 } else { 8000 }, height: metres * 100, spread: 0 }
+}
 
 type Length = Int where 0 <= it <= 50
 
@@ -21,7 +23,7 @@ fn woodland(heights: [Length], plot_column: Int = -5) -> Assessment {
     radius: 9000,
   }
 
-  cells = heights.map(metres => MeasuredCell(canopy_of(metres), metres == 0))
+  cells = heights.map(metres => MeasuredCell(canopy_of(metres)))
   stand = Stand { name: "S", hectares: 1.0, cell_count: cells.size }
   Assessment(
     twenty_metres,
@@ -88,7 +90,7 @@ fn plain_suggest(found: Assessment, count: Size, limit: Size) -> List<Suggestion
 
       all.push(site)
       has_plot = found.plots.any(old_one => is_at(old_one.plot.circle, site, found.grid.width()))
-      if not cell.is_clearing and not has_plot { free.push(site) }
+      if not cell.is_clearing() and not has_plot { free.push(site) }
     }
   }
 
@@ -167,10 +169,8 @@ fn random_woodland(edit rng: random.Rng) -> Assessment {
       end: 2 + rng.below(40),
     })
 
-    cells = List.filled_by(
-      spans.sum(span => span.size()),
-      _ => MeasuredCell(random_canopy(edit rng), rng.below(9) == 0),
-    )
+    cells =
+      List.filled_by(spans.sum(span => span.size()), _ => MeasuredCell(random_canopy(edit rng)))
     (cells, spans)
   })
 

@@ -13,28 +13,28 @@ import ./tally { max_height }
 // A plot with too few points has no canopy, and is left out of the model.
 pub data PlotResult { plot: Plot, points: Int, canopy: Canopy? }
 
-// A cell that has enough points, in 8 bytes.
+// A cell that has enough points, in 6 bytes.
 pub type MeasuredCell {
   cover: u16 where it <= full_cover,
   height: u16 where it <= max_height,
   spread: u16 where it <= max_height,
-  pub readonly is_clearing: Bool,
 }
 
-pub fn MeasuredCell.new(measured: Canopy, is_clearing: Bool) -> MeasuredCell {
+pub fn MeasuredCell.new(measured: Canopy) -> MeasuredCell {
   claim result.canopy() == measured
 
   MeasuredCell {
     cover: u16(measured.cover),
     height: u16(measured.height),
     spread: u16(measured.spread),
-    is_clearing,
   }
 }
 
 pub fn MeasuredCell.canopy(self) -> Canopy {
   Canopy { cover: @cover, height: @height, spread: @spread }
 }
+
+pub fn MeasuredCell.is_clearing(self) -> Bool { @canopy().is_clearing() }
 
 pub data StandResult {
   stand: Stand,
@@ -150,9 +150,8 @@ simd fn measure(
   var cells = List<MeasuredCell>(), places = List<Span>()
   for span in spans {
     survey.cells.each_in(span, (cell, tally) => {
-      reading = canopy.read(tally, min_points)
-      if reading.canopy() is some(found) {
-        cells.push(MeasuredCell(found, reading is :clearing(_)))
+      if canopy.read(tally, min_points).canopy() is some(found) {
+        cells.push(MeasuredCell(found))
         if edit places.last() is some(last) and last.row == cell.row and last.end == cell.column {
           last.end += 1
         } else {
@@ -163,6 +162,7 @@ simd fn measure(
   }
 
   cells.shrink_to_fit()
+  places.shrink_to_fit()
   (cells, places)
 }
 

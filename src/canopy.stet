@@ -14,6 +14,8 @@ pub data Canopy {
   spread: Length,  // their standard deviation, in centimetres
 }
 
+pub fn Canopy.is_clearing(self) -> Bool { @cover < clearing_cover }
+
 pub type MinPoints = Int where it >= 1
 
 // Only ground that was measured has a Canopy, so nothing can be worked out for the rest.
@@ -34,7 +36,7 @@ pub inline fn read(tally: Tally, min_points: MinPoints) -> Reading {
     spread: whole_centimetres(variance(tally).sqrt()),
   }
 
-  if canopy.cover < clearing_cover { :clearing(canopy) } else { :wooded(canopy) }
+  if canopy.is_clearing() { :clearing(canopy) } else { :wooded(canopy) }
 }
 
 pub fn Reading.canopy(self) -> Canopy? {

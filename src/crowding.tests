@@ -9,7 +9,7 @@ const thicket = Canopy { cover: 10_000, height: 799, spread: 0 }
 fn stand(name: Str, canopies: [Canopy]) -> StandResult {
   StandResult {
     stand: Stand { name, hectares: 1.0, cell_count: 25 },
-    cells: canopies.map(each_canopy => MeasuredCell(each_canopy, false)),
+    cells: canopies.map(each_canopy => MeasuredCell(each_canopy)),
     spans: [Span { row: 0, first: 0, end: canopies.size }],
     per_hectare: none,
     marked_cells: 0,

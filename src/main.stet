@@ -41,24 +41,22 @@ fn run(options: Options) {
     fail Problem("most heights are impossible: they have to be in metres above the ground")
   }
 
-  found = assessment.assess(survey, measured, stand_map, grid, options.min_points) catch problem {
+  // The assessment is dropped here, which leaves its memory for writing the map.
+  (text, model) = {
+    found = assessment.assess(survey, measured, stand_map, grid, options.min_points)
+    (report.text(summary, found, options.closed_cover), copy found.model)
+  } catch problem {
     fail problem.at(options.plots.text())
   }
 
   {
     if options.map is some(file) {
-      map = CellMap {
-        cells: survey.cells,
-        stand_map,
-        model: found.model,
-        grid,
-        min_points: options.min_points,
-      }
+      map = CellMap { cells: survey.cells, stand_map, model, grid, min_points: options.min_points }
 
       map.save(file.path())
     }
 
-    io.with_stdout(add => add(report.text(summary, found, options.closed_cover)))
+    io.with_stdout(add => add(text))
   } catch cause {
     fail LostOutput { cause }
   }

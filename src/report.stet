@@ -89,7 +89,7 @@ fn stand_row(result: StandResult) -> List<Text> {
     result.per_hectare.map(estimate => estimate.text()) else "- ",
     result.volume().map(estimate => estimate.text()) else "- ",
     share(result.marked_cells, all),
-    share(result.cells.count(cell => cell.is_clearing), all),
+    share(result.cells.count(cell => cell.is_clearing()), all),
     share(all - result.cells.size, all),
   ]
 }

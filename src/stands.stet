@@ -49,6 +49,7 @@ pub fn parse(text: Str, grid: Grid) -> StandMap {
 
   spans.sort_by(owned => (owned.span.row, owned.span.first))
   refuse_overlaps(stands, spans, grid)
+  spans.shrink_to_fit()
   StandMap { stands, spans }
 }
 
