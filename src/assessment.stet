@@ -52,8 +52,8 @@ pub fn StandResult.new(
   take spans: List<Span>,
   model: Model,
 ) -> StandResult {
-  tested claim (result.per_hectare is none) == result.cells.is_empty()
-  tested claim if result.per_hectare is some(estimate) {
+  claim (result.per_hectare is none) == result.cells.is_empty()
+  claim if result.per_hectare is some(estimate) {
     estimate.is_marked == any cell in result.cells { is_outside(model.plots, cell.canopy()) }
   }
 
@@ -90,8 +90,8 @@ pub type Assessment {
   pub readonly model: Model,
   pub readonly stands: List<StandResult>,
 }
-  tested claim every stand in @stands { (stand.per_hectare is none) == stand.cells.is_empty() }
-  tested claim every stand in @stands {
+  claim every stand in @stands { (stand.per_hectare is none) == stand.cells.is_empty() }
+  claim every stand in @stands {
     if stand.per_hectare is some(estimate) {
       estimate.is_marked == any cell in stand.cells { is_outside(@model.plots, cell.canopy()) }
     }
@@ -167,7 +167,7 @@ simd fn measure(
 }
 
 pub fn StandResult.volume(self) -> Estimate? {
-  tested claim result?.is_marked == @per_hectare?.is_marked
+  claim result?.is_marked == @per_hectare?.is_marked
 
   (try @per_hectare).times(@stand.hectares)
 }

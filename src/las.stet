@@ -157,12 +157,20 @@ fn Header.decode_singly(self, records: [u8], edit points: Points) {
 }
 
 // An axis whose scale is a whole number of millimetres, as nearly all are, needs no floats.
-data WholeAxis { scale: Int where 1 <= it <= 1000, offset: Int }
+data WholeAxis {
+  scale: Int where 1 <= it <= 1000,
+  offset: Int where -max_offset <= it <= max_offset,
+}
+
+const max_offset = max_metres * 1000
 
 fn Axis.whole(self) -> WholeAxis? {
   // The sum of floats is off by under 0.001, which matters only if the offset is near a half.
   if @scale != @scale.floor() or (@offset - @offset.round()).abs() > 0.49 { return none }
-  WholeAxis { scale: try @scale.to_int(1, 1000), offset: try @offset.round().to_int() }
+  WholeAxis {
+    scale: try @scale.to_int(1, 1000),
+    offset: try @offset.round().to_int(-max_offset, max_offset),
+  }
 }
 
 // The least number that stands for this many millimetres or more, if a record can hold it.

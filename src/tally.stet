@@ -113,7 +113,8 @@ pub data SmallTally { words: [Word; 4] = [0; 4] }
 pub type Word = u64 where it < 1 << 63
 
 pub fn SmallTally.of(height: Height) -> SmallTally {
-  tested claim counts_match(result.widened().layers, [height])
+  claim result.is_sound()
+  claim counts_match(result.widened().layers, [height])
 
   canopy = if height >= Layer.low.floor { u64(height) } else { 0 }
   SmallTally {
@@ -134,8 +135,28 @@ inline fn count_at(word: Word, bit: Int) -> Size { Int((word >> bit) & 0xffff) }
 
 pub inline fn SmallTally.points(self) -> Size { count_at(@words[1], 48) }
 
+// No number outgrows the count of all points, so none can carry into the next before that one is
+// full.
+pub spec fn SmallTally.is_sound(self) -> Bool {
+  count_at(@words[0], 0)
+        + count_at(@words[0], 16)
+        + count_at(@words[0], 32)
+        + count_at(@words[0], 48)
+        + count_at(@words[1], 32)
+      <= @points()
+    and Int(@words[1] & 0xffff_ffff) <= max_height * @points()
+}
+
 // Returns false, and changes nothing, if there would be too many points.
 pub inline fn SmallTally.add(edit self, other: SmallTally) -> Bool {
+  claim result or self == old self
+  claim if result and (old self).is_sound() and other.is_sound() {
+    @is_sound() and every layer: Layer {
+      @widened().points_in(layer)
+        == (old self).widened().points_in(layer) + other.widened().points_in(layer)
+    }
+  }
+
   var sums = [u64(0); 4], is_too_large = false
   for k in 0..4 { sums[k] = @words[k] + other.words[k] }
   for k in 0..4 { is_too_large |= sums[k] >= 1 << 63 }
