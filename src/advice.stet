@@ -11,7 +11,7 @@ pub type Reason =
   | fills_gap                  // Of all the canopy, this is the least like any plot's.
 
 // `stand` is a position in the assessment's list of stands.
-pub data Site { stand: Size, centre: Position, canopy: Canopy, m3_per_ha: F64 }
+pub data Site { stand: Size, centre: Position, canopy: Canopy }
 
 pub data Suggestion { site: Site, reason: Reason }
 
@@ -23,9 +23,8 @@ fn canopy_at(found: Assessment, pick: Pick) -> Canopy {
 }
 
 fn site_at(found: Assessment, pick: Pick) -> Site {
-  canopy = canopy_at(found, pick)
   centre = found.grid.centre(found.stands[pick.stand].place(pick.at))
-  Site { stand: pick.stand, centre, canopy, m3_per_ha: found.model.per_hectare(canopy).amount }
+  Site { stand: pick.stand, centre, canopy: canopy_at(found, pick) }
 }
 
 // For each stand, the positions of some of its measured cells.

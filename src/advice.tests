@@ -80,13 +80,7 @@ fn plain_suggest(found: Assessment, count: Size, limit: Size) -> List<Suggestion
   var all = List<Site>(), free = List<Site>()
   for stand, result in found.stands {
     for at, cell in result.cells {
-      m3_per_ha = found.model.per_hectare(cell.canopy()).amount
-      site = Site {
-        stand,
-        centre: found.grid.centre(result.place(at)),
-        canopy: cell.canopy(),
-        m3_per_ha,
-      }
+      site = Site { stand, centre: found.grid.centre(result.place(at)), canopy: cell.canopy() }
 
       all.push(site)
       has_plot = found.plots.any(old_one => is_at(old_one.plot.circle, site, found.grid.width()))
@@ -96,8 +90,9 @@ fn plain_suggest(found: Assessment, count: Size, limit: Size) -> List<Suggestion
 
   var known = copy found.model.plots, suggestions = List<Suggestion>()
   for _ in 0..count {
-    next =
-      plain_best_widening(all, free, known, limit) else plain_widest_gap(free, known) else break
+    next = plain_best_widening(all, free, known, found.model, limit)
+      else plain_widest_gap(free, known)
+      else break
     known.push(next.site.canopy)
     free.retain(site => site.centre != next.site.centre)
     suggestions.push(next)
@@ -111,14 +106,24 @@ fn is_at(plot: Circle, site: Site, cell_width: Int) -> Bool {
   (plot.centre.x - site.centre.x).abs() < reach and (plot.centre.y - site.centre.y).abs() < reach
 }
 
-fn plain_best_widening(all: [Site], free: [Site], known: [Canopy], limit: Size) -> Suggestion? {
+fn plain_best_widening(
+  all: [Site],
+  free: [Site],
+  known: [Canopy],
+  model: Model,
+  limit: Size,
+) -> Suggestion? {
   range = CanopyRange.of(known)
   marked = all.filter(site => not range.has(site.canopy))
   witnesses = plain_spread_sample(marked, limit)
   candidates = plain_spread_sample(free.filter(site => not range.has(site.canopy)), limit)
   gains = candidates.map(candidate => {
     wider = range.including(candidate.canopy)
-    witnesses.sum(site => if wider.has(site.canopy) { site.m3_per_ha } else { 0.0 })
+    witnesses.sum(site => if wider.has(site.canopy) {
+      model.per_hectare(site.canopy).amount
+    } else {
+      0.0
+    })
   })
 
   site = candidates[try gains.find_max_by(gain => gain)]

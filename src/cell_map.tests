@@ -1,8 +1,8 @@
-import ./cells { Cells }
-import ./lookups { stands_by_cell, store_of, tallies_in }
-import ./fit { Sample }
 import ./canopy { Canopy, hundredths_text }
+import ./cells { Cells }
+import ./fit { Sample }
 import ./grid { metres_text }
+import ./lookups { stands_by_cell, store_of, tallies_in }
 import ./tally { Height, SmallTally }
 
 // The plain version sorts every cell, and makes a Text of each field.

@@ -4,9 +4,9 @@ import ./grid { Bounds, Position, max_metres }
 import ./points {
   Points, SetAside, absent, batch_size, corner_around, lanes, rows, slot_height, square_width,
 }
+import ./problem { Problem }
 import ./tally { max_height, min_height }
 import ./transpose
-import ./problem { Problem }
 
 // The size of the longest header, which is version 1.4's.
 pub const max_header_size = 375

@@ -1,6 +1,7 @@
 import random
 import ./grid { Position }
 import ./las_files { Record, las_file }
+import ./lookups { points_in }
 import ./points { SetAside }
 
 fn read(file: [u8]) -> Points {
@@ -12,7 +13,7 @@ fn read(file: [u8]) -> Points {
 
 // A batch doesn't keep distant points in order.
 fn sorted_numbers(points: Points) -> List<(Int, Int, Int)> {
-  points.list().map(point => (point.position.x, point.position.y, Int(point.height))).sorted()
+  points_in(points).map(point => (point.position.x, point.position.y, Int(point.height))).sorted()
 }
 
 const records = [
@@ -27,11 +28,11 @@ const records = [
 test "every version and point format" {
   (minor, format) = each((0, 0), (2, 3), (3, 5), (4, each(0..11)))
   points = read(las_file(records, u8(minor), u8(format), each(0, 3)))
-  expect points.list().map(point => point.position) == [
+  expect points_in(points).map(point => point.position) == [
     Position { x: 500_000_010, y: 3_999_999_980 },
     Position { x: 500_020_000, y: 4_000_000_000 },
   ]
-  expect points.list().map(point => point.height) == [1825, -3]
+  expect points_in(points).map(point => point.height) == [1825, -3]
   expect points.set_aside == SetAside { noise: 3, impossible: 1 }
 }
 
@@ -49,7 +50,7 @@ test "extended records after the points aren't points" {
   var file = las_file(records, minor: 4, format: 6)
   file.store_le64(235, u64(file.size))
   file.grow_by(100, 0)
-  expect read(file).list().map(point => point.height) == [1825, -3]
+  expect points_in(read(file)).map(point => point.height) == [1825, -3]
 }
 
 test "a file that's cut short anywhere is refused" {
@@ -89,8 +90,8 @@ test "a scale that isn't a whole number of millimetres" {
   var file = las_file([Record { x: 2_000_000_003, y: 0, z: 7996 }])
   file.store_le64(131, (0.00025).bits())
   file.store_le64(147, (0.00025).bits())
-  expect read(file).list().map(point => point.position)[0].x == 1_000_000_001
-  expect read(file).list().map(point => point.height) == [199]
+  expect points_in(read(file)).map(point => point.position)[0].x == 1_000_000_001
+  expect points_in(read(file)).map(point => point.height) == [199]
 }
 
 // A batch of records within 10 m of each other, with any class and flags, and heights that are at
@@ -126,7 +127,7 @@ test "the vector code gives the points that the plain code does" (seed: u32) {
   expect header.decode_in_lanes(bytes, header.whole else panic("the scales are whole"), edit fast)
 
   header.decode_singly(bytes[..batch_size * Int(header.record_size)], edit plain)
-  expect fast.list() == plain.list() and fast.set_aside == plain.set_aside
+  expect points_in(fast) == points_in(plain) and fast.set_aside == plain.set_aside
   expect plain.used_slots == 0 or fast.bounds.covers(plain.bounds)
 }
 
@@ -138,7 +139,7 @@ test "a distant point in a full batch keeps its place" {
   file = las_file(batch)
   header = read_header(file[..max_header_size], file.size)
   header.decode(file[header.points_at..], batch_size, edit points)
-  expect points.list().size == batch_size
+  expect points_in(points).size == batch_size
   expect sorted_numbers(points).has((500_000_000 + 10 * Int(x), 4_000_000_000 + 10 * Int(y), 900))
 }
 

@@ -3,13 +3,13 @@ import cli
 import cores
 import io
 import ./grid { Grid }
-import ./plots { Circle }
 import ./las
+import ./plots { Circle }
 import ./points { Points, batch_size }
 import ./problem { Problem }
 import ./survey { Piece, Survey, Surveyor }
-import ./transpose
 import ./text_reader { TextReader, padding }
+import ./transpose
 
 // The most bytes in one job.
 const job_size = 40 << 20

@@ -1,9 +1,18 @@
-// Plain ways for tests to look at single cells.
+// Plain ways for tests to look at single points and cells.
 import ./cell_store { CellStore }
 import ./cells { Cells }
 import ./grid { Cell, Span }
+import ./points { Point, Points, batch_size, lanes, rows }
 import ./stands { StandMap }
 import ./tally { Tally }
+
+// In the order that they came, which is a lane at a time, but with the strays last.
+pub fn points_in(batch: Points) -> List<Point> {
+  List
+      .filled_by(batch_size, n => n % rows * lanes + n / rows)
+      .filter_map(slot => batch.in_slot(slot))
+    + batch.strays
+}
 
 pub fn store_of(take cells: Cells) -> CellStore {
   var store = CellStore()

@@ -1,7 +1,8 @@
 // A batch of laser points, as a reader passes them on.
 //
 // It's laid out for vector code, as 64 rows of 16 lanes. Each lane has a stretch of the scanner's
-// path, so the next point in a lane is usually in the same cell.
+// path. So slots that are side by side seldom share a cell, and adding one needn't wait for the
+// last.
 import ./grid { Bounds, Position }
 import ./tally { Height, max_height, min_height }
 
@@ -174,11 +175,6 @@ pub inline fn Points.in_slot(self, slot: Size) -> Point? {
   if @heights[slot] == absent { return none }
   position = Position { x: @corner.x + @easts[slot], y: @corner.y + @norths[slot] }
   Point { position, height: i16(@heights[slot]) }
-}
-
-// Every point, in the order that they came, but with the strays last.
-pub fn Points.list(self) -> List<Point> {
-  List.filled_by(batch_size, n => nth_slot(n)).filter_map(slot => @in_slot(slot)) + @strays
 }
 
 pub fn Points.clear(edit self) {

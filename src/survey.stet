@@ -5,8 +5,8 @@ import ./cells { Cells }
 import ./grid { Bounds, Grid, Position }
 import ./plots { Circle }
 import ./points { Point, Points, SetAside, batch_size }
-import ./window { Window }
 import ./tally { Height, SmallTally, Tally }
+import ./window { Window }
 
 pub type Survey {
   pub readonly cells: CellStore = CellStore(),

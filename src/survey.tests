@@ -1,6 +1,6 @@
 import random
-import ./lookups { store_of, tallies_in }
 import ./grid { Cell, CellMetres }
+import ./lookups { store_of, tallies_in }
 import ./points { square_width }
 
 fn circle(x: Int, y: Int) -> Circle { Circle { centre: Position { x, y }, radius: 5000 } }
@@ -95,7 +95,7 @@ test "points that the window has no room for get the same cells" (places: List<(
   expect tallies_in(store_of(cramped.cells)) == tallies_in(store_of(roomy.cells))
 }
 
-test "no lane overflows when every point is in one cell, and as high as can be" {
+test "no tally overflows when every point is in one cell, and as high as can be" {
   expect_plain_answers([List.filled(70_000, Sample { x: 0, y: 0, height: 120_009 })], 20)
 }
 

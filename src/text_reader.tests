@@ -1,10 +1,11 @@
 import random
+import ./lookups { points_in }
 
 // The points in sorted order, and how many were impossible; or else the first bad line.
 type Outcome = points(List<(Int, Int, Int)>, impossible: Size) | refused(BadLine)
 
 fn numbers(points: Points) -> List<(Int, Int, Int)> {
-  points.list().map(point => (point.position.x, point.position.y, Int(point.height)))
+  points_in(points).map(point => (point.position.x, point.position.y, Int(point.height)))
 }
 
 fn outcome(batches: [Points]) -> Outcome {
@@ -100,5 +101,5 @@ test "ordinary lines are left to the vector code" {
     each("512345.67 5400123.45 -0.05\n", "512345.678,5400123.456,12.345\r\n").repeat(batch_size)
   var reader = TextReader()
   reader.read(concat([text, " ".repeat(padding)]), text.size, _ => {})
-  expect reader.batch.list().size == batch_size and reader.singles == Points()
+  expect points_in(reader.batch).size == batch_size and reader.singles == Points()
 }

@@ -39,11 +39,12 @@ pub fn Window.add(edit self, points: Points, edit cells: Cells) -> Bool {
 }
 
 // What a point adds to a tally, for each height from `absent` up.
-const increments: List<SmallTally> = List.filled_by(max_height + 1 - absent, at => if at == 0 {
-  SmallTally {}
-} else {
-  SmallTally.of(i16(at + absent))
-})
+const increments: List<SmallTally> =
+  List.filled_by(max_height + 1 - absent, at => increment(i32(at + absent)))
+
+fn increment(height: SlotHeight) -> SmallTally {
+  if height == absent { SmallTally {} } else { SmallTally.of(i16(height)) }
+}
 
 // Returns the slot that it stopped before, if that one's tally is full.
 simd fn add_slots(

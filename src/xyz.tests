@@ -1,3 +1,5 @@
+import ./lookups { points_in }
+
 fn read(line: Str, is_first: Bool = false) -> Points {
   var points = Points()
   read_line(line, is_first, edit points)
@@ -6,13 +8,14 @@ fn read(line: Str, is_first: Bool = false) -> Points {
 
 test "commas, spaces and tabs all separate fields" {
   points = read(each("1.5,-2,18.256", "1.5 -2 18.256", " 1.5,\t-2, 18.256 "))
-  expect points.list().map(point => point.position) == [Position { x: 1500, y: -2000 }]
-  expect points.list().map(point => point.height) == [1825]
+  expect points_in(points).map(point => point.position) == [Position { x: 1500, y: -2000 }]
+  expect points_in(points).map(point => point.height) == [1825]
 }
 
 test "a height that no tree has is set aside, and counted" {
   points = read(each("0 0 120.01", "0 0 -5.01", "0 0 -9999"))
-  expect points.list().map(point => point.height).is_empty() and points.set_aside.impossible == 1
+  expect points_in(points).map(point => point.height).is_empty()
+    and points.set_aside.impossible == 1
 }
 
 test "only the first line can be a header" {
@@ -27,6 +30,6 @@ test "a line that isn't a point is refused" {
   ) fails Problem { .. }
 }
 
-expect read("0 0 1.999").list().map(point => point.height) == [199]
-expect read("0 0 2").list().map(point => point.height) == [200]
-expect read("0 0 0.29").list().map(point => point.height) == [29]
+expect points_in(read("0 0 1.999")).map(point => point.height) == [199]
+expect points_in(read("0 0 2")).map(point => point.height) == [200]
+expect points_in(read("0 0 0.29")).map(point => point.height) == [29]
