@@ -1,5 +1,4 @@
 // The tallies that one core is adding to, in square patches wherever there are points.
-import hint
 import ./grid { Cell }
 import ./tally { SmallTally, Tally }
 
@@ -55,7 +54,6 @@ pub inline fn Cells.add(edit self, cell: Cell, more: SmallTally) {
 }
 
 fn Cells.find_or_add_patch(edit self, place: Cell) -> u32 {
-  hint.no_inline()
   at = @by_place.get_or_insert(place, u32(@patches.size))
   if at == @patches.size {
     @patches.push(Patch { place, tallies: Box.of([SmallTally {}; patch_size]) })

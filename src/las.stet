@@ -209,6 +209,7 @@ simd fn Header.decode_in_lanes(self, bytes: [u8], axes: WholeAxes, edit points: 
   var souths = [i32.max_value(); lanes], norths = [i32.min_value(); lanes]
   var noise = [u32(0); lanes], kept = [u32(0); lanes]
   for first in 0..batch_size by lanes {
+    // This keeps the guards on these counts out of the vector code.
     invariant every k in 0..lanes { noise[k] <= first and kept[k] <= first }
 
     words = transpose.words(bytes[first / lanes * size..], rows * size)

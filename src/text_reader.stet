@@ -4,7 +4,6 @@
 // studied once, and then one shuffle moves a line's digits to fixed places. The digits of 16 lines
 // are turned into numbers together. Any line that doesn't suit this goes to xyz, which has the
 // rules.
-import hint
 import masks
 import cpu/simd512
 import ./grid { Position }
@@ -39,7 +38,6 @@ data Shape {
 }
 
 fn Shape.of(pattern: [u8; width]) -> Shape {
-  hint.no_inline()
   var shape = Shape { pattern }
   (line, _) = pattern[..].cut('\n')
   text = line.strip_suffix("\r") else line
@@ -206,7 +204,6 @@ simd fn move_digits(
     others = masks.bitmask_x32(k => not line[k].is_digit()) & in_line
     edit shape = shapes[(others *% 0x9e37_79b1) >> 24]
     if masks.bitmask_x32(k => pattern[k] != shape.pattern[k]) & in_line != 0 {
-      hint.cold_path()
       shape = Shape.of(pattern)
     }
 
