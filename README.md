@@ -61,14 +61,27 @@ if output was lost.
   none would, to the canopy that's least like any plot's. There are up to three, and each supposes
   that those above it have been measured.
 
-On four cores, 104 million points (2.9 GB of cached LAS) take 0.4 s and 27 MB in scanning order, and
-about 3 s if shuffled. Memory grows with the cells: the same file in 11 million 1 m cells takes 3.8 GB.
+## Speed
+bench/make_load.c makes up a woodland of 4,000 ha, with 391 million points in 152 LAS tiles and 8 text
+tiles, 60 plots and 640 stands. These runs use `--map`, on four cores with AVX-512, with the 12 GB of
+files cached. Just reading them takes 0.15 s.
+
+| Cells | Time | Memory | Before tuning |
+|-|-|-|-|
+| 20 m | 0.3 s | 17 MB | 1.8 s, 42 MB |
+| 5 m | 0.4 s | 61 MB | 4.4 s, 470 MB |
+
+The quickest inputs are LAS whose scales are whole millimetres, and text with up to three decimal
+places and 32 bytes a line. Others are read a point at a time, which takes several times as long.
+Memory grows with the area that has points, in patches of 8 by 8 cells. So points that are scattered
+more thinly than one to a patch are costly, at about 3 KB each.
 
 ## What's proved, and what's tested
 Proved, for every input:
-- The vector code's count for each layer is what counting one by one gives, and counts add exactly.
-- A position is in exactly one cell. When a batch of points is sorted into cells, each cell gains as
-  many points as lie in it.
+- A plot's count for each layer is what counting its heights one by one gives, and counts add exactly.
+- A cell's tally is one vector. A single point's has it in the right layer, and adding two either adds
+  each layer's count exactly, or is refused and changes nothing.
+- A position is in exactly one cell. The vector code finds cells another way, which is only tested.
 - A tally with too few points is never classed as a clearing. One with enough is a clearing just when
   under 10% of them are canopy.
 - An estimate is marked just when its canopy is outside the range of the plots. A stand's volume and
@@ -78,8 +91,9 @@ Proved, for every input:
   its file has room for.
 
 Only tested, mostly against plain versions on generated input:
-- Decoding the files, the height moments, and which heights go with which cell or plot.
-- Joining the work of the cores, and gathering each stand's cells.
+- Decoding the files, and the height moments.
+- That each point is added once, to its own cell and plots, and that a full tally is carried over.
+- Joining and packing the work of the cores, and gathering each stand's cells.
 - The fit, crowding, the suggestions, and what the report and the map print.
 
 test/large_survey.py also checks the built program on 20 million points against plain Python. Stands
