@@ -1,7 +1,7 @@
 import random
 import ./grid { Position }
 import ./las_files { Record, las_file }
-import ./lookups { points_in }
+import ./lookups { is_within_bounds, points_in }
 import ./points { SetAside }
 
 fn read(file: [u8]) -> Points {
@@ -132,14 +132,14 @@ test "the vector code gives the points that the plain code does" (seed: u32) {
 }
 
 test "a distant point in a full batch keeps its place" {
-  far: i32 = each(838_860, 838_861, -838_860, -838_861, 1 << 24, i32.min_value())
+  far: i32 = each(20_000, -20_000, 838_860, 838_861, -838_860, -838_861, 1 << 24, i32.min_value())
   (x, y) = each((far, i32(0)), (i32(0), far))
   var batch = List.filled(batch_size + 2, Record { x: 0, y: 0, z: 0 }), points = Points()
   batch[700] = Record { x, y, z: 900 }
   file = las_file(batch)
   header = read_header(file[..max_header_size], file.size)
   header.decode(file[header.points_at..], batch_size, edit points)
-  expect points_in(points).size == batch_size
+  expect points_in(points).size == batch_size and is_within_bounds(points)
   expect sorted_numbers(points).has((500_000_000 + 10 * Int(x), 4_000_000_000 + 10 * Int(y), 900))
 }
 

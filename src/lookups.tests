@@ -14,6 +14,13 @@ pub fn points_in(batch: Points) -> List<Point> {
     + batch.strays
 }
 
+// Windows and plots go by a batch's bounds, so those have to have each point that's in a slot.
+pub fn is_within_bounds(batch: Points) -> Bool {
+  every slot in 0..batch_size {
+    batch.in_slot(slot).map(point => batch.bounds.is_near(point.position, 0)) else true
+  }
+}
+
 pub fn store_of(take cells: Cells) -> CellStore {
   var store = CellStore()
   store.add(cells)

@@ -1,10 +1,13 @@
 import random
-import ./lookups { points_in }
+import ./grid { metres_text }
+import ./lookups { is_within_bounds, points_in }
+import ./points { square_width }
 
 // The points in sorted order, and how many were impossible; or else the first bad line.
 type Outcome = points(List<(Int, Int, Int)>, impossible: Size) | refused(BadLine)
 
 fn numbers(points: Points) -> List<(Int, Int, Int)> {
+  expect is_within_bounds(points)
   points_in(points).map(point => (point.position.x, point.position.y, Int(point.height)))
 }
 
@@ -102,4 +105,20 @@ test "ordinary lines are left to the vector code" {
   var reader = TextReader()
   reader.read(concat([text, " ".repeat(padding)]), text.size, _ => {})
   expect points_in(reader.batch).size == batch_size and reader.singles == Points()
+}
+
+// The square around the first point reaches 8,388.608 m west and south, and 1 mm less east and
+// north.
+test "one point that's away from the rest of a full batch keeps its place" {
+  away = each(-1, 1) * each(200_000, square_width / 2 + each(-1, 0, 1), square_width)
+  (east, north) = each((away, 0), (0, away))
+  before = each(1, 499, batch_size - 1)
+  text = line_at(0, 0).repeat(before)
+    + line_at(east, north)
+    + line_at(0, 0).repeat(batch_size - 1 - before)
+  expect fast(text) == plain(text)
+}
+
+fn line_at(east: Int, north: Int) -> Text {
+  "{metres_text(512_100_000 + east)} {metres_text(5_400_100_000 + north)} 9.0\n"
 }
