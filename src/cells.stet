@@ -56,7 +56,7 @@ pub inline fn Cells.add(edit self, cell: Cell, more: SmallTally) {
 fn Cells.find_or_add_patch(edit self, place: Cell) -> u32 {
   at = @by_place.get_or_insert(place, u32(@patches.size))
   if at == @patches.size {
-    @patches.push(Patch { place, tallies: Box.of([SmallTally {}; patch_size]) })
+    @patches.push(Patch { place, tallies: Box.of([SmallTally(); patch_size]) })
   }
 
   at

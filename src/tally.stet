@@ -18,6 +18,18 @@ pub table Layer | floor: Height {
   top           | 3000
 }
 
+// The layers' bounds are written out again here, for the claims.
+pub spec fn Layer.has(self, height: Int) -> Bool {
+  match self {
+    :ground => height < 50
+    :shrub => 50 <= height < 200
+    :low => 200 <= height < 1000
+    :middle => 1000 <= height < 2000
+    :high => 2000 <= height < 3000
+    :top => 3000 <= height
+  }
+}
+
 // The sums are of the heights of canopy points, which are those in the low layer or above.
 pub data Tally { layers: [Size; 6] = [0; 6], sum: Size = 0, squares: i128 = 0, cubes: i128 = 0 }
 
@@ -107,14 +119,16 @@ simd fn tally_block(heights: [Height]) -> Tally {
 // - the sum in 32 bits, and then the counts of the top layer and of all points
 // - the squares
 // - the cubes
-pub data SmallTally { words: [Word; 4] = [0; 4] }
+pub type SmallTally { pub readonly words: [Word; 4] = [0; 4] }
+  claim are_sound(@words)
 
 // The sum of two words can't overflow, and its top bit says that the tally is too large.
 pub type Word = u64 where it < 1 << 63
 
+pub inline fn SmallTally.new() -> SmallTally { SmallTally {} }
+
 pub fn SmallTally.of(height: Height) -> SmallTally {
-  claim result.is_sound()
-  claim counts_match(result.widened().layers, [height])
+  claim every layer: Layer { result.points_in(layer) == Int(layer.has(height)) }
 
   canopy = if height >= Layer.low.floor { u64(height) } else { 0 }
   SmallTally {
@@ -130,30 +144,65 @@ pub fn SmallTally.of(height: Height) -> SmallTally {
   }
 }
 
-// The number in the 16 bits that start here.
-inline fn count_at(word: Word, bit: Int) -> Size { Int((word >> bit) & 0xffff) }
+pub inline fn SmallTally.from_words(words: [Word; 4]) -> SmallTally {
+  proved require are_sound(words)
 
-pub inline fn SmallTally.points(self) -> Size { count_at(@words[1], 48) }
+  SmallTally { words }
+}
+
+// The number in the 16 bits that start here.
+inline fn count_at(word: Word, bit: Int) -> Size {
+  require 0 <= bit <= 48
+
+  Int((word >> bit) & 0xffff)
+}
+
+pub inline fn SmallTally.points(self) -> Size {
+  claim (result == 0) == every layer: Layer { @points_in(layer) == 0 }
+
+  count_at(@words[1], 48)
+}
+
+pub spec fn SmallTally.points_in(self, layer: Layer) -> Int {
+  opaque
+
+  claim result >= 0
+  claim if @words == [0; 4] { result == 0 }
+
+  match layer {
+    :ground => count_at(@words[1], 48) - above_ground(@words)
+    :shrub => count_at(@words[0], 0)
+    :low => count_at(@words[0], 16)
+    :middle => count_at(@words[0], 32)
+    :high => count_at(@words[0], 48)
+    :top => count_at(@words[1], 32)
+  }
+}
+
+spec fn above_ground(words: [Word; 4]) -> Int {
+  count_at(words[0], 0)
+    + count_at(words[0], 16)
+    + count_at(words[0], 32)
+    + count_at(words[0], 48)
+    + count_at(words[1], 32)
+}
 
 // No number outgrows the count of all points, so none can carry into the next before that one is
 // full.
-pub spec fn SmallTally.is_sound(self) -> Bool {
-  count_at(@words[0], 0)
-        + count_at(@words[0], 16)
-        + count_at(@words[0], 32)
-        + count_at(@words[0], 48)
-        + count_at(@words[1], 32)
-      <= @points()
-    and Int(@words[1] & 0xffff_ffff) <= max_height * @points()
+pub spec fn are_sound(words: [Word; 4]) -> Bool {
+  opaque
+
+  above_ground(words) <= count_at(words[1], 48)
+    and Int(words[1] & 0xffff_ffff) <= max_height * count_at(words[1], 48)
 }
 
 // Returns false, and changes nothing, if there would be too many points.
 pub inline fn SmallTally.add(edit self, other: SmallTally) -> Bool {
   claim result or self == old self
-  claim if result and (old self).is_sound() and other.is_sound() {
-    @is_sound() and every layer: Layer {
-      @widened().points_in(layer)
-        == (old self).widened().points_in(layer) + other.widened().points_in(layer)
+  claim if old self == SmallTally {} { result }
+  claim if result {
+    every layer: Layer {
+      @points_in(layer) == (old self).points_in(layer) + other.points_in(layer)
     }
   }
 
@@ -162,11 +211,25 @@ pub inline fn SmallTally.add(edit self, other: SmallTally) -> Bool {
   for k in 0..4 { is_too_large |= sums[k] >= 1 << 63 }
   if is_too_large { return false }
 
+  proof nothing_carries(@words, other.words, sums[0], sums[1])
   for k in 0..4 { @words[k] = sums[k] }
   true
 }
 
+proof fn nothing_carries(a: [Word; 4], b: [Word; 4], first: Word, second: Word) {
+  require are_sound(a), are_sound(b), first == a[0] + b[0], second == a[1] + b[1]
+  claim count_at(first, 0) == count_at(a[0], 0) + count_at(b[0], 0)
+  claim count_at(first, 16) == count_at(a[0], 16) + count_at(b[0], 16)
+  claim count_at(first, 32) == count_at(a[0], 32) + count_at(b[0], 32)
+  claim count_at(first, 48) == count_at(a[0], 48) + count_at(b[0], 48)
+  claim second & 0xffff_ffff == (a[1] & 0xffff_ffff) + (b[1] & 0xffff_ffff)
+  claim count_at(second, 32) == count_at(a[1], 32) + count_at(b[1], 32)
+  claim count_at(second, 48) == count_at(a[1], 48) + count_at(b[1], 48)
+}
+
 pub inline fn SmallTally.widened(self) -> Tally {
+  claim every layer: Layer { result.points_in(layer) == @points_in(layer) }
+
   (shrub, low) = (count_at(@words[0], 0), count_at(@words[0], 16))
   (middle, high) = (count_at(@words[0], 32), count_at(@words[0], 48))
   top = count_at(@words[1], 32)

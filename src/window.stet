@@ -31,7 +31,7 @@ pub fn Window.add(edit self, points: Points, edit cells: Cells) -> Bool {
   Locator(@grid, points.corner, @extent).find_places(points, edit @places)
   var from: Size = 0
   while add_slots(points.heights, @places, from, edit @tallies) is some(slot) {
-    cells.add(@cell(@places[slot]), replace(edit @tallies[@places[slot]], SmallTally {}))
+    cells.add(@cell(@places[slot]), replace(edit @tallies[@places[slot]], SmallTally()))
     from = slot
   }
 
@@ -43,7 +43,7 @@ const increments: List<SmallTally> =
   List.filled_by(max_height + 1 - absent, at => increment(i32(at + absent)))
 
 fn increment(height: SlotHeight) -> SmallTally {
-  if height == absent { SmallTally {} } else { SmallTally.of(i16(height)) }
+  if height == absent { SmallTally() } else { SmallTally.of(i16(height)) }
 }
 
 // Returns the slot that it stopped before, if that one's tally is full.
@@ -81,7 +81,7 @@ fn Window.grow(edit self, needed: Bounds) -> Bool {
   (width, depth) = (extent.width(), extent.depth())
   if max(width, depth) > max_side or width * depth > @max_cells { return false }
 
-  var tallies = List.filled(width * depth, SmallTally {})
+  var tallies = List.filled(width * depth, SmallTally())
   for row in 0..was.depth() {
     start = (was.south + row - extent.south) * width + was.west - extent.west
     tallies[start..start + was.width()].copy_from(@tallies.chunk(row, was.width()))
