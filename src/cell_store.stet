@@ -1,31 +1,118 @@
 // The tallies of all the map's cells. The cores' patches are gathered here, and kept packed.
 import parallel
-import ./cells { Cells, Patch, cell_in_patch, index_in_patch, patch_size, patch_width, place_of }
+import ./cells {
+  Cells, LargeTallies, Patch, cell_in_patch, index_in_patch, patch_size, patch_width, place_of,
+}
 import ./grid { Bounds, Cell, Span }
 import ./packed { Packed }
-import ./tally { Tally }
+import ./tally { Layer, SmallTally, Tally }
 
-// As in Cells, a cell's tally is the sum of its small one and any that it has in `large`.
-pub type CellStore { patches: Map<Cell, Packed> = Map(), large: Map<Cell, Tally> = Map() }
+pub type CellStore { patches: Map<Cell, Packed> = Map(), large: LargeTallies = LargeTallies() }
 
-pub fn CellStore.new() -> CellStore { CellStore {} }
+pub fn CellStore.new() -> CellStore {
+  claim every cell: Cell, layer: Layer { result.points_in(cell, layer) == 0 }
 
-pub fn CellStore.add(edit self, take cells: Cells) {
-  for cell, tally in cells.large { @large.get_or_insert(cell, Tally {}).add(tally) }
-  for edit patch in cells.patches {
-    @add_earlier_to(edit patch)
-    @patches[patch.place] = Packed.of(patch.tallies.value)
+  CellStore {}
+}
+
+pub spec fn CellStore.points_in(self, cell: Cell, layer: Layer) -> Int {
+  @large.points_in(cell, layer)
+    + if @patches.get(place_of(cell)) is some(patch) {
+      patch.tallies[index_in_patch(cell)].points_in(layer)
+    } else {
+      0
+    }
+}
+
+pub fn CellStore.add(edit self, cells: Cells) {
+  claim every cell: Cell, layer: Layer {
+    @points_in(cell, layer) == (old self).points_in(cell, layer) + cells.points_in(cell, layer)
+  }
+
+  for full, tally in cells.large.by_cell {
+    invariant every cell: Cell, layer: Layer {
+      @points_in(cell, layer)
+        == (old self).points_in(cell, layer)
+          + if _rest.has(cell) { 0 } else { cells.large.points_in(cell, layer) }
+    }
+
+    @large.add(full, tally)
+  }
+
+  spec before = self
+  for done, patch in cells.patches {
+    invariant every cell: Cell, layer: Layer {
+      @points_in(cell, layer)
+        == before.points_in(cell, layer)
+          + if cells.by_place.get(place_of(cell)) is some(at) and at < done {
+            cells.small_points_in(cell, layer)
+          } else {
+            0
+          }
+    }
+
+    @add_patch(patch)
   }
 }
 
-simd fn CellStore.add_earlier_to(edit self, edit patch: Patch) {
-  earlier = @patches.get(patch.place) else return
-  for index in 0..patch_size {
-    tally = earlier.get(index)
-    if not patch.tallies[index].add(tally) {
-      @large.get_or_insert(cell_in_patch(patch.place, index), Tally {}).add(tally.widened())
-    }
+fn CellStore.add_patch(edit self, patch: Patch) {
+  claim every cell: Cell, layer: Layer {
+    @points_in(cell, layer)
+      == (old self).points_in(cell, layer)
+        + if place_of(cell) == patch.place {
+          patch.tallies[index_in_patch(cell)].points_in(layer)
+        } else {
+          0
+        }
   }
+
+  packed = if @patches.get(patch.place) is some(earlier) {
+    Packed.of(joined(earlier, patch, edit @large))
+  } else {
+    Packed.of(patch.tallies.value)
+  }
+
+  @patches[patch.place] = packed
+}
+
+// What a small tally has no room for goes to `large`.
+simd fn joined(
+  earlier: Packed,
+  patch: Patch,
+  edit large: LargeTallies,
+) -> [SmallTally; patch_size] {
+  claim every cell: Cell, layer: Layer {
+    index = index_in_patch(cell)
+    large.points_in(cell, layer) - (old large).points_in(cell, layer)
+      == if place_of(cell) == patch.place {
+        earlier.tallies[index].points_in(layer)
+          + patch.tallies[index].points_in(layer)
+          - result[index].points_in(layer)
+      } else {
+        0
+      }
+  }
+
+  var sums = patch.tallies.value
+  for next in 0..patch_size {
+    invariant every index in next..patch_size { sums[index] == patch.tallies[index] }
+    invariant every cell: Cell, layer: Layer {
+      index = index_in_patch(cell)
+      large.points_in(cell, layer) - (old large).points_in(cell, layer)
+        == if place_of(cell) == patch.place and index < next {
+          earlier.tallies[index].points_in(layer)
+            + patch.tallies[index].points_in(layer)
+            - sums[index].points_in(layer)
+        } else {
+          0
+        }
+    }
+
+    tally = earlier.get(next)
+    if not sums[next].add(tally) { large.add(cell_in_patch(patch.place, next), tally.widened()) }
+  }
+
+  sums
 }
 
 // Passes on each cell of the span and its tally, from west to east.
@@ -46,11 +133,11 @@ pub inline fn CellStore.each_in(self, span: Span, handle: fn(Cell, Tally)) {
 
 inline fn CellStore.tally_in(self, patch: Packed, cell: Cell) -> Tally {
   tally = patch.get(index_in_patch(cell)).widened()
-  if @large.is_empty() { tally } else { @with_large(cell, tally) }
+  if @large.by_cell.is_empty() { tally } else { @with_large(cell, tally) }
 }
 
 fn CellStore.with_large(self, cell: Cell, take tally: Tally) -> Tally {
-  if @large.get(cell) is some(rest) { tally.add(rest) }
+  if @large.by_cell.get(cell) is some(rest) { tally.add(rest) }
   tally
 }
 

@@ -21,7 +21,7 @@ pub fn is_within_bounds(batch: Points) -> Bool {
   }
 }
 
-pub fn store_of(take cells: Cells) -> CellStore {
+pub fn store_of(cells: Cells) -> CellStore {
   var store = CellStore()
   store.add(cells)
   store

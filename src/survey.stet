@@ -25,10 +25,10 @@ pub fn Survey.summary(self) -> Summary {
   Summary { totals: @cells.totals(), set_aside: @set_aside }
 }
 
-pub fn Survey.add(edit self, take other: Piece) {
+pub fn Survey.add(edit self, other: Piece) {
   require other.plots.size == @plots.size
 
-  @cells.add(take other.cells)
+  @cells.add(other.cells)
   for at, tally in other.plots { @plots[at].add(tally) }
   @set_aside.add(other.set_aside)
 }
