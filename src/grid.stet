@@ -46,6 +46,10 @@ pub fn Bounds.width(self) -> Int { @east - @west + 1 }
 
 pub fn Bounds.depth(self) -> Int { @north - @south + 1 }
 
+pub spec fn Bounds.has(self, x: Int, y: Int) -> Bool {
+  @west <= x <= @east and @south <= y <= @north
+}
+
 pub fn Bounds.covers(self, other: Bounds) -> Bool {
   @west <= other.west and other.east <= @east and @south <= other.south and other.north <= @north
 }
@@ -72,14 +76,14 @@ pub data Grid { metres: CellMetres }
 pub fn Grid.width(self) -> Int { @metres * 1000 }
 
 // A cell has its south and west edges, and its neighbours have the other two.
-pub spec fn Grid.has(self, cell: Cell, position: Position) -> Bool {
-  cell.column * @metres * 1000 <= position.x < (cell.column + 1) * @metres * 1000
-    and cell.row * @metres * 1000 <= position.y < (cell.row + 1) * @metres * 1000
+pub spec fn Grid.has(self, cell: Cell, x: Int, y: Int) -> Bool {
+  cell.column * @metres * 1000 <= x < (cell.column + 1) * @metres * 1000
+    and cell.row * @metres * 1000 <= y < (cell.row + 1) * @metres * 1000
 }
 
 pub fn Grid.cell_of(self, position: Position) -> Cell {
   // A position is in this cell, and in no other.
-  claim every cell: Cell { @has(cell, position) == (cell == result) }
+  claim every cell: Cell { @has(cell, position.x, position.y) == (cell == result) }
 
   Cell { row: position.y.floor_div(@width()), column: position.x.floor_div(@width()) }
 }

@@ -93,6 +93,7 @@ pub type TextReader {
   batch: Points = Points(),
   singles: Points = Points(),  // those that were read one at a time
 }
+  claim @singles.is_sound()
 
 pub fn TextReader.new() -> TextReader { TextReader {} }
 

@@ -7,6 +7,9 @@ pub const separators = ascii_set(", \t")
 
 // Adds the line's point, if it has one. The first line may be a header.
 pub fn read_line(line: [u8], is_first: Bool, edit points: Points) {
+  proved require points.is_sound()
+  claim points.is_sound()
+
   fields = line.split_in(separators).filter(field => not field.is_empty())
   if fields.is_empty() or (is_first and is_header(fields)) { return }
 
