@@ -2,7 +2,8 @@
 import cpu/simd512
 import ./grid { Bounds, Position, max_metres }
 import ./points {
-  Points, SetAside, absent, batch_size, corner_around, lanes, rows, slot_height, square_width,
+  Points, SetAside, SlotHeight, absent, batch_size, corner_around, height_in_slot, is_possible,
+  lanes, rows, slot_height, square_width,
 }
 import ./problem { Problem }
 import ./tally { max_height, min_height }
@@ -139,6 +140,7 @@ inline fn Header.position(self, record: [u8]) -> Position {
 // has `transpose.span` bytes to spare after it.
 pub fn Header.decode(self, bytes: [u8], count: Size, edit points: Points) {
   require count <= batch_size, count * @record_size <= bytes.size
+  claim points.is_sound()
 
   is_full = count == batch_size and count * @record_size + transpose.span <= bytes.size
   if is_full and @whole is some(axes) and @decode_in_lanes(bytes, axes, edit points) { return }
@@ -146,8 +148,12 @@ pub fn Header.decode(self, bytes: [u8], count: Size, edit points: Points) {
 }
 
 fn Header.decode_singly(self, records: [u8], edit points: Points) {
+  claim points.is_sound()
+
   points.clear()
   for record in records.chunks(@record_size) {
+    invariant points.is_sound()
+
     if @is_noise(record.load_le16(15)) {
       points.set_aside.noise += 1
     } else {
@@ -173,6 +179,8 @@ fn Axis.whole(self) -> WholeAxis? {
   }
 }
 
+inline fn WholeAxis.millimetres(self, number: i32) -> Int { Int(number) * @scale + @offset }
+
 // The least number that stands for this many millimetres or more, if a record can hold it.
 fn WholeAxis.first_reaching(self, millimetres: Int) -> i32? {
   i32.of((millimetres - @offset).ceil_div(@scale))
@@ -180,12 +188,17 @@ fn WholeAxis.first_reaching(self, millimetres: Int) -> i32? {
 
 // The millimetres from `origin` to the number's place, modulo 2^32.
 inline fn WholeAxis.distance(self, number: u32, origin: Int) -> u32 {
+  claim result == (@millimetres(i32.wrap(number)) - origin).floor_mod(1 << 32)
+
   number *% u32(@scale) +% (u32.wrap(@offset) -% u32.wrap(origin))
 }
 
 // A record's height is possible if its number is from `lowest` up to, but not including,
 // `too_high`.
-data WholeAxes { x: WholeAxis, y: WholeAxis, z: WholeAxis, lowest: i32, too_high: i32 }
+type WholeAxes { x: WholeAxis, y: WholeAxis, z: WholeAxis, lowest: i32, too_high: i32 }
+  claim every number: i32 {
+    (@lowest <= number < @too_high) == is_possible(@z.millimetres(number))
+  }
 
 fn whole_axes(x: Axis, y: Axis, height: Axis) -> WholeAxes? {
   z = try height.whole()
@@ -198,9 +211,59 @@ fn whole_axes(x: Axis, y: Axis, height: Axis) -> WholeAxes? {
   }
 }
 
+spec data Numbers { x: i32, y: i32, z: i32, is_noise: Bool }
+
+// What's in the record that goes to this slot. The slots are filled a lane at a time.
+spec fn Header.record_for(self, slot: Int, bytes: [u8]) -> Numbers {
+  opaque
+
+  require 0 <= slot < batch_size, batch_size * @record_size <= bytes.size
+
+  at = (slot % lanes * rows + slot / lanes) * @record_size
+  Numbers {
+    x: i32.wrap(bytes.load_le32(at)),
+    y: i32.wrap(bytes.load_le32(at + 4)),
+    z: i32.wrap(bytes.load_le32(at + 8)),
+    is_noise: @is_noise(bytes.load_le16(at + 15)),
+  }
+}
+
+spec fn WholeAxes.height_of(self, record: Numbers) -> Int {
+  if record.is_noise { absent } else { height_in_slot(@z.millimetres(record.z)) }
+}
+
+inline fn WholeAxes.keeps(self, z: u32, is_noise: Bool) -> Bool {
+  (not is_noise) & (@lowest <= i32.wrap(z)) & (i32.wrap(z) < @too_high)
+}
+
+inline fn WholeAxes.slot_height(self, z: u32, is_noise: Bool) -> SlotHeight {
+  claim result == if is_noise { absent } else { height_in_slot(@z.millimetres(i32.wrap(z))) }
+
+  if @keeps(z, is_noise) { slot_height(@z.distance(z, min_height * 10)) } else { absent }
+}
+
+proof fn flags_of_record(header: Header, bytes: [u8], at: Int) {
+  require 0 <= at, at + 20 <= bytes.size
+  claim header.is_noise((bytes.load_le32(at + 12) >> 24) | (bytes.load_le32(at + 16) <<% 8))
+    == header.is_noise(bytes.load_le16(at + 15))
+}
+
 // Returns false, and leaves nonsense in `points`, if they don't all fit in the batch's square.
 simd fn Header.decode_in_lanes(self, bytes: [u8], axes: WholeAxes, edit points: Points) -> Bool {
   require batch_size * Int(@record_size) + transpose.span <= bytes.size
+  claim if result { points.is_sound() and points.strays.is_empty() }
+  claim if result {
+    every slot in 0..batch_size {
+      record = @record_for(slot, bytes)
+      points.x(slot) == axes.x.millimetres(record.x)
+        and points.y(slot) == axes.y.millimetres(record.y)
+        and points.heights[slot] == axes.height_of(record)
+    }
+  }
+
+  // A record that has no point in its slot is counted as set aside.
+  claim points.set_aside.noise + points.set_aside.impossible
+    == points.heights.count(height => height == absent)
 
   simd512.enable()
   size = Int(@record_size)
@@ -208,11 +271,36 @@ simd fn Header.decode_in_lanes(self, bytes: [u8], axes: WholeAxes, edit points: 
   var wests = [i32.max_value(); lanes], easts = [i32.min_value(); lanes]
   var souths = [i32.max_value(); lanes], norths = [i32.min_value(); lanes]
   var noise = [u32(0); lanes], kept = [u32(0); lanes]
-  for first in 0..batch_size by lanes {
+  for row in 0..rows {
     // This keeps the guards on these counts out of the vector code.
-    invariant every k in 0..lanes { noise[k] <= first and kept[k] <= first }
+    invariant every k in 0..lanes { noise[k] <= row and kept[k] <= row }
+    invariant kept.sum() + points.heights[..row * lanes].count(height => height == absent)
+      == row * lanes
+    invariant every slot in 0..row * lanes {
+      (record, k) = (@record_for(slot, bytes), slot % lanes)
+      wests[k] <= record.x <= easts[k]
+        and souths[k] <= record.y <= norths[k]
+        and points.easts[slot] == (axes.x.millimetres(record.x) - corner.x).floor_mod(square_width)
+        and points.norths[slot] == (axes.y.millimetres(record.y) - corner.y).floor_mod(square_width)
+        and points.heights[slot] == axes.height_of(record)
+    }
 
-    words = transpose.words(bytes[first / lanes * size..], rows * size)
+    first = row * lanes
+    words = transpose.words(bytes[row * size..], rows * size)
+    prove every k in 0..lanes {
+      record = @record_for(first + k, bytes)
+      record.x == i32.wrap(words[0][k])
+        and record.y == i32.wrap(words[1][k])
+        and record.z == i32.wrap(words[2][k])
+        and record.is_noise == @is_noise((words[3][k] >> 24) | (words[4][k] <<% 8))
+    } by {
+      at = (k * rows + row) * size
+      prove k * (rows * size) + row * size == at
+      prove ((first + k) % lanes * rows + (first + k) / lanes) == k * rows + row
+      prove words[3][k] == bytes.load_le32(at + 12) and words[4][k] == bytes.load_le32(at + 16)
+      flags_of_record(self, bytes, at)
+    }
+
     for k in 0..lanes {
       (x, y) = (i32.wrap(words[0][k]), i32.wrap(words[1][k]))
       (wests[k], easts[k]) = (min(wests[k], x), max(easts[k], x))
@@ -228,30 +316,42 @@ simd fn Header.decode_in_lanes(self, bytes: [u8], axes: WholeAxes, edit points: 
     }
 
     for k in 0..lanes {
+      invariant kept.sum() + points.heights[..first + k].count(height => height == absent)
+        == first + k
+
       is_noise = @is_noise((words[3][k] >> 24) | (words[4][k] <<% 8))
-      z = i32.wrap(words[2][k])
-      is_kept = (not is_noise) & (axes.lowest <= z) & (z < axes.too_high)
       noise[k] += u32(is_noise)
-      kept[k] += u32(is_kept)
-      points.heights[first + k] = if is_kept {
-        slot_height(axes.z.distance(words[2][k], min_height * 10))
-      } else {
-        absent
-      }
+      kept[k] += u32(axes.keeps(words[2][k], is_noise))
+      points.heights[first + k] = axes.slot_height(words[2][k], is_noise)
     }
   }
 
   var west = wests[0], east = easts[0], south = souths[0], north = norths[0]
   for k in 0..lanes {
+    invariant every done in 0..k {
+      west <= wests[done]
+        and easts[done] <= east
+        and south <= souths[done]
+        and norths[done] <= north
+    }
+
     (west, east) = (min(west, wests[k]), max(east, easts[k]))
     (south, north) = (min(south, souths[k]), max(north, norths[k]))
   }
 
   bounds = Bounds {
-    west: @x.millimetres(u32.wrap(west)),
-    east: @x.millimetres(u32.wrap(east)),
-    south: @y.millimetres(u32.wrap(south)),
-    north: @y.millimetres(u32.wrap(north)),
+    west: axes.x.millimetres(west),
+    east: axes.x.millimetres(east),
+    south: axes.y.millimetres(south),
+    north: axes.y.millimetres(north),
+  }
+
+  prove every slot in 0..batch_size {
+    record = @record_for(slot, bytes)
+    bounds.has(axes.x.millimetres(record.x), axes.y.millimetres(record.y))
+  } by {
+    prove west <= @record_for(slot, bytes).x <= east
+      and south <= @record_for(slot, bytes).y <= north
   }
 
   points.mark_filled(corner, bounds, SetAside {

@@ -9,6 +9,9 @@ pub const span = 32
 // Lane k of row w is the word at byte `k * stride + 4 * w`. Rows that aren't used cost nothing.
 pub inline fn words(bytes: [u8], stride: Size) -> [Row; 8] {
   require (lanes - 1) * stride + span <= bytes.size
+  claim every w in 0..8 {
+    every k in 0..lanes { result[w][k] == bytes.load_le32(k * stride + 4 * w) }
+  }
 
   even = four_by_four(bytes, stride, 0)
   odd = four_by_four(bytes, stride, 4)
