@@ -5,42 +5,244 @@
 import cpu/simd512
 import ./cells { Cells }
 import ./grid { Bounds, Cell, Grid, Position }
-import ./points { Points, SlotHeight, absent, batch_size, lanes }
-import ./tally { SmallTally, max_height }
+import ./points { Offset, Points, SlotHeight, absent, batch_size, lanes }
+import ./tally { Layer, SmallTally, max_height }
 
 // `extent` counts in rows and columns. The tallies go row by row, and at first there are none.
 pub type Window {
-  grid: Grid,
+  pub readonly grid: Grid,
   max_cells: Size,
   extent: Bounds = Bounds { west: 0, east: -1, south: 0, north: -1 },
   tallies: List<SmallTally> = [],
   places: [i32; batch_size] = [0; batch_size],  // scratch space
 }
+  claim is_laid_out(@extent, @tallies)
+
+spec fn is_laid_out(extent: Bounds, tallies: [SmallTally]) -> Bool {
+  (width, depth) = (extent.east - extent.west + 1, extent.north - extent.south + 1)
+  0 <= width and 0 <= depth and (width == 0) == (depth == 0) and tallies.size == width * depth
+}
+
+// Where a cell's tally is in the list.
+spec fn place_in(extent: Bounds, row: Int, column: Int) -> Int {
+  (row - extent.south) * (extent.east - extent.west + 1) + column - extent.west
+}
+
+// The cells of a rectangle have a place each, and share none.
+proof fn places_differ(extent: Bounds, cell: Cell, row: Int, column: Int) {
+  require extent.has(cell.column, cell.row), extent.has(column, row)
+  claim 0 <= place_in(extent, row, column) < place_in(extent, extent.north + 1, extent.west)
+  claim (place_in(extent, cell.row, cell.column) == place_in(extent, row, column))
+    == (cell.row == row and cell.column == column)
+}
+
+spec fn points_at(extent: Bounds, tallies: [SmallTally], cell: Cell, layer: Layer) -> Int {
+  if not extent.has(cell.column, cell.row) { return 0 }
+  if tallies.get(place_in(extent, cell.row, cell.column)) is some(tally) {
+    tally.points_in(layer)
+  } else {
+    0
+  }
+}
+
+pub spec fn Window.points_in(self, cell: Cell, layer: Layer) -> Int {
+  points_at(@extent, @tallies, cell, layer)
+}
 
 // It takes time to make and to read each cell, so `max_cells` should be in step with the points.
-pub fn Window.new(grid: Grid, max_cells: Size) -> Window { Window { grid, max_cells } }
+pub fn Window.new(grid: Grid, max_cells: Size) -> Window {
+  claim result.grid == grid
+  claim every cell: Cell, layer: Layer { result.points_in(cell, layer) == 0 }
+
+  Window { grid, max_cells }
+}
 
 // Adds the points that are in slots, or returns false if there's no room for their cells. A tally
 // that gets full is moved to `cells`.
 pub fn Window.add(edit self, points: Points, edit cells: Cells) -> Bool {
+  proved require points.is_sound()
+  claim terminates
+  claim @grid == old @grid
+  claim every cell: Cell, layer: Layer {
+    @points_in(cell, layer) + cells.points_in(cell, layer)
+      == (old self).points_in(cell, layer)
+        + (old cells).points_in(cell, layer)
+        + if result { points.count_slots(batch_size, @grid, cell, layer) } else { 0 }
+  }
+
   low = @grid.cell_of(Position { x: points.bounds.west, y: points.bounds.south })
   high = @grid.cell_of(Position { x: points.bounds.east, y: points.bounds.north })
   needed = Bounds { west: low.column, east: high.column, south: low.row, north: high.row }
   if not @extent.covers(needed) and not @grow(needed) { return false }
 
   Locator(@grid, points.corner, @extent).find_places(points, edit @places)
-  var from: Size = 0
-  while add_slots(points.heights, @places, from, edit @tallies) is some(slot) {
-    cells.add(@cell(@places[slot]), replace(edit @tallies[@places[slot]], SmallTally()))
-    from = slot
+  prove every cell: Cell, layer: Layer {
+    points.count_slots(batch_size, @grid, cell, layer)
+      == if @extent.has(cell.column, cell.row) {
+        count_placed(
+          points.heights,
+          @places,
+          0,
+          batch_size,
+          place_in(@extent, cell.row, cell.column),
+          layer,
+        )
+      } else {
+        0
+      }
+  } by {
+    prove every slot in 0..batch_size {
+      points.slot_is_in(slot, @grid, cell, layer)
+        == (@extent.has(cell.column, cell.row)
+          and is_placed(
+            points.heights,
+            @places,
+            slot,
+            place_in(@extent, cell.row, cell.column),
+            layer,
+          ))
+    } by {
+      slot_has_its_place(points, slot, @grid, low, high, @extent, cell)
+    }
   }
 
+  add_placed(points.heights, @places, @extent, edit @tallies, edit cells)
   true
 }
 
+proof fn slot_has_its_place(
+  points: Points,
+  slot: Int,
+  grid: Grid,
+  low: Cell,
+  high: Cell,
+  extent: Bounds,
+  cell: Cell,
+) {
+  require points.is_sound(), 0 <= slot < batch_size
+  require grid.has(low, points.bounds.west, points.bounds.south)
+  require grid.has(high, points.bounds.east, points.bounds.north)
+  require extent.west <= low.column, high.column <= extent.east
+  require extent.south <= low.row, high.row <= extent.north
+  claim if points.heights[slot] != absent {
+    grid.has(cell, points.x(slot), points.y(slot))
+      == (extent.has(cell.column, cell.row)
+        and place_in(extent, cell.row, cell.column)
+          == place_of_position(grid, extent, points.x(slot), points.y(slot)))
+  }
+
+  if points.heights[slot] != absent {
+    (row, column) =
+      (points.y(slot).floor_div(grid.metres * 1000), points.x(slot).floor_div(grid.metres * 1000))
+    prove low.row <= row <= high.row and low.column <= column <= high.column
+    prove grid.has(cell, points.x(slot), points.y(slot))
+      == (cell.row == row and cell.column == column)
+    if extent.has(cell.column, cell.row) { places_differ(extent, cell, row, column) }
+  }
+}
+
+spec fn place_of_position(grid: Grid, extent: Bounds, x: Int, y: Int) -> Int {
+  place_in(extent, y.floor_div(grid.metres * 1000), x.floor_div(grid.metres * 1000))
+}
+
+spec fn is_placed(
+  heights: [SlotHeight; batch_size],
+  places: [i32; batch_size],
+  slot: Int,
+  place: Int,
+  layer: Layer,
+) -> Bool {
+  0 <= slot < batch_size
+    and places[slot] == place
+    and heights[slot] != absent
+    and layer.has(heights[slot])
+}
+
+// How many of the slots from `from` up to `end` have a point for this place and layer.
+spec fn count_placed(
+  heights: [SlotHeight; batch_size],
+  places: [i32; batch_size],
+  from: Int,
+  end: Int,
+  place: Int,
+  layer: Layer,
+) -> Int {
+  range_list(0, end).count(slot => is_placed(heights, places, slot, place, layer))
+    - range_list(0, from).count(slot => is_placed(heights, places, slot, place, layer))
+}
+
+// A tally that has no room for a point is emptied, and the point is tried again.
+fn add_placed(
+  heights: [SlotHeight; batch_size],
+  places: [i32; batch_size],
+  extent: Bounds,
+  edit tallies: [SmallTally],
+  edit cells: Cells,
+) {
+  proved require is_laid_out(extent, tallies)
+  claim terminates
+  claim every cell: Cell, layer: Layer {
+    points_at(extent, tallies, cell, layer) + cells.points_in(cell, layer)
+      == points_at(extent, old tallies, cell, layer)
+        + (old cells).points_in(cell, layer)
+        + if extent.has(cell.column, cell.row) {
+          count_placed(
+            heights,
+            places,
+            0,
+            batch_size,
+            place_in(extent, cell.row, cell.column),
+            layer,
+          )
+        } else {
+          0
+        }
+  }
+
+  var from: Size = 0
+  loop {
+    invariant from < batch_size
+    invariant every cell: Cell, layer: Layer {
+      points_at(extent, tallies, cell, layer) + cells.points_in(cell, layer)
+        == points_at(extent, old tallies, cell, layer)
+          + (old cells).points_in(cell, layer)
+          + if extent.has(cell.column, cell.row) {
+            count_placed(heights, places, 0, from, place_in(extent, cell.row, cell.column), layer)
+          } else {
+            0
+          }
+    }
+
+    decreases (batch_size - from, Int(tallies.get(places[from]) != SmallTally()))
+
+    prove every cell: Cell {
+      if extent.has(cell.column, cell.row) {
+        0 <= place_in(extent, cell.row, cell.column) < tallies.size
+      }
+    } by {
+      places_differ(extent, cell, cell.row, cell.column)
+    }
+
+    from = add_slots(heights, places, from, edit tallies) else return
+    cells.add(cell_at(extent, places[from]), replace(edit tallies[places[from]], SmallTally()))
+  }
+}
+
 // What a point adds to a tally, for each height from `absent` up.
-const increments: List<SmallTally> =
-  List.filled_by(max_height + 1 - absent, at => increment(i32(at + absent)))
+type Increments { by_height: List<SmallTally> }
+  claim every at, tally in @by_height {
+    every layer: Layer {
+      tally.points_in(layer) == Int(at != 0 and layer.has(at + absent))
+    }
+  }
+
+const increments = Increments.new()
+
+fn Increments.new() -> Increments {
+  Increments {
+    by_height: List.filled_by(max_height + 1 - absent, at => increment(i32(at + absent))),
+  }
+}
 
 fn increment(height: SlotHeight) -> SmallTally {
   if height == absent { SmallTally() } else { SmallTally.of(i16(height)) }
@@ -53,8 +255,32 @@ simd fn add_slots(
   from: Size,
   edit tallies: [SmallTally],
 ) -> Size? {
+  require from < batch_size
+  claim if result is some(slot) {
+    from <= slot < batch_size and (slot > from or (old tallies).get(places[from]) != SmallTally())
+  }
+
+  claim every place in 0..tallies.size {
+    every layer: Layer {
+      tallies[place].points_in(layer)
+        == (old tallies)[place].points_in(layer)
+          + count_placed(heights, places, from, result else batch_size, place, layer)
+    }
+  }
+
   for slot in from..batch_size {
-    if not tallies[places[slot]].add(increments[Int(heights[slot]) - absent]) { return slot }
+    invariant slot > from or tallies == old tallies
+    invariant every place in 0..tallies.size {
+      every layer: Layer {
+        tallies[place].points_in(layer)
+          == (old tallies)[place].points_in(layer)
+            + count_placed(heights, places, from, slot, place, layer)
+      }
+    }
+
+    if not tallies[places[slot]].add(increments.by_height[Int(heights[slot]) - absent]) {
+      return slot
+    }
   }
 
   none
@@ -65,6 +291,13 @@ const max_side = 1 << 14
 
 // A side that has to move goes further than it needs to, so that the copying costs little in all.
 fn Window.grow(edit self, needed: Bounds) -> Bool {
+  require needed.west <= needed.east, needed.south <= needed.north
+  claim @grid == old @grid
+  claim if result { @extent.covers(needed) }
+  claim every cell: Cell, layer: Layer {
+    @points_in(cell, layer) == (old self).points_in(cell, layer)
+  }
+
   was = @extent
   (across, up) = (was.width() / 2, was.depth() / 2)
   extent = if @tallies.is_empty() {
@@ -81,26 +314,76 @@ fn Window.grow(edit self, needed: Bounds) -> Bool {
   (width, depth) = (extent.width(), extent.depth())
   if max(width, depth) > max_side or width * depth > @max_cells { return false }
 
-  var tallies = List.filled(width * depth, SmallTally())
-  for row in 0..was.depth() {
-    start = (was.south + row - extent.south) * width + was.west - extent.west
-    tallies[start..start + was.width()].copy_from(@tallies.chunk(row, was.width()))
-  }
-
-  (@extent, @tallies) = (extent, tallies)
+  (@extent, @tallies) = (extent, moved(@tallies, was, extent))
   true
 }
 
-fn Window.cell(self, place: Size) -> Cell {
-  Cell {
-    row: @extent.south + place / @extent.width(),
-    column: @extent.west + place % @extent.width(),
+// Lays the tallies out for a larger rectangle.
+fn moved(tallies: [SmallTally], from: Bounds, to: Bounds) -> List<SmallTally> {
+  proved require is_laid_out(from, tallies), to.west <= to.east, to.south <= to.north
+  proved require tallies.is_empty() or to.covers(from)
+  claim is_laid_out(to, result)
+  claim every cell: Cell, layer: Layer {
+    points_at(to, result, cell, layer) == points_at(from, tallies, cell, layer)
   }
+
+  var larger = List.filled(to.width() * to.depth(), SmallTally())
+  for row in 0..from.depth() {
+    invariant is_laid_out(to, larger)
+    invariant every cell: Cell, layer: Layer {
+      points_at(to, larger, cell, layer)
+        == if cell.row < from.south + row { points_at(from, tallies, cell, layer) } else { 0 }
+    }
+
+    start = (from.south + row - to.south) * to.width() + from.west - to.west
+    prove every cell: Cell {
+      if to.has(cell.column, cell.row) {
+        (start <= place_in(to, cell.row, cell.column) < start + from.width())
+          == (cell.row == from.south + row and from.has(cell.column, cell.row))
+      }
+    }
+
+    larger[start..start + from.width()].copy_from(tallies.chunk(row, from.width()))
+  }
+
+  larger
+}
+
+fn cell_at(extent: Bounds, place: Size) -> Cell {
+  require extent.west <= extent.east
+  claim every cell: Cell {
+    (cell == result)
+      == (extent.west <= cell.column <= extent.east
+        and place_in(extent, cell.row, cell.column) == place)
+  }
+
+  Cell { row: extent.south + place / extent.width(), column: extent.west + place % extent.width() }
 }
 
 pub fn Window.empty_into(take self, edit cells: Cells) {
+  claim every cell: Cell, layer: Layer {
+    cells.points_in(cell, layer)
+      == (old cells).points_in(cell, layer) + (old self).points_in(cell, layer)
+  }
+
   for row in 0..@extent.depth() {
+    invariant every cell: Cell, layer: Layer {
+      cells.points_in(cell, layer)
+        == (old cells).points_in(cell, layer)
+          + if cell.row < @extent.south + row { @points_in(cell, layer) } else { 0 }
+    }
+
     for column, tally in @tallies.chunk(row, @extent.width()) {
+      invariant every cell: Cell, layer: Layer {
+        cells.points_in(cell, layer)
+          == (old cells).points_in(cell, layer)
+            + if (cell.row, cell.column) < (@extent.south + row, @extent.west + column) {
+              @points_in(cell, layer)
+            } else {
+              0
+            }
+      }
+
       if tally.points() > 0 {
         cells.add(Cell { row: @extent.south + row, column: @extent.west + column }, tally)
       }
@@ -121,10 +404,15 @@ data Locator {
 }
 
 fn Locator.new(grid: Grid, corner: Position, extent: Bounds) -> Locator {
+  claim every east: Offset, north: Offset {
+    result.place(east, north) + result.start
+      == place_of_position(grid, extent, corner.x + east, corner.y + north)
+  }
+
   first = grid.cell_of(corner)
   edges = grid.south_west(first)
   shift = grid.width().bit_width() - 1
-  Locator {
+  locator = Locator {
     east: u32(corner.x - edges.x),
     north: u32(corner.y - edges.y),
     start: i32((first.row - extent.south) * extent.width() + first.column - extent.west),
@@ -132,17 +420,73 @@ fn Locator.new(grid: Grid, corner: Position, extent: Bounds) -> Locator {
     reciprocal: u32((1 << (32 + shift)).ceil_div(grid.width())),
     shift,
   }
+
+  prove every millimetres in 0..1 << 25 {
+    locator.quotient(millimetres) == millimetres / grid.width()
+  } by {
+    multiplying_divides(millimetres, grid.width(), locator.reciprocal, 1 << (32 + shift))
+  }
+
+  prove every east: Offset {
+    (corner.x + east).floor_div(grid.width()) == first.column + (east + locator.east) / grid.width()
+  } by {
+    skips_cells(first.column, east + locator.east, grid.width())
+  }
+
+  prove every north: Offset {
+    (corner.y + north).floor_div(grid.width()) == first.row + (north + locator.north) / grid.width()
+  } by {
+    skips_cells(first.row, north + locator.north, grid.width())
+  }
+
+  locator
 }
 
-// The reciprocal is too large by under one part in 2^31, so this is exact up to 2^31.
+proof fn skips_cells(cells: Int, rest: Int, width: Int) {
+  require 0 <= rest, 0 < width
+  claim (cells * width + rest).floor_div(width) == cells + rest / width
+}
+
+// Rounding the reciprocal up adds less than 1 / width to the quotient.
+proof fn multiplying_divides(number: Int, width: Int, reciprocal: Int, unit: Int) {
+  require 0 <= number, 0 < width, number * width < unit, unit <= reciprocal * width < unit + width
+  claim number * reciprocal / unit == number / width
+
+  quotient = number / width
+  prove quotient * width <= number < quotient * width + width
+  prove number * unit <= number * reciprocal * width <= number * unit + number * width
+  prove quotient * unit * width <= number * reciprocal * width < (quotient + 1) * unit * width
+  prove quotient * unit <= number * reciprocal < (quotient + 1) * unit
+}
+
+spec fn Locator.quotient(self, millimetres: Int) -> Int {
+  millimetres * @reciprocal / (1 << (32 + @shift))
+}
+
+spec fn Locator.place(self, east: Int, north: Int) -> Int {
+  @quotient(north + @north) * @columns + @quotient(east + @east)
+}
+
 inline fn Locator.cells_in(self, millimetres: u32) -> i32 {
+  claim result == @quotient(millimetres)
+
   i32(u32((u64(millimetres) * u64(@reciprocal)) >> 32) >> @shift)
 }
 
 // Where each slot's cell is in the window. An empty slot adds nothing, so any place will do for it.
 simd fn Locator.find_places(self, points: Points, edit places: [i32; batch_size]) {
+  claim every slot in 0..batch_size {
+    points.heights[slot] == absent
+      or places[slot] == @place(points.easts[slot], points.norths[slot]) + @start
+  }
+
   simd512.enable()
   for first in 0..batch_size by lanes {
+    invariant every slot in 0..first {
+      points.heights[slot] == absent
+        or places[slot] == @place(points.easts[slot], points.norths[slot]) + @start
+    }
+
     var row = [i32(0); lanes]
     for k in 0..lanes {
       row[k] = @cells_in(points.norths[first + k] + @north) * @columns
