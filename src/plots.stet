@@ -8,10 +8,18 @@ pub type Radius = Int where 1000 <= it <= 1_000_000  // in millimetres
 pub data Circle { centre: Position, radius: Radius }
 
 // A point on the circle's edge is inside it.
+pub spec fn Circle.encloses(self, x: Int, y: Int) -> Bool {
+  opaque
+
+  claim if result {
+    (x - @centre.x).abs() <= @radius and (y - @centre.y).abs() <= @radius
+  }
+
+  (x - @centre.x) * (x - @centre.x) + (y - @centre.y) * (y - @centre.y) <= @radius * @radius
+}
+
 pub fn Circle.has(self, position: Position) -> Bool {
-  spec across = position.x - @centre.x
-  spec up = position.y - @centre.y
-  claim result == (across * across + up * up <= @radius * @radius)
+  claim result == @encloses(position.x, position.y)
 
   // The first two tests keep a distant point's squares from overflowing.
   (east, north) = (position.x - @centre.x, position.y - @centre.y)

@@ -16,6 +16,10 @@ pub data SetAside {
   impossible: Size = 0,  // No tree has their height.
 }
 
+pub spec fn SetAside.is_sum_of(self, a: SetAside, b: SetAside) -> Bool {
+  @noise == a.noise + b.noise and @impossible == a.impossible + b.impossible
+}
+
 pub fn SetAside.add(edit self, other: SetAside) {
   @noise += other.noise
   @impossible += other.impossible

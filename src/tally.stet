@@ -67,6 +67,10 @@ spec fn counts_match(layers: [Size; 6], heights: [Height]) -> Bool {
 
 pub fn Tally.of(heights: [Height]) -> Tally {
   claim counts_match(result.layers, heights)
+  claim every layer: Layer {
+    result.points_in(layer) == heights.count(height => layer.has(height))
+  }
+
   claim result.points() == heights.size
 
   var tally = Tally {}, at: Size = 0
