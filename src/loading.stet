@@ -24,12 +24,27 @@ const read_size = 1 << 18
 // LAS file's records.
 type Job = text(file: Size, size: Size, Part) | records(file: Size, las.Header, Part)
 
+spec fn Job.part(self) -> Part {
+  match self {
+    :text(_, _, part) | :records(_, _, part) => part
+  }
+}
+
 data Part { first: Size, end: Size }
 
 fn Part.size(self) -> Size { @end - @first }
 
+// The parts follow each other from 0 to `total`, with no gap and no overlap.
+spec fn divide(parts: [Part], total: Int) -> Bool {
+  (every n, part in parts {
+    part.first < part.end and part.first == if n == 0 { 0 } else { parts[n - 1].end }
+  }) and total == if parts.is_empty() { 0 } else { parts[parts.size - 1].end }
+}
+
 // Divides 0..total into the fewest equal parts that each have at most `limit`.
 fn parts(total: Size, limit: Size) -> List<Part> {
+  claim divide(result, total)
+
   if total == 0 { return [] }
 
   size = total.ceil_div(total.ceil_div(limit))
@@ -93,19 +108,30 @@ fn plan_jobs(files: [cli.File]) -> List<Job> {
     opened = io.open(file.path())
     size = opened.size()
     start = opened.read_exact(0, min(size, las.max_header_size)) else fail opened.error(:changed)
-    if size == 0 { fail Problem("it's empty").at(file.text()) }
-    if not las.is_las(start) {
-      for part in parts(size, job_size) { jobs.push(:text(at, size, part)) }
-      continue
-    }
-
-    header = las.read_header(start, size) catch problem { fail problem.at(file.text()) }
-    for part in parts(header.count, job_size / Int(header.record_size)) {
-      jobs.push(:records(at, header, part))
-    }
+    jobs.append(jobs_for(at, start, size) catch problem { fail problem.at(file.text()) })
   }
 
   jobs
+}
+
+// `start` is as `las.read_header` takes it.
+fn jobs_for(file: Size, start: [u8], size: Size) -> List<Job> {
+  // Each byte of a text file is in just one job, and so is each record of a LAS file.
+  claim if succeeds {
+    divide(
+      result.map(job => job.part()),
+      if las.is_las(start) { las.read_header(start, size).count } else { size },
+    )
+  }
+
+  if size == 0 { fail Problem("it's empty") }
+  if not las.is_las(start) {
+    return parts(size, job_size).map(part => Job.text(file, size, part))
+  }
+
+  header = las.read_header(start, size)
+  parts(header.count, job_size / Int(header.record_size))
+    .map(part => Job.records(file, header, part))
 }
 
 fn fill(file: io.File, at: Size, edit buffer: [u8]) {
