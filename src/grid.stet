@@ -67,6 +67,12 @@ pub data Span { row: Int, first: Int, end: Int }
 
 pub fn Span.size(self) -> Int { @end - @first }
 
+pub spec fn Span.has(self, cell: Cell) -> Bool { cell.row == @row and @first <= cell.column < @end }
+
+pub spec fn Span.is_before(self, other: Span) -> Bool {
+  @row < other.row or (@row == other.row and @end <= other.first)
+}
+
 pub type CellMetres = Int where 1 <= it <= 1000
 
 // Cell edges lie on multiples of the cell size, so the cells don't depend on the points.

@@ -4,14 +4,38 @@ import ./problem { Problem }
 import ./sheet
 import ./wkt
 
-pub data Stand { name: Text, hectares: F64, cell_count: Int }
+pub data Stand { name: Text, hectares: F64, cell_count: Int = 0 }
 
 // `stand` is a position in the list of stands.
 pub data StandSpan { span: Span, stand: Size }
 
-pub type StandMap {
-  pub readonly stands: List<Stand>,
-  spans: List<StandSpan>,  // sorted by row and then column, and none overlaps another
+pub type StandMap { pub readonly stands: List<Stand>, pub readonly spans: List<StandSpan> }
+  claim are_apart(@spans)
+  claim every at, stand in @stands { stand.cell_count == cells_in(@spans, at) }
+
+// They go by row and then by column, and none overlaps another.
+spec fn are_apart(spans: [StandSpan]) -> Bool {
+  every later in 0..spans.size {
+    every earlier in 0..later { spans[earlier].span.is_before(spans[later].span) }
+  }
+}
+
+spec fn cells_in(spans: [StandSpan], stand: Int) -> Int {
+  spans.sum(owned => if owned.stand == stand { owned.span.end - owned.span.first } else { 0 })
+}
+
+pub spec fn StandMap.has(self, stand: Int, cell: Cell) -> Bool {
+  any owned in @spans { owned.stand == stand and owned.span.has(cell) }
+}
+
+pub spec fn StandMap.spans_of(self, stand: Int) -> [Span] {
+  @spans.filter(owned => owned.stand == stand).map(owned => owned.span)
+}
+
+// No cell is in two stands, or twice in one.
+pub proof fn no_cell_is_shared(map: StandMap, cell: Cell, a: Size, b: Size) {
+  require a < map.spans.size, b < map.spans.size
+  claim if map.spans[a].span.has(cell) and map.spans[b].span.has(cell) { a == b }
 }
 
 type Ground = enclosed(spans: List<Span>, hectares: F64) | refused(Problem)
@@ -39,23 +63,45 @@ pub fn parse(text: Str, grid: Grid) -> StandMap {
         :enclosed(inside, hectares) => {
           if hectares <= 0.0 { fail Problem("stand {name} has no area") }
           for span in inside { spans.push(StandSpan { span, stand: stands.size }) }
-          stands.push(Stand { name, hectares, cell_count: inside.sum(span => span.size()) })
+          stands.push(Stand { name, hectares })
         }
       }
     },
   )
 
   if stands.is_empty() { fail Problem("there are no stands") }
+  StandMap(stands, spans, grid)
+}
 
+// Counts each stand's cells, and fails if two stands share one.
+fn StandMap.new(take stands: List<Stand>, take spans: List<StandSpan>, grid: Grid) -> StandMap {
   spans.sort_by(owned => (owned.span.row, owned.span.first))
   refuse_overlaps(stands, spans, grid)
   spans.shrink_to_fit()
+  for edit stand in stands { stand.cell_count = 0 }
+  for done, owned in spans {
+    invariant every at, stand in stands { stand.cell_count == cells_in(spans[..done], at) }
+
+    stands[owned.stand].cell_count += owned.span.size()
+  }
+
   StandMap { stands, spans }
 }
 
 // The timber on ground that's in two stands would be counted twice.
 fn refuse_overlaps(stands: [Stand], spans: [StandSpan], grid: Grid) {
+  proved require every later in 0..spans.size {
+    every earlier in 0..later {
+      (spans[earlier].span.row, spans[earlier].span.first)
+        <= (spans[later].span.row, spans[later].span.first)
+    }
+  }
+
+  claim if succeeds { are_apart(spans) }
+
   for at in 1..spans.size {
+    invariant are_apart(spans.first_items(at))
+
     (west, east) = (spans[at - 1], spans[at])
     if west.span.row == east.span.row and east.span.first < west.span.end {
       centre = grid.centre(Cell { row: east.span.row, column: east.span.first })
@@ -78,7 +124,17 @@ pub fn StandMap.in_row(self, row: Int) -> [StandSpan] {
 
 // Each stand's cells, from south to north and then west to east.
 pub fn StandMap.spans_by_stand(self) -> List<List<Span>> {
+  claim result.size == @stands.size and every at, spans in result { spans == @spans_of(at) }
+
   var lists = @stands.map(_ => List<Span>())
-  for owned in @spans { lists[owned.stand].push(owned.span) }
+  for done, next in @spans {
+    invariant lists.size == @stands.size
+    invariant every at, spans in lists {
+      spans == @spans[..done].filter(owned => owned.stand == at).map(owned => owned.span)
+    }
+
+    lists[next.stand].push(next.span)
+  }
+
   lists
 }
