@@ -2,13 +2,14 @@
 import parallel
 import ./canopy { Canopy, MinPoints, full_cover }
 import ./canopy_range { is_outside }
+import ./cell_store { CellStore }
 import ./fit { Sample }
 import ./grid { Cell, Grid, Span }
 import ./model { Estimate, Model }
 import ./plots { Plot }
 import ./stands { Stand, StandMap }
 import ./survey { Survey }
-import ./tally { max_height }
+import ./tally { Tally, max_height }
 
 // A plot with too few points has no canopy, and is left out of the model.
 pub data PlotResult { plot: Plot, points: Int, canopy: Canopy? }
@@ -52,6 +53,8 @@ pub fn StandResult.new(
   take spans: List<Span>,
   model: Model,
 ) -> StandResult {
+  claim identical(result.stand, stand) and result.cells == old cells
+  claim result.marked_cells == result.cells.count(cell => is_outside(model.plots, cell.canopy()))
   claim (result.per_hectare is none) == result.cells.is_empty()
   claim if result.per_hectare is some(estimate) {
     estimate.is_marked == any cell in result.cells { is_outside(model.plots, cell.canopy()) }
@@ -92,10 +95,54 @@ pub type Assessment {
 }
   claim every stand in @stands { (stand.per_hectare is none) == stand.cells.is_empty() }
   claim every stand in @stands {
+    stand.marked_cells == stand.cells.count(cell => is_outside(@model.plots, cell.canopy()))
+  }
+  claim every stand in @stands {
     if stand.per_hectare is some(estimate) {
       estimate.is_marked == any cell in stand.cells { is_outside(@model.plots, cell.canopy()) }
     }
   }
+
+// What the claims mean by the canopy of a plot, or of a cell. It's none with too few points.
+pub inline fn canopy_of(tally: Tally, min_points: MinPoints) -> Canopy? {
+  claim (result is none) == (tally.points() < min_points)
+
+  canopy.read(tally, min_points).canopy()
+}
+
+pub fn canopy_at(store: CellStore, row: Int, column: Int, min_points: MinPoints) -> Canopy? {
+  canopy_of(store.tally(Cell { row, column }), min_points)
+}
+
+// The canopy of each cell that has enough points, from column `first` up to `end`.
+spec fn canopies_along(store: CellStore, span: Span, end: Int, min_points: MinPoints) -> [Canopy] {
+  range_list(span.first, end).filter_map(column => canopy_at(store, span.row, column, min_points))
+}
+
+pub spec fn canopies_in(store: CellStore, spans: [Span], min_points: MinPoints) -> [Canopy] {
+  spans.flat_map(span => canopies_along(store, span, span.end, min_points))
+}
+
+proof fn is_not_left_out(
+  store: CellStore,
+  map: StandMap,
+  stand: Int,
+  cell: Cell,
+  min_points: MinPoints,
+) {
+  claim if map.has(stand, cell)
+      and canopy_at(store, cell.row, cell.column, min_points) is some(found) {
+    canopies_in(store, map.spans_of(stand), min_points).has(found)
+  }
+
+  if map.spans.first_where(owned => owned.stand == stand and owned.span.has(cell)) is some(owned)
+      and canopy_at(store, cell.row, cell.column, min_points) is some(found) {
+    prove map.spans_of(stand).has(owned.span)
+    prove range_list(owned.span.first, owned.span.end)[cell.column - owned.span.first]
+      == cell.column
+    prove canopies_along(store, owned.span, owned.span.end, min_points).has(found)
+  }
+}
 
 // Fails if too few of the plots can be used.
 pub fn assess(
@@ -105,10 +152,67 @@ pub fn assess(
   grid: Grid,
   min_points: MinPoints,
 ) -> Assessment {
+  require plots.size == survey.plots.size
+
+  // Every plot is listed, and the range is of just those that have enough points.
+  claim if succeeds {
+    result.plots.size == plots.size and every at, listed in result.plots {
+      identical(listed.plot, plots[at])
+        and listed.points == survey.plots[at].points()
+        and listed.canopy == canopy_of(survey.plots[at], min_points)
+    }
+  }
+
+  claim if succeeds {
+    result.model.plots == survey.plots.filter_map(tally => canopy_of(tally, min_points))
+  }
+
+  // Every stand is listed, with just those of its cells that have enough points, once each.
+  claim if succeeds {
+    result.stands.size == stand_map.stands.size and every at, listed in result.stands {
+      identical(listed.stand, stand_map.stands[at])
+        and listed.cells.map(cell => cell.canopy())
+          == canopies_in(survey.cells, stand_map.spans_of(at), min_points)
+    }
+  }
+
+  // No stand's figure hides a cell that's unlike the plots.
+  claim if succeeds {
+    every at, listed in result.stands {
+      every cell: Cell {
+        if stand_map.has(at, cell)
+            and canopy_at(survey.cells, cell.row, cell.column, min_points) is some(found)
+            and is_outside(result.model.plots, found) {
+          listed.marked_cells > 0 and listed.per_hectare?.is_marked == true
+        }
+      }
+    }
+  }
+
+  prove every at in 0..stand_map.stands.size {
+    every cell: Cell {
+      if stand_map.has(at, cell)
+          and canopy_at(survey.cells, cell.row, cell.column, min_points) is some(found) {
+        canopies_in(survey.cells, stand_map.spans_of(at), min_points).has(found)
+      }
+    }
+  } by {
+    is_not_left_out(survey.cells, stand_map, at, cell, min_points)
+  }
+
   var results = List<PlotResult>(), samples = List<Sample>()
-  for at, plot in plots {
-    measured = canopy.read(survey.plots[at], min_points).canopy()
-    results.push(PlotResult { plot, points: survey.plots[at].points(), canopy: measured })
+  for next, plot in plots {
+    invariant results.size == next and every at, listed in results {
+      identical(listed.plot, plots[at])
+        and listed.points == survey.plots[at].points()
+        and listed.canopy == canopy_of(survey.plots[at], min_points)
+    }
+
+    invariant samples.map(sample => sample.canopy)
+      == survey.plots[..next].filter_map(tally => canopy_of(tally, min_points))
+
+    measured = canopy_of(survey.plots[next], min_points)
+    results.push(PlotResult { plot, points: survey.plots[next].points(), canopy: measured })
     if measured is some(found) {
       samples.push(Sample { canopy: found, m3_per_ha: plot.m3_per_ha })
     }
@@ -120,7 +224,7 @@ pub fn assess(
     results,
     Model(samples),
     stand_map.stands,
-    at => measure(survey, spans[at], min_points),
+    at => measure(survey.cells, spans[at], min_points),
   )
 }
 
@@ -143,22 +247,31 @@ pub fn Assessment.new(
 // Returns the cells that have enough points, and where they are. They keep the order of the spans,
 // so the order of the points can't change a sum of floats, or a tie.
 simd fn measure(
-  survey: Survey,
+  store: CellStore,
   spans: [Span],
   min_points: MinPoints,
 ) -> (List<MeasuredCell>, List<Span>) {
+  claim result.0.map(cell => cell.canopy()) == canopies_in(store, spans, min_points)
+
   var cells = List<MeasuredCell>(), places = List<Span>()
-  for span in spans {
-    survey.cells.each_in(span, (cell, tally) => {
-      if canopy.read(tally, min_points).canopy() is some(found) {
-        cells.push(MeasuredCell(found))
-        if edit places.last() is some(last) and last.row == cell.row and last.end == cell.column {
-          last.end += 1
-        } else {
-          places.push(Span { row: cell.row, first: cell.column, end: cell.column + 1 })
-        }
+  for done, span in spans {
+    invariant cells.map(cell => cell.canopy()) == canopies_in(store, spans[..done], min_points)
+
+    var reader = store.reader_at(Cell { row: span.row, column: span.first })
+    for column in span.first..span.end {
+      invariant identical(reader.store, store)
+      invariant cells.map(cell => cell.canopy())
+        == canopies_in(store, spans[..done], min_points)
+          + canopies_along(store, span, column, min_points)
+
+      found = canopy_of(reader.tally(Cell { row: span.row, column }), min_points) else continue
+      cells.push(MeasuredCell(found))
+      if edit places.last() is some(last) and last.row == span.row and last.end == column {
+        last.end += 1
+      } else {
+        places.push(Span { row: span.row, first: column, end: column + 1 })
       }
-    })
+    }
   }
 
   cells.shrink_to_fit()

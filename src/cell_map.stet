@@ -129,14 +129,17 @@ simd fn CellMap.write_span(self, span: Span, name: Str, is_in_stand: Bool, edit 
   var y = [u8(0); 32]
   y_size = put_centre(edit y, 0, @grid.centre(Cell { row: span.row, column: span.first }).y)
   shared = concat([y[..y_size], name])
-  @cells.each_in(span, (cell, tally) => {
+  var reader = @cells.reader_at(Cell { row: span.row, column: span.first })
+  for column in span.first..span.end {
+    cell = Cell { row: span.row, column }
+    tally = reader.tally(cell)
     if is_in_stand or tally.points() > 0 {
       needed = out.size + shared.size + line_room
       if out.bytes.size < needed { out.bytes.grow_to(needed + needed / 4, 0) }
       at = put_centre(edit out.bytes, out.size, @grid.centre(cell).x)
       out.size = @put_tally(edit out.bytes, put_bytes(edit out.bytes, at, shared), tally)
     }
-  })
+  }
 }
 
 // Writes the rest of a line, from the status on.

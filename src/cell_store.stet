@@ -3,7 +3,7 @@ import parallel
 import ./cells {
   Cells, LargeTallies, Patch, cell_in_patch, index_in_patch, patch_size, patch_width, place_of,
 }
-import ./grid { Bounds, Cell, Span }
+import ./grid { Bounds, Cell }
 import ./packed { Packed }
 import ./tally { Layer, SmallTally, Tally }
 
@@ -115,19 +115,34 @@ simd fn joined(
   sums
 }
 
-// Passes on each cell of the span and its tally, from west to east.
-pub inline fn CellStore.each_in(self, span: Span, handle: fn(Cell, Tally)) {
-  var first = span.first
-  while first < span.end {
-    place = place_of(Cell { row: span.row, column: first })
-    end = min((place.column + 1) * patch_width, span.end)
-    found = @patches.get(place)
-    for column in first..end {
-      cell = Cell { row: span.row, column }
-      handle(cell, if found is some(patch) { @tally_in(patch, cell) } else { Tally {} })
-    }
+pub fn CellStore.tally(self, cell: Cell) -> Tally {
+  claim every layer: Layer { result.points_in(layer) == @points_in(cell, layer) }
 
-    first = end
+  if @patches.get(place_of(cell)) is some(patch) {
+    @tally_in(patch, cell)
+  } else {
+    @with_large(cell, Tally {})
+  }
+}
+
+// Reads cells that are side by side, with one lookup for each patch.
+pub type CellReader { pub readonly store: read CellStore, place: Cell, patch: read Packed? }
+  claim @patch == @store.patches.get(@place)
+
+pub fn CellStore.reader_at(self, cell: Cell) -> CellReader {
+  CellReader { store: self, place: place_of(cell), patch: @patches.get(place_of(cell)) }
+}
+
+pub inline fn CellReader.tally(edit self, cell: Cell) -> Tally {
+  claim identical(@store, old @store)
+  claim result == @store.tally(cell)
+
+  place = place_of(cell)
+  if place != @place { (@place, @patch) = (place, @store.patches.get(place)) }
+  if @patch is some(patch) {
+    @store.tally_in(patch, cell)
+  } else {
+    @store.with_large(cell, Tally {})
   }
 }
 

@@ -1,7 +1,7 @@
 // Plain ways for tests to look at single points and cells.
 import ./cell_store { CellStore }
 import ./cells { Cells }
-import ./grid { Cell, Span }
+import ./grid { Cell }
 import ./points { Point, Points, batch_size, lanes, rows }
 import ./stands { StandMap }
 import ./tally { Tally }
@@ -32,9 +32,10 @@ pub fn tallies_in(store: CellStore) -> Map<Cell, Tally> {
   var found = Map<Cell, Tally>()
   for strip in store.strips() {
     for row in strip.south..=strip.north {
-      store.each_in(Span { row, first: strip.west, end: strip.east + 1 }, (cell, tally) => {
-        if tally.points() > 0 { found[cell] = tally }
-      })
+      for column in strip.west..=strip.east {
+        tally = store.tally(Cell { row, column })
+        if tally.points() > 0 { found[Cell { row, column }] = tally }
+      }
     }
   }
 
