@@ -15,14 +15,18 @@ pub data CrowdedStand { result: read StandResult, closed_cells: Size }
 
 // A stand is crowded if at least half of its measured cells are closed. The most crowded is first.
 pub fn crowded_stands(stands: [StandResult], closed_cover: CoverPercent) -> List<CrowdedStand> {
+  claim every listed in result {
+    any stand in stands { identical(listed.result, stand) }
+  }
+
   var crowded = List<CrowdedStand>()
-  for result in stands {
-    closed_cells = result.cells.count(cell => is_closed(cell.canopy(), closed_cover))
-    if closed_cells > 0 and 2 * closed_cells >= result.cells.size {
-      crowded.push(CrowdedStand { result, closed_cells })
+  for stand in stands {
+    closed_cells = stand.cells.count(cell => is_closed(cell.canopy(), closed_cover))
+    if closed_cells > 0 and 2 * closed_cells >= stand.cells.size {
+      crowded.push(CrowdedStand { result: stand, closed_cells })
     }
   }
 
-  crowded.sort_by(stand => -F64(stand.closed_cells) / F64(stand.result.cells.size))
+  crowded.sort_by(listed => -F64(listed.closed_cells) / F64(listed.result.cells.size))
   crowded
 }

@@ -3,6 +3,7 @@ import unicode
 import ./advice
 import ./assessment { Assessment, PlotResult, StandResult }
 import ./canopy { Canopy }
+import ./canopy_range { is_outside }
 import ./crowding { CoverPercent }
 import ./grid { metres_text }
 import ./model { Model }
@@ -52,11 +53,58 @@ fn plot_row(result: PlotResult, model: Model) -> List<Text> {
   ]
 }
 
+const stand_columns: List<Text> = [
+  "Stand", "Hectares", "m3/ha ", "Volume m3 ", "Outside range", "Clearing", "Too few points",
+]
+
+spec fn field(row: [Text], column: Str) -> Str {
+  at = stand_columns.find_where(name => name == column) else return ""
+  row.get(at) else ""
+}
+
+spec fn cells_outside(result: StandResult, model: Model) -> Int {
+  result.cells.count(cell => is_outside(model.plots, cell.canopy()))
+}
+
+spec fn is_marked(row: [Text], has_mark: Bool) -> Bool {
+  field(row, "m3/ha ").ends_with("*") == has_mark
+    and field(row, "Volume m3 ").ends_with("*") == has_mark
+}
+
+// Only a cell with enough points is among `result.cells`, so no other can count as a clearing.
+spec fn shows(row: [Text], result: StandResult, model: Model) -> Bool {
+  (all, outside) = (result.stand.cell_count, cells_outside(result, model))
+  field(row, "Stand") == result.stand.name
+    and if all == 0 {
+      field(row, "Volume m3 ") == "- " and field(row, "Clearing") == "-"
+    } else {
+      is_marked(row, outside > 0)
+        and (if result.cells.is_empty() {
+          field(row, "m3/ha ") == "- " and field(row, "Volume m3 ") == "- "
+        })
+        and is_share(field(row, "Outside range"), outside, all)
+        and is_share(
+          field(row, "Clearing"),
+          result.cells.count(cell => cell.canopy().cover < 1000),
+          all,
+        )
+        and is_share(field(row, "Too few points"), all - result.cells.size, all)
+    }
+}
+
 fn stands_section(found: Assessment) -> Text {
-  header: List<Text> = [
-    "Stand", "Hectares", "m3/ha ", "Volume m3 ", "Outside range", "Clearing", "Too few points",
-  ]
-  var rows = found.stands.map(stand => stand_row(stand))
+  // Each stand has its row, and the total is marked if any of them has a cell outside the range.
+  claim table.calls.size == 1
+  claim before table(header, rows) {
+    header == stand_columns
+      and rows.size >= found.stands.size
+      and (every at, stand in found.stands { shows(rows[at], stand, found.model) })
+      and every row in rows[found.stands.size..] {
+        is_marked(row, any stand in found.stands { cells_outside(stand, found.model) > 0 })
+      }
+  }
+
+  var rows = List.filled_by(found.stands.size, at => stand_row(found, at))
   total = found.volume()
   if total is some(volume) {
     area =
@@ -64,7 +112,7 @@ fn stands_section(found: Assessment) -> Text {
     rows.push(["Total", hectares(area), volume.times(1.0 / area).text(), volume.text()])
   }
 
-  var out = "VOLUME BY STAND\n" + table(header, rows)
+  var out = "VOLUME BY STAND\n" + table(stand_columns, rows)
   if total is some(volume) and volume.is_marked {
     out.add("* Includes canopy outside the range of the measured plots.\n")
   }
@@ -80,21 +128,35 @@ fn stands_section(found: Assessment) -> Text {
   out
 }
 
-fn stand_row(result: StandResult) -> List<Text> {
-  start: List<Text> = [result.stand.name, hectares(result.stand.hectares)]
-  all = result.stand.cell_count
+fn stand_row(found: Assessment, at: Size) -> List<Text> {
+  require at < found.stands.size
+  claim shows(result, found.stands[at], found.model)
+
+  stand = found.stands[at]
+  start: List<Text> = [stand.stand.name, hectares(stand.stand.hectares)]
+  all = stand.stand.cell_count
   if all == 0 { return start + ["- ", "- ", "-", "-", "no cell fits"] }
 
   start + [
-    result.per_hectare.map(estimate => estimate.text()) else "- ",
-    result.volume().map(estimate => estimate.text()) else "- ",
-    share(result.marked_cells, all),
-    share(result.cells.count(cell => cell.is_clearing()), all),
-    share(all - result.cells.size, all),
+    stand.per_hectare.map(estimate => estimate.text()) else "- ",
+    stand.volume().map(estimate => estimate.text()) else "- ",
+    share(stand.marked_cells, all),
+    share(stand.cells.count(cell => cell.is_clearing()), all),
+    share(all - stand.cells.size, all),
   ]
 }
 
 fn crowded_section(found: Assessment, closed_cover: CoverPercent) -> Text {
+  claim before table(_, rows) {
+    every row in rows {
+      any stand in found.stands {
+        row.size == 4
+          and row[0] == stand.stand.name
+          and row[2].ends_with("*") == (cells_outside(stand, found.model) > 0)
+      }
+    }
+  }
+
   header: List<Text> = ["Stand", "Hectares", "m3/ha ", "Closed"]
   rows = crowding.crowded_stands(found.stands, closed_cover).map(crowded => {
     result = crowded.result
@@ -145,14 +207,25 @@ fn table(header: [Text], rows: [List<Text>]) -> Text {
   aligned.lines().map(line => "{line.trim_end()}\n").join("")
 }
 
-// Rounding never turns some into none or all.
+// The text is the nearest whole percentage, but rounding never turns some into none or all.
+spec fn is_share(text: Str, part: Int, whole: Int) -> Bool {
+  opaque
+
+  if whole <= 0 { return false }
+  if part > 0 and 200 * part < whole { return text == "<1%" }
+  if part < whole and 200 * part >= 199 * whole { return text == ">99%" }
+  text == "{(200 * part + whole) / (2 * whole)}%"
+}
+
 fn share(part: Int, whole: Int) -> Text {
   require 0 <= part <= whole, whole > 0
+  claim is_share(result, part, whole)
+  claim (result == "0%") == (part == 0) and (result == "100%") == (part == whole)
 
-  percent = (100.0 * F64(part) / F64(whole)).round()
-  if part > 0 and percent == 0.0 {
+  percent = (200 * part + whole) / (2 * whole)
+  if part > 0 and percent == 0 {
     "<1%"
-  } else if part < whole and percent == 100.0 {
+  } else if part < whole and percent == 100 {
     ">99%"
   } else {
     "{percent}%"
