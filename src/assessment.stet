@@ -1,6 +1,6 @@
 // Puts the survey, the plots and the stands together.
 import parallel
-import ./canopy { Canopy, MinPoints, full_cover }
+import ./canopy { Canopy, MinPoints, canopy_of, full_cover }
 import ./canopy_range { is_outside }
 import ./cell_store { CellStore }
 import ./fit { Sample }
@@ -9,7 +9,7 @@ import ./model { Estimate, Model }
 import ./plots { Plot }
 import ./stands { Stand, StandMap }
 import ./survey { Survey }
-import ./tally { Tally, max_height }
+import ./tally { max_height }
 
 // A plot with too few points has no canopy, and is left out of the model.
 pub data PlotResult { plot: Plot, points: Int, canopy: Canopy? }
@@ -103,13 +103,7 @@ pub type Assessment {
     }
   }
 
-// What the claims mean by the canopy of a plot, or of a cell. It's none with too few points.
-pub inline fn canopy_of(tally: Tally, min_points: MinPoints) -> Canopy? {
-  claim (result is none) == (tally.points() < min_points)
-
-  canopy.read(tally, min_points).canopy()
-}
-
+// What the claims mean by the canopy of a cell.
 pub fn canopy_at(store: CellStore, row: Int, column: Int, min_points: MinPoints) -> Canopy? {
   canopy_of(store.tally(Cell { row, column }), min_points)
 }

@@ -46,6 +46,15 @@ pub fn Reading.canopy(self) -> Canopy? {
   }
 }
 
+pub inline fn canopy_of(tally: Tally, min_points: MinPoints) -> Canopy? {
+  claim (result is none) == (tally.points() < min_points)
+  claim if result is some(canopy) {
+    canopy.is_clearing() == (10 * tally.canopy_points() < tally.points())
+  }
+
+  read(tally, min_points).canopy()
+}
+
 fn whole_centimetres(length: F64) -> Length {
   length.round().to_int(0, max_height)
     else panic("a tally's moments are within the range of heights")

@@ -4,9 +4,10 @@ import csv
 import file_changes
 import file_details
 import io
-import ./canopy { MinPoints, Reading, full_cover }
+import ./canopy { Canopy, MinPoints, Reading, canopy_of, full_cover }
+import ./canopy_range { is_outside }
 import ./cell_store { CellStore }
-import ./figures { put_bytes, put_centre, put_count, put_fixed, put_hundredths }
+import ./figures { put_bytes, put_centre, put_count, put_fixed, put_hundredths, wrote, wrote_field }
 import ./grid { Bounds, Cell, Grid, Span }
 import ./model { Model }
 import ./stands { StandMap }
@@ -126,6 +127,11 @@ fn CellMap.write_gap(self, gap: Span, strips: [Bounds], edit out: Buffer) {
 const line_room = 3 * figures.room
 
 simd fn CellMap.write_span(self, span: Span, name: Str, is_in_stand: Bool, edit out: Buffer) {
+  // A line is made from its own cell's tally.
+  claim before CellMap.write_line(_, cell, tally, _, _) {
+    span.has(cell) and tally == @cells.tally(cell)
+  }
+
   var y = [u8(0); 32]
   y_size = put_centre(edit y, 0, @grid.centre(Cell { row: span.row, column: span.first }).y)
   shared = concat([y[..y_size], name])
@@ -133,32 +139,89 @@ simd fn CellMap.write_span(self, span: Span, name: Str, is_in_stand: Bool, edit 
   for column in span.first..span.end {
     cell = Cell { row: span.row, column }
     tally = reader.tally(cell)
-    if is_in_stand or tally.points() > 0 {
-      needed = out.size + shared.size + line_room
-      if out.bytes.size < needed { out.bytes.grow_to(needed + needed / 4, 0) }
-      at = put_centre(edit out.bytes, out.size, @grid.centre(cell).x)
-      out.size = @put_tally(edit out.bytes, put_bytes(edit out.bytes, at, shared), tally)
-    }
+    if is_in_stand or tally.points() > 0 { @write_line(cell, tally, shared, edit out) }
   }
+}
+
+// `shared` has the fields for y and the stand.
+inline fn CellMap.write_line(self, cell: Cell, tally: Tally, shared: [u8], edit out: Buffer) {
+  require out.size <= out.bytes.size
+
+  // It leaves the earlier lines alone, and ends with the tally's fields.
+  claim old out.size <= out.size <= out.bytes.size
+  claim out.bytes[..old out.size] == (old out.bytes)[..old out.size]
+  claim any from in old out.size..out.size { @describes(out.bytes[from..out.size], tally) }
+
+  needed = out.size + shared.size + line_room
+  if out.bytes.size < needed { out.bytes.grow_to(needed + needed / 4, 0) }
+  at = put_bytes(edit out.bytes, put_centre(edit out.bytes, out.size, @grid.centre(cell).x), shared)
+  out.size = @put_tally(edit out.bytes, at, tally)
+}
+
+// What a line has to say, from its status on.
+spec fn CellMap.describes(self, fields: [u8], tally: Tally) -> Bool {
+  opaque
+
+  // A cell with too few points has its counts and nothing else: no cover, and no volume.
+  if tally.points() < @min_points {
+    return fields == "too_few_points," + counts_text(tally) + ",,,,,,,,,,,\n"
+  }
+
+  measured = canopy_of(tally, @min_points) else return false
+  status = if 10 * tally.canopy_points() < tally.points() { "clearing," } else { "wooded," }
+  fields.starts_with(status + counts_text(tally))
+    and fields.ends_with(if is_outside(@model.plots, measured) { ",yes\n" } else { ",no\n" })
+}
+
+spec fn counts_text(tally: Tally) -> [u8] {
+  layers = tally.layers
+  "{tally.points()},{layers[0]},{layers[1]},{layers[2]},{layers[3]},{layers[4]},{layers[5]},"
 }
 
 // Writes the rest of a line, from the status on.
 inline fn CellMap.put_tally(self, edit out: [u8], from: Size, tally: Tally) -> Size {
+  claim from < result <= out.size and out[..from] == (old out)[..from]
+  claim @describes(out[from..result], tally)
+
   reading = canopy.read(tally, @min_points)
-  var at = match reading {
+  status_end = match reading {
     :too_few_points => put_bytes(edit out, from, "too_few_points,")
     :clearing(_) => put_bytes(edit out, from, "clearing,")
     :wooded(_) => put_bytes(edit out, from, "wooded,")
   }
 
-  points = tally.points()
-  at = put_count(edit out, at, points)
-  for count in tally.layers { at = put_count(edit out, at, count) }
+  counts_end = put_counts(edit out, status_end, tally)
 
   // The rest are blank for a cell with too few points, where a cover of 0 would read as a clearing.
-  measured = reading.canopy() else return put_bytes(edit out, at, ",,,,,,,,,,,\n")
-  skewness = canopy.skewness(tally)
+  measured = reading.canopy() else return put_bytes(edit out, counts_end, ",,,,,,,,,,,\n")
   estimate = @model.per_hectare(measured)
+  at = put_measures(edit out, counts_end, tally, measured, estimate.amount)
+  if estimate.is_marked {
+    put_bytes(edit out, at, "yes\n")
+  } else {
+    put_bytes(edit out, at, "no\n")
+  }
+}
+
+inline fn put_counts(edit out: [u8], from: Size, tally: Tally) -> Size {
+  claim wrote(old out, out, from, result, counts_text(tally))
+
+  var at = put_count(edit out, from, tally.points())
+  for count in tally.layers { at = put_count(edit out, at, count) }
+  at
+}
+
+inline fn put_measures(
+  edit out: [u8],
+  from: Size,
+  tally: Tally,
+  measured: Canopy,
+  m3_per_ha: F64,
+) -> Size {
+  claim wrote_field(old out, out, from, result)
+
+  (points, skewness) = (tally.points(), canopy.skewness(tally))
+  var at = from
   for count in tally.layers {
     at = put_hundredths(edit out, at, count * full_cover / points)
   }
@@ -172,10 +235,5 @@ inline fn CellMap.put_tally(self, edit out: [u8], from: Size, tally: Tally) -> S
     put_bytes(edit out, at, ",")
   }
 
-  at = put_fixed(edit out, at, estimate.amount, 1)
-  if estimate.is_marked {
-    put_bytes(edit out, at, "yes\n")
-  } else {
-    put_bytes(edit out, at, "no\n")
-  }
+  put_fixed(edit out, at, m3_per_ha, 1)
 }

@@ -1,4 +1,4 @@
-import ./canopy { Canopy, hundredths_text }
+import ./canopy { hundredths_text }
 import ./cells { Cells }
 import ./fit { Sample }
 import ./grid { metres_text }
