@@ -46,9 +46,10 @@ test "coordinates are read exactly, as integer arithmetic gives them" (raw: List
   expect points.set_aside.impossible == raw.size - kept.size
 }
 
-test "extended records after the points aren't points" {
-  var file = las_file(records, minor: 4, format: 6)
-  file.store_le64(235, u64(file.size))
+test "waveforms and extended records after the points aren't points" {
+  (minor, offset_at) = each((3, 227), (4, 227), (4, 235))
+  var file = las_file(records, minor: u8(minor), format: if minor == 3 { 4 } else { 6 })
+  file.store_le64(offset_at, u64(file.size))
   file.grow_by(100, 0)
   expect points_in(read(file)).map(point => point.height) == [1825, -3]
 }

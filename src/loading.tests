@@ -1,5 +1,6 @@
 import system { FakeDisk }
 import ./grid { Cell }
+import ./las_files { Record, las_file }
 import ./lookups { tallies_in }
 import ./tally { Tally }
 import ./xyz
@@ -59,4 +60,57 @@ test "however a text file is cut up, each line is read once" (choices: [u8; 5], 
 
   file = io.open("points")
   expect in_parts(file, Int(choices[3] % 40) + 1, Int(choices[4] % 40) + 1) == line_by_line(file)
+}
+
+test "a line that's longer than a read is read once, wherever a part ends" {
+  io.save("points", "1 2 3\n4 5" + " ".repeat(each(4080, 4096, 9000)) + "6\n7 8 9\n")
+  file = io.open("points")
+  expect in_parts(file, each(7, 4096, 5000), 100) == line_by_line(file)
+}
+
+test "a text file that shrinks after its jobs were planned is refused" {
+  text = "1 2 3\n".repeat(100)
+  io.save("points", text[..text.size - each(1, 6, 300)])
+  var surveyor = Surveyor(Grid { metres: 1 }, [], 100)
+  whole = Part { first: 0, end: text.size }
+  expect read_text(io.open("points"), text.size, whole, 64, edit surveyor) fails io.Error {
+    reason: :changed,
+    ..,
+  }
+}
+
+test "so is a LAS file" {
+  bytes = las_file(List.filled(100, Record { x: 0, y: 0, z: 0 }))
+  header = las.read_header(bytes[..las.max_header_size], bytes.size)
+  io.save("points", bytes[..bytes.size - each(1, 28)])
+  var surveyor = Surveyor(Grid { metres: 1 }, [], 100)
+  expect read_records(
+    io.open("points"),
+    header,
+    Part { first: 0, end: 100 },
+    edit surveyor,
+  ) fails io.Error { reason: :changed, .. }
+}
+
+// Each record has a cell of its own, and the largest part takes two reads.
+test "however a LAS file is cut up, each record is read once" {
+  records =
+    List.filled_by(11_000, n => Record { x: i32(n % 100 * 100), y: i32(n / 100 * 100), z: i32(n) })
+  bytes = las_file(records)
+  io.save("points", bytes)
+  header = las.read_header(bytes[..las.max_header_size], bytes.size)
+  var surveyor = Surveyor(Grid { metres: 1 }, [], 50_000)
+  for part in parts(records.size, each(1100, 11_000)) {
+    read_records(io.open("points"), header, part, edit surveyor)
+  }
+
+  expect outcome(surveyor) == :tallies(
+    Map.of(
+      records,
+      record => (
+        Cell { row: 4_000_000 + record.y / 100, column: 500_000 + record.x / 100 },
+        Tally.of([i16(record.z)]),
+      ),
+    )
+  )
 }

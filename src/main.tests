@@ -218,3 +218,24 @@ test "a stand that has no cell's centre gets no estimate, and no total is made u
     expect output.contains("No wooded cell is free for one.") and not output.contains("Total")
   })
 }
+
+test "the report counts each point that's set aside, from every file" with scenarios {
+  noise = List.filled(1500, Record { x: 0, y: 0, z: 500, class: 7 })
+  too_high = List.filled(1100, Record { x: 0, y: 0, z: 12_001 })
+  with_tool(() => {
+    write_file("c.las", las_file(noise + too_high + List.filled(2000, Record { x: 0, y: 0, z: 0 })))
+    write_file("d.xyz", "0 0 -5.01\n".repeat(1030))
+    expect run_canopy("a.xyz c.las d.xyz").stdout.starts_with(
+      "2,300 points in 4 cells of 20 m\nSet aside: 1,500 as noise, 2,130 with impossible heights\n"
+    )
+  })
+}
+
+test "a report that has nothing outside the range has no mark, and no note on marks"
+    with scenarios {
+  with_tool(() => {
+    write_file("stands.csv", "stand,wkt\n" + stand("Oak", 0, 40))
+    output = run_canopy("a.xyz b.xyz").stdout
+    expect output.contains("Total      0.08    250          20\n") and not output.contains("*")
+  })
+}

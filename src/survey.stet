@@ -28,6 +28,8 @@ pub type Piece { cells: Cells = Cells(), plots: List<Tally>, set_aside: SetAside
 pub data Summary { totals: Totals, set_aside: SetAside }
 
 pub fn Survey.summary(self) -> Summary {
+  claim result.set_aside == @set_aside
+
   Summary { totals: @cells.totals(), set_aside: @set_aside }
 }
 

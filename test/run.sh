@@ -24,15 +24,18 @@ printf 'stand,wkt\nOak,"POLYGON ((0 0, 60 0, 60 20, 0 20, 0 0))"\n' > stands.csv
 expect_exit 0 "$PROGRAM" --plots plots.csv --stands stands.csv --min-points 1 points.xyz
 expect_text out 'Total      0.12    200          24'
 
-# The map is the same in a file, through a link and on standard output.
+# The map is the same in a file, through a link and on standard output. With a point in each of 40
+# more rows, it's written in several pieces.
+seq 30 20 810 | sed 's/.*/10 & 5/' >> points.xyz
 ln -s linked.csv link.csv
 : > linked.csv
 for map in map.csv link.csv /dev/stdout; do
   expect_exit 0 "$PROGRAM" --plots plots.csv --stands stands.csv --min-points 1 --map $map points.xyz
 done
 expect_text map.csv '50,10,Oak,wooded,1,'
+expect_text map.csv '10,810,,wooded,1,'
 cmp map.csv linked.csv
-head -n 4 out | cmp - map.csv
+head -n 44 out | cmp - map.csv
 
 expect_exit 2 "$PROGRAM" --plots plots.csv --stands stands.csv missing
 expect_text err 'no such file or folder'

@@ -1,0 +1,47 @@
+import ./grid { Position }
+import ./lookups { stands_by_cell }
+import ./plots { Circle }
+import ./points { Points }
+import ./stands
+import ./survey { Surveyor }
+
+const ten_metres = Grid { metres: 10 }
+
+// The first is a staircase, where one row can end in the column that the next starts in.
+const stand_list = """
+  stand,wkt
+  Stairs,"POLYGON ((0 0, 20 0, 100 60, 100 80, 80 80, 0 0))"
+  Corner,"POLYGON ((0 40, 30 40, 30 80, 0 80, 0 40))"
+  """
+
+fn plot_at(n: Int) -> Plot {
+  circle = Circle { centre: Position { x: 20_000 * n, y: -50_000 }, radius: 5000 }
+  Plot { name: "P{n}", circle, m3_per_ha: 100.0 }
+}
+
+// A cell's height in metres says where it is.
+fn metres_at(cell: Cell) -> Int { 2 + 10 * cell.row + cell.column }
+
+test "each measured cell knows its place, whichever cells have too few points" (gaps: List<u8>) {
+  plots = [0, 1, 2].map(n => plot_at(n))
+  circles = plots.map(plot => plot.circle)
+  all = List.filled_by(80, n => Cell { row: n / 10, column: n % 10 })
+  measured = all.filter(cell => not gaps.any(gap => all[gap % 80] == cell))
+
+  var points = Points()
+  for circle in circles + circles { points.push(circle.centre, 9000) }
+  for cell in all + measured { points.push(ten_metres.centre(cell), 1000 * metres_at(cell)) }
+
+  var surveyor = Surveyor(ten_metres, circles, 1000), whole = Survey(circles)
+  surveyor.add(points)
+  whole.add(surveyor.finish())
+
+  stand_map = stands.parse(stand_list, ten_metres)
+  owners = stands_by_cell(stand_map)
+  for at, result in assess(whole, plots, stand_map, ten_metres, 2).stands {
+    expected = measured.filter(cell => owners.get(cell) == at)
+    expect List.filled_by(result.cells.size, n => result.place(n)) == expected
+    expect result.cells.map(cell => cell.canopy().height)
+      == expected.map(cell => 100 * metres_at(cell))
+  }
+}
