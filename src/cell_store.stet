@@ -95,7 +95,6 @@ simd fn joined(
 
   var sums = patch.tallies.value
   for next in 0..patch_size {
-    invariant every index in next..patch_size { sums[index] == patch.tallies[index] }
     invariant every cell: Cell, layer: Layer {
       index = index_in_patch(cell)
       large.points_in(cell, layer) - (old large).points_in(cell, layer)

@@ -92,10 +92,6 @@ pub inline fn Cells.add(edit self, cell: Cell, more: SmallTally) {
     @recent[slot] = at
   }
 
-  prove every each: Cell {
-    if place_of(each) == place and index_in_patch(each) == index_in_patch(cell) { each == cell }
-  }
-
   edit small = @patches[at].tallies[index_in_patch(cell)]
   if not small.add(more) { @large.add(cell, replace(edit small, more).widened()) }
 }

@@ -152,8 +152,6 @@ fn Header.decode_singly(self, records: [u8], edit points: Points) {
 
   points.clear()
   for record in records.chunks(@record_size) {
-    invariant points.is_sound()
-
     if @is_noise(record.load_le16(15)) {
       points.set_aside.noise += 1
     } else {

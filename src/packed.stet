@@ -34,12 +34,9 @@ pub simd fn Packed.of(tallies: [SmallTally; patch_size]) -> Packed {
   used = used_bytes(tallies)
   var picks = [u8(0); tally_bytes], table = [left_out; tally_bytes], size: Size = 0
   for at, byte in used {
-    invariant size <= at
     invariant every k in 0..at {
       if table[k] == left_out { used[k] == 0 } else { table[k] < size and picks[table[k]] == k }
     }
-
-    invariant every k in at..tally_bytes { table[k] == left_out }
 
     if byte != 0 {
       (picks[size], table[at]) = (u8(at), u8(size))

@@ -53,7 +53,7 @@ pub fn Points.new() -> Points {
   Points {}
 }
 
-// The slots that haven't been used have no point, and the bounds have every point that's in one.
+// The slots that haven't been used have no point, and the bounds have every point that's in a slot.
 pub spec fn Points.is_sound(self) -> Bool {
   every slot in 0..batch_size {
     if @heights[slot] != absent {

@@ -100,8 +100,6 @@ fn refuse_overlaps(stands: [Stand], spans: [StandSpan], grid: Grid) {
   claim if succeeds { are_apart(spans) }
 
   for at in 1..spans.size {
-    invariant are_apart(spans.first_items(at))
-
     (west, east) = (spans[at - 1], spans[at])
     if west.span.row == east.span.row and east.span.first < west.span.end {
       centre = grid.centre(Cell { row: east.span.row, column: east.span.first })
@@ -127,14 +125,6 @@ pub fn StandMap.spans_by_stand(self) -> List<List<Span>> {
   claim result.size == @stands.size and every at, spans in result { spans == @spans_of(at) }
 
   var lists = @stands.map(_ => List<Span>())
-  for done, next in @spans {
-    invariant lists.size == @stands.size
-    invariant every at, spans in lists {
-      spans == @spans[..done].filter(owned => owned.stand == at).map(owned => owned.span)
-    }
-
-    lists[next.stand].push(next.span)
-  }
-
+  for owned in @spans { lists[owned.stand].push(owned.span) }
   lists
 }

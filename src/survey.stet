@@ -163,15 +163,7 @@ fn add_strays(strays: [Point], grid: Grid, edit cells: Cells) {
       == (old cells).points_in(cell, layer) + strays.count(point => point.is_in(grid, cell, layer))
   }
 
-  for done, stray in strays {
-    invariant every cell: Cell, layer: Layer {
-      cells.points_in(cell, layer)
-        == (old cells).points_in(cell, layer)
-          + strays[..done].count(point => point.is_in(grid, cell, layer))
-    }
-
-    add_point(stray, grid, edit cells)
-  }
+  for stray in strays { add_point(stray, grid, edit cells) }
 }
 
 fn add_singly(points: Points, grid: Grid, edit cells: Cells) {

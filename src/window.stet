@@ -2,6 +2,8 @@
 //
 // It finds the cells of 16 points at a time. One vector addition then gives a cell all that a point
 // adds to its layers and moments, so the order of the points hardly matters.
+part window_lemmas
+
 import cpu/simd512
 import ./cells { Cells }
 import ./grid { Bounds, Cell, Grid, Position }
@@ -26,14 +28,6 @@ spec fn is_laid_out(extent: Bounds, tallies: [SmallTally]) -> Bool {
 // Where a cell's tally is in the list.
 spec fn place_in(extent: Bounds, row: Int, column: Int) -> Int {
   (row - extent.south) * (extent.east - extent.west + 1) + column - extent.west
-}
-
-// The cells of a rectangle have a place each, and share none.
-proof fn places_differ(extent: Bounds, cell: Cell, row: Int, column: Int) {
-  require extent.has(cell.column, cell.row), extent.has(column, row)
-  claim 0 <= place_in(extent, row, column) < place_in(extent, extent.north + 1, extent.west)
-  claim (place_in(extent, cell.row, cell.column) == place_in(extent, row, column))
-    == (cell.row == row and cell.column == column)
 }
 
 spec fn points_at(extent: Bounds, tallies: [SmallTally], cell: Cell, layer: Layer) -> Int {
@@ -78,29 +72,13 @@ pub fn Window.add(edit self, points: Points, edit cells: Cells) -> Bool {
   Locator(@grid, points.corner, @extent).find_places(points, edit @places)
   prove every cell: Cell, layer: Layer {
     points.count_slots(batch_size, @grid, cell, layer)
-      == if @extent.has(cell.column, cell.row) {
-        count_placed(
-          points.heights,
-          @places,
-          0,
-          batch_size,
-          place_in(@extent, cell.row, cell.column),
-          layer,
-        )
-      } else {
-        0
-      }
+      == count_for(cell, layer, @extent, points.heights, @places, batch_size)
   } by {
+    place = place_in(@extent, cell.row, cell.column)
     prove every slot in 0..batch_size {
       points.slot_is_in(slot, @grid, cell, layer)
         == (@extent.has(cell.column, cell.row)
-          and is_placed(
-            points.heights,
-            @places,
-            slot,
-            place_in(@extent, cell.row, cell.column),
-            layer,
-          ))
+          and is_placed(points.heights, @places, slot, place, layer))
     } by {
       slot_has_its_place(points, slot, @grid, low, high, @extent, cell)
     }
@@ -108,37 +86,6 @@ pub fn Window.add(edit self, points: Points, edit cells: Cells) -> Bool {
 
   add_placed(points.heights, @places, @extent, edit @tallies, edit cells)
   true
-}
-
-proof fn slot_has_its_place(
-  points: Points,
-  slot: Int,
-  grid: Grid,
-  low: Cell,
-  high: Cell,
-  extent: Bounds,
-  cell: Cell,
-) {
-  require points.is_sound(), 0 <= slot < batch_size
-  require grid.has(low, points.bounds.west, points.bounds.south)
-  require grid.has(high, points.bounds.east, points.bounds.north)
-  require extent.west <= low.column, high.column <= extent.east
-  require extent.south <= low.row, high.row <= extent.north
-  claim if points.heights[slot] != absent {
-    grid.has(cell, points.x(slot), points.y(slot))
-      == (extent.has(cell.column, cell.row)
-        and place_in(extent, cell.row, cell.column)
-          == place_of_position(grid, extent, points.x(slot), points.y(slot)))
-  }
-
-  if points.heights[slot] != absent {
-    (row, column) =
-      (points.y(slot).floor_div(grid.metres * 1000), points.x(slot).floor_div(grid.metres * 1000))
-    prove low.row <= row <= high.row and low.column <= column <= high.column
-    prove grid.has(cell, points.x(slot), points.y(slot))
-      == (cell.row == row and cell.column == column)
-    if extent.has(cell.column, cell.row) { places_differ(extent, cell, row, column) }
-  }
 }
 
 spec fn place_of_position(grid: Grid, extent: Bounds, x: Int, y: Int) -> Int {
@@ -171,6 +118,19 @@ spec fn count_placed(
     - range_list(0, from).count(slot => is_placed(heights, places, slot, place, layer))
 }
 
+// The same for a cell, from the first slot.
+spec fn count_for(
+  cell: Cell,
+  layer: Layer,
+  extent: Bounds,
+  heights: [SlotHeight; batch_size],
+  places: [i32; batch_size],
+  end: Int,
+) -> Int {
+  if not extent.has(cell.column, cell.row) { return 0 }
+  count_placed(heights, places, 0, end, place_in(extent, cell.row, cell.column), layer)
+}
+
 // A tally that has no room for a point is emptied, and the point is tried again.
 fn add_placed(
   heights: [SlotHeight; batch_size],
@@ -185,18 +145,7 @@ fn add_placed(
     points_at(extent, tallies, cell, layer) + cells.points_in(cell, layer)
       == points_at(extent, old tallies, cell, layer)
         + (old cells).points_in(cell, layer)
-        + if extent.has(cell.column, cell.row) {
-          count_placed(
-            heights,
-            places,
-            0,
-            batch_size,
-            place_in(extent, cell.row, cell.column),
-            layer,
-          )
-        } else {
-          0
-        }
+        + count_for(cell, layer, extent, heights, places, batch_size)
   }
 
   var from: Size = 0
@@ -206,11 +155,7 @@ fn add_placed(
       points_at(extent, tallies, cell, layer) + cells.points_in(cell, layer)
         == points_at(extent, old tallies, cell, layer)
           + (old cells).points_in(cell, layer)
-          + if extent.has(cell.column, cell.row) {
-            count_placed(heights, places, 0, from, place_in(extent, cell.row, cell.column), layer)
-          } else {
-            0
-          }
+          + count_for(cell, layer, extent, heights, places, from)
     }
 
     decreases (batch_size - from, Int(tallies.get(places[from]) != SmallTally()))
@@ -224,8 +169,19 @@ fn add_placed(
     }
 
     from = add_slots(heights, places, from, edit tallies) else return
-    cells.add(cell_at(extent, places[from]), replace(edit tallies[places[from]], SmallTally()))
+    carry_over(places[from], extent, edit tallies, edit cells)
   }
+}
+
+fn carry_over(place: Size, extent: Bounds, edit tallies: [SmallTally], edit cells: Cells) {
+  proved require is_laid_out(extent, tallies)
+  claim tallies.get(place) == SmallTally()
+  claim every cell: Cell, layer: Layer {
+    points_at(extent, tallies, cell, layer) + cells.points_in(cell, layer)
+      == points_at(extent, old tallies, cell, layer) + (old cells).points_in(cell, layer)
+  }
+
+  cells.add(cell_at(extent, place), replace(edit tallies[place], SmallTally()))
 }
 
 // What a point adds to a tally, for each height from `absent` up.
@@ -329,20 +285,12 @@ fn moved(tallies: [SmallTally], from: Bounds, to: Bounds) -> List<SmallTally> {
 
   var larger = List.filled(to.width() * to.depth(), SmallTally())
   for row in 0..from.depth() {
-    invariant is_laid_out(to, larger)
     invariant every cell: Cell, layer: Layer {
       points_at(to, larger, cell, layer)
         == if cell.row < from.south + row { points_at(from, tallies, cell, layer) } else { 0 }
     }
 
     start = (from.south + row - to.south) * to.width() + from.west - to.west
-    prove every cell: Cell {
-      if to.has(cell.column, cell.row) {
-        (start <= place_in(to, cell.row, cell.column) < start + from.width())
-          == (cell.row == from.south + row and from.has(cell.column, cell.row))
-      }
-    }
-
     larger[start..start + from.width()].copy_from(tallies.chunk(row, from.width()))
   }
 
@@ -367,12 +315,6 @@ pub fn Window.empty_into(take self, edit cells: Cells) {
   }
 
   for row in 0..@extent.depth() {
-    invariant every cell: Cell, layer: Layer {
-      cells.points_in(cell, layer)
-        == (old cells).points_in(cell, layer)
-          + if cell.row < @extent.south + row { @points_in(cell, layer) } else { 0 }
-    }
-
     for column, tally in @tallies.chunk(row, @extent.width()) {
       invariant every cell: Cell, layer: Layer {
         cells.points_in(cell, layer)
@@ -429,34 +371,13 @@ fn Locator.new(grid: Grid, corner: Position, extent: Bounds) -> Locator {
 
   prove every east: Offset {
     (corner.x + east).floor_div(grid.width()) == first.column + (east + locator.east) / grid.width()
-  } by {
-    skips_cells(first.column, east + locator.east, grid.width())
   }
 
   prove every north: Offset {
     (corner.y + north).floor_div(grid.width()) == first.row + (north + locator.north) / grid.width()
-  } by {
-    skips_cells(first.row, north + locator.north, grid.width())
   }
 
   locator
-}
-
-proof fn skips_cells(cells: Int, rest: Int, width: Int) {
-  require 0 <= rest, 0 < width
-  claim (cells * width + rest).floor_div(width) == cells + rest / width
-}
-
-// Rounding the reciprocal up adds less than 1 / width to the quotient.
-proof fn multiplying_divides(number: Int, width: Int, reciprocal: Int, unit: Int) {
-  require 0 <= number, 0 < width, number * width < unit, unit <= reciprocal * width < unit + width
-  claim number * reciprocal / unit == number / width
-
-  quotient = number / width
-  prove quotient * width <= number < quotient * width + width
-  prove number * unit <= number * reciprocal * width <= number * unit + number * width
-  prove quotient * unit * width <= number * reciprocal * width < (quotient + 1) * unit * width
-  prove quotient * unit <= number * reciprocal < (quotient + 1) * unit
 }
 
 spec fn Locator.quotient(self, millimetres: Int) -> Int {
@@ -482,11 +403,6 @@ simd fn Locator.find_places(self, points: Points, edit places: [i32; batch_size]
 
   simd512.enable()
   for first in 0..batch_size by lanes {
-    invariant every slot in 0..first {
-      points.heights[slot] == absent
-        or places[slot] == @place(points.easts[slot], points.norths[slot]) + @start
-    }
-
     var row = [i32(0); lanes]
     for k in 0..lanes {
       row[k] = @cells_in(points.norths[first + k] + @north) * @columns
