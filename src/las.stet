@@ -40,6 +40,11 @@ pub fn read_header(start: [u8], file_size: Size) -> Header {
     result.points_at + result.count * result.record_size <= file_size
   }
 
+  // It's read for just as many points as it lists.
+  claim if succeeds {
+    result.count == if start[25] == 4 { start.load_le64(247) } else { start.load_le32(107) }
+  }
+
   if start.size < 227 { fail Problem("the LAS header is cut short") }
   minor = start[25]
   if start[24] != 1 or minor > 4 { fail Problem("only LAS 1.0 to 1.4 can be read") }

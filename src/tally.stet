@@ -36,10 +36,17 @@ pub data Tally { layers: [Size; 6] = [0; 6], sum: Size = 0, squares: i128 = 0, c
 pub fn Tally.points_in(self, layer: Layer) -> Size { @layers[Int(layer)] }
 
 pub fn Tally.canopy_points(self) -> Int {
+  // The canopy is the layers that start at 2 m or higher.
+  claim result == Layer.all.sum(layer => if layer.floor >= 200 { @points_in(layer) } else { 0 })
+
   @points_in(:low) + @points_in(:middle) + @points_in(:high) + @points_in(:top)
 }
 
-pub fn Tally.points(self) -> Int { @points_in(:ground) + @points_in(:shrub) + @canopy_points() }
+pub fn Tally.points(self) -> Int {
+  claim result == @layers.sum()
+
+  @points_in(:ground) + @points_in(:shrub) + @canopy_points()
+}
 
 pub fn Tally.add(edit self, other: Tally) {
   claim every layer: Layer {
