@@ -77,25 +77,54 @@ Memory grows with the area that has points, in patches of 8 by 8 cells. So point
 more thinly than one to a patch are costly, at about 3 KB each.
 
 ## What's proved, and what's tested
-Proved, for every input:
-- A plot's count for each layer is what counting its heights one by one gives, and counts add exactly.
-- A cell's tally is one vector. A single point's has it in the right layer, and adding two either adds
-  each layer's count exactly, or is refused and changes nothing.
-- A position is in exactly one cell. The vector code finds cells another way, which is only tested.
+The proofs are for every input, and about the code that a run uses. They cover the calls that
+return, so they don't rule out a crash, except where that's said.
+
+### Proved
+Counting the points:
+- Sorting a batch of points into cells ends. Each layer of each cell gains just the points that lie
+  in it, and so does each layer of each plot. A position is in exactly one cell.
+- No point is lost or doubled when a full tally is carried over, a window grows or is emptied, the
+  cores' pieces are joined, or a patch is packed and read back. No count spills into its neighbour.
+  The counts of points that were set aside add up too.
+- Every batch that the readers pass on has its points within its bounds. Putting points in a batch,
+  singly or 16 at a time, keeps each in its place and its layer. The vector code for LAS takes each
+  point from its own record, and counts those that it leaves out.
+- A file's jobs cover each of its bytes, or each of its LAS records, once.
+- No LAS header can crash the code that reads it. One that's accepted is taken for just as many
+  points as it lists, and its file has room for them.
+
+Judging the cells:
 - A tally with too few points is never classed as a clearing. One with enough is a clearing just when
   under 10% of them are canopy.
-- An estimate is marked just when its canopy is outside the range of the plots. A stand's volume and
-  the total are marked just when one of their measured cells is, and the text of a marked figure
-  ends in `*`. The formulas of the model's two terms are shared by that proof and the code.
-- No LAS header can crash the code that reads it, and one that's accepted lists no more points than
-  its file has room for.
+- No cell is in two stands. Stands that would share one are looked for on every run, and refused.
+- Each stand is assessed on just those of its cells that have enough points, once each. The range is
+  that of just the plots that have enough.
+- An estimate is marked just when its canopy is outside that range. A stand's volume and the total
+  are marked just when one of their measured cells is. The formulas of the model's two terms are
+  shared by that proof and the code.
 
-Only tested, mostly against plain versions on generated input:
-- Decoding the files, and the height moments.
-- That each point is added once, to its own cell and plots, and that a full tally is carried over.
-- Joining and packing the work of the cores, and gathering each stand's cells.
-- The fit, crowding, the suggestions, and what the report and the map print.
+Printing:
+- A line of the map is made from its own cell's tally, and has that tally's counts. With too few
+  points, it says `too_few_points`, and all after the counts is blank. Otherwise it says `clearing`
+  or `wooded` by the rule above, and ends in `yes` just when the canopy is outside the range.
+- Each stand has a row in the report. Its Outside range, Clearing and Too few points are the rounded
+  shares of its cells that are so, and rounding never turns some into none or all. A stand with no
+  measured cell shows no volume. A stand's figures, in either table, and the total's end in `*` just
+  when they include a cell outside the range.
 
-test/large_survey.py also checks the built program on 20 million points against plain Python. Stands
-that overlap are looked for on every run. All the test data is made up: no real survey, and no LAS
-file from another program, has been tried.
+### Only tested
+These are where the proofs stop. Most are compared with plain versions on generated input.
+- Reading: that every file's jobs are run, that a job passes on each of its lines or records once,
+  and that a file which shrinks meanwhile is refused. Turning text into numbers, LAS scales into
+  millimetres, and flags into noise, and which damage is refused.
+- The height moments, and the report's totals of points and cells.
+- Which cells an outline encloses, and its area.
+- That main gives the report and the map the same survey, model and options.
+- Which cells get a line in the map, and joining and saving its lines. A line's position, stand,
+  percentages, moments and volume.
+- The fit and the volumes, crowding and the suggestions. Laying out the report's tables, and its notes.
+
+test/large_survey.py also checks the built program on 20 million LAS points against plain Python, on
+one core and on four, and test/large_text.py on 100 MB of text. All the test data is made up: no real
+survey, and no LAS file from another program, has been tried.
