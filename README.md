@@ -87,9 +87,9 @@ Counting the points:
 - No point is lost or doubled when a full tally is carried over, a window grows or is emptied, the
   cores' pieces are joined, or a patch is packed and read back. No count spills into its neighbour.
   The counts of points that were set aside add up too.
-- Every batch that the readers pass on has its points within its bounds. Putting points in a batch,
-  singly or 16 at a time, keeps each in its place and its layer. The vector code for LAS takes each
-  point from its own record, and counts those that it leaves out.
+- Putting points in a batch, singly or 16 at a time, keeps each in its place and its layer. The
+  bounds that the vector code goes by have all its points, in every batch that a reader passes on.
+  The vector code for LAS takes each point from its own record, and counts those that it leaves out.
 - A file's jobs cover each of its bytes, or each of its LAS records, once.
 - No LAS header can crash the code that reads it. One that's accepted is taken for just as many
   points as it lists, and its file has room for them.

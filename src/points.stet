@@ -155,6 +155,21 @@ pub inline fn Points.push(edit self, position: Position, height_mm: Int) {
       )
   }
 
+  // It keeps its place to the millimetre, which a plot's edge depends on, and moves no other.
+  spec was = old self
+  spec pushed = Point { position, height: centimetres(height_mm) }
+  claim if is_possible(height_mm) {
+    @strays == was.strays + [pushed]
+      or (@strays == was.strays
+        and any slot in 0..batch_size { was.heights[slot] == absent and @in_slot(slot) == pushed })
+  }
+
+  claim every slot in 0..batch_size {
+    if was.heights[slot] != absent {
+      @x(slot) == was.x(slot) and @y(slot) == was.y(slot) and @heights[slot] == was.heights[slot]
+    }
+  }
+
   if not is_possible(height_mm) {
     @set_aside.impossible += 1
     return
