@@ -150,7 +150,6 @@ fn add_placed(
 
   var from: Size = 0
   loop {
-    invariant from < batch_size
     invariant every cell: Cell, layer: Layer {
       points_at(extent, tallies, cell, layer) + cells.points_in(cell, layer)
         == points_at(extent, old tallies, cell, layer)

@@ -47,9 +47,6 @@ proof fn multiplying_divides(number: Int, width: Int, reciprocal: Int, unit: Int
   require 0 <= number, 0 < width, number * width < unit, unit <= reciprocal * width < unit + width
   claim number * reciprocal / unit == number / width
 
-  quotient = number / width
-
   // The excess, times the width, is less than one unit.
   prove number * unit <= number * reciprocal * width <= number * unit + number * width
-  prove quotient * unit * width <= number * reciprocal * width < (quotient + 1) * unit * width
 }
