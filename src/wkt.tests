@@ -32,3 +32,7 @@ test "an outline that's cut short anywhere is refused" {
   text = "MULTIPOLYGON (((0 0, 9 0, 0 9, 0 0)), ((20 0, 29 0, 20 9, 20 0)))"
   for size in 0..text.size { expect parse(text.first_bytes(size)) fails Problem { .. } }
 }
+
+test "a square that has lost a comma isn't read as a triangle" {
+  expect parse("POLYGON ((0 0, 200 0 200 200, 0 200, 0 0))") fails Problem { .. }
+}
