@@ -36,3 +36,24 @@ test "an outline that's cut short anywhere is refused" {
 test "a square that has lost a comma isn't read as a triangle" {
   expect parse("POLYGON ((0 0, 200 0 200 200, 0 200, 0 0))") fails Problem { .. }
 }
+
+// The outline with a slip at one place: a comma or a space is lost, or is typed where it shouldn't
+// be.
+fn with_slip(text: Str, at: Size, typed: Str) -> Text {
+  text[..at] + typed + text[at + Int(text.bytes[at] is ',' | ' ')..]
+}
+
+test "no slip with a comma or a space changes an outline unnoticed" (places: [(i16, i16); 4]) {
+  (tag, extras) = each(("", ""), ("Z", " 70"), ("M", " 70"), ("ZM", " 70 80"), ("", " 70"))
+  corners = places.map(((x, y)) => "{x} {y}{extras}")
+  text = "POLYGON {tag} (({corners.join(", ")}, {corners[0]}))"
+  whole = parse(text)
+  expect whole.rings[0].corners[..4]
+    == places.map(((x, y)) => Position { x: Int(x) * 1000, y: Int(y) * 1000 })
+
+  typed = each("", " ", ",")
+  for at in 0..text.size {
+    outline = parse(with_slip(text, at, typed)) catch _ { continue }
+    expect outline == whole
+  }
+}
