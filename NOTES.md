@@ -36,6 +36,7 @@ SPEC.md is a short brief, so these were decided here. A forester should look the
 - A stand that has no cell's centre gets no estimate. A smaller `--cell-size` gives it one.
 - Stands that share a cell's centre are refused, as is an outline that encloses one twice or inside
   out. An overlap that is too thin to have a centre isn't noticed.
+- All the corners of a ring need as many numbers as its first, so a lost comma is refused.
 - Two plots or two stands with one name are refused, and so is a file of points that's named twice.
 - A LAS file is refused if it has more or fewer records than its header lists. A text file that was
   cut short can't be told from a whole one, unless its last line is left without three numbers.

@@ -49,11 +49,17 @@ fn read_polygon(edit scanner: scan.Scanner, edit rings: List<Ring>) {
 }
 
 fn read_corners(edit scanner: scan.Scanner) -> List<Position> {
-  var corners = List<Position>()
+  var corners = List<Position>(), first_extras = 0
   read_list(edit scanner, (edit inner) => {
     x = read_coordinate(edit inner)
     corners.push(Position { x, y: read_coordinate(edit inner) })
-    for _ in 0..2 { _ = inner.eat_word(number_bytes) }
+
+    // Without this check, a corner after a lost comma would pass for an elevation and a measure.
+    extras = skip_extras(edit inner)
+    if corners.size == 1 { first_extras = extras }
+    if extras != first_extras {
+      fail inner.error("a corner has {2 + extras} numbers, but the first has {2 + first_extras}")
+    }
   })
 
   if corners.size < 4 or corners.first() != corners.last() {
@@ -61,6 +67,13 @@ fn read_corners(edit scanner: scan.Scanner) -> List<Position> {
   }
 
   corners
+}
+
+// Skips a corner's elevation and measure, and returns how many of the two it has.
+fn skip_extras(edit scanner: scan.Scanner) -> Int {
+  var count = 0
+  while count < 2 and not scanner.eat_word(number_bytes).is_empty() { count += 1 }
+  count
 }
 
 fn read_coordinate(edit scanner: scan.Scanner) -> Int {
