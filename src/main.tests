@@ -1,5 +1,7 @@
 // These tests run the real main on a simulated machine.
-import server/scenarios { CommandResult, read_file, run_command, write_file }
+import server/scenarios {
+  CommandResult, read_file, run_command, set_disk_fault, start_command, wait, write_file,
+}
 import ./las_files { Record, las_file }
 
 // Returns 100 points at a place, of which `cover` are at this height and the rest on the ground.
@@ -76,6 +78,36 @@ test "a LAS file is read in batches, and refused if it's cut short" with scenari
 
     write_file("empty.las", "")
     expect run_canopy("empty.las") == refusal("empty.las: it's empty")
+  })
+}
+
+// Runs on "tile" and a.xyz. The tile gets new contents when the program has turned from one of the
+// two to the other this many times.
+fn run_while_changing(turns: Size, contents: [u8]) -> CommandResult {
+  set_disk_fault(:stalled("tile"))
+  process = start_command("--plots plots.csv --stands stands.csv tile a.xyz")
+  for turn in 0..turns {
+    wait(1s)
+    set_disk_fault(:stalled(if turn % 2 == 0 { "a.xyz" } else { "tile" }), optional: true)
+  }
+
+  wait(1s)
+  write_file("tile", contents)
+  set_disk_fault(:ok)
+  exit_code = process.wait_for_exit(10s) else panic("the program hangs")
+  CommandResult { exit_code, stdout: process.stdout(), stderr: process.stderr() }
+}
+
+const tile_changed = CommandResult {
+  exit_code: 2,
+  stderr: "canopy: tile: it has changed since it was read\n",
+}
+
+test "a LAS file that's replaced during a run isn't read by its old header" with scenarios {
+  records = List.filled(100, Record { x: 0, y: 0, z: 500 })
+  with_tool(() => {
+    write_file("tile", las_file(records))
+    expect run_while_changing(3, las_file(records, format: 3)) == tile_changed
   })
 }
 
