@@ -111,6 +111,32 @@ test "a LAS file that's replaced during a run isn't read by its old header" with
   })
 }
 
+// Each has a different report. The first two have one size, and so do the last two.
+fn tile_version(number: Int) -> List<u8> {
+  match number {
+    0 => las_file(List.filled(100, Record { x: 0, y: 0, z: 500 }))
+    1 => las_file(List.filled(100, Record { x: 0, y: 0, z: 500, class: 7 }))
+    2 => las_file(List.filled(150, Record { x: 0, y: 0, z: 500 }), format: 3)
+    3 => patch(10, 10, 20, 50).into_bytes()
+    4 => (patch(10, 10, 20, 50) + patch(30, 10, 20, 75)).into_bytes()
+    else => (patch(10, 10, 25, 50) + patch(30, 10, 25, 75)).into_bytes()
+  }
+}
+
+test "however and whenever a file changes, a report is of one whole version of it" with scenarios {
+  (before, after, turns) = (tile_version(each(0..6)), tile_version(each(0..6)), each(0..6))
+  with_tool(() => {
+    whole_reports = [after, before].map(version => {
+      write_file("tile", version)
+      run_canopy("tile a.xyz")
+    })
+
+    outcome = run_while_changing(turns, after)
+    is_refused = outcome.exit_code != 0 and outcome.stdout == ""
+    expect whole_reports.has(outcome) or (is_refused and turns > 0)
+  })
+}
+
 test "the map tells a clearing from a cell with too few points" with scenarios {
   with_tool(() => {
     write_file("b.xyz", "-1 0 0\n-1 0 0\n-1 0 0\n1 1 0\n1 1 0\n21 1 0\n21 1 10\n21 1 30\n21 1 32\n")
