@@ -116,7 +116,7 @@ Printing:
 ### Only tested
 These are where the proofs stop. Most are compared with plain versions on generated input.
 - Reading: that every file's jobs are run, that a job passes on each of its lines or records once,
-  and that a file which shrinks meanwhile is refused. Turning text into numbers, LAS scales into
+  and that a file which changes meanwhile is refused. Turning text into numbers, LAS scales into
   millimetres, and flags into noise, and which damage is refused.
 - The height moments, and the report's totals of points and cells.
 - Which cells an outline encloses, and its area.

@@ -55,14 +55,18 @@ fn parts(total: Size, limit: Size) -> List<Part> {
 }
 
 pub fn read_survey(files: [cli.File], grid: Grid, plots: [Circle]) -> Survey {
-  refuse_repeats(files)
-  cores.fold(
+  stats = files.map(file => io.open(file.path()).stat())
+  refuse_repeats(files, stats)
+  survey = cores.fold(
     plan_jobs(files),
     :in_order,
     Survey(plots),
     job => run(job, files, grid, plots),
     (edit whole, take piece) => whole.add(piece),
   )
+
+  refuse_changes(files, stats)
+  survey
 }
 
 fn run(job: Job, files: [cli.File], grid: Grid, plots: [Circle]) -> Piece {
@@ -90,15 +94,23 @@ fn run(job: Job, files: [cli.File], grid: Grid, plots: [Circle]) -> Piece {
 }
 
 // A file that was named twice would have each of its points counted twice.
-fn refuse_repeats(files: [cli.File]) {
+fn refuse_repeats(files: [cli.File], stats: [io.Stat]) {
   var names = Map<(Int, Int), Text>()
-  for file in files {
-    stat = io.open(file.path()).stat()
+  for at, file in files {
+    stat = stats[at]
     if names.get((stat.device, stat.inode)) is some(earlier) {
       fail Problem("it's the same file as {earlier}").at(file.text())
     }
 
     names[(stat.device, stat.inode)] = file.text()
+  }
+}
+
+// Each job opens its file afresh, and goes by the header and size that were found before it.
+fn refuse_changes(files: [cli.File], earlier: [io.Stat]) {
+  for at, file in files {
+    opened = io.open(file.path())
+    if opened.stat() != earlier[at] { fail opened.error(:changed) }
   }
 }
 
