@@ -81,6 +81,16 @@ test "a LAS file is read in batches, and refused if it's cut short" with scenari
   })
 }
 
+test "a LAS file whose download left zeros at its end is refused" with scenarios {
+  var file = las_file(List.filled(300, Record { x: 5000, y: 0, z: 2000 }))
+  file[file.size - 200 * 28..].fill(0)
+  with_tool(() => {
+    write_file("part.las", file)
+    expect run_canopy("a.xyz part.las")
+      == refusal("part.las: some records are all zeros, as if a download or a copy didn't finish")
+  })
+}
+
 // Runs on "tile" and a.xyz. The tile gets new contents when the program has turned from one of the
 // two to the other this many times.
 fn run_while_changing(turns: Size, contents: [u8]) -> CommandResult {
