@@ -114,3 +114,38 @@ test "however a LAS file is cut up, each record is read once" {
     )
   )
 }
+
+fn read_in_parts(bytes: [u8], part_size: Size) -> Outcome {
+  io.save("points", bytes)
+  header = las.read_header(bytes[..las.max_header_size], bytes.size)
+  var surveyor = Surveyor(Grid { metres: 1 }, [], 1000)
+  for part in parts(header.count, part_size) {
+    read_records(io.open("points"), header, part, edit surveyor) catch error {
+      return :refused("{error}")
+    }
+  }
+
+  outcome(surveyor)
+}
+
+test "bytes that were never written don't become points, wherever they are" (
+  format: u8,
+  place: u16,
+  more: u8,
+  part_size: u8,
+) {
+  var bytes = las_file(List.filled(300, Record { x: 5000, y: 0, z: 2000 }), 4, format % 11)
+  header = las.read_header(bytes[..las.max_header_size], bytes.size)
+  size = 20 * Int(header.record_size) + more
+  first = min(Int(header.points_at) + Int(place) % bytes.size, bytes.size - size)
+  bytes[first..first + size].fill(0)
+  expect read_in_parts(bytes, Int(part_size) + 50) is :refused(_)
+}
+
+// A writer may set no field but x, y and z, and take its offsets from a corner point.
+test "a single record of zeros is a point" {
+  var bytes = las_file(List.filled(40, Record { x: 5000, y: 0, z: 2000 }))
+  bytes[bytes.size - each(1..41) * 28..][..28].fill(0)
+  :tallies(cells) = read_in_parts(bytes, 40) else panic("the file was refused")
+  expect cells.get(Cell { row: 4_000_000, column: 500_000 }) == Tally.of([i16(0)])
+}
