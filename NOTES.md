@@ -40,6 +40,8 @@ SPEC.md is a short brief, so these were decided here. A forester should look the
 - Two plots or two stands with one name are refused, and so is a file of points that's named twice.
 - A LAS file is refused if it has more or fewer records than its header lists. A text file that was
   cut short can't be told from a whole one, unless its last line is left without three numbers.
+- A LAS file is refused if it has zeros in place of 20 or more records in a row, as an unfinished
+  download can. A shorter stretch may be taken for ground points, and a single record always is.
 - A file of points that's changed or replaced while the points are read is refused. That's judged by
   its size, time and identity.
 - If most heights are impossible, the input is refused. If under 1% are in the ground layer, the

@@ -141,6 +141,17 @@ inline fn Header.position(self, record: [u8]) -> Position {
   Position { x: @x.millimetres(record.load_le32(0)), y: @y.millimetres(record.load_le32(4)) }
 }
 
+// Bytes that were never written read as zeros, which would be ground points at the header's offset.
+// One record of zeros may be a real point, so this looks for two together. To save time it tries
+// only every 16th pair, which still finds any 17 in a row.
+pub fn Header.refuse_zeros(self, records: [u8]) {
+  for stretch in records.chunks(16 * Int(@record_size)) {
+    if stretch.slice(0, 2 * Int(@record_size)) is some(pair) and pair.all(byte => byte == 0) {
+      fail Problem("some records are all zeros, as if a download or a copy didn't finish")
+    }
+  }
+}
+
 // Replaces the points with those of the first `count` records. It's quickest on a full batch that
 // has `transpose.span` bytes to spare after it.
 pub fn Header.decode(self, bytes: [u8], count: Size, edit points: Points) {

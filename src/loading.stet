@@ -24,6 +24,12 @@ const read_size = 1 << 18
 // LAS file's records.
 type Job = text(file: Size, size: Size, Part) | records(file: Size, las.Header, Part)
 
+fn Job.file(self) -> Size {
+  match self {
+    :text(file, _, _) | :records(file, _, _) => file
+  }
+}
+
 spec fn Job.part(self) -> Part {
   match self {
     :text(_, _, part) | :records(_, _, part) => part
@@ -76,18 +82,15 @@ fn run(job: Job, files: [cli.File], grid: Grid, plots: [Circle]) -> Piece {
   }
 
   var surveyor = Surveyor(grid, plots, bytes / bytes_per_window_cell)
-  match job {
-    :text(at, size, part) => read_text(
-      io.open(files[at].path()),
-      size,
-      part,
-      read_size,
-      edit surveyor,
-    ) catch Problem(problem) {
-      fail problem.at(files[at].text())
+  at = job.file()
+  file = io.open(files[at].path())
+  {
+    match job {
+      :text(_, size, part) => read_text(file, size, part, read_size, edit surveyor)
+      :records(_, header, part) => read_records(file, header, part, edit surveyor)
     }
-    :records(at, header, part) =>
-      read_records(io.open(files[at].path()), header, part, edit surveyor)
+  } catch Problem(problem) {
+    fail problem.at(files[at].text())
   }
 
   surveyor.finish()
@@ -158,6 +161,7 @@ fn read_records(file: io.File, header: las.Header, part: Part, edit surveyor: Su
   for at in part.first..part.end by per_read {
     count = min(per_read, part.end - at)
     fill(file, header.points_at + at * record_size, edit buffer[..count * record_size])
+    header.refuse_zeros(buffer[..count * record_size])
     for done in 0..count by batch_size {
       header.decode(buffer[done * record_size..], min(batch_size, count - done), edit points)
       surveyor.add(points)

@@ -120,8 +120,8 @@ fn read_in_parts(bytes: [u8], part_size: Size) -> Outcome {
   header = las.read_header(bytes[..las.max_header_size], bytes.size)
   var surveyor = Surveyor(Grid { metres: 1 }, [], 1000)
   for part in parts(header.count, part_size) {
-    read_records(io.open("points"), header, part, edit surveyor) catch error {
-      return :refused("{error}")
+    read_records(io.open("points"), header, part, edit surveyor) catch Problem(problem) {
+      return :refused(problem.message)
     }
   }
 
