@@ -37,6 +37,10 @@ expect_text map.csv '10,810,,wooded,1,'
 cmp map.csv linked.csv
 head -n 44 out | cmp - map.csv
 
+# The report is going to the file out, so a map that replaced it would lose the report.
+expect_exit 2 "$PROGRAM" --plots plots.csv --stands stands.csv --min-points 1 --map out points.xyz
+expect_text err '--map names the file that the report is going to'
+
 expect_exit 2 "$PROGRAM" --plots plots.csv --stands stands.csv missing
 expect_text err 'no such file or folder'
 
