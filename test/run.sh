@@ -37,6 +37,19 @@ expect_text map.csv '10,810,,wooded,1,'
 cmp map.csv linked.csv
 head -n 44 out | cmp - map.csv
 
+# By whatever name the map reaches the report's file, a run that succeeds has delivered both.
+ln -s out symbolic
+ln -s . here
+for map in symbolic /dev/fd/1 here/out "$PWD/out"; do
+  if "$PROGRAM" --plots plots.csv --stands stands.csv --min-points 1 --map "$map" points.xyz \
+    > out 2> err; then
+    expect_text out 'VOLUME BY STAND'
+    expect_text out '50,10,Oak,wooded,1,'
+  else
+    expect_text err '--map names'
+  fi
+done
+
 # The report is going to the file out, so a map that replaced it would lose the report.
 expect_exit 2 "$PROGRAM" --plots plots.csv --stands stands.csv --min-points 1 --map out points.xyz
 expect_text err '--map names the file that the report is going to'
