@@ -48,4 +48,4 @@ SPEC.md is a short brief, so these were decided here. A forester should look the
   report warns that they may be elevations.
 - A suggestion is never a clearing or a cell that a plot reaches into. With over 4,096 marked cells,
   it's chosen from an even sample of them, but the area that it brings into range is exact.
-- `--map` replaces its file, unless that's one of the inputs.
+- `--map` replaces its file, unless that's one of the inputs or the one that the report is going to.

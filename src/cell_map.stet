@@ -49,7 +49,7 @@ pub fn CellMap.save(self, path: Path) {
 
 // Whether it's a file or a free name, and not a link, a pipe or a device. If that can't be told,
 // then `save_or_print` is left to say what's wrong.
-fn is_ordinary(path: Path) -> Bool {
+pub fn is_ordinary(path: Path) -> Bool {
   found = file_details.metadata(path, follow: false) catch _ { return false }
   found.map(details => details.kind is :file) else true
 }

@@ -4,7 +4,7 @@ import io
 import system
 import ./assessment
 import ./canopy { MinPoints }
-import ./cell_map { CellMap }
+import ./cell_map { CellMap, is_ordinary }
 import ./crowding { CoverPercent }
 import ./grid { CellMetres, Grid }
 import ./loading
@@ -32,6 +32,7 @@ type LostOutput { cause: io.Error }
 
 fn run(options: Options) {
   refuse_overwriting_input(options)
+  refuse_replacing_report(options)
   grid = Grid { metres: options.cell_size }
   measured = parse_file(options.plots, text => plots.parse(text))
   stand_map = parse_file(options.stands, text => stands.parse(text, grid))
@@ -72,6 +73,14 @@ fn refuse_overwriting_input(options: Options) {
     if io.is_same_file(map.path(), input.path()) {
       fail cli.invalid("canopy", "--map names one of the inputs")
     }
+  }
+}
+
+// Saving the map makes a new file of that name, so the report would go to one that has no name.
+fn refuse_replacing_report(options: Options) {
+  map = options.map else return
+  if is_ordinary(map.path()) and (io.is_same_file(map.path(), "/dev/stdout") catch _ { false }) {
+    fail cli.invalid("canopy", "--map names the file that the report is going to")
   }
 }
 
