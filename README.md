@@ -96,7 +96,7 @@ Counting the points:
 
 Judging the cells:
 - A tally with too few points is never classed as a clearing. One with enough is a clearing just when
-  under 10% of them are canopy.
+  under 10% of them are canopy. Its cover is their share, rounded down.
 - No cell is in two stands. Stands that would share one are looked for on every run, and refused.
 - Each stand is assessed on just those of its cells that have enough points, once each. The range is
   that of just the plots that have enough.

@@ -26,6 +26,11 @@ pub inline fn read(tally: Tally, min_points: MinPoints) -> Reading {
   claim (result is :clearing(_))
     == (tally.points() >= min_points and 10 * tally.canopy_points() < tally.points())
 
+  // Cover is the canopy's share of the points, rounded down.
+  claim if result.canopy() is some(found) {
+    0 <= tally.canopy_points() * full_cover - found.cover * tally.points() < tally.points()
+  }
+
   // A gap in the data can't pass for open ground: it takes many points that reached below 2 m.
   claim if result is :clearing(_) { 10 * (tally.layers[0] + tally.layers[1]) > 9 * min_points }
 
