@@ -101,17 +101,17 @@ Judging the cells:
 - Each stand is assessed on just those of its cells that have enough points, once each. The range is
   that of just the plots that have enough.
 - An estimate is marked just when its canopy is outside that range. A stand's volume and the total
-  are marked just when one of their measured cells is. The formulas of the model's two terms are
-  shared by that proof and the code.
+  are marked just when one of their measured cells is. That proof takes each canopy's mean height and
+  spread as given, and shares the formulas of the model's two terms with the code.
 
 Printing:
 - A line of the map is made from its own cell's tally, and has that tally's counts. With too few
   points, it says `too_few_points`, and all after the counts is blank. Otherwise it says `clearing`
   or `wooded` by the rule above, and ends in `yes` just when the canopy is outside the range.
-- Each stand has a row in the report. Its Outside range, Clearing and Too few points are the rounded
-  shares of its cells that are so, and rounding never turns some into none or all. A stand with no
-  measured cell shows no volume. A stand's figures, in either table, and the total's end in `*` just
-  when they include a cell outside the range.
+- A row of the table of volumes is made for each stand. Its Outside range, Clearing and Too few points
+  are the rounded shares of its cells that are so, and rounding never turns some into none or all. A
+  stand with no measured cell shows no volume. A stand's figures, in either table, and the total's end
+  in `*` just when they include a cell outside the range.
 
 ### Only tested
 These are where the proofs stop. Most are compared with plain versions on generated input.
@@ -119,11 +119,12 @@ These are where the proofs stop. Most are compared with plain versions on genera
   and that a file which changes meanwhile is refused. Turning text into numbers, LAS scales into
   millimetres, and flags into noise, and which damage is refused.
 - The height moments, and the report's totals of points and cells.
-- Which cells an outline encloses, and its area.
+- Reading the plots and the outlines. Which cells an outline encloses, and its area.
 - That main gives the report and the map the same survey, model and options.
 - Which cells get a line in the map, and joining and saving its lines. A line's position, stand,
   percentages, moments and volume.
 - The fit and the volumes, crowding and the suggestions. Laying out the report's tables, and its notes.
+  That each table reaches the report, and that there's a total.
 
 test/large_survey.py also checks the built program on 20 million LAS points against plain Python, on
 one core and on four, and test/large_text.py on 100 MB of text. All the test data is made up: no real
