@@ -12,6 +12,18 @@ SPEC.md is a short brief, so these were decided here. A forester should look the
 - **What is crowded?** The plots give no stem counts, so it is judged from the canopy alone. Cover
   depends on the scanner and the season, so the default of 85% may need changing.
 - **Is one model enough?** The plots name no species, so conifers and broadleaves share one fit.
+- **Should `--map` replace any file?** It does, so `--map *.las`, with the map's name forgotten,
+  destroys the first tile. It could replace only an empty file or an earlier map.
+- **Can tiles overlap?** They're taken not to. Points in a tile's buffer, or in a copy of a file, count
+  twice, which can lift a cell with too few points into a clearing. Overlapping tiles could be refused.
+- **Should each tile be checked for elevations?** Only the whole survey is. One tile that's 40 m too
+  high gives no warning, and if it has plots it spoils every stand's volume, marked or not.
+- **Does a last line need its line ending?** No, so plots or points that are cut short in their last
+  number are read with the shorter number. Such a file could be refused, or get a warning.
+- **How much of a stand has to be measured?** One cell, and the report gives the share with too few
+  points. There could be a least share, below which a stand gets no estimate or a mark.
+- **Does a plot on open ground widen the range?** Yes, down to no cover and no height, so thin and
+  low canopy loses its mark. Such a plot could count for clearings alone.
 
 ## Rules that must always hold
 1. The count of points in each layer is exactly what counting them one by one gives.
@@ -46,6 +58,6 @@ SPEC.md is a short brief, so these were decided here. A forester should look the
   its size, time and identity.
 - If most heights are impossible, the input is refused. If under 1% are in the ground layer, the
   report warns that they may be elevations.
-- A suggestion is never a clearing or a cell that a plot reaches into. With over 4,096 marked cells,
-  it's chosen from an even sample of them, but the area that it brings into range is exact.
+- A suggestion is never a clearing, or a cell that the square around a plot reaches into. With over
+  4,096 marked cells, it's chosen from an even sample, but the area that it brings into range is exact.
 - `--map` replaces its file, unless that's one of the inputs or the one that the report is going to.
