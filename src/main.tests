@@ -307,3 +307,15 @@ test "a report that has nothing outside the range has no mark, and no note on ma
     expect output.contains("Total      0.08    250          20\n") and not output.contains("*")
   })
 }
+
+const not_a_map = CommandResult {
+  exit_code: 2,
+  stderr: "canopy: --map names a file that isn't an earlier map (see --help)\n",
+}
+
+test "a tile that's taken for the map's name is left alone" with scenarios {
+  with_tool(() => {
+    expect run_canopy("--map b.xyz a.xyz") == not_a_map
+    expect read_file("b.xyz") == stand_points
+  })
+}
