@@ -1,6 +1,7 @@
 // These tests run the real main on a simulated machine.
 import server/scenarios {
-  CommandResult, read_file, run_command, set_disk_fault, start_command, wait, write_file,
+  CommandResult, HostProcess, read_file, read_file_bytes, run_command, set_disk_fault,
+  start_command, wait, write_file,
 }
 import ./las_files { Record, las_file }
 
@@ -103,6 +104,11 @@ fn run_while_changing(turns: Size, contents: [u8]) -> CommandResult {
 
   wait(1s)
   write_file("tile", contents)
+  finish(process)
+}
+
+// Lets a run that's waiting for the disk go on to its end.
+fn finish(process: HostProcess) -> CommandResult {
   set_disk_fault(:ok)
   exit_code = process.wait_for_exit(10s) else panic("the program hangs")
   CommandResult { exit_code, stdout: process.stdout(), stderr: process.stderr() }
@@ -317,5 +323,43 @@ test "a tile that's taken for the map's name is left alone" with scenarios {
   with_tool(() => {
     expect run_canopy("--map b.xyz a.xyz") == not_a_map
     expect read_file("b.xyz") == stand_points
+  })
+}
+
+const map_start = "x,y,stand,status,points,"
+
+test "a map replaces only an empty file or an earlier map, even one that's saved during the run" (
+  shared: u8,
+  rest: List<u8>,
+  is_late: Bool,
+) with scenarios {
+  contents = concat([map_start.first_bytes(shared % 32), rest])
+  with_tool(() => {
+    outcome = if is_late {
+      set_disk_fault(:stalled("b.xyz"))
+      process = start_command("--plots plots.csv --stands stands.csv a.xyz b.xyz --map out")
+      wait(1s)
+      write_file("out", contents)
+      finish(process)
+    } else {
+      write_file("out", contents)
+      run_canopy("a.xyz b.xyz --map out")
+    }
+
+    if contents.is_empty() or contents.starts_with(map_start) {
+      expect outcome == CommandResult { stdout: expected_report }
+      expect (read_file("out") else "").lines().size == 12
+    } else {
+      expect outcome == not_a_map and read_file_bytes("out") == contents
+    }
+  })
+}
+
+test "a file that's one byte from starting as a map does is refused, before any point is read"
+    with scenarios {
+  at = each(0..map_start.size)
+  with_tool(() => {
+    write_file("out", concat([map_start.bytes[..at], "?", map_start.bytes[at + 1..]]))
+    expect run_canopy("missing --map out") == not_a_map
   })
 }

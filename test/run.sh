@@ -54,6 +54,38 @@ done
 expect_exit 2 "$PROGRAM" --plots plots.csv --stands stands.csv --min-points 1 --map out points.xyz
 expect_text err '--map names the file that the report is going to'
 
+map_to() {
+  "$PROGRAM" --plots plots.csv --stands stands.csv --min-points 1 --map "$1" points.xyz
+}
+
+# By whatever name the map reaches a file, it replaces an earlier map and nothing else.
+echo 'field notes' > notes
+ln notes hard
+ln -s notes soft
+ln -s soft softer
+for map in hard notes soft softer here/notes; do
+  echo 'field notes' > notes
+  expect_exit 2 map_to $map
+  expect_text err "--map names a file that isn't an earlier map"
+  echo 'field notes' | cmp - $map
+
+  head -n 2 map.csv > notes
+  expect_exit 0 map_to $map
+  cmp map.csv $map
+done
+
+# A pipe or a device takes the map, and a standard stream that's going to a file adds it there.
+expect_exit 0 map_to /dev/null
+mkfifo pipe
+timeout 60 cat pipe > piped &
+expect_exit 0 map_to pipe
+wait
+cmp map.csv piped
+echo 'field notes' > notes
+map_to /dev/stderr > report 2>> notes
+map_to /dev/stdout >> notes
+echo 'field notes' | cat - map.csv map.csv report | cmp - notes
+
 expect_exit 2 "$PROGRAM" --plots plots.csv --stands stands.csv missing
 expect_text err 'no such file or folder'
 
