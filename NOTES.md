@@ -12,8 +12,6 @@ SPEC.md is a short brief, so these were decided here. A forester should look the
 - **What is crowded?** The plots give no stem counts, so it is judged from the canopy alone. Cover
   depends on the scanner and the season, so the default of 85% may need changing.
 - **Is one model enough?** The plots name no species, so conifers and broadleaves share one fit.
-- **Should `--map` replace any file?** It does, so `--map *.las`, with the map's name forgotten,
-  destroys the first tile. It could replace only an empty file or an earlier map.
 - **Can tiles overlap?** They're taken not to. Points in a tile's buffer, or in a copy of a file, count
   twice, which can lift a cell with too few points into a clearing. Overlapping tiles could be refused.
 - **Should each tile be checked for elevations?** Only the whole survey is. One tile that's 40 m too
@@ -34,6 +32,7 @@ SPEC.md is a short brief, so these were decided here. A forester should look the
    that includes one.
 5. No cell is counted in two stands.
 6. A file that shows damage is refused. It never gives a report that looks whole.
+7. Writing a map never destroys anything but an earlier map.
 
 ## Other rules
 - Coordinates and heights are rounded to a millimetre, and heights then down to a centimetre.
@@ -60,4 +59,6 @@ SPEC.md is a short brief, so these were decided here. A forester should look the
   report warns that they may be elevations.
 - A suggestion is never a clearing, or a cell that the square around a plot reaches into. With over
   4,096 marked cells, it's chosen from an even sample, but the area that it brings into range is exact.
-- `--map` replaces its file, unless that's one of the inputs or the one that the report is going to.
+- `--map` is refused if it names one of the inputs, or the file that the report is going to. Through a
+  link to the file of standard output or standard error, the map is added to that stream.
+- The map's file is checked before the points are read, and again just before the map is written.

@@ -46,6 +46,9 @@ All three inputs have to be in metres, on the same projected map. Nothing checks
 | `--min-points N` | 100 | A cell or a plot with fewer points isn't judged |
 | `--closed-cover N` | 85 | The percentage of cover at which crowns count as closed |
 
+`--map` replaces a file, directly or through a link, only if it's empty or begins
+`x,y,stand,status,points,`, as an earlier map does.
+
 It exits with 1 for a mistake in the data, 2 for a wrong option or a file that can't be read, and 3
 if output was lost.
 

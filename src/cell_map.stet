@@ -54,9 +54,28 @@ pub fn is_ordinary(path: Path) -> Bool {
   found.map(details => details.kind is :file) else true
 }
 
-fn columns() -> List<Text> {
-  ["x", "y", "stand", "status", "points"] + layer_columns("points") + canopy_columns()
+// Whether saving a map there would replace anything but an empty file or an earlier map.
+pub fn would_destroy(path: Path) -> Bool {
+  found = io.stat(path) else return false
+  if found.kind is not :file or found.size == 0 or is_standard_stream(path) { return false }
+
+  start = first_columns.join(",") + ","
+  io.open(path).read_exact(0, start.size) != start.bytes
 }
+
+// Through a link to the file that a standard stream is going to, the map is added to that stream.
+fn is_standard_stream(path: Path) -> Bool {
+  not is_ordinary(path) and (is_file_of(path, "/dev/stdout") or is_file_of(path, "/dev/stderr"))
+}
+
+pub fn is_file_of(path: Path, stream: Path) -> Bool {
+  io.is_same_file(path, stream) catch _ { false }
+}
+
+// An earlier map is known by these.
+const first_columns: List<Text> = ["x", "y", "stand", "status", "points"]
+
+fn columns() -> List<Text> { first_columns + layer_columns("points") + canopy_columns() }
 
 fn layer_columns(unit: Str) -> List<Text> { Layer.all.map(layer => "{layer.name}_{unit}") }
 

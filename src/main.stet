@@ -4,7 +4,7 @@ import io
 import system
 import ./assessment
 import ./canopy { MinPoints }
-import ./cell_map { CellMap, is_ordinary }
+import ./cell_map { CellMap, is_file_of, is_ordinary }
 import ./crowding { CoverPercent }
 import ./grid { CellMetres, Grid }
 import ./loading
@@ -33,6 +33,7 @@ type LostOutput { cause: io.Error }
 fn run(options: Options) {
   refuse_overwriting_input(options)
   refuse_replacing_report(options)
+  refuse_destroying_file(options)
   grid = Grid { metres: options.cell_size }
   measured = parse_file(options.plots, text => plots.parse(text))
   stand_map = parse_file(options.stands, text => stands.parse(text, grid))
@@ -50,6 +51,8 @@ fn run(options: Options) {
     fail problem.at(options.plots.text())
   }
 
+  // A file may have been saved under the map's name while the points were read.
+  refuse_destroying_file(options)
   {
     if options.map is some(file) {
       map = CellMap { cells: survey.cells, stand_map, model, grid, min_points: options.min_points }
@@ -79,8 +82,15 @@ fn refuse_overwriting_input(options: Options) {
 // Saving the map makes a new file of that name, so the report would go to one that has no name.
 fn refuse_replacing_report(options: Options) {
   map = options.map else return
-  if is_ordinary(map.path()) and (io.is_same_file(map.path(), "/dev/stdout") catch _ { false }) {
+  if is_ordinary(map.path()) and is_file_of(map.path(), "/dev/stdout") {
     fail cli.invalid("canopy", "--map names the file that the report is going to")
+  }
+}
+
+fn refuse_destroying_file(options: Options) {
+  map = options.map else return
+  if cell_map.would_destroy(map.path()) {
+    fail cli.invalid("canopy", "--map names a file that isn't an earlier map")
   }
 }
 
