@@ -10,9 +10,11 @@ fn patch(x: Int, y: Int, metres: Int, cover: Int) -> Text {
   "{x} {y} {metres}\n".repeat(cover) + "{x} {y} 0\n".repeat(100 - cover)
 }
 
-// A stand along the row of cells that's just north of the origin.
-fn stand(name: Str, west: Int, east: Int) -> Text {
-  "{name},\"POLYGON (({west} 0, {east} 0, {east} 20, {west} 20, {west} 0))\"\n"
+// A stand along one row of cells.
+fn stand(name: Str, west: Int, east: Int, south: Int = 0) -> Text {
+  north = south + 20
+  ring = "{west} {south}, {east} {south}, {east} {north}, {west} {north}, {west} {south}"
+  "{name},\"POLYGON (({ring}))\"\n"
 }
 
 // The plots lie south of the stands, and have 20 m³/ha for each metre of height at full cover.
@@ -361,5 +363,71 @@ test "a file that's one byte from starting as a map does is refused, before any 
   with_tool(() => {
     write_file("out", concat([map_start.bytes[..at], "?", map_start.bytes[at + 1..]]))
     expect run_canopy("missing --map out") == not_a_map
+  })
+}
+
+// Returns some points on the ground at a place, and then some at this height.
+fn spot(x: Int, y: Int, on_ground: Size, above: Size = 0, metres: Int = 0) -> Text {
+  "{x} {y} 0\n".repeat(on_ground) + "{x} {y} {metres}\n".repeat(above)
+}
+
+// A wood of three cells, each with a plot. Four points are enough to measure a cell there.
+const small_wood = spot(6, 6, 1, 3, 10) + spot(26, 6, 1, 3, 20) + spot(46, 6, 1, 3, 30)
+const small_plots = "plot,x,y,radius_m,m3_per_ha\nA,10,10,9,120\nB,30,10,9,240\nC,50,10,9,360\n"
+
+fn survey_small_wood(
+  tiles: [(Str, Str)],
+  stand_lines: [Text],
+  plot_sheet: Str = small_plots,
+) -> CommandResult {
+  write_file("plots.csv", plot_sheet)
+  write_file("stands.csv", "stand,wkt\n" + stand_lines.join(""))
+  for (name, lines) in tiles { write_file(name, lines) }
+  run_canopy("--min-points 4 --map map.csv " + tiles.map(((name, _)) => Text(name)).join(" "))
+}
+
+const third_measured_report = """
+  23 points in 6 cells of 20 m
+  Set aside: 0 as noise, 0 with impossible heights
+
+  PLOTS
+  Plot  Points  Height  Spread  Cover  Measured m3/ha  Fitted
+  A          4  10.0 m   0.0 m    75%             120     120
+  B          4  20.0 m   0.0 m    75%             240     240
+  C          4  30.0 m   0.0 m    75%             360     360
+  m3/ha = cover x (16.000 x mean height + 0.0000 x mean squared height)
+  Typical error for a plot that's left out of the fit: 0 m3/ha
+
+  VOLUME BY STAND
+  Stand  Hectares  m3/ha   Volume m3   Outside range  Clearing  Too few points
+  Oak        0.12    240          29              0%        0%              0%
+  Half       0.08    240          19              0%        0%             50%
+  Third      0.12      -           -             33%        0%             67%
+  Total      0.20    240          48
+  Cells with too few points are taken to be like the rest of their stand.
+  A stand needs half of its cells measured to have an estimate and be in the total.
+
+  CROWDED STANDS
+  None.
+  Crowded: half or more of the measured cells have 85% cover or more, and are at least 8.0 m high.
+
+  WHERE ANOTHER PLOT WOULD HELP MOST
+  Stand   x   y  Height  Cover                        Why
+  Third  10  50  40.0 m   100%  brings 0.04 ha into range
+  Half   10  30  20.0 m    75%        least like any plot
+
+  """
+
+test "a stand that's half measured has an estimate, and one that's a third measured has none"
+    with scenarios {
+  wood = small_wood + spot(6, 26, 1, 3, 20) + spot(26, 26, 3) + spot(6, 46, 0, 4, 40)
+  outlines = [
+    stand("Oak", 0, 60),
+    stand("Half", 0, 40, south: 20),
+    stand("Third", 0, 60, south: 40),
+  ]
+  with_tool(() => {
+    expect survey_small_wood([("wood.xyz", wood)], outlines)
+      == CommandResult { stdout: third_measured_report }
   })
 }
