@@ -93,6 +93,10 @@ pub type Assessment {
   pub readonly model: Model,
   pub readonly stands: List<StandResult>,
 }
+  // No volume rests on more unmeasured cells than measured ones.
+  claim every stand in @stands {
+    stand.per_hectare is none or stand.stand.cell_count - stand.cells.size <= stand.cells.size
+  }
   claim every stand in @stands { (stand.per_hectare is none) == stand.cells.is_empty() }
   claim every stand in @stands {
     stand.marked_cells == stand.cells.count(cell => is_outside(@model.plots, cell.canopy()))

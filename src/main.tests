@@ -431,3 +431,23 @@ test "a stand that's half measured has an estimate, and one that's a third measu
       == CommandResult { stdout: third_measured_report }
   })
 }
+
+// Fir's canopy is closed and outside the range, so it shows wherever the stand is counted.
+test "a stand is in the total, the notes and the crowded list just when it's half measured"
+    with scenarios {
+  (measured, unmeasured) = (each(0..4), each(1..5))
+  firs = List.filled_by(measured, n => spot(20 * n, 30, 0, 4, 40)).join("")
+  outlines = [stand("Oak", 0, 60), stand("Fir", 0, 20 * (measured + unmeasured), south: 20)]
+  with_tool(() => {
+    output = survey_small_wood([("wood.xyz", small_wood + firs)], outlines).stdout
+    for sign in ["640*", "\n* Includes", "\nCells with too few", "Closed\nFir"] {
+      expect output.contains(sign) == (measured >= unmeasured)
+    }
+
+    for sign in ["\nTotal      0.12    240          29\n", "\nA stand needs half", "\nNone.\n"] {
+      expect output.contains(sign) == (measured < unmeasured)
+    }
+
+    expect read_file("map.csv")?.count(",640.0,yes\n") == measured
+  })
+}
