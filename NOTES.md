@@ -18,8 +18,6 @@ SPEC.md is a short brief, so these were decided here. A forester should look the
   high gives no warning, and if it has plots it spoils every stand's volume, marked or not.
 - **Does a last line need its line ending?** No, so plots or points that are cut short in their last
   number are read with the shorter number. Such a file could be refused, or get a warning.
-- **How much of a stand has to be measured?** One cell, and the report gives the share with too few
-  points. There could be a least share, below which a stand gets no estimate or a mark.
 - **Does a plot on open ground widen the range?** Yes, down to no cover and no height, so thin and
   low canopy loses its mark. Such a plot could count for clearings alone.
 
@@ -33,6 +31,7 @@ SPEC.md is a short brief, so these were decided here. A forester should look the
 5. No cell is counted in two stands.
 6. A file that shows damage is refused. It never gives a report that looks whole.
 7. Writing a map never destroys anything but an earlier map.
+8. A stand that's under half measured never has a volume, or a part in the total.
 
 ## Other rules
 - Coordinates and heights are rounded to a millimetre, and heights then down to a centimetre.
@@ -44,6 +43,8 @@ SPEC.md is a short brief, so these were decided here. A forester should look the
 - A plot with too few points is listed, but is in neither the fit nor the range.
 - A cell belongs to the stand that has its centre. On a boundary, that's the one to the east or north.
 - A stand's area is its outline's. Its percentages are of its cells.
+- A stand with no estimate still has its percentages and its lines in the map, and may get a
+  suggestion. The table's notes on marks and on too few points go only by stands with an estimate.
 - A stand that has no cell's centre gets no estimate. A smaller `--cell-size` gives it one.
 - Stands that share a cell's centre are refused, as is an outline that encloses one twice or inside
   out. An overlap that is too thin to have a centre isn't noticed.

@@ -58,8 +58,10 @@ if output was lost.
   and height, spread and skewness are their moments.
 - **Volume** a hectare is `cover × (a × mean height + b × mean squared height)`, fitted to the plots
   by least squares, with neither coefficient negative. A stand's volume is its area times the mean
-  of its cells that have enough points.
-- **Crowded** means that at least half of a stand's measured cells are closed and at least 8 m high.
+  of its cells that have enough points. If under half of them do, it has no estimate, and isn't in
+  the total.
+- **Crowded** means that a stand has an estimate, and at least half of its measured cells are closed
+  and at least 8 m high.
 - **Suggestions** go first to the cell that would bring the most marked timber into range, and when
   none would, to the canopy that's least like any plot's. There are up to three, and each supposes
   that those above it have been measured.
@@ -103,6 +105,7 @@ Judging the cells:
 - No cell is in two stands. Stands that would share one are looked for on every run, and refused.
 - Each stand is assessed on just those of its cells that have enough points, once each. The range is
   that of just the plots that have enough.
+- A stand has an estimate just when it has cells, and at least half of them have enough points.
 - An estimate is marked just when its canopy is outside that range. A stand's volume and the total
   are marked just when one of their measured cells is. That proof takes each canopy's mean height and
   spread as given, and shares the formulas of the model's two terms with the code.
@@ -113,8 +116,8 @@ Printing:
   or `wooded` by the rule above, and ends in `yes` just when the canopy is outside the range.
 - A row of the table of volumes is made for each stand. Its Outside range, Clearing and Too few points
   are the rounded shares of its cells that are so, and rounding never turns some into none or all. A
-  stand with no measured cell shows no volume. A stand's figures, in either table, and the total's end
-  in `*` just when they include a cell outside the range.
+  stand that's under half measured shows no volume, and isn't listed as crowded. A stand's figures, in
+  either table, and the total's end in `*` just when they include a cell outside the range.
 
 ### Only tested
 These are where the proofs stop. Most are compared with plain versions on generated input.

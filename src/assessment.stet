@@ -45,8 +45,12 @@ pub data StandResult {
   marked_cells: Size,
 }
 
+pub spec fn StandResult.is_half_measured(self) -> Bool {
+  @cells.size > 0 and @cells.size >= @stand.cell_count - @cells.size
+}
+
 // The estimate is the mean over the measured cells. The others are taken to be like them, and not
-// to be empty.
+// to be empty, but only if at least half are measured.
 pub fn StandResult.new(
   stand: Stand,
   take cells: List<MeasuredCell>,
@@ -55,13 +59,13 @@ pub fn StandResult.new(
 ) -> StandResult {
   claim identical(result.stand, stand) and result.cells == old cells
   claim result.marked_cells == result.cells.count(cell => is_outside(model.plots, cell.canopy()))
-  claim (result.per_hectare is none) == result.cells.is_empty()
+  claim result.has_estimate() == result.is_half_measured()
   claim if result.per_hectare is some(estimate) {
     estimate.is_marked == any cell in result.cells { is_outside(model.plots, cell.canopy()) }
   }
 
   estimates = cells.map(cell => model.per_hectare(cell.canopy()))
-  per_hectare: Estimate? = if cells.is_empty() {
+  per_hectare: Estimate? = if cells.is_empty() or 2 * cells.size < stand.cell_count {
     none
   } else {
     Estimate.total(estimates).times(1.0 / F64(cells.size))
@@ -75,6 +79,8 @@ pub fn StandResult.new(
     marked_cells: estimates.count(estimate => estimate.is_marked),
   }
 }
+
+pub fn StandResult.has_estimate(self) -> Bool { @per_hectare is not none }
 
 // Where `cells[at]` is.
 pub fn StandResult.place(self, at: Size) -> Cell {
@@ -97,7 +103,7 @@ pub type Assessment {
   claim every stand in @stands {
     stand.per_hectare is none or stand.stand.cell_count - stand.cells.size <= stand.cells.size
   }
-  claim every stand in @stands { (stand.per_hectare is none) == stand.cells.is_empty() }
+  claim every stand in @stands { stand.has_estimate() == stand.is_half_measured() }
   claim every stand in @stands {
     stand.marked_cells == stand.cells.count(cell => is_outside(@model.plots, cell.canopy()))
   }
@@ -181,7 +187,8 @@ pub fn assess(
         if stand_map.has(at, cell)
             and canopy_at(survey.cells, cell.row, cell.column, min_points) is some(found)
             and is_outside(result.model.plots, found) {
-          listed.marked_cells > 0 and listed.per_hectare?.is_marked == true
+          listed.marked_cells > 0
+            and if listed.is_half_measured() { listed.per_hectare?.is_marked == true }
         }
       }
     }
@@ -285,10 +292,11 @@ pub fn StandResult.volume(self) -> Estimate? {
 
 // The volume of all the stands that have an estimate.
 pub fn Assessment.volume(self) -> Estimate? {
-  claim (result is none) == every stand in @stands { stand.cells.is_empty() }
+  claim (result is none) == every stand in @stands { not stand.is_half_measured() }
   claim if result is some(estimate) {
     estimate.is_marked == any stand in @stands {
-      any cell in stand.cells { is_outside(@model.plots, cell.canopy()) }
+      stand.is_half_measured()
+        and any cell in stand.cells { is_outside(@model.plots, cell.canopy()) }
     }
   }
 

@@ -13,7 +13,8 @@ pub fn is_closed(measured: Canopy, closed_cover: CoverPercent) -> Bool {
 
 pub data CrowdedStand { result: read StandResult, closed_cells: Size }
 
-// A stand is crowded if at least half of its measured cells are closed. The most crowded is first.
+// A stand is crowded if it has an estimate, and at least half of its measured cells are closed. The
+// most crowded is first.
 pub fn crowded_stands(stands: [StandResult], closed_cover: CoverPercent) -> List<CrowdedStand> {
   claim every listed in result {
     any stand in stands { identical(listed.result, stand) }
@@ -22,7 +23,7 @@ pub fn crowded_stands(stands: [StandResult], closed_cover: CoverPercent) -> List
   var crowded = List<CrowdedStand>()
   for stand in stands {
     closed_cells = stand.cells.count(cell => is_closed(cell.canopy(), closed_cover))
-    if closed_cells > 0 and 2 * closed_cells >= stand.cells.size {
+    if stand.has_estimate() and 2 * closed_cells >= stand.cells.size {
       crowded.push(CrowdedStand { result: stand, closed_cells })
     }
   }

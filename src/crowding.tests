@@ -1,19 +1,20 @@
 import ./assessment { MeasuredCell }
+import ./fit { Sample }
 import ./grid { Span }
+import ./model { Model }
 import ./stands { Stand }
 
 const closed = Canopy { cover: 8500, height: 800, spread: 0 }
 const open = Canopy { ..closed, cover: 8499 }
 const thicket = Canopy { cover: 10_000, height: 799, spread: 0 }
 
-fn stand(name: Str, canopies: [Canopy]) -> StandResult {
-  StandResult {
-    stand: Stand { name, hectares: 1.0, cell_count: 25 },
-    cells: canopies.map(each_canopy => MeasuredCell(each_canopy)),
-    spans: [Span { row: 0, first: 0, end: canopies.size }],
-    per_hectare: none,
-    marked_cells: 0,
-  }
+fn stand(name: Str, canopies: [Canopy], unmeasured: Size = 1) -> StandResult {
+  StandResult(
+    Stand { name, hectares: 1.0, cell_count: canopies.size + unmeasured },
+    canopies.map(each_canopy => MeasuredCell(each_canopy)),
+    [Span { row: 0, first: 0, end: canopies.size }],
+    Model(List.filled(3, Sample { canopy: closed, m3_per_ha: 100.0 })),
+  )
 }
 
 test "stands that are at least half closed are listed, the most closed first" {
@@ -22,6 +23,7 @@ test "stands that are at least half closed are listed, the most closed first" {
     stand("a third", [closed, open, open]),
     stand("young", [thicket]),
     stand("unmeasured", []),
+    stand("a third measured", [closed], unmeasured: 2),
     stand("whole", [closed]),
   ]
 

@@ -199,7 +199,7 @@ const expected_report = """
   Total      0.24    323*         78*
   * Includes canopy outside the range of the measured plots.
   Cells with too few points are taken to be like the rest of their stand.
-  A stand with no measured cell has no estimate, and isn't in the total.
+  A stand needs half of its cells measured to have an estimate and be in the total.
 
   CROWDED STANDS
   Stand  Hectares  m3/ha   Closed
@@ -290,7 +290,7 @@ test "a stand that has no cell's centre gets no estimate, and no total is made u
   with_tool(() => {
     write_file("stands.csv", "stand,wkt\n" + stand("Strip", 12, 28))
     output = run_canopy("a.xyz b.xyz").stdout
-    expect output.contains("no cell fits\nA stand with no measured cell has no estimate")
+    expect output.contains("no cell fits\nA stand needs half of its cells measured")
     expect output.contains("No wooded cell is free for one.") and not output.contains("Total")
   })
 }

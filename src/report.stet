@@ -78,8 +78,8 @@ spec fn shows(row: [Text], result: StandResult, model: Model) -> Bool {
     and if all == 0 {
       field(row, "Volume m3 ") == "- " and field(row, "Clearing") == "-"
     } else {
-      is_marked(row, outside > 0)
-        and (if result.cells.is_empty() {
+      is_marked(row, result.is_half_measured() and outside > 0)
+        and (if not result.is_half_measured() {
           field(row, "m3/ha ") == "- " and field(row, "Volume m3 ") == "- "
         })
         and is_share(field(row, "Outside range"), outside, all)
@@ -93,22 +93,23 @@ spec fn shows(row: [Text], result: StandResult, model: Model) -> Bool {
 }
 
 fn stands_section(found: Assessment) -> Text {
-  // Each stand has its row, and the total is marked if any of them has a cell outside the range.
+  // Each stand has its row, and the total is marked if a stand in it has a cell outside the range.
   claim table.calls.size == 1
   claim before table(header, rows) {
     header == stand_columns
       and rows.size >= found.stands.size
       and (every at, stand in found.stands { shows(rows[at], stand, found.model) })
       and every row in rows[found.stands.size..] {
-        is_marked(row, any stand in found.stands { cells_outside(stand, found.model) > 0 })
+        is_marked(row, any stand in found.stands {
+          stand.is_half_measured() and cells_outside(stand, found.model) > 0
+        })
       }
   }
 
   var rows = List.filled_by(found.stands.size, at => stand_row(found, at))
   total = found.volume()
   if total is some(volume) {
-    area =
-      found.stands.sum(stand => if stand.cells.is_empty() { 0.0 } else { stand.stand.hectares })
+    area = found.stands.sum(stand => if stand.has_estimate() { stand.stand.hectares } else { 0.0 })
     rows.push(["Total", hectares(area), volume.times(1.0 / area).text(), volume.text()])
   }
 
@@ -117,12 +118,12 @@ fn stands_section(found: Assessment) -> Text {
     out.add("* Includes canopy outside the range of the measured plots.\n")
   }
 
-  if found.stands.any(stand => 0 < stand.cells.size < stand.stand.cell_count) {
+  if found.stands.any(stand => stand.has_estimate() and stand.cells.size < stand.stand.cell_count) {
     out.add("Cells with too few points are taken to be like the rest of their stand.\n")
   }
 
-  if found.stands.any(stand => stand.cells.is_empty()) {
-    out.add("A stand with no measured cell has no estimate, and isn't in the total.\n")
+  if found.stands.any(stand => not stand.has_estimate()) {
+    out.add("A stand needs half of its cells measured to have an estimate and be in the total.\n")
   }
 
   out
@@ -152,6 +153,7 @@ fn crowded_section(found: Assessment, closed_cover: CoverPercent) -> Text {
       any stand in found.stands {
         row.size == 4
           and row[0] == stand.stand.name
+          and stand.is_half_measured()
           and row[2].ends_with("*") == (cells_outside(stand, found.model) > 0)
       }
     }
@@ -160,7 +162,7 @@ fn crowded_section(found: Assessment, closed_cover: CoverPercent) -> Text {
   header: List<Text> = ["Stand", "Hectares", "m3/ha ", "Closed"]
   rows = crowding.crowded_stands(found.stands, closed_cover).map(crowded => {
     result = crowded.result
-    estimate = result.per_hectare else panic("a crowded stand has a measured cell")
+    estimate = result.per_hectare else panic("a crowded stand has an estimate")
     closed = share(crowded.closed_cells, result.cells.size)
     row: List<Text> = [result.stand.name, hectares(result.stand.hectares), estimate.text(), closed]
     row
