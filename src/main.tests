@@ -451,3 +451,101 @@ test "a stand is in the total, the notes and the crowded list just when it's hal
     expect read_file("map.csv")?.count(",640.0,yes\n") == measured
   })
 }
+
+const bare_plot_report = """
+  54 points in 8 cells of 20 m
+  Set aside: 0 as noise, 0 with impossible heights
+
+  PLOTS
+  Plot  Points  Height  Spread  Cover  Measured m3/ha  Fitted
+  A          4  10.0 m   0.0 m    75%             120     120
+  B          4  20.0 m   0.0 m    75%             240     240
+  C          4  30.0 m   0.0 m    75%             360     360
+  D          4   0.0 m   0.0 m     0%               0       0
+  m3/ha = cover x (16.000 x mean height + 0.0000 x mean squared height)
+  Typical error for a plot that's left out of the fit: 0 m3/ha
+
+  VOLUME BY STAND
+  Stand  Hectares  m3/ha   Volume m3   Outside range  Clearing  Too few points
+  Oak        0.16    180          29              0%       25%              0%
+  Young      0.04     60*          2*           100%        0%              0%
+  Thin       0.04     32*          1*           100%        0%              0%
+  Glade      0.04     16           1              0%      100%              0%
+  Ash        0.04    180           7              0%        0%              0%
+  Total      0.32    126*         40*
+  * Includes canopy outside the range of the measured plots.
+
+  CROWDED STANDS
+  None.
+  Crowded: half or more of the measured cells have 85% cover or more, and are at least 8.0 m high.
+
+  WHERE ANOTHER PLOT WOULD HELP MOST
+  Stand   x   y  Height  Cover                        Why
+  Young  10  30   5.0 m    75%  brings 0.04 ha into range
+  Thin   30  30  20.0 m    10%  brings 0.04 ha into range
+  Ash    70  30  15.0 m    75%        least like any plot
+
+  """
+
+test "a plot on open ground takes the marks off clearings, and not off young or thin canopy"
+    with scenarios {
+  wood = small_wood
+    + spot(66, 6, 4)
+    + spot(6, 26, 1, 3, 5)
+    + spot(26, 26, 9, 1, 20)
+    + spot(46, 26, 19, 1, 20)
+    + spot(66, 26, 1, 3, 15)
+  outlines = [
+    stand("Oak", 0, 80),
+    stand("Young", 0, 20, south: 20),
+    stand("Thin", 20, 40, south: 20),
+    stand("Glade", 40, 60, south: 20),
+    stand("Ash", 60, 80, south: 20),
+  ]
+  with_tool(() => {
+    expect survey_small_wood([("wood.xyz", wood)], outlines, small_plots + "D,70,10,9,0\n")
+      == CommandResult { stdout: bare_plot_report }
+    expect (read_file("map.csv") else "").lines()[5..].map(line => line.ends_with(",yes"))
+      == [true, true, false, false]
+  })
+}
+
+const heath_report = """
+  64 points in 4 cells of 20 m
+  Set aside: 0 as noise, 0 with impossible heights
+
+  PLOTS
+  Plot  Points  Height  Spread  Cover  Measured m3/ha  Fitted
+  A         20  10.0 m   0.0 m     5%               8       8
+  B         20  20.0 m   0.0 m     5%              16      16
+  C         20  30.0 m   0.0 m     5%              24      24
+  m3/ha = cover x (16.000 x mean height + 0.0000 x mean squared height)
+  Typical error for a plot that's left out of the fit: 0 m3/ha
+
+  VOLUME BY STAND
+  Stand  Hectares  m3/ha   Volume m3   Outside range  Clearing  Too few points
+  Heath      0.12     16           2              0%      100%              0%
+  Oak        0.04    240*         10*           100%        0%              0%
+  Total      0.16     72*         12*
+  * Includes canopy outside the range of the measured plots.
+
+  CROWDED STANDS
+  None.
+  Crowded: half or more of the measured cells have 85% cover or more, and are at least 8.0 m high.
+
+  WHERE ANOTHER PLOT WOULD HELP MOST
+  Stand   x   y  Height  Cover                        Why
+  Oak    10  30  20.0 m    75%  brings 0.04 ha into range
+
+  """
+
+test "with no wooded plot, every wooded cell is outside the range" with scenarios {
+  wood =
+    spot(6, 6, 19, 1, 10) + spot(26, 6, 19, 1, 20) + spot(46, 6, 19, 1, 30) + spot(6, 26, 1, 3, 20)
+  outlines = [stand("Heath", 0, 60), stand("Oak", 0, 20, south: 20)]
+  sheet = "plot,x,y,radius_m,m3_per_ha\nA,10,10,9,8\nB,30,10,9,16\nC,50,10,9,24\n"
+  with_tool(() => {
+    expect survey_small_wood([("wood.xyz", wood)], outlines, sheet)
+      == CommandResult { stdout: heath_report }
+  })
+}
