@@ -1,6 +1,6 @@
 // Estimates timber from canopy. Every Estimate starts here, and keeps its mark through any sum.
 import ./canopy { Canopy }
-import ./canopy_range { CanopyRange, is_outside }
+import ./canopy_range { CanopyRange, Measure, is_outside }
 import ./fit { Fit, Sample }
 import ./problem { Problem }
 
@@ -39,6 +39,18 @@ pub fn Model.per_hectare(self, canopy: Canopy) -> Estimate {
   // Nobody is given a plain figure for trees that are taller or denser than any that they measured.
   claim result.is_marked or any plot in @plots { plot.height >= canopy.height }
   claim result.is_marked or any plot in @plots { plot.cover >= canopy.cover }
+
+  // Nor for woodland, unless plots that aren't clearings lie on both sides of it in every measure.
+  claim if not result.is_marked and canopy.cover >= 1000 {
+    every measure: Measure {
+      (any plot in @plots {
+        plot.cover >= 1000 and measure.of(plot) <= measure.of(canopy)
+      })
+        and any plot in @plots {
+          plot.cover >= 1000 and measure.of(plot) >= measure.of(canopy)
+        }
+    }
+  }
 
   Estimate { amount: @fit.m3_per_ha(canopy), is_marked: not @range.has(canopy) }
 }
