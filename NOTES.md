@@ -18,8 +18,6 @@ SPEC.md is a short brief, so these were decided here. A forester should look the
   high gives no warning, and if it has plots it spoils every stand's volume, marked or not.
 - **Does a last line need its line ending?** No, so plots or points that are cut short in their last
   number are read with the shorter number. Such a file could be refused, or get a warning.
-- **Does a plot on open ground widen the range?** Yes, down to no cover and no height, so thin and
-  low canopy loses its mark. Such a plot could count for clearings alone.
 
 ## Rules that must always hold
 1. The count of points in each layer is exactly what counting them one by one gives.
@@ -32,6 +30,7 @@ SPEC.md is a short brief, so these were decided here. A forester should look the
 6. A file that shows damage is refused. It never gives a report that looks whole.
 7. Writing a map never destroys anything but an earlier map.
 8. A stand that's under half measured never has a volume, or a part in the total.
+9. A plot that's a clearing never takes the mark off a wooded cell.
 
 ## Other rules
 - Coordinates and heights are rounded to a millimetre, and heights then down to a centimetre.
@@ -58,6 +57,7 @@ SPEC.md is a short brief, so these were decided here. A forester should look the
   its size, time and identity.
 - If most heights are impossible, the input is refused. If under 1% are in the ground layer, the
   report warns that they may be elevations.
+- "Least like any plot" goes by all the plots that have enough points, clearings too.
 - A suggestion is never a clearing, or a cell that the square around a plot reaches into. With over
   4,096 marked cells, it's chosen from an even sample, but the area that it brings into range is exact.
 - `--map` is refused if it names one of the inputs, or the file that the report is going to. Through a

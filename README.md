@@ -60,6 +60,10 @@ if output was lost.
   by least squares, with neither coefficient negative. A stand's volume is its area times the mean
   of its cells that have enough points. If under half of them do, it has no estimate, and isn't in
   the total.
+- **The range** is from the lowest plot to the highest, in cover, mean height, spread and each of the
+  volume's two terms. A cell that's beyond it in any one is marked. A *clearing*, which has enough
+  points and under 10% cover, is compared with all plots that have enough points. A wooded cell is
+  compared only with the wooded ones, and is outside if there are none.
 - **Crowded** means that a stand has an estimate, and at least half of its measured cells are closed
   and at least 8 m high.
 - **Suggestions** go first to the cell that would bring the most marked timber into range, and when
@@ -109,6 +113,8 @@ Judging the cells:
 - An estimate is marked just when its canopy is outside that range. A stand's volume and the total
   are marked just when one of their measured cells is. That proof takes each canopy's mean height and
   spread as given, and shares the formulas of the model's two terms with the code.
+- A wooded cell is marked unless, in each measure, wooded plots reach it from both sides. So a plot
+  that's a clearing never takes its mark off.
 
 Printing:
 - A line of the map is made from its own cell's tally, and has that tally's counts. With too few

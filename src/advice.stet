@@ -3,7 +3,7 @@ import parallel
 import cpu/simd512
 import ./assessment { Assessment }
 import ./canopy { Canopy }
-import ./canopy_range { CanopyRange, Measure }
+import ./canopy_range { CanopyRange, Measure, PlotRange }
 import ./grid { Cell, Position }
 
 pub type Reason =
@@ -76,7 +76,7 @@ fn marked_cells(found: Assessment, stand: Size) -> List<u32> {
 }
 
 // Returns how many it removed.
-fn remove_in_range(edit selection: Selection, found: Assessment, range: CanopyRange) -> Size {
+fn remove_in_range(edit selection: Selection, found: Assessment, range: PlotRange) -> Size {
   before = selection.sum(list => list.size)
   selection.parallel_each(
     (stand, edit list) => list.retain(at => not range.has(canopy_at(found, Pick { stand, at })))
@@ -136,28 +136,20 @@ fn reach(canopy: Canopy, side: Side) -> Int {
 // A marked cell. It comes into range if a new plot reaches as far on each side that it's beyond.
 data Witness { m3_per_ha: F64, beyond: List<(Side, Int)> }
 
-fn Witness.of(canopy: Canopy, found: Assessment, range: CanopyRange) -> Witness {
+fn Witness.of(canopy: Canopy, found: Assessment, range: PlotRange) -> Witness {
   var beyond = List<(Side, Int)>()
   for at, measure in Measure.all {
-    if measure.of(canopy) < range.interval(measure).low {
-      beyond.push((2 * at, reach(canopy, 2 * at)))
-    }
+    interval = range.judging(canopy).interval(measure)
+    if measure.of(canopy) < interval.low { beyond.push((2 * at, reach(canopy, 2 * at))) }
 
-    if measure.of(canopy) > range.interval(measure).high {
-      beyond.push((2 * at + 1, reach(canopy, 2 * at + 1)))
-    }
+    if measure.of(canopy) > interval.high { beyond.push((2 * at + 1, reach(canopy, 2 * at + 1))) }
   }
 
   Witness { m3_per_ha: found.model.per_hectare(canopy).amount, beyond }
 }
 
 // Finds the candidate whose canopy would bring the most marked timber into range.
-fn best_widening(
-  found: Assessment,
-  range: CanopyRange,
-  marked: [Pick],
-  candidates: [Pick],
-) -> Pick? {
+fn best_widening(found: Assessment, range: PlotRange, marked: [Pick], candidates: [Pick]) -> Pick? {
   witnesses = parallel.map(marked, pick => Witness.of(canopy_at(found, pick), found, range))
   gains = parallel.map(
     candidates.chunks(lanes).list(),

@@ -106,6 +106,20 @@ fn is_at(plot: Circle, site: Site, cell_width: Int) -> Bool {
   (plot.centre.x - site.centre.x).abs() < reach and (plot.centre.y - site.centre.y).abs() < reach
 }
 
+data PlainRange { all: CanopyRange, wooded: CanopyRange? }
+
+fn PlainRange.of(plots: [Canopy]) -> PlainRange {
+  wooded = plots.filter(plot => plot.cover >= 1000)
+  PlainRange {
+    all: CanopyRange.of(plots),
+    wooded: if wooded.is_empty() { none } else { CanopyRange.of(wooded) },
+  }
+}
+
+fn PlainRange.has(self, cell: Canopy) -> Bool {
+  if cell.cover < 1000 { @all.has(cell) } else { @wooded is some(range) and range.has(cell) }
+}
+
 fn plain_best_widening(
   all: [Site],
   free: [Site],
@@ -113,12 +127,12 @@ fn plain_best_widening(
   model: Model,
   limit: Size,
 ) -> Suggestion? {
-  range = CanopyRange.of(known)
+  range = PlainRange.of(known)
   marked = all.filter(site => not range.has(site.canopy))
   witnesses = plain_spread_sample(marked, limit)
   candidates = plain_spread_sample(free.filter(site => not range.has(site.canopy)), limit)
   gains = candidates.map(candidate => {
-    wider = range.including(candidate.canopy)
+    wider = PlainRange.of(known + [candidate.canopy])
     witnesses.sum(site => if wider.has(site.canopy) {
       model.per_hectare(site.canopy).amount
     } else {
@@ -127,7 +141,7 @@ fn plain_best_widening(
   })
 
   site = candidates[try gains.find_max_by(gain => gain)]
-  wider = range.including(site.canopy)
+  wider = PlainRange.of(known + [site.canopy])
   Suggestion { site, reason: :widens_range(marked.count(other => wider.has(other.canopy))) }
 }
 
@@ -147,13 +161,19 @@ fn plain_widest_gap(free: [Site], known: [Canopy]) -> Suggestion? {
 
 // There are few values of each measure, so that there are ties.
 fn random_canopy(edit rng: random.Rng) -> Canopy {
-  Canopy { cover: 2500 * rng.below(5), height: 700 * rng.below(5), spread: 111 * rng.below(3) }
+  cover = [0, 999, 1000, 2500, 5000, 7500, 10_000][rng.below(7)]
+  Canopy { cover, height: 700 * rng.below(5), spread: 111 * rng.below(3) }
 }
 
+// One in four has no wooded plot.
 fn random_woodland(edit rng: random.Rng) -> Assessment {
-  samples = List.filled_by(3 + rng.below(12), at => Sample {
-    canopy: if at < 3 { canopy_of(10 + at) } else { random_canopy(edit rng) },
-    m3_per_ha: F64(rng.below(900)),
+  max_cover = if rng.below(4) == 0 { 999 } else { 10_000 }
+  samples = List.filled_by(3 + rng.below(12), at => {
+    drawn = if at < 3 { canopy_of(10 + at) } else { random_canopy(edit rng) }
+    Sample {
+      canopy: Canopy { ..drawn, cover: min(drawn.cover, max_cover) },
+      m3_per_ha: F64(rng.below(900)),
+    }
   })
 
   plots = samples.map(sample => {

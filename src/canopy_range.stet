@@ -15,8 +15,15 @@ pub fn Measure.of(self, canopy: Canopy) -> Int {
   }
 }
 
-// In some measure, the canopy is below every plot or above every plot.
+// A clearing is compared with all the plots, and a wooded cell with just the wooded ones.
 pub spec fn is_outside(plots: [Canopy], canopy: Canopy) -> Bool {
+  if canopy.cover < 1000 { is_beyond(plots, canopy) } else { is_beyond(only_wooded(plots), canopy) }
+}
+
+spec fn only_wooded(plots: [Canopy]) -> [Canopy] { plots.filter(plot => plot.cover >= 1000) }
+
+// In some measure, the canopy is below every plot or above every plot.
+spec fn is_beyond(plots: [Canopy], canopy: Canopy) -> Bool {
   any measure: Measure {
     (every plot in plots { measure.of(canopy) < measure.of(plot) })
       or (every plot in plots { measure.of(canopy) > measure.of(plot) })
@@ -24,6 +31,9 @@ pub spec fn is_outside(plots: [Canopy], canopy: Canopy) -> Bool {
 }
 
 pub data Interval { low: Int, high: Int }
+
+// The interval of no plots. Every value is beyond both its ends, so including one gives just that.
+const empty = Interval { low: Int.max_value(), high: Int.min_value() }
 
 // There's an interval for each Measure.
 pub data CanopyRange { intervals: [Interval; 5] }
@@ -33,13 +43,13 @@ pub spec fn CanopyRange.is_range_of(self, plots: [Canopy]) -> Bool {
 }
 
 pub spec fn Interval.is_range_of(self, plots: [Canopy], measure: Measure) -> Bool {
+  if plots.is_empty() { return self == empty }
   (every plot in plots { @low <= measure.of(plot) <= @high })
     and (any plot in plots { measure.of(plot) == @low })
     and (any plot in plots { measure.of(plot) == @high })
 }
 
 pub fn CanopyRange.of(plots: [Canopy]) -> CanopyRange {
-  require plots.size > 0
   claim result.is_range_of(plots)
 
   CanopyRange {
@@ -54,10 +64,9 @@ pub fn CanopyRange.of(plots: [Canopy]) -> CanopyRange {
 }
 
 fn interval(plots: [Canopy], measure: Measure) -> Interval {
-  require plots.size > 0
   claim result.is_range_of(plots, measure)
 
-  lowest = plots.min_by(plot => measure.of(plot)) else panic("there's a plot")
+  lowest = plots.min_by(plot => measure.of(plot)) else return empty
   highest = plots.max_by(plot => measure.of(plot)) else panic("there's a plot")
   Interval { low: measure.of(lowest), high: measure.of(highest) }
 }
@@ -80,4 +89,34 @@ pub fn CanopyRange.including(self, canopy: Canopy) -> CanopyRange {
   }
 
   wider
+}
+
+// Open ground says nothing of low or thin woodland, so wooded cells have a range of their own.
+pub data PlotRange { all: CanopyRange, wooded: CanopyRange }
+
+pub spec fn PlotRange.is_range_of(self, plots: [Canopy]) -> Bool {
+  @all.is_range_of(plots) and @wooded.is_range_of(only_wooded(plots))
+}
+
+pub fn PlotRange.of(plots: [Canopy]) -> PlotRange {
+  claim result.is_range_of(plots)
+
+  PlotRange {
+    all: CanopyRange.of(plots),
+    wooded: CanopyRange.of(plots.filter(plot => not plot.is_clearing())),
+  }
+}
+
+// The range that this canopy is compared with.
+pub fn PlotRange.judging(self, canopy: Canopy) -> read CanopyRange {
+  if canopy.is_clearing() { @all } else { @wooded }
+}
+
+pub fn PlotRange.has(self, canopy: Canopy) -> Bool { @judging(canopy).has(canopy) }
+
+pub fn PlotRange.including(self, canopy: Canopy) -> PlotRange {
+  PlotRange {
+    all: @all.including(canopy),
+    wooded: if canopy.is_clearing() { @wooded } else { @wooded.including(canopy) },
+  }
 }

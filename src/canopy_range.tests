@@ -19,3 +19,10 @@ test "every plot is inside the range of the plots" (first: Canopy, others: List<
 test "including a plot gives the range of all the plots" (a: Canopy, b: Canopy, c: Canopy) {
   expect CanopyRange.of([a, b]).including(c) == CanopyRange.of([a, b, c])
 }
+
+test "so it does for wooded cells, even if it's the first wooded plot" (
+  plots: List<Canopy>,
+  next: Canopy,
+) {
+  expect PlotRange.of(plots).including(next) == PlotRange.of(plots + [next])
+}

@@ -1,12 +1,12 @@
 // Estimates timber from canopy. Every Estimate starts here, and keeps its mark through any sum.
 import ./canopy { Canopy }
-import ./canopy_range { CanopyRange, Measure, is_outside }
+import ./canopy_range { PlotRange, Measure, is_outside }
 import ./fit { Fit, Sample }
 import ./problem { Problem }
 
 pub type Model {
   pub readonly plots: List<Canopy>,
-  pub readonly range: CanopyRange,
+  pub readonly range: PlotRange,
   pub readonly fit: Fit,
   pub readonly error: F64,  // in m³/ha, with each plot left out in turn
 }
@@ -26,7 +26,7 @@ pub fn Model.new(samples: [Sample]) -> Model {
   }
 
   plots = samples.map(sample => sample.canopy)
-  range = CanopyRange.of(plots)
+  range = PlotRange.of(plots)
   Model { plots, range, fit: Fit.of(samples), error: fit.leave_one_out_error(samples) }
 }
 

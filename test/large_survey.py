@@ -78,7 +78,8 @@ for row in rows:
     assert row["status"] == ("clearing" if found[0] < 1000 else "wooded"), row
     for value, column in zip(found, ["cover_percent", "height_m", "spread_m"]):
         assert row[column] == f"{value / 100:.2f}", row
-    is_inside = all(min(known) <= value <= max(known) for value, known in zip(found, zip(*plots)))
+    alike = [plot for plot in plots if found[0] < 1000 or plot[0] >= 1000]
+    is_inside = all(min(known) <= value <= max(known) for value, known in zip(found, zip(*alike)))
     assert row["outside_range"] == ("no" if is_inside else "yes"), row
     estimates[row["stand"]].append(a * found[3] + b * found[4])
     assert row["m3_per_ha"] == f"{estimates[row['stand']][-1]:.1f}", row
