@@ -549,3 +549,47 @@ test "with no wooded plot, every wooded cell is outside the range" with scenario
       == CommandResult { stdout: heath_report }
   })
 }
+
+const raised_tiles_report = """
+  213 points in 5 cells of 20 m
+  Set aside: 0 as noise, 3 with impossible heights
+  Warning: hardly any points of raised.xyz are on the ground. Are its heights elevations?
+  Warning: hardly any points of hill.xyz are on the ground. Are its heights elevations?
+
+  PLOTS
+  Plot  Points  Height  Spread  Cover  Measured m3/ha  Fitted
+  A          4  10.0 m   0.0 m    75%             120     120
+  B          4  20.0 m   0.0 m    75%             240     240
+  C          4  30.0 m   0.0 m    75%             360     360
+  m3/ha = cover x (16.000 x mean height + 0.0000 x mean squared height)
+  Typical error for a plot that's left out of the fit: 0 m3/ha
+
+  VOLUME BY STAND
+  Stand  Hectares  m3/ha   Volume m3   Outside range  Clearing  Too few points
+  Oak        0.12    240          29              0%        0%              0%
+  Total      0.12    240          29
+
+  CROWDED STANDS
+  None.
+  Crowded: half or more of the measured cells have 85% cover or more, and are at least 8.0 m high.
+
+  WHERE ANOTHER PLOT WOULD HELP MOST
+  No wooded cell is free for one.
+
+  """
+
+test "a tile of elevations is named, though the survey as a whole has enough ground"
+    with scenarios {
+  (raised, dense, hill) =
+    (spot(6, 46, 1, 100, 45), spot(26, 46, 1, 99, 25), spot(46, 46, 0, 3, 400))
+  tiles: [(Str, Str)] = [
+    ("wood.xyz", small_wood),
+    ("raised.xyz", raised),
+    ("dense.xyz", dense),
+    ("hill.xyz", hill),
+  ]
+  with_tool(() => {
+    expect survey_small_wood(tiles, [stand("Oak", 0, 60)])
+      == CommandResult { stdout: raised_tiles_report }
+  })
+}
