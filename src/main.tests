@@ -593,3 +593,60 @@ test "a tile of elevations is named, though the survey as a whole has enough gro
       == CommandResult { stdout: raised_tiles_report }
   })
 }
+
+// How many points of each kind a file has.
+data Mix {
+  ground: Int where 0 <= it <= 2,
+  shrub: u8,
+  too_low: Int where 0 <= it <= 40,
+  too_high: Int where 0 <= it <= 40,
+  noise: u8,
+  is_text: Bool,
+}
+
+fn Mix.file(self, x: i32) -> List<u8> {
+  records = [(@ground, 49), (Int(@shrub), 50), (@too_low, -501), (@too_high, 12_001)].flat_map(
+    ((count, z)) => List.filled(count, Record { x, y: 0, z: i32(z) })
+  )
+  if @is_text {
+    return concat(["x y z\n", records.map(record => "{x} 0 {F64(record.z) / 100.0}\n").join("")])
+  }
+
+  las_file(records + List.filled(@noise, Record { x, y: 0, z: 0, class: 7 }))
+}
+
+fn warnings(files: Str) -> List<Text> {
+  outcome = run_canopy(files)
+  expect outcome.exit_code == 0
+  outcome.stdout.cut_text("\n\nPLOTS").0.lines()[2..].map(line => Text(line))
+}
+
+fn warning_of(name: Str) -> Text {
+  "Warning: hardly any points of {name} are on the ground. Are its heights elevations?"
+}
+
+test "a file gets a warning just when under 1% of all its points but noise are on the ground" (
+  mixes: [Mix; 3],
+) with scenarios {
+  with_tool(() => {
+    var expected = List<Text>()
+    for at, mix in reverse mixes {
+      write_file("tile{at}", mix.file(i32(at)))
+      if 99 * mix.ground < Int(mix.shrub) + mix.too_low + mix.too_high {
+        expected.push(warning_of("./tile{at}"))
+      }
+    }
+
+    expect warnings("./tile2 a.xyz ./tile1 ./tile0") == expected
+  })
+}
+
+test "the whole survey's warning stands alone" with scenarios {
+  with_tool(() => {
+    write_file("lowland.xyz", spot(0, 0, 0, 7700, 41))
+    expect warnings("a.xyz lowland.xyz") == [warning_of("lowland.xyz")]
+    write_file("lowland.xyz", spot(0, 0, 0, 7701, 41))
+    expect warnings("a.xyz lowland.xyz")
+      == ["Warning: hardly any points are on the ground. Are the heights elevations?"]
+  })
+}

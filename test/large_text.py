@@ -35,6 +35,16 @@ with open("map.csv", newline="") as file:
              for row in csv.DictReader(file) for layer in LAYERS}
 assert found == expected
 
+# A file is judged for elevations as a whole, though all its ground points are in its first job.
+for ground in (17_000, 16_999):
+    with open("high.xyz", "w") as file:
+        file.write("513010.25 5400010.75 0.10\n" * ground)
+        file.write("513010.25 5400010.75 45.00\n" * 99 * 17_000)
+    assert os.path.getsize("high.xyz") > 40 << 20
+    report = subprocess.check_output(command + ["high.xyz"], text=True)
+    assert ("hardly any points of high.xyz" in report) == (ground < 17_000), report
+os.remove("high.xyz")
+
 # Damage in the last part is found too, and its line is counted from the start of the file.
 with open("points.xyz", "a") as file:
     file.write("512010.25 54")
