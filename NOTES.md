@@ -14,8 +14,6 @@ SPEC.md is a short brief, so these were decided here. A forester should look the
 - **Is one model enough?** The plots name no species, so conifers and broadleaves share one fit.
 - **Can tiles overlap?** They're taken not to. Points in a tile's buffer, or in a copy of a file, count
   twice, which can lift a cell with too few points into a clearing. Overlapping tiles could be refused.
-- **Should each tile be checked for elevations?** Only the whole survey is. One tile that's 40 m too
-  high gives no warning, and if it has plots it spoils every stand's volume, marked or not.
 - **Does a last line need its line ending?** No, so plots or points that are cut short in their last
   number are read with the shorter number. Such a file could be refused, or get a warning.
 
@@ -56,7 +54,8 @@ SPEC.md is a short brief, so these were decided here. A forester should look the
 - A file of points that's changed or replaced while the points are read is refused. That's judged by
   its size, time and identity.
 - If most heights are impossible, the input is refused. If under 1% are in the ground layer, the
-  report warns that they may be elevations.
+  report warns that they may be elevations. Otherwise it warns, in the command line's order, of each
+  file with under 1% there. A file's share is of all its points but noise, impossible heights too.
 - "Least like any plot" goes by all the plots that have enough points, clearings too.
 - A suggestion is never a clearing, or a cell that the square around a plot reaches into. With over
   4,096 marked cells, it's chosen from an even sample, but the area that it brings into range is exact.

@@ -34,7 +34,8 @@ All three inputs have to be in metres, on the same projected map. Nothing checks
 - **Points** are one or more files, which can't be pipes. Each is uncompressed LAS 1.0 to 1.4, or
   text with `x y height` on each line, separated by spaces or commas. Heights are above the ground,
   and not elevations. Points that are withheld or classed as noise are set aside and counted, as are
-  heights below -5 m or above 120 m.
+  heights below -5 m or above 120 m. The report warns if the survey, or any one file, has under 1% of
+  its points on the ground, since they may be elevations. Those points are still used.
 - **`--plots`** is CSV with the columns `plot`, `x`, `y`, `radius_m` and `m3_per_ha`. It takes at
   least three plots that have canopy.
 - **`--stands`** is CSV with the columns `stand` and `wkt`, which is a POLYGON or a MULTIPOLYGON.
@@ -130,7 +131,7 @@ These are where the proofs stop. Most are compared with plain versions on genera
 - Reading: that every file's jobs are run, that a job passes on each of its lines or records once,
   and that a file which changes meanwhile is refused. Turning text into numbers, LAS scales into
   millimetres, and flags into noise, and which damage is refused.
-- The height moments, and the report's totals of points and cells.
+- The height moments, the report's totals of points and cells, and its warnings of elevations.
 - Reading the plots and the outlines. Which cells an outline encloses, and its area.
 - That main gives the report and the map the same survey, model and options.
 - Which cells get a line in the map, and joining and saving its lines. A line's position, stand,

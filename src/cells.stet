@@ -109,3 +109,16 @@ fn Cells.find_or_add_patch(edit self, place: Cell) -> u32 {
 
   at
 }
+
+// All the cells' tallies together.
+pub fn Cells.total(self) -> Tally {
+  var total = Tally {}
+  for _, tally in @large.by_cell { total.add(tally) }
+  for patch in @patches {
+    for tally in patch.tallies.value {
+      if tally.points() > 0 { total.add(tally.widened()) }
+    }
+  }
+
+  total
+}

@@ -23,6 +23,7 @@ test "each cell gets just its own heights, however the points are shared out" (
   for part in parts {
     var cells = Cells()
     for sample in part { cells.add(sample.cell(), SmallTally.of(sample.height)) }
+    expect cells.total() == Tally.of(part.map(sample => sample.height))
     whole.add(cells)
   }
 
@@ -44,6 +45,7 @@ test "a cell can have more points than a small tally holds" {
   cell = Cell { row: -3, column: 9 }
   var cells = Cells()
   for _ in 0..count { cells.add(cell, SmallTally.of(max_height)) }
+  expect cells.total().points() == count
   var whole = store_of(cells)
   whole.add(cells)
   expect tallies_in(whole).get(cell) == Tally.of(List<Height>.filled(2 * count, max_height))

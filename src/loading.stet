@@ -7,7 +7,7 @@ import ./las
 import ./plots { Circle }
 import ./points { Points, batch_size }
 import ./problem { Problem }
-import ./survey { Piece, Survey, Surveyor }
+import ./survey { Contents, Piece, Survey, Surveyor, Tile }
 import ./text_reader { TextReader, padding }
 import ./transpose
 
@@ -60,22 +60,29 @@ fn parts(total: Size, limit: Size) -> List<Part> {
   })
 }
 
-pub fn read_survey(files: [cli.File], grid: Grid, plots: [Circle]) -> Survey {
+pub data Loaded { survey: Survey, tiles: List<Tile> }
+
+pub fn read_survey(files: [cli.File], grid: Grid, plots: [Circle]) -> Loaded {
   stats = files.map(file => io.open(file.path()).stat())
   refuse_repeats(files, stats)
-  survey = cores.fold(
+  loaded = cores.fold(
     plan_jobs(files),
     :in_order,
-    Survey(plots),
+    Loaded { survey: Survey(plots), tiles: files.map(file => Tile { name: file.text() }) },
     job => run(job, files, grid, plots),
-    (edit whole, take piece) => whole.add(piece),
+    (edit whole, take done) => {
+      whole.survey.add(done.piece)
+      whole.tiles[done.file].contents.add(done.contents)
+    },
   )
 
   refuse_changes(files, stats)
-  survey
+  loaded
 }
 
-fn run(job: Job, files: [cli.File], grid: Grid, plots: [Circle]) -> Piece {
+data JobResult { file: Size, contents: Contents, piece: Piece }
+
+fn run(job: Job, files: [cli.File], grid: Grid, plots: [Circle]) -> JobResult {
   bytes = match job {
     :text(_, _, part) => part.size()
     :records(_, header, part) => part.size() * header.record_size
@@ -93,7 +100,8 @@ fn run(job: Job, files: [cli.File], grid: Grid, plots: [Circle]) -> Piece {
     fail problem.at(files[at].text())
   }
 
-  surveyor.finish()
+  piece = surveyor.finish()
+  JobResult { file: at, contents: piece.contents(), piece }
 }
 
 // A file that was named twice would have each of its points counted twice.

@@ -7,7 +7,7 @@ import ./canopy { MinPoints }
 import ./cell_map { CellMap, is_file_of, is_ordinary }
 import ./crowding { CoverPercent }
 import ./grid { CellMetres, Grid }
-import ./loading
+import ./loading { Loaded }
 import ./plots
 import ./problem { Problem }
 import ./report
@@ -37,7 +37,8 @@ fn run(options: Options) {
   grid = Grid { metres: options.cell_size }
   measured = parse_file(options.plots, text => plots.parse(text))
   stand_map = parse_file(options.stands, text => stands.parse(text, grid))
-  survey = loading.read_survey(options.points, grid, measured.map(plot => plot.circle))
+  Loaded { survey, tiles } =
+    loading.read_survey(options.points, grid, measured.map(plot => plot.circle))
   summary = survey.summary()
   if summary.set_aside.impossible > summary.totals.points {
     fail Problem("most heights are impossible: they have to be in metres above the ground")
@@ -46,7 +47,7 @@ fn run(options: Options) {
   // The assessment is dropped here, which leaves its memory for writing the map.
   (text, model) = {
     found = assessment.assess(survey, measured, stand_map, grid, options.min_points)
-    (report.text(summary, found, options.closed_cover), copy found.model)
+    (report.text(summary, tiles, found, options.closed_cover), copy found.model)
   } catch problem {
     fail problem.at(options.plots.text())
   }

@@ -7,11 +7,16 @@ import ./canopy_range { is_outside }
 import ./crowding { CoverPercent }
 import ./grid { metres_text }
 import ./model { Model }
-import ./survey { Summary }
+import ./survey { Summary, Tile }
 
-pub fn text(summary: Summary, found: Assessment, closed_cover: CoverPercent) -> Text {
+pub fn text(
+  summary: Summary,
+  tiles: [Tile],
+  found: Assessment,
+  closed_cover: CoverPercent,
+) -> Text {
   [
-    points_section(summary, found),
+    points_section(summary, tiles, found),
     plots_section(found),
     stands_section(found),
     crowded_section(found, closed_cover),
@@ -19,17 +24,27 @@ pub fn text(summary: Summary, found: Assessment, closed_cover: CoverPercent) -> 
   ].join("\n")
 }
 
-fn points_section(summary: Summary, found: Assessment) -> Text {
+fn points_section(summary: Summary, tiles: [Tile], found: Assessment) -> Text {
   var out = "{summary.totals.points.with_commas()} points in "
     + "{summary.totals.cells.with_commas()} cells of {found.grid.metres} m\n"
   out.add("Set aside: {summary.set_aside.noise.with_commas()} as noise, ")
   out.add("{summary.set_aside.impossible.with_commas()} with impossible heights\n")
-  if 100 * summary.totals.ground_points < summary.totals.points {
-    out.add("Warning: hardly any points are on the ground. Are the heights elevations?\n")
+  if is_hardly_any(summary.totals.ground_points, summary.totals.points) {
+    return out + "Warning: hardly any points are on the ground. Are the heights elevations?\n"
+  }
+
+  for tile in tiles {
+    (kept, impossible) = (tile.contents.kept, tile.contents.set_aside.impossible)
+    if is_hardly_any(kept.points_in(:ground), kept.points() + impossible) {
+      out.add("Warning: hardly any points of {tile.name} are on the ground. ")
+      out.add("Are its heights elevations?\n")
+    }
   }
 
   out
 }
+
+fn is_hardly_any(part: Int, whole: Int) -> Bool { 100 * part < whole }
 
 fn plots_section(found: Assessment) -> Text {
   header: List<Text> = ["Plot", "Points", "Height", "Spread", "Cover", "Measured m3/ha", "Fitted "]

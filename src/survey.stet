@@ -25,6 +25,19 @@ pub fn Survey.new(plots: [Circle]) -> Survey {
 // What one part of the input adds to a Survey.
 pub type Piece { cells: Cells = Cells(), plots: List<Tally>, set_aside: SetAside = SetAside {} }
 
+// What some of the input holds, wherever on the map that is.
+pub data Contents { kept: Tally = Tally {}, set_aside: SetAside = SetAside {} }
+
+pub fn Piece.contents(self) -> Contents { Contents { kept: @cells.total(), set_aside: @set_aside } }
+
+pub fn Contents.add(edit self, other: Contents) {
+  @kept.add(other.kept)
+  @set_aside.add(other.set_aside)
+}
+
+// A file of points, by its name on the command line.
+pub data Tile { name: Text, contents: Contents = Contents {} }
+
 pub data Summary { totals: Totals, set_aside: SetAside }
 
 pub fn Survey.summary(self) -> Summary {
