@@ -650,3 +650,13 @@ test "the whole survey's warning stands alone" with scenarios {
       == ["Warning: hardly any points are on the ground. Are the heights elevations?"]
   })
 }
+
+test "a copy of a tile is refused, and doesn't make a clearing of too few points" with scenarios {
+  pond = spot(66, 6, 2)
+  tiles: [(Str, Str)] = [("pond.xyz", pond), ("wood.xyz", small_wood), ("again/pond2.xyz", pond)]
+  with_tool(() => {
+    expect survey_small_wood(tiles, [stand("Oak", 0, 80)])
+      == refusal("again/pond2.xyz: it's a copy of pond.xyz")
+    expect read_file("map.csv") is none
+  })
+}
