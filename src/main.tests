@@ -660,3 +660,85 @@ test "a copy of a tile is refused, and doesn't make a clearing of too few points
     expect read_file("map.csv") is none
   })
 }
+
+const two_passes_report = """
+  28 points in 4 cells of 20 m
+  Set aside: 0 as noise, 0 with impossible heights
+
+  PLOTS
+  Plot  Points  Height  Spread  Cover  Measured m3/ha  Fitted
+  A          8  10.0 m   0.0 m    75%             120     120
+  B          8  20.0 m   0.0 m    75%             240     240
+  C          8  30.0 m   0.0 m    75%             360     360
+  m3/ha = cover x (16.000 x mean height + 0.0000 x mean squared height)
+  Typical error for a plot that's left out of the fit: 0 m3/ha
+
+  VOLUME BY STAND
+  Stand  Hectares  m3/ha   Volume m3   Outside range  Clearing  Too few points
+  Oak        0.16    221*         35*            25%        0%              0%
+  Total      0.16    221*         35*
+  * Includes canopy outside the range of the measured plots.
+
+  CROWDED STANDS
+  None.
+  Crowded: half or more of the measured cells have 85% cover or more, and are at least 8.0 m high.
+
+  WHERE ANOTHER PLOT WOULD HELP MOST
+  Stand   x   y  Height  Cover                        Why
+  Oak    70  10  20.5 m    50%  brings 0.04 ha into range
+
+  """
+
+test "two passes that differ in one height are both counted" with scenarios {
+  (first, second) = (small_wood + spot(66, 6, 1, 1, 20), small_wood + spot(66, 6, 1, 1, 21))
+  with_tool(() => {
+    write_file("map.csv", "")
+    expect survey_small_wood([("pass1.xyz", first), ("pass2.xyz", second)], [stand("Oak", 0, 80)])
+      == CommandResult { stdout: two_passes_report }
+  })
+}
+
+// 1,501 points, of which one is moved. These files have one size and the same heights, so only a
+// byte or two tells them apart.
+fn strip(moved: Int, is_text: Bool) -> List<u8> {
+  xs = List.filled_by(1501, n => i32(n == moved))
+  if is_text { return xs.map(x => "{x} 0 0\n").join("").into_bytes() }
+  las_file(xs.map(x => Record { x, y: 0, z: 0 }))
+}
+
+test "files are refused just when one has the bytes of another, wherever the rest differ" (
+  choices: [u8; 4],
+  is_text: Bool,
+) with scenarios {
+  strips = choices.map(choice => strip([0, 1, 749, 750, 751, 1499, 1500][choice % 7], is_text))
+  with_tool(() => {
+    for at, bytes in strips { write_file("strip{at}", bytes) }
+    outcome = run_canopy("strip0 strip1 a.xyz strip2 strip3")
+    for at, bytes in strips {
+      if strips[..at].find(bytes) is some(earlier) {
+        expect outcome == refusal("strip{at}: it's a copy of strip{earlier}")
+        return
+      }
+    }
+
+    expect outcome.exit_code == 0 and outcome.stdout.starts_with("6,304 points")
+  })
+}
+
+test "a copy is refused if it holds a point, even one that's set aside" with scenarios {
+  (bytes, has_point) = each(
+    (las_file([]), false),
+    (concat(["x y z\n\n"]), false),
+    (las_file([Record { x: 0, y: 0, z: 0, is_withheld: true }]), true),
+    (concat(["0 0 400\n"]), true),
+  )
+  with_tool(() => {
+    for name in ["c", "d"] { write_file(name, bytes) }
+    expect run_canopy("a.xyz b.xyz c d")
+      == if has_point {
+        refusal("d: it's a copy of c")
+      } else {
+        CommandResult { stdout: expected_report }
+      }
+  })
+}
