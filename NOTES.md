@@ -12,8 +12,6 @@ SPEC.md is a short brief, so these were decided here. A forester should look the
 - **What is crowded?** The plots give no stem counts, so it is judged from the canopy alone. Cover
   depends on the scanner and the season, so the default of 85% may need changing.
 - **Is one model enough?** The plots name no species, so conifers and broadleaves share one fit.
-- **Can tiles overlap?** They're taken not to. Points in a tile's buffer, or in a copy of a file, count
-  twice, which can lift a cell with too few points into a clearing. Overlapping tiles could be refused.
 - **Does a last line need its line ending?** No, so plots or points that are cut short in their last
   number are read with the shorter number. Such a file could be refused, or get a warning.
 
@@ -47,6 +45,8 @@ SPEC.md is a short brief, so these were decided here. A forester should look the
   out. An overlap that is too thin to have a centre isn't noticed.
 - All the corners of a ring need as many numbers as its first, so a lost comma is refused.
 - Two plots or two stands with one name are refused, and so is a file of points that's named twice.
+- A copy is refused even if all its points are set aside. It's found after the points are read, and
+  only the first on the command line is named.
 - A LAS file is refused if it has more or fewer records than its header lists. A text file that was
   cut short can't be told from a whole one, unless its last line is left without three numbers.
 - A LAS file is refused if it has zeros in place of 20 or more records in a row, as an unfinished

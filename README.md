@@ -36,6 +36,9 @@ All three inputs have to be in metres, on the same projected map. Nothing checks
   and not elevations. Points that are withheld or classed as noise are set aside and counted, as are
   heights below -5 m or above 120 m. The report warns if the survey, or any one file, has under 1% of
   its points on the ground, since they may be elevations. Those points are still used.
+- **Overlaps count twice.** Two files that hold points and have exactly the same bytes are refused.
+  Files that differ at all are both counted, since flight strips really overlap. So tiles' buffers
+  count twice unless they're removed or withheld.
 - **`--plots`** is CSV with the columns `plot`, `x`, `y`, `radius_m` and `m3_per_ha`. It takes at
   least three plots that have canopy.
 - **`--stands`** is CSV with the columns `stand` and `wkt`, which is a POLYGON or a MULTIPOLYGON.
@@ -84,7 +87,8 @@ files cached. Just reading them takes 0.15 s.
 The quickest inputs are LAS whose scales are whole millimetres, and text with up to three decimal
 places and 32 bytes a line. Others are read a point at a time, which takes several times as long.
 Memory grows with the area that has points, in patches of 8 by 8 cells. So points that are scattered
-more thinly than one to a patch are costly, at about 3 KB each.
+more thinly than one to a patch are costly, at about 3 KB each. To find copies, a file is read
+again only if another has the same size, the same tally of heights and the same 4 KB at each end.
 
 ## What's proved, and what's tested
 The proofs are for every input, and about the code that a run uses. They cover the calls that
@@ -130,7 +134,7 @@ Printing:
 These are where the proofs stop. Most are compared with plain versions on generated input.
 - Reading: that every file's jobs are run, that a job passes on each of its lines or records once,
   and that a file which changes meanwhile is refused. Turning text into numbers, LAS scales into
-  millimetres, and flags into noise, and which damage is refused.
+  millimetres, and flags into noise, which damage is refused, and finding copies.
 - The height moments, the report's totals of points and cells, and its warnings of elevations.
 - Reading the plots and the outlines. Which cells an outline encloses, and its area.
 - That main gives the report and the map the same survey, model and options.

@@ -2,6 +2,7 @@
 import cli
 import cores
 import io
+import ./copies { refuse_copies }
 import ./grid { Grid }
 import ./las
 import ./plots { Circle }
@@ -76,6 +77,7 @@ pub fn read_survey(files: [cli.File], grid: Grid, plots: [Circle]) -> Loaded {
     },
   )
 
+  refuse_copies(files, stats, loaded.tiles)
   refuse_changes(files, stats)
   loaded
 }

@@ -35,6 +35,8 @@ pub fn Contents.add(edit self, other: Contents) {
   @set_aside.add(other.set_aside)
 }
 
+pub fn Contents.has_points(self) -> Bool { self != Contents {} }
+
 // A file of points, by its name on the command line.
 pub data Tile { name: Text, contents: Contents = Contents {} }
 
