@@ -386,6 +386,47 @@ fn survey_small_wood(
   run_canopy("--min-points 4 --map map.csv " + tiles.map(((name, _)) => Text(name)).join(" "))
 }
 
+const four_cells_report = """
+  16 points in 4 cells of 20 m
+  Set aside: 0 as noise, 0 with impossible heights
+
+  PLOTS
+  Plot  Points  Height  Spread  Cover  Measured m3/ha  Fitted
+  A          4  10.0 m   0.0 m    75%             120     120
+  B          4  20.0 m   0.0 m    75%             240     240
+  C          4  30.0 m   0.0 m    75%             360     360
+  m3/ha = cover x (16.000 x mean height + 0.0000 x mean squared height)
+  Typical error for a plot that's left out of the fit: 0 m3/ha
+
+  VOLUME BY STAND
+  Stand  Hectares  m3/ha   Volume m3   Outside range  Clearing  Too few points
+  Oak        0.16    240          38              0%        0%              0%
+  Total      0.16    240          38
+
+  CROWDED STANDS
+  None.
+  Crowded: half or more of the measured cells have 85% cover or more, and are at least 8.0 m high.
+
+  WHERE ANOTHER PLOT WOULD HELP MOST
+  Stand   x   y  Height  Cover                  Why
+  Oak    70  10  20.0 m    75%  least like any plot
+
+  """
+
+test "a run that forgot the map's name can be repeated with it, over an earlier map"
+    with scenarios {
+  east = spot(66, 6, 1, 3, 20)
+  with_tool(() => {
+    _ = survey_small_wood([("a.xyz", east), ("b.xyz", small_wood)], [stand("Oak", 0, 80)])
+    whole_map = read_file("map.csv")
+    write_file("map.csv", map_start + "\n")
+    expect run_canopy("--min-points 4 --map a.xyz b.xyz") == not_a_map
+    expect run_canopy("--min-points 4 --map map.csv a.xyz b.xyz")
+      == CommandResult { stdout: four_cells_report }
+    expect read_file("map.csv") == whole_map
+  })
+}
+
 const third_measured_report = """
   23 points in 6 cells of 20 m
   Set aside: 0 as noise, 0 with impossible heights
