@@ -1,19 +1,7 @@
 # Notes
 
 ## Open questions
-SPEC.md is a short brief, so these were decided here. A forester should look them over.
-
-- **How few points are too few?** Under 100 in a cell or a plot, unless `--min-points` says
-  otherwise. Only the count is tested, so one that the flight half covers is judged by that half.
-- **What is a clearing?** A cell with enough points, of which under 10% are 2 m or more above ground.
-- **What is the range of the plots?** From the lowest plot to the highest, in cover, mean height,
-  spread and each of the model's two terms. A cell that is beyond them in any one is outside. With
-  few plots that marks most stands, so the report also says how much of each is outside.
-- **What is crowded?** The plots give no stem counts, so it is judged from the canopy alone. Cover
-  depends on the scanner and the season, so the default of 85% may need changing.
-- **Is one model enough?** The plots name no species, so conifers and broadleaves share one fit.
-- **Does a last line need its line ending?** No, so plots or points that are cut short in their last
-  number are read with the shorter number. Such a file could be refused, or get a warning.
+None.
 
 ## Rules that must always hold
 1. The count of points in each layer is exactly what counting them one by one gives.
@@ -33,6 +21,8 @@ SPEC.md is a short brief, so these were decided here. A forester should look the
 - Cell edges lie on multiples of the cell size. A cell has its south and west edges.
 - A plot has the points on its edge. Plots may overlap, and needn't be in a stand.
 - Every laser return counts, and not only first returns. Buildings and wires aren't told from trees.
+- Enough points is judged by count alone, so a cell that the flight half covers goes by that half.
+- All species share one fit, for now.
 - Canopy is compared with the plots as the map prints it, to a centimetre and 0.01% of cover.
 - A clearing gets an estimate like any other cell, and so is marked unless a plot is as open.
 - A plot with too few points is listed, but is in neither the fit nor the range.

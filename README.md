@@ -43,6 +43,9 @@ All three inputs have to be in metres, on the same projected map. Nothing checks
   least three plots that have canopy.
 - **`--stands`** is CSV with the columns `stand` and `wkt`, which is a POLYGON or a MULTIPOLYGON.
 
+A last line needs no line ending, since spreadsheets often omit it. So a number that's cut short
+there goes unnoticed.
+
 | Option | Default | Meaning |
 |-|-|-|
 | `--map FILE` | | Writes each cell's centre, layers, moments, estimate and mark as CSV |
@@ -140,8 +143,10 @@ These are where the proofs stop. Most are compared with plain versions on genera
 - That main gives the report and the map the same survey, model and options.
 - Which cells get a line in the map, and joining and saving its lines. A line's position, stand,
   percentages, moments and volume.
+- That a map replaces nothing but an empty file or an earlier map.
 - The fit and the volumes, crowding and the suggestions. Laying out the report's tables, and its notes.
-  That each table reaches the report, and that there's a total.
+  That each table reaches the report, and that there's a total, with the area and volume of just the
+  stands that have an estimate.
 
 test/large_survey.py also checks the built program on 20 million LAS points against plain Python, on
 one core and on four, and test/large_text.py on 100 MB of text. All the test data is made up: no real
