@@ -1,7 +1,12 @@
 # Notes
 
 ## Open questions
-None.
+- **Should a clearing count toward a type's three plots?** The ticket counts every plot that has canopy,
+  as a run without types does, so one with 5% cover counts. If that's a type's third plot, the type stops
+  borrowing, and those of its wooded cells that its wooded plots reach from both sides lose their marks.
+  A run on just that type leaves them unmarked too, as rule 10 asks. So rule 9 is taken to be about the
+  range, which a clearing never widens for a wooded cell. If it's meant to cover the end of borrowing
+  too, a type has to need three wooded plots.
 
 ## Rules that must always hold
 1. The count of points in each layer is exactly what counting them one by one gives.
@@ -15,6 +20,11 @@ None.
 7. Writing a map never destroys anything but an earlier map.
 8. A stand that's under half measured never has a volume, or a part in the total.
 9. A plot that's a clearing never takes the mark off a wooded cell.
+10. A type with its own fit gets exactly the estimates and marks that a run on just its plots and stands
+    would give. Another type's plot never changes them.
+11. A borrowed estimate is always marked, and so is every sum that includes one.
+12. Each stand with an estimate counts in exactly one type's row, so before rounding the types add up to
+    the total.
 
 ## Other rules
 - Coordinates and heights are rounded to a millimetre, and heights then down to a centimetre.
@@ -22,7 +32,17 @@ None.
 - A plot has the points on its edge. Plots may overlap, and needn't be in a stand.
 - Every laser return counts, and not only first returns. Buildings and wires aren't told from trees.
 - Enough points is judged by count alone, so a cell that the flight half covers goes by that half.
-- All species share one fit, for now.
+- The column that `--types` names is found ignoring surrounding spaces and the case of A to Z, and may be
+  one that has another use. A name of only spaces is empty, and exits with 2.
+- A blank type exits with 1. A row that has only a type isn't an empty row, so it's refused too.
+- Types are ordered and spelled as they first appear in the stands, and then in the plots.
+- A type that has plots and no stand gets its lines under the plots, but no row of volume.
+- A type whose stands have no estimate shows `0.00`, `-` and `-`.
+- Crowded stands are one list, whatever their types.
+- A borrowing type's suggestions are chosen with the borrowed fit, as if whatever plots it has gave it a
+  range. A plot of any type keeps a suggestion off its ground.
+- With types, the map's last column is blank outside the stands, and filled even for a cell with too few
+  points. Maps with and without that column may replace each other.
 - Canopy is compared with the plots as the map prints it, to a centimetre and 0.01% of cover.
 - A clearing gets an estimate like any other cell, and so is marked unless a plot is as open.
 - A plot with too few points is listed, but is in neither the fit nor the range.
@@ -46,9 +66,10 @@ None.
 - If most heights are impossible, the input is refused. If under 1% are in the ground layer, the
   report warns that they may be elevations. Otherwise it warns, in the command line's order, of each
   file with under 1% there. A file's share is of all its points but noise, impossible heights too.
-- "Least like any plot" goes by all the plots that have enough points, clearings too.
+- "Least like any plot" goes by all the type's plots that have enough points, clearings too.
 - A suggestion is never a clearing, or a cell that the square around a plot reaches into. With over
-  4,096 marked cells, it's chosen from an even sample, but the area that it brings into range is exact.
+  4,096 marked cells of its type, it's chosen from an even sample, but the area that it brings into range
+  is exact.
 - `--map` is refused if it names one of the inputs, or the file that the report is going to. Through a
   link to the file of standard output or standard error, the map is added to that stream.
 - The map's file is checked before the points are read, and again just before the map is written.
