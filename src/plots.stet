@@ -28,14 +28,16 @@ pub fn Circle.has(self, position: Position) -> Bool {
     and east * east + north * north <= @radius * @radius
 }
 
-pub data Plot { name: Text, circle: Circle, m3_per_ha: F64 }
+// The type is as its row spells it, and is blank in a run without types.
+pub data Plot { name: Text, circle: Circle, m3_per_ha: F64, forest_type: Text = "" }
 
 // The heaviest forests on Earth hold about a tenth of this.
 const max_m3_per_ha = 100_000.0
 
-pub fn parse(text: Str) -> List<Plot> {
+pub fn parse(text: Str, type_column: Str? = none) -> List<Plot> {
   var plots = List<Plot>(), names = Set<Text>()
-  sheet.each_row(text, ["plot", "x", "y", "radius_m", "m3_per_ha"], fields => {
+  columns = sheet.with_types(["plot", "x", "y", "radius_m", "m3_per_ha"], type_column)
+  sheet.each_row(text, columns, fields => {
     plot = parse_plot(fields)
     if names.has(plot.name) { fail Problem("plot {plot.name} is listed twice") }
     names.add(plot.name)
@@ -46,8 +48,11 @@ pub fn parse(text: Str) -> List<Plot> {
 }
 
 fn parse_plot(fields: [Text]) -> Plot {
-  [name, x, y, radius, volume] = fields else panic("there's a field for each column")
+  [name, x, y, radius, volume, ..] = fields else panic("there's a field for each column")
   if name.is_empty() { fail Problem("the plot has no name") }
+
+  forest_type = fields.get(5)
+  if forest_type == "" { fail Problem("the plot has no type") }
 
   centre = Position {
     x: parse_coordinate(x) else fail Problem("x isn't a coordinate in metres"),
@@ -60,7 +65,8 @@ fn parse_plot(fields: [Text]) -> Plot {
   }
 
   if volume.to_float() is some(m3_per_ha) and 0.0 <= m3_per_ha <= max_m3_per_ha {
-    return Plot { name, circle, m3_per_ha: m3_per_ha.abs() }  // This turns -0 into 0.
+    // `abs` turns -0 into 0.
+    return Plot { name, circle, m3_per_ha: m3_per_ha.abs(), forest_type: forest_type else "" }
   }
 
   fail Problem("m3_per_ha isn't a number from 0 to {max_m3_per_ha}")

@@ -1,7 +1,7 @@
 const header = "plot,x,y,radius_m,m3_per_ha\n"
 
-fn problem_in(text: Str) -> Text {
-  _ = parse(text) catch problem { return problem.message }
+fn problem_in(text: Str, type_column: Str? = none) -> Text {
+  _ = parse(text, type_column) catch problem { return problem.message }
   "none"
 }
 
@@ -25,6 +25,20 @@ test "a plot that wasn't measured isn't taken to be empty" {
   expect problem_in(header + "A,0,0,10," + each("", "-1", "nan", "1e9"))
     == "line 2: m3_per_ha isn't a number from 0 to 100000"
 }
+
+const typed_header = " KIND ,{header}"
+
+test "a plot has a type only if its column is asked for" {
+  text = typed_header + " Scots Pine ,A,0,0,10,5\n,,,,,\n"
+  expect parse(text, each("kind", "Kind")).map(plot => plot.forest_type) == ["Scots Pine"]
+  expect parse(text, "plot").map(plot => plot.forest_type) == ["A"]
+  expect parse(text).map(plot => plot.forest_type) == [""]
+}
+
+expect problem_in(header, "kind") == "there's no column called kind"
+expect problem_in(typed_header + " ,A,0,0,10,5", "kind") == "line 2: the plot has no type"
+expect problem_in(typed_header + " ,A,0,0,10,5") == "none"
+expect problem_in(typed_header + "fir,,,,,", "kind") == "line 2: the plot has no name"
 
 test "a circle has its edge, and nothing beyond it" {
   circle = Circle { centre: Position { x: 10, y: 20 }, radius: 5000 }

@@ -11,6 +11,13 @@ pub fn each_row(text: Str, columns: [Str], handle: fn([Text]) fails Problem) {
   })
 }
 
+// The columns to read, with the one for forest types last if there is one.
+pub fn with_types(columns: [Str], type_column: Str?) -> List<Str> {
+  var all = copy columns
+  if type_column is some(column) { all.push(column) }
+  all
+}
+
 data Row { line: Int, fields: List<Text> }
 
 fn Row.locate(self, problem: Problem) -> Problem { problem.at("line {@line}") }
@@ -52,7 +59,7 @@ fn read_rows(text: Str, columns: [Str], handle: fn(take Row) fails Problem) {
     var reader = csv.named_reader(text, ',')
     reader.rename_columns(name => name.trim().lower_ascii())
     places = columns.map(column => {
-      reader.names.find_where(name => name == column)
+      reader.names.find_where(name => name.equals_no_case_ascii(column))
         else fail Problem("there's no column called {column}")
     })
 

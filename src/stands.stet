@@ -4,7 +4,8 @@ import ./problem { Problem }
 import ./sheet
 import ./wkt
 
-pub data Stand { name: Text, hectares: F64, cell_count: Int = 0 }
+// The type is as its row spells it, and is blank in a run without types.
+pub data Stand { name: Text, hectares: F64, cell_count: Int = 0, forest_type: Text = "" }
 
 // `stand` is a position in the list of stands.
 pub data StandSpan { span: Span, stand: Size }
@@ -46,15 +47,16 @@ fn read_ground(shape: Str, grid: Grid) -> Ground {
   :enclosed(spans, outline.hectares())
 }
 
-pub fn parse(text: Str, grid: Grid) -> StandMap {
+pub fn parse(text: Str, grid: Grid, type_column: Str? = none) -> StandMap {
   var stands = List<Stand>(), spans = List<StandSpan>(), names = Set<Text>()
   sheet.each_prepared_row(
     text,
-    ["stand", "wkt"],
+    sheet.with_types(["stand", "wkt"], type_column),
     fields => read_ground(fields[1], grid),
     (fields, ground) => {
-      name = fields[0]
+      (name, forest_type) = (fields[0], fields.get(2))
       if name.is_empty() { fail Problem("the stand has no name") }
+      if forest_type == "" { fail Problem("the stand has no type") }
       if names.has(name) { fail Problem("stand {name} is listed twice") }
       names.add(name)
 
@@ -63,7 +65,7 @@ pub fn parse(text: Str, grid: Grid) -> StandMap {
         :enclosed(inside, hectares) => {
           if hectares <= 0.0 { fail Problem("stand {name} has no area") }
           for span in inside { spans.push(StandSpan { span, stand: stands.size }) }
-          stands.push(Stand { name, hectares })
+          stands.push(Stand { name, hectares, forest_type: forest_type else "" })
         }
       }
     },

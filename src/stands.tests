@@ -61,3 +61,16 @@ test "the first problem in the file is the one reported" {
     == "line {count + 2}: expected POLYGON or MULTIPOLYGON"
   expect problem_in(good + later).starts_with("line {count + 2}: ")
 }
+
+test "a stand has a type only if its column is asked for, and then it needs one" {
+  text = "Kind,stand,wkt\n Oak ," + small.row("A")
+  expect parse(text, ten_metres, "kind").stands[0].forest_type == "Oak"
+  expect parse(text, ten_metres).stands[0].forest_type == ""
+  expect parse(text, ten_metres, "species") fails Problem {
+    message: "there's no column called species",
+  }
+
+  expect parse(text + " ," + small.row("B"), ten_metres, "kind") fails Problem {
+    message: "line 3: the stand has no type",
+  }
+}
