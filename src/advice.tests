@@ -1,9 +1,9 @@
 import random
-import ./assessment { MeasuredCell, PlotResult, StandResult }
+import ./assessment { MeasuredCell, StandResult }
 import ./fit { Sample }
 import ./grid { Cell, Grid, Span }
 import ./model { Model }
-import ./plots { Circle, Plot }
+import ./plots { Circle, Plot, PlotResult }
 import ./stands { Stand }
 
 fn canopy_of(metres: Length) -> Canopy {

@@ -6,13 +6,10 @@ import ./cell_store { CellStore }
 import ./fit { Sample }
 import ./grid { Cell, Grid, Span }
 import ./model { Estimate, Model }
-import ./plots { Plot }
+import ./plots { Plot, PlotResult }
 import ./stands { Stand, StandMap }
 import ./survey { Survey }
 import ./tally { max_height }
-
-// A plot with too few points has no canopy, and is left out of the model.
-pub data PlotResult { plot: Plot, points: Int, canopy: Canopy? }
 
 // A cell that has enough points, in 6 bytes.
 pub type MeasuredCell {

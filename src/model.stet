@@ -13,7 +13,7 @@ pub type Model {
   claim @range.is_range_of(@plots)
 
 // Two plots fix the two coefficients, and it takes a third to test them.
-const min_plots = 3
+pub const min_plots = 3
 
 pub fn Model.new(samples: [Sample]) -> Model {
   claim if succeeds { result.plots == samples.map(sample => sample.canopy) }
@@ -30,11 +30,21 @@ pub fn Model.new(samples: [Sample]) -> Model {
   Model { plots, range, fit: Fit.of(samples), error: fit.leave_one_out_error(samples) }
 }
 
+// The same fit, for trees that its plots don't stand for. It has no range, so it marks everything.
+pub fn Model.borrowed(self) -> Model {
+  claim result.is_borrowed() and identical(result.fit, @fit)
+
+  Model { ..self, plots: [], range: PlotRange.of([]) }
+}
+
+pub fn Model.is_borrowed(self) -> Bool { @plots.is_empty() }
+
 // Cubic metres, or cubic metres a hectare.
 pub type Estimate { pub readonly amount: F64, pub readonly is_marked: Bool }
 
 pub fn Model.per_hectare(self, canopy: Canopy) -> Estimate {
   claim result.is_marked == is_outside(@plots, canopy)
+  claim if @is_borrowed() { result.is_marked }
 
   // Nobody is given a plain figure for trees that are taller or denser than any that they measured.
   claim result.is_marked or any plot in @plots { plot.height >= canopy.height }

@@ -1,4 +1,6 @@
 // The forester's plots: circles in which the timber was measured on the ground.
+import ./canopy { Canopy }
+import ./fit { Sample }
 import ./grid { Position, parse_coordinate }
 import ./problem { Problem }
 import ./sheet
@@ -30,6 +32,13 @@ pub fn Circle.has(self, position: Position) -> Bool {
 
 // The type is as its row spells it, and is blank in a run without types.
 pub data Plot { name: Text, circle: Circle, m3_per_ha: F64, forest_type: Text = "" }
+
+// A plot with too few points has no canopy, and is left out of the model.
+pub data PlotResult { plot: Plot, points: Int, canopy: Canopy? }
+
+pub fn PlotResult.sample(self) -> Sample? {
+  Sample { canopy: try @canopy, m3_per_ha: @plot.m3_per_ha }
+}
 
 // The heaviest forests on Earth hold about a tenth of this.
 const max_m3_per_ha = 100_000.0

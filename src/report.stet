@@ -1,12 +1,13 @@
 // Words the report.
 import unicode
 import ./advice
-import ./assessment { Assessment, PlotResult, StandResult }
+import ./assessment { Assessment, StandResult }
 import ./canopy { Canopy }
 import ./canopy_range { is_outside }
 import ./crowding { CoverPercent }
 import ./grid { metres_text }
 import ./model { Model }
+import ./plots { PlotResult }
 import ./survey { Summary, Tile }
 
 pub fn text(
