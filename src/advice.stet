@@ -36,7 +36,7 @@ const max_sample = 4096
 
 // Each suggestion supposes that those before it have been measured.
 pub fn suggest(found: Assessment, count: Size, sample_size: Size = max_sample) -> List<Suggestion> {
-  var range = found.model.range, known = copy found.model.plots
+  var range = found.types.all_plots.range, known = copy found.types.all_plots.plots
   var marked = parallel.filled_by(found.stands.size, stand => marked_cells(found, stand))
   var free = parallel.filled_by(found.stands.size, stand => only_free(found, stand, marked[stand]))
   var taken = List<Pick>(), suggestions = List<Suggestion>()
@@ -69,7 +69,7 @@ fn marked_cells(found: Assessment, stand: Size) -> List<u32> {
   var marked = List<u32>()
   marked.reserve_exact(result.marked_cells)
   for at, cell in result.cells {
-    if not found.model.range.has(cell.canopy()) { marked.push(u32(at)) }
+    if not found.types.all_plots.range.has(cell.canopy()) { marked.push(u32(at)) }
   }
 
   marked
@@ -145,7 +145,7 @@ fn Witness.of(canopy: Canopy, found: Assessment, range: PlotRange) -> Witness {
     if measure.of(canopy) > interval.high { beyond.push((2 * at + 1, reach(canopy, 2 * at + 1))) }
   }
 
-  Witness { m3_per_ha: found.model.per_hectare(canopy).amount, beyond }
+  Witness { m3_per_ha: found.types.all_plots.per_hectare(canopy).amount, beyond }
 }
 
 // Finds the candidate whose canopy would bring the most marked timber into range.

@@ -32,7 +32,6 @@ fn woodland(heights: [Length], plot_column: Int = -5) -> Assessment {
       points: 1,
       canopy: sample.canopy,
     }),
-    Model(samples),
     [stand],
     _ => (cells, [Span { row: 0, first: 0, end: cells.size }]),
   )
@@ -88,9 +87,9 @@ fn plain_suggest(found: Assessment, count: Size, limit: Size) -> List<Suggestion
     }
   }
 
-  var known = copy found.model.plots, suggestions = List<Suggestion>()
+  var known = copy found.types.all_plots.plots, suggestions = List<Suggestion>()
   for _ in 0..count {
-    next = plain_best_widening(all, free, known, found.model, limit)
+    next = plain_best_widening(all, free, known, found.types.all_plots, limit)
       else plain_widest_gap(free, known)
       else break
     known.push(next.site.canopy)
@@ -200,7 +199,7 @@ fn random_woodland(edit rng: random.Rng) -> Assessment {
   })
 
   stands = measured.map(_ => Stand { name: "S", hectares: 1.0, cell_count: 100 })
-  Assessment(Grid { metres: 20 }, plots, Model(samples), stands, at => measured[at])
+  Assessment(Grid { metres: 20 }, plots, stands, at => measured[at])
 }
 
 test "the suggestions are the plain version's" (seed: u32) {

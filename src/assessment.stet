@@ -3,7 +3,7 @@ import parallel
 import ./canopy { Canopy, MinPoints, canopy_of, full_cover }
 import ./canopy_range { is_outside }
 import ./cell_store { CellStore }
-import ./fit { Sample }
+import ./forest_types { ForestTypes }
 import ./grid { Cell, Grid, Span }
 import ./model { Estimate, Model }
 import ./plots { Plot, PlotResult }
@@ -93,7 +93,7 @@ pub fn StandResult.place(self, at: Size) -> Cell {
 pub type Assessment {
   pub readonly grid: Grid,
   pub readonly plots: List<PlotResult>,
-  pub readonly model: Model,
+  pub readonly types: ForestTypes,
   pub readonly stands: List<StandResult>,
 }
   // No volume rests on more unmeasured cells than measured ones.
@@ -101,14 +101,17 @@ pub type Assessment {
     stand.per_hectare is none or stand.stand.cell_count - stand.cells.size <= stand.cells.size
   }
   claim every stand in @stands { stand.has_estimate() == stand.is_half_measured() }
-  claim every stand in @stands {
-    stand.marked_cells == stand.cells.count(cell => is_outside(@model.plots, cell.canopy()))
-  }
+  claim every stand in @stands { stand.marked_cells == stand.cells_outside(@types) }
   claim every stand in @stands {
     if stand.per_hectare is some(estimate) {
-      estimate.is_marked == any cell in stand.cells { is_outside(@model.plots, cell.canopy()) }
+      estimate.is_marked == (stand.cells_outside(@types) > 0)
     }
   }
+
+// How many of the stand's measured cells are outside its type's range.
+pub spec fn StandResult.cells_outside(self, types: ForestTypes) -> Int {
+  @cells.count(cell => is_outside(types.model_for(@stand.forest_type).plots, cell.canopy()))
+}
 
 // What the claims mean by the canopy of a cell.
 pub fn canopy_at(store: CellStore, row: Int, column: Int, min_points: MinPoints) -> Canopy? {
@@ -165,7 +168,7 @@ pub fn assess(
   }
 
   claim if succeeds {
-    result.model.plots == survey.plots.filter_map(tally => canopy_of(tally, min_points))
+    result.types.all_plots.plots == survey.plots.filter_map(tally => canopy_of(tally, min_points))
   }
 
   // Every stand is listed, with just those of its cells that have enough points, once each.
@@ -183,7 +186,7 @@ pub fn assess(
       every cell: Cell {
         if stand_map.has(at, cell)
             and canopy_at(survey.cells, cell.row, cell.column, min_points) is some(found)
-            and is_outside(result.model.plots, found) {
+            and is_outside(result.types.model_for(listed.stand.forest_type).plots, found) {
           listed.marked_cells > 0
             and if listed.is_half_measured() { listed.per_hectare?.is_marked == true }
         }
@@ -202,7 +205,7 @@ pub fn assess(
     is_not_left_out(survey.cells, stand_map, at, cell, min_points)
   }
 
-  var results = List<PlotResult>(), samples = List<Sample>()
+  var results = List<PlotResult>()
   for next, plot in plots {
     invariant results.size == next and every at, listed in results {
       identical(listed.plot, plots[at])
@@ -210,40 +213,29 @@ pub fn assess(
         and listed.canopy == canopy_of(survey.plots[at], min_points)
     }
 
-    invariant samples.map(sample => sample.canopy)
-      == survey.plots[..next].filter_map(tally => canopy_of(tally, min_points))
-
     measured = canopy_of(survey.plots[next], min_points)
     results.push(PlotResult { plot, points: survey.plots[next].points(), canopy: measured })
-    if measured is some(found) {
-      samples.push(Sample { canopy: found, m3_per_ha: plot.m3_per_ha })
-    }
   }
 
   spans = stand_map.spans_by_stand()
-  Assessment(
-    grid,
-    results,
-    Model(samples),
-    stand_map.stands,
-    at => measure(survey.cells, spans[at], min_points),
-  )
+  Assessment(grid, results, stand_map.stands, at => measure(survey.cells, spans[at], min_points))
 }
 
 // `cells_of` gives the measured cells of the stand at a position in the list, and their spans.
+// Fails if too few of the plots can be used.
 pub fn Assessment.new(
   grid: Grid,
   take plots: List<PlotResult>,
-  take model: Model,
   stands: [Stand],
   cells_of: pure fn(Size) -> (List<MeasuredCell>, List<Span>),
 ) -> Assessment {
+  types = ForestTypes(plots, stands)
   results = parallel.filled_by(stands.size, at => {
     (cells, spans) = cells_of(at)
-    StandResult(stands[at], cells, spans, model)
+    StandResult(stands[at], cells, spans, types.model_for(stands[at].forest_type))
   })
 
-  Assessment { grid, plots, model, stands: results }
+  Assessment { grid, plots, types, stands: results }
 }
 
 // Returns the cells that have enough points, and where they are. They keep the order of the spans,
@@ -291,10 +283,8 @@ pub fn StandResult.volume(self) -> Estimate? {
 pub fn Assessment.volume(self) -> Estimate? {
   claim (result is none) == every stand in @stands { not stand.is_half_measured() }
   claim if result is some(estimate) {
-    estimate.is_marked == any stand in @stands {
-      stand.is_half_measured()
-        and any cell in stand.cells { is_outside(@model.plots, cell.canopy()) }
-    }
+    estimate.is_marked
+      == any stand in @stands { stand.is_half_measured() and stand.cells_outside(@types) > 0 }
   }
 
   volumes = @stands.filter_map(stand => stand.volume())

@@ -45,3 +45,33 @@ test "each measured cell knows its place, whichever cells have too few points" (
       == expected.map(cell => 100 * metres_at(cell))
   }
 }
+
+fn typed_plot(forest_type: Str, metres: Int, m3_per_ha: F64) -> PlotResult {
+  PlotResult {
+    plot: Plot { ..plot_at(0), m3_per_ha, forest_type },
+    points: 1,
+    canopy: Canopy { cover: 10_000, height: 100 * metres, spread: 0 },
+  }
+}
+
+test "one canopy is valued by each stand's type, and a borrowed value marks the total" {
+  found = Assessment(
+    ten_metres,
+    [10, 20, 30].flat_map(metres => [
+      typed_plot("fir", metres, 20.0 * F64(metres)),
+      typed_plot("oak", metres, 10.0 * F64(metres)),
+    ]),
+    ["Oak", "fir", "yew"].map(forest_type => Stand {
+      name: "S",
+      hectares: 1.0,
+      cell_count: 1,
+      forest_type,
+    }),
+    row => (
+      [MeasuredCell(Canopy { cover: 10_000, height: 2000, spread: 0 })],
+      [Span { row, first: 0, end: 1 }],
+    ),
+  )
+  expect found.stands.map(stand => stand.volume()?.text() else "-") == ["200 ", "400 ", "300*"]
+  expect found.volume()?.text() == "900*"
+}

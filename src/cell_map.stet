@@ -8,6 +8,7 @@ import ./canopy { Canopy, MinPoints, Reading, canopy_of, full_cover }
 import ./canopy_range { is_outside }
 import ./cell_store { CellStore }
 import ./figures { put_bytes, put_centre, put_count, put_fixed, put_hundredths, wrote, wrote_field }
+import ./forest_types { ForestTypes }
 import ./grid { Bounds, Cell, Grid, Span }
 import ./model { Model }
 import ./stands { StandMap }
@@ -16,7 +17,7 @@ import ./tally { Layer, Tally }
 pub data CellMap {
   cells: read CellStore,
   stand_map: read StandMap,
-  model: read Model,
+  types: read ForestTypes,
   grid: Grid,
   min_points: MinPoints,
 }
@@ -90,8 +91,18 @@ fn csv_line(fields: [Text]) -> Text {
   writer.take_text()
 }
 
-// `rows` are those that may have a line, and `names` has each stand's field and its comma.
-data Layout { rows: List<Int>, strips: List<Bounds>, names: List<Text> }
+// What the lines of one stand have in common, or those of the cells in no stand.
+data Label {
+  name: Text,  // its field and a comma
+  forest_type: Text,
+}
+
+fn Label.new(stand: Str, forest_type: Str) -> Label {
+  Label { name: csv_line([stand, ""]).trim_suffix("\n"), forest_type }
+}
+
+// `rows` are those that may have a line.
+data Layout { rows: List<Int>, strips: List<Bounds>, stands: List<Label>, no_stand: Label }
 
 fn CellMap.layout(self) -> Layout {
   strips = @cells.strips()
@@ -102,8 +113,8 @@ fn CellMap.layout(self) -> Layout {
 
   rows.sort()
   rows.dedup()
-  names = @stand_map.stands.map(stand => Text(csv_line([stand.name, ""]).trim_suffix("\n")))
-  Layout { rows, strips, names }
+  stands = @stand_map.stands.map(stand => Label(stand.name, stand.forest_type))
+  Layout { rows, strips, stands, no_stand: Label("", "") }
 }
 
 // The first `size` bytes have been written, and the rest are room for more.
@@ -118,67 +129,77 @@ fn CellMap.row_text(self, row: Int, layout: Layout) -> List<u8> {
   var out = Buffer { bytes: List.filled(cell_count * typical_line_size, u8(0)) }
   var column = Int.min_value()
   for owned in in_stands {
-    @write_gap(Span { row, first: column, end: owned.span.first }, layout.strips, edit out)
-    @write_span(owned.span, layout.names[owned.stand], true, edit out)
+    @write_gap(Span { row, first: column, end: owned.span.first }, layout, edit out)
+    @write_span(owned.span, layout.stands[owned.stand], true, edit out)
     column = owned.span.end
   }
 
-  @write_gap(Span { row, first: column, end: Int.max_value() }, layout.strips, edit out)
+  @write_gap(Span { row, first: column, end: Int.max_value() }, layout, edit out)
   out.bytes.truncate(out.size)
   take out.bytes
 }
 
 // Between stands, only the strips can have a cell that gets a line.
-fn CellMap.write_gap(self, gap: Span, strips: [Bounds], edit out: Buffer) {
+fn CellMap.write_gap(self, gap: Span, layout: Layout, edit out: Buffer) {
   if gap.first == gap.end { return }
 
-  passed = strips.partition_point(
+  passed = layout.strips.partition_point(
     strip => strip.north < gap.row or (strip.south <= gap.row and strip.east < gap.first)
   )
-  for strip in strips[passed..] {
+  for strip in layout.strips[passed..] {
     if strip.south > gap.row or strip.west >= gap.end { break }
     span = Span { ..gap, first: max(gap.first, strip.west), end: min(gap.end, strip.east + 1) }
-    @write_span(span, ",", false, edit out)
+    @write_span(span, layout.no_stand, false, edit out)
   }
 }
 
 // A line has two floats, and its other figures take less room than a third would.
 const line_room = 3 * figures.room
 
-simd fn CellMap.write_span(self, span: Span, name: Str, is_in_stand: Bool, edit out: Buffer) {
-  // A line is made from its own cell's tally.
-  claim before CellMap.write_line(_, cell, tally, _, _) {
-    span.has(cell) and tally == @cells.tally(cell)
+simd fn CellMap.write_span(self, span: Span, label: Label, is_in_stand: Bool, edit out: Buffer) {
+  // A line is made from its own cell's tally, and its type's model.
+  claim before CellMap.write_line(_, cell, tally, used, _, _) {
+    span.has(cell)
+      and tally == @cells.tally(cell)
+      and identical(used, @types.model_for(label.forest_type))
   }
 
+  model = @types.model_for(label.forest_type)
   var y = [u8(0); 32]
   y_size = put_centre(edit y, 0, @grid.centre(Cell { row: span.row, column: span.first }).y)
-  shared = concat([y[..y_size], name])
+  shared = concat([y[..y_size], label.name])
   var reader = @cells.reader_at(Cell { row: span.row, column: span.first })
   for column in span.first..span.end {
     cell = Cell { row: span.row, column }
     tally = reader.tally(cell)
-    if is_in_stand or tally.points() > 0 { @write_line(cell, tally, shared, edit out) }
+    if is_in_stand or tally.points() > 0 { @write_line(cell, tally, model, shared, edit out) }
   }
 }
 
 // `shared` has the fields for y and the stand.
-inline fn CellMap.write_line(self, cell: Cell, tally: Tally, shared: [u8], edit out: Buffer) {
+inline fn CellMap.write_line(
+  self,
+  cell: Cell,
+  tally: Tally,
+  model: Model,
+  shared: [u8],
+  edit out: Buffer,
+) {
   require out.size <= out.bytes.size
 
   // It leaves the earlier lines alone, and ends with the tally's fields.
   claim old out.size <= out.size <= out.bytes.size
   claim out.bytes[..old out.size] == (old out.bytes)[..old out.size]
-  claim any from in old out.size..out.size { @describes(out.bytes[from..out.size], tally) }
+  claim any from in old out.size..out.size { @describes(out.bytes[from..out.size], tally, model) }
 
   needed = out.size + shared.size + line_room
   if out.bytes.size < needed { out.bytes.grow_to(needed + needed / 4, 0) }
   at = put_bytes(edit out.bytes, put_centre(edit out.bytes, out.size, @grid.centre(cell).x), shared)
-  out.size = @put_tally(edit out.bytes, at, tally)
+  out.size = @put_tally(edit out.bytes, at, tally, model)
 }
 
 // What a line has to say, from its status on.
-spec fn CellMap.describes(self, fields: [u8], tally: Tally) -> Bool {
+spec fn CellMap.describes(self, fields: [u8], tally: Tally, model: Model) -> Bool {
   opaque
 
   // A cell with too few points has its counts and nothing else: no cover, and no volume.
@@ -189,7 +210,7 @@ spec fn CellMap.describes(self, fields: [u8], tally: Tally) -> Bool {
   measured = canopy_of(tally, @min_points) else return false
   status = if 10 * tally.canopy_points() < tally.points() { "clearing," } else { "wooded," }
   fields.starts_with(status + counts_text(tally))
-    and fields.ends_with(if is_outside(@model.plots, measured) { ",yes\n" } else { ",no\n" })
+    and fields.ends_with(if is_outside(model.plots, measured) { ",yes\n" } else { ",no\n" })
 }
 
 spec fn counts_text(tally: Tally) -> [u8] {
@@ -198,9 +219,9 @@ spec fn counts_text(tally: Tally) -> [u8] {
 }
 
 // Writes the rest of a line, from the status on.
-inline fn CellMap.put_tally(self, edit out: [u8], from: Size, tally: Tally) -> Size {
+inline fn CellMap.put_tally(self, edit out: [u8], from: Size, tally: Tally, model: Model) -> Size {
   claim from < result <= out.size and out[..from] == (old out)[..from]
-  claim @describes(out[from..result], tally)
+  claim @describes(out[from..result], tally, model)
 
   reading = canopy.read(tally, @min_points)
   status_end = match reading {
@@ -213,7 +234,7 @@ inline fn CellMap.put_tally(self, edit out: [u8], from: Size, tally: Tally) -> S
 
   // The rest are blank for a cell with too few points, where a cover of 0 would read as a clearing.
   measured = reading.canopy() else return put_bytes(edit out, counts_end, ",,,,,,,,,,,\n")
-  estimate = @model.per_hectare(measured)
+  estimate = model.per_hectare(measured)
   at = put_measures(edit out, counts_end, tally, measured, estimate.amount)
   if estimate.is_marked {
     put_bytes(edit out, at, "yes\n")

@@ -45,9 +45,9 @@ fn run(options: Options) {
   }
 
   // The assessment is dropped here, which leaves its memory for writing the map.
-  (text, model) = {
+  (text, types) = {
     found = assessment.assess(survey, measured, stand_map, grid, options.min_points)
-    (report.text(summary, tiles, found, options.closed_cover), copy found.model)
+    (report.text(summary, tiles, found, options.closed_cover), copy found.types)
   } catch problem {
     fail problem.at(options.plots.text())
   }
@@ -56,7 +56,7 @@ fn run(options: Options) {
   refuse_destroying_file(options)
   {
     if options.map is some(file) {
-      map = CellMap { cells: survey.cells, stand_map, model, grid, min_points: options.min_points }
+      map = CellMap { cells: survey.cells, stand_map, types, grid, min_points: options.min_points }
 
       map.save(file.path())
     }

@@ -3,10 +3,9 @@ import unicode
 import ./advice
 import ./assessment { Assessment, StandResult }
 import ./canopy { Canopy }
-import ./canopy_range { is_outside }
 import ./crowding { CoverPercent }
+import ./forest_types { ForestTypes }
 import ./grid { metres_text }
-import ./model { Model }
 import ./plots { PlotResult }
 import ./survey { Summary, Tile }
 
@@ -49,14 +48,14 @@ fn is_hardly_any(part: Int, whole: Int) -> Bool { 100 * part < whole }
 
 fn plots_section(found: Assessment) -> Text {
   header: List<Text> = ["Plot", "Points", "Height", "Spread", "Cover", "Measured m3/ha", "Fitted "]
-  fit = found.model.fit
+  fit = found.types.all_plots.fit
   "PLOTS\n"
-    + table(header, found.plots.map(plot => plot_row(plot, found.model)))
+    + table(header, found.plots.map(plot => plot_row(plot, found.types)))
     + "m3/ha = cover x ({fit.a.to_fixed(3)} x mean height + {fit.b.to_fixed(4)} x mean squared height)\n"
-    + "Typical error for a plot that's left out of the fit: {found.model.error.to_fixed(0)} m3/ha\n"
+    + "Typical error for a plot that's left out of the fit: {found.types.all_plots.error.to_fixed(0)} m3/ha\n"
 }
 
-fn plot_row(result: PlotResult, model: Model) -> List<Text> {
+fn plot_row(result: PlotResult, types: ForestTypes) -> List<Text> {
   start: List<Text> = [result.plot.name, result.points.with_commas()]
   measured = result.plot.m3_per_ha.to_fixed(0).with_commas()
   found = result.canopy else return start + ["-", "-", "-", measured, "too few points "]
@@ -65,7 +64,7 @@ fn plot_row(result: PlotResult, model: Model) -> List<Text> {
     metres(found.spread),
     cover(found),
     measured,
-    model.per_hectare(found).text(),
+    types.model_for(result.plot.forest_type).per_hectare(found).text(),
   ]
 }
 
@@ -78,18 +77,14 @@ spec fn field(row: [Text], column: Str) -> Str {
   row.get(at) else ""
 }
 
-spec fn cells_outside(result: StandResult, model: Model) -> Int {
-  result.cells.count(cell => is_outside(model.plots, cell.canopy()))
-}
-
 spec fn is_marked(row: [Text], has_mark: Bool) -> Bool {
   field(row, "m3/ha ").ends_with("*") == has_mark
     and field(row, "Volume m3 ").ends_with("*") == has_mark
 }
 
 // Only a cell with enough points is among `result.cells`, so no other can count as a clearing.
-spec fn shows(row: [Text], result: StandResult, model: Model) -> Bool {
-  (all, outside) = (result.stand.cell_count, cells_outside(result, model))
+spec fn shows(row: [Text], result: StandResult, types: ForestTypes) -> Bool {
+  (all, outside) = (result.stand.cell_count, result.cells_outside(types))
   field(row, "Stand") == result.stand.name
     and if all == 0 {
       field(row, "Volume m3 ") == "- " and field(row, "Clearing") == "-"
@@ -114,10 +109,10 @@ fn stands_section(found: Assessment) -> Text {
   claim before table(header, rows) {
     header == stand_columns
       and rows.size >= found.stands.size
-      and (every at, stand in found.stands { shows(rows[at], stand, found.model) })
+      and (every at, stand in found.stands { shows(rows[at], stand, found.types) })
       and every row in rows[found.stands.size..] {
         is_marked(row, any stand in found.stands {
-          stand.is_half_measured() and cells_outside(stand, found.model) > 0
+          stand.is_half_measured() and stand.cells_outside(found.types) > 0
         })
       }
   }
@@ -147,7 +142,7 @@ fn stands_section(found: Assessment) -> Text {
 
 fn stand_row(found: Assessment, at: Size) -> List<Text> {
   require at < found.stands.size
-  claim shows(result, found.stands[at], found.model)
+  claim shows(result, found.stands[at], found.types)
 
   stand = found.stands[at]
   start: List<Text> = [stand.stand.name, hectares(stand.stand.hectares)]
@@ -170,7 +165,7 @@ fn crowded_section(found: Assessment, closed_cover: CoverPercent) -> Text {
         row.size == 4
           and row[0] == stand.stand.name
           and stand.is_half_measured()
-          and row[2].ends_with("*") == (cells_outside(stand, found.model) > 0)
+          and row[2].ends_with("*") == (stand.cells_outside(found.types) > 0)
       }
     }
   }
