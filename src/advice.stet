@@ -1,30 +1,40 @@
 // Suggests where to measure further plots.
 import parallel
 import cpu/simd512
-import ./assessment { Assessment }
+import ./assessment { Assessment, StandResult }
 import ./canopy { Canopy }
 import ./canopy_range { CanopyRange, Measure, PlotRange }
-import ./grid { Cell, Position }
+import ./forest_types { ForestType }
+import ./grid { Cell, Grid, Position }
+import ./model { min_plots }
+import ./plots { Circle }
 
 pub type Reason =
   | widens_range(cells: Size)  // This many marked cells would come into the range of the plots.
   | fills_gap                  // Of all the canopy, this is the least like any plot's.
+  | lacks_plots                // Its type has too few plots for a fit of its own.
 
 // `stand` is a position in the assessment's list of stands.
 pub data Site { stand: Size, centre: Position, canopy: Canopy }
 
 pub data Suggestion { site: Site, reason: Reason }
 
-// A measured cell, by the positions of its stand and of the cell in that stand's list.
-data Pick { stand: Size, at: Size }
-
-fn canopy_at(found: Assessment, pick: Pick) -> Canopy {
-  found.stands[pick.stand].cells[pick.at].canopy()
+// The part of the woodland that has one type. `circles` are the plots of every type.
+data Part {
+  forest_type: read ForestType,
+  stands: List<read StandResult>,
+  circles: [Circle],
+  grid: Grid,
 }
 
-fn site_at(found: Assessment, pick: Pick) -> Site {
-  centre = found.grid.centre(found.stands[pick.stand].place(pick.at))
-  Site { stand: pick.stand, centre, canopy: canopy_at(found, pick) }
+// A measured cell, by the positions of its stand in the part and of the cell in that stand's list.
+data Pick { stand: Size, at: Size }
+
+fn canopy_at(part: Part, pick: Pick) -> Canopy { part.stands[pick.stand].cells[pick.at].canopy() }
+
+fn site_at(part: Part, pick: Pick) -> Site {
+  centre = part.grid.centre(part.stands[pick.stand].place(pick.at))
+  Site { stand: part.forest_type.stands[pick.stand], centre, canopy: canopy_at(part, pick) }
 }
 
 // For each stand, the positions of some of its measured cells.
@@ -34,27 +44,48 @@ type Selection = List<List<u32>>
 // judged by this many, evenly spaced.
 const max_sample = 4096
 
-// Each suggestion supposes that those before it have been measured.
+// Each type in order gets up to `count`, or if it borrows, up to as many as it lacks.
 pub fn suggest(found: Assessment, count: Size, sample_size: Size = max_sample) -> List<Suggestion> {
-  var range = found.types.all_plots.range, known = copy found.types.all_plots.plots
-  var marked = parallel.filled_by(found.stands.size, stand => marked_cells(found, stand))
-  var free = parallel.filled_by(found.stands.size, stand => only_free(found, stand, marked[stand]))
+  circles = found.plots.map(measured => measured.plot.circle)
+  var suggestions = List<Suggestion>()
+  for _, forest_type in found.types.by_key {
+    part = Part { forest_type, stands: found.stands_of(forest_type), circles, grid: found.grid }
+    if forest_type.model.is_borrowed() {
+      lacking = min_plots - forest_type.usable_plots()
+      for next in suggest_in(part, min(count, lacking), sample_size) {
+        suggestions.push(Suggestion { ..next, reason: :lacks_plots })
+      }
+    } else {
+      suggestions.append(suggest_in(part, count, sample_size))
+    }
+  }
+
+  suggestions
+}
+
+// Each suggestion supposes that those before it have been measured. The range is that of the type's
+// own plots, even if they're too few for its model to have one.
+fn suggest_in(part: Part, count: Size, sample_size: Size) -> List<Suggestion> {
+  var known = part.forest_type.plots(), range = PlotRange.of(known)
+  var marked =
+    parallel.filled_by(part.stands.size, stand => marked_cells(part.stands[stand], range))
+  var free = parallel.filled_by(part.stands.size, stand => only_free(part, stand, marked[stand]))
   var taken = List<Pick>(), suggestions = List<Suggestion>()
   for _ in 0..count {
     widening = best_widening(
-      found,
+      part,
       range,
       spread_sample(marked, sample_size),
       spread_sample(free, sample_size),
     )
-    pick = widening else widest_gap(found, known, taken) else break
-    site = site_at(found, pick)
+    pick = widening else widest_gap(part, known, taken) else break
+    site = site_at(part, pick)
     range = range.including(site.canopy)
     known.push(site.canopy)
     taken.push(pick)
 
-    brought_in = remove_in_range(edit marked, found, range)
-    _ = remove_in_range(edit free, found, range)
+    brought_in = remove_in_range(edit marked, part, range)
+    _ = remove_in_range(edit free, part, range)
     suggestions.push(Suggestion {
       site,
       reason: if widening is none { :fills_gap } else { :widens_range(brought_in) },
@@ -64,37 +95,35 @@ pub fn suggest(found: Assessment, count: Size, sample_size: Size = max_sample) -
   suggestions
 }
 
-fn marked_cells(found: Assessment, stand: Size) -> List<u32> {
-  result = found.stands[stand]
+fn marked_cells(result: StandResult, range: PlotRange) -> List<u32> {
   var marked = List<u32>()
   marked.reserve_exact(result.marked_cells)
   for at, cell in result.cells {
-    if not found.types.all_plots.range.has(cell.canopy()) { marked.push(u32(at)) }
+    if not range.has(cell.canopy()) { marked.push(u32(at)) }
   }
 
   marked
 }
 
 // Returns how many it removed.
-fn remove_in_range(edit selection: Selection, found: Assessment, range: PlotRange) -> Size {
+fn remove_in_range(edit selection: Selection, part: Part, range: PlotRange) -> Size {
   before = selection.sum(list => list.size)
   selection.parallel_each(
-    (stand, edit list) => list.retain(at => not range.has(canopy_at(found, Pick { stand, at })))
+    (stand, edit list) => list.retain(at => not range.has(canopy_at(part, Pick { stand, at })))
   )
   before - selection.sum(list => list.size)
 }
 
 // Leaves out each clearing, and each cell that the square around a plot reaches into. `positions`
 // have to be in order.
-fn only_free(found: Assessment, stand: Size, positions: [u32]) -> List<u32> {
-  (result, half) = (found.stands[stand], found.grid.width() / 2)
-  circles = found.plots.map(measured => measured.plot.circle)
+fn only_free(part: Part, stand: Size, positions: [u32]) -> List<u32> {
+  (result, half) = (part.stands[stand], part.grid.width() / 2)
   var free = List<u32>(), next: Size = 0, first: Size = 0
   for span in result.spans {
-    start = found.grid.centre(Cell { row: span.row, column: span.first })
-    near = circles.filter(plot => (plot.centre.y - start.y).abs() < plot.radius + half)
+    start = part.grid.centre(Cell { row: span.row, column: span.first })
+    near = part.circles.filter(plot => (plot.centre.y - start.y).abs() < plot.radius + half)
     while positions.get(next) is some(at) and at < first + span.size() {
-      x = start.x + (Int(at) - first) * found.grid.width()
+      x = start.x + (Int(at) - first) * part.grid.width()
       has_plot = near.any(plot => (plot.centre.x - x).abs() < plot.radius + half)
       if not has_plot and not result.cells[at].is_clearing() { free.push(at) }
       next += 1
@@ -136,7 +165,7 @@ fn reach(canopy: Canopy, side: Side) -> Int {
 // A marked cell. It comes into range if a new plot reaches as far on each side that it's beyond.
 data Witness { m3_per_ha: F64, beyond: List<(Side, Int)> }
 
-fn Witness.of(canopy: Canopy, found: Assessment, range: PlotRange) -> Witness {
+fn Witness.of(canopy: Canopy, part: Part, range: PlotRange) -> Witness {
   var beyond = List<(Side, Int)>()
   for at, measure in Measure.all {
     interval = range.judging(canopy).interval(measure)
@@ -145,15 +174,15 @@ fn Witness.of(canopy: Canopy, found: Assessment, range: PlotRange) -> Witness {
     if measure.of(canopy) > interval.high { beyond.push((2 * at + 1, reach(canopy, 2 * at + 1))) }
   }
 
-  Witness { m3_per_ha: found.types.all_plots.per_hectare(canopy).amount, beyond }
+  Witness { m3_per_ha: part.forest_type.model.per_hectare(canopy).amount, beyond }
 }
 
 // Finds the candidate whose canopy would bring the most marked timber into range.
-fn best_widening(found: Assessment, range: PlotRange, marked: [Pick], candidates: [Pick]) -> Pick? {
-  witnesses = parallel.map(marked, pick => Witness.of(canopy_at(found, pick), found, range))
+fn best_widening(part: Part, range: PlotRange, marked: [Pick], candidates: [Pick]) -> Pick? {
+  witnesses = parallel.map(marked, pick => Witness.of(canopy_at(part, pick), part, range))
   gains = parallel.map(
     candidates.chunks(lanes).list(),
-    group => gains_of(group.map(pick => canopy_at(found, pick)), witnesses),
+    group => gains_of(group.map(pick => canopy_at(part, pick)), witnesses),
   )
   candidates[try gains.flatten().find_max_by(gain => gain)]
 }
@@ -185,16 +214,16 @@ simd fn gains_of(candidates: [Canopy], witnesses: [Witness]) -> List<F64> {
 }
 
 // Finds the free cell whose canopy is furthest from the nearest plot's.
-fn widest_gap(found: Assessment, known: [Canopy], taken: [Pick]) -> Pick? {
+fn widest_gap(part: Part, known: [Canopy], taken: [Pick]) -> Pick? {
   range = CanopyRange.of(known)
-  by_stand = parallel.filled_by(found.stands.size, stand => {
+  by_stand = parallel.filled_by(part.stands.size, stand => {
     var best: Pick? = none, widest = -1.0
-    for at in only_free(found, stand, List.filled_by(found.stands[stand].cells.size, n => u32(n))) {
+    for at in only_free(part, stand, List.filled_by(part.stands[stand].cells.size, n => u32(n))) {
       pick = Pick { stand, at }
-      canopy = canopy_at(found, pick)
+      canopy = canopy_at(part, pick)
       if taken.has(pick) or known.any(plot => distance(canopy, plot, range) <= widest) { continue }
-      widest =
-        known.map(plot => distance(canopy, plot, range)).min() else panic("a model has plots")
+      widest = known.map(plot => distance(canopy, plot, range)).min()
+        else panic("with no plots, every free cell widens the range")
       best = pick
     }
 

@@ -74,10 +74,41 @@ test "a sample of many sites is spread from end to end" {
   expect sample == List.filled_by(max_sample, stand => Pick { stand, at: 5 })
 }
 
-// The plain version lists every site, and tries them one at a time.
 fn plain_suggest(found: Assessment, count: Size, limit: Size) -> List<Suggestion> {
+  names = Set.of(found.stands.map(result => result.stand.forest_type.lower_ascii())).keys()
+  names.flat_map(name => {
+    own = found.plots
+      .filter(result => result.plot.forest_type.lower_ascii() == name)
+      .filter_map(result => result.sample())
+    plots = own.map(sample => sample.canopy)
+    model = Model(own) catch _ {
+      lacking = 3 - plots.count(plot => plot.cover > 0 and plot.height > 0)
+      return plain_suggest_for(
+        found,
+        name,
+        plots,
+        found.types.all_plots,
+        min(count, lacking),
+        limit,
+      ).map(next => Suggestion { site: next.site, reason: :lacks_plots })
+    }
+
+    plain_suggest_for(found, name, plots, model, count, limit)
+  })
+}
+
+// The plain version lists every site of a type, and tries them one at a time.
+fn plain_suggest_for(
+  found: Assessment,
+  forest_type: Str,
+  plots: [Canopy],
+  model: Model,
+  count: Size,
+  limit: Size,
+) -> List<Suggestion> {
   var all = List<Site>(), free = List<Site>()
   for stand, result in found.stands {
+    if result.stand.forest_type.lower_ascii() != forest_type { continue }
     for at, cell in result.cells {
       site = Site { stand, centre: found.grid.centre(result.place(at)), canopy: cell.canopy() }
 
@@ -87,9 +118,9 @@ fn plain_suggest(found: Assessment, count: Size, limit: Size) -> List<Suggestion
     }
   }
 
-  var known = copy found.types.all_plots.plots, suggestions = List<Suggestion>()
+  var known = copy plots, suggestions = List<Suggestion>()
   for _ in 0..count {
-    next = plain_best_widening(all, free, known, found.types.all_plots, limit)
+    next = plain_best_widening(all, free, known, model, limit)
       else plain_widest_gap(free, known)
       else break
     known.push(next.site.canopy)
@@ -165,7 +196,7 @@ fn random_canopy(edit rng: random.Rng) -> Canopy {
 }
 
 // One in four has no wooded plot.
-fn random_woodland(edit rng: random.Rng) -> Assessment {
+fn random_woodland(edit rng: random.Rng, types: [Str]) -> Assessment {
   max_cover = if rng.below(4) == 0 { 999 } else { 10_000 }
   samples = List.filled_by(3 + rng.below(12), at => {
     drawn = if at < 3 { canopy_of(10 + at) } else { random_canopy(edit rng) }
@@ -181,6 +212,7 @@ fn random_woodland(edit rng: random.Rng) -> Assessment {
       name: "P",
       circle: Circle { centre, radius: 15_000 },
       m3_per_ha: sample.m3_per_ha,
+      forest_type: types[rng.below(types.size)],
     }
 
     PlotResult { plot, points: 1, canopy: sample.canopy }
@@ -198,13 +230,27 @@ fn random_woodland(edit rng: random.Rng) -> Assessment {
     (cells, spans)
   })
 
-  stands = measured.map(_ => Stand { name: "S", hectares: 1.0, cell_count: 100 })
+  stands = measured.map(_ => Stand {
+    name: "S",
+    hectares: 1.0,
+    cell_count: 100,
+    forest_type: types[rng.below(types.size)],
+  })
+
   Assessment(Grid { metres: 20 }, plots, stands, at => measured[at])
 }
 
 test "the suggestions are the plain version's" (seed: u32) {
   var rng = random.new(seed)
-  found = random_woodland(edit rng)
+  found = random_woodland(edit rng, [""])
+  for limit in [7, 100] {
+    expect suggest(found, 8, limit) == plain_suggest(found, 8, limit)
+  }
+}
+
+test "so they are for each type, whether it has no plots, a few or enough" (seed: u32) {
+  var rng = random.new(seed)
+  found = random_woodland(edit rng, ["fir", "FIR", "oak", "ash"])
   for limit in [7, 100] {
     expect suggest(found, 8, limit) == plain_suggest(found, 8, limit)
   }

@@ -3,7 +3,7 @@ import parallel
 import ./canopy { Canopy, MinPoints, canopy_of, full_cover }
 import ./canopy_range { is_outside }
 import ./cell_store { CellStore }
-import ./forest_types { ForestTypes }
+import ./forest_types { ForestType, ForestTypes }
 import ./grid { Cell, Grid, Span }
 import ./model { Estimate, Model }
 import ./plots { Plot, PlotResult }
@@ -271,6 +271,12 @@ simd fn measure(
   cells.shrink_to_fit()
   places.shrink_to_fit()
   (cells, places)
+}
+
+pub fn Assessment.stands_of(self, forest_type: ForestType) -> List<read StandResult> {
+  var stands = List<read StandResult>()
+  for at in forest_type.stands { stands.push(@stands[at]) }
+  stands
 }
 
 pub fn StandResult.volume(self) -> Estimate? {

@@ -200,6 +200,7 @@ fn advice_row(next: advice.Suggestion, found: Assessment) -> List<Text> {
     :widens_range(cells) =>
       "brings {hectares(F64(cells) * found.grid.cell_hectares())} ha into range"
     :fills_gap => "least like any plot"
+    :lacks_plots => "needs more plots"
   }
 
   [
