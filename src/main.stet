@@ -19,14 +19,16 @@ data Options {
   plots: cli.File,                  // CSV with the columns plot, x, y, radius_m and m3_per_ha
   stands: cli.File,                 // CSV with the columns stand and wkt
   map: cli.File?,                   // also write each cell's figures to this CSV file
+  types: Column?,                   // fit each forest type in this column of the plots and stands
   cell_size: CellMetres = 20,       // the width of a map cell, in metres
   min_points: MinPoints = 100,      // a cell or a plot with fewer points isn't judged
   closed_cover: CoverPercent = 85,  // the percentage of cover at which crowns count as closed
 }
 
 type PointFiles = List<cli.File> where it.size > 0
+type Column = Text where not it.is_blank(), "needs the name of a column"
 
-Options is cli.Cli { points as "POINTS" }
+Options is cli.Cli { points as "POINTS", types as "--types COLUMN" }
 
 type LostOutput { cause: io.Error }
 
@@ -35,8 +37,9 @@ fn run(options: Options) {
   refuse_replacing_report(options)
   refuse_destroying_file(options)
   grid = Grid { metres: options.cell_size }
-  measured = parse_file(options.plots, text => plots.parse(text))
-  stand_map = parse_file(options.stands, text => stands.parse(text, grid))
+  type_column = options.types?.trim()
+  measured = parse_file(options.plots, text => plots.parse(text, type_column))
+  stand_map = parse_file(options.stands, text => stands.parse(text, grid, type_column))
   Loaded { survey, tiles } =
     loading.read_survey(options.points, grid, measured.map(plot => plot.circle))
   summary = survey.summary()

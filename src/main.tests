@@ -783,3 +783,106 @@ test "a copy is refused if it holds a point, even one that's set aside" with sce
       }
   })
 }
+
+// A row of cells from the west, each with one point on the ground and three at its height.
+fn cells_along(south: Int, heights: [Int]) -> Text {
+  List.filled_by(heights.size, n => spot(20 * n + 6, south + 6, 1, 3, heights[n])).join("")
+}
+
+fn typed_stand(forest_type: Str, name: Str, east: Int, south: Int) -> Text {
+  "{forest_type}," + stand(name, 0, east, south)
+}
+
+const mixed_wood = cells_along(0, [10, 20, 30, 27]) + cells_along(20, [10, 15, 20, 27])
+
+const mixed_stands =
+  "kind,stand,wkt\n" + typed_stand("fir", "Hill", 80, 0) + typed_stand("oak", "Vale", 80, 20)
+
+const kind_header = "plot,x,y,radius_m,m3_per_ha,kind\n"
+const fir_plots = "F1,10,10,9,150,fir\nF2,30,10,9,300,fir\nF3,50,10,9,450,fir\n"
+const oak_plots = "O1,10,30,9,90,oak\nO2,30,30,9,135,oak\nO3,50,30,9,180,oak\n"
+const mixed_plots = kind_header + fir_plots + oak_plots
+
+fn survey_mixed_wood(
+  wood: Str = mixed_wood,
+  plot_sheet: Str = mixed_plots,
+  stand_sheet: Str = mixed_stands,
+  options: Str = "--types kind",
+) -> CommandResult {
+  write_file("wood.xyz", wood)
+  write_file("plots.csv", plot_sheet)
+  write_file("stands.csv", stand_sheet)
+  run_canopy("--min-points 4 --map map.csv {options} wood.xyz")
+}
+
+test "types that can't be used" with scenarios {
+  with_tool(() => {
+    expect survey_mixed_wood(plot_sheet: mixed_plots.replace("180,oak", "180, "))
+      == refusal("plots.csv: line 7: the plot has no type")
+    expect survey_mixed_wood(stand_sheet: mixed_stands.replace("oak", ""))
+      == refusal("stands.csv: line 3: the stand has no type")
+    expect survey_mixed_wood(stand_sheet: mixed_stands.replace("kind", "species"))
+      == refusal("stands.csv: there's no column called kind")
+    expect survey_mixed_wood(plot_sheet: kind_header + "F1,10,10,9,150,fir\nO1,10,30,9,90,oak\n")
+      == refusal("plots.csv: it takes 3 plots with canopy and enough laser points, and it has 2")
+  })
+}
+
+test "--types needs a column, and ignores the spaces around it" with scenarios {
+  with_tool(() => {
+    for empty in ["--types ''", "--types=", "--types ' '"] {
+      expect survey_mixed_wood(options: empty) == CommandResult {
+        exit_code: 2,
+        stderr: "canopy: --types: needs the name of a column (see --help)\n",
+      }
+    }
+
+    expect survey_mixed_wood(options: "--types ' KIND '").stdout.contains("\nHill   fir  ")
+  })
+}
+
+test "a type's name can't break the lines of the report" with scenarios {
+  with_tool(() => {
+    output = survey_mixed_wood(stand_sheet: mixed_stands.replace("oak", "\"red\noak\"")).stdout
+    expect output.contains("\nred\u{fffd}oak: has 0 of the 3 plots")
+      and not output.contains("red\n")
+  })
+}
+
+const one_fit_report = """
+  32 points in 8 cells of 20 m
+  Set aside: 0 as noise, 0 with impossible heights
+
+  PLOTS
+  Plot  Points  Height  Spread  Cover  Measured m3/ha  Fitted
+  F1         4  10.0 m   0.0 m    75%             150      98
+  F2         4  20.0 m   0.0 m    75%             300     245
+  F3         4  30.0 m   0.0 m    75%             450     443
+  O1         4  10.0 m   0.0 m    75%              90      98
+  O2         4  15.0 m   0.0 m    75%             135     165
+  O3         4  20.0 m   0.0 m    75%             180     245
+  m3/ha = cover x (9.703 x mean height + 0.3324 x mean squared height)
+  Typical error for a plot that's left out of the fit: 62 m3/ha
+
+  VOLUME BY STAND
+  Stand  Hectares  m3/ha   Volume m3   Outside range  Clearing  Too few points
+  Hill       0.16    291          47              0%        0%              0%
+  Vale       0.16    222          35              0%        0%              0%
+  Total      0.32    256          82
+
+  CROWDED STANDS
+  None.
+  Crowded: half or more of the measured cells have 85% cover or more, and are at least 8.0 m high.
+
+  WHERE ANOTHER PLOT WOULD HELP MOST
+  Stand   x   y  Height  Cover                  Why
+  Hill   70  10  27.0 m    75%  least like any plot
+  Vale   70  30  27.0 m    75%  least like any plot
+
+  """
+
+test "without --types, a column of types changes nothing" with scenarios {
+  with_tool(() => {
+    expect survey_mixed_wood(options: "") == CommandResult { stdout: one_fit_report }
+  })
+}

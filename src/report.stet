@@ -1,11 +1,13 @@
 // Words the report.
+import printf
 import unicode
 import ./advice
 import ./assessment { Assessment, StandResult }
 import ./canopy { Canopy }
 import ./crowding { CoverPercent }
-import ./forest_types { ForestTypes }
+import ./forest_types { ForestType, ForestTypes }
 import ./grid { metres_text }
+import ./model { Model, min_plots }
 import ./plots { PlotResult }
 import ./survey { Summary, Tile }
 
@@ -48,11 +50,30 @@ fn is_hardly_any(part: Int, whole: Int) -> Bool { 100 * part < whole }
 
 fn plots_section(found: Assessment) -> Text {
   header: List<Text> = ["Plot", "Points", "Height", "Spread", "Cover", "Measured m3/ha", "Fitted "]
-  fit = found.types.all_plots.fit
-  "PLOTS\n"
-    + table(header, found.plots.map(plot => plot_row(plot, found.types)))
-    + "m3/ha = cover x ({fit.a.to_fixed(3)} x mean height + {fit.b.to_fixed(4)} x mean squared height)\n"
-    + "Typical error for a plot that's left out of the fit: {found.types.all_plots.error.to_fixed(0)} m3/ha\n"
+  rows = found.plots.map(plot => plot_row(plot, found.types))
+  types = type_column(found, found.plots.map(result => result.plot.forest_type))
+  var out = "PLOTS\n" + table(header, rows, types)
+  if found.types.are_named() {
+    for _, forest_type in found.types.by_key { out.add(type_lines(forest_type)) }
+    out.add("All plots: ")
+  }
+
+  out + fit_lines(found.types.all_plots)
+}
+
+fn type_lines(forest_type: ForestType) -> Text {
+  "{printf.replace_control_chars(forest_type.name)}: "
+    + if forest_type.model.is_borrowed() {
+      "has {forest_type.usable_plots()} of the {min_plots} plots that it needs, so it borrows and is marked *\n"
+    } else {
+      fit_lines(forest_type.model)
+    }
+}
+
+fn fit_lines(model: Model) -> Text {
+  fit = model.fit
+  "m3/ha = cover x ({fit.a.to_fixed(3)} x mean height + {fit.b.to_fixed(4)} x mean squared height)\n"
+    + "Typical error for a plot that's left out of the fit: {model.error.to_fixed(0)} m3/ha\n"
 }
 
 fn plot_row(result: PlotResult, types: ForestTypes) -> List<Text> {
@@ -106,7 +127,7 @@ spec fn shows(row: [Text], result: StandResult, types: ForestTypes) -> Bool {
 fn stands_section(found: Assessment) -> Text {
   // Each stand has its row, and the total is marked if a stand in it has a cell outside the range.
   claim table.calls.size == 1
-  claim before table(header, rows) {
+  claim before table(header, rows, _) {
     header == stand_columns
       and rows.size >= found.stands.size
       and (every at, stand in found.stands { shows(rows[at], stand, found.types) })
@@ -124,7 +145,8 @@ fn stands_section(found: Assessment) -> Text {
     rows.push(["Total", hectares(area), volume.times(1.0 / area).text(), volume.text()])
   }
 
-  var out = "VOLUME BY STAND\n" + table(stand_columns, rows)
+  types = type_column(found, found.stands.map(result => result.stand.forest_type))
+  var out = "VOLUME BY STAND\n" + table(stand_columns, rows, types)
   if total is some(volume) and volume.is_marked {
     out.add("* Includes canopy outside the range of the measured plots.\n")
   }
@@ -159,7 +181,7 @@ fn stand_row(found: Assessment, at: Size) -> List<Text> {
 }
 
 fn crowded_section(found: Assessment, closed_cover: CoverPercent) -> Text {
-  claim before table(_, rows) {
+  claim before table(_, rows, _) {
     every row in rows {
       any stand in found.stands {
         row.size == 4
@@ -189,9 +211,12 @@ const suggestion_count = 3
 
 fn advice_section(found: Assessment) -> Text {
   header: List<Text> = ["Stand", "x", "y", "Height", "Cover", "Why"]
-  rows = advice.suggest(found, suggestion_count).map(next => advice_row(next, found))
+  suggestions = advice.suggest(found, suggestion_count)
+  rows = suggestions.map(next => advice_row(next, found))
+  types =
+    type_column(found, suggestions.map(next => found.stands[next.site.stand].stand.forest_type))
   "WHERE ANOTHER PLOT WOULD HELP MOST\n"
-    + if rows.is_empty() { "No wooded cell is free for one.\n" } else { table(header, rows) }
+    + if rows.is_empty() { "No wooded cell is free for one.\n" } else { table(header, rows, types) }
 }
 
 fn advice_row(next: advice.Suggestion, found: Assessment) -> List<Text> {
@@ -213,11 +238,25 @@ fn advice_row(next: advice.Suggestion, found: Assessment) -> List<Text> {
   ]
 }
 
-// The first column is a name, and the rest are figures.
-fn table(header: [Text], rows: [List<Text>]) -> Text {
-  alignments =
+// A run without types has no such column.
+fn type_column(found: Assessment, names: [Text]) -> List<Text>? {
+  if not found.types.are_named() { return none }
+  names.map(name => Text(found.types.spelling(name)))
+}
+
+// The first column is a name, and the rest are figures. Any `types` go between them, and a total
+// has none.
+fn table(header: [Text], rows: [List<Text>], types: List<Text>? = none) -> Text {
+  var lines = [copy header] + rows
+  var alignments =
     List<unicode.Align>.filled_by(header.size, at => if at == 0 { :left } else { :right })
-  aligned = unicode.format_table([copy header] + rows, alignments)
+  if types is some(names) {
+    lines[0].insert(1, "Type")
+    for at in 0..rows.size { lines[at + 1].insert(1, names.get(at) else "") }
+    alignments.insert(1, :left)
+  }
+
+  aligned = unicode.format_table(lines, alignments)
   aligned.lines().map(line => "{line.trim_end()}\n").join("")
 }
 
