@@ -285,14 +285,36 @@ pub fn StandResult.volume(self) -> Estimate? {
   (try @per_hectare).times(@stand.hectares)
 }
 
-// The volume of all the stands that have an estimate.
-pub fn Assessment.volume(self) -> Estimate? {
+// The stands that have an estimate, taken together.
+pub data Sum { hectares: F64, volume: Estimate }
+
+// `stands` are positions in the list of stands.
+pub fn Assessment.sum(self, stands: [Size]) -> Sum? {
+  require every at in stands { at < @stands.size }
+  claim (result is none) == every at in stands { not @stands[at].is_half_measured() }
+  claim if result is some(sum) { sum.volume.is_marked == @is_any_outside(stands) }
+
+  volumes = stands.filter_map(at => @stands[at].volume())
+  if volumes.is_empty() { return none }
+
+  hectares =
+    stands.sum(at => if @stands[at].has_estimate() { @stands[at].stand.hectares } else { 0.0 })
+  Sum { hectares, volume: Estimate.total(volumes) }
+}
+
+// Whether one of these stands has an estimate, and a cell that's outside its type's range.
+pub spec fn Assessment.is_any_outside(self, stands: [Size]) -> Bool {
+  any at in stands {
+    at < @stands.size and @stands[at].is_half_measured() and @stands[at].cells_outside(@types) > 0
+  }
+}
+
+pub fn Assessment.total(self) -> Sum? {
   claim (result is none) == every stand in @stands { not stand.is_half_measured() }
-  claim if result is some(estimate) {
-    estimate.is_marked
+  claim if result is some(sum) {
+    sum.volume.is_marked
       == any stand in @stands { stand.is_half_measured() and stand.cells_outside(@types) > 0 }
   }
 
-  volumes = @stands.filter_map(stand => stand.volume())
-  if volumes.is_empty() { none } else { Estimate.total(volumes) }
+  @sum(List<Size>.filled_by(@stands.size, at => at))
 }

@@ -73,5 +73,5 @@ test "one canopy is valued by each stand's type, and a borrowed value marks the 
     ),
   )
   expect found.stands.map(stand => stand.volume()?.text() else "-") == ["200 ", "400 ", "300*"]
-  expect found.volume()?.text() == "900*"
+  expect found.total()?.volume.text() == "900*"
 }

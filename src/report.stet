@@ -2,7 +2,7 @@
 import printf
 import unicode
 import ./advice
-import ./assessment { Assessment, StandResult }
+import ./assessment { Assessment, StandResult, Sum }
 import ./canopy { Canopy }
 import ./crowding { CoverPercent }
 import ./forest_types { ForestType, ForestTypes }
@@ -20,7 +20,7 @@ pub fn text(
   [
     points_section(summary, tiles, found),
     plots_section(found),
-    stands_section(found),
+    stands_section(found) + if found.types.are_named() { "\n" + types_section(found) } else { "" },
     crowded_section(found, closed_cover),
     advice_section(found),
   ].join("\n")
@@ -139,15 +139,12 @@ fn stands_section(found: Assessment) -> Text {
   }
 
   var rows = List.filled_by(found.stands.size, at => stand_row(found, at))
-  total = found.volume()
-  if total is some(volume) {
-    area = found.stands.sum(stand => if stand.has_estimate() { stand.stand.hectares } else { 0.0 })
-    rows.push(["Total", hectares(area), volume.times(1.0 / area).text(), volume.text()])
-  }
+  total = found.total()
+  if total is some(sum) { rows.push(sum_row("Total", sum)) }
 
   types = type_column(found, found.stands.map(result => result.stand.forest_type))
   var out = "VOLUME BY STAND\n" + table(stand_columns, rows, types)
-  if total is some(volume) and volume.is_marked {
+  if total is some(sum) and sum.volume.is_marked {
     out.add("* Includes canopy outside the range of the measured plots.\n")
   }
 
@@ -178,6 +175,25 @@ fn stand_row(found: Assessment, at: Size) -> List<Text> {
     share(stand.cells.count(cell => cell.is_clearing()), all),
     share(all - stand.cells.size, all),
   ]
+}
+
+fn sum_row(name: Str, sum: Sum) -> List<Text> {
+  [name, hectares(sum.hectares), sum.volume.times(1.0 / sum.hectares).text(), sum.volume.text()]
+}
+
+fn types_section(found: Assessment) -> Text {
+  header: List<Text> = ["Type", "Hectares", "m3/ha ", "Volume m3 "]
+  var rows = List<List<Text>>()
+  for _, forest_type in found.types.by_key {
+    if not forest_type.stands.is_empty() { rows.push(type_row(found, forest_type)) }
+  }
+
+  "VOLUME BY TYPE\n" + table(header, rows)
+}
+
+fn type_row(found: Assessment, forest_type: ForestType) -> List<Text> {
+  sum = found.sum(forest_type.stands) else return [forest_type.name, hectares(0.0), "- ", "- "]
+  sum_row(forest_type.name, sum)
 }
 
 fn crowded_section(found: Assessment, closed_cover: CoverPercent) -> Text {
