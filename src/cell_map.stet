@@ -29,7 +29,7 @@ pub fn CellMap.save(self, path: Path) {
   if is_ordinary(path) {
     // A Writer can go from core to core, so one writes a row while the others make theirs.
     file_changes.save_by_writer(path, (edit writer) => {
-      writer.add(csv_line(columns()))
+      writer.add(csv_line(@columns()))
       writer = cores.fold(
         layout.rows,
         :in_order,
@@ -40,7 +40,7 @@ pub fn CellMap.save(self, path: Path) {
     })
   } else {
     io.save_or_print(path, add => {
-      add(csv_line(columns()))
+      add(csv_line(@columns()))
       for rows in layout.rows.chunks(16) {
         for text in cores.map(rows, row => @row_text(row, layout)) { add(text) }
       }
@@ -76,7 +76,11 @@ pub fn is_file_of(path: Path, stream: Path) -> Bool {
 // An earlier map is known by these.
 const first_columns: List<Text> = ["x", "y", "stand", "status", "points"]
 
-fn columns() -> List<Text> { first_columns + layer_columns("points") + canopy_columns() }
+fn CellMap.columns(self) -> List<Text> {
+  var names = first_columns + layer_columns("points") + canopy_columns()
+  if @types.are_named() { names.push("type") }
+  names
+}
 
 fn layer_columns(unit: Str) -> List<Text> { Layer.all.map(layer => "{layer.name}_{unit}") }
 
@@ -95,10 +99,12 @@ fn csv_line(fields: [Text]) -> Text {
 data Label {
   name: Text,  // its field and a comma
   forest_type: Text,
+  ending: Text,  // all that follows the mark
 }
 
-fn Label.new(stand: Str, forest_type: Str) -> Label {
-  Label { name: csv_line([stand, ""]).trim_suffix("\n"), forest_type }
+fn CellMap.label(self, stand: Str, forest_type: Str) -> Label {
+  ending = if @types.are_named() { csv_line(["", forest_type]) } else { "\n" }
+  Label { name: csv_line([stand, ""]).trim_suffix("\n"), forest_type, ending }
 }
 
 // `rows` are those that may have a line.
@@ -113,8 +119,8 @@ fn CellMap.layout(self) -> Layout {
 
   rows.sort()
   rows.dedup()
-  stands = @stand_map.stands.map(stand => Label(stand.name, stand.forest_type))
-  Layout { rows, strips, stands, no_stand: Label("", "") }
+  stands = @stand_map.stands.map(stand => @label(stand.name, @types.spelling(stand.forest_type)))
+  Layout { rows, strips, stands, no_stand: @label("", "") }
 }
 
 // The first `size` bytes have been written, and the rest are room for more.
@@ -158,7 +164,7 @@ const line_room = 3 * figures.room
 
 simd fn CellMap.write_span(self, span: Span, label: Label, is_in_stand: Bool, edit out: Buffer) {
   // A line is made from its own cell's tally, and its type's model.
-  claim before CellMap.write_line(_, cell, tally, used, _, _) {
+  claim before CellMap.write_line(_, cell, tally, used, _, _, _) {
     span.has(cell)
       and tally == @cells.tally(cell)
       and identical(used, @types.model_for(label.forest_type))
@@ -172,7 +178,9 @@ simd fn CellMap.write_span(self, span: Span, label: Label, is_in_stand: Bool, ed
   for column in span.first..span.end {
     cell = Cell { row: span.row, column }
     tally = reader.tally(cell)
-    if is_in_stand or tally.points() > 0 { @write_line(cell, tally, model, shared, edit out) }
+    if is_in_stand or tally.points() > 0 {
+      @write_line(cell, tally, model, shared, label.ending, edit out)
+    }
   }
 }
 
@@ -183,34 +191,39 @@ inline fn CellMap.write_line(
   tally: Tally,
   model: Model,
   shared: [u8],
+  ending: [u8],
   edit out: Buffer,
 ) {
   require out.size <= out.bytes.size
 
-  // It leaves the earlier lines alone, and ends with the tally's fields.
+  // It leaves the earlier lines alone, and ends with the tally's fields and `ending`.
   claim old out.size <= out.size <= out.bytes.size
   claim out.bytes[..old out.size] == (old out.bytes)[..old out.size]
-  claim any from in old out.size..out.size { @describes(out.bytes[from..out.size], tally, model) }
+  claim out.bytes[..out.size].ends_with(ending)
+  claim any from in old out.size..out.size - ending.size {
+    @describes(out.bytes[from..out.size - ending.size], tally, model)
+  }
 
-  needed = out.size + shared.size + line_room
+  needed = out.size + shared.size + ending.size + line_room
   if out.bytes.size < needed { out.bytes.grow_to(needed + needed / 4, 0) }
   at = put_bytes(edit out.bytes, put_centre(edit out.bytes, out.size, @grid.centre(cell).x), shared)
-  out.size = @put_tally(edit out.bytes, at, tally, model)
+  mark_end = @put_tally(edit out.bytes, at, tally, model)
+  out.size = put_bytes(edit out.bytes, mark_end, ending)
 }
 
-// What a line has to say, from its status on.
+// What a line has to say, from its status to its mark.
 spec fn CellMap.describes(self, fields: [u8], tally: Tally, model: Model) -> Bool {
   opaque
 
   // A cell with too few points has its counts and nothing else: no cover, and no volume.
   if tally.points() < @min_points {
-    return fields == "too_few_points," + counts_text(tally) + ",,,,,,,,,,,\n"
+    return fields == "too_few_points," + counts_text(tally) + ",,,,,,,,,,,"
   }
 
   measured = canopy_of(tally, @min_points) else return false
   status = if 10 * tally.canopy_points() < tally.points() { "clearing," } else { "wooded," }
   fields.starts_with(status + counts_text(tally))
-    and fields.ends_with(if is_outside(model.plots, measured) { ",yes\n" } else { ",no\n" })
+    and fields.ends_with(if is_outside(model.plots, measured) { ",yes" } else { ",no" })
 }
 
 spec fn counts_text(tally: Tally) -> [u8] {
@@ -218,7 +231,7 @@ spec fn counts_text(tally: Tally) -> [u8] {
   "{tally.points()},{layers[0]},{layers[1]},{layers[2]},{layers[3]},{layers[4]},{layers[5]},"
 }
 
-// Writes the rest of a line, from the status on.
+// Writes a line's fields from the status to the mark.
 inline fn CellMap.put_tally(self, edit out: [u8], from: Size, tally: Tally, model: Model) -> Size {
   claim from < result <= out.size and out[..from] == (old out)[..from]
   claim @describes(out[from..result], tally, model)
@@ -233,14 +246,10 @@ inline fn CellMap.put_tally(self, edit out: [u8], from: Size, tally: Tally, mode
   counts_end = put_counts(edit out, status_end, tally)
 
   // The rest are blank for a cell with too few points, where a cover of 0 would read as a clearing.
-  measured = reading.canopy() else return put_bytes(edit out, counts_end, ",,,,,,,,,,,\n")
+  measured = reading.canopy() else return put_bytes(edit out, counts_end, ",,,,,,,,,,,")
   estimate = model.per_hectare(measured)
   at = put_measures(edit out, counts_end, tally, measured, estimate.amount)
-  if estimate.is_marked {
-    put_bytes(edit out, at, "yes\n")
-  } else {
-    put_bytes(edit out, at, "no\n")
-  }
+  if estimate.is_marked { put_bytes(edit out, at, "yes") } else { put_bytes(edit out, at, "no") }
 }
 
 inline fn put_counts(edit out: [u8], from: Size, tally: Tally) -> Size {

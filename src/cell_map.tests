@@ -26,6 +26,13 @@ fn plain_row(cell: Cell, stand: Stand, tally: Tally, map: CellMap) -> List<Text>
   [metres_text(centre.x), metres_text(centre.y), stand.name, status(reading), "{tally.points()}"]
     + Layer.all.map(layer => "{tally.points_in(layer)}")
     + canopy_fields(tally, reading, map.types.model_for(stand.forest_type))
+    + type_field(stand, map.stand_map.stands)
+}
+
+fn type_field(stand: Stand, all: [Stand]) -> List<Text> {
+  if all[0].forest_type == "" { return [] }
+  first = all.first_where(other => other.forest_type.equals_no_case_ascii(stand.forest_type))
+  [first?.forest_type else ""]
 }
 
 fn status(reading: Reading) -> Text {

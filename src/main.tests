@@ -1147,3 +1147,56 @@ test "a bare plot, one with too few points and another type's don't end borrowin
       == CommandResult { stdout: two_usable_plots_report }
   })
 }
+
+// The stand, and the columns from the estimate on.
+fn map_estimates() -> List<Text> {
+  (read_file("map.csv") else "").lines().map(line => {
+    fields = line.split(',').list()
+    "{fields[2]},{fields[21..].join(",")}"
+  })
+}
+
+test "the map's estimates and marks follow each cell's type, which it gives last" with scenarios {
+  outlines = "kind,stand,wkt\n"
+    + typed_stand("Fir", "Hill", 60, 0)
+    + typed_stand("oak", "Vale", 100, 20)
+    + typed_stand("FIR", "Edge", 20, 40)
+    + typed_stand("yew", "Knoll", 20, 60)
+  with_tool(() => {
+    _ = survey_mixed_wood(
+      mixed_wood + cells_along(40, [27]) + cells_along(60, [27]),
+      stand_sheet: outlines,
+    )
+    expect map_estimates() == [
+      "stand,m3_per_ha,outside_range,type",
+      "Hill,150.0,no,Fir",
+      "Hill,300.0,no,Fir",
+      "Hill,450.0,no,Fir",
+      ",378.2,yes,",
+      "Vale,90.0,no,oak",
+      "Vale,135.0,no,oak",
+      "Vale,180.0,no,oak",
+      "Vale,243.0,yes,oak",
+      "Vale,,,oak",
+      "Edge,405.0,no,Fir",
+      "Knoll,378.2,yes,yew",
+    ]
+  })
+}
+
+test "maps with and without types replace each other" with scenarios {
+  with_tool(() => {
+    for options in ["", "--types kind", ""] {
+      expect survey_mixed_wood(options: options).exit_code == 0
+      expect map_estimates()[0].ends_with(",type") == (options != "")
+    }
+  })
+}
+
+test "a long type fits on the map's lines" with scenarios {
+  long = "oak".repeat(2000)
+  with_tool(() => {
+    _ = survey_mixed_wood(stand_sheet: mixed_stands.replace("oak", long))
+    expect map_estimates().last() == "Vale,378.2,yes,{long}"
+  })
+}
