@@ -75,3 +75,32 @@ test "one canopy is valued by each stand's type, and a borrowed value marks the 
   expect found.stands.map(stand => stand.volume()?.text() else "-") == ["200 ", "400 ", "300*"]
   expect found.total()?.volume.text() == "900*"
 }
+
+test "the types add up to the total" (drawn: List<(u8, Canopy?, u8)>) {
+  names = ["fir", "FIR", "oak", "yew"]
+  found = Assessment(
+    ten_metres,
+    [10, 20, 30].map(metres => typed_plot("fir", metres, 20.0 * F64(metres)))
+      + [typed_plot("oak", 20, 100.0)],
+    drawn.map(((n, _, area)) => Stand {
+      name: "S",
+      hectares: 1.0 + F64(area),
+      cell_count: 1,
+      forest_type: names[n % 4],
+    }),
+    row => {
+      measured = drawn[row].1 else return ([], [])
+      ([MeasuredCell(measured)], [Span { row, first: 0, end: 1 }])
+    },
+  )
+  parts = found.types.by_key.filter_map((_, forest_type) => found.sum(forest_type.stands))
+  total = found.total() else {
+    expect parts.is_empty()
+    return
+  }
+
+  expect parts.sum(part => part.hectares) == total.hectares
+  expect (parts.sum(part => part.volume.amount) - total.volume.amount).abs()
+    <= 1e-12 * total.volume.amount
+  expect parts.any(part => part.volume.is_marked) == total.volume.is_marked
+}

@@ -1200,3 +1200,86 @@ test "a long type fits on the map's lines" with scenarios {
     expect map_estimates().last() == "Vale,378.2,yes,{long}"
   })
 }
+
+// A stand of three cells in a row. A cell may have too few points, and may have a plot of any type.
+data Strip { forest_type: u8, cells: [StripCell; 3] }
+data StripCell { on_ground: u8, metres: u8, plot_type: u8, m3_per_ha: u8 }
+
+const strip_types = ["fir", "oak", "ash"]
+
+fn strip_points(strips: [Strip]) -> Text {
+  var lines = ""
+  for row, each_strip in strips {
+    for column, cell in each_strip.cells {
+      lines.add(
+        spot(20 * column + 6, 20 * row + 6, [0, 1, 2, 40][cell.on_ground % 4], 3, cell.metres % 40)
+      )
+    }
+  }
+
+  lines + cells_along(-20, [10, 20, 30])
+}
+
+// Yew's three plots make sure that the survey has enough.
+fn survey_strips(strips: [Strip], types: [Str], options: Str) -> CommandResult {
+  var plot_sheet = Text(kind_header), stand_sheet = "kind,stand,wkt\n"
+  for row, each_strip in strips {
+    stand_type = strip_types[each_strip.forest_type % 3]
+    if types.has(stand_type) {
+      stand_sheet.add(typed_stand(stand_type, "S{row}", 60, 20 * row))
+    }
+
+    for column, cell in each_strip.cells {
+      if strip_types.get(cell.plot_type % 4) is some(plot_type) and types.has(plot_type) {
+        plot_sheet.add(
+          "P{row}{column},{20 * column + 10},{20 * row + 10},9,{cell.m3_per_ha},{plot_type}\n"
+        )
+      }
+    }
+  }
+
+  if types.has("yew") {
+    for n in 0..3 { plot_sheet.add("Y{n},{20 * n + 10},-10,9,900,yew\n") }
+  }
+
+  survey_mixed_wood(strip_points(strips), plot_sheet, stand_sheet, options)
+}
+
+// The words on the section's first line that starts with this name, after the name.
+fn row_in(report: Str, section: Str, name: Str) -> List<Text> {
+  lines = (report.cut_text(section).1 else "").cut_text("\n\n").0.lines()
+  line = lines.first_where(line => line.starts_with("{name} ")) else return []
+  line[name.size..].words().map(word => Text(word))
+}
+
+test "a type gets the figures of a run on just that type, or else they're all marked" (
+  strips: [Strip; 5],
+) with scenarios {
+  set_time_limit(120s)
+  with_tool(() => {
+    together = survey_strips(strips, ["fir", "oak", "ash", "yew"], "--types kind").stdout
+    whole_map = map_estimates()
+    for name in Set.of(strips.map(each_strip => Text(strip_types[each_strip.forest_type % 3]))) {
+      in_map = whole_map.filter_map(line => line.strip_suffix(",{name}").map(rest => Text(rest)))
+      sum = row_in(together, "VOLUME BY TYPE", name)
+      alone = survey_strips(strips, [name], "")
+      if alone.exit_code != 0 {
+        expect together.contains("\n{name}: has {alone.stderr.trim().last_bytes(1)} of the 3 plots")
+        expect in_map.all(line => line.ends_with(",yes") or line.ends_with(",,"))
+        expect sum == ["0.00", "-", "-"]
+          or (sum[2].ends_with("*") and row_in(together, "BY STAND", "Total")[2].ends_with("*"))
+        continue
+      }
+
+      expect in_map == map_estimates().filter(line => line.starts_with("S"))
+      total = row_in(alone.stdout, "BY STAND", "Total")
+      expect sum == if total.is_empty() { ["0.00", "-", "-"] } else { total }
+      for row in 0..strips.size {
+        figures = row_in(alone.stdout, "BY STAND", "S{row}")
+        if not figures.is_empty() {
+          expect row_in(together, "BY STAND", "S{row}") == [name] + figures
+        }
+      }
+    }
+  })
+}

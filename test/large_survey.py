@@ -16,9 +16,9 @@ COPIES = 42  # The file repeats every point, so that its cells span many of the 
 LAYERS = ["ground", "shrub", "low", "middle", "high", "top"]
 
 
-def run(cores):
+def run(cores, *options):
     command = [os.environ["PROGRAM"], "--plots", "plots.csv", "--stands", "stands.csv",
-               "--min-points", str(100 * COPIES), "--map", "map.csv", "points.las"]
+               "--min-points", str(100 * COPIES), "--map", "map.csv", *options, "points.las"]
     report = subprocess.check_output(command, text=True, env={**os.environ, "STET_CORES": cores})
     with open("map.csv", newline="") as file:
         return report, list(csv.DictReader(file))
@@ -40,6 +40,19 @@ woodland.write_sheets(".")
 woodland.write_las("points.las", points, COPIES)
 report, rows = run("4")
 assert run("1") == (report, rows), "the number of cores changed the answer"
+
+# A type with its own fit has the map of a run on just that type. Larch has two plots, so it borrows.
+typed_report, typed_rows = run("4", "--types", "type")
+assert run("1", "--types", "type") == (typed_report, typed_rows)
+for kind in ["broadleaf", "conifer"]:
+    woodland.write_sheets(".", only_type=kind)
+    alone = [{**row, "type": kind} for row in run("4")[1] if row["stand"]]
+    assert [row for row in typed_rows if row["type"] == kind] == alone and alone, kind
+
+assert [row for row in typed_rows if row["type"] == "larch"] == [
+    {**row, "outside_range": "yes" if row["m3_per_ha"] else "", "type": "larch"}
+    for row in rows if row["stand"] == "Larch Moss"]
+woodland.write_sheets(".")
 os.remove("points.las")
 
 kept = [(x, y, height) for x, y, height, kind in points if kind == 1]

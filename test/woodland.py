@@ -19,6 +19,8 @@ STANDS = {
     (1, 1): ("Larch Moss", 17, 0.72),
     (2, 1): ("Old Firs", 36, 0.80),
 }
+TYPES = {"Beech Bank": "broadleaf", "Oak Rise": "broadleaf", "Larch Moss": "larch",
+         "Spruce Hollow": "conifer", "New Planting": "conifer", "Old Firs": "conifer"}
 PLOTS = [(52, 61), (141, 152), (262, 48), (335, 140), (470, 95), (548, 40), (45, 255), (160, 350),
          (240, 236), (310, 370)]
 PLOT_RADIUS = 12.62
@@ -67,22 +69,25 @@ def write_las(path, all_points, copies=1):
             file.write(records)
 
 
-def write_sheets(folder):
+def write_sheets(folder, only_type=None):
     rng = random.Random(2)
     with open(f"{folder}/plots.csv", "w", newline="") as file:
         out = csv.writer(file)
-        out.writerow(["plot", "x", "y", "radius_m", "m3_per_ha"])
+        out.writerow(["plot", "x", "y", "radius_m", "m3_per_ha", "type"])
         for number, (x, y) in enumerate(PLOTS, 1):
             volume = round(true_m3_per_ha(x, y) * rng.gauss(1, 0.07))
-            out.writerow([f"P{number}", EAST + x, NORTH + y, PLOT_RADIUS, volume])
+            kind = TYPES[STANDS[x // 200, y // 200][0]]
+            if only_type in (None, kind):
+                out.writerow([f"P{number}", EAST + x, NORTH + y, PLOT_RADIUS, volume, kind])
 
     with open(f"{folder}/stands.csv", "w", newline="") as file:
         out = csv.writer(file)
-        out.writerow(["stand", "wkt"])
+        out.writerow(["stand", "type", "wkt"])
         for (column, row), (name, _, _) in STANDS.items():
             corners = ", ".join(f"{EAST + 200 * (column + i)} {NORTH + 200 * (row + j)}"
                                 for i, j in [(0, 0), (1, 0), (1, 1), (0, 1), (0, 0)])
-            out.writerow([name, f"POLYGON (({corners}))"])
+            if only_type in (None, TYPES[name]):
+                out.writerow([name, TYPES[name], f"POLYGON (({corners}))"])
 
 
 if __name__ == "__main__":
