@@ -3,7 +3,7 @@ import parallel
 import ./canopy { Canopy, MinPoints, canopy_of, full_cover }
 import ./canopy_range { is_outside }
 import ./cell_store { CellStore }
-import ./forest_types { ForestType, ForestTypes }
+import ./forest_types { ForestType, ForestTypes, are_enough, plots_of }
 import ./grid { Cell, Grid, Span }
 import ./model { Estimate, Model }
 import ./plots { Plot, PlotResult }
@@ -96,6 +96,7 @@ pub type Assessment {
   pub readonly types: ForestTypes,
   pub readonly stands: List<StandResult>,
 }
+  claim @types.are_fitted_to(@plots)
   // No volume rests on more unmeasured cells than measured ones.
   claim every stand in @stands {
     stand.per_hectare is none or stand.stand.cell_count - stand.cells.size <= stand.cells.size
@@ -180,6 +181,8 @@ pub fn assess(
     }
   }
 
+  claim if succeeds { result.types.share_out(stand_map.stands) }
+
   // No stand's figure hides a cell that's unlike the plots.
   claim if succeeds {
     every at, listed in result.stands {
@@ -213,6 +216,9 @@ pub fn assess(
         and listed.canopy == canopy_of(survey.plots[at], min_points)
     }
 
+    invariant results.filter_map(listed => listed.sample()).map(sample => sample.canopy)
+      == survey.plots[..next].filter_map(tally => canopy_of(tally, min_points))
+
     measured = canopy_of(survey.plots[next], min_points)
     results.push(PlotResult { plot, points: survey.plots[next].points(), canopy: measured })
   }
@@ -229,6 +235,10 @@ pub fn Assessment.new(
   stands: [Stand],
   cells_of: pure fn(Size) -> (List<MeasuredCell>, List<Span>),
 ) -> Assessment {
+  claim if succeeds {
+    identical(result.plots, old plots) and result.types.share_out(stands)
+  }
+
   types = ForestTypes(plots, stands)
   results = parallel.filled_by(stands.size, at => {
     (cells, spans) = cells_of(at)
@@ -307,6 +317,21 @@ pub spec fn Assessment.is_any_outside(self, stands: [Size]) -> Bool {
   any at in stands {
     at < @stands.size and @stands[at].is_half_measured() and @stands[at].cells_outside(@types) > 0
   }
+}
+
+// Nobody gets a plain figure that includes timber of a type for which they measured too few plots.
+pub proof fn borrowing_is_marked(found: Assessment, at: Size, stands: [Size]) {
+  require at < found.stands.size, every other in stands { other < found.stands.size }
+  require not are_enough(plots_of(found.plots, found.stands[at].stand.forest_type.lower_ascii()))
+  require found.stands[at].has_estimate()
+  claim found.stands[at].volume()?.is_marked == true
+  claim if stands.has(at) { found.sum(stands)?.volume.is_marked == true }
+  claim found.total()?.volume.is_marked == true
+
+  spec stand = found.stands[at]
+  prove found.types.model_for(stand.stand.forest_type).is_borrowed()
+  prove is_outside(found.types.model_for(stand.stand.forest_type).plots, stand.cells[0].canopy())
+  prove stand.cells_outside(found.types) > 0
 }
 
 pub fn Assessment.total(self) -> Sum? {

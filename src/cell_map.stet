@@ -208,7 +208,10 @@ inline fn CellMap.write_line(
   if out.bytes.size < needed { out.bytes.grow_to(needed + needed / 4, 0) }
   at = put_bytes(edit out.bytes, put_centre(edit out.bytes, out.size, @grid.centre(cell).x), shared)
   mark_end = @put_tally(edit out.bytes, at, tally, model)
+  spec with_fields = out.bytes
   out.size = put_bytes(edit out.bytes, mark_end, ending)
+  prove out.bytes[at..mark_end] == with_fields[at..mark_end]
+  prove @describes(out.bytes[at..out.size - ending.size], tally, model)
 }
 
 // What a line has to say, from its status to its mark.

@@ -4,7 +4,7 @@
 // plots.
 import ./canopy { Canopy }
 import ./fit { Sample }
-import ./model { Model, min_plots }
+import ./model { Model }
 import ./plots { PlotResult }
 import ./stands { Stand }
 
@@ -28,39 +28,123 @@ pub type ForestTypes {
 // Names with the same key are one type. They're read without the spaces around them.
 fn key_of(name: Str) -> Text { name.lower_ascii() }
 
+fn samples_in(plots: [PlotResult]) -> List<Sample> { plots.filter_map(listed => listed.sample()) }
+
+pub spec fn plots_of(plots: [PlotResult], key: Str) -> [PlotResult] {
+  plots.filter(listed => listed.plot.forest_type.lower_ascii() == key)
+}
+
+pub spec fn are_enough(plots: [PlotResult]) -> Bool {
+  plots
+      .filter_map(listed => listed.sample())
+      .count(sample => sample.canopy.cover > 0 and sample.canopy.height > 0)
+    >= 3
+}
+
+// With three plots that have canopy, a type's range and fit come from just its own. Otherwise it
+// borrows.
+pub spec fn is_model_of(model: Model, own: [PlotResult], all_plots: Model) -> Bool {
+  opaque
+
+  if are_enough(own) {
+    model.is_fitted_to(own.filter_map(listed => listed.sample()))
+  } else {
+    model.is_borrowed() and identical(model.fit, all_plots.fit)
+  }
+}
+
+pub spec fn ForestTypes.are_fitted_to(self, plots: [PlotResult]) -> Bool {
+  opaque
+
+  @all_plots.is_fitted_to(plots.filter_map(listed => listed.sample())) and every name: Text {
+    is_model_of(@model_for(name), plots_of(plots, name.lower_ascii()), @all_plots)
+  }
+}
+
+// Each stand is listed once, under its own type.
+pub spec fn ForestTypes.share_out(self, stands: [Stand]) -> Bool {
+  opaque
+
+  (every stand in stands { @by_key.has(stand.forest_type.lower_ascii()) })
+    and every key, forest_type in @by_key {
+      forest_type.stands == stands_of(stands, key, stands.size)
+    }
+}
+
+spec fn stands_of(stands: [Stand], key: Str, end: Int) -> [Int] {
+  range_list(0, end).filter(at => at < stands.size and stands[at].forest_type.lower_ascii() == key)
+}
+
 // Fails if too few of all the plots can be used.
 pub fn ForestTypes.new(plots: [PlotResult], stands: [Stand]) -> ForestTypes {
-  all_samples = plots.filter_map(plot => plot.sample())
-  all_plots = Model(all_samples)
-  borrowed = all_plots.borrowed()
+  claim if succeeds { result.are_fitted_to(plots) }
+  claim if succeeds { result.share_out(stands) }
+
+  all_plots = Model(samples_in(plots))
+  (plot_groups, stand_groups) = (group_plots(plots), group_stands(stands))
+  names = stands.map(stand => stand.forest_type) + plots.map(listed => listed.plot.forest_type)
 
   var by_key = Map<Text, ForestType>()
-  for at, stand in stands {
-    by_key.get_or_insert(
-      key_of(stand.forest_type),
-      ForestType.empty(stand.forest_type, borrowed),
-    ).stands.push(at)
-  }
+  for done, name in names {
+    invariant every seen in names[..done] { by_key.has(seen.lower_ascii()) }
+    invariant every key, forest_type in by_key {
+      forest_type.stands == stands_of(stands, key, stands.size)
+    }
 
-  for result in plots {
-    name = result.plot.forest_type
-    edit forest_type = by_key.get_or_insert(key_of(name), ForestType.empty(name, borrowed))
-    if result.sample() is some(sample) { forest_type.samples.push(sample) }
-  }
+    invariant every key, forest_type in by_key {
+      is_model_of(forest_type.model, plots_of(plots, key), all_plots)
+    }
 
-  for _, edit forest_type in by_key {
-    if forest_type.samples.size == all_samples.size {
-      forest_type.model = all_plots  // This saves fitting them twice.
-    } else if forest_type.usable_plots() >= min_plots {
-      forest_type.model = Model(forest_type.samples)
+    key = key_of(name)
+    if by_key.has(key) { continue }
+
+    own = plot_groups.get(key) else []
+    prove identical(own, plots_of(plots, key))
+    prove if own.size == plots.size { identical(own, plots) }
+    by_key[key] = ForestType {
+      name,
+      stands: stand_groups.get(key) else [],
+      samples: samples_in(own),
+      // A type that has every plot needn't be fitted again.
+      model: if own.size == plots.size { all_plots } else { model_of(own, all_plots) },
     }
   }
 
-  ForestTypes { by_key, all_plots, borrowed }
+  prove every at, stand in stands { names[at] == stand.forest_type }
+  prove every at, listed in plots { names[stands.size + at] == listed.plot.forest_type }
+  prove every listed in plots { by_key.has(listed.plot.forest_type.lower_ascii()) }
+  prove every name: Text {
+    by_key.has(name.lower_ascii()) or plots_of(plots, name.lower_ascii()).size == 0
+  }
+
+  ForestTypes { by_key, borrowed: all_plots.borrowed(), all_plots }
 }
 
-fn ForestType.empty(name: Str, borrowed: Model) -> ForestType {
-  ForestType { name, stands: [], samples: [], model: borrowed }
+fn group_plots(plots: [PlotResult]) -> Map<Text, List<PlotResult>> {
+  claim every key: Text { identical(result.get(key) else [], plots_of(plots, key)) }
+
+  plots.group_by(listed => key_of(listed.plot.forest_type))
+}
+
+fn group_stands(stands: [Stand]) -> Map<Text, List<Size>> {
+  claim every key: Text {
+    (result.get(key) else []) == stands_of(stands, key, stands.size)
+  }
+
+  var groups = Map<Text, List<Size>>()
+  for done, stand in stands {
+    invariant every key: Text { (groups.get(key) else []) == stands_of(stands, key, done) }
+
+    groups.get_or_insert(key_of(stand.forest_type), []).push(done)
+  }
+
+  groups
+}
+
+fn model_of(own: [PlotResult], all_plots: Model) -> Model {
+  claim is_model_of(result, own, all_plots)
+
+  Model(samples_in(own)) catch _ { all_plots.borrowed() }
 }
 
 pub fn ForestTypes.are_named(self) -> Bool { not @by_key.has("") }
@@ -73,4 +157,19 @@ pub fn ForestTypes.spelling(self, name: Str) -> Str {
 // Ground that's in no stand has the blank type, so it borrows if the types are named.
 pub fn ForestTypes.model_for(self, name: Str) -> read Model {
   if @by_key.get(key_of(name)) is some(found) { found.model } else { @borrowed }
+}
+
+// A type with enough plots gets what the model of just those gives, whatever other plots there are.
+pub proof fn own_fit_stands_alone(
+  types: ForestTypes,
+  plots: [PlotResult],
+  name: Text,
+  alone: Model,
+  cell: Canopy,
+) {
+  require types.are_fitted_to(plots), are_enough(plots_of(plots, name.lower_ascii()))
+  require alone.is_fitted_to(
+    plots_of(plots, name.lower_ascii()).filter_map(listed => listed.sample())
+  )
+  claim identical(types.model_for(name).per_hectare(cell), alone.per_hectare(cell))
 }

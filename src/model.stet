@@ -15,8 +15,16 @@ pub type Model {
 // Two plots fix the two coefficients, and it takes a third to test them.
 pub const min_plots = 3
 
+pub spec fn Model.is_fitted_to(self, samples: [Sample]) -> Bool {
+  samples.any(sample => sample.has_canopy())
+    and @plots == samples.map(sample => sample.canopy)
+    and identical(@fit, Fit.of(samples))
+}
+
 pub fn Model.new(samples: [Sample]) -> Model {
-  claim if succeeds { result.plots == samples.map(sample => sample.canopy) }
+  claim if succeeds { result.is_fitted_to(samples) }
+  claim succeeds
+    == (samples.count(sample => sample.canopy.cover > 0 and sample.canopy.height > 0) >= 3)
 
   usable = samples.count(sample => sample.has_canopy())
   if usable < min_plots {

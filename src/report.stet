@@ -192,6 +192,10 @@ fn types_section(found: Assessment) -> Text {
 }
 
 fn type_row(found: Assessment, forest_type: ForestType) -> List<Text> {
+  claim result.size == 4 and result[0] == forest_type.name
+  claim result[2].ends_with("*") == found.is_any_outside(forest_type.stands)
+  claim result[3].ends_with("*") == found.is_any_outside(forest_type.stands)
+
   sum = found.sum(forest_type.stands) else return [forest_type.name, hectares(0.0), "- ", "- "]
   sum_row(forest_type.name, sum)
 }
