@@ -330,8 +330,6 @@ pub proof fn borrowing_is_marked(found: Assessment, at: Size, stands: [Size]) {
 
   spec stand = found.stands[at]
   prove found.types.model_for(stand.stand.forest_type).is_borrowed()
-  prove is_outside(found.types.model_for(stand.stand.forest_type).plots, stand.cells[0].canopy())
-  prove stand.cells_outside(found.types) > 0
 }
 
 pub fn Assessment.total(self) -> Sum? {

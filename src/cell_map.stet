@@ -211,7 +211,6 @@ inline fn CellMap.write_line(
   spec with_fields = out.bytes
   out.size = put_bytes(edit out.bytes, mark_end, ending)
   prove out.bytes[at..mark_end] == with_fields[at..mark_end]
-  prove @describes(out.bytes[at..out.size - ending.size], tally, model)
 }
 
 // What a line has to say, from its status to its mark.

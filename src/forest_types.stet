@@ -6,6 +6,7 @@ import ./canopy { Canopy }
 import ./fit { Sample }
 import ./model { Model }
 import ./plots { PlotResult }
+import ./problem { Problem }
 import ./stands { Stand }
 
 pub data ForestType {
@@ -35,10 +36,8 @@ pub spec fn plots_of(plots: [PlotResult], key: Str) -> [PlotResult] {
 }
 
 pub spec fn are_enough(plots: [PlotResult]) -> Bool {
-  plots
-      .filter_map(listed => listed.sample())
-      .count(sample => sample.canopy.cover > 0 and sample.canopy.height > 0)
-    >= 3
+  samples = plots.filter_map(listed => listed.sample())
+  samples.count(sample => sample.canopy.cover > 0 and sample.canopy.height > 0) >= 3
 }
 
 // With three plots that have canopy, a type's range and fit come from just its own. Otherwise it
@@ -144,7 +143,7 @@ fn group_stands(stands: [Stand]) -> Map<Text, List<Size>> {
 fn model_of(own: [PlotResult], all_plots: Model) -> Model {
   claim is_model_of(result, own, all_plots)
 
-  Model(samples_in(own)) catch _ { all_plots.borrowed() }
+  Model(samples_in(own)) catch Problem(_) { all_plots.borrowed() }
 }
 
 pub fn ForestTypes.are_named(self) -> Bool { not @by_key.has("") }
