@@ -103,6 +103,8 @@ data Label {
 }
 
 fn CellMap.label(self, stand: Str, forest_type: Str) -> Label {
+  claim @types.are_named() or result.ending == "\n"
+
   ending = if @types.are_named() { csv_line(["", forest_type]) } else { "\n" }
   Label { name: csv_line([stand, ""]).trim_suffix("\n"), forest_type, ending }
 }
@@ -164,10 +166,11 @@ const line_room = 3 * figures.room
 
 simd fn CellMap.write_span(self, span: Span, label: Label, is_in_stand: Bool, edit out: Buffer) {
   // A line is made from its own cell's tally, and its type's model.
-  claim before CellMap.write_line(_, cell, tally, used, _, _, _) {
+  claim before CellMap.write_line(_, cell, tally, used, _, ending, _) {
     span.has(cell)
       and tally == @cells.tally(cell)
       and identical(used, @types.model_for(label.forest_type))
+      and ending == label.ending.bytes
   }
 
   model = @types.model_for(label.forest_type)
