@@ -28,6 +28,42 @@ Here is part of the report:
     Stand               x        y  Height  Cover                        Why
     Old Firs       512530  5400330  29.5 m    83%  brings 4.60 ha into range
 
+## A mixed wood
+One fit for all species misvalues a mixed wood. `--types` names a column, in both the plots and the
+stands, and gives each forest type in it its own fit. The points are still read once.
+
+    tmp/canopy --plots tmp/demo/plots.csv --stands tmp/demo/stands.csv --types type \
+      --map tmp/demo/map.csv tmp/demo/points.las
+
+The tables of plots, stands and suggestions gain a `Type` column, and the map a last column, `type`.
+The report also has each type's fit, and its volume:
+
+    broadleaf: m3/ha = cover x (2.339 x mean height + 1.3965 x mean squared height)
+    Typical error for a plot that's left out of the fit: 73 m3/ha
+    conifer: m3/ha = cover x (11.439 x mean height + 0.9485 x mean squared height)
+    Typical error for a plot that's left out of the fit: 10 m3/ha
+    larch: has 2 of the 3 plots that it needs, so it borrows and is marked *
+    All plots: m3/ha = cover x (7.697 x mean height + 1.1431 x mean squared height)
+    Typical error for a plot that's left out of the fit: 43 m3/ha
+
+    VOLUME BY TYPE
+    Type       Hectares  m3/ha   Volume m3
+    broadleaf      8.00    373*      2,983*
+    conifer       12.00    409*      4,907*
+    larch          4.00    206*        823*
+
+A type with at least three plots that have canopy and enough points gets just the estimates and marks
+that a run on its own plots and stands would give.
+
+**Borrowing.** Any other type, like the larch here, borrows the fit of all plots. That fit is mostly or
+wholly from other trees, so all the type's measured cells, clearings too, count as outside the range.
+Its estimates are marked, and so is every sum that includes one. Its suggestions say `needs more plots`,
+and there are at most as many as it lacks. The map's cells that are in no stand borrow too. The survey
+still needs three such plots in all.
+
+Every plot and stand needs a type. A plot's is what its row says, wherever it lies. Types match ignoring
+surrounding spaces and the case of A to Z.
+
 ## Inputs and options
 All three inputs have to be in metres, on the same projected map. Nothing checks the projection.
 
@@ -49,6 +85,7 @@ there goes unnoticed.
 | Option | Default | Meaning |
 |-|-|-|
 | `--map FILE` | | Writes each cell's centre, layers, moments, estimate and mark as CSV |
+| `--types COLUMN` | | Fits each forest type in this column of the plots and the stands |
 | `--cell-size N` | 20 | A cell's width in metres |
 | `--min-points N` | 100 | A cell or a plot with fewer points isn't judged |
 | `--closed-cover N` | 85 | The percentage of cover at which crowns count as closed |
@@ -75,7 +112,7 @@ if output was lost.
   and at least 8 m high.
 - **Suggestions** go first to the cell that would bring the most marked timber into range, and when
   none would, to the canopy that's least like any plot's. There are up to three, and each supposes
-  that those above it have been measured.
+  that those above it have been measured. With types, each gets its own, from its stands and plots.
 
 ## Speed
 bench/make_load.c makes up a woodland of 4,000 ha, with 391 million points in 152 LAS tiles and 8 text
@@ -86,6 +123,9 @@ files cached. Just reading them takes 0.15 s.
 |-|-|-|-|
 | 20 m | 0.3 s | 17 MB | 1.8 s, 42 MB |
 | 5 m | 0.4 s | 61 MB | 4.4 s, 470 MB |
+
+Five types add about 3% to those times. Each type's suggestions are a search of their own, so giving
+all 640 stands different types takes 0.4 s and 1.1 s.
 
 The quickest inputs are LAS whose scales are whole millimetres, and text with up to three decimal
 places and 32 bytes a line. Others are read a point at a time, which takes several times as long.
@@ -116,22 +156,32 @@ Judging the cells:
   under 10% of them are canopy. Its cover is their share, rounded down.
 - No cell is in two stands. Stands that would share one are looked for on every run, and refused.
 - Each stand is assessed on just those of its cells that have enough points, once each. The range is
-  that of just the plots that have enough.
+  that of just the plots that have enough, and with types, of just those of the stand's type.
 - A stand has an estimate just when it has cells, and at least half of them have enough points.
 - An estimate is marked just when its canopy is outside that range. A stand's volume and the total
   are marked just when one of their measured cells is. That proof takes each canopy's mean height and
   spread as given, and shares the formulas of the model's two terms with the code.
 - A wooded cell is marked unless, in each measure, wooded plots reach it from both sides. So a plot
-  that's a clearing never takes its mark off.
+  that's a clearing never takes its mark off by widening the range. It can be the third plot that
+  ends a type's borrowing, which NOTES.md asks about.
+
+Forest types:
+- A type with three plots that have canopy and enough points has the fit and the range of just those of
+  its plots that have enough points. So it gives each canopy the estimate and the mark that they alone
+  would, whatever other plots there are. The proof shares the least squares with the code.
+- Any other type has the fit of all plots, and marks every estimate. So its stands' volumes are marked,
+  and so is each sum that includes one.
+- Each stand is listed once, under its own type and no other.
 
 Printing:
 - A line of the map is made from its own cell's tally, and has that tally's counts. With too few
   points, it says `too_few_points`, and all after the counts is blank. Otherwise it says `clearing`
-  or `wooded` by the rule above, and ends in `yes` just when the canopy is outside the range.
+  or `wooded` by the rule above, and its mark is `yes` just when the canopy is outside the range of
+  the type that the line is made for.
 - A row of the table of volumes is made for each stand. Its Outside range, Clearing and Too few points
   are the rounded shares of its cells that are so, and rounding never turns some into none or all. A
   stand that's under half measured shows no volume, and isn't listed as crowded. A stand's figures, in
-  either table, and the total's end in `*` just when they include a cell outside the range.
+  either table, a type's and the total's end in `*` just when they include a cell outside the range.
 
 ### Only tested
 These are where the proofs stop. Most are compared with plain versions on generated input.
@@ -140,14 +190,18 @@ These are where the proofs stop. Most are compared with plain versions on genera
   millimetres, and flags into noise, which damage is refused, and finding copies.
 - The height moments, the report's totals of points and cells, and its warnings of elevations.
 - Reading the plots and the outlines. Which cells an outline encloses, and its area.
-- That main gives the report and the map the same survey, model and options.
+- That main gives the report and the map the same survey, models and options.
 - Which cells get a line in the map, and joining and saving its lines. A line's position, stand,
-  percentages, moments and volume.
+  type, percentages, moments and volume.
 - That a map replaces nothing but an empty file or an earlier map.
 - The fit and the volumes, crowding and the suggestions. Laying out the report's tables, and its notes.
   That each table reaches the report, and that there's a total, with the area and volume of just the
   stands that have an estimate.
+- That a type's stands have the same volumes as in a run on just that type, that each type with a stand
+  gets a row, and that the rows add up to the total. The types' order and spelling, their typical errors,
+  the plots' Fitted figures, and that cells in no stand borrow.
 
 test/large_survey.py also checks the built program on 20 million LAS points against plain Python, on
-one core and on four, and test/large_text.py on 100 MB of text. All the test data is made up: no real
-survey, and no LAS file from another program, has been tried.
+one core and on four, and a run with types against a run on each type. test/large_text.py checks it on
+100 MB of text. All the test data is made up: no real survey, and no LAS file from another program, has
+been tried.
