@@ -55,8 +55,8 @@ The report also has each type's fit, and its volume:
 A type with at least three plots that have canopy and enough points gets just the estimates and marks
 that a run on its own plots and stands would give.
 
-**Borrowing.** Any other type, like the larch here, borrows the fit of all plots. That fit is mostly or
-wholly from other trees, so all the type's measured cells, clearings too, count as outside the range.
+**Borrowing.** Any other type, like the larch here, borrows the fit of all plots. That fit rests on
+other kinds of tree, so all the type's measured cells, clearings too, count as outside the range.
 Its estimates are marked, and so is every sum that includes one. Its suggestions say `needs more plots`,
 and there are at most as many as it lacks. The map's cells that are in no stand borrow too. The survey
 still needs three such plots in all.
