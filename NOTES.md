@@ -1,12 +1,7 @@
 # Notes
 
 ## Open questions
-- **Should a clearing count toward a type's three plots?** The ticket counts every plot that has canopy,
-  as a run without types does, so one with 5% cover counts. If that's a type's third plot, the type stops
-  borrowing, and those of its wooded cells that its wooded plots reach from both sides lose their marks.
-  A run on just that type leaves them unmarked too, as rule 10 asks. So rule 9 is taken to be about the
-  range, which a clearing never widens for a wooded cell. If it's meant to cover the end of borrowing
-  too, a type has to need three wooded plots.
+None.
 
 ## Rules that must always hold
 1. The count of points in each layer is exactly what counting them one by one gives.
@@ -19,7 +14,8 @@
 6. A file that shows damage is refused. It never gives a report that looks whole.
 7. Writing a map never destroys anything but an earlier map.
 8. A stand that's under half measured never has a volume, or a part in the total.
-9. A plot that's a clearing never takes the mark off a wooded cell.
+9. A plot that's a clearing never widens the range for a wooded cell. One with some canopy does count
+   toward a type's three plots, so it can end borrowing, and the marks that came of it.
 10. A type with its own fit gets exactly the estimates and marks that a run on just its plots and stands
     would give. Another type's plot never changes them.
 11. A borrowed estimate is always marked, and so is every sum that includes one.

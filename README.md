@@ -163,7 +163,7 @@ Judging the cells:
   spread as given, and shares the formulas of the model's two terms with the code.
 - A wooded cell is marked unless, in each measure, wooded plots reach it from both sides. So a plot
   that's a clearing never takes its mark off by widening the range. It can be the third plot that
-  ends a type's borrowing, which NOTES.md asks about.
+  ends a type's borrowing.
 
 Forest types:
 - A type with three plots that have canopy and enough points has the fit and the range of just those of
