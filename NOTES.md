@@ -21,6 +21,9 @@ None.
 11. A borrowed estimate is always marked, and so is every sum that includes one.
 12. Each stand with an estimate counts in exactly one type's row, so before rounding the types add up to
     the total.
+13. Each figure that `--csv` prints is the report's own, only rounded differently.
+14. Every field in its three columns of figures is a plain number or blank. So there, the mark that rules
+    4 and 11 call for is in `note`.
 
 ## Other rules
 - Coordinates and heights are rounded to a millimetre, and heights then down to a centimetre.
@@ -69,3 +72,8 @@ None.
 - `--map` is refused if it names one of the inputs, or the file that the report is going to. Through a
   link to the file of standard output or standard error, the map is added to that stream.
 - The map's file is checked before the points are read, and again just before the map is written.
+- With `--csv`, a stand that the report marks has the note `outside range`, or `borrowed fit` if its type
+  borrows. Without an estimate, it has only `no estimate`. Cells with too few points get no note.
+- With `--csv`, names and types are unaltered, as in the map, even if they have control characters or
+  look like a formula.
+- With `--csv`, the warnings come after the map and before the table, so a refused run has none.
