@@ -89,7 +89,7 @@ fn canopy_columns() -> List<Text> {
     + ["cover_percent", "height_m", "spread_m", "skewness", "m3_per_ha", "outside_range"]
 }
 
-fn csv_line(fields: [Text]) -> Text {
+pub fn csv_line(fields: [Text]) -> Text {
   var writer = csv.Writer.for_programs(',', line_ending: :lf)
   writer.write_row(fields)
   writer.take_text()

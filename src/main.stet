@@ -11,6 +11,7 @@ import ./loading { Loaded }
 import ./plots
 import ./problem { Problem }
 import ./report
+import ./stand_table
 import ./stands
 
 // Estimates timber volume by stand, from airborne laser points and measured plots.
@@ -20,6 +21,7 @@ data Options {
   stands: cli.File,                 // CSV with the columns stand and wkt
   map: cli.File?,                   // also write each cell's figures to this CSV file
   types: Column?,                   // fit each forest type in this column of the plots and stands
+  csv: Bool,                        // print the stand volumes as CSV, in place of the report
   cell_size: CellMetres = 20,       // the width of a map cell, in metres
   min_points: MinPoints = 100,      // a cell or a plot with fewer points isn't judged
   closed_cover: CoverPercent = 85,  // the percentage of cover at which crowns count as closed
@@ -50,7 +52,13 @@ fn run(options: Options) {
   // The assessment is dropped here, which leaves its memory for writing the map.
   (text, types) = {
     found = assessment.assess(survey, measured, stand_map, grid, options.min_points)
-    (report.text(summary, tiles, found, options.closed_cover), copy found.types)
+    output = if options.csv {
+      stand_table.text(found)
+    } else {
+      report.text(summary, tiles, found, options.closed_cover)
+    }
+
+    (output, copy found.types)
   } catch problem {
     fail problem.at(options.plots.text())
   }

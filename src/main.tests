@@ -11,8 +11,8 @@ fn patch(x: Int, y: Int, metres: Int, cover: Int) -> Text {
 }
 
 // A stand along one row of cells.
-fn stand(name: Str, west: Int, east: Int, south: Int = 0) -> Text {
-  north = south + 20
+fn stand(name: Str, west: Int, east: Int, south: Int = 0, depth: Int = 20) -> Text {
+  north = south + depth
   ring = "{west} {south}, {east} {south}, {east} {north}, {west} {north}, {west} {south}"
   "{name},\"POLYGON (({ring}))\"\n"
 }
@@ -1281,5 +1281,159 @@ test "a type gets the figures of a run on just that type, or else they're all ma
         }
       }
     }
+  })
+}
+
+const csv_header = "stand,hectares,m3_per_ha,volume_m3,note\n"
+const typed_csv_header = "stand,type,hectares,m3_per_ha,volume_m3,note\n"
+
+// Rows of cells of this width from the south-west, each with one point on the ground and three at
+// its height.
+fn wood_of(width: Int, rows: [List<Int>]) -> Text {
+  var lines = ""
+  for row, heights in rows {
+    for column, metres in heights {
+      (x, y) = (width * column + width / 2 - 4, width * row + width / 2 - 4)
+      lines.add("{x} {y} 0\n{x}.8 {y} {metres}\n{x + 1}.6 {y} {metres}\n{x + 2}.4 {y} {metres}\n")
+    }
+  }
+
+  lines
+}
+
+// A plot at the centre of each of the first cells.
+fn plots_along(width: Int, volumes: [Int] = [150, 300, 450]) -> Text {
+  "plot,x,y,radius_m,m3_per_ha\n"
+    + List
+      .filled_by(volumes.size, n => "P{n + 1},{width * n + width / 2},{width / 2},9,{volumes[n]}\n")
+      .join("")
+}
+
+fn survey_hectare_cells(options: Str, plot_sheet: Str = plots_along(100)) -> CommandResult {
+  write_file("wood.xyz", wood_of(100, [[10, 20, 30, 26], [12, 14, 17, 11]]))
+  write_file("plots.csv", plot_sheet)
+  write_file(
+    "stands.csv",
+    "stand,wkt\n" + stand("Upper Wood", 0, 400, depth: 100) + stand("Ash Dell", 0, 320, 100, 100),
+  )
+  run_canopy("--min-points 4 --cell-size 100 {options} wood.xyz")
+}
+
+const hectare_cells_csv = csv_header + "Upper Wood,4.00,322.5,1290.0,\nAsh Dell,3.20,215.0,688.0,\n"
+
+const hectare_cells_report = """
+  32 points in 8 cells of 100 m
+  Set aside: 0 as noise, 0 with impossible heights
+
+  PLOTS
+  Plot  Points  Height  Spread  Cover  Measured m3/ha  Fitted
+  P1         4  10.0 m   0.0 m    75%             150     150
+  P2         4  20.0 m   0.0 m    75%             300     300
+  P3         4  30.0 m   0.0 m    75%             450     450
+  m3/ha = cover x (20.000 x mean height + 0.0000 x mean squared height)
+  Typical error for a plot that's left out of the fit: 0 m3/ha
+
+  VOLUME BY STAND
+  Stand       Hectares  m3/ha   Volume m3   Outside range  Clearing  Too few points
+  Upper Wood      4.00    323       1,290              0%        0%              0%
+  Ash Dell        3.20    215         688              0%        0%              0%
+  Total           7.20    275       1,978
+
+  CROWDED STANDS
+  None.
+  Crowded: half or more of the measured cells have 85% cover or more, and are at least 8.0 m high.
+
+  WHERE ANOTHER PLOT WOULD HELP MOST
+  Stand         x    y  Height  Cover                  Why
+  Upper Wood  350   50  26.0 m    75%  least like any plot
+  Ash Dell    150  150  14.0 m    75%  least like any plot
+  Ash Dell    250  150  17.0 m    75%  least like any plot
+
+  """
+
+test "--csv prints the stand volumes in place of the report" with scenarios {
+  with_tool(() => {
+    expect survey_hectare_cells("--csv") == CommandResult { stdout: hectare_cells_csv }
+    expect survey_hectare_cells("") == CommandResult { stdout: hectare_cells_report }
+  })
+}
+
+test "--csv leaves the map as it is" with scenarios {
+  with_tool(() => {
+    expect survey_hectare_cells("--map map.csv --csv")
+      == CommandResult { stdout: hectare_cells_csv }
+    expect survey_hectare_cells("--map plain.csv").exit_code == 0
+    expect read_file("map.csv") is some(map) and read_file("plain.csv") == map
+  })
+}
+
+test "--csv refuses mistakes as the report does, and then prints no header" with scenarios {
+  with_tool(() => {
+    expect survey_hectare_cells("--csv", plots_along(100, [150, 300]))
+      == refusal("plots.csv: it takes 3 plots with canopy and enough laser points, and it has 2")
+    for mistake in ["missing", "--types kind", "--map a.xyz", "--map no/map.csv"] {
+      outcome = survey_hectare_cells("--csv {mistake}")
+      expect outcome.exit_code != 0 and outcome.stdout == ""
+      expect outcome == survey_hectare_cells(mistake)
+    }
+  })
+}
+
+test "--csv gives each stand's type second, as the report spells it" with scenarios {
+  wood = wood_of(20, [[10, 20, 30, 26], [10, 15, 20, 17], [22, 13, 29]])
+  sheet = kind_header
+    + "F1,10,10,9,150,fir\nF2,30,10,9,300,FIR\nF3,50,10,9,450,fir\n"
+    + "O1,10,30,9,90,\"oak, old\"\nO2,30,30,9,135,\"oak, old\"\nO3,50,30,9,180,\"Oak, Old\"\n"
+  outlines = "kind,stand,wkt\n"
+    + typed_stand("Fir", "Hill", 80, 0)
+    + typed_stand("\" oak, old\"", "Vale", 80, 20)
+    + typed_stand("fir ", "Brow", 60, 40)
+  lines =
+    "Hill,Fir,0.16,322.5,51.6,\nVale,\"oak, old\",0.16,139.5,22.3,\nBrow,Fir,0.12,320.0,38.4,\n"
+  with_tool(() => {
+    expect survey_mixed_wood(wood, sheet, outlines, "--types kind --csv")
+      == CommandResult { stdout: typed_csv_header + lines }
+  })
+}
+
+test "--csv keeps only the hectares of a stand without an estimate" with scenarios {
+  outlines = "stand,wkt\n"
+    + stand("Unflown", 0, 80, south: 20)
+    + stand("Main", 0, 60)
+    + stand("Sliver", 60, 65)
+  lines = "Unflown,0.16,,,no estimate\nMain,0.12,300.0,36.0,\nSliver,0.01,,,no estimate\n"
+  with_tool(() => {
+    expect survey_mixed_wood(wood_of(20, [[10, 20, 30], [15]]), plots_along(20), outlines, "--csv")
+      == CommandResult { stdout: csv_header + lines }
+  })
+}
+
+// 485.4 m³/ha on 8 ha would be 3883.2 m³.
+test "--csv quotes names, and rounds a volume just once" with scenarios {
+  (hill, rough) = (`"Hill, east"`, `"The ""Rough"""`)
+  outlines = "stand,wkt\n" + stand(hill, 400, 800, depth: 200) + stand(rough, 0, 400, depth: 200)
+  (wood, sheet) = (wood_of(200, [[10, 20, 30, 24]]), plots_along(200, [131, 318, 562]))
+  lines = "{hill},8.00,485.4,3883.4,\n{rough},8.00,224.5,1796.0,\n"
+  with_tool(() => {
+    expect survey_mixed_wood(wood, sheet, outlines, "--cell-size 200 --csv")
+      == CommandResult { stdout: csv_header + lines }
+  })
+}
+
+test "--csv marks an estimate that's outside the range, in its note" with scenarios {
+  lines = "Oak,0.08,250.0,20.0,\nFir,0.16,360.0,57.6,outside range\nFar,0.08,,,no estimate\n"
+  with_tool(() => {
+    expect run_canopy("--csv a.xyz b.xyz") == CommandResult { stdout: csv_header + lines }
+  })
+}
+
+test "--csv marks a borrowed estimate, in its note" with scenarios {
+  outlines = mixed_stands + typed_stand("yew", "Knoll", 20, 40) + typed_stand("yew", "Edge", 60, 60)
+  wood = mixed_wood + cells_along(40, [27]) + cells_along(60, [27])
+  lines = "Hill,fir,0.16,326.3,52.2,\nVale,oak,0.16,162.0,25.9,outside range\n"
+    + "Knoll,yew,0.04,378.2,15.1,borrowed fit\nEdge,yew,0.12,,,no estimate\n"
+  with_tool(() => {
+    expect survey_mixed_wood(wood, stand_sheet: outlines, options: "--types kind --csv")
+      == CommandResult { stdout: typed_csv_header + lines }
   })
 }
