@@ -72,6 +72,10 @@ fn run(options: Options) {
       map.save(file.path())
     }
 
+    if options.csv {
+      for warning in report.elevation_warnings(summary, tiles) { io.print_error(warning) }
+    }
+
     io.with_stdout(add => add(text))
   } catch cause {
     fail LostOutput { cause }

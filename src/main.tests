@@ -656,10 +656,14 @@ fn Mix.file(self, x: i32) -> List<u8> {
   las_file(records + List.filled(@noise, Record { x, y: 0, z: 0, class: 7 }))
 }
 
+// Returns the report's warnings, and checks that --csv has the same on standard error.
 fn warnings(files: Str) -> List<Text> {
-  outcome = run_canopy(files)
-  expect outcome.exit_code == 0
-  outcome.stdout.cut_text("\n\nPLOTS").0.lines()[2..].map(line => Text(line))
+  (outcome, as_csv) = (run_canopy(files), run_canopy("--csv {files}"))
+  expect outcome.exit_code == 0 and outcome.stderr == ""
+  lines = outcome.stdout.cut_text("\n\nPLOTS").0.lines()[2..].map(line => Text(line))
+  expect as_csv.exit_code == 0 and not as_csv.stdout.contains("Warning")
+  expect as_csv.stderr == lines.map(line => "{line}\n").join("")
+  lines
 }
 
 fn warning_of(name: Str) -> Text {
@@ -1435,5 +1439,23 @@ test "--csv marks a borrowed estimate, in its note" with scenarios {
   with_tool(() => {
     expect survey_mixed_wood(wood, stand_sheet: outlines, options: "--types kind --csv")
       == CommandResult { stdout: typed_csv_header + lines }
+  })
+}
+
+test "--csv warns of elevations on standard error, unless the run is refused" with scenarios {
+  with_tool(() => {
+    write_file("wood.xyz", wood_of(20, [[10, 20, 30, 26]]))
+    write_file("high.xyz", "206 6 95\n206.8 6 96\n207.6 6 97\n208.4 6 98\n")
+    write_file("plots.csv", plots_along(20))
+    write_file("stands.csv", "stand,wkt\n" + stand("Main", 0, 80))
+    expect run_canopy("--min-points 4 --csv wood.xyz high.xyz") == CommandResult {
+      stdout: csv_header + "Main,0.16,322.5,51.6,\n",
+      stderr: warning_of("high.xyz") + "\n",
+    }
+
+    for mistake in ["--min-points 5", "--min-points 4 --map no/map.csv"] {
+      expect run_canopy("{mistake} --csv wood.xyz high.xyz")
+        == run_canopy("{mistake} wood.xyz high.xyz")
+    }
   })
 }

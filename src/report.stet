@@ -31,19 +31,26 @@ fn points_section(summary: Summary, tiles: [Tile], found: Assessment) -> Text {
     + "{summary.totals.cells.with_commas()} cells of {found.grid.metres} m\n"
   out.add("Set aside: {summary.set_aside.noise.with_commas()} as noise, ")
   out.add("{summary.set_aside.impossible.with_commas()} with impossible heights\n")
+  for warning in elevation_warnings(summary, tiles) { out.add("{warning}\n") }
+  out
+}
+
+pub fn elevation_warnings(summary: Summary, tiles: [Tile]) -> List<Text> {
   if is_hardly_any(summary.totals.ground_points, summary.totals.points) {
-    return out + "Warning: hardly any points are on the ground. Are the heights elevations?\n"
+    return ["Warning: hardly any points are on the ground. Are the heights elevations?"]
   }
 
+  var warnings = List<Text>()
   for tile in tiles {
     (kept, impossible) = (tile.contents.kept, tile.contents.set_aside.impossible)
     if is_hardly_any(kept.points_in(:ground), kept.points() + impossible) {
-      out.add("Warning: hardly any points of {tile.name} are on the ground. ")
-      out.add("Are its heights elevations?\n")
+      warnings.push(
+        "Warning: hardly any points of {tile.name} are on the ground. Are its heights elevations?"
+      )
     }
   }
 
-  out
+  warnings
 }
 
 fn is_hardly_any(part: Int, whole: Int) -> Bool { 100 * part < whole }
