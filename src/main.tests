@@ -1459,3 +1459,79 @@ test "--csv warns of elevations on standard error, unless the run is refused" wi
     }
   })
 }
+
+// The value of a field, which has to be just digits, a point and this many places.
+fn plain_number(field: Str, places: Int) -> F64 {
+  (whole, fraction) = field.cut('.')
+  expect whole.parse_digits(10) is not none and fraction?.parse_digits(10) is not none
+  expect fraction?.size == places
+  field.to_float() else panic("it's a number")
+}
+
+test "--csv has the report's figures and marks, and each figure is a plain number or blank" (
+  strips: [Strip; 5],
+  has_types: Bool,
+) with scenarios {
+  set_time_limit(120s)
+  (types, option) = (["fir", "oak", "ash", "yew"], if has_types { "--types kind" } else { "" })
+  with_tool(() => {
+    full_report = survey_strips(strips, types, option).stdout
+    map = read_file("map.csv")
+    write_file("map.csv", "")
+    lines =
+      survey_strips(strips, types, "{option} --csv").stdout.lines()[1..].map(line => Text(line))
+    expect lines.size == strips.size and read_file("map.csv") == map
+    for row, line in lines {
+      fields = line.split(',').map(field => Text(field))
+      shown = ["S{row}"] + row_in(full_report, "BY STAND", "S{row}")
+      at = if has_types { 2 } else { 1 }
+      expect fields.size == at + 4 and fields[..at + 1] == shown[..at + 1]
+      expect plain_number(fields[at], 2) == 0.12
+
+      note = fields[at + 3]
+      for column in at + 1..=at + 2 {
+        if shown[column] == "-" {
+          expect fields[column] == "" and note == "no estimate"
+          continue
+        }
+
+        rounded = shown[column].trim_suffix("*").replace(",", "").to_float() else panic("no figure")
+        expect (plain_number(fields[column], 1) - rounded).abs() <= 0.5
+        expect note
+          == if not shown[column].ends_with("*") {
+            ""
+          } else if has_types and full_report.contains("\n{fields[1]}: has ") {
+            "borrowed fit"
+          } else {
+            "outside range"
+          }
+      }
+    }
+  })
+}
+
+test "--csv has no separator or sign in a figure, however large or small" with scenarios {
+  outlines = "stand,wkt\n" + stand("Vast", 0, 1_000_000, depth: 20_000)
+  with_tool(() => {
+    expect survey_hectare_cells("--csv", plots_along(100, [100_000, 100_000, 100_000])).stdout
+        .lines()[1]
+      == "Upper Wood,4.00,92142.9,368571.4,"
+    expect survey_hectare_cells(
+      "--csv",
+      plots_along(100, [0, 0, 0]).replace(",0\n", ",-0\n"),
+    ).stdout.lines()[1] == "Upper Wood,4.00,0.0,0.0,"
+    expect survey_mixed_wood(stand_sheet: outlines, options: "--cell-size 200 --csv")
+      == CommandResult { stdout: csv_header + "Vast,2000000.00,,,no estimate\n" }
+  })
+}
+
+test "--csv writes any name or type just as the map does" with scenarios {
+  field = each("\"two\nlines\"", `"a ""b"", c"`, "=1+2", "007", "Épicéa\tnord")
+  outlines = "kind,stand,wkt\n" + typed_stand(field, field, 20, 0)
+  with_tool(() => {
+    expect survey_mixed_wood(stand_sheet: outlines, options: "--types kind --csv").stdout
+      .starts_with("{typed_csv_header}{field},{field},0.04,")
+    map = read_file("map.csv") else ""
+    expect map.contains("\n10,10,{field},wooded,") and map.contains(",yes,{field}\n")
+  })
+}

@@ -1,5 +1,5 @@
 #!/usr/bin/env python3
-"""Runs the built program on 20 million points, and checks its map against plain Python."""
+"""Runs the built program on 20 million points, and checks its map and volumes against plain Python."""
 import bisect
 import collections
 import csv
@@ -40,6 +40,8 @@ woodland.write_sheets(".")
 woodland.write_las("points.las", points, COPIES)
 report, rows = run("4")
 assert run("1") == (report, rows), "the number of cores changed the answer"
+table, table_rows = run("4", "--csv")
+assert table_rows == rows, "--csv changed the map"
 
 # A type with its own fit has the map of a run on just that type. Larch has two plots, so it borrows.
 typed_report, typed_rows = run("4", "--types", "type")
@@ -100,11 +102,15 @@ for row in rows:
 assert {row["status"] for row in rows} == {"wooded", "clearing", "too_few_points"}
 assert {row["outside_range"] for row in rows} == {"yes", "no", ""}
 
+expected_table = "stand,hectares,m3_per_ha,volume_m3,note\n"
 for (column, row), (name, _, _) in woodland.STANDS.items():
     estimate, mark = re.search(rf"^{name} +4\.00 +(\d+)([* ])", report, re.MULTILINE).groups()
     marks = {r["outside_range"] for r in rows if r["stand"] == name}
-    assert int(estimate) == round(statistics.fmean(estimates[name])), name
+    mean = statistics.fmean(estimates[name])
+    assert int(estimate) == round(mean), name
     assert (mark == "*") == ("yes" in marks), name
+    note = "outside range" if "yes" in marks else ""
+    expected_table += f"{name},4.00,{mean:.1f},{4 * mean:.1f},{note}\n"
 
     # The plots' volumes are 7% off the truth, so a stand's shouldn't be much worse. That doesn't
     # hold for one that's wholly outside their range, where the fit magnifies their errors.
@@ -112,5 +118,6 @@ for (column, row), (name, _, _) in woodland.STANDS.items():
                              for i in range(1, 200, 2) for j in range(1, 200, 2))
     assert marks == {"yes"} or abs(int(estimate) / truth - 1) < 0.12, (name, estimate, truth)
 
+assert table == expected_table, table
 assert re.search(r"CROWDED STANDS\n.*\nSpruce Hollow .*\nCrowded:", report), report
 assert re.search(r"HELP MOST\n.*\nOld Firs ", report), report
