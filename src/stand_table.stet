@@ -1,11 +1,11 @@
 // Lists the stand volumes as CSV, for a spreadsheet or a GIS.
 import ./assessment { Assessment, StandResult }
 import ./cell_map { csv_line }
-import ./forest_types { ForestTypes }
+import ./forest_types { ForestTypes, are_enough, plots_of }
 
 pub fn text(found: Assessment) -> Text {
   var out = csv_line(columns(found.types))
-  for stand in found.stands { out.add(csv_line(row(stand, found.types))) }
+  for fields in rows(found) { out.add(csv_line(fields)) }
   out
 }
 
@@ -15,7 +15,42 @@ fn columns(types: ForestTypes) -> List<Text> {
   names
 }
 
-fn row(stand: StandResult, types: ForestTypes) -> List<Text> {
+// The row has the stand's own figures, each rounded from the unrounded one.
+spec fn shows(fields: [Text], stand: StandResult, types: ForestTypes) -> Bool {
+  at = if types.are_named() { 2 } else { 1 }
+  fields.size == at + 4
+    and fields[0] == stand.stand.name
+    and fields[at] == stand.stand.hectares.to_fixed(2)
+    and if stand.is_half_measured() {
+      stand.per_hectare is some(estimate)
+        and fields[at + 1] == estimate.amount.to_fixed(1)
+        and fields[at + 2] == (estimate.amount * stand.stand.hectares).to_fixed(1)
+        and (fields[at + 3] != "") == (stand.cells_outside(types) > 0)
+    } else {
+      fields[at + 1] == "" and fields[at + 2] == "" and fields[at + 3] == "no estimate"
+    }
+}
+
+fn rows(found: Assessment) -> List<List<Text>> {
+  claim result.size == found.stands.size
+  claim every at, stand in found.stands { shows(result[at], stand, found.types) }
+
+  List.filled_by(found.stands.size, at => row(found, at))
+}
+
+fn row(found: Assessment, at: Size) -> List<Text> {
+  require at < found.stands.size
+  claim shows(result, found.stands[at], found.types)
+
+  // Nobody prices timber of a type for which they measured too few plots, without being told.
+  claim if found.stands[at].is_half_measured()
+      and not are_enough(plots_of(found.plots, found.stands[at].stand.forest_type.lower_ascii())) {
+    result.last() == "borrowed fit"
+  }
+
+  (stand, types) = (found.stands[at], found.types)
+  prove are_enough(plots_of(found.plots, stand.stand.forest_type.lower_ascii()))
+    or types.model_for(stand.stand.forest_type).is_borrowed()
   var fields: List<Text> = [
     stand.stand.name,
     stand.stand.hectares.to_fixed(2),
