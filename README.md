@@ -64,6 +64,37 @@ still needs three such plots in all.
 Every plot and stand needs a type. A plot's is what its row says, wherever it lies. Types match ignoring
 surrounding spaces and the case of A to Z.
 
+## For a spreadsheet
+`--csv` prints the stand volumes in place of the report, a line for each stand and no total.
+
+    tmp/canopy --plots tmp/demo/plots.csv --stands tmp/demo/stands.csv --csv tmp/demo/points.las
+
+    stand,hectares,m3_per_ha,volume_m3,note
+    Beech Bank,4.00,476.6,1906.3,outside range
+    Spruce Hollow,4.00,365.2,1460.7,outside range
+    New Planting,4.00,47.5,190.2,outside range
+    Oak Rise,4.00,279.6,1118.4,outside range
+    Larch Moss,4.00,205.7,822.8,
+    Old Firs,4.00,832.7,3330.6,outside range
+
+| Column | What it holds |
+|-|-|
+| `stand` | The stand's name, as in the map |
+| `type` | Only with `--types`: its forest type, spelled as in the report |
+| `hectares` | The area of its outline, to two decimal places |
+| `m3_per_ha` | Its estimated timber in cubic metres a hectare, to one place |
+| `volume_m3` | Its estimated timber in cubic metres, to one place |
+| `note` | Blank, or one of these three |
+
+- `outside range` stands for the report's `*`: the stand has canopy outside the range of the plots.
+- `borrowed fit` stands for it too, where the stand's type has too few plots and borrows.
+- `no estimate` means that under half of the stand is measured, or that no cell fits in it. Both
+  figures of timber are then blank.
+
+A sum of your own that includes either of the first two is as doubtful as a total with a `*`. Each
+figure is rounded just once, so the printed `hectares` times `m3_per_ha` can differ a little from
+`volume_m3`. Warnings of elevations go to standard error, and the exit code is still 0.
+
 ## Inputs and options
 All three inputs have to be in metres, on the same projected map. Nothing checks the projection.
 
@@ -86,6 +117,7 @@ there goes unnoticed.
 |-|-|-|
 | `--map FILE` | | Writes each cell's centre, layers, moments, estimate and mark as CSV |
 | `--types COLUMN` | | Fits each forest type in this column of the plots and the stands |
+| `--csv` | | Prints the stand volumes as CSV, in place of the report |
 | `--cell-size N` | 20 | A cell's width in metres |
 | `--min-points N` | 100 | A cell or a plot with fewer points isn't judged |
 | `--closed-cover N` | 85 | The percentage of cover at which crowns count as closed |
@@ -182,6 +214,10 @@ Printing:
   are the rounded shares of its cells that are so, and rounding never turns some into none or all. A
   stand that's under half measured shows no volume, and isn't listed as crowded. A stand's figures, in
   either table, a type's and the total's end in `*` just when they include a cell outside the range.
+- For `--csv`, a row is made for each stand, in order. Its hectares, m3/ha and volume are rounded straight
+  from the stand's unrounded figures. One that's under half measured has two blanks and `no estimate`.
+  Any other has a note just when it has a cell outside the range, and that's `borrowed fit` if its type
+  has too few plots.
 
 ### Only tested
 These are where the proofs stop. Most are compared with plain versions on generated input.
@@ -200,6 +236,8 @@ These are where the proofs stop. Most are compared with plain versions on genera
 - That a type's stands have the same volumes as in a run on just that type, that each type with a stand
   gets a row, and that the rows add up to the total. The types' order and spelling, their typical errors,
   the plots' Fitted figures, and that cells in no stand borrow.
+- For `--csv`, that its figures agree with the printed report's and are plain numbers. Its header, its types,
+  the words `outside range`, quoting and printing its rows, and its warnings.
 
 test/large_survey.py also checks the built program on 20 million LAS points against plain Python, on
 one core and on four, and a run with types against a run on each type. test/large_text.py checks it on
