@@ -170,63 +170,61 @@ The proofs are for every input, and about the code that a run uses. They cover t
 return, so they don't rule out a crash, except where that's said.
 
 ### Proved
-Counting the points:
-- Sorting a batch of points into cells ends. Each layer of each cell gains just the points that lie
-  in it, and so does each layer of each plot. A position is in exactly one cell.
-- No point is lost or doubled when a full tally is carried over, a window grows or is emptied, the
-  cores' pieces are joined, or a patch is packed and read back. No count spills into its neighbour.
-  The counts of points that were set aside add up too.
-- Putting points in a batch, singly or 16 at a time, keeps each in its place and its layer. The
-  bounds that the vector code goes by have all its points, in every batch that a reader passes on.
-  The vector code for LAS takes each point from its own record, and counts those that it leaves out.
-- A file's jobs cover each of its bytes, or each of its LAS records, once.
-- No LAS header can crash the code that reads it. One that's accepted is taken for just as many
-  points as it lists, and its file has room for them.
+A cell or a plot is *measured* if it has at least `--min-points` points. The rules on stands go by cells,
+and not by ground. A strip that's too narrow to have a cell's centre adds to its stand's area and volume,
+even if it has no points or is in another stand too.
+
+Counting the points. Each of these steps is proved, but the whole way from a file to the counts is only tested.
+- A file is shared among the cores so that each byte of text, or each LAS record, is in just one share.
+- No LAS header can crash the code that reads it. If it's accepted, the file is taken to have just as many
+  points as it lists, and has room for them. That doesn't show that the records are undamaged.
+- The vector code for LAS takes each point from its own record, and counts those that it sets aside.
+- Once a point is read and kept, it's counted in its own layer, in just one cell and in each plot that it
+  lies in. The counts are what counting one by one gives.
+- No point is lost or doubled as the counts are stored and the cores' counts are added up. That goes for
+  the points that were set aside too.
 
 Judging the cells:
-- A tally with too few points is never classed as a clearing. One with enough is a clearing just when
-  under 10% of them are canopy. Its cover is their share, rounded down.
-- No cell is in two stands. Stands that would share one are looked for on every run, and refused.
-- Each stand is assessed on just those of its cells that have enough points, once each. The range is
-  that of just the plots that have enough, and with types, of just those of the stand's type.
-- A stand has an estimate just when it has cells, and at least half of them have enough points.
-- An estimate is marked just when its canopy is outside that range. A stand's volume and the total
-  are marked just when one of their measured cells is. That proof takes each canopy's mean height and
-  spread as given, and shares the formulas of the model's two terms with the code.
-- A wooded cell is marked unless, in each measure, wooded plots reach it from both sides. So a plot
-  that's a clearing never takes its mark off by widening the range. It can be the third plot that
-  ends a type's borrowing.
+- A cell with too few points is never a clearing. A measured cell is one just when under 10% of its points
+  are canopy. Its cover is their share, rounded down.
+- No cell is in two stands. That's checked on every run, and stands that share one are refused.
+- A stand is judged on just its measured cells, once each. It has an estimate just when it has cells, and
+  at least half of them are measured.
+- The range comes from just the measured plots. A cell's estimate is marked just when its canopy is outside
+  that range. The proof takes mean height, spread and the volume's two terms as the code works them out.
+- A stand's volume is marked just when one of its cells is, and the total just when a volume in it is.
+- A wooded cell is marked unless, in each measure, one wooded plot is as low as it and one is as high. So a
+  plot that's a clearing never widens the range for it. But one with some canopy can be the third plot
+  that ends a type's borrowing.
 
 Forest types:
-- A type with three plots that have canopy and enough points has the fit and the range of just those of
-  its plots that have enough points. So it gives each canopy the estimate and the mark that they alone
-  would, whatever other plots there are. The proof shares the least squares with the code.
-- Any other type has the fit of all plots, and marks every estimate. So its stands' volumes are marked,
-  and so is each sum that includes one.
-- Each stand is listed once, under its own type and no other.
+- Each stand belongs to its own type, once, and to no other.
+- A type with at least three measured plots that have canopy gets its fit and range from just its own
+  measured plots. Other types' plots never change the estimate or the mark that it gives a canopy. The
+  least squares itself is only tested.
+- Any other type borrows the fit of all plots. Its estimates are all marked, and so is each sum that
+  includes one.
 
 Printing:
-- A line of the map is made from its own cell's tally, and has that tally's counts. With too few
-  points, it says `too_few_points`, and all after the counts is blank. Otherwise it says `clearing`
-  or `wooded` by the rule above, and its mark is `yes` just when the canopy is outside the range of
-  the type that the line is made for.
-- A row of the table of volumes is made for each stand. Its Outside range, Clearing and Too few points
-  are the rounded shares of its cells that are so, and rounding never turns some into none or all. A
-  stand that's under half measured shows no volume, and isn't listed as crowded. A stand's figures, in
-  either table, a type's and the total's end in `*` just when they include a cell outside the range.
-- For `--csv`, a row is made for each stand, in order. Its hectares, m3/ha and volume are rounded straight
-  from the stand's unrounded figures. One that's under half measured has two blanks and `no estimate`.
-  Any other has a note just when it has a cell outside the range, and that's `borrowed fit` if its type
-  has too few plots.
+- A line of the map has its own cell's counts. With too few points, it says `too_few_points`, and has no
+  cover, height or volume. Otherwise it says `clearing` or `wooded` by the rule above, and its mark is `yes`
+  just when the canopy is outside the range. That it goes by the right type's range is only tested.
+- Each stand has a row in the table of volumes. Its Outside range, Clearing and Too few points are the
+  rounded shares of its cells, where `0%` always means none and `100%` all.
+- A stand with under half of its cells measured shows no volume, and isn't listed as crowded.
+- The m3/ha and the volume of a stand, a type or the total end in `*` just when they include a marked cell.
+- With `--csv`, each stand has a row, in order, and each figure is rounded just once. A stand without an
+  estimate has two blanks and `no estimate`. Any other has a note just when it's marked, and that's
+  `borrowed fit` if its type borrows.
 
 ### Only tested
 These are where the proofs stop. Most are compared with plain versions on generated input.
-- Reading: that every file's jobs are run, that a job passes on each of its lines or records once,
+- Reading: that every share of every file is read, that each line or record in it is passed on once,
   and that a file which changes meanwhile is refused. Turning text into numbers, LAS scales into
   millimetres, and flags into noise, which damage is refused, and finding copies.
 - The height moments, the report's totals of points and cells, and its warnings of elevations.
 - Reading the plots and the outlines. Which cells an outline encloses, and its area.
-- That main gives the report and the map the same survey, models and options.
+- That the report and the map go by the same points and fits, and by the options that you gave.
 - Which cells get a line in the map, and joining and saving its lines. A line's position, stand,
   type, percentages, moments and volume.
 - That a map replaces nothing but an empty file or an earlier map.
