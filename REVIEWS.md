@@ -71,3 +71,83 @@ Each was tried, and could hurt. The first six are gaps that README.md or NOTES.m
     the first promises 6.87 ha, and a plot of the usual size there brings 4.06. At 20 m it's 4.60 and 4.64.
 11. **Should `--map` be refused if standard error goes to that file,** as it is for standard output?
     `--csv --map m.csv 2> m.csv` loses the warnings of elevations, and exits with 0.
+
+## 2027-01-08, at fa43627
+A second review of the same code, which looked where the first didn't. Two more bugs were found, both in the
+stands' outlines. Neither gives a wrong volume.
+
+### What was tried
+- 400 generated sets of plots, stands and types, against a separate version in Python. In 398 the typical
+  errors and all the suggestions agreed, including `least like any plot` and `needs more plots`. The other two
+  were refused for too few plots.
+- 300 maps of slanting stands, against an exact test of each centre. They had several parts, holes that touch the
+  boundary, stands inside holes, repeated corners, and Z and M. Every area and every cell's stand agreed.
+- 200 woods that were cut into stands, with corners as precise as a GIS keeps them. That found the first bug.
+- Cells of 32,767 to 3 million points, most near 120 m, from text with mixed number styles, separators and line
+  endings. Their counts, heights, spreads and skewness agreed with Python's.
+- Odd and repeated options, sheets that aren't UTF-8, odd names for the map, closed streams, and 200 tiles with
+  only 16 open files allowed.
+- Text that ends in 5 GB of zeros, and 1 GB with only CR for line endings. Both were refused, using 5.2 and 3.4 GB.
+- 100 million points and 500 plots, in two woods 30 km apart. They take 0.2 s, or 11 to 19 s with the two woods'
+  points interleaved.
+
+### Bug: stands that only touch are refused as overlapping
+**Input.** The demo's points and plots, with these stands. They share one straight boundary, and South has a
+corner exactly at its midpoint, as a stand has wherever a third one meets it.
+
+    stand,wkt
+    South,"POLYGON ((512000 5400000, 512600 5400000, 512600 5400299.998, 512300 5400199.9995, 512000 5400100.001, 512000 5400000))"
+    North,"POLYGON ((512000 5400100.001, 512600 5400299.998, 512600 5400400, 512000 5400400, 512000 5400100.001))"
+
+**The right answer** is what it gives without that corner: 12.00 ha each, with 4009.3 and 4886.3 m3. The stands
+share no ground, and NOTES.md refuses only those that share a cell's centre. It does say that coordinates are
+rounded to a millimetre, but no owner would want a sound map refused, for an overlap that isn't there to mend.
+
+**What it did.** It exits with 1: `stands North and South overlap at 512210, 5400170`. That centre is in North
+alone, since the boundary passes it at 5400169.99995.
+
+It needs no chosen numbers. A wood of 4,000 ha was cut into 640 stands, by splitting the largest in two again and
+again along a random straight line, and written out with all the digits of each double. Of 100 such maps, 7 were
+refused at 20 m cells, 21 at 10 m and 53 at 5 m. With 40 stands on 250 ha, it was 0, 1 and 4. By exact arithmetic,
+each centre that was named was in just one of the two stands.
+
+### Bug: one lost decimal point in an outline costs minutes and gigabytes
+**Input.** The demo, with `5400400.00` typed without its point in one corner of Old Firs:
+
+    sed '/Old Firs/s/512600 5400400/512600 540040000/' tmp/demo/stands.csv > tmp/typo.csv
+
+**The right answer** is a refusal or a report within seconds. That stand is 535,000 km long, which no ground is,
+and the sound file takes under 0.1 s and about 10 MB, even at 2 m cells with a map.
+
+**What it did.** There's no warning. Where a run finishes, it exits with 0, and Old Firs has 5346400.00 ha and no
+estimate.
+
+| Options, beside `--csv` | Time | Memory |
+|-|-|-|
+| None | 8 s | 2.5 GB |
+| `--map m.csv`, which wrote 8.9 GB | 42 s | 2.5 GB |
+| `--cell-size 5 --min-points 20` | 39 s | 10 GB |
+| `--cell-size 5 --min-points 30 --map /dev/null` | Stopped after 5 minutes | 10 GB |
+| `--cell-size 2 --min-points 5` | Stopped after 11 s | Over 15 GB |
+
+### For the owner to decide
+These go on from the first review's numbers. The first three are gaps that README.md or NOTES.md already names.
+
+12. **Should `--csv` note cells with too few points?** With a lake that returns no points over a further 1.3 ha
+    of Larch Moss, its volume rose from 822.8 to 839.7, and its note stayed blank. Only the report shows that two
+    fifths of it are unmeasured.
+13. **Should elevations be noticed in part of a file?** With Spruce Hollow's points raised by 40 m, Beech Bank fell
+    from 1906.3 to 617.9 and lost its mark. As a tile of their own they get the warning, but merged with the rest
+    they get none. Nor does a whole survey of elevations, on a shore that rises from 0 to 8 m, which took Larch
+    Moss to 1130.9 with no note.
+14. **Should a map that the user has added to be replaced?** One with a further column, `my_notes`, begins as a
+    map does, and so the column was lost.
+15. **Should `--csv` warn of a bad fit?** With P1's 625 typed as 6250, Larch Moss has 2922.4 m3 and no note. The
+    typical error of 2,078 m3/ha is only in the report.
+16. **Should `--plots` or `--stands` be refused if it's given twice?** The last one wins, silently. With P1 to P5
+    in one file and the rest in another, half the plots went unused, and Beech Bank had 1821.2.
+17. **Should bare plots count in the typical error?** Ten plots with no canopy and no timber left the fit as it
+    was, but took its typical error from 43 to 30 m3/ha.
+
+Question 1 also arises from an ordinary slip. With x and y swapped in Old Firs's corner `512600 5400400`, the stand
+is a sliver 6,900 km long. It still shows 4.00 ha, counts as 55% measured, and gets 3042.5 m3.
