@@ -39,3 +39,9 @@ pub fn las_file(
 
   file
 }
+
+// The bounds are in metres. `las_file` leaves them at zero, which means that there are none.
+pub fn with_bounds(take file: List<u8>, west: F64, east: F64, south: F64, north: F64) -> List<u8> {
+  for at, bound in [east, west, north, south] { file.store_le64(179 + 8 * at, bound.bits()) }
+  file
+}

@@ -3,7 +3,7 @@ import server/scenarios {
   CommandResult, HostProcess, read_file, read_file_bytes, run_command, set_disk_fault,
   start_command, wait, write_file,
 }
-import ./las_files { Record, las_file }
+import ./las_files { Record, las_file, with_bounds }
 
 // Returns 100 points at a place, of which `cover` are at this height and the rest on the ground.
 fn patch(x: Int, y: Int, metres: Int, cover: Int) -> Text {
@@ -1533,5 +1533,62 @@ test "--csv writes any name or type just as the map does" with scenarios {
       .starts_with("{typed_csv_header}{field},{field},0.04,")
     map = read_file("map.csv") else ""
     expect map.contains("\n10,10,{field},wooded,") and map.contains(",yes,{field}\n")
+  })
+}
+
+const three_cells = wood_of(20, [[10, 20, 30]])
+const main_stand = "stand,wkt\n" + stand("Main", 0, 100)
+
+// Each point is an x, a y and a height in metres, and a class.
+fn las_in_metres(points: [(i32, i32, i32, u8)]) -> List<u8> {
+  records = points.map(((x, y, z, class)) => Record { x: 256 * x, y: 256 * y, z: 256 * z, class })
+  var file = las_file(records, minor: 4, format: 0)
+  for axis in 0..3 {
+    file.store_le64(131 + 8 * axis, (1.0 / 256.0).bits())
+    file.store_le64(155 + 8 * axis, 0)
+  }
+
+  file
+}
+
+fn survey_three_cells(arguments: Str) -> CommandResult {
+  survey_mixed_wood(three_cells, plots_along(20), main_stand, "--csv {arguments}")
+}
+
+const edge_points: List<(i32, i32, i32, u8)> = [
+  (63, 10, 0, 1),
+  (77, 10, 24, 1),
+  (70, 3, 24, 1),
+  (70, 17, 24, 1),
+]
+
+fn unbounded_las() -> List<u8> {
+  las_in_metres([(89, 10, 0, 1), (90, 10, 16, 1), (91, 10, 16, 1), (92, 10, 16, 1)])
+}
+
+test "a LAS file may have records 1 m outside its bounds, or have no bounds" with scenarios {
+  with_tool(() => {
+    write_file("edge.las", with_bounds(las_in_metres(edge_points), 64.0, 76.0, 4.0, 16.0))
+    write_file("unbounded.las", unbounded_las())
+    expect survey_three_cells("edge.las unbounded.las")
+      == CommandResult { stdout: csv_header + "Main,0.20,300.0,60.0,\n" }
+  })
+}
+
+test "a LAS file with a record further out is refused, even if that's noise" with scenarios {
+  file = las_in_metres(edge_points + [(70, 18, 24, 7)])
+  with_tool(() => {
+    write_file("garbled.las", with_bounds(file, 64.0, 76.0, 4.0, 16.0))
+    expect survey_three_cells("garbled.las")
+      == refusal("garbled.las: a record at 70, 18 is over 1 m outside the header's bounds")
+    expect read_file("map.csv") is none
+  })
+}
+
+test "a LAS file with a stray byte is refused" with scenarios {
+  with_tool(() => {
+    write_file("stray.las", concat([unbounded_las(), "x"]))
+    expect survey_three_cells("stray.las")
+      == refusal("stray.las: part of a record is left over after the points")
   })
 }
