@@ -40,6 +40,14 @@ pub fn read_header(start: [u8], file_size: Size) -> Header {
     result.points_at + result.count * result.record_size <= file_size
   }
 
+  // Nothing is left over: they end where the file does, or where its header puts other data.
+  claim if succeeds {
+    end = result.points_at + result.count * result.record_size
+    end == file_size
+      or (start[25] >= 3 and end == start.load_le64(227))
+      or (start[25] == 4 and end == start.load_le64(235))
+  }
+
   // It's read for just as many points as it lists.
   claim if succeeds {
     result.count == if start[25] == 4 { start.load_le64(247) } else { start.load_le32(107) }

@@ -1,6 +1,6 @@
 import random
 import ./grid { Position }
-import ./las_files { Record, las_file }
+import ./las_files { Record, las_file, with_bounds }
 import ./lookups { is_within_bounds, points_in }
 import ./points { SetAside }
 
@@ -57,6 +57,52 @@ test "waveforms and extended records after the points aren't points" {
 test "a file that's cut short anywhere is refused" {
   file = las_file(records, minor: each(2, 3, 4))
   for size in 0..file.size { expect read(file[..size]) fails Problem { .. } }
+}
+
+test "a file that has gained bytes anywhere among its records is refused" {
+  file = las_file(records, minor: each(2, 3, 4))
+  stray = List.filled(each(1, 27, 28, 29), u8(0))
+  for at in file.size - 28 * records.size..=file.size {
+    expect read(concat([file[..at], stray, file[at..]])) fails Problem { .. }
+  }
+}
+
+fn bounded(some_records: [Record]) -> List<u8> {
+  with_bounds(las_file(some_records), 500_000.0, 500_020.0, 3_999_999.98, 4_000_000.0)
+}
+
+test "a bound that isn't a number holds no record, but the height's are ignored" {
+  at = each(0..6)
+  var file = bounded(records), empty = bounded([])
+  file.store_le64(179 + 8 * at, u64.max_value())
+  empty.store_le64(179 + 8 * at, u64.max_value())
+  expect points_in(read(empty)).is_empty()
+  if at < 4 {
+    expect read(file) fails Problem { .. }
+  } else {
+    expect points_in(read(file)).size == 2
+  }
+}
+
+test "the bounds are skipped only if all four are zero" {
+  at = 179 + 8 * each(0..4)
+  var file = las_file(records)
+  file.store_le64(211, (90.0).bits())
+  file.store_le64(at, (-0.0).bits())
+  expect points_in(read(file)).size == 2
+  file.store_le64(at, (0.0001).bits())
+  expect read(file) fails Problem { .. }
+}
+
+test "the margin is 1 m even in a file that's finer than a millimetre" {
+  (x, is_within) = each((-10_000, true), (-10_001, false), (210_000, true), (210_001, false))
+  var file = bounded([Record { x: i32(x), y: 0, z: 0 }])
+  file.store_le64(131, (0.0001).bits())
+  if is_within {
+    expect points_in(read(file)).size == 1
+  } else {
+    expect read(file) fails Problem { .. }
+  }
 }
 
 test "a damaged header is refused" {

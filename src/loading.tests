@@ -1,6 +1,7 @@
+import random
 import system { FakeDisk }
 import ./grid { Cell }
-import ./las_files { Record, las_file }
+import ./las_files { Record, las_file, with_bounds }
 import ./lookups { tallies_in }
 import ./tally { Tally }
 import ./xyz
@@ -148,4 +149,38 @@ test "a single record of zeros is a point" {
   bytes[bytes.size - each(1..41) * 28..][..28].fill(0)
   :tallies(cells) = read_in_parts(bytes, 40) else panic("the file was refused")
   expect cells.get(Cell { row: 4_000_000, column: 500_000 }) == Tally.of([i16(0)])
+}
+
+// Centimetres from the middle of bounds that reach 10 m each way.
+const distances = [0, 1000, 1099, 1100, 1101, 900_000, 2_147_483_647]
+
+// The file has two full batches and part of a third. With a finer scale, all are read singly.
+test "a LAS file is read just when no record of any kind, anywhere, is over 1 m outside its bounds" (
+  seed: u32,
+) {
+  var rng = random.new(seed)
+  (distance, is_finer) = (distances[rng.below(distances.size)], rng.below(3) == 0)
+  number = if is_finer and distance < 1_000_000 { 4 * distance } else { distance }
+  (x, y) = [(number, 0), (-number, 0), (0, number), (0, -number)][rng.below(4)]
+  var records = List.filled(2100, Record { x: 7, y: 7, z: 2000 })
+  records[[0, 2099, rng.below(2100), rng.below(2100)][rng.below(4)]] = Record {
+    x: i32(x),
+    y: i32(y),
+    z: [i32(2000), 50_000][rng.below(2)],
+    class: [u8(1), 1, 7, 18][rng.below(4)],
+    is_withheld: rng.below(4) == 0,
+  }
+
+  // Few of these numbers have an exact float.
+  (east, north) = (rng.below(200_000_000) - 100_000_000, rng.below(1_000_000_000))
+  edges = [east - 1000, east + 1000, north - 1000, north + 1000].map(cm => F64(cm) / 100.0)
+  var bytes =
+    with_bounds(las_file(records, 4, u8(rng.below(11))), edges[0], edges[1], edges[2], edges[3])
+  for axis, offset in [east, north] {
+    if is_finer { bytes.store_le64(131 + 8 * axis, (0.0025).bits()) }
+    bytes.store_le64(155 + 8 * axis, (F64(offset) / 100.0).bits())
+  }
+
+  expect (read_in_parts(bytes, [700, 2100, 2100][rng.below(3)]) is :tallies(_))
+    == (distance <= 1100)
 }
