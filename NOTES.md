@@ -24,6 +24,8 @@ None.
 13. Each figure that `--csv` prints is the report's own, only rounded differently.
 14. Every field in its three columns of figures is a plain number or blank. So there, the mark that rules
     4 and 11 call for is in `note`.
+15. A LAS file with a record over 1 m outside its header's bounds, or with part of a record left over, never
+    gives a volume, wherever the damage lies.
 
 ## Other rules
 - Coordinates and heights are rounded to a millimetre, and heights then down to a centimetre.
@@ -59,7 +61,10 @@ None.
 - A LAS file is refused if it has more or fewer records than its header lists. A text file that was
   cut short can't be told from a whole one, unless its last line is left without three numbers.
 - A LAS file is refused if it has zeros in place of 20 or more records in a row, as an unfinished
-  download can. A shorter stretch may be taken for ground points, and a single record always is.
+  download can. Where the bounds allow them, a shorter stretch may be taken for ground points, and a
+  single record always is.
+- A LAS record is compared with the bounds before it's rounded, to a micrometre. One bound that's NaN refuses
+  any file that has a record. An infinite bound is compared like any other.
 - A file of points that's changed or replaced while the points are read is refused. That's judged by
   its size, time and identity.
 - If most heights are impossible, the input is refused. If under 1% are in the ground layer, the

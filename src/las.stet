@@ -27,6 +27,7 @@ pub type Header {
   y: Axis,
   z: Axis,
   whole: WholeAxes?,
+  allowed: Bounds,  // the numbers that a record may have for x and y
 } where record_size >= 20
 
 pub fn is_las(start: [u8]) -> Bool { start.starts_with("LASF") }
@@ -91,6 +92,10 @@ pub fn read_header(start: [u8], file_size: Size) -> Header {
     fail Problem("the header lists {listed} points, but the file holds {count}")
   }
 
+  if points_at + count * record_size != points_end {
+    fail Problem("part of a record is left over after the points")
+  }
+
   (x, y, z) = (read_axis(start[131..]), read_axis(start[139..]), read_axis(start[147..]))
   Header {
     points_at,
@@ -101,6 +106,7 @@ pub fn read_header(start: [u8], file_size: Size) -> Header {
     y,
     z,
     whole: whole_axes(x, y, z),
+    allowed: read_allowed(start[179..], x, y),
   }
 }
 
@@ -120,6 +126,36 @@ fn read_axis(bytes: [u8]) -> Axis {
 
   Axis { scale: scale * 1000.0, offset: offset * 1000.0 }
 }
+
+// How many millimetres a record may lie outside the header's bounds. The extra micrometre keeps a
+// float's error from refusing one that's exactly 1 m out.
+const bounds_margin = 1000.001
+
+// The header has the greatest and then the least x, and the same for y, all in metres.
+fn read_allowed(bytes: [u8], x: Axis, y: Axis) -> Bounds {
+  require bytes.size >= 32
+
+  (east, west) = (F64.from_bits(bytes.load_le64(0)), F64.from_bits(bytes.load_le64(8)))
+  (north, south) = (F64.from_bits(bytes.load_le64(16)), F64.from_bits(bytes.load_le64(24)))
+  (least, most) = (Int(i32.min_value()), Int(i32.max_value()))
+  if [west, east, south, north].all(bound => bound == 0.0) {
+    return Bounds { west: least, east: most, south: least, north: most }
+  }
+
+  // These are inside out, so they hold no record.
+  if [west, east, south, north].any(bound => bound.is_nan()) {
+    return Bounds { west: most, east: least, south: most, north: least }
+  }
+
+  Bounds {
+    west: x.number_at(west * 1000.0 - bounds_margin).ceil().to_int_clamped(),
+    east: x.number_at(east * 1000.0 + bounds_margin).floor().to_int_clamped(),
+    south: y.number_at(south * 1000.0 - bounds_margin).ceil().to_int_clamped(),
+    north: y.number_at(north * 1000.0 + bounds_margin).floor().to_int_clamped(),
+  }
+}
+
+fn Axis.number_at(self, millimetres: F64) -> F64 { (millimetres - @offset) / @scale }
 
 // Floats from 2^52 to 2^53 are the whole numbers, in the order of their bits. So adding this rounds
 // a float and converts it at once, which AVX2 has no instruction for. It's exact up to 2^51, and
@@ -160,8 +196,9 @@ pub fn Header.refuse_zeros(self, records: [u8]) {
   }
 }
 
-// Replaces the points with those of the first `count` records. It's quickest on a full batch that
-// has `transpose.span` bytes to spare after it.
+// Replaces the points with those of the first `count` records, or fails if one is too far outside
+// the header's bounds. It's quickest on a full batch that has `transpose.span` bytes to spare after
+// it.
 pub fn Header.decode(self, bytes: [u8], count: Size, edit points: Points) {
   require count <= batch_size, count * @record_size <= bytes.size
   claim points.is_sound()
@@ -176,6 +213,11 @@ fn Header.decode_singly(self, records: [u8], edit points: Points) {
 
   points.clear()
   for record in records.chunks(@record_size) {
+    numbers = Position { x: i32.wrap(record.load_le32(0)), y: i32.wrap(record.load_le32(4)) }
+    if not @allowed.is_near(numbers, 0) {
+      fail Problem("a record at {@position(record).text()} is over 1 m outside the header's bounds")
+    }
+
     if @is_noise(record.load_le16(15)) {
       points.set_aside.noise += 1
     } else {
@@ -270,7 +312,8 @@ proof fn flags_of_record(header: Header, bytes: [u8], at: Int) {
     == header.is_noise(bytes.load_le16(at + 15))
 }
 
-// Returns false, and leaves nonsense in `points`, if they don't all fit in the batch's square.
+// Returns false, and leaves nonsense in `points`, if they don't all fit in the batch's square, or
+// aren't all allowed.
 simd fn Header.decode_in_lanes(self, bytes: [u8], axes: WholeAxes, edit points: Points) -> Bool {
   require batch_size * Int(@record_size) + transpose.span <= bytes.size
   claim if result { points.is_sound() and points.strays.is_empty() }
@@ -379,5 +422,5 @@ simd fn Header.decode_in_lanes(self, bytes: [u8], axes: WholeAxes, edit points: 
   points.mark_filled(corner, bounds, SetAside {
     noise: noise.sum(),
     impossible: batch_size - noise.sum() - kept.sum(),
-  })
+  }) and @allowed.covers(Bounds { west, east, south, north })
 }
