@@ -24,6 +24,13 @@ def run(cores, *options):
         return report, list(csv.DictReader(file))
 
 
+def assert_refused(reason):
+    command = [os.environ["PROGRAM"], "--plots", "plots.csv", "--stands", "stands.csv", "points.las"]
+    outcome = subprocess.run(command, text=True, capture_output=True)
+    assert (outcome.returncode, outcome.stdout) == (1, ""), outcome
+    assert outcome.stderr.startswith("canopy: points.las: ") and reason in outcome.stderr, outcome
+
+
 def measures(heights):
     tall = [height for height in heights if height >= 200] or [0]
     cover = sum(height >= 200 for height in heights) * 10_000 // len(heights)
@@ -55,6 +62,17 @@ assert [row for row in typed_rows if row["type"] == "larch"] == [
     {**row, "outside_range": "yes" if row["m3_per_ha"] else "", "type": "larch"}
     for row in rows if row["stand"] == "Larch Moss"]
 woodland.write_sheets(".")
+
+# One garbled record is found in whichever job it falls, and so is one stray byte.
+with open("points.las", "r+b", buffering=0) as file:
+    count = len(points) * COPIES
+    for at in [227 + 20 * record for record in (0, count // 2, count - 1)]:
+        sound = os.pread(file.fileno(), 20, at)
+        os.pwrite(file.fileno(), b"\xaa" * 20, at)
+        assert_refused("outside the header's bounds")
+        os.pwrite(file.fileno(), sound, at)
+    os.pwrite(file.fileno(), b"\r", 227 + 20 * count)
+    assert_refused("part of a record is left over")
 os.remove("points.las")
 
 kept = [(x, y, height) for x, y, height, kind in points if kind == 1]

@@ -62,6 +62,9 @@ def write_las(path, all_points, copies=1):
     header[24:26] = (1, 2)
     struct.pack_into("<HIIBHI", header, 94, 227, 227, 0, 0, 20, len(all_points) * copies)
     struct.pack_into("<6d", header, 131, 0.01, 0.01, 0.01, EAST, NORTH, 0)
+    for axis, offset in enumerate([EAST, NORTH, 0]):
+        metres = [offset + point[axis] / 100 for point in all_points]
+        struct.pack_into("<2d", header, 179 + 16 * axis, max(metres), min(metres))
     records = b"".join(struct.pack("<3i3xB4x", *point) for point in all_points)
     with open(path, "wb") as file:
         file.write(header)
