@@ -1592,3 +1592,19 @@ test "a LAS file with a stray byte is refused" with scenarios {
       == refusal("stray.las: part of a record is left over after the points")
   })
 }
+
+fn left_out(name: Str) -> Text {
+  "Warning: plot {name} has too few points, so it's left out of the fit.\n"
+}
+
+test "--csv names each plot that's left out of the fit" with scenarios {
+  wood = three_cells + spot(70, 10, 1, 2, 14) + spot(90, 10, 1, 3, 16)
+  sheet = plots_along(20).replace("P2", "P9,500,10,5,380\nP2") + "P4,70,10,5,200\n"
+  outlines = main_stand + stand("Belt", 0, 100_000, south: 20)
+  with_tool(() => {
+    expect survey_mixed_wood(wood, sheet, outlines, "--csv") == CommandResult {
+      stdout: csv_header + "Main,0.20,285.0,57.0,\nBelt,200.00,,,no estimate\n",
+      stderr: left_out("P9") + left_out("P4"),
+    }
+  })
+}
