@@ -1608,3 +1608,43 @@ test "--csv names each plot that's left out of the fit" with scenarios {
     }
   })
 }
+
+const odd_names = [
+  "Q",
+  "Épicéa, 2",
+  "a\nb",
+  "a\tb",
+  "\u{1b}[31m",
+  "a\u{200e}b",
+  "a\u{202e}b",
+  "a\u{2028}b",
+]
+
+data ExtraPlot { name: u8, points: Int where 0 <= it <= 5, is_bare: Bool, forest_type: u8 }
+
+test "the report and --csv both name just the plots with too few points, alike and in order" (
+  extras: [ExtraPlot; 4],
+  has_types: Bool,
+) with scenarios {
+  var wood = mixed_wood, sheet = mixed_plots
+  for at, extra in extras {
+    wood.add(spot(20 * at, 90, 0, extra.points, if extra.is_bare { 0 } else { 20 }))
+    name = odd_names[Int(extra.name) % odd_names.size]
+    sheet.add("\"{name}{9 - at}\",{20 * at},90,9,200,{strip_types[extra.forest_type % 3]}\n")
+  }
+
+  options = if has_types { "high.xyz --types kind" } else { "high.xyz" }
+  with_tool(() => {
+    write_file("high.xyz", spot(200, 0, 0, 4, 95))
+    full_report = survey_mixed_wood(wood, sheet, options: options).stdout
+    rows = (full_report.cut_text("\nO3 ").1 else "").lines()[1..]
+    var expected = warning_of("high.xyz") + "\n"
+    for at, extra in extras {
+      expect rows[at].ends_with("too few points") == (extra.points < 4)
+      if extra.points < 4 { expected.add(left_out(rows[at].cut_text("  ").0)) }
+    }
+
+    outcome = survey_mixed_wood(wood, sheet, options: "{options} --csv")
+    expect outcome.exit_code == 0 and outcome.stderr == expected
+  })
+}
