@@ -26,6 +26,7 @@ None.
     4 and 11 call for is in `note`.
 15. A LAS file with a record over 1 m outside its header's bounds, or with part of a record left over, never
     gives a volume, wherever the damage lies.
+16. Whenever a run gives volumes, it names each plot with too few points.
 
 ## Other rules
 - Coordinates and heights are rounded to a millimetre, and heights then down to a centimetre.
@@ -81,4 +82,5 @@ None.
   borrows. Without an estimate, it has only `no estimate`. Cells with too few points get no note.
 - With `--csv`, names and types are unaltered, as in the map, even if they have control characters or
   look like a formula.
-- With `--csv`, the warnings come after the map and before the table, so a refused run has none.
+- With `--csv`, the warnings come after the map and before the table, so a refused run has none. If
+  standard error can't be written, they're lost, and the table and the exit code are as usual.

@@ -50,7 +50,7 @@ fn run(options: Options) {
   }
 
   // The assessment is dropped here, which leaves its memory for writing the map.
-  (text, types) = {
+  (text, warnings, types) = {
     found = assessment.assess(survey, measured, stand_map, grid, options.min_points)
     output = if options.csv {
       stand_table.text(found)
@@ -58,7 +58,7 @@ fn run(options: Options) {
       report.text(summary, tiles, found, options.closed_cover)
     }
 
-    (output, copy found.types)
+    (output, report.warnings(summary, tiles, found), copy found.types)
   } catch problem {
     fail problem.at(options.plots.text())
   }
@@ -73,7 +73,7 @@ fn run(options: Options) {
     }
 
     if options.csv {
-      for warning in report.elevation_warnings(summary, tiles) { io.print_error(warning) }
+      for warning in warnings { io.print_error(warning) }
     }
 
     io.with_stdout(add => add(text))

@@ -35,7 +35,20 @@ fn points_section(summary: Summary, tiles: [Tile], found: Assessment) -> Text {
   out
 }
 
-pub fn elevation_warnings(summary: Summary, tiles: [Tile]) -> List<Text> {
+// The lines that go beside the stand volumes, when those are printed in place of the report.
+pub fn warnings(summary: Summary, tiles: [Tile], found: Assessment) -> List<Text> {
+  elevation_warnings(summary, tiles) + found.plots
+    .filter(result => result.canopy is none)
+    .map(result => plot_warning(result.plot.name))
+}
+
+fn plot_warning(name: Text) -> Text {
+  // A table alters a name's control characters, and this has to match the table of plots.
+  shown = unicode.format_table([[name]], [])
+  "Warning: plot {shown.trim_end()} has too few points, so it's left out of the fit."
+}
+
+fn elevation_warnings(summary: Summary, tiles: [Tile]) -> List<Text> {
   if is_hardly_any(summary.totals.ground_points, summary.totals.points) {
     return ["Warning: hardly any points are on the ground. Are the heights elevations?"]
   }
