@@ -115,7 +115,7 @@ fn report_error(exit_code: u8, message: Str) -> u8 {
 }
 
 fn main() -> u8 {
-  run(cli.read<Options>("canopy")) catch e {
+  run(cli.read<Options>("canopy", reject_repeats: true)) catch e {
     return match e {
       Problem(problem) => report_error(1, problem.message)
       cli.Error(error) => cli.report(error)
