@@ -1674,3 +1674,15 @@ test "an option that's given twice is refused, before anything is read or writte
     expect read_file("map.csv") is none and read_file("other.csv") is none
   })
 }
+
+test "a stand whose parts together span over 100 km is refused" with scenarios {
+  near = "((0 20, 20 20, 20 40, 0 40, 0 20))"
+  far = "((0 100000, 20 100000, 20 100020.001, 0 100020.001, 0 100000))"
+  outlines = main_stand + "Outlier,\"MULTIPOLYGON ({near}, {far})\"\n"
+  with_tool(() => {
+    for options in ["--csv", "--cell-size 1 missing", "--cell-size 1000"] {
+      expect survey_mixed_wood(three_cells, plots_along(20), outlines, options)
+        == refusal("stands.csv: line 3: stand Outlier spans over 100 km")
+    }
+  })
+}
