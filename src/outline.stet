@@ -7,6 +7,14 @@ pub data Ring { corners: List<Position>, is_hole: Bool }
 
 pub data Outline { rings: List<Ring> }
 
+// No two corners are over 100 km apart in x or in y, whichever rings they're in.
+spec fn Outline.is_compact(self) -> Bool {
+  corners = @rings.flat_map(ring => ring.corners)
+  every a in corners {
+    every b in corners { a.x - b.x <= 100_000_000 and a.y - b.y <= 100_000_000 }
+  }
+}
+
 // Twice the area in square millimetres, which is positive if the ring runs anticlockwise.
 fn Ring.double_area(self) -> i128 {
   var total = i128(0)
@@ -35,6 +43,9 @@ data Crossing { cell: Cell, step: Int }
 // A centre that's on a boundary goes to the side that lies east or north of it. The arithmetic is
 // exact, so two stands that share an edge never both get a cell, and never both miss it.
 pub fn Outline.spans(self, grid: Grid) -> List<Span> {
+  // The work grows with the outline's length, so a mistyped corner has to be refused first.
+  proved require @is_compact()
+
   var crossings = @rings.flat_map(ring => ring.crossings(grid))
   crossings.sort_by(crossing => (crossing.cell.row, crossing.cell.column))
 

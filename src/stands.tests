@@ -74,3 +74,35 @@ test "a stand has a type only if its column is asked for, and then it needs one"
     message: "line 3: the stand has no type",
   }
 }
+
+// Two squares, and a hole in the first. In x and in y, they reach from 0 to 100 m.
+const sound_rings = [
+  [[0, 0], [60, 0], [60, 60], [0, 60]],
+  [[20, 20], [40, 20], [40, 40], [20, 40]],
+  [[80, 80], [100, 80], [100, 100], [80, 100]],
+]
+
+test "a stand is too long just when a slip in any corner makes it span over 100 km" {
+  slipped = (each(0..3), each(0..4))
+  axis = each(0, 1)
+  (number, is_too_long) = each(
+    ("100000", false),
+    ("-99900", false),
+    ("100000.001", true),
+    ("-99900.001", true),
+    ("540040000", true),
+  )
+
+  rings = List.filled_by(3, ring => {
+    corners = [0, 1, 2, 3, 0].map(corner => {
+      var numbers = sound_rings[ring][corner].map(metres => "{metres}")
+      if (ring, corner) == slipped { numbers[axis] = number }
+      numbers.join(" ")
+    })
+
+    "({corners.join(", ")})"
+  })
+
+  row = "A,\"MULTIPOLYGON (({rings[0]}, {rings[1]}), ({rings[2]}))\""
+  expect (problem_in(row) == "line 2: stand A spans over 100 km") == is_too_long
+}
