@@ -1511,7 +1511,7 @@ test "--csv has the report's figures and marks, and each figure is a plain numbe
 }
 
 test "--csv has no separator or sign in a figure, however large or small" with scenarios {
-  outlines = "stand,wkt\n" + stand("Vast", 0, 1_000_000, depth: 20_000)
+  outlines = "stand,wkt\n" + stand("Vast", 0, 100_000, depth: 100_000)
   with_tool(() => {
     expect survey_hectare_cells("--csv", plots_along(100, [100_000, 100_000, 100_000])).stdout
         .lines()[1]
@@ -1521,7 +1521,7 @@ test "--csv has no separator or sign in a figure, however large or small" with s
       plots_along(100, [0, 0, 0]).replace(",0\n", ",-0\n"),
     ).stdout.lines()[1] == "Upper Wood,4.00,0.0,0.0,"
     expect survey_mixed_wood(stand_sheet: outlines, options: "--cell-size 200 --csv")
-      == CommandResult { stdout: csv_header + "Vast,2000000.00,,,no estimate\n" }
+      == CommandResult { stdout: csv_header + "Vast,1000000.00,,,no estimate\n" }
   })
 }
 

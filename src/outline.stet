@@ -1,5 +1,5 @@
 // A stand's boundary: its area, and the cells whose centres are inside it.
-import ./grid { Cell, Grid, Position, Span }
+import ./grid { Bounds, Cell, Grid, Position, Span }
 import ./problem { Problem }
 
 // The last corner repeats the first. A ring may run either way round.
@@ -13,6 +13,17 @@ spec fn Outline.is_compact(self) -> Bool {
   every a in corners {
     every b in corners { a.x - b.x <= 100_000_000 and a.y - b.y <= 100_000_000 }
   }
+}
+
+pub const max_kilometres = 100
+
+pub fn Outline.is_too_long(self) -> Bool {
+  claim result == not @is_compact()
+
+  corners = @rings.flat_map(ring => ring.corners)
+  var bounds = Bounds.at(corners.first() else return false)
+  for corner in corners { bounds = bounds.including(corner) }
+  max(bounds.east - bounds.west, bounds.north - bounds.south) > max_kilometres * 1_000_000
 }
 
 // Twice the area in square millimetres, which is positive if the ring runs anticlockwise.

@@ -1,5 +1,6 @@
 // The map of stands, and which stand each cell belongs to.
 import ./grid { Cell, Grid, Span }
+import ./outline { max_kilometres }
 import ./problem { Problem }
 import ./sheet
 import ./wkt
@@ -41,8 +42,12 @@ pub proof fn no_cell_is_shared(map: StandMap, cell: Cell, a: Size, b: Size) {
 
 type Ground = enclosed(spans: List<Span>, hectares: F64) | refused(Problem)
 
-fn read_ground(shape: Str, grid: Grid) -> Ground {
+fn read_ground(name: Str, shape: Str, grid: Grid) -> Ground {
   outline = wkt.parse(shape) catch problem { return :refused(problem) }
+  if outline.is_too_long() {
+    return :refused(Problem("stand {name} spans over {max_kilometres} km"))
+  }
+
   spans = outline.spans(grid) catch problem { return :refused(problem) }
   :enclosed(spans, outline.hectares())
 }
@@ -52,7 +57,7 @@ pub fn parse(text: Str, grid: Grid, type_column: Str? = none) -> StandMap {
   sheet.each_prepared_row(
     text,
     sheet.with_types(["stand", "wkt"], type_column),
-    fields => read_ground(fields[1], grid),
+    fields => read_ground(fields[0], fields[1], grid),
     (fields, ground) => {
       (name, forest_type) = (fields[0], fields.get(2))
       if name.is_empty() { fail Problem("the stand has no name") }
