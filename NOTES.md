@@ -10,14 +10,15 @@ None.
 3. A cell with too few points is never reported as a clearing, or as holding no timber.
 4. An estimate for canopy outside the range of the plots is always marked, and so is every sum
    that includes one.
-5. No cell is counted in two stands.
+5. No cell is counted in two stands, and stands that only touch are never refused as overlapping.
 6. A file that shows damage is refused. It never gives a report that looks whole.
 7. Writing a map never destroys anything but an earlier map.
 8. A stand that's under half measured never has a volume, or a part in the total.
 9. A plot that's a clearing never widens the range for a wooded cell. One with some canopy does count
    toward a type's three plots, so it can end borrowing, and the marks that came of it.
 10. A type with its own fit gets exactly the estimates and marks that a run on just its plots and stands
-    would give. Another type's plot never changes them.
+    would give, but for any cell that it shares with a stand of another type that's listed first. Another
+    type's plot never changes them.
 11. A borrowed estimate is always marked, and so is every sum that includes one.
 12. Each stand with an estimate counts in exactly one type's row, so before rounding the types add up to
     the total.
@@ -48,13 +49,15 @@ None.
 - Canopy is compared with the plots as the map prints it, to a centimetre and 0.01% of cover.
 - A clearing gets an estimate like any other cell, and so is marked unless a plot is as open.
 - A plot with too few points is listed, but is in neither the fit nor the range.
-- A cell belongs to the stand that has its centre. On a boundary, that's the one to the east or north.
+- A cell belongs to the stand that has its centre. On a boundary, that's the one to the east or north,
+  whichever is listed first, since the other doesn't enclose it.
 - A stand's area is its outline's. Its percentages are of its cells.
 - A stand with no estimate still has its percentages and its lines in the map, and may get a
   suggestion. The table's notes on marks and on too few points go only by stands with an estimate.
 - A stand that has no cell's centre gets no estimate. A smaller `--cell-size` gives it one.
-- Stands that share a cell's centre are refused, as is an outline that encloses one twice or inside
-  out. An overlap that is too thin to have a centre isn't noticed.
+- An outline that encloses a centre twice or inside out is refused, even within 2 cm of its boundary. An
+  overlap that is too thin to have a centre isn't noticed.
+- The 2 cm and the 100 km go by a stand's corners once they're rounded to a millimetre.
 - All the corners of a ring need as many numbers as its first, so a lost comma is refused.
 - Two plots or two stands with one name are refused, and so is a file of points that's named twice.
 - A copy is refused even if all its points are set aside. It's found after the points are read, and

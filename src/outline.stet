@@ -97,6 +97,66 @@ fn Ring.crossings(self, grid: Grid) -> List<Crossing> {
   crossings
 }
 
+// Rounding can move a corner off a neighbour's edge, so stands may share this many millimetres.
+const fringe_width = 20
+
+// The cells whose centres are within `fringe_width` of the boundary, on either side of it. They go
+// by row and then by column.
+pub fn Outline.fringe(self, grid: Grid) -> List<Cell> {
+  proved require @is_compact()
+
+  var cells = List<Cell>()
+  for ring in @rings {
+    for at in 1..ring.corners.size {
+      add_fringe(ring.corners[at - 1], ring.corners[at], grid, edit cells)
+    }
+  }
+
+  cells.sort_by(cell => (cell.row, cell.column))
+  cells.dedup()
+  cells
+}
+
+fn add_fringe(from: Position, to: Position, grid: Grid, edit cells: List<Cell>) {
+  (south, north) = if to.y < from.y { (to, from) } else { (from, to) }
+  (first_row, end_row) = centres_near(south.y, north.y, grid)
+  for row in first_row..end_row {
+    // Only the stretch of the edge that's near the row can be near one of its centres.
+    y = grid.centre(Cell { row, column: 0 }).y
+    (low, high) = (y - fringe_width, y + fringe_width)
+    (first, end) = centres_near(
+      if low <= south.y { south.x } else { edge_x(south, north, low) },
+      if high >= north.y { north.x } else { edge_x(south, north, high) },
+      grid,
+    )
+
+    for column in first..end {
+      cell = Cell { row, column }
+      if is_near_edge(grid.centre(cell), from, to) { cells.push(cell) }
+    }
+  }
+}
+
+// The rows or columns whose centres are between two coordinates, or within `fringe_width` of one.
+// It returns the first, and the one after the last.
+fn centres_near(a: Int, b: Int, grid: Grid) -> (Int, Int) {
+  (
+    first_centre_from(min(a, b) - fringe_width, grid),
+    first_centre_from(max(a, b) + fringe_width + 1, grid),
+  )
+}
+
+// This compares the squares of distances, which are exact.
+fn is_near_edge(point: Position, from: Position, to: Position) -> Bool {
+  (dx, dy) = (i128(to.x - from.x), i128(to.y - from.y))
+  (x, y) = (i128(point.x - from.x), i128(point.y - from.y))
+  (along, across, length_squared) = (x * dx + y * dy, x * dy - y * dx, dx * dx + dy * dy)
+  limit = fringe_width * fringe_width
+  if along <= 0 { return x * x + y * y <= limit }
+  if along >= length_squared { return (x - dx) * (x - dx) + (y - dy) * (y - dy) <= limit }
+  across * across <= limit * length_squared
+}
+
 // The first row or column whose centre is at or beyond this coordinate.
 fn first_centre_from(coordinate: Int, grid: Grid) -> Int {
   (coordinate - grid.width() / 2).ceil_div(grid.width())
@@ -104,7 +164,7 @@ fn first_centre_from(coordinate: Int, grid: Grid) -> Int {
 
 // Where the edge reaches y, rounded up to a millimetre. No centre lies in what the rounding skips.
 fn edge_x(south: Position, north: Position, y: Int) -> Int {
-  require south.y <= y < north.y
+  require south.y <= y <= north.y, south.y < north.y
 
   south.x
     + ((north.x - south.x).mul_div(y - south.y, north.y - south.y, :ceiling)

@@ -1,3 +1,5 @@
+import random
+
 const two_metres = Grid { metres: 2 }
 
 fn ring(metres: [(Int, Int)], is_hole: Bool = false) -> Ring {
@@ -61,4 +63,31 @@ test "stands that share edges get each cell once" (middle: Corner) {
   }
 
   expect cells.size == 100 and Set.of(cells).size == 100
+}
+
+// The plain version, which measures to the edge's nearest point.
+fn distance_to_edge(point: Position, from: Position, to: Position) -> F64 {
+  (dx, dy) = (F64(to.x - from.x), F64(to.y - from.y))
+  (x, y) = (F64(point.x - from.x), F64(point.y - from.y))
+  share = if from == to { 0.0 } else { ((x * dx + y * dy) / (dx * dx + dy * dy)).clamp(0.0, 1.0) }
+  ((x - share * dx).powi(2) + (y - share * dy).powi(2)).sqrt()
+}
+
+// Each corner is close to a centre, so the edges pass close to others.
+test "the fringe has the cells that a plain test of each centre gives" (seed: u32) {
+  var rng = random.new(seed)
+  nudges = [0, 0, 1, 12, 15, 16, 20, 21, 45]
+  all = List.filled_by(49, i => Cell { row: i / 7 - 3, column: i % 7 - 3 })
+  for _ in 0..20 {
+    numbers = List.filled_by(6, _ => {
+      2000 * rng.below(5) - 3000 + nudges[rng.below(nudges.size)] * (2 * rng.below(2) - 1)
+    })
+
+    corners = [0, 2, 4, 0].map(at => Position { x: numbers[at], y: numbers[at + 1] })
+    triangle = Outline { rings: [Ring { corners, is_hole: rng.below(2) == 0 }] }
+    expect triangle.fringe(two_metres) == all.filter(cell => {
+      centre = two_metres.centre(cell)
+      [0, 1, 2].any(at => distance_to_edge(centre, corners[at], corners[at + 1]) < 20.0 + 1e-10)
+    })
+  }
 }

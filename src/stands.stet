@@ -40,7 +40,7 @@ pub proof fn no_cell_is_shared(map: StandMap, cell: Cell, a: Size, b: Size) {
   claim if map.spans[a].span.has(cell) and map.spans[b].span.has(cell) { a == b }
 }
 
-type Ground = enclosed(spans: List<Span>, hectares: F64) | refused(Problem)
+type Ground = enclosed(spans: List<Span>, fringe: List<Cell>, hectares: F64) | refused(Problem)
 
 fn read_ground(name: Str, shape: Str, grid: Grid) -> Ground {
   outline = wkt.parse(shape) catch problem { return :refused(problem) }
@@ -49,11 +49,12 @@ fn read_ground(name: Str, shape: Str, grid: Grid) -> Ground {
   }
 
   spans = outline.spans(grid) catch problem { return :refused(problem) }
-  :enclosed(spans, outline.hectares())
+  :enclosed(spans, outline.fringe(grid), outline.hectares())
 }
 
 pub fn parse(text: Str, grid: Grid, type_column: Str? = none) -> StandMap {
   var stands = List<Stand>(), spans = List<StandSpan>(), names = Set<Text>()
+  var taken = Set<Cell>()
   sheet.each_prepared_row(
     text,
     sheet.with_types(["stand", "wkt"], type_column),
@@ -67,9 +68,12 @@ pub fn parse(text: Str, grid: Grid, type_column: Str? = none) -> StandMap {
 
       match ground {
         :refused(problem) => fail problem
-        :enclosed(inside, hectares) => {
+        :enclosed(inside, fringe, hectares) => {
           if hectares <= 0.0 { fail Problem("stand {name} has no area") }
-          for span in inside { spans.push(StandSpan { span, stand: stands.size }) }
+          for span in take_cells(inside, fringe, edit taken) {
+            spans.push(StandSpan { span, stand: stands.size })
+          }
+
           stands.push(Stand { name, hectares, forest_type: forest_type else "" })
         }
       }
@@ -78,6 +82,29 @@ pub fn parse(text: Str, grid: Grid, type_column: Str? = none) -> StandMap {
 
   if stands.is_empty() { fail Problem("there are no stands") }
   StandMap(stands, spans, grid)
+}
+
+// Returns a stand's spans, without the cells of its fringe that are `taken` by an earlier stand's
+// fringe. A cell that's further inside either stand stays in both, and is refused as an overlap.
+fn take_cells(inside: [Span], fringe: [Cell], edit taken: Set<Cell>) -> List<Span> {
+  var kept = List<Span>()
+  for span in inside {
+    var rest = span
+    passed = fringe.partition_point(cell => (cell.row, cell.column) < (span.row, span.first))
+    for cell in fringe[passed..] {
+      if cell.row != span.row or cell.column >= span.end { break }
+      if taken.has(cell) {
+        kept.push(Span { ..rest, end: cell.column })
+        rest.first = cell.column + 1
+      } else {
+        taken.add(cell)
+      }
+    }
+
+    kept.push(rest)
+  }
+
+  kept.filter(span => span.size() > 0)
 }
 
 // Counts each stand's cells, and fails if two stands share one.
