@@ -196,6 +196,12 @@ pub fn Header.refuse_zeros(self, records: [u8]) {
   }
 }
 
+spec fn Header.allows(self, record: Int, bytes: [u8]) -> Bool {
+  at = record * @record_size
+  0 <= at <= bytes.size - 8
+    and @allowed.has(i32.wrap(bytes.load_le32(at)), i32.wrap(bytes.load_le32(at + 4)))
+}
+
 // Replaces the points with those of the first `count` records, or fails if one is too far outside
 // the header's bounds. It's quickest on a full batch that has `transpose.span` bytes to spare after
 // it.
@@ -203,16 +209,22 @@ pub fn Header.decode(self, bytes: [u8], count: Size, edit points: Points) {
   require count <= batch_size, count * @record_size <= bytes.size
   claim points.is_sound()
 
+  // Every record is held to the bounds, even if it's set aside, and however it's read.
+  claim succeeds == every record in 0..count { @allows(record, bytes) }
+
   is_full = count == batch_size and count * @record_size + transpose.span <= bytes.size
   if is_full and @whole is some(axes) and @decode_in_lanes(bytes, axes, edit points) { return }
-  @decode_singly(bytes[..count * @record_size], edit points)
+  @decode_singly(bytes, count, edit points)
 }
 
-fn Header.decode_singly(self, records: [u8], edit points: Points) {
+fn Header.decode_singly(self, bytes: [u8], count: Size, edit points: Points) {
+  require count * @record_size <= bytes.size
   claim points.is_sound()
+  claim succeeds == every record in 0..count { @allows(record, bytes) }
 
   points.clear()
-  for record in records.chunks(@record_size) {
+  for next in 0..count {
+    record = bytes[next * @record_size..][..@record_size]
     numbers = Position { x: i32.wrap(record.load_le32(0)), y: i32.wrap(record.load_le32(4)) }
     if not @allowed.is_near(numbers, 0) {
       fail Problem("a record at {@position(record).text()} is over 1 m outside the header's bounds")
@@ -318,6 +330,10 @@ simd fn Header.decode_in_lanes(self, bytes: [u8], axes: WholeAxes, edit points: 
   require batch_size * Int(@record_size) + transpose.span <= bytes.size
   claim if result { points.is_sound() and points.strays.is_empty() }
   claim if result {
+    every record in 0..batch_size { @allows(record, bytes) }
+  }
+
+  claim if result {
     every slot in 0..batch_size {
       record = @record_for(slot, bytes)
       points.x(slot) == axes.x.millimetres(record.x)
@@ -419,8 +435,17 @@ simd fn Header.decode_in_lanes(self, bytes: [u8], axes: WholeAxes, edit points: 
       and south <= @record_for(slot, bytes).y <= north
   }
 
+  numbers = Bounds { west, east, south, north }
+  prove every record in 0..batch_size {
+    if @allowed.covers(numbers) { @allows(record, bytes) }
+  } by {
+    slot = record % rows * lanes + record / rows
+    prove 0 <= slot < batch_size and slot % lanes * rows + slot / lanes == record
+    prove numbers.has(@record_for(slot, bytes).x, @record_for(slot, bytes).y)
+  }
+
   points.mark_filled(corner, bounds, SetAside {
     noise: noise.sum(),
     impossible: batch_size - noise.sum() - kept.sum(),
-  }) and @allowed.covers(Bounds { west, east, south, north })
+  }) and @allowed.covers(numbers)
 }

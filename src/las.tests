@@ -173,7 +173,7 @@ test "the vector code gives the points that the plain code does" (seed: u32) {
   bytes = file[header.points_at..]
   expect header.decode_in_lanes(bytes, header.whole else panic("the scales are whole"), edit fast)
 
-  header.decode_singly(bytes[..batch_size * Int(header.record_size)], edit plain)
+  header.decode_singly(bytes, batch_size, edit plain)
   expect points_in(fast) == points_in(plain) and fast.set_aside == plain.set_aside
   expect plain.used_slots == 0 or fast.bounds.covers(plain.bounds)
 }

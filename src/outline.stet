@@ -1,5 +1,5 @@
 // A stand's boundary: its area, and the cells whose centres are inside it.
-import ./grid { Bounds, Cell, Grid, Position, Span }
+import ./grid { Cell, Grid, Position, Span }
 import ./problem { Problem }
 
 // The last corner repeats the first. A ring may run either way round.
@@ -21,9 +21,12 @@ pub fn Outline.is_too_long(self) -> Bool {
   claim result == not @is_compact()
 
   corners = @rings.flat_map(ring => ring.corners)
-  var bounds = Bounds.at(corners.first() else return false)
-  for corner in corners { bounds = bounds.including(corner) }
-  max(bounds.east - bounds.west, bounds.north - bounds.south) > max_kilometres * 1_000_000
+  span_too_far(corners.map(corner => corner.x)) or span_too_far(corners.map(corner => corner.y))
+}
+
+fn span_too_far(coordinates: [Int]) -> Bool {
+  least = coordinates.min() else return false
+  coordinates.any(coordinate => coordinate - least > max_kilometres * 1_000_000)
 }
 
 // Twice the area in square millimetres, which is positive if the ring runs anticlockwise.

@@ -37,6 +37,11 @@ fn points_section(summary: Summary, tiles: [Tile], found: Assessment) -> Text {
 
 // The lines that go beside the stand volumes, when those are printed in place of the report.
 pub fn warnings(summary: Summary, tiles: [Tile], found: Assessment) -> List<Text> {
+  // No plot is left out of the fit without a word.
+  claim every listed in found.plots {
+    listed.sample() is not none or result.has(plot_warning(listed.plot.name))
+  }
+
   elevation_warnings(summary, tiles) + found.plots
     .filter(result => result.canopy is none)
     .map(result => plot_warning(result.plot.name))
