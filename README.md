@@ -53,7 +53,8 @@ The report also has each type's fit, and its volume:
     larch          4.00    206*        823*
 
 A type with at least three plots that have canopy and enough points gets just the estimates and marks
-that a run on its own plots and stands would give.
+that a run on its own plots and stands would give, but for any cell on its boundary that goes to another
+type's stand, as *Stands may touch* says below.
 
 **Borrowing.** Any other type, like the larch here, borrows the fit of all plots. That fit rests on
 other kinds of tree, so all the type's measured cells, clearings too, count as outside the range.
@@ -93,7 +94,13 @@ surrounding spaces and the case of A to Z.
 
 A sum of your own that includes either of the first two is as doubtful as a total with a `*`. Each
 figure is rounded just once, so the printed `hectares` times `m3_per_ha` can differ a little from
-`volume_m3`. Warnings of elevations go to standard error, and the exit code is still 0.
+`volume_m3`. Only the report shows the share of a stand's cells that have too few points, and the fit's
+typical error.
+
+Warnings go to standard error, and the exit code is still 0. Those of elevations come first, and then
+one for each plot that has too few points:
+
+    Warning: plot P1 has too few points, so it's left out of the fit.
 
 ## Inputs and options
 All three inputs have to be in metres, on the same projected map. Nothing checks the projection.
@@ -103,12 +110,23 @@ All three inputs have to be in metres, on the same projected map. Nothing checks
   and not elevations. Points that are withheld or classed as noise are set aside and counted, as are
   heights below -5 m or above 120 m. The report warns if the survey, or any one file, has under 1% of
   its points on the ground, since they may be elevations. Those points are still used.
+- **A garbled LAS file is refused** if part of a record is left over, or if any record's x or y is over
+  1 m outside the header's bounds, even one that would be set aside. Bounds that aren't numbers hold no
+  record. The bounds aren't checked if all four for x and y are zero, and the height's never are. So
+  damage still passes if it leaves the records inside that margin, as when only heights are garbled.
+  Waveforms and extended records may follow the points, and aren't checked, so in such a file only the
+  bounds can show a stray byte.
 - **Overlaps count twice.** Two files that hold points and have exactly the same bytes are refused.
   Files that differ at all are both counted, since flight strips really overlap. So tiles' buffers
   count twice unless they're removed or withheld.
 - **`--plots`** is CSV with the columns `plot`, `x`, `y`, `radius_m` and `m3_per_ha`. It takes at
   least three plots that have canopy.
-- **`--stands`** is CSV with the columns `stand` and `wkt`, which is a POLYGON or a MULTIPOLYGON.
+- **`--stands`** is CSV with the columns `stand` and `wkt`, which is a POLYGON or a MULTIPOLYGON. A stand
+  is refused if its corners, all its rings together, span over 100 km in x or in y. A mistyped corner that
+  keeps it within 100 km can still pass, and give a wrong area and volume.
+- **Stands may touch.** If several enclose a cell's centre, and it's within 2 cm of the boundary of every
+  one of them, holes included, the cell belongs to the first listed, whatever their types. Any other shared
+  centre is refused. So an overlap still passes if it has no centre, or only centres within that 2 cm.
 
 A last line needs no line ending, since spreadsheets often omit it. So a number that's cut short
 there goes unnoticed.
@@ -125,8 +143,8 @@ there goes unnoticed.
 `--map` replaces a file, directly or through a link, only if it's empty or begins
 `x,y,stand,status,points,`, as an earlier map does.
 
-It exits with 1 for a mistake in the data, 2 for a wrong option or a file that can't be read, and 3
-if output was lost.
+It exits with 1 for a mistake in the data, 2 for a wrong or repeated option or a file that can't be
+read, and 3 if output was lost.
 
 ## Method
 - **Layers** start at 0.5 m (shrub), 2 m (low), 10 m (middle), 20 m (high) and 30 m (top), with the
@@ -177,7 +195,10 @@ even if it has no points or is in another stand too.
 Counting the points. Each of these steps is proved, but the whole way from a file to the counts is only tested.
 - A file is shared among the cores so that each byte of text, or each LAS record, is in just one share.
 - No LAS header can crash the code that reads it. If it's accepted, the file is taken to have just as many
-  points as it lists, and has room for them. That doesn't show that the records are undamaged.
+  points as it lists, and they end just where the file does, or where its header puts other data. That
+  doesn't show that the records are undamaged.
+- A batch of LAS records is refused just when one of them, even one that's set aside, is outside the range
+  that's allowed. Working out that range from the header's bounds and the 1 m is only tested.
 - The vector code for LAS takes each point from its own record, and counts those that it sets aside.
 - Once a point is read and kept, it's counted in its own layer, in just one cell and in each plot that it
   lies in. The counts are what counting one by one gives.
@@ -187,7 +208,9 @@ Counting the points. Each of these steps is proved, but the whole way from a fil
 Judging the cells:
 - A cell with too few points is never a clearing. A measured cell is one just when under 10% of its points
   are canopy. Its cover is their share, rounded down.
-- No cell is in two stands. That's checked on every run, and stands that share one are refused.
+- No cell is in two stands. That's checked on every run. Which stand gets a shared centre is only tested.
+- An outline counts as too long just when two of its corners are over 100 km apart in x or in y, and its
+  cells are then never worked out.
 - A stand is judged on just its measured cells, once each. It has an estimate just when it has cells, and
   at least half of them are measured.
 - The range comes from just the measured plots. A cell's estimate is marked just when its canopy is outside
@@ -216,6 +239,8 @@ Printing:
 - With `--csv`, each stand has a row, in order, and each figure is rounded just once. A stand without an
   estimate has two blanks and `no estimate`. Any other has a note just when it's marked, and that's
   `borrowed fit` if its type borrows.
+- The warnings for `--csv` have a line for each plot with too few points. Their words and order, and
+  printing them, are only tested.
 
 ### Only tested
 These are where the proofs stop. Most are compared with plain versions on generated input.
@@ -223,8 +248,10 @@ These are where the proofs stop. Most are compared with plain versions on genera
   and that a file which changes meanwhile is refused. Turning text into numbers, LAS scales into
   millimetres, and flags into noise, which damage is refused, and finding copies.
 - The height moments, the report's totals of points and cells, and its warnings of elevations.
-- Reading the plots and the outlines. Which cells an outline encloses, and its area.
-- That the report and the map go by the same points and fits, and by the options that you gave.
+- Reading the plots and the outlines. Which cells an outline encloses, and its area. That stands which
+  only touch are accepted.
+- That the report and the map go by the same points and fits, and by the options that you gave. That a
+  repeated option is refused.
 - Which cells get a line in the map, and joining and saving its lines. A line's position, stand,
   type, percentages, moments and volume.
 - That a map replaces nothing but an empty file or an earlier map.
@@ -235,7 +262,7 @@ These are where the proofs stop. Most are compared with plain versions on genera
   gets a row, and that the rows add up to the total. The types' order and spelling, their typical errors,
   the plots' Fitted figures, and that cells in no stand borrow.
 - For `--csv`, that its figures agree with the printed report's and are plain numbers. Its header, its types,
-  the words `outside range`, quoting and printing its rows, and its warnings.
+  the words `outside range`, quoting and printing its rows, and its warnings of elevations.
 
 test/large_survey.py also checks the built program on 20 million LAS points against plain Python, on
 one core and on four, and a run with types against a run on each type. test/large_text.py checks it on
