@@ -1,7 +1,9 @@
 # Notes
 
 ## Open questions
-None.
+- Should `--csv` withhold the table if a plot's warning can't reach you? That happens if standard error is
+  closed or full, or goes to the file that `--map` replaces. For now, sending the warning satisfies rule 16,
+  since the table and the exit code are to stay unchanged.
 
 ## Rules that must always hold
 1. The count of points in each layer is exactly what counting them one by one gives.
