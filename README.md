@@ -120,7 +120,7 @@ All three inputs have to be in metres, on the same projected map. Nothing checks
   Files that differ at all are both counted, since flight strips really overlap. So tiles' buffers
   count twice unless they're removed or withheld.
 - **`--plots`** is CSV with the columns `plot`, `x`, `y`, `radius_m` and `m3_per_ha`. It takes at
-  least three plots that have canopy.
+  least three plots that have canopy. A plot that's entered twice under two names counts twice.
 - **`--stands`** is CSV with the columns `stand` and `wkt`, which is a POLYGON or a MULTIPOLYGON. A stand
   is refused if its corners, all its rings together, span over 100 km in x or in y. A mistyped corner that
   keeps it within 100 km can still pass, and give a wrong area and volume.
@@ -141,7 +141,8 @@ there goes unnoticed.
 | `--closed-cover N` | 85 | The percentage of cover at which crowns count as closed |
 
 `--map` replaces a file, directly or through a link, only if it's empty or begins
-`x,y,stand,status,points,`, as an earlier map does.
+`x,y,stand,status,points,`, as an earlier map does. So any columns that you've added to a map are lost
+when it's replaced.
 
 It exits with 1 for a mistake in the data, 2 for a wrong or repeated option or a file that can't be
 read, and 3 if output was lost.
