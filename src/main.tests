@@ -5,9 +5,23 @@ import server/scenarios {
 }
 import ./las_files { Record, las_file, with_bounds }
 
-// Returns 100 points at a place, of which `cover` are at this height and the rest on the ground.
-fn patch(x: Int, y: Int, metres: Int, cover: Int) -> Text {
-  "{x} {y} {metres}\n".repeat(cover) + "{x} {y} 0\n".repeat(100 - cover)
+// Returns some points on the ground at a place, and then some at this height.
+fn spot(x: Int, y: Int, on_ground: Size, above: Size = 0, metres: Int = 0) -> Text {
+  "{x} {y} 0\n".repeat(on_ground) + "{x} {y} {metres}\n".repeat(above)
+}
+
+// Returns the points of rows of cells, from the south-west. Each cell has one on the ground and
+// three at its height.
+fn rows_of(heights: [List<Int>], width: Int = 20, south: Int = 0) -> Text {
+  var lines = ""
+  for row, along in heights {
+    for column, metres in along {
+      (x, y) = (width * column + width / 2 - 4, south + width * row + width / 2 - 4)
+      lines.add("{x} {y} 0\n{x}.8 {y} {metres}\n{x + 1}.6 {y} {metres}\n{x + 2}.4 {y} {metres}\n")
+    }
+  }
+
+  lines
 }
 
 // A stand along one row of cells.
@@ -18,7 +32,9 @@ fn stand(name: Str, west: Int, east: Int, south: Int = 0, depth: Int = 20) -> Te
 }
 
 // The plots lie south of the stands, and have 20 m³/ha for each metre of height at full cover.
-const plot_points = patch(10, -50, 10, 50) + patch(50, -50, 20, 90) + patch(90, -50, 30, 80)
+const plot_points =
+  spot(10, -50, 50, 50, 10) + spot(50, -50, 10, 90, 20) + spot(90, -50, 20, 80, 30)
+
 const plot_list = "plot,x,y,radius_m,m3_per_ha\nP1,10,-50,9,100\nP2,50,-50,9,360\nP3,90,-50,9,480\n"
 
 // Oak is within the plots' range. Fir has a cell that's too tall, a clearing and a cell with one
@@ -26,12 +42,12 @@ const plot_list = "plot,x,y,radius_m,m3_per_ha\nP1,10,-50,9,100\nP2,50,-50,9,360
 const stand_list =
   "stand,wkt\n" + stand("Oak", 0, 40) + stand("Fir", 40, 120) + stand("Far", 200, 240)
 
-const stand_points = patch(10, 10, 20, 50)
-  + patch(30, 10, 20, 75)
-  + patch(50, 10, 40, 90)
-  + patch(70, 10, 20, 90)
-  + patch(90, 10, 0, 0)
-  + "110 10 0\n"
+const stand_points = spot(10, 10, 50, 50, 20)
+  + spot(30, 10, 25, 75, 20)
+  + spot(50, 10, 10, 90, 40)
+  + spot(70, 10, 10, 90, 20)
+  + spot(90, 10, 100)
+  + spot(110, 10, 1)
 
 fn with_tool(scene: fn()) {
   files: [(Str, [u8])] = [
@@ -135,9 +151,9 @@ fn tile_version(number: Int) -> List<u8> {
     0 => las_file(List.filled(100, Record { x: 0, y: 0, z: 500 }))
     1 => las_file(List.filled(100, Record { x: 0, y: 0, z: 500, class: 7 }))
     2 => las_file(List.filled(150, Record { x: 0, y: 0, z: 500 }), format: 3)
-    3 => patch(10, 10, 20, 50).into_bytes()
-    4 => (patch(10, 10, 20, 50) + patch(30, 10, 20, 75)).into_bytes()
-    else => (patch(10, 10, 25, 50) + patch(30, 10, 25, 75)).into_bytes()
+    3 => spot(10, 10, 50, 50, 20).into_bytes()
+    4 => (spot(10, 10, 50, 50, 20) + spot(30, 10, 25, 75, 20)).into_bytes()
+    else => (spot(10, 10, 50, 50, 25) + spot(30, 10, 25, 75, 25)).into_bytes()
   }
 }
 
@@ -366,13 +382,8 @@ test "a file that's one byte from starting as a map does is refused, before any 
   })
 }
 
-// Returns some points on the ground at a place, and then some at this height.
-fn spot(x: Int, y: Int, on_ground: Size, above: Size = 0, metres: Int = 0) -> Text {
-  "{x} {y} 0\n".repeat(on_ground) + "{x} {y} {metres}\n".repeat(above)
-}
-
 // A wood of three cells, each with a plot. Four points are enough to measure a cell there.
-const small_wood = spot(6, 6, 1, 3, 10) + spot(26, 6, 1, 3, 20) + spot(46, 6, 1, 3, 30)
+const small_wood = rows_of([[10, 20, 30]])
 const small_plots = "plot,x,y,radius_m,m3_per_ha\nA,10,10,9,120\nB,30,10,9,240\nC,50,10,9,360\n"
 
 fn survey_small_wood(
@@ -745,7 +756,7 @@ test "two passes that differ in one height are both counted" with scenarios {
 
 // 1,501 points, of which one is moved. These files have one size and the same heights, so only a
 // byte or two tells them apart.
-fn strip(moved: Int, is_text: Bool) -> List<u8> {
+fn near_copy(moved: Int, is_text: Bool) -> List<u8> {
   xs = List.filled_by(1501, n => i32(n == moved))
   if is_text { return xs.map(x => "{x} 0 0\n").join("").into_bytes() }
   las_file(xs.map(x => Record { x, y: 0, z: 0 }))
@@ -755,13 +766,13 @@ test "files are refused just when one has the bytes of another, wherever the res
   choices: [u8; 4],
   is_text: Bool,
 ) with scenarios {
-  strips = choices.map(choice => strip([0, 1, 749, 750, 751, 1499, 1500][choice % 7], is_text))
+  tiles = choices.map(choice => near_copy([0, 1, 749, 750, 751, 1499, 1500][choice % 7], is_text))
   with_tool(() => {
-    for at, bytes in strips { write_file("strip{at}", bytes) }
-    outcome = run_canopy("strip0 strip1 a.xyz strip2 strip3")
-    for at, bytes in strips {
-      if strips[..at].find(bytes) is some(earlier) {
-        expect outcome == refusal("strip{at}: it's a copy of strip{earlier}")
+    for at, bytes in tiles { write_file("tile{at}", bytes) }
+    outcome = run_canopy("tile0 tile1 a.xyz tile2 tile3")
+    for at, bytes in tiles {
+      if tiles[..at].find(bytes) is some(earlier) {
+        expect outcome == refusal("tile{at}: it's a copy of tile{earlier}")
         return
       }
     }
@@ -788,16 +799,11 @@ test "a copy is refused if it holds a point, even one that's set aside" with sce
   })
 }
 
-// A row of cells from the west, each with one point on the ground and three at its height.
-fn cells_along(south: Int, heights: [Int]) -> Text {
-  List.filled_by(heights.size, n => spot(20 * n + 6, south + 6, 1, 3, heights[n])).join("")
-}
-
 fn typed_stand(forest_type: Str, name: Str, east: Int, south: Int) -> Text {
   "{forest_type}," + stand(name, 0, east, south)
 }
 
-const mixed_wood = cells_along(0, [10, 20, 30, 27]) + cells_along(20, [10, 15, 20, 27])
+const mixed_wood = rows_of([[10, 20, 30, 27], [10, 15, 20, 27]])
 
 const mixed_stands =
   "kind,stand,wkt\n" + typed_stand("fir", "Hill", 80, 0) + typed_stand("oak", "Vale", 80, 20)
@@ -996,11 +1002,7 @@ const borrowing_report = """
 
 test "a type with too few plots borrows, is marked, and is sent the plots that it lacks"
     with scenarios {
-  wood = cells_along(0, [10, 20, 30])
-    + cells_along(20, [10, 15, 20])
-    + cells_along(40, [20, 12, 24, 16])
-    + cells_along(60, [18, 0])
-    + cells_along(80, [14])
+  wood = rows_of([[10, 20, 30], [10, 15, 20], [20, 12, 24, 16], [18, 0], [14]])
     + spot(26, 86, 1, 1, 9)
     + spot(46, 86, 1)
   outlines = "kind,stand,wkt\n"
@@ -1068,14 +1070,11 @@ const respelled_report = """
 
 test "a type is one however it's spelled, and has a row of volume only if it has a stand"
     with scenarios {
-  wood = cells_along(0, [10, 20, 30, 12, 17, 24, 28])
-    + cells_along(20, [10, 15, 20, 12])
+  wood = rows_of([[10, 20, 30, 12, 17, 24, 28], [10, 15, 20, 12], [], [14], [16]])
     + spot(6, 46, 0, 4, 22)
     + spot(26, 46, 0, 4, 25)
-    + cells_along(60, [14])
     + spot(26, 66, 1)
     + spot(46, 66, 1, 1, 3)
-    + cells_along(80, [16])
   sheet = "plot,x,y,radius_m,m3_per_ha,species\nY1,10,90,9,200,Yew\n"
     + "F1,10,10,9,150,fir\nF2,30,10,9,300, FIR \nF3,50,10,9,450,Fir\n"
     + "O1,10,30,9,90,OAK\nO2,30,30,9,135,oak\nO3,50,30,9,180,oak\n"
@@ -1134,8 +1133,7 @@ const two_usable_plots_report = """
   """
 
 test "a bare plot, one with too few points and another type's don't end borrowing" with scenarios {
-  wood = cells_along(0, [10, 20, 30])
-    + cells_along(20, [10, 20, 0])
+  wood = rows_of([[10, 20, 30], [10, 20, 0]])
     + spot(66, 26, 1, 1, 18)
     + spot(86, 26, 1, 3, 28)
     + spot(106, 26, 1, 3, 16)
@@ -1167,10 +1165,7 @@ test "the map's estimates and marks follow each cell's type, which it gives last
     + typed_stand("FIR", "Edge", 20, 40)
     + typed_stand("yew", "Knoll", 20, 60)
   with_tool(() => {
-    _ = survey_mixed_wood(
-      mixed_wood + cells_along(40, [27]) + cells_along(60, [27]),
-      stand_sheet: outlines,
-    )
+    _ = survey_mixed_wood(mixed_wood + rows_of([[27], [27]], south: 40), stand_sheet: outlines)
     expect map_estimates() == [
       "stand,m3_per_ha,outside_range,type",
       "Hill,150.0,no,Fir",
@@ -1213,27 +1208,27 @@ const strip_types = ["fir", "oak", "ash"]
 
 fn strip_points(strips: [Strip]) -> Text {
   var lines = ""
-  for row, each_strip in strips {
-    for column, cell in each_strip.cells {
+  for row, strip in strips {
+    for column, cell in strip.cells {
       lines.add(
         spot(20 * column + 6, 20 * row + 6, [0, 1, 2, 40][cell.on_ground % 4], 3, cell.metres % 40)
       )
     }
   }
 
-  lines + cells_along(-20, [10, 20, 30])
+  lines + rows_of([[10, 20, 30]], south: -20)
 }
 
 // Yew's three plots make sure that the survey has enough.
 fn survey_strips(strips: [Strip], types: [Str], options: Str) -> CommandResult {
   var plot_sheet = Text(kind_header), stand_sheet = "kind,stand,wkt\n"
-  for row, each_strip in strips {
-    stand_type = strip_types[each_strip.forest_type % 3]
+  for row, strip in strips {
+    stand_type = strip_types[strip.forest_type % 3]
     if types.has(stand_type) {
       stand_sheet.add(typed_stand(stand_type, "S{row}", 60, 20 * row))
     }
 
-    for column, cell in each_strip.cells {
+    for column, cell in strip.cells {
       if strip_types.get(cell.plot_type % 4) is some(plot_type) and types.has(plot_type) {
         plot_sheet.add(
           "P{row}{column},{20 * column + 10},{20 * row + 10},9,{cell.m3_per_ha},{plot_type}\n"
@@ -1263,7 +1258,7 @@ test "a type gets the figures of a run on just that type, or else they're all ma
   with_tool(() => {
     together = survey_strips(strips, ["fir", "oak", "ash", "yew"], "--types kind").stdout
     whole_map = map_estimates()
-    for name in Set.of(strips.map(each_strip => Text(strip_types[each_strip.forest_type % 3]))) {
+    for name in Set.of(strips.map(strip => Text(strip_types[strip.forest_type % 3]))) {
       in_map = whole_map.filter_map(line => line.strip_suffix(",{name}").map(rest => Text(rest)))
       sum = row_in(together, "VOLUME BY TYPE", name)
       alone = survey_strips(strips, [name], "")
@@ -1291,20 +1286,6 @@ test "a type gets the figures of a run on just that type, or else they're all ma
 const csv_header = "stand,hectares,m3_per_ha,volume_m3,note\n"
 const typed_csv_header = "stand,type,hectares,m3_per_ha,volume_m3,note\n"
 
-// Rows of cells of this width from the south-west, each with one point on the ground and three at
-// its height.
-fn wood_of(width: Int, rows: [List<Int>]) -> Text {
-  var lines = ""
-  for row, heights in rows {
-    for column, metres in heights {
-      (x, y) = (width * column + width / 2 - 4, width * row + width / 2 - 4)
-      lines.add("{x} {y} 0\n{x}.8 {y} {metres}\n{x + 1}.6 {y} {metres}\n{x + 2}.4 {y} {metres}\n")
-    }
-  }
-
-  lines
-}
-
 // A plot at the centre of each of the first cells.
 fn plots_along(width: Int, volumes: [Int] = [150, 300, 450]) -> Text {
   "plot,x,y,radius_m,m3_per_ha\n"
@@ -1314,7 +1295,7 @@ fn plots_along(width: Int, volumes: [Int] = [150, 300, 450]) -> Text {
 }
 
 fn survey_hectare_cells(options: Str, plot_sheet: Str = plots_along(100)) -> CommandResult {
-  write_file("wood.xyz", wood_of(100, [[10, 20, 30, 26], [12, 14, 17, 11]]))
+  write_file("wood.xyz", rows_of([[10, 20, 30, 26], [12, 14, 17, 11]], 100))
   write_file("plots.csv", plot_sheet)
   write_file(
     "stands.csv",
@@ -1384,7 +1365,7 @@ test "--csv refuses mistakes as the report does, and then prints no header" with
 }
 
 test "--csv gives each stand's type second, as the report spells it" with scenarios {
-  wood = wood_of(20, [[10, 20, 30, 26], [10, 15, 20, 17], [22, 13, 29]])
+  wood = rows_of([[10, 20, 30, 26], [10, 15, 20, 17], [22, 13, 29]])
   sheet = kind_header
     + "F1,10,10,9,150,fir\nF2,30,10,9,300,FIR\nF3,50,10,9,450,fir\n"
     + "O1,10,30,9,90,\"oak, old\"\nO2,30,30,9,135,\"oak, old\"\nO3,50,30,9,180,\"Oak, Old\"\n"
@@ -1407,7 +1388,7 @@ test "--csv keeps only the hectares of a stand without an estimate" with scenari
     + stand("Sliver", 60, 65)
   lines = "Unflown,0.16,,,no estimate\nMain,0.12,300.0,36.0,\nSliver,0.01,,,no estimate\n"
   with_tool(() => {
-    expect survey_mixed_wood(wood_of(20, [[10, 20, 30], [15]]), plots_along(20), outlines, "--csv")
+    expect survey_mixed_wood(rows_of([[10, 20, 30], [15]]), plots_along(20), outlines, "--csv")
       == CommandResult { stdout: csv_header + lines }
   })
 }
@@ -1416,7 +1397,7 @@ test "--csv keeps only the hectares of a stand without an estimate" with scenari
 test "--csv quotes names, and rounds a volume just once" with scenarios {
   (hill, rough) = (`"Hill, east"`, `"The ""Rough"""`)
   outlines = "stand,wkt\n" + stand(hill, 400, 800, depth: 200) + stand(rough, 0, 400, depth: 200)
-  (wood, sheet) = (wood_of(200, [[10, 20, 30, 24]]), plots_along(200, [131, 318, 562]))
+  (wood, sheet) = (rows_of([[10, 20, 30, 24]], 200), plots_along(200, [131, 318, 562]))
   lines = "{hill},8.00,485.4,3883.4,\n{rough},8.00,224.5,1796.0,\n"
   with_tool(() => {
     expect survey_mixed_wood(wood, sheet, outlines, "--cell-size 200 --csv")
@@ -1433,7 +1414,7 @@ test "--csv marks an estimate that's outside the range, in its note" with scenar
 
 test "--csv marks a borrowed estimate, in its note" with scenarios {
   outlines = mixed_stands + typed_stand("yew", "Knoll", 20, 40) + typed_stand("yew", "Edge", 60, 60)
-  wood = mixed_wood + cells_along(40, [27]) + cells_along(60, [27])
+  wood = mixed_wood + rows_of([[27], [27]], south: 40)
   lines = "Hill,fir,0.16,326.3,52.2,\nVale,oak,0.16,162.0,25.9,outside range\n"
     + "Knoll,yew,0.04,378.2,15.1,borrowed fit\nEdge,yew,0.12,,,no estimate\n"
   with_tool(() => {
@@ -1444,7 +1425,7 @@ test "--csv marks a borrowed estimate, in its note" with scenarios {
 
 test "--csv warns of elevations on standard error, unless the run is refused" with scenarios {
   with_tool(() => {
-    write_file("wood.xyz", wood_of(20, [[10, 20, 30, 26]]))
+    write_file("wood.xyz", rows_of([[10, 20, 30, 26]]))
     write_file("high.xyz", "206 6 95\n206.8 6 96\n207.6 6 97\n208.4 6 98\n")
     write_file("plots.csv", plots_along(20))
     write_file("stands.csv", "stand,wkt\n" + stand("Main", 0, 80))
@@ -1536,7 +1517,7 @@ test "--csv writes any name or type just as the map does" with scenarios {
   })
 }
 
-const three_cells = wood_of(20, [[10, 20, 30]])
+const three_cells = rows_of([[10, 20, 30]])
 const main_stand = "stand,wkt\n" + stand("Main", 0, 100)
 
 // Each point is an x, a y and a height in metres, and a class.
@@ -1691,7 +1672,7 @@ test "stands may touch where one has a corner on the other's straight edge" with
   outlines = "stand,wkt\n"
     + "South,\"POLYGON ((0 0, 60 0, 40 6.666666667, 0 20, 0 0))\"\n"
     + "North,\"POLYGON ((0 20, 60 0, 60 40, 0 40, 0 20))\"\n"
-  wood = wood_of(20, [[10, 20, 30], [12, 14, 28]])
+  wood = rows_of([[10, 20, 30], [12, 14, 28]])
   with_tool(() => {
     expect survey_mixed_wood(wood, plots_along(20), outlines, "--csv")
       == CommandResult { stdout: csv_header + "South,0.06,225.0,13.5,\nNorth,0.18,315.0,56.7,\n" }
