@@ -382,20 +382,30 @@ test "a file that's one byte from starting as a map does is refused, before any 
   })
 }
 
-// A wood of three cells, each with a plot. Four points are enough to measure a cell there.
-const small_wood = rows_of([[10, 20, 30]])
-const small_plots = "plot,x,y,radius_m,m3_per_ha\nA,10,10,9,120\nB,30,10,9,240\nC,50,10,9,360\n"
+// The three inputs of a survey.
+data Wood { points: Text, plots: Text, stands: Text }
 
-fn survey_small_wood(
-  tiles: [(Str, Str)],
-  stand_lines: [Text],
-  plot_sheet: Str = small_plots,
-) -> CommandResult {
-  write_file("plots.csv", plot_sheet)
-  write_file("stands.csv", "stand,wkt\n" + stand_lines.join(""))
-  for (name, lines) in tiles { write_file(name, lines) }
-  run_canopy("--min-points 4 --map map.csv " + tiles.map(((name, _)) => Text(name)).join(" "))
+fn Wood.write(self) {
+  write_file("wood.xyz", @points)
+  write_file("plots.csv", @plots)
+  write_file("stands.csv", @stands)
 }
+
+// Writes the wood, and surveys it with a map. Four points are enough to measure a cell.
+fn survey(wood: Wood, arguments: Str = "") -> CommandResult {
+  wood.write()
+  run_canopy("--min-points 4 --map map.csv {arguments} wood.xyz")
+}
+
+// One stand of three cells, each with a plot.
+const small_wood = Wood {
+  points: rows_of([[10, 20, 30]]),
+  plots: "plot,x,y,radius_m,m3_per_ha\nA,10,10,9,120\nB,30,10,9,240\nC,50,10,9,360\n",
+  stands: "stand,wkt\n" + stand("Oak", 0, 60),
+}
+
+// The same, with a fourth cell that has no points.
+const longer_wood = Wood { ..small_wood, stands: "stand,wkt\n" + stand("Oak", 0, 80) }
 
 const four_cells_report = """
   16 points in 4 cells of 20 m
@@ -426,13 +436,13 @@ const four_cells_report = """
 
 test "a run that forgot the map's name can be repeated with it, over an earlier map"
     with scenarios {
-  east = spot(66, 6, 1, 3, 20)
   with_tool(() => {
-    _ = survey_small_wood([("a.xyz", east), ("b.xyz", small_wood)], [stand("Oak", 0, 80)])
+    write_file("a.xyz", spot(66, 6, 1, 3, 20))
+    _ = survey(longer_wood, "a.xyz")
     whole_map = read_file("map.csv")
     write_file("map.csv", map_start + "\n")
-    expect run_canopy("--min-points 4 --map a.xyz b.xyz") == not_a_map
-    expect run_canopy("--min-points 4 --map map.csv a.xyz b.xyz")
+    expect run_canopy("--min-points 4 --map a.xyz wood.xyz") == not_a_map
+    expect run_canopy("--min-points 4 --map map.csv a.xyz wood.xyz")
       == CommandResult { stdout: four_cells_report }
     expect read_file("map.csv") == whole_map
   })
@@ -472,14 +482,13 @@ const third_measured_report = """
 
 test "a stand that's half measured has an estimate, and one that's a third measured has none"
     with scenarios {
-  wood = small_wood + spot(6, 26, 1, 3, 20) + spot(26, 26, 3) + spot(6, 46, 0, 4, 40)
-  outlines = [
-    stand("Oak", 0, 60),
-    stand("Half", 0, 40, south: 20),
-    stand("Third", 0, 60, south: 40),
-  ]
+  points = small_wood.points + spot(6, 26, 1, 3, 20) + spot(26, 26, 3) + spot(6, 46, 0, 4, 40)
+  stands = "stand,wkt\n"
+    + stand("Oak", 0, 60)
+    + stand("Half", 0, 40, south: 20)
+    + stand("Third", 0, 60, south: 40)
   with_tool(() => {
-    expect survey_small_wood([("wood.xyz", wood)], outlines)
+    expect survey(Wood { ..small_wood, points, stands })
       == CommandResult { stdout: third_measured_report }
   })
 }
@@ -489,9 +498,10 @@ test "a stand is in the total, the notes and the crowded list just when it's hal
     with scenarios {
   (measured, unmeasured) = (each(0..4), each(1..5))
   firs = List.filled_by(measured, n => spot(20 * n, 30, 0, 4, 40)).join("")
-  outlines = [stand("Oak", 0, 60), stand("Fir", 0, 20 * (measured + unmeasured), south: 20)]
+  stands =
+    "stand,wkt\n" + stand("Oak", 0, 60) + stand("Fir", 0, 20 * (measured + unmeasured), south: 20)
   with_tool(() => {
-    output = survey_small_wood([("wood.xyz", small_wood + firs)], outlines).stdout
+    output = survey(Wood { ..small_wood, points: small_wood.points + firs, stands }).stdout
     for sign in ["640*", "\n* Includes", "\nCells with too few", "Closed\nFir"] {
       expect output.contains(sign) == (measured >= unmeasured)
     }
@@ -541,21 +551,20 @@ const bare_plot_report = """
 
 test "a plot on open ground takes the marks off clearings, and not off young or thin canopy"
     with scenarios {
-  wood = small_wood
+  points = small_wood.points
     + spot(66, 6, 4)
     + spot(6, 26, 1, 3, 5)
     + spot(26, 26, 9, 1, 20)
     + spot(46, 26, 19, 1, 20)
     + spot(66, 26, 1, 3, 15)
-  outlines = [
-    stand("Oak", 0, 80),
-    stand("Young", 0, 20, south: 20),
-    stand("Thin", 20, 40, south: 20),
-    stand("Glade", 40, 60, south: 20),
-    stand("Ash", 60, 80, south: 20),
-  ]
+  stands = "stand,wkt\n"
+    + stand("Oak", 0, 80)
+    + stand("Young", 0, 20, south: 20)
+    + stand("Thin", 20, 40, south: 20)
+    + stand("Glade", 40, 60, south: 20)
+    + stand("Ash", 60, 80, south: 20)
   with_tool(() => {
-    expect survey_small_wood([("wood.xyz", wood)], outlines, small_plots + "D,70,10,9,0\n")
+    expect survey(Wood { points, plots: small_wood.plots + "D,70,10,9,0\n", stands })
       == CommandResult { stdout: bare_plot_report }
     expect (read_file("map.csv") else "").lines()[5..].map(line => line.ends_with(",yes"))
       == [true, true, false, false]
@@ -592,13 +601,12 @@ const heath_report = """
   """
 
 test "with no wooded plot, every wooded cell is outside the range" with scenarios {
-  wood =
+  points =
     spot(6, 6, 19, 1, 10) + spot(26, 6, 19, 1, 20) + spot(46, 6, 19, 1, 30) + spot(6, 26, 1, 3, 20)
-  outlines = [stand("Heath", 0, 60), stand("Oak", 0, 20, south: 20)]
-  sheet = "plot,x,y,radius_m,m3_per_ha\nA,10,10,9,8\nB,30,10,9,16\nC,50,10,9,24\n"
+  stands = "stand,wkt\n" + stand("Heath", 0, 60) + stand("Oak", 0, 20, south: 20)
+  plots = "plot,x,y,radius_m,m3_per_ha\nA,10,10,9,8\nB,30,10,9,16\nC,50,10,9,24\n"
   with_tool(() => {
-    expect survey_small_wood([("wood.xyz", wood)], outlines, sheet)
-      == CommandResult { stdout: heath_report }
+    expect survey(Wood { points, plots, stands }) == CommandResult { stdout: heath_report }
   })
 }
 
@@ -632,16 +640,11 @@ const raised_tiles_report = """
 
 test "a tile of elevations is named, though the survey as a whole has enough ground"
     with scenarios {
-  (raised, dense, hill) =
-    (spot(6, 46, 1, 100, 45), spot(26, 46, 1, 99, 25), spot(46, 46, 0, 3, 400))
-  tiles: [(Str, Str)] = [
-    ("wood.xyz", small_wood),
-    ("raised.xyz", raised),
-    ("dense.xyz", dense),
-    ("hill.xyz", hill),
-  ]
   with_tool(() => {
-    expect survey_small_wood(tiles, [stand("Oak", 0, 60)])
+    write_file("raised.xyz", spot(6, 46, 1, 100, 45))
+    write_file("dense.xyz", spot(26, 46, 1, 99, 25))
+    write_file("hill.xyz", spot(46, 46, 0, 3, 400))
+    expect survey(small_wood, "raised.xyz dense.xyz hill.xyz")
       == CommandResult { stdout: raised_tiles_report }
   })
 }
@@ -708,10 +711,10 @@ test "the whole survey's warning stands alone" with scenarios {
 }
 
 test "a copy of a tile is refused, and doesn't make a clearing of too few points" with scenarios {
-  pond = spot(66, 6, 2)
-  tiles: [(Str, Str)] = [("pond.xyz", pond), ("wood.xyz", small_wood), ("again/pond2.xyz", pond)]
   with_tool(() => {
-    expect survey_small_wood(tiles, [stand("Oak", 0, 80)])
+    longer_wood.write()
+    for name in ["pond.xyz", "again/pond2.xyz"] { write_file(name, spot(66, 6, 2)) }
+    expect run_canopy("--min-points 4 --map map.csv pond.xyz wood.xyz again/pond2.xyz")
       == refusal("again/pond2.xyz: it's a copy of pond.xyz")
     expect read_file("map.csv") is none
   })
@@ -746,10 +749,12 @@ const two_passes_report = """
   """
 
 test "two passes that differ in one height are both counted" with scenarios {
-  (first, second) = (small_wood + spot(66, 6, 1, 1, 20), small_wood + spot(66, 6, 1, 1, 21))
+  first = small_wood.points + spot(66, 6, 1, 1, 20)
+  second = small_wood.points + spot(66, 6, 1, 1, 21)
   with_tool(() => {
     write_file("map.csv", "")
-    expect survey_small_wood([("pass1.xyz", first), ("pass2.xyz", second)], [stand("Oak", 0, 80)])
+    write_file("first.xyz", first)
+    expect survey(Wood { ..longer_wood, points: second }, "first.xyz")
       == CommandResult { stdout: two_passes_report }
   })
 }
@@ -803,37 +808,32 @@ fn typed_stand(forest_type: Str, name: Str, east: Int, south: Int) -> Text {
   "{forest_type}," + stand(name, 0, east, south)
 }
 
-const mixed_wood = rows_of([[10, 20, 30, 27], [10, 15, 20, 27]])
-
-const mixed_stands =
-  "kind,stand,wkt\n" + typed_stand("fir", "Hill", 80, 0) + typed_stand("oak", "Vale", 80, 20)
-
 const kind_header = "plot,x,y,radius_m,m3_per_ha,kind\n"
 const fir_plots = "F1,10,10,9,150,fir\nF2,30,10,9,300,fir\nF3,50,10,9,450,fir\n"
 const oak_plots = "O1,10,30,9,90,oak\nO2,30,30,9,135,oak\nO3,50,30,9,180,oak\n"
-const mixed_plots = kind_header + fir_plots + oak_plots
 
-fn survey_mixed_wood(
-  wood: Str = mixed_wood,
-  plot_sheet: Str = mixed_plots,
-  stand_sheet: Str = mixed_stands,
-  options: Str = "--types kind",
-) -> CommandResult {
-  write_file("wood.xyz", wood)
-  write_file("plots.csv", plot_sheet)
-  write_file("stands.csv", stand_sheet)
-  run_canopy("--min-points 4 --map map.csv {options} wood.xyz")
+// A row of fir and a row of oak, each with three plots and a fourth cell.
+const mixed_wood = Wood {
+  points: rows_of([[10, 20, 30, 27], [10, 15, 20, 27]]),
+  plots: kind_header + fir_plots + oak_plots,
+  stands: "kind,stand,wkt\n"
+    + typed_stand("fir", "Hill", 80, 0)
+    + typed_stand("oak", "Vale", 80, 20),
 }
 
-test "types that can't be used" with scenarios {
+test "a missing type or column of types is refused, and so are too few plots in all"
+    with scenarios {
+  (plots, stands) = (mixed_wood.plots, mixed_wood.stands)
   with_tool(() => {
-    expect survey_mixed_wood(plot_sheet: mixed_plots.replace("180,oak", "180, "))
+    expect survey(Wood { ..mixed_wood, plots: plots.replace("180,oak", "180, ") }, "--types kind")
       == refusal("plots.csv: line 7: the plot has no type")
-    expect survey_mixed_wood(stand_sheet: mixed_stands.replace("oak", ""))
+    expect survey(Wood { ..mixed_wood, stands: stands.replace("oak", "") }, "--types kind")
       == refusal("stands.csv: line 3: the stand has no type")
-    expect survey_mixed_wood(stand_sheet: mixed_stands.replace("kind", "species"))
+    expect survey(Wood { ..mixed_wood, stands: stands.replace("kind", "species") }, "--types kind")
       == refusal("stands.csv: there's no column called kind")
-    expect survey_mixed_wood(plot_sheet: kind_header + "F1,10,10,9,150,fir\nO1,10,30,9,90,oak\n")
+
+    two_plots = kind_header + "F1,10,10,9,150,fir\nO1,10,30,9,90,oak\n"
+    expect survey(Wood { ..mixed_wood, plots: two_plots }, "--types kind")
       == refusal("plots.csv: it takes 3 plots with canopy and enough laser points, and it has 2")
   })
 }
@@ -841,19 +841,20 @@ test "types that can't be used" with scenarios {
 test "--types needs a column, and ignores the spaces around it" with scenarios {
   with_tool(() => {
     for empty in ["--types ''", "--types=", "--types ' '"] {
-      expect survey_mixed_wood(options: empty) == CommandResult {
+      expect survey(mixed_wood, empty) == CommandResult {
         exit_code: 2,
         stderr: "canopy: --types: needs the name of a column (see --help)\n",
       }
     }
 
-    expect survey_mixed_wood(options: "--types ' KIND '").stdout.contains("\nHill   fir  ")
+    expect survey(mixed_wood, "--types ' KIND '").stdout.contains("\nHill   fir  ")
   })
 }
 
 test "a type's name can't break the lines of the report" with scenarios {
+  stands = mixed_wood.stands.replace("oak", "\"red\noak\"")
   with_tool(() => {
-    output = survey_mixed_wood(stand_sheet: mixed_stands.replace("oak", "\"red\noak\"")).stdout
+    output = survey(Wood { ..mixed_wood, stands }, "--types kind").stdout
     expect output.contains("\nred\u{fffd}oak: has 0 of the 3 plots")
       and not output.contains("red\n")
   })
@@ -893,7 +894,7 @@ const one_fit_report = """
 
 test "without --types, a column of types changes nothing" with scenarios {
   with_tool(() => {
-    expect survey_mixed_wood(options: "") == CommandResult { stdout: one_fit_report }
+    expect survey(mixed_wood) == CommandResult { stdout: one_fit_report }
   })
 }
 
@@ -941,7 +942,7 @@ const two_fits_report = """
 
 test "each type has its own fit, range and suggestions" with scenarios {
   with_tool(() => {
-    expect survey_mixed_wood() == CommandResult { stdout: two_fits_report }
+    expect survey(mixed_wood, "--types kind") == CommandResult { stdout: two_fits_report }
   })
 }
 
@@ -1002,17 +1003,18 @@ const borrowing_report = """
 
 test "a type with too few plots borrows, is marked, and is sent the plots that it lacks"
     with scenarios {
-  wood = rows_of([[10, 20, 30], [10, 15, 20], [20, 12, 24, 16], [18, 0], [14]])
+  points = rows_of([[10, 20, 30], [10, 15, 20], [20, 12, 24, 16], [18, 0], [14]])
     + spot(26, 86, 1, 1, 9)
     + spot(46, 86, 1)
-  outlines = "kind,stand,wkt\n"
+  stands = "kind,stand,wkt\n"
     + typed_stand("fir", "Hill", 60, 0)
     + typed_stand("oak", "Vale", 60, 20)
     + typed_stand("larch", "Moss", 80, 40)
     + typed_stand("alder", "Carr", 40, 60)
     + typed_stand("birch", "Edge", 60, 80)
+  plots = mixed_wood.plots + "L1,10,50,9,210,larch\n"
   with_tool(() => {
-    expect survey_mixed_wood(wood, mixed_plots + "L1,10,50,9,210,larch\n", outlines)
+    expect survey(Wood { points, plots, stands }, "--types kind")
       == CommandResult { stdout: borrowing_report }
   })
 }
@@ -1070,21 +1072,21 @@ const respelled_report = """
 
 test "a type is one however it's spelled, and has a row of volume only if it has a stand"
     with scenarios {
-  wood = rows_of([[10, 20, 30, 12, 17, 24, 28], [10, 15, 20, 12], [], [14], [16]])
+  points = rows_of([[10, 20, 30, 12, 17, 24, 28], [10, 15, 20, 12], [], [14], [16]])
     + spot(6, 46, 0, 4, 22)
     + spot(26, 46, 0, 4, 25)
     + spot(26, 66, 1)
     + spot(46, 66, 1, 1, 3)
-  sheet = "plot,x,y,radius_m,m3_per_ha,species\nY1,10,90,9,200,Yew\n"
+  plots = "plot,x,y,radius_m,m3_per_ha,species\nY1,10,90,9,200,Yew\n"
     + "F1,10,10,9,150,fir\nF2,30,10,9,300, FIR \nF3,50,10,9,450,Fir\n"
     + "O1,10,30,9,90,OAK\nO2,30,30,9,135,oak\nO3,50,30,9,180,oak\n"
-  outlines = " SPECIES,stand,wkt\n"
+  stands = " SPECIES,stand,wkt\n"
     + typed_stand("Oak", "Vale", 80, 20)
     + typed_stand("fir", "Hill", 140, 0)
     + typed_stand("FIR", "Thicket", 40, 40)
     + typed_stand("oak", "Edge", 60, 60)
   with_tool(() => {
-    expect survey_mixed_wood(wood, sheet, outlines, "--types Species")
+    expect survey(Wood { points, plots, stands }, "--types Species")
       == CommandResult { stdout: respelled_report }
   })
 }
@@ -1133,19 +1135,19 @@ const two_usable_plots_report = """
   """
 
 test "a bare plot, one with too few points and another type's don't end borrowing" with scenarios {
-  wood = rows_of([[10, 20, 30], [10, 20, 0]])
+  points = rows_of([[10, 20, 30], [10, 20, 0]])
     + spot(66, 26, 1, 1, 18)
     + spot(86, 26, 1, 3, 28)
     + spot(106, 26, 1, 3, 16)
     + spot(126, 26, 1, 3, 24)
-  sheet = kind_header
+  plots = kind_header
     + fir_plots
     + "O1,10,30,9,90,oak\nO2,30,30,9,180,oak\nO3,50,30,9,0,oak\nO4,70,30,9,160,oak\n"
     + "F4,90,30,9,420,fir\n"
-  outlines =
+  stands =
     "kind,stand,wkt\n" + typed_stand("fir", "Hill", 60, 0) + typed_stand("oak", "Vale", 140, 20)
   with_tool(() => {
-    expect survey_mixed_wood(wood, sheet, outlines)
+    expect survey(Wood { points, plots, stands }, "--types kind")
       == CommandResult { stdout: two_usable_plots_report }
   })
 }
@@ -1159,13 +1161,14 @@ fn map_estimates() -> List<Text> {
 }
 
 test "the map's estimates and marks follow each cell's type, which it gives last" with scenarios {
-  outlines = "kind,stand,wkt\n"
+  stands = "kind,stand,wkt\n"
     + typed_stand("Fir", "Hill", 60, 0)
     + typed_stand("oak", "Vale", 100, 20)
     + typed_stand("FIR", "Edge", 20, 40)
     + typed_stand("yew", "Knoll", 20, 60)
+  points = mixed_wood.points + rows_of([[27], [27]], south: 40)
   with_tool(() => {
-    _ = survey_mixed_wood(mixed_wood + rows_of([[27], [27]], south: 40), stand_sheet: outlines)
+    _ = survey(Wood { ..mixed_wood, points, stands }, "--types kind")
     expect map_estimates() == [
       "stand,m3_per_ha,outside_range,type",
       "Hill,150.0,no,Fir",
@@ -1186,7 +1189,7 @@ test "the map's estimates and marks follow each cell's type, which it gives last
 test "maps with and without types replace each other" with scenarios {
   with_tool(() => {
     for options in ["", "--types kind", ""] {
-      expect survey_mixed_wood(options: options).exit_code == 0
+      expect survey(mixed_wood, options).exit_code == 0
       expect map_estimates()[0].ends_with(",type") == (options != "")
     }
   })
@@ -1194,8 +1197,9 @@ test "maps with and without types replace each other" with scenarios {
 
 test "a long type fits on the map's lines" with scenarios {
   long = "oak".repeat(2000)
+  stands = mixed_wood.stands.replace("oak", long)
   with_tool(() => {
-    _ = survey_mixed_wood(stand_sheet: mixed_stands.replace("oak", long))
+    _ = survey(Wood { ..mixed_wood, stands }, "--types kind")
     expect map_estimates().last() == "Vale,378.2,yes,{long}"
   })
 }
@@ -1219,18 +1223,17 @@ fn strip_points(strips: [Strip]) -> Text {
   lines + rows_of([[10, 20, 30]], south: -20)
 }
 
-// Yew's three plots make sure that the survey has enough.
-fn survey_strips(strips: [Strip], types: [Str], options: Str) -> CommandResult {
-  var plot_sheet = Text(kind_header), stand_sheet = "kind,stand,wkt\n"
+// Only plots and stands of these types are listed. Yew's three plots make sure that the survey has
+// enough.
+fn strip_wood(strips: [Strip], types: [Str]) -> Wood {
+  var plots = Text(kind_header), stands = "kind,stand,wkt\n"
   for row, strip in strips {
     stand_type = strip_types[strip.forest_type % 3]
-    if types.has(stand_type) {
-      stand_sheet.add(typed_stand(stand_type, "S{row}", 60, 20 * row))
-    }
+    if types.has(stand_type) { stands.add(typed_stand(stand_type, "S{row}", 60, 20 * row)) }
 
     for column, cell in strip.cells {
       if strip_types.get(cell.plot_type % 4) is some(plot_type) and types.has(plot_type) {
-        plot_sheet.add(
+        plots.add(
           "P{row}{column},{20 * column + 10},{20 * row + 10},9,{cell.m3_per_ha},{plot_type}\n"
         )
       }
@@ -1238,10 +1241,10 @@ fn survey_strips(strips: [Strip], types: [Str], options: Str) -> CommandResult {
   }
 
   if types.has("yew") {
-    for n in 0..3 { plot_sheet.add("Y{n},{20 * n + 10},-10,9,900,yew\n") }
+    for n in 0..3 { plots.add("Y{n},{20 * n + 10},-10,9,900,yew\n") }
   }
 
-  survey_mixed_wood(strip_points(strips), plot_sheet, stand_sheet, options)
+  Wood { points: strip_points(strips), plots, stands }
 }
 
 // The words on the section's first line that starts with this name, after the name.
@@ -1256,12 +1259,12 @@ test "a type gets the figures of a run on just that type, or else they're all ma
 ) with scenarios {
   set_time_limit(120s)
   with_tool(() => {
-    together = survey_strips(strips, ["fir", "oak", "ash", "yew"], "--types kind").stdout
+    together = survey(strip_wood(strips, ["fir", "oak", "ash", "yew"]), "--types kind").stdout
     whole_map = map_estimates()
     for name in Set.of(strips.map(strip => Text(strip_types[strip.forest_type % 3]))) {
       in_map = whole_map.filter_map(line => line.strip_suffix(",{name}").map(rest => Text(rest)))
       sum = row_in(together, "VOLUME BY TYPE", name)
-      alone = survey_strips(strips, [name], "")
+      alone = survey(strip_wood(strips, [name]))
       if alone.exit_code != 0 {
         expect together.contains("\n{name}: has {alone.stderr.trim().last_bytes(1)} of the 3 plots")
         expect in_map.all(line => line.ends_with(",yes") or line.ends_with(",,"))
@@ -1294,15 +1297,16 @@ fn plots_along(width: Int, volumes: [Int] = [150, 300, 450]) -> Text {
       .join("")
 }
 
-fn survey_hectare_cells(options: Str, plot_sheet: Str = plots_along(100)) -> CommandResult {
-  write_file("wood.xyz", rows_of([[10, 20, 30, 26], [12, 14, 17, 11]], 100))
-  write_file("plots.csv", plot_sheet)
-  write_file(
-    "stands.csv",
-    "stand,wkt\n" + stand("Upper Wood", 0, 400, depth: 100) + stand("Ash Dell", 0, 320, 100, 100),
-  )
-  run_canopy("--min-points 4 --cell-size 100 {options} wood.xyz")
+const hectare_cells = Wood {
+  points: rows_of([[10, 20, 30, 26], [12, 14, 17, 11]], 100),
+  plots: plots_along(100),
+  stands: "stand,wkt\n"
+    + stand("Upper Wood", 0, 400, depth: 100)
+    + stand("Ash Dell", 0, 320, 100, 100),
 }
+
+// These leave the map to each test.
+const on_hectare_cells = "--min-points 4 --cell-size 100 wood.xyz"
 
 const hectare_cells_csv = csv_header + "Upper Wood,4.00,322.5,1290.0,\nAsh Dell,3.20,215.0,688.0,\n"
 
@@ -1338,69 +1342,77 @@ const hectare_cells_report = """
 
 test "--csv prints the stand volumes in place of the report" with scenarios {
   with_tool(() => {
-    expect survey_hectare_cells("--csv") == CommandResult { stdout: hectare_cells_csv }
-    expect survey_hectare_cells("") == CommandResult { stdout: hectare_cells_report }
+    hectare_cells.write()
+    expect run_canopy("--csv {on_hectare_cells}") == CommandResult { stdout: hectare_cells_csv }
+    expect run_canopy(on_hectare_cells) == CommandResult { stdout: hectare_cells_report }
   })
 }
 
 test "--csv leaves the map as it is" with scenarios {
   with_tool(() => {
-    expect survey_hectare_cells("--map map.csv --csv")
+    hectare_cells.write()
+    expect run_canopy("--map map.csv --csv {on_hectare_cells}")
       == CommandResult { stdout: hectare_cells_csv }
-    expect survey_hectare_cells("--map plain.csv").exit_code == 0
+    expect run_canopy("--map plain.csv {on_hectare_cells}").exit_code == 0
     expect read_file("map.csv") is some(map) and read_file("plain.csv") == map
   })
 }
 
 test "--csv refuses mistakes as the report does, and then prints no header" with scenarios {
   with_tool(() => {
-    expect survey_hectare_cells("--csv", plots_along(100, [150, 300]))
-      == refusal("plots.csv: it takes 3 plots with canopy and enough laser points, and it has 2")
+    expect survey(
+      Wood { ..hectare_cells, plots: plots_along(100, [150, 300]) },
+      "--cell-size 100 --csv",
+    ) == refusal("plots.csv: it takes 3 plots with canopy and enough laser points, and it has 2")
+
+    hectare_cells.write()
     for mistake in ["missing", "--types kind", "--map a.xyz", "--map no/map.csv"] {
-      outcome = survey_hectare_cells("--csv {mistake}")
+      outcome = run_canopy("--csv {mistake} {on_hectare_cells}")
       expect outcome.exit_code != 0 and outcome.stdout == ""
-      expect outcome == survey_hectare_cells(mistake)
+      expect outcome == run_canopy("{mistake} {on_hectare_cells}")
     }
   })
 }
 
 test "--csv gives each stand's type second, as the report spells it" with scenarios {
-  wood = rows_of([[10, 20, 30, 26], [10, 15, 20, 17], [22, 13, 29]])
-  sheet = kind_header
+  points = rows_of([[10, 20, 30, 26], [10, 15, 20, 17], [22, 13, 29]])
+  plots = kind_header
     + "F1,10,10,9,150,fir\nF2,30,10,9,300,FIR\nF3,50,10,9,450,fir\n"
     + "O1,10,30,9,90,\"oak, old\"\nO2,30,30,9,135,\"oak, old\"\nO3,50,30,9,180,\"Oak, Old\"\n"
-  outlines = "kind,stand,wkt\n"
+  stands = "kind,stand,wkt\n"
     + typed_stand("Fir", "Hill", 80, 0)
     + typed_stand("\" oak, old\"", "Vale", 80, 20)
     + typed_stand("fir ", "Brow", 60, 40)
   lines =
     "Hill,Fir,0.16,322.5,51.6,\nVale,\"oak, old\",0.16,139.5,22.3,\nBrow,Fir,0.12,320.0,38.4,\n"
   with_tool(() => {
-    expect survey_mixed_wood(wood, sheet, outlines, "--types kind --csv")
+    expect survey(Wood { points, plots, stands }, "--types kind --csv")
       == CommandResult { stdout: typed_csv_header + lines }
   })
 }
 
 test "--csv keeps only the hectares of a stand without an estimate" with scenarios {
-  outlines = "stand,wkt\n"
+  stands = "stand,wkt\n"
     + stand("Unflown", 0, 80, south: 20)
     + stand("Main", 0, 60)
     + stand("Sliver", 60, 65)
   lines = "Unflown,0.16,,,no estimate\nMain,0.12,300.0,36.0,\nSliver,0.01,,,no estimate\n"
   with_tool(() => {
-    expect survey_mixed_wood(rows_of([[10, 20, 30], [15]]), plots_along(20), outlines, "--csv")
-      == CommandResult { stdout: csv_header + lines }
+    expect survey(
+      Wood { points: rows_of([[10, 20, 30], [15]]), plots: plots_along(20), stands },
+      "--csv",
+    ) == CommandResult { stdout: csv_header + lines }
   })
 }
 
 // 485.4 m³/ha on 8 ha would be 3883.2 m³.
 test "--csv quotes names, and rounds a volume just once" with scenarios {
   (hill, rough) = (`"Hill, east"`, `"The ""Rough"""`)
-  outlines = "stand,wkt\n" + stand(hill, 400, 800, depth: 200) + stand(rough, 0, 400, depth: 200)
-  (wood, sheet) = (rows_of([[10, 20, 30, 24]], 200), plots_along(200, [131, 318, 562]))
+  stands = "stand,wkt\n" + stand(hill, 400, 800, depth: 200) + stand(rough, 0, 400, depth: 200)
+  (points, plots) = (rows_of([[10, 20, 30, 24]], 200), plots_along(200, [131, 318, 562]))
   lines = "{hill},8.00,485.4,3883.4,\n{rough},8.00,224.5,1796.0,\n"
   with_tool(() => {
-    expect survey_mixed_wood(wood, sheet, outlines, "--cell-size 200 --csv")
+    expect survey(Wood { points, plots, stands }, "--cell-size 200 --csv")
       == CommandResult { stdout: csv_header + lines }
   })
 }
@@ -1413,22 +1425,27 @@ test "--csv marks an estimate that's outside the range, in its note" with scenar
 }
 
 test "--csv marks a borrowed estimate, in its note" with scenarios {
-  outlines = mixed_stands + typed_stand("yew", "Knoll", 20, 40) + typed_stand("yew", "Edge", 60, 60)
-  wood = mixed_wood + rows_of([[27], [27]], south: 40)
+  stands =
+    mixed_wood.stands + typed_stand("yew", "Knoll", 20, 40) + typed_stand("yew", "Edge", 60, 60)
+  points = mixed_wood.points + rows_of([[27], [27]], south: 40)
   lines = "Hill,fir,0.16,326.3,52.2,\nVale,oak,0.16,162.0,25.9,outside range\n"
     + "Knoll,yew,0.04,378.2,15.1,borrowed fit\nEdge,yew,0.12,,,no estimate\n"
   with_tool(() => {
-    expect survey_mixed_wood(wood, stand_sheet: outlines, options: "--types kind --csv")
+    expect survey(Wood { ..mixed_wood, points, stands }, "--types kind --csv")
       == CommandResult { stdout: typed_csv_header + lines }
   })
 }
 
 test "--csv warns of elevations on standard error, unless the run is refused" with scenarios {
+  wood = Wood {
+    points: rows_of([[10, 20, 30, 26]]),
+    plots: plots_along(20),
+    stands: "stand,wkt\n" + stand("Main", 0, 80),
+  }
+
   with_tool(() => {
-    write_file("wood.xyz", rows_of([[10, 20, 30, 26]]))
+    wood.write()
     write_file("high.xyz", "206 6 95\n206.8 6 96\n207.6 6 97\n208.4 6 98\n")
-    write_file("plots.csv", plots_along(20))
-    write_file("stands.csv", "stand,wkt\n" + stand("Main", 0, 80))
     expect run_canopy("--min-points 4 --csv wood.xyz high.xyz") == CommandResult {
       stdout: csv_header + "Main,0.16,322.5,51.6,\n",
       stderr: warning_of("high.xyz") + "\n",
@@ -1456,11 +1473,12 @@ test "--csv has the report's figures and marks, and each figure is a plain numbe
   set_time_limit(120s)
   (types, option) = (["fir", "oak", "ash", "yew"], if has_types { "--types kind" } else { "" })
   with_tool(() => {
-    full_report = survey_strips(strips, types, option).stdout
+    full_report = survey(strip_wood(strips, types), option).stdout
     map = read_file("map.csv")
     write_file("map.csv", "")
-    lines =
-      survey_strips(strips, types, "{option} --csv").stdout.lines()[1..].map(line => Text(line))
+    lines = survey(strip_wood(strips, types), "{option} --csv").stdout
+      .lines()[1..]
+      .map(line => Text(line))
     expect lines.size == strips.size and read_file("map.csv") == map
     for row, line in lines {
       fields = line.split(',').map(field => Text(field))
@@ -1492,33 +1510,38 @@ test "--csv has the report's figures and marks, and each figure is a plain numbe
 }
 
 test "--csv has no separator or sign in a figure, however large or small" with scenarios {
-  outlines = "stand,wkt\n" + stand("Vast", 0, 100_000, depth: 100_000)
+  stands = "stand,wkt\n" + stand("Vast", 0, 100_000, depth: 100_000)
   with_tool(() => {
-    expect survey_hectare_cells("--csv", plots_along(100, [100_000, 100_000, 100_000])).stdout
-        .lines()[1]
-      == "Upper Wood,4.00,92142.9,368571.4,"
-    expect survey_hectare_cells(
-      "--csv",
-      plots_along(100, [0, 0, 0]).replace(",0\n", ",-0\n"),
-    ).stdout.lines()[1] == "Upper Wood,4.00,0.0,0.0,"
-    expect survey_mixed_wood(stand_sheet: outlines, options: "--cell-size 200 --csv")
+    for (plots, line) in [
+      (plots_along(100, [100_000, 100_000, 100_000]), "Upper Wood,4.00,92142.9,368571.4,"),
+      (plots_along(100, [0, 0, 0]).replace(",0\n", ",-0\n"), "Upper Wood,4.00,0.0,0.0,"),
+    ] {
+      expect survey(Wood { ..hectare_cells, plots }, "--cell-size 100 --csv").stdout.lines()[1]
+        == line
+    }
+
+    expect survey(Wood { ..mixed_wood, stands }, "--cell-size 200 --csv")
       == CommandResult { stdout: csv_header + "Vast,1000000.00,,,no estimate\n" }
   })
 }
 
 test "--csv writes any name or type just as the map does" with scenarios {
   field = each("\"two\nlines\"", `"a ""b"", c"`, "=1+2", "007", "Épicéa\tnord")
-  outlines = "kind,stand,wkt\n" + typed_stand(field, field, 20, 0)
+  stands = "kind,stand,wkt\n" + typed_stand(field, field, 20, 0)
   with_tool(() => {
-    expect survey_mixed_wood(stand_sheet: outlines, options: "--types kind --csv").stdout
+    expect survey(Wood { ..mixed_wood, stands }, "--types kind --csv").stdout
       .starts_with("{typed_csv_header}{field},{field},0.04,")
     map = read_file("map.csv") else ""
     expect map.contains("\n10,10,{field},wooded,") and map.contains(",yes,{field}\n")
   })
 }
 
-const three_cells = rows_of([[10, 20, 30]])
-const main_stand = "stand,wkt\n" + stand("Main", 0, 100)
+// One stand of five cells. The first three have points and a plot.
+const open_ended_wood = Wood {
+  points: rows_of([[10, 20, 30]]),
+  plots: plots_along(20),
+  stands: "stand,wkt\n" + stand("Main", 0, 100),
+}
 
 // Each point is an x, a y and a height in metres, and a class.
 fn las_in_metres(points: [(i32, i32, i32, u8)]) -> List<u8> {
@@ -1530,10 +1553,6 @@ fn las_in_metres(points: [(i32, i32, i32, u8)]) -> List<u8> {
   }
 
   file
-}
-
-fn survey_three_cells(arguments: Str) -> CommandResult {
-  survey_mixed_wood(three_cells, plots_along(20), main_stand, "--csv {arguments}")
 }
 
 const edge_points: List<(i32, i32, i32, u8)> = [
@@ -1551,7 +1570,7 @@ test "a LAS file may have records 1 m outside its bounds, or have no bounds" wit
   with_tool(() => {
     write_file("edge.las", with_bounds(las_in_metres(edge_points), 64.0, 76.0, 4.0, 16.0))
     write_file("unbounded.las", unbounded_las())
-    expect survey_three_cells("edge.las unbounded.las")
+    expect survey(open_ended_wood, "--csv edge.las unbounded.las")
       == CommandResult { stdout: csv_header + "Main,0.20,300.0,60.0,\n" }
   })
 }
@@ -1560,7 +1579,7 @@ test "a LAS file with a record further out is refused, even if that's noise" wit
   file = las_in_metres(edge_points + [(70, 18, 24, 7)])
   with_tool(() => {
     write_file("garbled.las", with_bounds(file, 64.0, 76.0, 4.0, 16.0))
-    expect survey_three_cells("garbled.las")
+    expect survey(open_ended_wood, "--csv garbled.las")
       == refusal("garbled.las: a record at 70, 18 is over 1 m outside the header's bounds")
     expect read_file("map.csv") is none
   })
@@ -1569,7 +1588,7 @@ test "a LAS file with a record further out is refused, even if that's noise" wit
 test "a LAS file with a stray byte is refused" with scenarios {
   with_tool(() => {
     write_file("stray.las", concat([unbounded_las(), "x"]))
-    expect survey_three_cells("stray.las")
+    expect survey(open_ended_wood, "--csv stray.las")
       == refusal("stray.las: part of a record is left over after the points")
   })
 }
@@ -1579,11 +1598,11 @@ fn left_out(name: Str) -> Text {
 }
 
 test "--csv names each plot that's left out of the fit" with scenarios {
-  wood = three_cells + spot(70, 10, 1, 2, 14) + spot(90, 10, 1, 3, 16)
-  sheet = plots_along(20).replace("P2", "P9,500,10,5,380\nP2") + "P4,70,10,5,200\n"
-  outlines = main_stand + stand("Belt", 0, 100_000, south: 20)
+  points = open_ended_wood.points + spot(70, 10, 1, 2, 14) + spot(90, 10, 1, 3, 16)
+  plots = plots_along(20).replace("P2", "P9,500,10,5,380\nP2") + "P4,70,10,5,200\n"
+  stands = open_ended_wood.stands + stand("Belt", 0, 100_000, south: 20)
   with_tool(() => {
-    expect survey_mixed_wood(wood, sheet, outlines, "--csv") == CommandResult {
+    expect survey(Wood { points, plots, stands }, "--csv") == CommandResult {
       stdout: csv_header + "Main,0.20,285.0,57.0,\nBelt,200.00,,,no estimate\n",
       stderr: left_out("P9") + left_out("P4"),
     }
@@ -1607,17 +1626,17 @@ test "the report and --csv both name just the plots with too few points, alike a
   extras: [ExtraPlot; 4],
   has_types: Bool,
 ) with scenarios {
-  var wood = mixed_wood, sheet = mixed_plots
+  var points = mixed_wood.points, plots = mixed_wood.plots
   for at, extra in extras {
-    wood.add(spot(20 * at, 90, 0, extra.points, if extra.is_bare { 0 } else { 20 }))
+    points.add(spot(20 * at, 90, 0, extra.points, if extra.is_bare { 0 } else { 20 }))
     name = odd_names[Int(extra.name) % odd_names.size]
-    sheet.add("\"{name}{9 - at}\",{20 * at},90,9,200,{strip_types[extra.forest_type % 3]}\n")
+    plots.add("\"{name}{9 - at}\",{20 * at},90,9,200,{strip_types[extra.forest_type % 3]}\n")
   }
 
   options = if has_types { "high.xyz --types kind" } else { "high.xyz" }
   with_tool(() => {
     write_file("high.xyz", spot(200, 0, 0, 4, 95))
-    full_report = survey_mixed_wood(wood, sheet, options: options).stdout
+    full_report = survey(Wood { ..mixed_wood, points, plots }, options).stdout
     rows = (full_report.cut_text("\nO3 ").1 else "").lines()[1..]
     var expected = warning_of("high.xyz") + "\n"
     for at, extra in extras {
@@ -1625,7 +1644,7 @@ test "the report and --csv both name just the plots with too few points, alike a
       if extra.points < 4 { expected.add(left_out(rows[at].cut_text("  ").0)) }
     }
 
-    outcome = survey_mixed_wood(wood, sheet, options: "{options} --csv")
+    outcome = survey(Wood { ..mixed_wood, points, plots }, "{options} --csv")
     expect outcome.exit_code == 0 and outcome.stderr == expected
   })
 }
@@ -1659,22 +1678,22 @@ test "an option that's given twice is refused, before anything is read or writte
 test "a stand whose parts together span over 100 km is refused" with scenarios {
   near = "((0 20, 20 20, 20 40, 0 40, 0 20))"
   far = "((0 100000, 20 100000, 20 100020.001, 0 100020.001, 0 100000))"
-  outlines = main_stand + "Outlier,\"MULTIPOLYGON ({near}, {far})\"\n"
+  stands = open_ended_wood.stands + "Outlier,\"MULTIPOLYGON ({near}, {far})\"\n"
   with_tool(() => {
     for options in ["--csv", "--cell-size 1 missing", "--cell-size 1000"] {
-      expect survey_mixed_wood(three_cells, plots_along(20), outlines, options)
+      expect survey(Wood { ..open_ended_wood, stands }, options)
         == refusal("stands.csv: line 3: stand Outlier spans over 100 km")
     }
   })
 }
 
 test "stands may touch where one has a corner on the other's straight edge" with scenarios {
-  outlines = "stand,wkt\n"
+  stands = "stand,wkt\n"
     + "South,\"POLYGON ((0 0, 60 0, 40 6.666666667, 0 20, 0 0))\"\n"
     + "North,\"POLYGON ((0 20, 60 0, 60 40, 0 40, 0 20))\"\n"
-  wood = rows_of([[10, 20, 30], [12, 14, 28]])
+  points = rows_of([[10, 20, 30], [12, 14, 28]])
   with_tool(() => {
-    expect survey_mixed_wood(wood, plots_along(20), outlines, "--csv")
+    expect survey(Wood { points, plots: plots_along(20), stands }, "--csv")
       == CommandResult { stdout: csv_header + "South,0.06,225.0,13.5,\nNorth,0.18,315.0,56.7,\n" }
   })
 }
@@ -1684,9 +1703,9 @@ const east_stand = "oak," + stand("East", 30, 60)
 fn west_stand(east: Str) -> Text { "fir," + stand("West", 0, 30).replace("30", east) }
 
 test "a shared centre that's over 2 cm inside one stand is an overlap" with scenarios {
-  outlines = "kind,stand,wkt\n" + west_stand("30.021") + east_stand
+  stands = "kind,stand,wkt\n" + west_stand("30.021") + east_stand
   with_tool(() => {
-    expect survey_mixed_wood(three_cells, plots_along(20), outlines, "--csv")
+    expect survey(Wood { ..open_ended_wood, stands }, "--csv")
       == refusal("stands.csv: stands West and East overlap at 30, 10")
   })
 }
@@ -1697,11 +1716,11 @@ test "a shared centre that's within 2 cm goes to the stand listed first, in ever
     (west_stand("30.02") + east_stand, "West,300.0,no,fir", "225", "270"),
     (east_stand + west_stand("30.02"), "East,180.0,no,oak", "150", "225"),
   )
-  outlines = "kind,stand,wkt\n{rows}"
+  stands = "kind,stand,wkt\n{rows}"
   with_tool(() => {
-    full_report = survey_mixed_wood(stand_sheet: outlines).stdout
+    full_report = survey(Wood { ..mixed_wood, stands }, "--types kind").stdout
     expect map_estimates()[2] == in_map and map_estimates().size == 9
-    as_csv = survey_mixed_wood(stand_sheet: outlines, options: "--types kind --csv").stdout
+    as_csv = survey(Wood { ..mixed_wood, stands }, "--types kind --csv").stdout
     for (name, forest_type, m3_per_ha) in [("West", "fir", west), ("East", "oak", east)] {
       expect row_in(full_report, "BY STAND", name)[2].trim_suffix("*") == m3_per_ha
       expect as_csv.contains("\n{name},{forest_type},0.06,{m3_per_ha}.0,")
