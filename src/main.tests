@@ -1,70 +1,17 @@
 // These tests run the real main on a simulated machine.
 import server/scenarios {
-  CommandResult, HostProcess, read_file, read_file_bytes, run_command, set_disk_fault,
-  start_command, wait, write_file,
+  CommandResult, read_file, read_file_bytes, run_command, set_disk_fault, start_command, wait,
+  write_file,
 }
 import ./las_files { Record, las_file, with_bounds }
-
-// Returns some points on the ground at a place, and then some at this height.
-fn spot(x: Int, y: Int, on_ground: Size, above: Size = 0, metres: Int = 0) -> Text {
-  "{x} {y} 0\n".repeat(on_ground) + "{x} {y} {metres}\n".repeat(above)
+import ./whole_runs/helpers {
+  csv_header, finish, map_estimates, refusal, row_in, run_canopy, survey, typed_csv_header,
+  with_tool, write_wood,
 }
-
-// Returns the points of rows of cells, from the south-west. Each cell has one on the ground and
-// three at its height.
-fn rows_of(heights: [List<Int>], width: Int = 20, south: Int = 0) -> Text {
-  var lines = ""
-  for row, along in heights {
-    for column, metres in along {
-      (x, y) = (width * column + width / 2 - 4, south + width * row + width / 2 - 4)
-      lines.add("{x} {y} 0\n{x}.8 {y} {metres}\n{x + 1}.6 {y} {metres}\n{x + 2}.4 {y} {metres}\n")
-    }
-  }
-
-  lines
-}
-
-// A stand along one row of cells.
-fn stand(name: Str, west: Int, east: Int, south: Int = 0, depth: Int = 20) -> Text {
-  north = south + depth
-  ring = "{west} {south}, {east} {south}, {east} {north}, {west} {north}, {west} {south}"
-  "{name},\"POLYGON (({ring}))\"\n"
-}
-
-// The plots lie south of the stands, and have 20 m³/ha for each metre of height at full cover.
-const plot_points =
-  spot(10, -50, 50, 50, 10) + spot(50, -50, 10, 90, 20) + spot(90, -50, 20, 80, 30)
-
-const plot_list = "plot,x,y,radius_m,m3_per_ha\nP1,10,-50,9,100\nP2,50,-50,9,360\nP3,90,-50,9,480\n"
-
-// Oak is within the plots' range. Fir has a cell that's too tall, a clearing and a cell with one
-// point. Far has no points.
-const stand_list =
-  "stand,wkt\n" + stand("Oak", 0, 40) + stand("Fir", 40, 120) + stand("Far", 200, 240)
-
-const stand_points = spot(10, 10, 50, 50, 20)
-  + spot(30, 10, 25, 75, 20)
-  + spot(50, 10, 10, 90, 40)
-  + spot(70, 10, 10, 90, 20)
-  + spot(90, 10, 100)
-  + spot(110, 10, 1)
-
-fn with_tool(scene: fn()) {
-  files: [(Str, [u8])] = [
-    ("plots.csv", plot_list),
-    ("stands.csv", stand_list),
-    ("a.xyz", plot_points),
-    ("b.xyz", stand_points),
-  ]
-  scenarios.run(main, autostart: false, files: files, scene)
-}
-
-fn run_canopy(arguments: Str) -> CommandResult {
-  run_command("--plots plots.csv --stands stands.csv {arguments}")
-}
-
-fn refusal(message: Str) -> CommandResult {
-  CommandResult { exit_code: 1, stderr: "canopy: {message}\n" }
+import ./whole_runs/woods {
+  Strip, Wood, expected_report, fir_plots, kind_header, longer_wood, mixed_wood, open_ended_wood,
+  plot_list, plot_points, plots_along, rows_of, small_wood, spot, stand, stand_points, strip_types,
+  strip_wood, typed_stand,
 }
 
 test "a cell that spans two files is one cell" with scenarios {
@@ -123,13 +70,6 @@ fn run_while_changing(turns: Size, contents: [u8]) -> CommandResult {
   wait(1s)
   write_file("tile", contents)
   finish(process)
-}
-
-// Lets a run that's waiting for the disk go on to its end.
-fn finish(process: HostProcess) -> CommandResult {
-  set_disk_fault(:ok)
-  exit_code = process.wait_for_exit(10s) else panic("the program hangs")
-  CommandResult { exit_code, stdout: process.stdout(), stderr: process.stderr() }
 }
 
 const tile_changed = CommandResult {
@@ -193,42 +133,6 @@ test "the map never replaces an input" with scenarios {
     expect run_canopy("a.xyz --map no/map.csv").exit_code == 3
   })
 }
-
-// Oak is the mean of 200 and 300 m³/ha. Fir is the mean of 720, 360 and 0, over all its four cells.
-const expected_report = """
-  801 points in 9 cells of 20 m
-  Set aside: 0 as noise, 0 with impossible heights
-
-  PLOTS
-  Plot  Points  Height  Spread  Cover  Measured m3/ha  Fitted
-  P1       100  10.0 m   0.0 m    50%             100     100
-  P2       100  20.0 m   0.0 m    90%             360     360
-  P3       100  30.0 m   0.0 m    80%             480     480
-  m3/ha = cover x (20.000 x mean height + 0.0000 x mean squared height)
-  Typical error for a plot that's left out of the fit: 0 m3/ha
-
-  VOLUME BY STAND
-  Stand  Hectares  m3/ha   Volume m3   Outside range  Clearing  Too few points
-  Oak        0.08    250          20              0%        0%              0%
-  Fir        0.16    360*         58*            50%       25%             25%
-  Far        0.08      -           -              0%        0%            100%
-  Total      0.24    323*         78*
-  * Includes canopy outside the range of the measured plots.
-  Cells with too few points are taken to be like the rest of their stand.
-  A stand needs half of its cells measured to have an estimate and be in the total.
-
-  CROWDED STANDS
-  Stand  Hectares  m3/ha   Closed
-  Fir        0.16    360*     67%
-  Crowded: half or more of the measured cells have 85% cover or more, and are at least 8.0 m high.
-
-  WHERE ANOTHER PLOT WOULD HELP MOST
-  Stand   x   y  Height  Cover                        Why
-  Fir    50  10  40.0 m    90%  brings 0.04 ha into range
-  Oak    30  10  20.0 m    75%        least like any plot
-  Oak    10  10  20.0 m    50%        least like any plot
-
-  """
 
 test "the whole report, whichever file comes first" with scenarios {
   with_tool(() => {
@@ -381,31 +285,6 @@ test "a file that's one byte from starting as a map does is refused, before any 
     expect run_canopy("missing --map out") == not_a_map
   })
 }
-
-// The three inputs of a survey.
-data Wood { points: Text, plots: Text, stands: Text }
-
-fn Wood.write(self) {
-  write_file("wood.xyz", @points)
-  write_file("plots.csv", @plots)
-  write_file("stands.csv", @stands)
-}
-
-// Writes the wood, and surveys it with a map. Four points are enough to measure a cell.
-fn survey(wood: Wood, arguments: Str = "") -> CommandResult {
-  wood.write()
-  run_canopy("--min-points 4 --map map.csv {arguments} wood.xyz")
-}
-
-// One stand of three cells, each with a plot.
-const small_wood = Wood {
-  points: rows_of([[10, 20, 30]]),
-  plots: "plot,x,y,radius_m,m3_per_ha\nA,10,10,9,120\nB,30,10,9,240\nC,50,10,9,360\n",
-  stands: "stand,wkt\n" + stand("Oak", 0, 60),
-}
-
-// The same, with a fourth cell that has no points.
-const longer_wood = Wood { ..small_wood, stands: "stand,wkt\n" + stand("Oak", 0, 80) }
 
 const four_cells_report = """
   16 points in 4 cells of 20 m
@@ -712,7 +591,7 @@ test "the whole survey's warning stands alone" with scenarios {
 
 test "a copy of a tile is refused, and doesn't make a clearing of too few points" with scenarios {
   with_tool(() => {
-    longer_wood.write()
+    write_wood(longer_wood)
     for name in ["pond.xyz", "again/pond2.xyz"] { write_file(name, spot(66, 6, 2)) }
     expect run_canopy("--min-points 4 --map map.csv pond.xyz wood.xyz again/pond2.xyz")
       == refusal("again/pond2.xyz: it's a copy of pond.xyz")
@@ -802,23 +681,6 @@ test "a copy is refused if it holds a point, even one that's set aside" with sce
         CommandResult { stdout: expected_report }
       }
   })
-}
-
-fn typed_stand(forest_type: Str, name: Str, east: Int, south: Int) -> Text {
-  "{forest_type}," + stand(name, 0, east, south)
-}
-
-const kind_header = "plot,x,y,radius_m,m3_per_ha,kind\n"
-const fir_plots = "F1,10,10,9,150,fir\nF2,30,10,9,300,fir\nF3,50,10,9,450,fir\n"
-const oak_plots = "O1,10,30,9,90,oak\nO2,30,30,9,135,oak\nO3,50,30,9,180,oak\n"
-
-// A row of fir and a row of oak, each with three plots and a fourth cell.
-const mixed_wood = Wood {
-  points: rows_of([[10, 20, 30, 27], [10, 15, 20, 27]]),
-  plots: kind_header + fir_plots + oak_plots,
-  stands: "kind,stand,wkt\n"
-    + typed_stand("fir", "Hill", 80, 0)
-    + typed_stand("oak", "Vale", 80, 20),
 }
 
 test "a missing type or column of types is refused, and so are too few plots in all"
@@ -1152,14 +1014,6 @@ test "a bare plot, one with too few points and another type's don't end borrowin
   })
 }
 
-// The stand, and the columns from the estimate on.
-fn map_estimates() -> List<Text> {
-  (read_file("map.csv") else "").lines().map(line => {
-    fields = line.split(',').list()
-    "{fields[2]},{fields[21..].join(",")}"
-  })
-}
-
 test "the map's estimates and marks follow each cell's type, which it gives last" with scenarios {
   stands = "kind,stand,wkt\n"
     + typed_stand("Fir", "Hill", 60, 0)
@@ -1204,56 +1058,6 @@ test "a long type fits on the map's lines" with scenarios {
   })
 }
 
-// A stand of three cells in a row. A cell may have too few points, and may have a plot of any type.
-data Strip { forest_type: u8, cells: [StripCell; 3] }
-data StripCell { on_ground: u8, metres: u8, plot_type: u8, m3_per_ha: u8 }
-
-const strip_types = ["fir", "oak", "ash"]
-
-fn strip_points(strips: [Strip]) -> Text {
-  var lines = ""
-  for row, strip in strips {
-    for column, cell in strip.cells {
-      lines.add(
-        spot(20 * column + 6, 20 * row + 6, [0, 1, 2, 40][cell.on_ground % 4], 3, cell.metres % 40)
-      )
-    }
-  }
-
-  lines + rows_of([[10, 20, 30]], south: -20)
-}
-
-// Only plots and stands of these types are listed. Yew's three plots make sure that the survey has
-// enough.
-fn strip_wood(strips: [Strip], types: [Str]) -> Wood {
-  var plots = Text(kind_header), stands = "kind,stand,wkt\n"
-  for row, strip in strips {
-    stand_type = strip_types[strip.forest_type % 3]
-    if types.has(stand_type) { stands.add(typed_stand(stand_type, "S{row}", 60, 20 * row)) }
-
-    for column, cell in strip.cells {
-      if strip_types.get(cell.plot_type % 4) is some(plot_type) and types.has(plot_type) {
-        plots.add(
-          "P{row}{column},{20 * column + 10},{20 * row + 10},9,{cell.m3_per_ha},{plot_type}\n"
-        )
-      }
-    }
-  }
-
-  if types.has("yew") {
-    for n in 0..3 { plots.add("Y{n},{20 * n + 10},-10,9,900,yew\n") }
-  }
-
-  Wood { points: strip_points(strips), plots, stands }
-}
-
-// The words on the section's first line that starts with this name, after the name.
-fn row_in(report: Str, section: Str, name: Str) -> List<Text> {
-  lines = (report.cut_text(section).1 else "").cut_text("\n\n").0.lines()
-  line = lines.first_where(line => line.starts_with("{name} ")) else return []
-  line[name.size..].words().map(word => Text(word))
-}
-
 test "a type gets the figures of a run on just that type, or else they're all marked" (
   strips: [Strip; 5],
 ) with scenarios {
@@ -1284,17 +1088,6 @@ test "a type gets the figures of a run on just that type, or else they're all ma
       }
     }
   })
-}
-
-const csv_header = "stand,hectares,m3_per_ha,volume_m3,note\n"
-const typed_csv_header = "stand,type,hectares,m3_per_ha,volume_m3,note\n"
-
-// A plot at the centre of each of the first cells.
-fn plots_along(width: Int, volumes: [Int] = [150, 300, 450]) -> Text {
-  "plot,x,y,radius_m,m3_per_ha\n"
-    + List
-      .filled_by(volumes.size, n => "P{n + 1},{width * n + width / 2},{width / 2},9,{volumes[n]}\n")
-      .join("")
 }
 
 const hectare_cells = Wood {
@@ -1342,7 +1135,7 @@ const hectare_cells_report = """
 
 test "--csv prints the stand volumes in place of the report" with scenarios {
   with_tool(() => {
-    hectare_cells.write()
+    write_wood(hectare_cells)
     expect run_canopy("--csv {on_hectare_cells}") == CommandResult { stdout: hectare_cells_csv }
     expect run_canopy(on_hectare_cells) == CommandResult { stdout: hectare_cells_report }
   })
@@ -1350,7 +1143,7 @@ test "--csv prints the stand volumes in place of the report" with scenarios {
 
 test "--csv leaves the map as it is" with scenarios {
   with_tool(() => {
-    hectare_cells.write()
+    write_wood(hectare_cells)
     expect run_canopy("--map map.csv --csv {on_hectare_cells}")
       == CommandResult { stdout: hectare_cells_csv }
     expect run_canopy("--map plain.csv {on_hectare_cells}").exit_code == 0
@@ -1365,7 +1158,7 @@ test "--csv refuses mistakes as the report does, and then prints no header" with
       "--cell-size 100 --csv",
     ) == refusal("plots.csv: it takes 3 plots with canopy and enough laser points, and it has 2")
 
-    hectare_cells.write()
+    write_wood(hectare_cells)
     for mistake in ["missing", "--types kind", "--map a.xyz", "--map no/map.csv"] {
       outcome = run_canopy("--csv {mistake} {on_hectare_cells}")
       expect outcome.exit_code != 0 and outcome.stdout == ""
@@ -1444,7 +1237,7 @@ test "--csv warns of elevations on standard error, unless the run is refused" wi
   }
 
   with_tool(() => {
-    wood.write()
+    write_wood(wood)
     write_file("high.xyz", "206 6 95\n206.8 6 96\n207.6 6 97\n208.4 6 98\n")
     expect run_canopy("--min-points 4 --csv wood.xyz high.xyz") == CommandResult {
       stdout: csv_header + "Main,0.16,322.5,51.6,\n",
@@ -1534,13 +1327,6 @@ test "--csv writes any name or type just as the map does" with scenarios {
     map = read_file("map.csv") else ""
     expect map.contains("\n10,10,{field},wooded,") and map.contains(",yes,{field}\n")
   })
-}
-
-// One stand of five cells. The first three have points and a plot.
-const open_ended_wood = Wood {
-  points: rows_of([[10, 20, 30]]),
-  plots: plots_along(20),
-  stands: "stand,wkt\n" + stand("Main", 0, 100),
 }
 
 // Each point is an x, a y and a height in metres, and a class.
