@@ -37,6 +37,11 @@ expect_text map.csv '10,810,,wooded,1,'
 cmp map.csv linked.csv
 head -n 44 out | cmp - map.csv
 
+# With --csv too, the map comes first.
+expect_exit 0 "$PROGRAM" --plots plots.csv --stands stands.csv --min-points 1 --csv \
+  --map /dev/stdout points.xyz
+printf 'stand,hectares,m3_per_ha,volume_m3,note\nOak,0.12,200.0,24.0,\n' | cat map.csv - | cmp - out
+
 # By whatever name the map reaches the report's file, a run that succeeds has delivered both.
 ln -s out symbolic
 ln -s . here

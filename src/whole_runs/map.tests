@@ -2,10 +2,10 @@
 import server/scenarios {
   CommandResult, read_file, read_file_bytes, set_disk_fault, start_command, wait, write_file,
 }
-import ./helpers { finish, map_estimates, run_canopy, survey, with_tool }
+import ./helpers { csv_header, finish, map_estimates, run_canopy, survey, with_tool }
 import ./woods {
-  Wood, expected_report, longer_wood, mixed_wood, plot_list, plot_points, rows_of, spot,
-  stand_points, typed_stand,
+  Wood, expected_report, longer_wood, mixed_wood, plot_list, plot_points, plots_along, rows_of,
+  spot, stand, stand_points, typed_stand,
 }
 
 test "the map has every cell of every stand, and marks just those outside the range"
@@ -45,6 +45,34 @@ test "the map tells a clearing from a cell with too few points" with scenarios {
       "30,10,Oak,wooded,4,1,0,0,1,0,2,25.00,0.00,0.00,25.00,0.00,50.00,75.00,24.00,9.93,-0.69,360.0,yes",
       "50,10,Fir,too_few_points,0,0,0,0,0,0,0,,,,,,,,,,,,",
     ]
+  })
+}
+
+const every_status_map = """
+  x,y,stand,status,points,ground_points,shrub_points,low_points,middle_points,high_points,top_points,ground_percent,shrub_percent,low_percent,middle_percent,high_percent,top_percent,cover_percent,height_m,spread_m,skewness,m3_per_ha,outside_range
+  10,10,Main,wooded,4,1,0,0,3,0,0,25.00,0.00,0.00,75.00,0.00,0.00,75.00,10.00,0.00,,150.0,no
+  30,10,Main,wooded,4,1,0,0,0,3,0,25.00,0.00,0.00,0.00,75.00,0.00,75.00,20.00,0.00,,300.0,no
+  50,10,Main,wooded,4,1,0,0,0,0,3,25.00,0.00,0.00,0.00,0.00,75.00,75.00,30.00,0.00,,450.0,no
+  70,10,Main,wooded,6,1,1,1,1,1,1,16.66,16.66,16.66,16.66,16.66,16.66,66.66,15.50,10.52,0.11,206.6,yes
+  90,10,Main,clearing,4,3,1,0,0,0,0,75.00,25.00,0.00,0.00,0.00,0.00,0.00,0.00,0.00,,0.0,yes
+  110,10,Main,too_few_points,3,3,0,0,0,0,0,,,,,,,,,,,,
+  130,10,Main,too_few_points,0,0,0,0,0,0,0,,,,,,,,,,,,
+  150,10,,wooded,4,1,0,0,3,0,0,25.00,0.00,0.00,75.00,0.00,0.00,75.00,12.00,0.00,,180.0,no
+
+  """
+
+test "the map has each status, and counts a height on a layer's floor in that layer"
+    with scenarios {
+  points = rows_of([[10, 20, 30]])
+    + "60 0 -5\n60 0 0.5\n60 0 2\n60 0 10\n60 0 20\n60 0 30\n"
+    + "90 10 0\n90 10 0\n90 10 0.499\n90 10 1.999\n"
+    + spot(110, 10, 3)
+    + spot(150, 10, 1, 3, 12)
+  stands = "stand,wkt\n" + stand("Main", 0, 140)
+  with_tool(() => {
+    expect survey(Wood { points, plots: plots_along(20), stands }, "--csv")
+      == CommandResult { stdout: csv_header + "Main,0.28,221.3,62.0,outside range\n" }
+    expect read_file("map.csv") == every_status_map
   })
 }
 

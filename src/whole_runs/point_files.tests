@@ -3,7 +3,7 @@ import server/scenarios {
   CommandResult, read_file, set_disk_fault, start_command, wait, write_file,
 }
 import /src/las_files { Record, las_file }
-import ./helpers { finish, refusal, run_canopy, survey, with_tool, write_wood }
+import ./helpers { csv_header, finish, refusal, run_canopy, survey, with_tool, write_wood }
 import ./woods { Wood, expected_report, longer_wood, small_wood, spot }
 
 test "a cell that spans two files is one cell" with scenarios {
@@ -33,6 +33,30 @@ test "files of points that can't be used" with scenarios {
     expect run_canopy("a.xyz ./a.xyz") == refusal("./a.xyz: it's the same file as a.xyz")
     expect run_canopy("missing")
       == CommandResult { exit_code: 2, stderr: "canopy: missing: no such file or folder\n" }
+  })
+}
+
+test "text that's cut short in its last line is refused" with scenarios {
+  with_tool(() => {
+    expect survey(Wood { ..small_wood, points: small_wood.points + "70 10" })
+      == refusal("wood.xyz: line 13: expected three numbers: x, y and height")
+  })
+}
+
+test "all three inputs may be as a spreadsheet saves them" with scenarios {
+  points = "\u{feff}X,Y,Height\n"
+    + (spot(10, 10, 1, 3, 10) + spot(30, 10, 1, 3, 20)).replace(" ", ",")
+    + "\n"
+    + (spot(50, 10, 1, 3, 30) + spot(70, 10, 1, 3, 26)).replace(" ", "\t").trim_end()
+  wood = Wood {
+    points: points.replace("\n", "\r\n"),
+    plots: "\u{feff}M3_per_ha, Y ,X,crew,Plot,radius_m\r\n"
+      + "150,10,10,north, P1 ,9\r\n,,,,,\r\n300,10,30,north,P2,9\r\n450,10,50,south,P3,9",
+    stands: "WKT,Stand\r\n\"Polygon((0 0,0 20,80 20,80 0,0 0))\",Main\r\n",
+  }
+
+  with_tool(() => {
+    expect survey(wood, "--csv") == CommandResult { stdout: csv_header + "Main,0.16,322.5,51.6,\n" }
   })
 }
 

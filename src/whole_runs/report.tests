@@ -1,7 +1,9 @@
 // The report's volumes, marks, crowded stands and suggestions.
 import server/scenarios { CommandResult, read_file, write_file }
 import ./helpers { refusal, run_canopy, survey, with_tool }
-import ./woods { Strip, Wood, expected_report, plot_list, small_wood, spot, stand }
+import ./woods {
+  Strip, Wood, expected_report, plot_list, plots_along, rows_of, small_wood, spot, stand,
+}
 
 test "the whole report, whichever file comes first" with scenarios {
   with_tool(() => {
@@ -206,6 +208,58 @@ test "the forester chooses the cover at which crowns are closed" with scenarios 
   with_tool(() => {
     expect run_canopy("a.xyz b.xyz --closed-cover 91").stdout.contains("CROWDED STANDS\nNone.\n")
     expect run_canopy("a.xyz b.xyz --closed-cover 101").exit_code == 2
+  })
+}
+
+const crowded_report = """
+  28 points in 7 cells of 20 m
+  Set aside: 0 as noise, 0 with impossible heights
+
+  PLOTS
+  Plot  Points  Height  Spread  Cover  Measured m3/ha  Fitted
+  P1         4  10.0 m   0.0 m    75%             150     150
+  P2         4  20.0 m   0.0 m    75%             300     300
+  P3         4  30.0 m   0.0 m    75%             450     450
+  m3/ha = cover x (20.000 x mean height + 0.0000 x mean squared height)
+  Typical error for a plot that's left out of the fit: 0 m3/ha
+
+  VOLUME BY STAND
+  Stand    Hectares  m3/ha   Volume m3   Outside range  Clearing  Too few points
+  Half         0.08    180*         14*            50%        0%              0%
+  Main         0.12    300          36              0%        0%              0%
+  Poles        0.04    120*          5*           100%        0%              0%
+  Thicket      0.04    120*          5*           100%        0%              0%
+  Total        0.28    214*         60*
+  * Includes canopy outside the range of the measured plots.
+
+  CROWDED STANDS
+  Stand  Hectares  m3/ha   Closed
+  Main       0.12    300     100%
+  Poles      0.04    120*    100%
+  Half       0.08    180*     50%
+  Crowded: half or more of the measured cells have 75% cover or more, and are at least 8.0 m high.
+
+  WHERE ANOTHER PLOT WOULD HELP MOST
+  Stand     x   y  Height  Cover                        Why
+  Thicket  10  70   8.0 m    75%  brings 0.08 ha into range
+  Half     30  30  18.0 m    50%  brings 0.04 ha into range
+  Half     10  30  12.0 m    75%        least like any plot
+
+  """
+
+test "crowded stands go from most closed to half closed, and have to be 8 m high" with scenarios {
+  points = rows_of([[10, 20, 30], [12], [8]])
+    + spot(30, 30, 2, 2, 18)
+    + spot(10, 70, 1)
+    + "10 70 7.99\n".repeat(3)
+  stands = "stand,wkt\n"
+    + stand("Half", 0, 40, south: 20)
+    + stand("Main", 0, 60)
+    + stand("Poles", 0, 20, south: 40)
+    + stand("Thicket", 0, 20, south: 60)
+  with_tool(() => {
+    expect survey(Wood { points, plots: plots_along(20), stands }, "--closed-cover 75")
+      == CommandResult { stdout: crowded_report }
   })
 }
 

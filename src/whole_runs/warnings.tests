@@ -31,6 +31,14 @@ test "elevations are noticed" with scenarios {
   })
 }
 
+test "one more impossible height than there are points refuses the survey" with scenarios {
+  with_tool(() => {
+    write_file("hill.xyz", List.filled_by(13, n => spot(70, 10, 0, 1, 400 + n)).join(""))
+    expect survey(small_wood, "hill.xyz")
+      == refusal("most heights are impossible: they have to be in metres above the ground")
+  })
+}
+
 const raised_tiles_report = """
   213 points in 5 cells of 20 m
   Set aside: 0 as noise, 3 with impossible heights
