@@ -1,9 +1,7 @@
-// Writes a CSV file with a line for each map cell, which a GIS can load as points.
-import cores
-import csv
-import file_changes
-import file_details
-import io
+// Formats the map: CSV with a line for each cell, which a GIS can load as points.
+//
+// Each cell that has a point or is in a stand gets a line, from south to north and then west to
+// east. map_file.stet saves them.
 import ./canopy { Canopy, MinPoints, Reading, canopy_of, full_cover }
 import ./canopy_range { is_outside }
 import ./cell_store { CellStore }
@@ -11,6 +9,7 @@ import ./figures { put_bytes, put_centre, put_count, put_fixed, put_hundredths, 
 import ./forest_types { ForestTypes }
 import ./grid { Bounds, Cell, Grid, Span }
 import ./model { Model }
+import ./sheet { csv_line }
 import ./stands { StandMap }
 import ./tally { Layer, Tally }
 
@@ -22,64 +21,15 @@ pub data CellMap {
   min_points: MinPoints,
 }
 
-// Each cell that has a point or is in a stand gets a line, from south to north and then west to
-// east.
-pub fn CellMap.save(self, path: Path) {
-  layout = @layout()
-  if is_ordinary(path) {
-    // A Writer can go from core to core, so one writes a row while the others make theirs.
-    file_changes.save_by_writer(path, (edit writer) => {
-      writer.add(csv_line(@columns()))
-      writer = cores.fold(
-        layout.rows,
-        :in_order,
-        writer.take(),
-        row => @row_text(row, layout),
-        (edit out, take text) => out.add(text),
-      )
-    })
-  } else {
-    io.save_or_print(path, add => {
-      add(csv_line(@columns()))
-      for rows in layout.rows.chunks(16) {
-        for text in cores.map(rows, row => @row_text(row, layout)) { add(text) }
-      }
-    })
-  }
-}
-
-// Whether it's a file or a free name, and not a link, a pipe or a device. If that can't be told,
-// then `save_or_print` is left to say what's wrong.
-pub fn is_ordinary(path: Path) -> Bool {
-  found = file_details.metadata(path, follow: false) catch _ { return false }
-  found.map(details => details.kind is :file) else true
-}
-
-// Whether saving a map there would replace anything but an empty file or an earlier map.
-pub fn would_destroy(path: Path) -> Bool {
-  found = io.stat(path) else return false
-  if found.kind is not :file or found.size == 0 or is_standard_stream(path) { return false }
-
-  start = first_columns.join(",") + ","
-  io.open(path).read_exact(0, start.size) != start.bytes
-}
-
-// Through a link to the file that a standard stream is going to, the map is added to that stream.
-fn is_standard_stream(path: Path) -> Bool {
-  not is_ordinary(path) and (is_file_of(path, "/dev/stdout") or is_file_of(path, "/dev/stderr"))
-}
-
-pub fn is_file_of(path: Path, stream: Path) -> Bool {
-  io.is_same_file(path, stream) catch _ { false }
-}
-
-// An earlier map is known by these.
 const first_columns: List<Text> = ["x", "y", "stand", "status", "points"]
 
-fn CellMap.columns(self) -> List<Text> {
+// Every map begins with this, which is how an earlier one is known.
+pub const opening: Text = first_columns.join(",") + ","
+
+pub fn CellMap.header(self) -> Text {
   var names = first_columns + layer_columns("points") + canopy_columns()
   if @types.are_named() { names.push("type") }
-  names
+  csv_line(names)
 }
 
 fn layer_columns(unit: Str) -> List<Text> { Layer.all.map(layer => "{layer.name}_{unit}") }
@@ -87,12 +37,6 @@ fn layer_columns(unit: Str) -> List<Text> { Layer.all.map(layer => "{layer.name}
 fn canopy_columns() -> List<Text> {
   layer_columns("percent")
     + ["cover_percent", "height_m", "spread_m", "skewness", "m3_per_ha", "outside_range"]
-}
-
-pub fn csv_line(fields: [Text]) -> Text {
-  var writer = csv.Writer.for_programs(',', line_ending: :lf)
-  writer.write_row(fields)
-  writer.take_text()
 }
 
 // What the lines of one stand have in common, or those of the cells in no stand.
@@ -110,9 +54,14 @@ fn CellMap.label(self, stand: Str, forest_type: Str) -> Label {
 }
 
 // `rows` are those that may have a line.
-data Layout { rows: List<Int>, strips: List<Bounds>, stands: List<Label>, no_stand: Label }
+pub type Layout {
+  pub readonly rows: List<Int>,
+  strips: List<Bounds>,
+  stands: List<Label>,
+  no_stand: Label,
+}
 
-fn CellMap.layout(self) -> Layout {
+pub fn CellMap.layout(self) -> Layout {
   strips = @cells.strips()
   var rows = @stand_map.rows()
   for band in strips.chunks_by(strip => strip.south) {
@@ -131,7 +80,7 @@ data Buffer { bytes: List<u8>, size: Size = 0 }
 const typical_line_size = 128
 
 // The lines for one row of cells.
-fn CellMap.row_text(self, row: Int, layout: Layout) -> List<u8> {
+pub fn CellMap.row_text(self, row: Int, layout: Layout) -> List<u8> {
   in_stands = @stand_map.in_row(row)
   cell_count = in_stands.sum(owned => owned.span.size())
   var out = Buffer { bytes: List.filled(cell_count * typical_line_size, u8(0)) }

@@ -1,3 +1,4 @@
+import csv
 import ./canopy { hundredths_text }
 import ./cells { Cells }
 import ./grid { Position, metres_text }

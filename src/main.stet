@@ -4,12 +4,13 @@ import io
 import system
 import ./assessment
 import ./canopy { MinPoints }
-import ./cell_map { CellMap, is_file_of, is_ordinary }
+import ./cell_map { CellMap }
 import ./crowding { CoverPercent }
 import ./grid { CellMetres, Grid }
 import ./loading { Loaded }
+import ./map_file
 import ./plots
-import ./problem { Problem }
+import ./problem { LostOutput, Problem }
 import ./report
 import ./stand_table
 import ./stands
@@ -32,12 +33,11 @@ type Column = Text where not it.is_blank(), "needs the name of a column"
 
 Options is cli.Cli { points as "POINTS", types as "--types COLUMN" }
 
-type LostOutput { cause: io.Error }
-
 fn run(options: Options) {
-  refuse_overwriting_input(options)
-  refuse_replacing_report(options)
-  refuse_destroying_file(options)
+  if options.map is some(file) {
+    map_file.refuse_losses(file.path(), options.points + [options.plots, options.stands])
+  }
+
   grid = Grid { metres: options.cell_size }
   type_column = options.types?.trim()
   measured = parse_file(options.plots, text => plots.parse(text, type_column))
@@ -63,15 +63,12 @@ fn run(options: Options) {
     fail problem.at(options.plots.text())
   }
 
-  // A file may have been saved under the map's name while the points were read.
-  refuse_destroying_file(options)
+  if options.map is some(file) {
+    map = CellMap { cells: survey.cells, stand_map, types, grid, min_points: options.min_points }
+    map_file.save(map, file.path())
+  }
+
   {
-    if options.map is some(file) {
-      map = CellMap { cells: survey.cells, stand_map, types, grid, min_points: options.min_points }
-
-      map.save(file.path())
-    }
-
     if options.csv {
       for warning in warnings { io.print_error(warning) }
     }
@@ -84,30 +81,6 @@ fn run(options: Options) {
 
 fn parse_file<T: Owned>(file: cli.File, parse: fn(Str) -> T fails Problem) -> T {
   parse(io.read_text(file.path())) catch Problem(problem) { fail problem.at(file.text()) }
-}
-
-fn refuse_overwriting_input(options: Options) {
-  map = options.map else return
-  for input in options.points + [options.plots, options.stands] {
-    if io.is_same_file(map.path(), input.path()) {
-      fail cli.invalid("canopy", "--map names one of the inputs")
-    }
-  }
-}
-
-// Saving the map makes a new file of that name, so the report would go to one that has no name.
-fn refuse_replacing_report(options: Options) {
-  map = options.map else return
-  if is_ordinary(map.path()) and is_file_of(map.path(), "/dev/stdout") {
-    fail cli.invalid("canopy", "--map names the file that the report is going to")
-  }
-}
-
-fn refuse_destroying_file(options: Options) {
-  map = options.map else return
-  if cell_map.would_destroy(map.path()) {
-    fail cli.invalid("canopy", "--map names a file that isn't an earlier map")
-  }
 }
 
 fn report_error(exit_code: u8, message: Str) -> u8 {

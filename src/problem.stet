@@ -1,3 +1,6 @@
+// The failures that the command words itself.
+import io
+
 // What's wrong with an input, in words for the person who has to mend it.
 pub data Problem { message: Text }
 
@@ -5,3 +8,6 @@ pub fn Problem.new(message: Str) -> Problem { Problem { message } }
 
 // Says where the problem is, as in "plots.csv" or "line 3".
 pub fn Problem.at(self, place: Str) -> Problem { Problem("{place}: {@message}") }
+
+// The map or the printout couldn't be written.
+pub data LostOutput { cause: io.Error }

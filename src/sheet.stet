@@ -1,4 +1,4 @@
-// Reads the CSV files that a forester keeps in a spreadsheet or exports from a GIS.
+// Reads and writes the CSV that a forester keeps in a spreadsheet or a GIS.
 import csv
 import parallel
 import ./problem { Problem }
@@ -71,4 +71,10 @@ fn read_rows(text: Str, columns: [Str], handle: fn(take Row) fails Problem) {
   } catch csv.ParseError(error) {
     fail Problem(error.kind.message().text()).at("line {error.line}")
   }
+}
+
+pub fn csv_line(fields: [Text]) -> Text {
+  var writer = csv.Writer.for_programs(',', line_ending: :lf)
+  writer.write_row(fields)
+  writer.take_text()
 }

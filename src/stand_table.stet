@@ -1,7 +1,7 @@
 // Lists the stand volumes as CSV, for a spreadsheet or a GIS.
 import ./assessment { Assessment, StandResult }
-import ./cell_map { csv_line }
 import ./forest_types { ForestTypes, are_enough, plots_of }
+import ./sheet { csv_line }
 
 pub fn text(found: Assessment) -> Text {
   var out = csv_line(columns(found.types))

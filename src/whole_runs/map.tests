@@ -112,10 +112,15 @@ test "a long type fits on the map's lines" with scenarios {
 }
 
 test "the map never replaces an input" with scenarios {
+  an_input = CommandResult {
+    exit_code: 2,
+    stderr: "canopy: --map names one of the inputs (see --help)\n",
+  }
+
   with_tool(() => {
-    expect run_canopy("a.xyz --map ./a.xyz").exit_code == 2
+    expect run_canopy("a.xyz --map ./a.xyz") == an_input
     expect read_file("a.xyz") == plot_points
-    expect run_canopy("a.xyz --map plots.csv").exit_code == 2
+    expect run_canopy("a.xyz --map plots.csv") == an_input
     expect read_file("plots.csv") == plot_list
     expect run_canopy("a.xyz --map no/map.csv").exit_code == 3
   })
