@@ -283,6 +283,9 @@ simd fn measure(
   (cells, places)
 }
 
+// Keeps just the types, and frees the stands' cells.
+pub fn Assessment.into_types(take self) -> ForestTypes { take @types }
+
 pub fn Assessment.stands_of(self, forest_type: ForestType) -> List<read StandResult> {
   var stands = List<read StandResult>()
   for at in forest_type.stands { stands.push(@stands[at]) }

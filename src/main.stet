@@ -2,18 +2,22 @@
 import cli
 import io
 import system
-import ./assessment
+import ./assessment { Assessment }
 import ./canopy { MinPoints }
 import ./cell_map { CellMap }
 import ./crowding { CoverPercent }
+import ./forest_types { ForestTypes }
 import ./grid { CellMetres, Grid }
 import ./loading { Loaded }
 import ./map_file
-import ./plots
+import ./plots { Plot }
+import ./printout { Printout }
 import ./problem { LostOutput, Problem }
 import ./report
 import ./stand_table
-import ./stands
+import ./stands { StandMap }
+import ./survey { Summary, Survey, Tile }
+import ./warnings
 
 // Estimates timber volume by stand, from airborne laser points and measured plots.
 data Options {
@@ -38,49 +42,78 @@ fn run(options: Options) {
     map_file.refuse_losses(file.path(), options.points + [options.plots, options.stands])
   }
 
+  inputs = read_inputs(options)
+  found = inputs.assess() catch problem { fail problem.at(options.plots.text()) }
+  output = printout_of(found, inputs, options)
+
+  // The map can then use the assessment's memory.
+  types = found.into_types()
+  if options.map is some(file) { map_file.save(inputs.map(types), file.path()) }
+
+  // This comes last, so that a run whose map is refused or lost prints no volume and no warning.
+  output.print()
+}
+
+data Inputs {
+  grid: Grid,
+  min_points: MinPoints,
+  plots: List<Plot>,
+  stand_map: StandMap,
+  survey: Survey,
+  summary: Summary,
+  tiles: List<Tile>,
+}
+
+fn read_inputs(options: Options) -> Inputs {
   grid = Grid { metres: options.cell_size }
   type_column = options.types?.trim()
   measured = parse_file(options.plots, text => plots.parse(text, type_column))
   stand_map = parse_file(options.stands, text => stands.parse(text, grid, type_column))
   Loaded { survey, tiles } =
-    loading.read_survey(options.points, grid, measured.map(plot => plot.circle))
+    take loading.read_survey(options.points, grid, measured.map(plot => plot.circle))
   summary = survey.summary()
   if summary.set_aside.impossible > summary.totals.points {
     fail Problem("most heights are impossible: they have to be in metres above the ground")
   }
 
-  // The assessment is dropped here, which leaves its memory for writing the map.
-  (text, warnings, types) = {
-    found = assessment.assess(survey, measured, stand_map, grid, options.min_points)
-    output = if options.csv {
-      stand_table.text(found)
-    } else {
-      report.text(summary, tiles, found, options.closed_cover)
-    }
-
-    (output, report.warnings(summary, tiles, found), copy found.types)
-  } catch problem {
-    fail problem.at(options.plots.text())
-  }
-
-  if options.map is some(file) {
-    map = CellMap { cells: survey.cells, stand_map, types, grid, min_points: options.min_points }
-    map_file.save(map, file.path())
-  }
-
-  {
-    if options.csv {
-      for warning in warnings { io.print_error(warning) }
-    }
-
-    io.with_stdout(add => add(text))
-  } catch cause {
-    fail LostOutput { cause }
+  Inputs {
+    grid,
+    min_points: options.min_points,
+    plots: measured,
+    stand_map,
+    survey,
+    summary,
+    tiles,
   }
 }
 
 fn parse_file<T: Owned>(file: cli.File, parse: fn(Str) -> T fails Problem) -> T {
   parse(io.read_text(file.path())) catch Problem(problem) { fail problem.at(file.text()) }
+}
+
+fn Inputs.assess(self) -> Assessment {
+  assessment.assess(@survey, @plots, @stand_map, @grid, @min_points)
+}
+
+fn Inputs.map(self, types: ForestTypes) -> CellMap {
+  CellMap {
+    cells: @survey.cells,
+    stand_map: @stand_map,
+    types,
+    grid: @grid,
+    min_points: @min_points,
+  }
+}
+
+fn printout_of(found: Assessment, inputs: Inputs, options: Options) -> Printout {
+  if options.csv {
+    Printout {
+      text: stand_table.text(found),
+      warnings: warnings.for_csv(inputs.summary, inputs.tiles, found),
+    }
+  } else {
+    Printout { text: report.text(inputs.summary, inputs.tiles, found, options.closed_cover) }
+  }
 }
 
 fn report_error(exit_code: u8, message: Str) -> u8 {

@@ -10,6 +10,7 @@ import ./grid { metres_text }
 import ./model { Model, min_plots }
 import ./plots { PlotResult }
 import ./survey { Summary, Tile }
+import ./warnings
 
 pub fn text(
   summary: Summary,
@@ -31,47 +32,9 @@ fn points_section(summary: Summary, tiles: [Tile], found: Assessment) -> Text {
     + "{summary.totals.cells.with_commas()} cells of {found.grid.metres} m\n"
   out.add("Set aside: {summary.set_aside.noise.with_commas()} as noise, ")
   out.add("{summary.set_aside.impossible.with_commas()} with impossible heights\n")
-  for warning in elevation_warnings(summary, tiles) { out.add("{warning}\n") }
+  for warning in warnings.of_elevations(summary, tiles) { out.add("{warning}\n") }
   out
 }
-
-// The lines that go beside the stand volumes, when those are printed in place of the report.
-pub fn warnings(summary: Summary, tiles: [Tile], found: Assessment) -> List<Text> {
-  // No plot is left out of the fit without a word.
-  claim every listed in found.plots {
-    listed.sample() is not none or result.has(plot_warning(listed.plot.name))
-  }
-
-  elevation_warnings(summary, tiles) + found.plots
-    .filter(result => result.canopy is none)
-    .map(result => plot_warning(result.plot.name))
-}
-
-fn plot_warning(name: Text) -> Text {
-  // A table alters a name's control characters, and this has to match the table of plots.
-  shown = unicode.format_table([[name]], [])
-  "Warning: plot {shown.trim_end()} has too few points, so it's left out of the fit."
-}
-
-fn elevation_warnings(summary: Summary, tiles: [Tile]) -> List<Text> {
-  if is_hardly_any(summary.totals.ground_points, summary.totals.points) {
-    return ["Warning: hardly any points are on the ground. Are the heights elevations?"]
-  }
-
-  var warnings = List<Text>()
-  for tile in tiles {
-    (kept, impossible) = (tile.contents.kept, tile.contents.set_aside.impossible)
-    if is_hardly_any(kept.points_in(:ground), kept.points() + impossible) {
-      warnings.push(
-        "Warning: hardly any points of {tile.name} are on the ground. Are its heights elevations?"
-      )
-    }
-  }
-
-  warnings
-}
-
-fn is_hardly_any(part: Int, whole: Int) -> Bool { 100 * part < whole }
 
 fn plots_section(found: Assessment) -> Text {
   header: List<Text> = ["Plot", "Points", "Height", "Spread", "Cover", "Measured m3/ha", "Fitted "]
