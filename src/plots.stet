@@ -3,7 +3,7 @@ import ./canopy { Canopy }
 import ./fit { Sample }
 import ./grid { Position, parse_coordinate }
 import ./problem { Problem }
-import ./sheet
+import ./sheet { Columns, Row }
 
 pub type Radius = Int where 1000 <= it <= 1_000_000  // in millimetres
 
@@ -45,9 +45,9 @@ const max_m3_per_ha = 100_000.0
 
 pub fn parse(text: Str, type_column: Str? = none) -> List<Plot> {
   var plots = List<Plot>(), names = Set<Text>()
-  columns = sheet.with_types(["plot", "x", "y", "radius_m", "m3_per_ha"], type_column)
-  sheet.each_row(text, columns, fields => {
-    plot = parse_plot(fields)
+  columns = Columns { names: ["plot", "x", "y", "radius_m", "m3_per_ha"], forest_type: type_column }
+  sheet.each_row(text, columns, row => {
+    plot = parse_plot(row)
     if names.has(plot.name) { fail Problem("plot {plot.name} is listed twice") }
     names.add(plot.name)
     plots.push(plot)
@@ -56,13 +56,11 @@ pub fn parse(text: Str, type_column: Str? = none) -> List<Plot> {
   plots
 }
 
-fn parse_plot(fields: [Text]) -> Plot {
-  [name, x, y, radius, volume, ..] = fields else panic("there's a field for each column")
+fn parse_plot(row: Row) -> Plot {
+  [name, x, y, radius, volume] = row.fields else panic("there's a field for each column")
   if name.is_empty() { fail Problem("the plot has no name") }
 
-  forest_type = fields.get(5)
-  if forest_type == "" { fail Problem("the plot has no type") }
-
+  forest_type = row.required_type("plot")
   centre = Position {
     x: parse_coordinate(x) else fail Problem("x isn't a coordinate in metres"),
     y: parse_coordinate(y) else fail Problem("y isn't a coordinate in metres"),

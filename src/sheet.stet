@@ -3,24 +3,38 @@ import csv
 import parallel
 import ./problem { Problem }
 
-// Passes on each row's fields in the order of `columns`, without spaces around them. The header may
-// name the columns in any order or case, and may have others.
-pub fn each_row(text: Str, columns: [Str], handle: fn([Text]) fails Problem) {
-  read_rows(text, columns, (take row) => {
-    handle(row.fields) catch problem { fail row.locate(problem) }
-  })
+// The columns to read. The header may name them in any order or case, and may have others.
+pub data Columns {
+  names: [Str],
+  forest_type: Str?,  // the column of types, if the run has them
 }
 
-// The columns to read, with the one for forest types last if there is one.
-pub fn with_types(columns: [Str], type_column: Str?) -> List<Str> {
-  var all = copy columns
-  if type_column is some(column) { all.push(column) }
-  all
+// Its fields have no spaces around them.
+pub type Row {
+  pub readonly fields: List<Text>,  // in the order of `Columns.names`
+  forest_type: Text?,
+  line: Int,
 }
 
-data Row { line: Int, fields: List<Text> }
+// Returns the type as the row spells it, or none in a run without types. `subject` is what a row
+// stands for, such as "plot".
+pub fn Row.required_type(self, subject: Str) -> Text? {
+  if @forest_type == "" { fail Problem("the {subject} has no type") }
+  @forest_type
+}
+
+fn Row.is_empty(self) -> Bool {
+  @fields.all(field => field.is_empty()) and (@forest_type?.is_empty() else true)
+}
 
 fn Row.locate(self, problem: Problem) -> Problem { problem.at("line {@line}") }
+
+// Passes on each row that isn't empty.
+pub fn each_row(text: Str, columns: Columns, handle: fn(Row) fails Problem) {
+  read_rows(text, columns, (take row) => {
+    handle(row) catch problem { fail row.locate(problem) }
+  })
+}
 
 const rows_at_once = 64
 
@@ -28,9 +42,9 @@ const rows_at_once = 64
 // any core. It's still the first problem in the file that's reported.
 pub fn each_prepared_row<T: Owned>(
   text: Str,
-  columns: [Str],
+  columns: Columns,
   prepare: pure fn([Text]) -> T,
-  handle: fn([Text], T) fails Problem,
+  handle: fn(Row, T) fails Problem,
 ) {
   var waiting = List<Row>(), stopped_by: Problem? = none
   read_rows(text, columns, (take row) => {
@@ -44,33 +58,35 @@ pub fn each_prepared_row<T: Owned>(
   if stopped_by is some(problem) { fail problem }
 }
 
-fn pass_on<T: Owned>(
-  rows: [Row],
-  prepare: pure fn([Text]) -> T,
-  handle: fn([Text], T) fails Problem,
-) {
+fn pass_on<T: Owned>(rows: [Row], prepare: pure fn([Text]) -> T, handle: fn(Row, T) fails Problem) {
   for at, prepared in parallel.map(rows, row => prepare(row.fields)) {
-    handle(rows[at].fields, prepared) catch problem { fail rows[at].locate(problem) }
+    handle(rows[at], prepared) catch problem { fail rows[at].locate(problem) }
   }
 }
 
-fn read_rows(text: Str, columns: [Str], handle: fn(take Row) fails Problem) {
+fn read_rows(text: Str, columns: Columns, handle: fn(take Row) fails Problem) {
   {
     var reader = csv.named_reader(text, ',')
     reader.rename_columns(name => name.trim().lower_ascii())
-    places = columns.map(column => {
-      reader.names.find_where(name => name.equals_no_case_ascii(column))
-        else fail Problem("there's no column called {column}")
-    })
-
+    places = columns.names.map(name => place_of(name, reader.names))
+    type_place = columns.forest_type.map(name => place_of(name, reader.names))
     while reader.next() {
-      fields = places.map(at => Text(reader.row[at].trim()))
-      if fields.all(field => field.is_empty()) { continue }
-      handle(Row { line: reader.line, fields })
+      row = Row {
+        fields: places.map(at => Text(reader.row[at].trim())),
+        forest_type: type_place.map(at => Text(reader.row[at].trim())),
+        line: reader.line,
+      }
+
+      if not row.is_empty() { handle(row) }
     }
   } catch csv.ParseError(error) {
     fail Problem(error.kind.message().text()).at("line {error.line}")
   }
+}
+
+fn place_of(column: Str, header: [Text]) -> Size {
+  header.find_where(name => name.equals_no_case_ascii(column))
+    else fail Problem("there's no column called {column}")
 }
 
 pub fn csv_line(fields: [Text]) -> Text {

@@ -2,7 +2,7 @@
 import ./grid { Cell, Grid, Span }
 import ./outline { max_kilometres }
 import ./problem { Problem }
-import ./sheet
+import ./sheet { Columns }
 import ./wkt
 
 // The type is as its row spells it, and is blank in a run without types.
@@ -57,12 +57,12 @@ pub fn parse(text: Str, grid: Grid, type_column: Str? = none) -> StandMap {
   var taken = Set<Cell>()
   sheet.each_prepared_row(
     text,
-    sheet.with_types(["stand", "wkt"], type_column),
+    Columns { names: ["stand", "wkt"], forest_type: type_column },
     fields => read_ground(fields[0], fields[1], grid),
-    (fields, ground) => {
-      (name, forest_type) = (fields[0], fields.get(2))
+    (row, ground) => {
+      name = row.fields[0]
       if name.is_empty() { fail Problem("the stand has no name") }
-      if forest_type == "" { fail Problem("the stand has no type") }
+      forest_type = row.required_type("stand")
       if names.has(name) { fail Problem("stand {name} is listed twice") }
       names.add(name)
 
