@@ -75,10 +75,10 @@ test "a sample of many sites is spread from end to end" {
 }
 
 fn plain_suggest(found: Assessment, count: Size, limit: Size) -> List<Suggestion> {
-  names = Set.of(found.stands.map(result => result.stand.forest_type.lower_ascii())).keys()
+  names = Set.of(found.stands.map(result => result.stand.forest_type?.lower_ascii())).keys()
   names.flat_map(name => {
     own = found.plots
-      .filter(result => result.plot.forest_type.lower_ascii() == name)
+      .filter(result => result.plot.forest_type?.lower_ascii() == name)
       .filter_map(result => result.sample())
     plots = own.map(sample => sample.canopy)
     model = Model(own) catch _ {
@@ -100,7 +100,7 @@ fn plain_suggest(found: Assessment, count: Size, limit: Size) -> List<Suggestion
 // The plain version lists every site of a type, and tries them one at a time.
 fn plain_suggest_for(
   found: Assessment,
-  forest_type: Str,
+  forest_type: Text?,
   plots: [Canopy],
   model: Model,
   count: Size,
@@ -108,7 +108,7 @@ fn plain_suggest_for(
 ) -> List<Suggestion> {
   var all = List<Site>(), free = List<Site>()
   for stand, result in found.stands {
-    if result.stand.forest_type.lower_ascii() != forest_type { continue }
+    if result.stand.forest_type?.lower_ascii() != forest_type { continue }
     for at, cell in result.cells {
       site = Site { stand, centre: found.grid.centre(result.place(at)), canopy: cell.canopy() }
 
@@ -196,7 +196,7 @@ fn random_canopy(edit rng: random.Rng) -> Canopy {
 }
 
 // One in four has no wooded plot.
-fn random_woodland(edit rng: random.Rng, types: [Str]) -> Assessment {
+fn random_woodland(edit rng: random.Rng, types: [Text?]) -> Assessment {
   max_cover = if rng.below(4) == 0 { 999 } else { 10_000 }
   samples = List.filled_by(3 + rng.below(12), at => {
     drawn = if at < 3 { canopy_of(10 + at) } else { random_canopy(edit rng) }
@@ -242,7 +242,7 @@ fn random_woodland(edit rng: random.Rng, types: [Str]) -> Assessment {
 
 test "the suggestions are the plain version's" (seed: u32) {
   var rng = random.new(seed)
-  found = random_woodland(edit rng, [""])
+  found = random_woodland(edit rng, [none])
   for limit in [7, 100] {
     expect suggest(found, 8, limit) == plain_suggest(found, 8, limit)
   }

@@ -325,7 +325,7 @@ pub spec fn Assessment.is_any_outside(self, stands: [Size]) -> Bool {
 // Nobody gets a plain figure that includes timber of a type for which they measured too few plots.
 pub proof fn borrowing_is_marked(found: Assessment, at: Size, stands: [Size]) {
   require at < found.stands.size, every other in stands { other < found.stands.size }
-  require not are_enough(plots_of(found.plots, found.stands[at].stand.forest_type.lower_ascii()))
+  require not are_enough(plots_of(found.plots, found.stands[at].stand.forest_type?.lower_ascii()))
   require found.stands[at].has_estimate()
   claim found.stands[at].volume()?.is_marked == true
   claim if stands.has(at) { found.sum(stands)?.volume.is_marked == true }

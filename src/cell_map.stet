@@ -10,7 +10,7 @@ import ./forest_types { ForestTypes }
 import ./grid { Bounds, Cell, Grid, Span }
 import ./model { Model }
 import ./sheet { csv_line }
-import ./stands { StandMap }
+import ./stands { Stand, StandMap }
 import ./tally { Layer, Tally }
 
 pub data CellMap {
@@ -28,7 +28,7 @@ pub const opening: Text = first_columns.join(",") + ","
 
 pub fn CellMap.header(self) -> Text {
   var names = first_columns + layer_columns("points") + canopy_columns()
-  if @types.are_named() { names.push("type") }
+  if @types.are_named { names.push("type") }
   csv_line(names)
 }
 
@@ -42,15 +42,38 @@ fn canopy_columns() -> List<Text> {
 // What the lines of one stand have in common, or those of the cells in no stand.
 data Label {
   name: Text,  // its field and a comma
-  forest_type: Text,
+  model: read Model,
   ending: Text,  // all that follows the mark
+  is_in_stand: Bool,
 }
 
-fn CellMap.label(self, stand: Str, forest_type: Str) -> Label {
-  claim @types.are_named() or result.ending == "\n"
+fn CellMap.label_of(self, stand: Stand) -> Label {
+  claim @types.are_named or result.ending == "\n"
+  claim identical(result.model, @types.model_for(stand.forest_type))
 
-  ending = if @types.are_named() { csv_line(["", forest_type]) } else { "\n" }
-  Label { name: csv_line([stand, ""]).trim_suffix("\n"), forest_type, ending }
+  Label {
+    name: csv_line([stand.name, ""]).trim_suffix("\n"),
+    model: @types.model_for(stand.forest_type),
+    ending: if @types.are_named {
+      csv_line(["", @types.spelling(stand.forest_type)])
+    } else {
+      "\n"
+    },
+    is_in_stand: true,
+  }
+}
+
+// The fields for the stand and the type are blank.
+fn CellMap.label_outside_stands(self) -> Label {
+  claim @types.are_named or result.ending == "\n"
+  claim identical(result.model, @types.model_outside_stands())
+
+  Label {
+    name: ",",
+    model: @types.model_outside_stands(),
+    ending: if @types.are_named { ",\n" } else { "\n" },
+    is_in_stand: false,
+  }
 }
 
 // `rows` are those that may have a line.
@@ -70,8 +93,8 @@ pub fn CellMap.layout(self) -> Layout {
 
   rows.sort()
   rows.dedup()
-  stands = @stand_map.stands.map(stand => @label(stand.name, @types.spelling(stand.forest_type)))
-  Layout { rows, strips, stands, no_stand: @label("", "") }
+  stands = @stand_map.stands.map(stand => @label_of(stand))
+  Layout { rows, strips, stands, no_stand: @label_outside_stands() }
 }
 
 // The first `size` bytes have been written, and the rest are room for more.
@@ -87,7 +110,7 @@ pub fn CellMap.row_text(self, row: Int, layout: Layout) -> List<u8> {
   var column = Int.min_value()
   for owned in in_stands {
     @write_gap(Span { row, first: column, end: owned.span.first }, layout, edit out)
-    @write_span(owned.span, layout.stands[owned.stand], true, edit out)
+    @write_span(owned.span, layout.stands[owned.stand], edit out)
     column = owned.span.end
   }
 
@@ -106,23 +129,22 @@ fn CellMap.write_gap(self, gap: Span, layout: Layout, edit out: Buffer) {
   for strip in layout.strips[passed..] {
     if strip.south > gap.row or strip.west >= gap.end { break }
     span = Span { ..gap, first: max(gap.first, strip.west), end: min(gap.end, strip.east + 1) }
-    @write_span(span, layout.no_stand, false, edit out)
+    @write_span(span, layout.no_stand, edit out)
   }
 }
 
 // A line has two floats, and its other figures take less room than a third would.
 const line_room = 3 * figures.room
 
-simd fn CellMap.write_span(self, span: Span, label: Label, is_in_stand: Bool, edit out: Buffer) {
-  // A line is made from its own cell's tally, and its type's model.
+simd fn CellMap.write_span(self, span: Span, label: Label, edit out: Buffer) {
+  // A line is made from its own cell's tally, and its label's model.
   claim before CellMap.write_line(_, cell, tally, used, _, ending, _) {
     span.has(cell)
       and tally == @cells.tally(cell)
-      and identical(used, @types.model_for(label.forest_type))
+      and identical(used, label.model)
       and ending == label.ending.bytes
   }
 
-  model = @types.model_for(label.forest_type)
   var y = [u8(0); 32]
   y_size = put_centre(edit y, 0, @grid.centre(Cell { row: span.row, column: span.first }).y)
   shared = concat([y[..y_size], label.name])
@@ -130,8 +152,8 @@ simd fn CellMap.write_span(self, span: Span, label: Label, is_in_stand: Bool, ed
   for column in span.first..span.end {
     cell = Cell { row: span.row, column }
     tally = reader.tally(cell)
-    if is_in_stand or tally.points() > 0 {
-      @write_line(cell, tally, model, shared, label.ending, edit out)
+    if label.is_in_stand or tally.points() > 0 {
+      @write_line(cell, tally, label.model, shared, label.ending, edit out)
     }
   }
 }

@@ -14,26 +14,39 @@ fn plain_rows(map: CellMap) -> Text {
   var writer = csv.Writer.for_programs(',', line_ending: :lf)
   for cell in cells.sorted_by(cell => (cell.row, cell.column)) {
     stand = owners.get(cell).map(at => map.stand_map.stands[at])
-      else Stand { name: "", hectares: 0.0 }
     writer.write_row(plain_row(cell, stand, tallies.get(cell) else Tally {}, map))
   }
 
   writer.take_text()
 }
 
-fn plain_row(cell: Cell, stand: Stand, tally: Tally, map: CellMap) -> List<Text> {
+fn plain_row(cell: Cell, stand: Stand?, tally: Tally, map: CellMap) -> List<Text> {
   centre = map.grid.centre(cell)
   reading = canopy.read(tally, map.min_points)
-  [metres_text(centre.x), metres_text(centre.y), stand.name, status(reading), "{tally.points()}"]
+  [
+    metres_text(centre.x),
+    metres_text(centre.y),
+    stand?.name else "",
+    status(reading),
+    "{tally.points()}",
+  ]
     + Layer.all.map(layer => "{tally.points_in(layer)}")
-    + canopy_fields(tally, reading, map.types.model_for(stand.forest_type))
-    + type_field(stand, map.stand_map.stands)
+    + canopy_fields(tally, reading, plain_model(stand, map))
+    + plain_type_field(stand, map)
 }
 
-fn type_field(stand: Stand, all: [Stand]) -> List<Text> {
-  if all[0].forest_type == "" { return [] }
-  first = all.first_where(other => other.forest_type.equals_no_case_ascii(stand.forest_type))
-  [first?.forest_type else ""]
+fn has_types(map: CellMap) -> Bool { map.stand_map.stands[0].forest_type is not none }
+
+fn plain_model(stand: Stand?, map: CellMap) -> Model {
+  if stand is some(owner) { return map.types.model_for(owner.forest_type) }
+  if has_types(map) { map.types.all_plots.borrowed() } else { map.types.all_plots }
+}
+
+fn plain_type_field(stand: Stand?, map: CellMap) -> List<Text> {
+  if not has_types(map) { return [] }
+  own = stand?.forest_type else return [""]
+  spellings = map.stand_map.stands.filter_map(other => other.forest_type)
+  [spellings.first_where(other => other.equals_no_case_ascii(own)) else panic("it has its own")]
 }
 
 fn status(reading: Reading) -> Text {
@@ -62,7 +75,7 @@ const stand_list = """
   ASH,Far,"POLYGON ((0 900, 9 900, 9 909, 0 900))"
   """
 
-fn plot(forest_type: Str, cover: Int, height: Int, spread: Int, m3_per_ha: F64) -> PlotResult {
+fn plot(forest_type: Text?, cover: Int, height: Int, spread: Int, m3_per_ha: F64) -> PlotResult {
   circle = Circle { centre: Position { x: 0, y: 0 }, radius: 9000 }
   PlotResult {
     plot: Plot { name: "P", circle, m3_per_ha, forest_type },
@@ -74,7 +87,7 @@ fn plot(forest_type: Str, cover: Int, height: Int, spread: Int, m3_per_ha: F64) 
 test "the map's rows are the plain version's" (
   places: List<(i8, i8, List<Height>)>,
   is_odd: Bool,
-  has_types: Bool,
+  is_typed: Bool,
 ) {
   var cells = Cells()
   for (row, column, heights) in places {
@@ -83,8 +96,8 @@ test "the map's rows are the plain version's" (
   }
 
   grid = Grid { metres: if is_odd { 5 } else { 4 } }
-  stand_map = stands.parse(stand_list, grid, if has_types { "kind" } else { none })
-  (ash, yew) = if has_types { ("Ash", "yew") } else { ("", "") }
+  stand_map = stands.parse(stand_list, grid, if is_typed { "kind" } else { none })
+  (ash, yew): (Text?, Text?) = if is_typed { ("Ash", "yew") } else { (none, none) }
   measured = [
     plot(ash, 2000, 300, 0, 17.0),
     plot(ash, 7000, 2000, 500, 333.0),

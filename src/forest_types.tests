@@ -1,16 +1,16 @@
 import ./grid { Position }
 import ./plots { Circle, Plot }
 
-fn plot(forest_type: Str, canopy: Canopy?, m3_per_ha: F64 = 100.0) -> PlotResult {
+fn plot(forest_type: Text?, canopy: Canopy?, m3_per_ha: F64 = 100.0) -> PlotResult {
   circle = Circle { centre: Position { x: 0, y: 0 }, radius: 9000 }
   PlotResult { plot: Plot { name: "P", circle, m3_per_ha, forest_type }, points: 1, canopy }
 }
 
-fn stand(forest_type: Str) -> Stand { Stand { name: "S", hectares: 1.0, forest_type } }
+fn stand(forest_type: Text?) -> Stand { Stand { name: "S", hectares: 1.0, forest_type } }
 
 fn wooded(metres: Int) -> Canopy { Canopy { cover: 5000, height: 100 * metres, spread: 0 } }
 
-fn three_plots(forest_type: Str) -> List<PlotResult> {
+fn three_plots(forest_type: Text?) -> List<PlotResult> {
   [10, 20, 30].map(metres => plot(forest_type, wooded(metres), 10.0 * F64(metres)))
 }
 
@@ -19,7 +19,7 @@ test "types are ordered and spelled as they first appear in the stands, and then
     [plot("Yew", none), plot("YEW", none), plot("Épicéa", none)] + three_plots("FIR"),
     [stand("Oak"), stand("fir"), stand("oak"), stand("épicéa")],
   )
-  expect types.by_key.map((_, each_type) => "{each_type.name} {each_type.stands}")
+  expect types.by_key.map((_, each_type) => "{types.spelling(each_type.name)} {each_type.stands}")
     == ["Oak [0, 2]", "fir [1]", "épicéa [3]", "Yew []", "Épicéa []"]
   expect types.spelling("OAK") == "Oak"
 }
@@ -37,11 +37,11 @@ test "a type borrows until three of its plots have canopy and enough points" {
 }
 
 test "ground in no stand borrows just when the types are named" {
-  name = each("", "fir")
+  name: Text? = each(none, "fir")
   types = ForestTypes(three_plots(name), [stand(name)])
-  expect types.are_named() == (name == "fir")
-  expect types.model_for("").per_hectare(wooded(20)).text()
-    == if name == "" { "200 " } else { "200*" }
+  expect types.are_named == (name == "fir")
+  expect types.model_outside_stands().per_hectare(wooded(20)).text()
+    == if name is none { "200 " } else { "200*" }
 }
 
 test "a type has the model of just its plots, or else the marked fit of all" (
@@ -54,7 +54,7 @@ test "a type has the model of just its plots, or else the marked fit of all" (
   types = ForestTypes(plots, [stand("ash"), stand("elm")])
   all = Model(plots.filter_map(result => result.sample()))
   for name in names[..] + ["elm"] {
-    own = plots.filter(result => result.plot.forest_type.equals_no_case_ascii(name))
+    own = plots.filter(result => result.plot.forest_type?.equals_no_case_ascii(name) == true)
     alone = Model(own.filter_map(result => result.sample())) catch _ {
       estimate = types.model_for(name).per_hectare(cell)
       expect estimate.is_marked and estimate.amount == all.per_hectare(cell).amount

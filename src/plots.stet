@@ -30,8 +30,8 @@ pub fn Circle.has(self, position: Position) -> Bool {
     and east * east + north * north <= @radius * @radius
 }
 
-// The type is as its row spells it, and is blank in a run without types.
-pub data Plot { name: Text, circle: Circle, m3_per_ha: F64, forest_type: Text = "" }
+// The type is as its row spells it, and is none in a run without types.
+pub data Plot { name: Text, circle: Circle, m3_per_ha: F64, forest_type: Text? = none }
 
 // A plot with too few points has no canopy, and is left out of the model.
 pub data PlotResult { plot: Plot, points: Int, canopy: Canopy? }
@@ -73,7 +73,7 @@ fn parse_plot(row: Row) -> Plot {
 
   if volume.to_float() is some(m3_per_ha) and 0.0 <= m3_per_ha <= max_m3_per_ha {
     // `abs` turns -0 into 0.
-    return Plot { name, circle, m3_per_ha: m3_per_ha.abs(), forest_type: forest_type else "" }
+    return Plot { name, circle, m3_per_ha: m3_per_ha.abs(), forest_type }
   }
 
   fail Problem("m3_per_ha isn't a number from 0 to {max_m3_per_ha}")

@@ -32,7 +32,7 @@ test "a plot has a type only if its column is asked for" {
   text = typed_header + " Scots Pine ,A,0,0,10,5\n,,,,,\n"
   expect parse(text, each("kind", "Kind")).map(plot => plot.forest_type) == ["Scots Pine"]
   expect parse(text, "plot").map(plot => plot.forest_type) == ["A"]
-  expect parse(text).map(plot => plot.forest_type) == [""]
+  expect parse(text).map(plot => plot.forest_type) == [none]
 }
 
 expect problem_in(header, "kind") == "there's no column called kind"

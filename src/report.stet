@@ -21,7 +21,7 @@ pub fn text(
   [
     points_section(summary, tiles, found),
     plots_section(found),
-    stands_section(found) + if found.types.are_named() { "\n" + types_section(found) } else { "" },
+    stands_section(found) + if found.types.are_named { "\n" + types_section(found) } else { "" },
     crowded_section(found, closed_cover),
     advice_section(found),
   ].join("\n")
@@ -41,7 +41,7 @@ fn plots_section(found: Assessment) -> Text {
   rows = found.plots.map(plot => plot_row(plot, found.types))
   types = type_column(found, found.plots.map(result => result.plot.forest_type))
   var out = "PLOTS\n" + table(header, rows, types)
-  if found.types.are_named() {
+  if found.types.are_named {
     for _, forest_type in found.types.by_key { out.add(type_lines(forest_type)) }
     out.add("All plots: ")
   }
@@ -49,8 +49,12 @@ fn plots_section(found: Assessment) -> Text {
   out + fit_lines(found.types.all_plots)
 }
 
+fn name_of(forest_type: ForestType) -> Text {
+  forest_type.name else panic("types are only listed in a run that has them")
+}
+
 fn type_lines(forest_type: ForestType) -> Text {
-  "{printf.replace_control_chars(forest_type.name)}: "
+  "{printf.replace_control_chars(name_of(forest_type))}: "
     + if forest_type.model.is_borrowed() {
       "has {forest_type.usable_plots()} of the {min_plots} plots that it needs, so it borrows and is marked *\n"
     } else {
@@ -184,8 +188,8 @@ fn type_row(found: Assessment, forest_type: ForestType) -> List<Text> {
   claim result[2].ends_with("*") == found.is_any_outside(forest_type.stands)
   claim result[3].ends_with("*") == found.is_any_outside(forest_type.stands)
 
-  sum = found.sum(forest_type.stands) else return [forest_type.name, hectares(0.0), "- ", "- "]
-  sum_row(forest_type.name, sum)
+  sum = found.sum(forest_type.stands) else return [name_of(forest_type), hectares(0.0), "- ", "- "]
+  sum_row(name_of(forest_type), sum)
 }
 
 fn crowded_section(found: Assessment, closed_cover: CoverPercent) -> Text {
@@ -247,9 +251,9 @@ fn advice_row(next: advice.Suggestion, found: Assessment) -> List<Text> {
 }
 
 // A run without types has no such column.
-fn type_column(found: Assessment, names: [Text]) -> List<Text>? {
-  if not found.types.are_named() { return none }
-  names.map(name => Text(found.types.spelling(name)))
+fn type_column(found: Assessment, names: [Text?]) -> List<Text>? {
+  if not found.types.are_named { return none }
+  names.map(name => found.types.spelling(name))
 }
 
 // The first column is a name, and the rest are figures. Any `types` go between them, and a total

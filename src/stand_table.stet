@@ -11,13 +11,13 @@ pub fn text(found: Assessment) -> Text {
 
 fn columns(types: ForestTypes) -> List<Text> {
   var names: List<Text> = ["stand", "hectares", "m3_per_ha", "volume_m3", "note"]
-  if types.are_named() { names.insert(1, "type") }
+  if types.are_named { names.insert(1, "type") }
   names
 }
 
 // The row has the stand's own figures, each rounded from the unrounded one.
 spec fn shows(fields: [Text], stand: StandResult, types: ForestTypes) -> Bool {
-  at = if types.are_named() { 2 } else { 1 }
+  at = if types.are_named { 2 } else { 1 }
   fields.size == at + 4
     and fields[0] == stand.stand.name
     and fields[at] == stand.stand.hectares.to_fixed(2)
@@ -44,12 +44,12 @@ fn row(found: Assessment, at: Size) -> List<Text> {
 
   // Nobody prices timber of a type for which they measured too few plots, without being told.
   claim if found.stands[at].is_half_measured()
-      and not are_enough(plots_of(found.plots, found.stands[at].stand.forest_type.lower_ascii())) {
+      and not are_enough(plots_of(found.plots, found.stands[at].stand.forest_type?.lower_ascii())) {
     result.last() == "borrowed fit"
   }
 
   (stand, types) = (found.stands[at], found.types)
-  prove are_enough(plots_of(found.plots, stand.stand.forest_type.lower_ascii()))
+  prove are_enough(plots_of(found.plots, stand.stand.forest_type?.lower_ascii()))
     or types.model_for(stand.stand.forest_type).is_borrowed()
   var fields: List<Text> = [
     stand.stand.name,
@@ -58,7 +58,7 @@ fn row(found: Assessment, at: Size) -> List<Text> {
     stand.volume().map(estimate => estimate.amount.to_fixed(1)) else "",
     note(stand, types),
   ]
-  if types.are_named() { fields.insert(1, types.spelling(stand.stand.forest_type)) }
+  if types.are_named { fields.insert(1, types.spelling(stand.stand.forest_type)) }
   fields
 }
 

@@ -5,8 +5,8 @@ import ./problem { Problem }
 import ./sheet { Columns }
 import ./wkt
 
-// The type is as its row spells it, and is blank in a run without types.
-pub data Stand { name: Text, hectares: F64, cell_count: Int = 0, forest_type: Text = "" }
+// The type is as its row spells it, and is none in a run without types.
+pub data Stand { name: Text, hectares: F64, cell_count: Int = 0, forest_type: Text? = none }
 
 // `stand` is a position in the list of stands.
 pub data StandSpan { span: Span, stand: Size }
@@ -74,7 +74,7 @@ pub fn parse(text: Str, grid: Grid, type_column: Str? = none) -> StandMap {
             spans.push(StandSpan { span, stand: stands.size })
           }
 
-          stands.push(Stand { name, hectares, forest_type: forest_type else "" })
+          stands.push(Stand { name, hectares, forest_type })
         }
       }
     },

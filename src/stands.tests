@@ -138,7 +138,7 @@ test "the first problem in the file is the one reported" {
 test "a stand has a type only if its column is asked for, and then it needs one" {
   text = "Kind,stand,wkt\n Oak ," + small.row("A")
   expect parse(text, ten_metres, "kind").stands[0].forest_type == "Oak"
-  expect parse(text, ten_metres).stands[0].forest_type == ""
+  expect parse(text, ten_metres).stands[0].forest_type is none
   expect parse(text, ten_metres, "species") fails Problem {
     message: "there's no column called species",
   }
