@@ -27,9 +27,7 @@ const first_columns: List<Text> = ["x", "y", "stand", "status", "points"]
 pub const opening: Text = first_columns.join(",") + ","
 
 pub fn CellMap.header(self) -> Text {
-  var names = first_columns + layer_columns("points") + canopy_columns()
-  if @types.are_named { names.push("type") }
-  csv_line(names)
+  csv_line(first_columns + layer_columns("points") + canopy_columns() + @types.column("type"))
 }
 
 fn layer_columns(unit: Str) -> List<Text> { Layer.all.map(layer => "{layer.name}_{unit}") }

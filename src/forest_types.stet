@@ -148,6 +148,17 @@ fn model_of(own: [PlotResult], all_plots: Model) -> Model {
   Model(samples_in(own)) catch Problem(_) { all_plots.borrowed() }
 }
 
+// A table has a column of types only in a run that has them. So this returns that column's part of
+// a line, which is one field or none.
+pub fn ForestTypes.column(self, field: Str) -> List<Text> {
+  if @are_named { [field] } else { [] }
+}
+
+// The same, for the line of a plot or a stand of this type.
+pub fn ForestTypes.column_for(self, name: Text?) -> List<Text> {
+  if @are_named { [@spelling(name)] } else { [] }
+}
+
 // The spelling that the report and the map use, in a run with types.
 pub fn ForestTypes.spelling(self, name: Text?) -> Text {
   @by_key.get(key_of(name))?.name else panic("every plot's and stand's type is listed")

@@ -37,10 +37,12 @@ fn points_section(summary: Summary, tiles: [Tile], found: Assessment) -> Text {
 }
 
 fn plots_section(found: Assessment) -> Text {
-  header: List<Text> = ["Plot", "Points", "Height", "Spread", "Cover", "Measured m3/ha", "Fitted "]
-  rows = found.plots.map(plot => plot_row(plot, found.types))
-  types = type_column(found, found.plots.map(result => result.plot.forest_type))
-  var out = "PLOTS\n" + table(header, rows, types)
+  header = Row {
+    names: ["Plot"] + found.types.column("Type"),
+    figures: ["Points", "Height", "Spread", "Cover", "Measured m3/ha", "Fitted "],
+  }
+
+  var out = "PLOTS\n" + table(header, found.plots.map(plot => plot_row(plot, found.types)))
   if found.types.are_named {
     for _, forest_type in found.types.by_key { out.add(type_lines(forest_type)) }
     out.add("All plots: ")
@@ -49,12 +51,9 @@ fn plots_section(found: Assessment) -> Text {
   out + fit_lines(found.types.all_plots)
 }
 
-fn name_of(forest_type: ForestType) -> Text {
-  forest_type.name else panic("types are only listed in a run that has them")
-}
-
 fn type_lines(forest_type: ForestType) -> Text {
-  "{printf.replace_control_chars(name_of(forest_type))}: "
+  name = forest_type.name else panic("only a run with types has these lines")
+  "{printf.replace_control_chars(name)}: "
     + if forest_type.model.is_borrowed() {
       "has {forest_type.usable_plots()} of the {min_plots} plots that it needs, so it borrows and is marked *\n"
     } else {
@@ -68,37 +67,38 @@ fn fit_lines(model: Model) -> Text {
     + "Typical error for a plot that's left out of the fit: {model.error.to_fixed(0)} m3/ha\n"
 }
 
-fn plot_row(result: PlotResult, types: ForestTypes) -> List<Text> {
-  start: List<Text> = [result.plot.name, result.points.with_commas()]
+fn plot_row(result: PlotResult, types: ForestTypes) -> Row {
+  names = [result.plot.name] + types.column_for(result.plot.forest_type)
+  points = result.points.with_commas()
   measured = result.plot.m3_per_ha.to_fixed(0).with_commas()
-  found = result.canopy else return start + ["-", "-", "-", measured, "too few points "]
-  start + [
-    metres(found.height),
-    metres(found.spread),
-    cover(found),
-    measured,
-    types.model_for(result.plot.forest_type).per_hectare(found).text(),
-  ]
+  found = result.canopy
+    else return Row { names, figures: [points, "-", "-", "-", measured, "too few points "] }
+  fitted = types.model_for(result.plot.forest_type).per_hectare(found).text()
+  Row {
+    names,
+    figures: [points, metres(found.height), metres(found.spread), cover(found), measured, fitted],
+  }
 }
 
 const stand_columns: List<Text> = [
-  "Stand", "Hectares", "m3/ha ", "Volume m3 ", "Outside range", "Clearing", "Too few points",
+  "Hectares", "m3/ha ", "Volume m3 ", "Outside range", "Clearing", "Too few points",
 ]
 
-spec fn field(row: [Text], column: Str) -> Str {
+spec fn field(row: Row, column: Str) -> Str {
   at = stand_columns.find_where(name => name == column) else return ""
-  row.get(at) else ""
+  row.figures.get(at) else ""
 }
 
-spec fn is_marked(row: [Text], has_mark: Bool) -> Bool {
+spec fn is_marked(row: Row, has_mark: Bool) -> Bool {
   field(row, "m3/ha ").ends_with("*") == has_mark
     and field(row, "Volume m3 ").ends_with("*") == has_mark
 }
 
 // Only a cell with enough points is among `result.cells`, so no other can count as a clearing.
-spec fn shows(row: [Text], result: StandResult, types: ForestTypes) -> Bool {
+spec fn shows(row: Row, result: StandResult, types: ForestTypes) -> Bool {
   (all, outside) = (result.stand.cell_count, result.cells_outside(types))
-  field(row, "Stand") == result.stand.name
+  row.names.first() == result.stand.name
+    and row.names.size == (if types.are_named { 2 } else { 1 })
     and if all == 0 {
       field(row, "Volume m3 ") == "- " and field(row, "Clearing") == "-"
     } else {
@@ -119,8 +119,10 @@ spec fn shows(row: [Text], result: StandResult, types: ForestTypes) -> Bool {
 fn stands_section(found: Assessment) -> Text {
   // Each stand has its row, and the total is marked if a stand in it has a cell outside the range.
   claim table.calls.size == 1
-  claim before table(header, rows, _) {
-    header == stand_columns
+  claim before table(header, rows) {
+    header.names.first() == "Stand"
+      and header.figures == stand_columns
+      and (every row in rows { row.names.size == header.names.size })
       and rows.size >= found.stands.size
       and (every at, stand in found.stands { shows(rows[at], stand, found.types) })
       and every row in rows[found.stands.size..] {
@@ -132,10 +134,10 @@ fn stands_section(found: Assessment) -> Text {
 
   var rows = List.filled_by(found.stands.size, at => stand_row(found, at))
   total = found.total()
-  if total is some(sum) { rows.push(sum_row("Total", sum)) }
+  if total is some(sum) { rows.push(sum_row(["Total"] + found.types.column(""), sum)) }
 
-  types = type_column(found, found.stands.map(result => result.stand.forest_type))
-  var out = "VOLUME BY STAND\n" + table(stand_columns, rows, types)
+  header = Row { names: ["Stand"] + found.types.column("Type"), figures: stand_columns }
+  var out = "VOLUME BY STAND\n" + table(header, rows)
   if total is some(sum) and sum.volume.is_marked {
     out.add("* Includes canopy outside the range of the measured plots.\n")
   }
@@ -151,31 +153,38 @@ fn stands_section(found: Assessment) -> Text {
   out
 }
 
-fn stand_row(found: Assessment, at: Size) -> List<Text> {
+fn stand_row(found: Assessment, at: Size) -> Row {
   require at < found.stands.size
   claim shows(result, found.stands[at], found.types)
 
   stand = found.stands[at]
-  start: List<Text> = [stand.stand.name, hectares(stand.stand.hectares)]
-  all = stand.stand.cell_count
-  if all == 0 { return start + ["- ", "- ", "-", "-", "no cell fits"] }
+  names = [stand.stand.name] + found.types.column_for(stand.stand.forest_type)
+  (area, all) = (hectares(stand.stand.hectares), stand.stand.cell_count)
+  if all == 0 {
+    return Row { names, figures: [area, "- ", "- ", "-", "-", "no cell fits"] }
+  }
 
-  start + [
-    stand.per_hectare.map(estimate => estimate.text()) else "- ",
-    stand.volume().map(estimate => estimate.text()) else "- ",
-    share(stand.marked_cells, all),
-    share(stand.cells.count(cell => cell.is_clearing()), all),
-    share(all - stand.cells.size, all),
-  ]
+  Row {
+    names,
+    figures: [
+      area,
+      stand.per_hectare.map(estimate => estimate.text()) else "- ",
+      stand.volume().map(estimate => estimate.text()) else "- ",
+      share(stand.marked_cells, all),
+      share(stand.cells.count(cell => cell.is_clearing()), all),
+      share(all - stand.cells.size, all),
+    ],
+  }
 }
 
-fn sum_row(name: Str, sum: Sum) -> List<Text> {
-  [name, hectares(sum.hectares), sum.volume.times(1.0 / sum.hectares).text(), sum.volume.text()]
+fn sum_row(names: [Text], sum: Sum) -> Row {
+  per_hectare = sum.volume.times(1.0 / sum.hectares)
+  Row { names, figures: [hectares(sum.hectares), per_hectare.text(), sum.volume.text()] }
 }
 
 fn types_section(found: Assessment) -> Text {
-  header: List<Text> = ["Type", "Hectares", "m3/ha ", "Volume m3 "]
-  var rows = List<List<Text>>()
+  header = Row { names: ["Type"], figures: ["Hectares", "m3/ha ", "Volume m3 "] }
+  var rows = List<Row>()
   for _, forest_type in found.types.by_key {
     if not forest_type.stands.is_empty() { rows.push(type_row(found, forest_type)) }
   }
@@ -183,34 +192,38 @@ fn types_section(found: Assessment) -> Text {
   "VOLUME BY TYPE\n" + table(header, rows)
 }
 
-fn type_row(found: Assessment, forest_type: ForestType) -> List<Text> {
-  claim result.size == 4 and result[0] == forest_type.name
-  claim result[2].ends_with("*") == found.is_any_outside(forest_type.stands)
-  claim result[3].ends_with("*") == found.is_any_outside(forest_type.stands)
+fn type_row(found: Assessment, forest_type: ForestType) -> Row {
+  claim result.names.size == 1 and result.names[0] == forest_type.name and result.figures.size == 3
+  claim result.figures[1].ends_with("*") == found.is_any_outside(forest_type.stands)
+  claim result.figures[2].ends_with("*") == found.is_any_outside(forest_type.stands)
 
-  sum = found.sum(forest_type.stands) else return [name_of(forest_type), hectares(0.0), "- ", "- "]
-  sum_row(name_of(forest_type), sum)
+  names: List<Text> = [forest_type.name else panic("only a run with types has this table")]
+  sum = found.sum(forest_type.stands)
+    else return Row { names, figures: [hectares(0.0), "- ", "- "] }
+  sum_row(names, sum)
 }
 
 fn crowded_section(found: Assessment, closed_cover: CoverPercent) -> Text {
-  claim before table(_, rows, _) {
+  claim before table(_, rows) {
     every row in rows {
       any stand in found.stands {
-        row.size == 4
-          and row[0] == stand.stand.name
+        row.names == [stand.stand.name]
+          and row.figures.size == 3
           and stand.is_half_measured()
-          and row[2].ends_with("*") == (stand.cells_outside(found.types) > 0)
+          and row.figures[1].ends_with("*") == (stand.cells_outside(found.types) > 0)
       }
     }
   }
 
-  header: List<Text> = ["Stand", "Hectares", "m3/ha ", "Closed"]
+  header = Row { names: ["Stand"], figures: ["Hectares", "m3/ha ", "Closed"] }
   rows = crowding.crowded_stands(found.stands, closed_cover).map(crowded => {
     result = crowded.result
     estimate = result.per_hectare else panic("a crowded stand has an estimate")
     closed = share(crowded.closed_cells, result.cells.size)
-    row: List<Text> = [result.stand.name, hectares(result.stand.hectares), estimate.text(), closed]
-    row
+    Row {
+      names: [result.stand.name],
+      figures: [hectares(result.stand.hectares), estimate.text(), closed],
+    }
   })
 
   listing = if rows.is_empty() { "None.\n" } else { table(header, rows) }
@@ -222,17 +235,18 @@ fn crowded_section(found: Assessment, closed_cover: CoverPercent) -> Text {
 const suggestion_count = 3
 
 fn advice_section(found: Assessment) -> Text {
-  header: List<Text> = ["Stand", "x", "y", "Height", "Cover", "Why"]
-  suggestions = advice.suggest(found, suggestion_count)
-  rows = suggestions.map(next => advice_row(next, found))
-  types =
-    type_column(found, suggestions.map(next => found.stands[next.site.stand].stand.forest_type))
+  header = Row {
+    names: ["Stand"] + found.types.column("Type"),
+    figures: ["x", "y", "Height", "Cover", "Why"],
+  }
+
+  rows = advice.suggest(found, suggestion_count).map(next => advice_row(next, found))
   "WHERE ANOTHER PLOT WOULD HELP MOST\n"
-    + if rows.is_empty() { "No wooded cell is free for one.\n" } else { table(header, rows, types) }
+    + if rows.is_empty() { "No wooded cell is free for one.\n" } else { table(header, rows) }
 }
 
-fn advice_row(next: advice.Suggestion, found: Assessment) -> List<Text> {
-  site = next.site
+fn advice_row(next: advice.Suggestion, found: Assessment) -> Row {
+  (site, stand) = (next.site, found.stands[next.site.stand].stand)
   why = match next.reason {
     :widens_range(cells) =>
       "brings {hectares(F64(cells) * found.grid.cell_hectares())} ha into range"
@@ -240,34 +254,25 @@ fn advice_row(next: advice.Suggestion, found: Assessment) -> List<Text> {
     :lacks_plots => "needs more plots"
   }
 
-  [
-    found.stands[site.stand].stand.name,
-    metres_text(site.centre.x),
-    metres_text(site.centre.y),
-    metres(site.canopy.height),
-    cover(site.canopy),
-    why,
-  ]
-}
-
-// A run without types has no such column.
-fn type_column(found: Assessment, names: [Text?]) -> List<Text>? {
-  if not found.types.are_named { return none }
-  names.map(name => found.types.spelling(name))
-}
-
-// The first column is a name, and the rest are figures. Any `types` go between them, and a total
-// has none.
-fn table(header: [Text], rows: [List<Text>], types: List<Text>? = none) -> Text {
-  var lines = [copy header] + rows
-  var alignments =
-    List<unicode.Align>.filled_by(header.size, at => if at == 0 { :left } else { :right })
-  if types is some(names) {
-    lines[0].insert(1, "Type")
-    for at in 0..rows.size { lines[at + 1].insert(1, names.get(at) else "") }
-    alignments.insert(1, :left)
+  Row {
+    names: [stand.name] + found.types.column_for(stand.forest_type),
+    figures: [
+      metres_text(site.centre.x),
+      metres_text(site.centre.y),
+      metres(site.canopy.height),
+      cover(site.canopy),
+      why,
+    ],
   }
+}
 
+// A line of a table. Its names are aligned to the left, and its figures to the right.
+data Row { names: List<Text>, figures: List<Text> }
+
+fn table(header: Row, rows: [Row]) -> Text {
+  alignments =
+    header.names.map(_ => unicode.Align.left) + header.figures.map(_ => unicode.Align.right)
+  lines = [header.names + header.figures] + rows.map(row => row.names + row.figures)
   aligned = unicode.format_table(lines, alignments)
   aligned.lines().map(line => "{line.trim_end()}\n").join("")
 }

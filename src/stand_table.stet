@@ -10,9 +10,7 @@ pub fn text(found: Assessment) -> Text {
 }
 
 fn columns(types: ForestTypes) -> List<Text> {
-  var names: List<Text> = ["stand", "hectares", "m3_per_ha", "volume_m3", "note"]
-  if types.are_named { names.insert(1, "type") }
-  names
+  ["stand"] + types.column("type") + ["hectares", "m3_per_ha", "volume_m3", "note"]
 }
 
 // The row has the stand's own figures, each rounded from the unrounded one.
@@ -51,15 +49,12 @@ fn row(found: Assessment, at: Size) -> List<Text> {
   (stand, types) = (found.stands[at], found.types)
   prove are_enough(plots_of(found.plots, stand.stand.forest_type?.lower_ascii()))
     or types.model_for(stand.stand.forest_type).is_borrowed()
-  var fields: List<Text> = [
-    stand.stand.name,
+  [stand.stand.name] + types.column_for(stand.stand.forest_type) + [
     stand.stand.hectares.to_fixed(2),
     stand.per_hectare.map(estimate => estimate.amount.to_fixed(1)) else "",
     stand.volume().map(estimate => estimate.amount.to_fixed(1)) else "",
     note(stand, types),
   ]
-  if types.are_named { fields.insert(1, types.spelling(stand.stand.forest_type)) }
-  fields
 }
 
 // A spreadsheet would leave a figure with a * out of its sums, so the mark goes here.
