@@ -9,6 +9,32 @@ import ./problem { Problem }
 import ./tally { max_height, min_height }
 import ./transpose
 
+// Where the header has each field that's read, by the LAS 1.4 specification.
+table Field     | at: Size {
+  major_version | 24
+  minor_version | 25
+  points_at     | 96
+  point_format  | 104
+  record_size   | 105
+  short_count   | 107  // 1.4 has `count` in its place
+  x_scale       | 131
+  y_scale       | 139
+  z_scale       | 147
+  x_offset      | 155
+  y_offset      | 163
+  z_offset      | 171
+  east          | 179
+  west          | 187
+  north         | 195
+  south         | 203
+  waveforms_at  | 227  // since 1.3
+  extended_at   | 235  // since 1.4
+  count         | 247  // since 1.4
+}
+
+// The size of the shortest header, which versions 1.0 to 1.2 have.
+const min_header_size = 227
+
 // The size of the longest header, which is version 1.4's.
 pub const max_header_size = 375
 
@@ -41,7 +67,8 @@ pub fn read_header(start: [u8], file_size: Size) -> Header {
     result.points_at + result.count * result.record_size <= file_size
   }
 
-  // Nothing is left over: they end where the file does, or where its header puts other data.
+  // Nothing is left over: they end where the file does, or where its header puts waveforms or
+  // extended records. These claims have the specification's own numbers, so they check `Field` too.
   claim if succeeds {
     end = result.points_at + result.count * result.record_size
     end == file_size
@@ -49,44 +76,57 @@ pub fn read_header(start: [u8], file_size: Size) -> Header {
       or (start[25] == 4 and end == start.load_le64(235))
   }
 
-  // It's read for just as many points as it lists.
+  // It's read for just as many points as it lists, in the field for its version.
   claim if succeeds {
     result.count == if start[25] == 4 { start.load_le64(247) } else { start.load_le32(107) }
   }
 
-  if start.size < 227 { fail Problem("the LAS header is cut short") }
-  minor = start[25]
-  if start[24] != 1 or minor > 4 { fail Problem("only LAS 1.0 to 1.4 can be read") }
+  if start.size < min_header_size { fail Problem("the LAS header is cut short") }
+  minor = start[Field.minor_version.at]
+  if start[Field.major_version.at] != 1 or minor > 4 {
+    fail Problem("only LAS 1.0 to 1.4 can be read")
+  }
 
   header_size = match minor {
     3 => 235
-    4 => 375
-    else => 227
+    4 => max_header_size
+    else => min_header_size
   }
 
   if start.size < header_size { fail Problem("the LAS header is cut short") }
 
-  format = start[104]
+  format = start[Field.point_format.at]
   if format >= 64 {
     fail Problem("it's compressed (LAZ), so convert it to LAS first")
   }
 
   least_size = record_sizes.get(format) else fail Problem("point format {format} is unknown")
 
-  record_size = start.load_le16(105)
+  record_size = start.load_le16(Field.record_size.at)
   if record_size < least_size { fail Problem("the records are too short for their format") }
 
-  points_at = start.load_le32(96)
+  points_at = start.load_le32(Field.points_at.at)
   if points_at < header_size { fail Problem("the points start inside the header") }
 
   // Waveforms and extended records may follow the points. An offset of 0 means that there are none.
   var points_end = file_size
-  if minor >= 3 { points_end = end_before(start.load_le64(227), points_end) }
-  if minor == 4 { points_end = end_before(start.load_le64(235), points_end) }
+  if minor >= 3 {
+    points_end = end_before(start.load_le64(Field.waveforms_at.at), points_end)
+  }
+
+  if minor == 4 {
+    points_end = end_before(start.load_le64(Field.extended_at.at), points_end)
+  }
+
   if points_end < points_at { fail Problem("the file is cut short") }
 
   // Too many records is damage too: a writer that is stopped early never fills in the count.
-  listed = if minor == 4 { start.load_le64(247) } else { u64(start.load_le32(107)) }
+  listed = if minor == 4 {
+    start.load_le64(Field.count.at)
+  } else {
+    u64(start.load_le32(Field.short_count.at))
+  }
+
   count = (points_end - points_at) / record_size
   if listed != u64(count) {
     fail Problem("the header lists {listed} points, but the file holds {count}")
@@ -96,7 +136,9 @@ pub fn read_header(start: [u8], file_size: Size) -> Header {
     fail Problem("part of a record is left over after the points")
   }
 
-  (x, y, z) = (read_axis(start[131..]), read_axis(start[139..]), read_axis(start[147..]))
+  x = read_axis(start, :x_scale, :x_offset)
+  y = read_axis(start, :y_scale, :y_offset)
+  z = read_axis(start, :z_scale, :z_offset)
   Header {
     points_at,
     record_size,
@@ -106,7 +148,7 @@ pub fn read_header(start: [u8], file_size: Size) -> Header {
     y,
     z,
     whole: whole_axes(x, y, z),
-    allowed: read_allowed(start[179..], x, y),
+    allowed: read_allowed(start, x, y),
   }
 }
 
@@ -114,12 +156,17 @@ fn end_before(offset: u64, end: Size) -> Size {
   if 0 < offset < u64(end) { Int(offset) } else { end }
 }
 
-// The header has the three scales and then the three offsets, all in metres.
-fn read_axis(bytes: [u8]) -> Axis {
-  require bytes.size >= 32
+// Reads a scale, an offset or a bound.
+fn read_metres(start: [u8], field: Field) -> F64 {
+  require start.size >= field.at + 8
 
-  scale = F64.from_bits(bytes.load_le64(0))
-  offset = F64.from_bits(bytes.load_le64(24))
+  F64.from_bits(start.load_le64(field.at))
+}
+
+fn read_axis(start: [u8], scale_field: Field, offset_field: Field) -> Axis {
+  require start.size >= scale_field.at + 8, start.size >= offset_field.at + 8
+
+  (scale, offset) = (read_metres(start, scale_field), read_metres(start, offset_field))
   if not (0.0 < scale <= 1.0 and offset.abs() <= F64(max_metres)) {
     fail Problem("the header's scales or offsets are damaged")
   }
@@ -131,12 +178,11 @@ fn read_axis(bytes: [u8]) -> Axis {
 // float's error from refusing one that's exactly 1 m out.
 const bounds_margin = 1000.001
 
-// The header has the greatest and then the least x, and the same for y, all in metres.
-fn read_allowed(bytes: [u8], x: Axis, y: Axis) -> Bounds {
-  require bytes.size >= 32
+fn read_allowed(start: [u8], x: Axis, y: Axis) -> Bounds {
+  require start.size >= min_header_size
 
-  (east, west) = (F64.from_bits(bytes.load_le64(0)), F64.from_bits(bytes.load_le64(8)))
-  (north, south) = (F64.from_bits(bytes.load_le64(16)), F64.from_bits(bytes.load_le64(24)))
+  (west, east) = (read_metres(start, :west), read_metres(start, :east))
+  (south, north) = (read_metres(start, :south), read_metres(start, :north))
   (least, most) = (Int(i32.min_value()), Int(i32.max_value()))
   if [west, east, south, north].all(bound => bound == 0.0) {
     return Bounds { west: least, east: most, south: least, north: most }
@@ -187,7 +233,10 @@ inline fn Header.position(self, record: [u8]) -> Position {
 
 // Bytes that were never written read as zeros, which would be ground points at the header's offset.
 // One record of zeros may be a real point, so this looks for two together. To save time it tries
-// only every 16th pair, which still finds any 17 in a row.
+// only every 16th pair, which still finds any 17 in a row among `records`.
+//
+// In a whole file it can take 19 records' worth of zeros: one more where a pair is split between
+// two calls, and another if they start inside a record. NOTES.md rounds that up, and promises 20.
 pub fn Header.refuse_zeros(self, records: [u8]) {
   for stretch in records.chunks(16 * Int(@record_size)) {
     if stretch.slice(0, 2 * Int(@record_size)) is some(pair) and pair.all(byte => byte == 0) {
