@@ -44,6 +44,21 @@ const record_sizes = [20, 28, 26, 34, 57, 63, 30, 36, 38, 59, 67]
 // A record's number stands for `number * scale + offset` millimetres.
 data Axis { scale: F64, offset: F64 }
 
+// A rectangle in the numbers that records hold for x and y, before an Axis makes millimetres of
+// them. It includes its edges.
+data RawBounds { least_x: Int, most_x: Int, least_y: Int, most_y: Int }
+
+inline fn RawBounds.has(self, x: i32, y: i32) -> Bool {
+  @least_x <= x <= @most_x and @least_y <= y <= @most_y
+}
+
+fn RawBounds.covers(self, other: RawBounds) -> Bool {
+  @least_x <= other.least_x
+    and other.most_x <= @most_x
+    and @least_y <= other.least_y
+    and other.most_y <= @most_y
+}
+
 pub type Header {
   pub readonly points_at: u32,
   pub readonly record_size: u16,
@@ -53,7 +68,7 @@ pub type Header {
   y: Axis,
   z: Axis,
   whole: WholeAxes?,
-  allowed: Bounds,  // the numbers that a record may have for x and y
+  allowed: RawBounds,  // A record outside these shows that the file is damaged.
 } where record_size >= 20
 
 pub fn is_las(start: [u8]) -> Bool { start.starts_with("LASF") }
@@ -178,26 +193,26 @@ fn read_axis(start: [u8], scale_field: Field, offset_field: Field) -> Axis {
 // float's error from refusing one that's exactly 1 m out.
 const bounds_margin = 1000.001
 
-fn read_allowed(start: [u8], x: Axis, y: Axis) -> Bounds {
+fn read_allowed(start: [u8], x: Axis, y: Axis) -> RawBounds {
   require start.size >= min_header_size
 
   (west, east) = (read_metres(start, :west), read_metres(start, :east))
   (south, north) = (read_metres(start, :south), read_metres(start, :north))
   (least, most) = (Int(i32.min_value()), Int(i32.max_value()))
   if [west, east, south, north].all(bound => bound == 0.0) {
-    return Bounds { west: least, east: most, south: least, north: most }
+    return RawBounds { least_x: least, most_x: most, least_y: least, most_y: most }
   }
 
   // These are inside out, so they hold no record.
   if [west, east, south, north].any(bound => bound.is_nan()) {
-    return Bounds { west: most, east: least, south: most, north: least }
+    return RawBounds { least_x: most, most_x: least, least_y: most, most_y: least }
   }
 
-  Bounds {
-    west: x.number_at(west * 1000.0 - bounds_margin).ceil().to_int_clamped(),
-    east: x.number_at(east * 1000.0 + bounds_margin).floor().to_int_clamped(),
-    south: y.number_at(south * 1000.0 - bounds_margin).ceil().to_int_clamped(),
-    north: y.number_at(north * 1000.0 + bounds_margin).floor().to_int_clamped(),
+  RawBounds {
+    least_x: x.number_at(west * 1000.0 - bounds_margin).ceil().to_int_clamped(),
+    most_x: x.number_at(east * 1000.0 + bounds_margin).floor().to_int_clamped(),
+    least_y: y.number_at(south * 1000.0 - bounds_margin).ceil().to_int_clamped(),
+    most_y: y.number_at(north * 1000.0 + bounds_margin).floor().to_int_clamped(),
   }
 }
 
@@ -245,10 +260,23 @@ pub fn Header.refuse_zeros(self, records: [u8]) {
   }
 }
 
-spec fn Header.allows(self, record: Int, bytes: [u8]) -> Bool {
+spec fn Header.lies_within(self, bounds: RawBounds, record: Int, bytes: [u8]) -> Bool {
   at = record * @record_size
   0 <= at <= bytes.size - 8
-    and @allowed.has(i32.wrap(bytes.load_le32(at)), i32.wrap(bytes.load_le32(at + 4)))
+    and bounds.least_x <= i32.wrap(bytes.load_le32(at)) <= bounds.most_x
+    and bounds.least_y <= i32.wrap(bytes.load_le32(at + 4)) <= bounds.most_y
+}
+
+spec fn Header.allows(self, record: Int, bytes: [u8]) -> Bool {
+  @lies_within(@allowed, record, bytes)
+}
+
+inline fn Header.refuse_outside(self, record: [u8]) {
+  require record.size >= 20
+
+  if not @allowed.has(i32.wrap(record.load_le32(0)), i32.wrap(record.load_le32(4))) {
+    fail Problem("a record at {@position(record).text()} is over 1 m outside the header's bounds")
+  }
 }
 
 // Replaces the points with those of the first `count` records, or fails if one is too far outside
@@ -262,8 +290,18 @@ pub fn Header.decode(self, bytes: [u8], count: Size, edit points: Points) {
   claim succeeds == every record in 0..count { @allows(record, bytes) }
 
   is_full = count == batch_size and count * @record_size + transpose.span <= bytes.size
-  if is_full and @whole is some(axes) and @decode_in_lanes(bytes, axes, edit points) { return }
-  @decode_singly(bytes, count, edit points)
+  if is_full
+      and @whole is some(axes)
+      and @decode_in_lanes(bytes, axes, edit points) is some(extent) {
+    if @allowed.covers(extent) { return }
+
+    // The file is damaged, and this finds the record to name.
+    for next in 0..count {
+      @refuse_outside(bytes[next * @record_size..][..@record_size])
+    }
+  } else {
+    @decode_singly(bytes, count, edit points)
+  }
 }
 
 fn Header.decode_singly(self, bytes: [u8], count: Size, edit points: Points) {
@@ -274,11 +312,7 @@ fn Header.decode_singly(self, bytes: [u8], count: Size, edit points: Points) {
   points.clear()
   for next in 0..count {
     record = bytes[next * @record_size..][..@record_size]
-    numbers = Position { x: i32.wrap(record.load_le32(0)), y: i32.wrap(record.load_le32(4)) }
-    if not @allowed.is_near(numbers, 0) {
-      fail Problem("a record at {@position(record).text()} is over 1 m outside the header's bounds")
-    }
-
+    @refuse_outside(record)
     if @is_noise(record.load_le16(15)) {
       points.set_aside.noise += 1
     } else {
@@ -373,16 +407,21 @@ proof fn flags_of_record(header: Header, bytes: [u8], at: Int) {
     == header.is_noise(bytes.load_le16(at + 15))
 }
 
-// Returns false, and leaves nonsense in `points`, if they don't all fit in the batch's square, or
-// aren't all allowed.
-simd fn Header.decode_in_lanes(self, bytes: [u8], axes: WholeAxes, edit points: Points) -> Bool {
+// Returns the extent of all the records, even those that are set aside. If they're too spread out
+// to fit in the batch's square, it returns none and leaves nonsense in `points`.
+simd fn Header.decode_in_lanes(
+  self,
+  bytes: [u8],
+  axes: WholeAxes,
+  edit points: Points,
+) -> RawBounds? {
   require batch_size * Int(@record_size) + transpose.span <= bytes.size
-  claim if result { points.is_sound() and points.strays.is_empty() }
-  claim if result {
-    every record in 0..batch_size { @allows(record, bytes) }
+  claim if result is not none { points.is_sound() and points.strays.is_empty() }
+  claim if result is some(extent) {
+    every record in 0..batch_size { @lies_within(extent, record, bytes) }
   }
 
-  claim if result {
+  claim if result is not none {
     every slot in 0..batch_size {
       record = @record_for(slot, bytes)
       points.x(slot) == axes.x.millimetres(record.x)
@@ -469,7 +508,7 @@ simd fn Header.decode_in_lanes(self, bytes: [u8], axes: WholeAxes, edit points: 
     (south, north) = (min(south, souths[k]), max(north, norths[k]))
   }
 
-  bounds = Bounds {
+  in_millimetres = Bounds {
     west: axes.x.millimetres(west),
     east: axes.x.millimetres(east),
     south: axes.y.millimetres(south),
@@ -478,23 +517,20 @@ simd fn Header.decode_in_lanes(self, bytes: [u8], axes: WholeAxes, edit points: 
 
   prove every slot in 0..batch_size {
     record = @record_for(slot, bytes)
-    bounds.has(axes.x.millimetres(record.x), axes.y.millimetres(record.y))
+    in_millimetres.has(axes.x.millimetres(record.x), axes.y.millimetres(record.y))
   } by {
     prove west <= @record_for(slot, bytes).x <= east
       and south <= @record_for(slot, bytes).y <= north
   }
 
-  numbers = Bounds { west, east, south, north }
-  prove every record in 0..batch_size {
-    if @allowed.covers(numbers) { @allows(record, bytes) }
-  } by {
+  extent = RawBounds { least_x: west, most_x: east, least_y: south, most_y: north }
+  prove every record in 0..batch_size { @lies_within(extent, record, bytes) } by {
     slot = record % rows * lanes + record / rows
     prove 0 <= slot < batch_size and slot % lanes * rows + slot / lanes == record
-    prove numbers.has(@record_for(slot, bytes).x, @record_for(slot, bytes).y)
+    prove west <= @record_for(slot, bytes).x <= east
+      and south <= @record_for(slot, bytes).y <= north
   }
 
-  points.mark_filled(corner, bounds, SetAside {
-    noise: noise.sum(),
-    impossible: batch_size - noise.sum() - kept.sum(),
-  }) and @allowed.covers(numbers)
+  set_aside = SetAside { noise: noise.sum(), impossible: batch_size - noise.sum() - kept.sum() }
+  if points.mark_filled(corner, in_millimetres, set_aside) { extent } else { none }
 }

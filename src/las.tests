@@ -171,7 +171,9 @@ test "the vector code gives the points that the plain code does" (seed: u32) {
   file = random_batch(edit rng)
   header = read_header(file[..max_header_size], file.size)
   bytes = file[header.points_at..]
-  expect header.decode_in_lanes(bytes, header.whole else panic("the scales are whole"), edit fast)
+  axes = header.whole else panic("the scales are whole")
+  expect header.decode_in_lanes(bytes, axes, edit fast) is some(extent)
+    and header.allowed.covers(extent)
 
   header.decode_singly(bytes, batch_size, edit plain)
   expect points_in(fast) == points_in(plain) and fast.set_aside == plain.set_aside

@@ -1,7 +1,7 @@
 // Plain ways for tests to look at single points and cells.
 import ./cell_store { CellStore }
 import ./cells { Cells }
-import ./grid { Cell }
+import ./grid { Bounds, Cell }
 import ./points { Point, Points, batch_size, lanes, rows }
 import ./stands { StandMap }
 import ./tally { Tally }
@@ -17,7 +17,7 @@ pub fn points_in(batch: Points) -> List<Point> {
 // Windows and plots go by a batch's bounds, so those have to have each point that's in a slot.
 pub fn is_within_bounds(batch: Points) -> Bool {
   every slot in 0..batch_size {
-    batch.in_slot(slot).map(point => batch.bounds.is_near(point.position, 0)) else true
+    batch.in_slot(slot).map(point => batch.bounds.covers(Bounds.at(point.position))) else true
   }
 }
 
