@@ -1,13 +1,13 @@
 import random
 import ./assessment { MeasuredCell, StandResult }
-import ./fit { Sample }
 import ./grid { Cell, Grid, Span }
+import ./made_up_plots { flat_canopy, plot_result }
 import ./model { Model }
-import ./plots { Circle, Plot, PlotResult }
+import ./plots { Circle }
 import ./stands { Stand }
 
-fn canopy_of(metres: Length) -> Canopy {
-  Canopy { cover: if metres == 0 { 0 } else { 8000 }, height: metres * 100, spread: 0 }
+fn wooded_or_bare(metres: Length) -> Canopy {
+  flat_canopy(metres, if metres == 0 { 0 } else { 8000 })
 }
 
 type Length = Int where 0 <= it <= 50
@@ -16,22 +16,18 @@ type Length = Int where 0 <= it <= 50
 // and each is at the centre of the cell in `plot_column`.
 fn woodland(heights: [Length], plot_column: Int = -5) -> Assessment {
   twenty_metres = Grid { metres: 20 }
-  samples =
-    [10, 12, 30].map(metres => Sample { canopy: canopy_of(metres), m3_per_ha: 10.0 * F64(metres) })
   circle = Circle {
     centre: twenty_metres.centre(Cell { row: 0, column: plot_column }),
     radius: 9000,
   }
 
-  cells = heights.map(metres => MeasuredCell(canopy_of(metres)))
+  cells = heights.map(metres => MeasuredCell(wooded_or_bare(metres)))
   stand = Stand { name: "S", hectares: 1.0, cell_count: cells.size }
   Assessment(
     twenty_metres,
-    samples.map(sample => PlotResult {
-      plot: Plot { name: "P", circle, m3_per_ha: sample.m3_per_ha },
-      points: 1,
-      canopy: sample.canopy,
-    }),
+    [10, 12, 30].map(
+      metres => plot_result(wooded_or_bare(metres), 10.0 * F64(metres), circle: circle)
+    ),
     [stand],
     _ => (cells, [Span { row: 0, first: 0, end: cells.size }]),
   )
@@ -198,24 +194,15 @@ fn random_canopy(edit rng: random.Rng) -> Canopy {
 // One in four has no wooded plot.
 fn random_woodland(edit rng: random.Rng, types: [Text?]) -> Assessment {
   max_cover = if rng.below(4) == 0 { 999 } else { 10_000 }
-  samples = List.filled_by(3 + rng.below(12), at => {
-    drawn = if at < 3 { canopy_of(10 + at) } else { random_canopy(edit rng) }
-    Sample {
-      canopy: Canopy { ..drawn, cover: min(drawn.cover, max_cover) },
-      m3_per_ha: F64(rng.below(900)),
-    }
-  })
-
-  plots = samples.map(sample => {
+  plots = List.filled_by(3 + rng.below(12), at => {
+    drawn = if at < 3 { wooded_or_bare(10 + at) } else { random_canopy(edit rng) }
     centre = Position { x: 1000 * rng.below(400), y: 1000 * rng.below(200) }
-    plot = Plot {
-      name: "P",
-      circle: Circle { centre, radius: 15_000 },
-      m3_per_ha: sample.m3_per_ha,
-      forest_type: types[rng.below(types.size)],
-    }
-
-    PlotResult { plot, points: 1, canopy: sample.canopy }
+    plot_result(
+      Canopy { ..drawn, cover: min(drawn.cover, max_cover) },
+      F64(rng.below(900)),
+      types[rng.below(types.size)],
+      Circle { centre, radius: 15_000 },
+    )
   })
 
   measured = List.filled_by(4, stand => {

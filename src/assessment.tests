@@ -1,5 +1,6 @@
 import ./grid { Position }
 import ./lookups { stands_by_cell }
+import ./made_up_plots { flat_canopy, plot_result }
 import ./plots { Circle }
 import ./points { Points }
 import ./stands
@@ -46,20 +47,12 @@ test "each measured cell knows its place, whichever cells have too few points" (
   }
 }
 
-fn typed_plot(forest_type: Str, metres: Int, m3_per_ha: F64) -> PlotResult {
-  PlotResult {
-    plot: Plot { ..plot_at(0), m3_per_ha, forest_type },
-    points: 1,
-    canopy: Canopy { cover: 10_000, height: 100 * metres, spread: 0 },
-  }
-}
-
 test "one canopy is valued by each stand's type, and a borrowed value marks the total" {
   found = Assessment(
     ten_metres,
     [10, 20, 30].flat_map(metres => [
-      typed_plot("fir", metres, 20.0 * F64(metres)),
-      typed_plot("oak", metres, 10.0 * F64(metres)),
+      plot_result(flat_canopy(metres, full_cover), 20.0 * F64(metres), "fir"),
+      plot_result(flat_canopy(metres, full_cover), 10.0 * F64(metres), "oak"),
     ]),
     ["Oak", "fir", "yew"].map(forest_type => Stand {
       name: "S",
@@ -67,10 +60,7 @@ test "one canopy is valued by each stand's type, and a borrowed value marks the 
       cell_count: 1,
       forest_type,
     }),
-    row => (
-      [MeasuredCell(Canopy { cover: 10_000, height: 2000, spread: 0 })],
-      [Span { row, first: 0, end: 1 }],
-    ),
+    row => ([MeasuredCell(flat_canopy(20, full_cover))], [Span { row, first: 0, end: 1 }]),
   )
   expect found.stands.map(stand => stand.volume()?.text() else "-") == ["200 ", "400 ", "300*"]
   expect found.total()?.volume.text() == "900*"
@@ -80,8 +70,9 @@ test "the types add up to the total" (drawn: List<(u8, Canopy?, u8)>) {
   names = ["fir", "FIR", "oak", "yew"]
   found = Assessment(
     ten_metres,
-    [10, 20, 30].map(metres => typed_plot("fir", metres, 20.0 * F64(metres)))
-      + [typed_plot("oak", 20, 100.0)],
+    [10, 20, 30].map(
+      metres => plot_result(flat_canopy(metres, full_cover), 20.0 * F64(metres), "fir")
+    ) + [plot_result(flat_canopy(20, full_cover), 100.0, "oak")],
     drawn.map(((n, _, area)) => Stand {
       name: "S",
       hectares: 1.0 + F64(area),

@@ -1,9 +1,9 @@
 import csv
 import ./canopy { hundredths_text }
 import ./cells { Cells }
-import ./grid { Position, metres_text }
+import ./grid { metres_text }
 import ./lookups { stands_by_cell, store_of, tallies_in }
-import ./plots { Circle, Plot, PlotResult }
+import ./made_up_plots { plot_result }
 import ./stands { Stand }
 import ./tally { Height, SmallTally }
 
@@ -75,15 +75,6 @@ const stand_list = """
   ASH,Far,"POLYGON ((0 900, 9 900, 9 909, 0 900))"
   """
 
-fn plot(forest_type: Text?, cover: Int, height: Int, spread: Int, m3_per_ha: F64) -> PlotResult {
-  circle = Circle { centre: Position { x: 0, y: 0 }, radius: 9000 }
-  PlotResult {
-    plot: Plot { name: "P", circle, m3_per_ha, forest_type },
-    points: 2,
-    canopy: Canopy { cover, height, spread },
-  }
-}
-
 test "the map's rows are the plain version's" (
   places: List<(i8, i8, List<Height>)>,
   is_odd: Bool,
@@ -99,10 +90,10 @@ test "the map's rows are the plain version's" (
   stand_map = stands.parse(stand_list, grid, if is_typed { "kind" } else { none })
   (ash, yew): (Text?, Text?) = if is_typed { ("Ash", "yew") } else { (none, none) }
   measured = [
-    plot(ash, 2000, 300, 0, 17.0),
-    plot(ash, 7000, 2000, 500, 333.0),
-    plot(ash, 10_000, 9000, 4000, 4000.0),
-    plot(yew, 7000, 2000, 500, 900.0),
+    plot_result(Canopy { cover: 2000, height: 300, spread: 0 }, 17.0, ash),
+    plot_result(Canopy { cover: 7000, height: 2000, spread: 500 }, 333.0, ash),
+    plot_result(Canopy { cover: 10_000, height: 9000, spread: 4000 }, 4000.0, ash),
+    plot_result(Canopy { cover: 7000, height: 2000, spread: 500 }, 900.0, yew),
   ]
   types = ForestTypes(measured, stand_map.stands)
 

@@ -1,5 +1,7 @@
+import ./made_up_plots { flat_canopy }
+
 fn sample(metres: Int, m3_per_ha: F64) -> Sample {
-  Sample { canopy: Canopy { cover: 5000, height: metres * 100, spread: 0 }, m3_per_ha }
+  Sample { canopy: flat_canopy(metres), m3_per_ha }
 }
 
 fn is_near(fit: Fit, a: F64, b: F64) -> Bool { (fit.a - a).abs() + (fit.b - b).abs() < 1e-9 }

@@ -1,22 +1,18 @@
-import ./grid { Position }
-import ./plots { Circle, Plot }
-
-fn plot(forest_type: Text?, canopy: Canopy?, m3_per_ha: F64 = 100.0) -> PlotResult {
-  circle = Circle { centre: Position { x: 0, y: 0 }, radius: 9000 }
-  PlotResult { plot: Plot { name: "P", circle, m3_per_ha, forest_type }, points: 1, canopy }
-}
+import ./made_up_plots { flat_canopy, plot_result }
 
 fn stand(forest_type: Text?) -> Stand { Stand { name: "S", hectares: 1.0, forest_type } }
 
-fn wooded(metres: Int) -> Canopy { Canopy { cover: 5000, height: 100 * metres, spread: 0 } }
-
 fn three_plots(forest_type: Text?) -> List<PlotResult> {
-  [10, 20, 30].map(metres => plot(forest_type, wooded(metres), 10.0 * F64(metres)))
+  [10, 20, 30].map(metres => plot_result(flat_canopy(metres), 10.0 * F64(metres), forest_type))
 }
 
 test "types are ordered and spelled as they first appear in the stands, and then in the plots" {
   types = ForestTypes(
-    [plot("Yew", none), plot("YEW", none), plot("Épicéa", none)] + three_plots("FIR"),
+    [
+      plot_result(none, forest_type: "Yew"),
+      plot_result(none, forest_type: "YEW"),
+      plot_result(none, forest_type: "Épicéa"),
+    ] + three_plots("FIR"),
     [stand("Oak"), stand("fir"), stand("oak"), stand("épicéa")],
   )
   expect types.by_key.map((_, each_type) => "{types.spelling(each_type.name)} {each_type.stands}")
@@ -26,21 +22,21 @@ test "types are ordered and spelled as they first appear in the stands, and then
 
 test "a type borrows until three of its plots have canopy and enough points" {
   (third, borrows) = each(
-    (plot("oak", none), true),
-    (plot("oak", Canopy { cover: 0, height: 0, spread: 0 }), true),
-    (plot("ash", wooded(30)), true),
-    (plot("OAK", wooded(30)), false),
-    (plot("oak", Canopy { ..wooded(30), cover: 500 }), false),
+    (plot_result(none, forest_type: "oak"), true),
+    (plot_result(flat_canopy(0, cover: 0), forest_type: "oak"), true),
+    (plot_result(flat_canopy(30), forest_type: "ash"), true),
+    (plot_result(flat_canopy(30), forest_type: "OAK"), false),
+    (plot_result(flat_canopy(30, cover: 500), forest_type: "oak"), false),
   )
   types = ForestTypes(three_plots("fir") + three_plots("oak")[..2] + [third], [stand("oak")])
-  expect types.model_for("oak").per_hectare(wooded(15)).is_marked == borrows
+  expect types.model_for("oak").per_hectare(flat_canopy(15)).is_marked == borrows
 }
 
 test "ground in no stand borrows just when the types are named" {
   name: Text? = each(none, "fir")
   types = ForestTypes(three_plots(name), [stand(name)])
   expect types.are_named == (name == "fir")
-  expect types.model_outside_stands().per_hectare(wooded(20)).text()
+  expect types.model_outside_stands().per_hectare(flat_canopy(20)).text()
     == if name is none { "200 " } else { "200*" }
 }
 
@@ -49,8 +45,8 @@ test "a type has the model of just its plots, or else the marked fit of all" (
   cell: Canopy,
 ) {
   names = ["fir", "Fir", "oak", "OAK", "ash"]
-  plots =
-    drawn.map(((n, canopy, volume)) => plot(names[n % 5], canopy, F64(volume))) + three_plots("fir")
+  plots = drawn.map(((n, canopy, volume)) => plot_result(canopy, F64(volume), names[n % 5]))
+    + three_plots("fir")
   types = ForestTypes(plots, [stand("ash"), stand("elm")])
   all = Model(plots.filter_map(result => result.sample()))
   for name in names[..] + ["elm"] {

@@ -1,13 +1,13 @@
-fn canopy_of(metres: Int) -> Canopy { Canopy { cover: 5000, height: metres * 100, spread: 0 } }
+import ./made_up_plots { flat_canopy }
 
 fn sample(metres: Int) -> Sample {
-  Sample { canopy: canopy_of(metres), m3_per_ha: 10.0 * F64(metres) }
+  Sample { canopy: flat_canopy(metres), m3_per_ha: 10.0 * F64(metres) }
 }
 
 test "only an estimate beyond the plots is marked, and its mark survives a sum" {
   model = Model([sample(10), sample(20), sample(30)])
-  inside = model.per_hectare(canopy_of(30))
-  outside = model.per_hectare(canopy_of(31))
+  inside = model.per_hectare(flat_canopy(30))
+  outside = model.per_hectare(flat_canopy(31))
   expect inside.text() == "300 " and outside.text() == "310*"
   expect Estimate.total([inside, inside]).times(10.0).text() == "6,000 "
   expect Estimate.total([inside, outside]).times(10.0).text() == "6,100*"
