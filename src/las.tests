@@ -1,6 +1,9 @@
 import random
 import ./grid { Position }
-import ./las_files { Record, las_file, with_bounds }
+import ./las_files {
+  Appendix, Bound, Coordinate, Record, append, las_file, set_bound, set_offset, set_scale,
+  with_bounds,
+}
 import ./lookups { is_within_bounds, points_in }
 import ./points { SetAside }
 
@@ -47,10 +50,10 @@ test "coordinates are read exactly, as integer arithmetic gives them" (raw: List
 }
 
 test "waveforms and extended records after the points aren't points" {
-  (minor, offset_at) = each((3, 227), (4, 227), (4, 235))
+  (minor, appendix) =
+    each((3, Appendix.waveforms), (4, Appendix.waveforms), (4, Appendix.extended_records))
   var file = las_file(records, minor: u8(minor), format: if minor == 3 { 4 } else { 6 })
-  file.store_le64(offset_at, u64(file.size))
-  file.grow_by(100, 0)
+  append(edit file, appendix, 100)
   expect points_in(read(file)).map(point => point.height) == [1825, -3]
 }
 
@@ -72,12 +75,12 @@ fn bounded(some_records: [Record]) -> List<u8> {
 }
 
 test "a bound that isn't a number holds no record, but the height's are ignored" {
-  at = each(0..6)
+  (bound, not_a_number) = (each(Bound.all), F64.from_bits(u64.max_value()))
   var file = bounded(records), empty = bounded([])
-  file.store_le64(179 + 8 * at, u64.max_value())
-  empty.store_le64(179 + 8 * at, u64.max_value())
+  set_bound(edit file, bound, not_a_number)
+  set_bound(edit empty, bound, not_a_number)
   expect points_in(read(empty)).is_empty()
-  if at < 4 {
+  if bound is not :top | :bottom {
     expect read(file) fails Problem { .. }
   } else {
     expect points_in(read(file)).size == 2
@@ -85,19 +88,19 @@ test "a bound that isn't a number holds no record, but the height's are ignored"
 }
 
 test "the bounds are skipped only if all four are zero" {
-  at = 179 + 8 * each(0..4)
+  bound: Bound = each(:east, :west, :north, :south)
   var file = las_file(records)
-  file.store_le64(211, (90.0).bits())
-  file.store_le64(at, (-0.0).bits())
+  set_bound(edit file, :top, 90.0)
+  set_bound(edit file, bound, -0.0)
   expect points_in(read(file)).size == 2
-  file.store_le64(at, (0.0001).bits())
+  set_bound(edit file, bound, 0.0001)
   expect read(file) fails Problem { .. }
 }
 
 test "the margin is 1 m even in a file that's finer than a millimetre" {
   (x, is_within) = each((-10_000, true), (-10_001, false), (210_000, true), (210_001, false))
   var file = bounded([Record { x: i32(x), y: 0, z: 0 }])
-  file.store_le64(131, (0.0001).bits())
+  set_scale(edit file, :x, 0.0001)
   if is_within {
     expect points_in(read(file)).size == 1
   } else {
@@ -113,8 +116,6 @@ test "a damaged header is refused" {
     (104, 11, "point format 11 is unknown"),
     (105, 27, "the records are too short for their format"),
     (107, 0, "the header lists 0 points, but the file holds 6"),
-    (138, 0xff, "the header's scales or offsets are damaged"),
-    (162, 0x7f, "the header's scales or offsets are damaged"),
   )
 
   var file = las_file(records)
@@ -127,6 +128,18 @@ test "a damaged header is refused" {
   panic("the file was accepted")
 }
 
+test "a scale or an offset that no survey has is refused" {
+  var file = las_file(records)
+  axis = each(Coordinate.all)
+  if each(true, false) {
+    set_scale(edit file, axis, -1e306)
+  } else {
+    set_offset(edit file, axis, 1e304)
+  }
+
+  expect read(file) fails Problem { message: "the header's scales or offsets are damaged" }
+}
+
 test "no damage makes the reader panic" (changes: List<(u16, u8)>) {
   var file = las_file(records, minor: 4, format: 6)
   for (at, byte) in changes { file[Int(at) % file.size] = byte }
@@ -135,8 +148,8 @@ test "no damage makes the reader panic" (changes: List<(u16, u8)>) {
 
 test "a scale that isn't a whole number of millimetres" {
   var file = las_file([Record { x: 2_000_000_003, y: 0, z: 7996 }])
-  file.store_le64(131, (0.00025).bits())
-  file.store_le64(147, (0.00025).bits())
+  set_scale(edit file, :x, 0.00025)
+  set_scale(edit file, :z, 0.00025)
   expect points_in(read(file)).map(point => point.position)[0].x == 1_000_000_001
   expect points_in(read(file)).map(point => point.height) == [199]
 }
@@ -155,12 +168,9 @@ fn random_batch(edit rng: random.Rng) -> List<u8> {
   })
 
   var file = las_file(batch, 4, u8(rng.below(11)), rng.below(3))
-  for axis in 0..3 {
-    file.store_le64(131 + 8 * axis, [0.001, 0.01, 0.025, 0.1, 1.0][rng.below(5)].bits())
-    file.store_le64(
-      155 + 8 * axis,
-      [0.0, 0.0, -3.0, 0.0004, 17.1236, 512_000.123][rng.below(6)].bits(),
-    )
+  for axis in Coordinate.all {
+    set_scale(edit file, axis, [0.001, 0.01, 0.025, 0.1, 1.0][rng.below(5)])
+    set_offset(edit file, axis, [0.0, 0.0, -3.0, 0.0004, 17.1236, 512_000.123][rng.below(6)])
   }
 
   file

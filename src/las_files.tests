@@ -21,9 +21,9 @@ pub fn las_file(
   file.store_le16(105, u16(record_size))
   if minor == 4 { file.store_le64(247, u64(records.size)) }
   if format < 6 { file.store_le32(107, u32(records.size)) }
-  for at, number in [0.01, 0.01, 0.01, 500_000.0, 4_000_000.0, 0.0] {
-    file.store_le64(131 + 8 * at, number.bits())
-  }
+  for axis in Coordinate.all { set_scale(edit file, axis, 0.01) }
+  set_offset(edit file, :x, 500_000.0)
+  set_offset(edit file, :y, 4_000_000.0)
 
   for record in records {
     var bytes = List.filled(record_size, u8(0xff))
@@ -40,8 +40,36 @@ pub fn las_file(
   file
 }
 
+pub type Coordinate = x | y | z
+
+pub fn set_scale(edit file: [u8], axis: Coordinate, metres: F64) {
+  file.store_le64(131 + 8 * Int(axis), metres.bits())
+}
+
+pub fn set_offset(edit file: [u8], axis: Coordinate, metres: F64) {
+  file.store_le64(155 + 8 * Int(axis), metres.bits())
+}
+
+// These are in the header's order.
+pub type Bound = east | west | north | south | top | bottom
+
+pub fn set_bound(edit file: [u8], bound: Bound, metres: F64) {
+  file.store_le64(179 + 8 * Int(bound), metres.bits())
+}
+
 // The bounds are in metres. `las_file` leaves them at zero, which means that there are none.
 pub fn with_bounds(take file: List<u8>, west: F64, east: F64, south: F64, north: F64) -> List<u8> {
-  for at, bound in [east, west, north, south] { file.store_le64(179 + 8 * at, bound.bits()) }
+  set_bound(edit file, :west, west)
+  set_bound(edit file, :east, east)
+  set_bound(edit file, :south, south)
+  set_bound(edit file, :north, north)
   file
+}
+
+// What may follow the points. Waveforms came with LAS 1.3, and extended records with 1.4.
+pub type Appendix = waveforms | extended_records
+
+pub fn append(edit file: List<u8>, appendix: Appendix, size: Size) {
+  file.store_le64(227 + 8 * Int(appendix), u64(file.size))
+  file.grow_by(size, 0)
 }

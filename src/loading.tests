@@ -1,7 +1,7 @@
 import random
 import system { FakeDisk }
 import ./grid { Cell }
-import ./las_files { Record, las_file, with_bounds }
+import ./las_files { Coordinate, Record, las_file, set_offset, set_scale, with_bounds }
 import ./lookups { tallies_in }
 import ./tally { Tally }
 import ./xyz
@@ -176,9 +176,9 @@ test "a LAS file is read just when no record of any kind, anywhere, is over 1 m 
   edges = [east - 1000, east + 1000, north - 1000, north + 1000].map(cm => F64(cm) / 100.0)
   var bytes =
     with_bounds(las_file(records, 4, u8(rng.below(11))), edges[0], edges[1], edges[2], edges[3])
-  for axis, offset in [east, north] {
-    if is_finer { bytes.store_le64(131 + 8 * axis, (0.0025).bits()) }
-    bytes.store_le64(155 + 8 * axis, (F64(offset) / 100.0).bits())
+  for (axis, offset) in [(Coordinate.x, east), (Coordinate.y, north)] {
+    if is_finer { set_scale(edit bytes, axis, 0.0025) }
+    set_offset(edit bytes, axis, F64(offset) / 100.0)
   }
 
   expect (read_in_parts(bytes, [700, 2100, 2100][rng.below(3)]) is :tallies(_))

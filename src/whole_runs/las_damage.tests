@@ -1,6 +1,6 @@
 // LAS files that are cut short, zeroed or garbled.
 import server/scenarios { CommandResult, read_file, write_file }
-import /src/las_files { Record, las_file, with_bounds }
+import /src/las_files { Coordinate, Record, las_file, set_offset, set_scale, with_bounds }
 import ./helpers { csv_header, refusal, run_canopy, survey, with_tool }
 import ./woods { open_ended_wood }
 
@@ -33,9 +33,9 @@ test "a LAS file whose download left zeros at its end is refused" with scenarios
 fn las_in_metres(points: [(i32, i32, i32, u8)]) -> List<u8> {
   records = points.map(((x, y, z, class)) => Record { x: 256 * x, y: 256 * y, z: 256 * z, class })
   var file = las_file(records, minor: 4, format: 0)
-  for axis in 0..3 {
-    file.store_le64(131 + 8 * axis, (1.0 / 256.0).bits())
-    file.store_le64(155 + 8 * axis, 0)
+  for axis in Coordinate.all {
+    set_scale(edit file, axis, 1.0 / 256.0)
+    set_offset(edit file, axis, 0.0)
   }
 
   file
