@@ -235,7 +235,7 @@ test "the suggestions are the plain version's" (seed: u32) {
   }
 }
 
-test "so they are for each type, whether it has no plots, a few or enough" (seed: u32) {
+test "each type's suggestions are the plain version's, with no plots, a few or enough" (seed: u32) {
   var rng = random.new(seed)
   found = random_woodland(edit rng, ["fir", "FIR", "oak", "ash"])
   for limit in [7, 100] {

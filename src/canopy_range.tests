@@ -20,7 +20,7 @@ test "including a plot gives the range of all the plots" (a: Canopy, b: Canopy, 
   expect CanopyRange.of([a, b]).including(c) == CanopyRange.of([a, b, c])
 }
 
-test "so it does for wooded cells, even if it's the first wooded plot" (
+test "including a plot gives wooded cells their range too, even if it's the first wooded plot" (
   plots: List<Canopy>,
   next: Canopy,
 ) {

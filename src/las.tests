@@ -28,7 +28,7 @@ const records = [
   Record { x: 2000, y: 0, z: -3, class: 2 },
 ]
 
-test "every version and point format" {
+test "every LAS version and point format gives the same points" {
   (minor, format) = each((0, 0), (2, 3), (3, 5), (4, each(0..11)))
   points = read(las_file(records, u8(minor), u8(format), each(0, 3)))
   expect points_in(points).map(point => point.position) == [
@@ -146,7 +146,7 @@ test "no damage makes the reader panic" (changes: List<(u16, u8)>) {
   _ = read(file) catch _ { return }
 }
 
-test "a scale that isn't a whole number of millimetres" {
+test "a scale that isn't a whole number of millimetres gives the nearest millimetre" {
   var file = las_file([Record { x: 2_000_000_003, y: 0, z: 7996 }])
   set_scale(edit file, :x, 0.00025)
   set_scale(edit file, :z, 0.00025)

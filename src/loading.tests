@@ -26,7 +26,7 @@ fn outcome(take surveyor: Surveyor) -> Outcome {
   :tallies(tallies_in(survey.cells))
 }
 
-fn in_parts(file: io.File, part_size: Size, step: Size) -> Outcome {
+fn read_text_in_parts(file: io.File, part_size: Size, step: Size) -> Outcome {
   var surveyor = Surveyor(Grid { metres: 1 }, [], 100)
   for part in parts(file.size(), part_size) {
     read_text(file, file.size(), part, step, edit surveyor) catch Problem(problem) {
@@ -38,7 +38,7 @@ fn in_parts(file: io.File, part_size: Size, step: Size) -> Outcome {
 }
 
 // The plain version.
-fn line_by_line(file: io.File) -> Outcome {
+fn read_text_by_lines(file: io.File) -> Outcome {
   var surveyor = Surveyor(Grid { metres: 1 }, [], 0), points = Points(), number = 0
   file.each_line(line => {
     number += 1
@@ -60,13 +60,14 @@ test "however a text file is cut up, each line is read once" (choices: [u8; 5], 
   io.save("points", concat([mark, starts[choices[1] % 5], body, ends[choices[2] % 7]]))
 
   file = io.open("points")
-  expect in_parts(file, Int(choices[3] % 40) + 1, Int(choices[4] % 40) + 1) == line_by_line(file)
+  expect read_text_in_parts(file, Int(choices[3] % 40) + 1, Int(choices[4] % 40) + 1)
+    == read_text_by_lines(file)
 }
 
 test "a line that's longer than a read is read once, wherever a part ends" {
   io.save("points", "1 2 3\n4 5" + " ".repeat(each(4080, 4096, 9000)) + "6\n7 8 9\n")
   file = io.open("points")
-  expect in_parts(file, each(7, 4096, 5000), 100) == line_by_line(file)
+  expect read_text_in_parts(file, each(7, 4096, 5000), 100) == read_text_by_lines(file)
 }
 
 test "a text file that shrinks after its jobs were planned is refused" {
@@ -80,7 +81,7 @@ test "a text file that shrinks after its jobs were planned is refused" {
   }
 }
 
-test "so is a LAS file" {
+test "a LAS file that shrinks after its jobs were planned is refused" {
   bytes = las_file(List.filled(100, Record { x: 0, y: 0, z: 0 }))
   header = las.read_header(bytes[..las.max_header_size], bytes.size)
   io.save("points", bytes[..bytes.size - each(1, 28)])
@@ -116,7 +117,7 @@ test "however a LAS file is cut up, each record is read once" {
   )
 }
 
-fn read_in_parts(bytes: [u8], part_size: Size) -> Outcome {
+fn read_las_in_parts(bytes: [u8], part_size: Size) -> Outcome {
   io.save("points", bytes)
   header = las.read_header(bytes[..las.max_header_size], bytes.size)
   var surveyor = Surveyor(Grid { metres: 1 }, [], 1000)
@@ -140,14 +141,14 @@ test "bytes that were never written don't become points, wherever they are" (
   size = 20 * Int(header.record_size) + more
   first = min(Int(header.points_at) + Int(place) % bytes.size, bytes.size - size)
   bytes[first..first + size].fill(0)
-  expect read_in_parts(bytes, Int(part_size) + 50) is :refused(_)
+  expect read_las_in_parts(bytes, Int(part_size) + 50) is :refused(_)
 }
 
 // A writer may set no field but x, y and z, and take its offsets from a corner point.
 test "a single record of zeros is a point" {
   var bytes = las_file(List.filled(40, Record { x: 5000, y: 0, z: 2000 }))
   bytes[bytes.size - each(1..41) * 28..][..28].fill(0)
-  :tallies(cells) = read_in_parts(bytes, 40) else panic("the file was refused")
+  :tallies(cells) = read_las_in_parts(bytes, 40) else panic("the file was refused")
   expect cells.get(Cell { row: 4_000_000, column: 500_000 }) == Tally.of([i16(0)])
 }
 
@@ -181,6 +182,6 @@ test "a LAS file is read just when no record of any kind, anywhere, is over 1 m 
     set_offset(edit bytes, axis, F64(offset) / 100.0)
   }
 
-  expect (read_in_parts(bytes, [700, 2100, 2100][rng.below(3)]) is :tallies(_))
+  expect (read_las_in_parts(bytes, [700, 2100, 2100][rng.below(3)]) is :tallies(_))
     == (distance <= 1100)
 }

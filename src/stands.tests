@@ -78,7 +78,9 @@ test "each cell goes to the first stand that encloses it, and a map with an over
 }
 
 // Most maps that are drawn freely have a wide overlap, so these four meet along lines of centres.
-test "the same holds where four stands meet at a centre, in any order" (seed: u32) {
+test "where four stands meet at a centre, the first gets it or they're refused as overlapping" (
+  seed: u32,
+) {
   var rng = random.new(seed)
   choices = nudges.size - 2 * rng.below(2)
   var quarters = [(0, 0), (0, 5), (5, 0), (5, 5)].map(((west, south)) => {

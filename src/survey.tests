@@ -65,7 +65,11 @@ test "parts add up to what a plain pass over all the points gives" (
 const edge_heights = [-5000, 500, 2000, 10_000, 20_000, 30_000, 120_010]
 
 // It keeps to the edges of cells and layers, and sometimes leaps to the edge of the batch's square.
-test "a wandering path, over several batches" (seed: u32, metres: CellMetres, run: u8) {
+test "a wandering path over several batches gets the plain version's tallies" (
+  seed: u32,
+  metres: CellMetres,
+  run: u8,
+) {
   var rng = random.new(seed), samples = List<Sample>(), x = 0, y = 0
   width = 1000 * metres
   for _ in 0..rng.below(2500) {
@@ -81,7 +85,7 @@ test "a wandering path, over several batches" (seed: u32, metres: CellMetres, ru
   expect_plain_answers([samples], metres)
 }
 
-test "points at the edge of the batch's square, and beyond it" {
+test "points at the edge of the batch's square, and beyond it, get the plain version's tallies" {
   away = each(-1, 1) * (square_width / 2 + each(-1, 0, 1, 100_000_000))
   (x, y) = each((away, 0), (0, away))
   expect_plain_answers([[Sample { x, y, height: 0 }, Sample { x: 0, y: 0, height: 9000 }]], 1)

@@ -34,7 +34,7 @@ test "the vector code matches the plain version" (heights: List<Height>) {
   expect Tally.of(heights) == plain_tally(heights)
 }
 
-test "it matches at the edges of vectors and blocks" {
+test "the vector code matches the plain version at the edges of vectors and blocks" {
   size = each(0, 1, 15, 16, 17, 63, 64, 65, block_size - 1, block_size, block_size + 1)
   var rng = random.new(size)
   heights = List<Height>.filled_by(size, _ => i16(rng.below(4000) - 500))

@@ -86,7 +86,7 @@ test "a line with one byte changed is read, or refused, as the plain reader woul
   expect fast(good + changed + good) == plain(good + changed + good)
 }
 
-test "lines at the limits of the vector code" {
+test "lines at the limits of the vector code are read as the plain reader does" {
   text = each(
     "99999999.999 -99999999.999 120\n",
     "99999999.999 -99999999.999 -5.0\n",

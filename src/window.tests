@@ -17,7 +17,7 @@ test "multiplying finds the same cell as dividing, on both sides of the edges" {
   }
 }
 
-test "it grows in any direction, until it has no more room" {
+test "a window grows in any direction, until it has no more room" {
   (east, north) = each((1, 0), (-1, 0), (0, 1), (0, -1))
   var window = Window(Grid { metres: 1 }, 2000), cells = Cells()
   for metres in [0, 5, 100, 1000, 50] {

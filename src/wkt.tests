@@ -1,4 +1,4 @@
-test "a polygon, however a GIS spells it" {
+test "a polygon is read however a GIS spells it" {
   outline = parse(
     each(
       "POLYGON ((0 0, 200 0, 0 100.5, 0 0))",
@@ -16,7 +16,7 @@ test "each part has its own holes" {
   expect outline.rings.map(each_ring => each_ring.is_hole) == [false, true, false, true, true]
 }
 
-test "anything else is refused" {
+test "anything but a whole, closed polygon is refused" {
   text = each(
     "POINT (1 2)",
     "POLYGON EMPTY",

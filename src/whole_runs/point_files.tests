@@ -25,7 +25,8 @@ test "the report counts each point that's set aside, from every file" with scena
   })
 }
 
-test "files of points that can't be used" with scenarios {
+test "a file of points that has a bad line, is named twice or is missing is refused"
+    with scenarios {
   with_tool(() => {
     write_file("bad.xyz", "1 2 3\n1 2\n")
     expect run_canopy("a.xyz bad.xyz")

@@ -5,7 +5,7 @@ import ./woods {
   Strip, Wood, expected_report, plot_list, plots_along, rows_of, small_wood, spot, stand,
 }
 
-test "the whole report, whichever file comes first" with scenarios {
+test "the whole report is as expected, whichever file comes first" with scenarios {
   with_tool(() => {
     expect run_canopy("a.xyz b.xyz") == CommandResult { stdout: expected_report }
     expect run_canopy("b.xyz a.xyz") == CommandResult { stdout: expected_report }

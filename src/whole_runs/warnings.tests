@@ -20,7 +20,7 @@ fn warning_of(name: Str) -> Text {
   "Warning: hardly any points of {name} are on the ground. Are its heights elevations?"
 }
 
-test "elevations are noticed" with scenarios {
+test "high elevations are refused, and low ones get a warning" with scenarios {
   with_tool(() => {
     write_file("hill.xyz", "0 0 412\n".repeat(301))
     expect run_canopy("a.xyz hill.xyz")
