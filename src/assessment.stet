@@ -98,9 +98,6 @@ pub type Assessment {
 }
   claim @types.are_fitted_to(@plots)
   // No volume rests on more unmeasured cells than measured ones.
-  claim every stand in @stands {
-    stand.per_hectare is none or stand.stand.cell_count - stand.cells.size <= stand.cells.size
-  }
   claim every stand in @stands { stand.has_estimate() == stand.is_half_measured() }
   claim every stand in @stands { stand.marked_cells == stand.cells_outside(@types) }
   claim every stand in @stands {
@@ -114,14 +111,16 @@ pub spec fn StandResult.cells_outside(self, types: ForestTypes) -> Int {
   @cells.count(cell => is_outside(types.model_for(@stand.forest_type).plots, cell.canopy()))
 }
 
-// What the claims mean by the canopy of a cell.
-pub fn canopy_at(store: CellStore, row: Int, column: Int, min_points: MinPoints) -> Canopy? {
+// Only the claims call this. It isn't a `spec fn`, because the proofs of `measure` and
+// `is_not_left_out` then run out of memory.
+fn claimed_canopy(store: CellStore, row: Int, column: Int, min_points: MinPoints) -> Canopy? {
   canopy_of(store.tally(Cell { row, column }), min_points)
 }
 
 // The canopy of each cell that has enough points, from column `first` up to `end`.
 spec fn canopies_along(store: CellStore, span: Span, end: Int, min_points: MinPoints) -> [Canopy] {
-  range_list(span.first, end).filter_map(column => canopy_at(store, span.row, column, min_points))
+  range_list(span.first, end)
+    .filter_map(column => claimed_canopy(store, span.row, column, min_points))
 }
 
 pub spec fn canopies_in(store: CellStore, spans: [Span], min_points: MinPoints) -> [Canopy] {
@@ -136,12 +135,12 @@ proof fn is_not_left_out(
   min_points: MinPoints,
 ) {
   claim if map.has(stand, cell)
-      and canopy_at(store, cell.row, cell.column, min_points) is some(found) {
+      and claimed_canopy(store, cell.row, cell.column, min_points) is some(found) {
     canopies_in(store, map.spans_of(stand), min_points).has(found)
   }
 
   if map.spans.first_where(owned => owned.stand == stand and owned.span.has(cell)) is some(owned)
-      and canopy_at(store, cell.row, cell.column, min_points) is some(found) {
+      and claimed_canopy(store, cell.row, cell.column, min_points) is some(found) {
     prove map.spans_of(stand).has(owned.span)
     prove range_list(owned.span.first, owned.span.end)[cell.column - owned.span.first]
       == cell.column
@@ -188,7 +187,7 @@ pub fn assess(
     every at, listed in result.stands {
       every cell: Cell {
         if stand_map.has(at, cell)
-            and canopy_at(survey.cells, cell.row, cell.column, min_points) is some(found)
+            and claimed_canopy(survey.cells, cell.row, cell.column, min_points) is some(found)
             and is_outside(result.types.model_for(listed.stand.forest_type).plots, found) {
           listed.marked_cells > 0
             and if listed.is_half_measured() { listed.per_hectare?.is_marked == true }
@@ -200,7 +199,7 @@ pub fn assess(
   prove every at in 0..stand_map.stands.size {
     every cell: Cell {
       if stand_map.has(at, cell)
-          and canopy_at(survey.cells, cell.row, cell.column, min_points) is some(found) {
+          and claimed_canopy(survey.cells, cell.row, cell.column, min_points) is some(found) {
         canopies_in(survey.cells, stand_map.spans_of(at), min_points).has(found)
       }
     }
