@@ -54,7 +54,6 @@ These are the ones that neither SPEC.md nor README.md gives.
 ### Plots and stands
 - Two plots or two stands with one name are refused.
 - A plot has the points on its edge. Plots may overlap, and needn't be in a stand.
-- A plot with too few points is listed, but is in neither the fit nor the range.
 - A cell belongs to the stand that has its centre. Exactly on a shared edge, that's the one to the east or
   north, whichever is listed first, since the other doesn't enclose it.
 - An outline whose own parts enclose a centre twice or inside out is refused, even within 2 cm of its
@@ -80,7 +79,6 @@ These are the ones that neither SPEC.md nor README.md gives.
 - Types are ordered and spelled as they first appear in the stands, and then in the plots.
 - A type that has plots and no stand gets its lines under the plots, but no row of volume. One whose stands
   have no estimate shows `0.00`, `-` and `-`.
-- The map's column of types is blank outside the stands, and filled even for a cell with too few points.
 
 ### Outputs
 - `--map` is refused if it names one of the inputs, or the file that the report is going to. Through a
